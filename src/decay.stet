@@ -1,0 +1,80 @@
+// Remembered use, in fixed point.
+//
+// Nothing is ever scaled down as time passes. Instead each new tick weighs more than the ones
+// before it, twice as much with each half-life, which comes to the same thing. So only an account
+// that runs has to be updated, and the others keep their order in a run queue.
+//
+// Such weights would soon overflow. So time is cut into epochs of one half-life, and an amount is
+// stored with the epoch whose units it's in. A shift converts it when it's next charged.
+
+// What a tick weighs at the start of an epoch.
+pub const one_tick = 1 << 20
+
+// A tick weighs under 2^21 and an amount halves with each epoch, so with this many ticks in an
+// epoch an amount stays under 2^62.
+pub const max_half_life = 1_000_000_000_000
+
+const steps_per_epoch = 1024
+const step_weights: List<Weight> = List.filled_by(steps_per_epoch, step => weight_of_step(step))
+
+pub type HalfLife = Int where 1 <= it <= max_half_life
+pub type Natural = Int where it >= 0
+type Weight = Int where one_tick <= it < 2 * one_tick
+
+// What one particular tick adds to the use of those who are charged for it.
+pub data Charge { weight: Weight, epoch: Natural }
+
+pub type Use { pub readonly amount: Natural, pub readonly epoch: Natural }
+
+// A use in the units of the first epoch. At any time, what's remembered of every account is this
+// over the same divisor, so it's what the claims compare.
+pub spec fn Use.exact(self) -> Int { @amount * pow2(@epoch) }
+
+fn weight_of_step(step: Int) -> Weight {
+  growth = F64(2).pow(F64(step) / F64(steps_per_epoch))
+  (growth * F64(one_tick)).round().to_int() else panic("a weight is finite")
+}
+
+pub fn Charge.at(tick: Natural, half_life: HalfLife) -> Charge {
+  step = tick % half_life * steps_per_epoch / half_life
+  Charge { weight: step_weights[step], epoch: tick / half_life }
+}
+
+pub fn Use.new() -> Use { Use { amount: 0, epoch: 0 } }
+
+pub fn Use.plus(self, charge: Charge) -> Use {
+  require @epoch <= charge.epoch
+
+  // What's rounded off the old use never outweighs the charge.
+  claim result.exact() > @exact()
+
+  proof pow2_of_sum(charge.epoch - @epoch, @epoch)
+  Use { amount: @amount_in(charge.epoch) + charge.weight, epoch: charge.epoch }
+}
+
+// Returns what's left of the use at a tick, where `one_tick` stands for one tick of use.
+pub fn Use.remembered(self, tick: Natural, half_life: HalfLife) -> i128 {
+  now = Charge.at(tick, half_life)
+  i128(@amount_in(now.epoch)) * one_tick / now.weight
+}
+
+fn Use.amount_in(self, epoch: Natural) -> Natural {
+  require @epoch <= epoch
+
+  Int(halved(@amount, epoch - @epoch))
+}
+
+fn halved(amount: i128, times: Natural) -> i128 {
+  require amount >= 0
+  claim 0 <= result <= amount
+  claim result * pow2(times) <= amount < (result + 1) * pow2(times)
+
+  proof pow2_is_shift(times)
+  if times >= 127 {
+    proof pow2_is_shift(127)
+    proof pow2_of_sum(127, times - 127)
+    return 0
+  }
+
+  amount >> times
+}
