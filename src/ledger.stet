@@ -1,0 +1,77 @@
+// The ticks that each account has been charged. Unlike remembered use, these never fade.
+import ./tree { Account, Id, Tree, root }
+
+pub type Ledger { pub readonly tree: Tree, pub readonly ticks: List<Int> }
+  claim @ticks.size == @tree.accounts.size
+  // A department's ticks are the sum of its members', and the server's are the sum of all.
+  claim every id in 0..@ticks.size {
+    if @tree.accounts[id].kind == :department {
+      @ticks[id] == members_total(@tree.accounts, @ticks, id)
+    }
+  }
+
+spec fn members_total(accounts: [Account], ticks: [Int], department: Int) -> Int {
+  range_list(0, ticks.size).sum(id => ticks_within(accounts, ticks, department, id))
+}
+
+spec fn ticks_within(accounts: [Account], ticks: [Int], department: Int, id: Int) -> Int {
+  is_member = 0 < id < min(accounts.size, ticks.size) and accounts[id].parent == department
+  if is_member { ticks[id] } else { 0 }
+}
+
+pub fn Ledger.new(take tree: Tree) -> Ledger {
+  claim every charged in result.ticks { charged == 0 }
+
+  Ledger { ticks: List.filled(tree.accounts.size, 0), tree }
+}
+
+// Charges one tick to a clerk, and to each department above them.
+pub fn Ledger.charge(edit self, clerk: Id) {
+  require clerk < @ticks.size and @tree.accounts[clerk].kind == :clerk
+  claim @tree == old @tree
+  claim @ticks[clerk] == (old @ticks)[clerk] + 1
+
+  // No clerk pays for another's work, and nobody's charge is taken back.
+  claim every id in 0..@ticks.size {
+    if id != clerk and @tree.accounts[id].kind == :clerk { @ticks[id] == (old @ticks)[id] }
+  }
+
+  claim every id in 0..@ticks.size { @ticks[id] >= (old @ticks)[id] }
+
+  var payer = clerk
+  while payer != root {
+    invariant payer <= clerk and @ticks.size == @tree.accounts.size
+    invariant payer == clerk or @tree.accounts[payer].kind == :department
+    invariant every id in 0..@ticks.size {
+      match @tree.accounts[id].kind {
+        :clerk => @ticks[id] == (old @ticks)[id] + Int(id == clerk and payer != clerk)
+        :department => @ticks[id] >= (old @ticks)[id]
+          and @ticks[id] + Int(id == payer) == members_total(@tree.accounts, @ticks, id)
+      }
+    }
+
+    proof only_parent_total_grows(@tree.accounts, @ticks, payer)
+    @ticks[payer] += 1
+    payer = @tree.accounts[payer].parent
+  }
+
+  proof only_parent_total_grows(@tree.accounts, @ticks, root)
+  @ticks[root] += 1
+}
+
+proof fn only_parent_total_grows(accounts: [Account], ticks: [Int], payer: Int) {
+  require 0 <= payer < ticks.size, ticks.size == accounts.size
+
+  spec charged = ticks.with_item_at(payer, ticks[payer] + 1)
+  claim every department in 0..ticks.size {
+    members_total(accounts, charged, department) - members_total(accounts, ticks, department)
+      == Int(payer != root and accounts[payer].parent == department)
+  } by {
+    sum_differs_at(
+      range_list(0, ticks.size),
+      payer,
+      id => ticks_within(accounts, charged, department, id),
+      id => ticks_within(accounts, ticks, department, id),
+    )
+  }
+}

@@ -1,0 +1,29 @@
+// The accounts: the server at the root, departments below it to any depth, and clerks as leaves.
+
+pub const max_shares = 1_000_000_000
+
+// An account's position in its tree.
+pub type Id = Size
+pub const root: Id = 0
+
+pub type Shares = Int where 1 <= it <= max_shares
+pub type Kind = department | clerk
+pub data Account { path: Text, kind: Kind, shares: Shares, parent: Id }
+
+// The root is a department, and is its own parent.
+pub type Tree { pub readonly accounts: List<Account> }
+  claim @accounts.size > 0 and @accounts[root].kind == :department
+  claim every id in 1..@accounts.size {
+    @accounts[id].parent < id and @accounts[@accounts[id].parent].kind == :department
+  }
+
+pub fn Tree.new() -> Tree {
+  Tree { accounts: [Account { path: "", kind: :department, shares: 1, parent: root }] }
+}
+
+pub fn Tree.add(edit self, take account: Account) -> Id {
+  require account.parent < @accounts.size and @accounts[account.parent].kind == :department
+
+  @accounts.push(account)
+  @accounts.size - 1
+}
