@@ -78,3 +78,32 @@ fn halved(amount: i128, times: Natural) -> i128 {
 
   amount >> times
 }
+
+// Compares a / a_shares with b / b_shares, and returns a number with the sign of the difference.
+// It's exact however far apart their epochs are, so the passing of time never changes the answer.
+pub fn compare_per_share(a: Use, a_shares: Natural, b: Use, b_shares: Natural) -> i128 {
+  claim (result < 0) == (a.exact() * b_shares < b.exact() * a_shares)
+  claim (result > 0) == (a.exact() * b_shares > b.exact() * a_shares)
+
+  left = i128(a.amount) * b_shares
+  right = i128(b.amount) * a_shares
+  if a.epoch == b.epoch {
+    left - right
+  } else if a.epoch > b.epoch {
+    proof pow2_of_sum(a.epoch - b.epoch, b.epoch)
+    compare_with_older(left, right, a.epoch - b.epoch)
+  } else {
+    proof pow2_of_sum(b.epoch - a.epoch, a.epoch)
+    0 - compare_with_older(right, left, b.epoch - a.epoch)
+  }
+}
+
+fn compare_with_older(newer: i128, older: i128, epochs: Natural) -> i128 {
+  require newer >= 0, older >= 0
+  claim -1 <= result <= 1
+  claim (result < 0) == (newer * pow2(epochs) < older)
+  claim (result > 0) == (newer * pow2(epochs) > older)
+
+  if newer > halved(older, epochs) { return 1 }
+  if older > 0 and newer <= halved(older - 1, epochs) { -1 } else { 0 }
+}
