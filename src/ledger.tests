@@ -1,16 +1,12 @@
-import ./tree { Kind }
-
-fn open(edit accounts: Tree, kind: Kind, parent: Id) -> Id {
-  accounts.add(Account { path: "", kind, shares: 1, parent })
-}
+import ./helpers { add_clerk, add_department }
 
 test "a tick is charged to the clerk and to each department above" {
   var city = Tree.new()
-  works = open(edit city, :department, root)
-  roads = open(edit city, :department, works)
-  _parks = open(edit city, :department, root)
-  ann = open(edit city, :clerk, roads)
-  bob = open(edit city, :clerk, works)
+  works = add_department(edit city)
+  roads = add_department(edit city, parent: works)
+  _parks = add_department(edit city)
+  ann = add_clerk(edit city, roads)
+  bob = add_clerk(edit city, works)
 
   var ledger = Ledger.new(city)
   for clerk in [ann, bob, ann] { ledger.charge(clerk) }

@@ -1,0 +1,59 @@
+import ./helpers { add_clerk, add_department }
+
+test "a department's time depends on its shares, and not on how many clerks it has" {
+  var city = Tree.new()
+  parks = add_department(edit city, 1)
+  water = add_department(edit city, 3)
+  clerks = [
+    add_clerk(edit city, parks, 1),
+    add_clerk(edit city, parks, 4),
+    add_clerk(edit city, water),
+  ]
+
+  var scheduler = Scheduler.new(city, decay.max_half_life)
+  for clerk in clerks { scheduler.wake(clerk) }
+  for tick in 0..400 { scheduler.run_tick(tick, _ => true) }
+  expect scheduler.ledger.ticks == [400, 100, 300, 20, 80, 300]
+}
+
+test "a clerk who stops and starts again after every tick gains nothing" {
+  var city = Tree.new()
+  parks = add_department(edit city)
+  restarter = add_clerk(edit city, parks)
+  steady = add_clerk(edit city, parks)
+
+  var scheduler = Scheduler.new(city, each(1, 7, 1000))
+  scheduler.wake(steady)
+  for tick in 0..100 {
+    scheduler.wake(restarter)
+    scheduler.run_tick(tick, clerk => clerk == steady)
+  }
+
+  expect scheduler.ledger.ticks == [100, 100, 50, 50]
+}
+
+test "a department is runnable until its last clerk stops, and its use outlasts that" {
+  var city = Tree.new()
+  parks = add_department(edit city)
+  clerks = [add_clerk(edit city, parks), add_clerk(edit city, parks)]
+
+  var scheduler = Scheduler.new(city, 1)
+  expect not scheduler.has_runnable()
+  for clerk in clerks { scheduler.wake(clerk) }
+  scheduler.run_tick(0, _ => false)
+  expect scheduler.has_runnable()
+  scheduler.run_tick(1, _ => false)
+  expect not scheduler.has_runnable()
+  expect scheduler.remembered(parks, 2) == decay.one_tick / 4 + decay.one_tick / 2
+}
+
+test "nobody starves when a round of turns takes hundreds of half-lives" {
+  var city = Tree.new()
+  parks = add_department(edit city)
+  clerks = List.filled_by(300, _ => add_clerk(edit city, parks))
+
+  var scheduler = Scheduler.new(city, 1)
+  for clerk in clerks { scheduler.wake(clerk) }
+  for tick in 0..900 { scheduler.run_tick(tick, _ => true) }
+  expect clerks.all(clerk => scheduler.ledger.ticks[clerk] == 3)
+}
