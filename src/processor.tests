@@ -1,0 +1,98 @@
+import random
+import ./helpers { add_clerk, add_department }
+import ./model { Model }
+
+type ShortHalfLife = Int where 1 <= it <= 60
+
+// Makes a small tree, which may have empty departments and idle clerks, and some tasks for it.
+fn random_city(seed: u32) -> (Tree, List<Task>) {
+  var rng = random.new(seed), city = Tree.new()
+  var departments: List<Id> = [root]
+  for _ in 0..1 + rng.below(5) {
+    parent = departments[rng.below(departments.size)]
+    departments.push(add_department(edit city, 1 + rng.below(4), parent))
+  }
+
+  clerks = List.filled_by(1 + rng.below(10), _ => {
+    add_clerk(edit city, departments[rng.below(departments.size)], 1 + rng.below(4))
+  })
+
+  tasks = List.filled_by(rng.below(12), _ => Task {
+    clerk: clerks[rng.below(clerks.size)],
+    start: rng.below(8) * 10,
+    run: 1 + rng.below(8),
+    sleep: rng.below(4) * rng.below(20),
+    repeat: 1 + rng.below(4),
+    copies: 1 + rng.below(3),
+  })
+
+  (city, tasks)
+}
+
+fn is_close(fixed: i128, one: i128, expected: F64, tolerance: F64) -> Bool {
+  (F64(Int(fixed * 1_000_000_000 / one)) / 1e9 - expected).abs() <= tolerance
+}
+
+test "it agrees with the plain model, however often it's read" (
+  seed: u32,
+  half_life: ShortHalfLife,
+) {
+  (city, tasks) = random_city(seed)
+  var processor = Processor.new(city, tasks, half_life)
+  var plain = Model.new(city.accounts, tasks, half_life)
+  stride = each(1, 45)
+  for end in 0..=min(model.max_half_lives * half_life, 270) by stride {
+    processor.run_until(end)
+    while plain.now < end { plain.step() }
+
+    expect processor.busy_ticks() == plain.received[root]
+    expect processor.is_finished() == plain.is_finished()
+    for id in 1..city.accounts.size {
+      reading = processor.reading(id)
+      remembered = plain.remembered[id]
+      expect reading.received == plain.received[id]
+      expect is_close(reading.entitled, entitlement.one_tick, plain.entitled[id], 1e-8)
+      expect is_close(reading.remembered, decay.one_tick, remembered, remembered / 1000.0 + 1e-5)
+    }
+  }
+}
+
+test "nobody's time changes when a clerk splits their work into more tasks" (
+  seed: u32,
+  half_life: ShortHalfLife,
+) {
+  (city, others) = random_city(seed)
+  clerk = city.accounts.size - 1
+  split = each(
+    Task { clerk, run: 200, copies: 1000 },
+    Task { clerk, run: 1, copies: 200 },
+    Task { clerk, run: 1, repeat: 200 },
+  )
+  var honest = Processor.new(city, others + [Task { clerk, run: 200 }], half_life)
+  var greedy = Processor.new(city, others + [split], half_life)
+  for end in 0..=200 by 20 {
+    honest.run_until(end)
+    greedy.run_until(end)
+    for id in 1..city.accounts.size {
+      expect greedy.reading(id).received == honest.reading(id).received
+      expect greedy.reading(id).remembered == honest.reading(id).remembered
+    }
+  }
+}
+
+test "a newcomer has the processor for one half-life, and then shares it" {
+  var city = Tree.new()
+  parks = add_department(edit city)
+  regular = add_clerk(edit city, parks)
+  newcomer = add_clerk(edit city, parks)
+  var processor = Processor.new(
+    city,
+    [Task { clerk: regular, run: 9999 }, Task { clerk: newcomer, start: 2000, run: 9999 }],
+    100,
+  )
+
+  processor.run_until(2100)
+  expect processor.reading(newcomer).received == 100
+  processor.run_until(2300)
+  expect processor.reading(newcomer).received == 200
+}
