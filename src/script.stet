@@ -1,0 +1,177 @@
+// Reads a script: the settings, the accounts and their tasks. README.md describes the format.
+import ./decay { HalfLife, Natural }
+import ./tree { Account, Id, Kind, Shares, Tree, root }
+import ./workload { Positive, Task }
+
+const hour_ms = 3_600_000
+
+// Even in ticks of a millisecond, this is within `decay.max_half_life`.
+const max_days = 10_000
+
+const digits = ascii_set("0123456789")
+
+table Unit | length_ms: Int {
+  ms       | 1
+  s        | 1000
+  m        | 60_000
+  h        | hour_ms
+  d        | 24 * hour_ms
+}
+
+pub data Script {
+  tick_ms: Positive,
+  half_life: HalfLife,
+  hours: Positive?,
+  tree: Tree,
+  tasks: List<Task>,
+}
+
+pub data Invalid { line_number: Int, message: Text }
+type Mistake { message: Text }
+
+type Parser {
+  tick_ms: Positive? = none,
+  half_life: HalfLife? = none,
+  hours: Positive? = none,
+  tree: Tree,
+  ids: Map<Text, Id> = Map(),
+  tasks: List<Task> = [],
+}
+
+pub fn Script.ticks_per_hour(self) -> Int { hour_ms / @tick_ms }
+
+pub fn parse(text: Str) -> Script {
+  var parser = Parser { tree: Tree.new() }
+  for index, line in text.trim_prefix("\u{feff}").lines() {
+    (statement, _comment) = line.cut('#')
+    parser.read_statement(statement.words().list()) catch mistake {
+      fail Invalid { line_number: index + 1, message: mistake.message }
+    }
+  }
+
+  tick_ms = parser.tick_length()
+  Script {
+    tick_ms,
+    half_life: parser.half_life else (hour_ms / tick_ms),
+    hours: parser.hours,
+    tree: parser.tree,
+    tasks: parser.tasks,
+  }
+}
+
+fn mistake(take message: Text) -> Mistake { Mistake { message } }
+
+fn Parser.tick_length(self) -> Positive { @tick_ms else 1000 }
+
+fn Parser.read_statement(edit self, words: [Str]) {
+  match words {
+    [] => {}
+    ["tick", duration] => @set_tick(duration)
+    ["half-life", duration] => @set_half_life(duration)
+    ["hours", count] => @set_hours(count)
+    ["department", path, shares] => @add_account(:department, path, shares)
+    ["clerk", path, shares] => @add_account(:clerk, path, shares)
+    ["task", clerk, ..] => @add_task(clerk, words[2..])
+    ["tick" | "half-life", ..] => fail mistake("expected {words[0]} DURATION")
+    ["hours", ..] => fail mistake("expected hours COUNT")
+    ["department" | "clerk", ..] => fail mistake("expected {words[0]} PATH SHARES")
+    ["task"] => fail mistake("expected task CLERK run DURATION")
+    [other, ..] => fail mistake("'{other}' isn't tick, half-life, hours, department, clerk or task")
+  }
+}
+
+fn Parser.set_tick(edit self, duration: Str) {
+  if @tick_ms is not none { fail mistake("tick is given twice") }
+  if @half_life is not none or not @tasks.is_empty() {
+    fail mistake("tick has to come before half-life and the tasks")
+  }
+
+  length = parse_ms(duration)
+  if length == 0 or hour_ms % length != 0 {
+    fail mistake("an hour has to be a whole number of ticks")
+  }
+
+  @tick_ms = length
+}
+
+fn Parser.set_half_life(edit self, duration: Str) {
+  if @half_life is not none { fail mistake("half-life is given twice") }
+  @half_life = HalfLife(@parse_positive_ticks(duration))
+}
+
+fn Parser.set_hours(edit self, count: Str) {
+  if @hours is not none { fail mistake("hours is given twice") }
+  @hours = parse_count(count)
+}
+
+fn Parser.add_account(edit self, kind: Kind, path: Str, count: Str) {
+  if path.split('/').has("") { fail mistake("'{path}' has an empty name in it") }
+  if path.chars.any(c => c.is_unsafe_to_print()) {
+    fail mistake("a name can't hold a control character")
+  }
+
+  if @ids.has(path) { fail mistake("'{path}' is declared twice") }
+
+  (department, name) = path.cut_last('/')
+  if name is none and kind == :clerk {
+    fail mistake("a clerk belongs to a department, as in DEPARTMENT/{path}")
+  }
+
+  parent = if name is none { root } else { @find(:department, department) }
+  shares: Shares = parse_count(count, tree.max_shares)
+  @ids[path] = @tree.add(Account { path, kind, shares, parent })
+}
+
+fn Parser.add_task(edit self, clerk: Str, options: [Str]) {
+  var task = Task { clerk: @find(:clerk, clerk), run: 1 }, given = List<Str>()
+  for option in options.chunks(2) {
+    [name, value] = option else fail mistake("'{option[0]}' has no value after it")
+    if given.has(name) { fail mistake("{name} is given twice") }
+
+    given.push(name)
+    match name {
+      "at" => task.start = @parse_ticks(value)
+      "run" => task.run = @parse_positive_ticks(value)
+      "sleep" => task.sleep = @parse_ticks(value)
+      "repeat" => task.repeat = parse_count(value)
+      "copies" => task.copies = parse_count(value)
+      else => fail mistake("'{name}' isn't at, run, sleep, repeat or copies")
+    }
+  }
+
+  if not given.has("run") { fail mistake("a task needs run DURATION") }
+  @tasks.push(task)
+}
+
+fn Parser.find(self, kind: Kind, path: Str) -> Id {
+  id = @ids.get(path) else fail mistake("no {kind.name} '{path}' is declared above")
+  if @tree.accounts[id].kind != kind { fail mistake("'{path}' isn't a {kind.name}") }
+  id
+}
+
+fn Parser.parse_positive_ticks(self, word: Str) -> Positive {
+  Positive.of(@parse_ticks(word)) else fail mistake("'{word}' has to be at least one tick")
+}
+
+fn Parser.parse_ticks(self, word: Str) -> Natural {
+  length = parse_ms(word)
+  if length % @tick_length() != 0 { fail mistake("'{word}' isn't a whole number of ticks") }
+  length / @tick_length()
+}
+
+fn parse_ms(word: Str) -> Natural {
+  end = word.bytes.skip(0, digits)
+  if end > 0 and Unit.from_name(word[end..]) is some(unit) {
+    limit = max_days * Unit.d.length_ms / unit.length_ms
+    count = word[..end].parse_digits_max(10, limit)
+      else fail mistake("'{word}' is longer than {max_days}d")
+    return count * unit.length_ms
+  }
+
+  fail mistake("'{word}' isn't a duration, such as 10ms, 30s, 5m, 2h or 1d")
+}
+
+fn parse_count(word: Str, limit: Positive = Int.max_value()) -> Positive {
+  if word.parse_digits(10) is some(count) and 1 <= count <= limit { return count }
+  fail mistake("'{word}' isn't a whole number from 1 to {limit.with_commas()}")
+}

@@ -1,0 +1,92 @@
+const office = "department parks 2\nclerk parks/ann 3\n"
+const everything = "tick 10ms\nhalf-life 5m # fades fast\n\nhours 3\n{office}  task parks/ann copies 4 at 1d run 2s sleep 1h repeat 5"
+
+fn complaint(text: Str) -> Text {
+  _ = parse(text) catch invalid { return invalid.message }
+  "accepted"
+}
+
+test "it reads every kind of line" {
+  script = parse(each(everything, "\u{feff}{everything.replace("\n", "\r\n")}"))
+  expect script.tick_ms == 10 and script.half_life == 30_000 and script.hours == 3
+  expect script.tree.accounts[1..] == [
+    Account { path: "parks", kind: :department, shares: 2, parent: root },
+    Account { path: "parks/ann", kind: :clerk, shares: 3, parent: 1 },
+  ]
+  expect script.tasks
+    == [Task { clerk: 2, start: 8_640_000, run: 200, sleep: 360_000, repeat: 5, copies: 4 }]
+}
+
+test "by default a tick is a second, use halves in an hour, and a task runs once from the start" {
+  script = parse("{office}task parks/ann run 1m")
+  expect script.ticks_per_hour() == 3600 and script.half_life == 3600 and script.hours is none
+  expect script.tasks == [Task { clerk: 2, start: 0, run: 60, sleep: 0, repeat: 1, copies: 1 }]
+}
+
+test "departments nest, and a name can be used again in another one" {
+  script = parse("{office}department parks/zoo 1\nclerk parks/zoo/ann 1000000000")
+  expect script.tree.accounts.map(account => account.parent) == [0, 0, 1, 1, 3]
+}
+
+test "a mistake's line number counts blank lines and comments" {
+  expect parse("# city\n\nhours") fails Invalid { line_number: 3, .. }
+}
+
+test "bad settings are refused" {
+  expect complaint("ticks 1s") == "'ticks' isn't tick, half-life, hours, department, clerk or task"
+  expect complaint("half-life 1 h") == "expected half-life DURATION"
+  expect complaint(each("tick 0s", "tick 7s", "tick 2h"))
+    == "an hour has to be a whole number of ticks"
+  expect complaint("tick 1s\ntick 1s") == "tick is given twice"
+  expect complaint("hours 1\nhours 1") == "hours is given twice"
+  expect complaint("half-life 1h\nhalf-life 1h") == "half-life is given twice"
+  expect complaint(each("half-life 1h\ntick 1m", "{office}task parks/ann run 1h\ntick 1m"))
+    == "tick has to come before half-life and the tasks"
+}
+
+test "bad durations are refused" {
+  expect complaint("half-life 0s") == "'0s' has to be at least one tick"
+  expect complaint("half-life 1500ms") == "'1500ms' isn't a whole number of ticks"
+  for word in ["5", "m", "-5m", "1.5h", "1h30m", "5é"] {
+    expect complaint("half-life {word}").starts_with("'{word}' isn't a duration")
+  }
+
+  expect complaint("tick 1ms\nhalf-life 10000d") == "accepted"
+  for word in ["10001d", "864000000001ms", "99999999999999999999s"] {
+    expect complaint("half-life {word}") == "'{word}' is longer than 10000d"
+  }
+}
+
+test "bad accounts are refused" {
+  expect complaint("department parks") == "expected department PATH SHARES"
+  expect complaint("clerk ann 1") == "a clerk belongs to a department, as in DEPARTMENT/ann"
+  expect complaint("clerk zoo/ann 1") == "no department 'zoo' is declared above"
+  expect complaint("{office}clerk parks/ann/bob 1") == "'parks/ann' isn't a department"
+  expect complaint("{office}department parks/ann 1") == "'parks/ann' is declared twice"
+  expect complaint("{office}clerk parks/ 1") == "'parks/' has an empty name in it"
+  expect complaint("department \u{1b}[2J 1") == "a name can't hold a control character"
+  for word in ["0", "-1", "1000000001"] {
+    expect complaint("department zoo {word}")
+      == "'{word}' isn't a whole number from 1 to 1,000,000,000"
+  }
+}
+
+test "bad tasks are refused" {
+  expect complaint("task") == "expected task CLERK run DURATION"
+  expect complaint("{office}task parks run 1s") == "'parks' isn't a clerk"
+  expect complaint("{office}task parks/bob run 1s") == "no clerk 'parks/bob' is declared above"
+
+  task = "{office}task parks/ann"
+  expect complaint("{task} at 1s") == "a task needs run DURATION"
+  expect complaint("{task} run") == "'run' has no value after it"
+  expect complaint("{task} run 0s") == "'0s' has to be at least one tick"
+  expect complaint("{task} run 1s run 2s") == "run is given twice"
+  expect complaint("{task} run 1s nice 5") == "'nice' isn't at, run, sleep, repeat or copies"
+  expect complaint("{task} run 1s copies 0").starts_with("'0' isn't a whole number from 1")
+}
+
+test "a damaged script is read or refused, with no panic" (edits: List<(u8, u8)>) {
+  var damaged = copy everything.bytes
+  for (position, byte) in edits.first_items(3) { damaged[Int(position) % damaged.size] = byte }
+  expect not complaint(damaged.utf8_lossy()).is_empty()
+}
