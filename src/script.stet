@@ -40,6 +40,13 @@ type Parser {
 
 pub fn Script.ticks_per_hour(self) -> Int { hour_ms / @tick_ms }
 
+// Writes a number of ticks as a script would, in the largest unit that fits exactly.
+pub fn Script.duration_text(self, ticks: Positive) -> Text {
+  length = ticks * @tick_ms
+  unit = Unit.all.last_where(unit => length % unit.length_ms == 0) else panic("ms always fits")
+  "{length / unit.length_ms}{unit.name}"
+}
+
 pub fn parse(text: Str) -> Script {
   var parser = Parser { tree: Tree.new() }
   for index, line in text.trim_prefix("\u{feff}").lines() {

@@ -27,3 +27,30 @@ pub fn Tree.add(edit self, take account: Account) -> Id {
   @accounts.push(account)
   @accounts.size - 1
 }
+
+// Returns every account but the root, with each department just ahead of its members.
+pub fn Tree.outline(self) -> List<Id> {
+  var members = List.filled(@accounts.size, List<Id>())
+  for id in 1..@accounts.size { members[@accounts[id].parent].push(id) }
+
+  var outline = List<Id>(), pending = members[root].reversed()
+  while pending.pop() is some(id) {
+    outline.push(id)
+    for member in reverse members[id] { pending.push(member) }
+  }
+
+  outline
+}
+
+// Returns the fraction of the whole server that each account's shares stand for.
+pub fn Tree.agreed_fractions(self) -> List<F64> {
+  var issued = List.filled(@accounts.size, 0)
+  for account in @accounts[1..] { issued[account.parent] += account.shares }
+
+  var fractions: List<F64> = [1.0]
+  for account in @accounts[1..] {
+    fractions.push(fractions[account.parent] * F64(account.shares) / F64(issued[account.parent]))
+  }
+
+  fractions
+}

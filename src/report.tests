@@ -1,0 +1,83 @@
+const office = "tick 1m\ndepartment parks 1\nclerk parks/ann 1\n"
+
+fn report_of(text: Str) -> Text {
+  var report = ""
+  write(script.parse(text), piece => report.add(piece))
+  report
+}
+
+// Returns the lines that begin with a prefix, without the padding between their columns.
+fn lines_of(report: Str, prefix: Str) -> List<Text> {
+  report.lines().filter(line => line.starts_with(prefix)).map(line => line.words().list().join(" "))
+}
+
+test "each hour has its own table, and the whole run has the last" {
+  report = report_of("""
+    tick 30m
+    half-life 30m
+    department parks 1
+    clerk parks/ann 1
+    clerk parks/bob 1
+    task parks/ann run 90m
+    task parks/bob at 30m run 30m
+    """)
+  expect report == """
+    Times are in ticks of 30m. Remembered use halves every 30m.
+
+    Hour 1: 2 busy, 0 idle
+    account    agreed     got  entitled  received  difference  remembered
+    parks      100.0%  100.0%       2.0         2         0.0         0.8
+    parks/ann   50.0%   50.0%       1.5         1        -0.5         0.3
+    parks/bob   50.0%   50.0%       0.5         1        +0.5         0.5
+
+    Hour 2: 2 busy, 0 idle
+    account    agreed     got  entitled  received  difference  remembered
+    parks      100.0%  100.0%       2.0         2         0.0         0.9
+    parks/ann   50.0%  100.0%       2.0         2         0.0         0.8
+    parks/bob   50.0%    0.0%       0.0         0         0.0         0.1
+
+    Whole run: 4 busy, 0 idle
+    account    agreed     got  entitled  received  difference  remembered
+    parks      100.0%  100.0%       4.0         4         0.0         0.9
+    parks/ann   50.0%   75.0%       3.5         3        -0.5         0.8
+    parks/bob   50.0%   25.0%       0.5         1        +0.5         0.1
+
+    """
+}
+
+test "members are listed under their department, wherever they were declared" {
+  report = report_of("""
+    department d2 3
+    department d1 1
+    department d2/zoo 1
+    clerk d1/ann 1
+    clerk d2/bob 2
+    clerk d2/zoo/cy 7
+    """)
+  expect lines_of(report, "d").map(line => line.trim_suffix(" - 0.0 0 0.0 0.0"))
+    == ["d2 75.0%", "d2/zoo 25.0%", "d2/zoo/cy 25.0%", "d2/bob 50.0%", "d1 25.0%", "d1/ann 25.0%"]
+}
+
+test "use goes on fading through idle hours" {
+  report = report_of("{office}hours 3\ntask parks/ann run 1h")
+  expect lines_of(report, "parks/ann") == [
+    "parks/ann 100.0% 100.0% 60.0 60 0.0 43.0",
+    "parks/ann 100.0% - 0.0 0 0.0 21.5",
+    "parks/ann 100.0% - 0.0 0 0.0 10.8",
+    "parks/ann 100.0% 100.0% 60.0 60 0.0 10.8",
+  ]
+}
+
+test "a run lasts until the hour in which its last task ends" {
+  report = report_of("{office}task parks/ann at 119m run 2m")
+  expect lines_of(report, "Hour")
+    == ["Hour 1: 0 busy, 60 idle", "Hour 2: 1 busy, 59 idle", "Hour 3: 1 busy, 59 idle"]
+  expect lines_of(report, "Some").is_empty()
+  expect lines_of(report_of(each("", office)), "Hour").is_empty()
+}
+
+test "a run that's cut short says so" {
+  report = report_of("{office}hours 1\ntask parks/ann {each("run 61m", "at 1h run 1m")}")
+  expect lines_of(report, "Hour").size == 1
+  expect report.ends_with("\nSome tasks hadn't finished when the run ended.\n")
+}
