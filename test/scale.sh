@@ -1,0 +1,55 @@
+#!/bin/sh
+# Runs large scripts through the built program, $PROGRAM. Each takes about a second.
+set -eu
+
+run() { timeout 60 "$PROGRAM" > out; }
+
+# Checks the ticks that an account received over the whole run, which is its last row.
+expect_received() {
+  received=$(awk -v account="$1" '$1 == account { ticks = $5 } END { print ticks }' out)
+  [ "$received" = "$2" ] || { echo "$1: expected $2 ticks, but got $received"; exit 1; }
+}
+
+# Idle accounts cost nothing. Each of these runs once and then rests, so fading them all at every
+# half-life would take 350 billion steps.
+awk 'BEGIN {
+  print "tick 1ms\nhalf-life 1ms\nhours 1\ndepartment d 1\nclerk d/busy 1\ntask d/busy run 1h"
+  for (i = 0; i < 100000; i++) print "clerk d/c" i " 1\ntask d/c" i " run 1ms"
+}' | run
+expect_received d 3600000
+expect_received d/busy 3500000
+
+# Ten thousand clerks are runnable at once, and no two have the same number of tasks.
+awk 'BEGIN {
+  print "tick 1ms\nhalf-life 1m\nhours 1"
+  for (d = 0; d < 100; d++) {
+    print "department d" d " 1"
+    for (c = 0; c < 100; c++) {
+      print "clerk d" d "/c" c " 1\ntask d" d "/c" c " run 1h copies " (100 * d + c + 1)
+    }
+  }
+}' | run
+expect_received d0/c0 360
+expect_received d99/c99 360
+
+# Departments are nested 3,000 deep.
+awk 'BEGIN {
+  path = "d"
+  for (i = 0; i < 3000; i++) { print "department " path " 1"; path = path "/d" }
+  print "clerk " path " 1\ntask " path " run 1h"
+}' | run
+expect_received d 3600
+
+# Every number is the largest that a script allows.
+run <<END
+tick 1ms
+half-life 10000d
+hours 1
+department d 1000000000
+clerk d/flood 1000000000
+clerk d/single 1000000000
+task d/flood run 1ms sleep 10000d repeat 9223372036854775807 copies 9223372036854775807
+task d/single run 10000d
+END
+expect_received d/flood 1800000
+expect_received d/single 1800000
