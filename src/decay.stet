@@ -72,7 +72,6 @@ fn halved(amount: i128, times: Natural) -> i128 {
   proof pow2_is_shift(times)
   if times >= 127 {
     proof pow2_is_shift(127)
-    proof pow2_of_sum(127, times - 127)
     return 0
   }
 

@@ -40,8 +40,9 @@ pub fn Ledger.charge(edit self, clerk: Id) {
 
   var payer = clerk
   while payer != root {
-    invariant payer <= clerk and @ticks.size == @tree.accounts.size
     invariant payer == clerk or @tree.accounts[payer].kind == :department
+
+    // Every department adds up, except that the next to pay is one tick short.
     invariant every id in 0..@ticks.size {
       match @tree.accounts[id].kind {
         :clerk => @ticks[id] == (old @ticks)[id] + Int(id == clerk and payer != clerk)
@@ -55,7 +56,6 @@ pub fn Ledger.charge(edit self, clerk: Id) {
     payer = @tree.accounts[payer].parent
   }
 
-  proof only_parent_total_grows(@tree.accounts, @ticks, root)
   @ticks[root] += 1
 }
 

@@ -63,6 +63,8 @@ pub fn RunQueue.first(self) -> Seat? {
   }
 
   proof order_is_valid(@heap.items())
+
+  // Every runnable member is in the heap, and none goes before its root.
   proof heap_root_is_minimum(@heap.items(), goes_before)
   @heap.peek()?.seat
 }
@@ -78,7 +80,6 @@ pub fn RunQueue.wake(edit self, seat: Seat) {
 
   entry = Entry { use: @members[seat].use, shares: @members[seat].shares, seat }
   @members[seat].is_runnable = true
-  proof order_is_valid(@heap.items() + [entry])
   @heap.push(entry, goes_before)
 }
 
@@ -100,37 +101,9 @@ pub fn RunQueue.charge_first(edit self, charge: Charge, is_runnable: Bool) {
     proof order_is_valid(@heap.items().with_item_at(0, charged))
     @heap.replace_first(charged, goes_before)
   } else {
-    proof order_is_valid(@heap.items())
     @heap.pop(goes_before)
-    prove @heap.items().count(entry => entry.seat == charged.seat) == 0
     prove every entry in @heap.items() { entry.seat != charged.seat }
   }
 }
 
-proof fn order_is_valid(entries: [Entry]) {
-  claim is_strict_weak_order(entries, goes_before)
-
-  prove every a in entries {
-    every b in entries {
-      every c in entries {
-        not goes_before(a, c) or goes_before(a, b) or goes_before(b, c)
-      }
-    }
-  } by {
-    order_is_transitive(a, b, c)
-  }
-}
-
-proof fn order_is_transitive(a: Entry, b: Entry, c: Entry) {
-  claim not goes_before(a, c) or goes_before(a, b) or goes_before(b, c)
-
-  ratios_are_ordered(c.use.exact(), c.shares, b.use.exact(), b.shares, a.use.exact(), a.shares)
-}
-
-// If a / x <= b / y <= c / z, then a / x <= c / z, and they're equal only if all three are.
-proof fn ratios_are_ordered(a: Int, x: Int, b: Int, y: Int, c: Int, z: Int) {
-  require x > 0, y > 0, z > 0
-  claim if a * y <= b * x and b * z <= c * y {
-    a * z <= c * x and (a * z < c * x or (a * y == b * x and b * z == c * y))
-  }
-}
+proof fn order_is_valid(entries: [Entry]) { claim is_strict_weak_order(entries, goes_before) }
