@@ -5,8 +5,9 @@
   isn't: each tick is divided by shares among the accounts that could have used it. The report also
   gives each account's agreed part of the whole server, for anyone who reads it the other way.
 - **Should an account that has been away have the server to itself when it comes back?** The spec
-  says that less remembered use goes first, so here it does, until it has caught up. A busy sibling
-  with equal shares can wait for up to a half-life.
+  says that less remembered use goes first, so here it does, until it has caught up. One such account
+  can keep a busy sibling with equal shares waiting for a half-life, and several, or one with more
+  shares, for longer. A shorter half-life shortens the wait.
 
 ## Rules that must always hold
 1. A department's charged ticks equal the sum of its clerks' ticks.
@@ -16,3 +17,15 @@
 5. Past use fades at the set rate, and an idle account costs the scheduler nothing.
 6. The processor never idles while a task could run, and each tick that it runs is charged to
    exactly one clerk.
+
+## Other rules
+- Siblings with exactly the same use per share go in the order in which they were declared.
+- Use that has faded to 0.0 in the report still counts against an account that has never run.
+- A task that starts or wakes joins the back of its clerk's line. Those that do so on the same tick
+  join in the script's order.
+- A task doesn't sleep after its last burst.
+- With `hours`, the run lasts that long even if the tasks finish early. If they don't finish, the
+  report's last line says so, and the exit code is still 0.
+- Every account is in every table, even when it's idle. A department may be empty.
+- A setting, an account or a task's option that's given twice is refused. Only a script's first
+  mistake is reported, and nothing is run.
