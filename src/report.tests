@@ -1,9 +1,9 @@
 const office = "tick 1m\ndepartment parks 1\nclerk parks/ann 1\n"
 
 fn report_of(text: Str) -> Text {
-  var report = ""
-  write(script.parse(text), piece => report.add(piece))
-  report
+  var report = List<u8>()
+  write(script.parse(text), piece => report.extend(piece))
+  report.utf8_lossy()
 }
 
 // Returns the lines that begin with a prefix, without the padding between their columns.

@@ -1,0 +1,172 @@
+// Lays out the report's tables. Most accounts are idle in most hours, so every row starts as a copy
+// of an idle one, and any other figures are written over its zeros.
+import unicode
+import ./tree { Id, Tree }
+
+// How much of the report is gathered for each write.
+const piece_bytes = 64 << 10
+
+const gap = 2
+const agreed_width = "agreed".size  // That's as wide as "100.0%".
+
+// What a table says of one account. `entitled` and `remembered` are in tenths of a tick.
+pub data Figures { received: Int = 0, entitled: Int = 0, remembered: Int = 0 }
+
+data Row { id: Id, label_end: Size }
+
+// A row's label is its account and agreed columns, which are the same in every table.
+pub type Tables { account_width: Size, labels: List<u8>, rows: List<Row>, unwritten: List<u8> }
+
+// Where each of the other columns ends, counting from the end of the label.
+data Columns { got: Size, entitled: Size, received: Size, difference: Size, remembered: Size }
+
+pub fn Tables.new(tree: Tree) -> Tables {
+  var account_width: Size = "account".size
+  for account in tree.accounts {
+    account_width = max(account_width, unicode.display_width(account.path))
+  }
+
+  agreed = tree.agreed_fractions()
+  var labels = List<u8>(), rows = List<Row>()
+  for id in tree.outline() {
+    path = tree.accounts[id].path
+    labels.extend(path)
+    labels.grow_by(account_width - unicode.display_width(path) + gap + agreed_width, ' ')
+    end = labels.size
+    put_percentage(edit labels, end, percent_in_tenths(agreed[id]))
+    rows.push(Row { id, label_end: end })
+  }
+
+  Tables { account_width, labels, rows, unwritten: [] }
+}
+
+pub fn Tables.add_text(edit self, text: Str) { @unwritten.extend(text) }
+
+// Adds a table, with each account's figures at its id, and passes on each piece that's full.
+pub fn Tables.add<E>(edit self, figures: [Figures], busy_ticks: Int, emit: fn([u8]) fails E) {
+  columns = Columns.to_fit(figures[1..], busy_ticks, has_rows: not @rows.is_empty())
+  @add_text("{"account".pad_end(@account_width + gap)}agreed{columns.headings()}\n")
+
+  idle = columns.idle_cells(busy_ticks)
+  var label_start: Size = 0
+  for position in 0..@rows.size {
+    row = @rows[position]
+    @unwritten.extend(@labels[label_start..row.label_end])
+    label_start = row.label_end
+    start = @unwritten.size
+    @unwritten.extend(idle)
+    if figures[row.id] != Figures {} {
+      columns.put(edit @unwritten[start..], figures[row.id], busy_ticks)
+    }
+
+    if @unwritten.size >= piece_bytes { @flush(emit) }
+  }
+}
+
+pub fn Tables.flush<E>(edit self, emit: fn([u8]) fails E) {
+  emit(@unwritten)
+  @unwritten.clear()
+}
+
+fn Figures.difference(self) -> Int { 10 * @received - @entitled }
+
+// Makes each column as wide as its heading or its widest cell.
+fn Columns.to_fit(figures: [Figures], busy_ticks: Int, has_rows: Bool) -> Columns {
+  var most = Figures {}, most_difference = 0
+  for one in figures {
+    most.received = max(most.received, one.received)
+    most.entitled = max(most.entitled, one.entitled)
+    most.remembered = max(most.remembered, one.remembered)
+    most_difference = max(most_difference, one.difference().abs())
+  }
+
+  got_width = if busy_ticks > 0 and has_rows {
+    tenths_width(got_in_tenths(most.received, busy_ticks)) + "%".size
+  } else {
+    "got".size
+  }
+
+  got = gap + got_width
+  entitled = got + gap + max("entitled".size, tenths_width(most.entitled))
+  received = entitled + gap + max("received".size, digit_count(most.received))
+  difference = received + gap + max("difference".size, "+".size + tenths_width(most_difference))
+  remembered = difference + gap + max("remembered".size, tenths_width(most.remembered))
+  Columns { got, entitled, received, difference, remembered }
+}
+
+fn Columns.headings(self) -> Text {
+  "got".pad_start(@got)
+    + "entitled".pad_start(@entitled - @got)
+    + "received".pad_start(@received - @entitled)
+    + "difference".pad_start(@difference - @received)
+    + "remembered".pad_start(@remembered - @difference)
+}
+
+fn Columns.idle_cells(self, busy_ticks: Int) -> List<u8> {
+  var cells = List<u8>.filled(@remembered, ' ')
+  @put(edit cells, Figures {}, busy_ticks)
+  cells.push('\n')
+  cells
+}
+
+// Writes an account's figures over blank or idle cells.
+fn Columns.put(self, edit cells: [u8], figures: Figures, busy_ticks: Int) {
+  if busy_ticks == 0 {
+    cells[@got - 1] = '-'
+  } else {
+    put_percentage(edit cells, @got, got_in_tenths(figures.received, busy_ticks))
+  }
+
+  _ = put_tenths(edit cells, @entitled, figures.entitled)
+  _ = put_digits(edit cells, @received, figures.received)
+  difference = figures.difference()
+  start = put_tenths(edit cells, @difference, difference.abs())
+  cells[start - 1] = if difference > 0 { '+' } else if difference < 0 { '-' } else { ' ' }
+  _ = put_tenths(edit cells, @remembered, figures.remembered)
+}
+
+fn got_in_tenths(received: Int, busy_ticks: Int) -> Int {
+  percent_in_tenths(F64(received) / F64(busy_ticks))
+}
+
+// Rounds as `to_fixed` does, from the float's exact value. Multiplying it by ten would round twice.
+fn percent_in_tenths(fraction: F64) -> Int {
+  require 0.0 <= fraction <= 1.0
+
+  bits = (100.0 * fraction).bits()
+  binary_places = 1075 - Int(bits >> 52)
+  if binary_places >= 63 { return 0 }
+
+  mantissa = Int(bits & ((1 << 52) - 1)) + (1 << 52)
+  (10 * mantissa + (1 << (binary_places - 1))) >> binary_places
+}
+
+fn digit_count(number: Int) -> Size { max(number, 1).ilog10() + 1 }
+
+fn tenths_width(tenths: Int) -> Size { digit_count(tenths / 10) + ".0".size }
+
+fn put_percentage(edit cells: [u8], end: Size, tenths: Int) {
+  cells[end - 1] = '%'
+  _ = put_tenths(edit cells, end - 1, tenths)
+}
+
+inline fn put_tenths(edit cells: [u8], end: Size, tenths: Int) -> Size {
+  require tenths >= 0
+
+  cells[end - 1] = '0' + u8(tenths % 10)
+  cells[end - 2] = '.'
+  put_digits(edit cells, end - 2, tenths / 10)
+}
+
+// Writes a number just before `end`, and returns where it starts.
+inline fn put_digits(edit cells: [u8], end: Size, number: Int) -> Size {
+  require number >= 0
+
+  var start = end, rest = u64(number)
+  loop {
+    start -= 1
+    cells[start] = '0' + u8(rest % 10)
+    rest /= 10
+    if rest == 0 { return start }
+  }
+}

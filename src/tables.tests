@@ -1,0 +1,94 @@
+import random
+import unicode { Align }
+import ./script
+
+const alignments: List<Align> = [:left, :right, :right, :right, :right, :right, :right]
+
+// The plain way to make a table, from a text for each cell.
+pub fn plain_table(city: Tree, figures: [Figures], busy_ticks: Int) -> Text {
+  agreed = city.agreed_fractions()
+  var rows: List<List<Text>> = [
+    ["account", "agreed", "got", "entitled", "received", "difference", "remembered"],
+  ]
+  for id in city.outline() {
+    Figures { received, entitled, remembered } = figures[id]
+    difference = received * 10 - entitled
+    sign = if difference > 0 { "+" } else if difference < 0 { "-" } else { "" }
+    rows.push([
+      city.accounts[id].path,
+      percentage(agreed[id]),
+      if busy_ticks == 0 { "-" } else { percentage(F64(received) / F64(busy_ticks)) },
+      tenths_text(entitled),
+      "{received}",
+      "{sign}{tenths_text(difference.abs())}",
+      tenths_text(remembered),
+    ])
+  }
+
+  unicode.format_table(rows, alignments)
+}
+
+fn percentage(fraction: F64) -> Text { "{(100.0 * fraction).to_fixed(1)}%" }
+
+fn tenths_text(tenths: Int) -> Text { "{tenths / 10}.{tenths % 10}" }
+
+fn table_of(city: Tree, figures: [Figures], busy_ticks: Int) -> Text {
+  var tables = Tables.new(city), written = List<u8>()
+  tables.add(figures, busy_ticks, piece => written.extend(piece))
+  tables.flush(piece => written.extend(piece))
+  written.utf8_lossy()
+}
+
+fn any_number(edit rng: random.Rng) -> Int { rng.below(Int(10).pow(rng.below(15))) }
+
+test "a table is the plain one, whatever the widths of its figures" (seed: u32) {
+  var rng = random.new(seed), text = ""
+  for n in 0..rng.below(4) {
+    text.add("department {"d".repeat(1 + 4 * n)} {1 + rng.below(99)}\n")
+  }
+
+  city = script.parse(text).tree
+  busy_ticks = any_number(edit rng)
+  figures = city.accounts.map(_ => Figures {
+    received: min(any_number(edit rng), busy_ticks),
+    entitled: any_number(edit rng),
+    remembered: any_number(edit rng),
+  })
+
+  expect table_of(city, figures, busy_ticks) == plain_table(city, figures, busy_ticks)
+}
+
+fn expect_plain_layout(name: Str) {
+  city = script.parse("department {name} 1\nclerk {name}/{name}{name} 1").tree catch _ { return }
+  figures = List.filled(3, Figures {})
+  expect table_of(city, figures, 1) == plain_table(city, figures, 1)
+}
+
+test "wide and invisible characters in names keep the columns straight" {
+  expect_plain_layout(
+    each("é", "公园管理局", "e\u{301}", "\u{301}", "a\u{200b}", "a\u{a0}", "\u{200e}")
+  )
+  expect_plain_layout(each("👩\u{200d}🚒", "❤\u{fe0f}", "🇳🇴", "\u{61c}", "\u{2066}", "\u{fffd}"))
+}
+
+test "any name that a script allows is laid out the plain way" (name: Text) {
+  if not name.contains("#") and not name.contains("\n") { expect_plain_layout(name) }
+}
+
+test "a table that's longer than a piece loses nothing" {
+  names = List.filled_by(80, n => "department {"d".repeat(1000)}{n} 1")
+  city = script.parse(names.join("\n")).tree
+  figures = List.filled_by(city.accounts.size, id => Figures { received: id })
+  expect table_of(city, figures, 100) == plain_table(city, figures, 100)
+}
+
+test "percentages that are at or near a tie round as `to_fixed` does" {
+  for whole in [2000, 1600, 7] {
+    for part in 0..=whole {
+      fraction = F64(part) / F64(whole)
+      expect "{tenths_text(percent_in_tenths(fraction))}%" == percentage(fraction)
+    }
+  }
+
+  expect percent_in_tenths(each(0.0, 1e-310, 1e-9, 0.00049)) == 0
+}
