@@ -1,3 +1,7 @@
+import random
+import ./plain { plain_report }
+
+const example: [u8] = embed "../examples/city.txt"
 const office = "tick 1m\ndepartment parks 1\nclerk parks/ann 1\n"
 
 fn report_of(text: Str) -> Text {
@@ -80,4 +84,52 @@ test "a run that's cut short says so" {
   report = report_of("{office}hours 1\ntask parks/ann {each("run 61m", "at 1h run 1m")}")
   expect lines_of(report, "Hour").size == 1
   expect report.ends_with("\nSome tasks hadn't finished when the run ended.\n")
+}
+
+fn one_of(edit rng: random.Rng, choices: [Int]) -> Int { choices[rng.below(choices.size)] }
+
+// Makes a script with nested, empty and crowded departments, idle clerks, shares that are equal or
+// far apart, and tasks that often start or wake together.
+fn random_script(seed: u32) -> Text {
+  var rng = random.new(seed)
+  tick = one_of(edit rng, [1, 1000, 10_000, 60_000, 1_800_000])
+  half_life = one_of(edit rng, [1, 7, 60, 400, 5000, 400_000])
+  var text = "tick {tick}ms\nhalf-life {tick * half_life}ms\n"
+  if tick > 1000 or rng.below(2) == 0 { text.add("hours {1 + rng.below(4)}\n") }
+
+  most_shares = one_of(edit rng, [1, 4, 100, tree.max_shares])
+  var departments: List<Text> = ["d"], clerks: List<Text> = ["d/c"]
+  text.add("department d 1\nclerk d/c {most_shares}\n")
+  for n in 0..one_of(edit rng, [3, 12, 60]) {
+    parent = departments[rng.below(1 + rng.below(departments.size))]
+    shares = 1 + rng.below(most_shares)
+    if rng.below(5) == 0 {
+      path = if rng.below(2) == 0 { "d{n}" } else { "{parent}/d{n}" }
+      text.add("department {path} {shares}\n")
+      departments.push(path)
+    } else {
+      text.add("clerk {parent}/c{n} {shares}\n")
+      clerks.push("{parent}/c{n}")
+    }
+  }
+
+  long = 3_600_000 / tick / 3
+  for _ in 0..rng.below(2 * clerks.size) {
+    text.add("task {clerks[rng.below(clerks.size)]} run {tick * (1 + rng.below(12))}ms")
+    text.add(" at {tick * one_of(edit rng, [0, 0, 5, 40, long, 3 * long])}ms")
+    text.add(" sleep {tick * one_of(edit rng, [0, 1, 9, 70, 300, long])}ms")
+    text.add(" repeat {1 + rng.below(4)} copies {one_of(edit rng, [1, 1, 1, 2, 5])}\n")
+  }
+
+  text
+}
+
+test "the report is the plain program's, byte for byte" (seed: u32) {
+  text = random_script(seed)
+  expect report_of(text) == plain_report(script.parse(text))
+}
+
+test "the example's report is the plain program's" {
+  text = example.utf8_lossy()
+  expect report_of(text) == plain_report(script.parse(text))
 }

@@ -1,36 +1,6 @@
 import random
-import unicode { Align }
+import ./plain { percentage, plain_table, tenths_text }
 import ./script
-
-const alignments: List<Align> = [:left, :right, :right, :right, :right, :right, :right]
-
-// The plain way to make a table, from a text for each cell.
-pub fn plain_table(city: Tree, figures: [Figures], busy_ticks: Int) -> Text {
-  agreed = city.agreed_fractions()
-  var rows: List<List<Text>> = [
-    ["account", "agreed", "got", "entitled", "received", "difference", "remembered"],
-  ]
-  for id in city.outline() {
-    Figures { received, entitled, remembered } = figures[id]
-    difference = received * 10 - entitled
-    sign = if difference > 0 { "+" } else if difference < 0 { "-" } else { "" }
-    rows.push([
-      city.accounts[id].path,
-      percentage(agreed[id]),
-      if busy_ticks == 0 { "-" } else { percentage(F64(received) / F64(busy_ticks)) },
-      tenths_text(entitled),
-      "{received}",
-      "{sign}{tenths_text(difference.abs())}",
-      tenths_text(remembered),
-    ])
-  }
-
-  unicode.format_table(rows, alignments)
-}
-
-fn percentage(fraction: F64) -> Text { "{(100.0 * fraction).to_fixed(1)}%" }
-
-fn tenths_text(tenths: Int) -> Text { "{tenths / 10}.{tenths % 10}" }
 
 fn table_of(city: Tree, figures: [Figures], busy_ticks: Int) -> Text {
   var tables = Tables.new(city), written = List<u8>()

@@ -1,0 +1,208 @@
+// The program as it was before it was tuned. It runs one tick at a time on the whole tree, and
+// makes a text for each cell. Unlike the model in model.tests, it rounds just as the real program
+// has to, so their reports can be compared byte for byte.
+import unicode { Align }
+import ./decay
+import ./scheduler { Scheduler }
+import ./script { Script }
+import ./tables { Figures }
+import ./tree { Id, Tree, root }
+import ./workload { Task }
+
+const alignments: List<Align> = [:left, :right, :right, :right, :right, :right, :right]
+const whole_tick = i128(1) << 64
+
+data Job { task: Size, copies: Int, ticks_left: Int, bursts_left: Int }
+data Sleeper { wakes_at: Int, job: Job }
+
+pub data Books {
+  received: Int = 0,
+  earned: i128 = 0,
+  is_runnable: Bool = false,
+  runnable_shares: Int = 0,
+  per_share: i128 = 0,
+  parent_per_share: i128 = 0,
+}
+
+pub data Plain {
+  tree: Tree,
+  tasks: List<Task>,
+  now: Int = 0,
+  scheduler: Scheduler,
+  sleepers: Heap<Sleeper>,
+  ready: List<Deque<Job>>,
+  books: List<Books>,
+}
+
+fn wakes_before(a: Sleeper, b: Sleeper) -> Bool {
+  (a.wakes_at, a.job.task) < (b.wakes_at, b.job.task)
+}
+
+pub fn Plain.new(tree: Tree, tasks: [Task], half_life: Int) -> Plain {
+  var sleepers = Heap<Sleeper>()
+  for index, task in tasks {
+    job = Job { task: index, copies: task.copies, ticks_left: task.run, bursts_left: task.repeat }
+    sleepers.push(Sleeper { wakes_at: task.start, job }, wakes_before)
+  }
+
+  Plain {
+    tree,
+    tasks,
+    scheduler: Scheduler.new(tree, half_life),
+    sleepers,
+    ready: List.filled(tree.accounts.size, Deque<Job>()),
+    books: List.filled(tree.accounts.size, Books {}),
+  }
+}
+
+pub fn Plain.run_until(edit self, end: Int) {
+  while @now < end {
+    while @sleepers.peek()?.wakes_at == @now {
+      sleeper = @sleepers.pop(wakes_before) else panic("a sleeper is due")
+      clerk = @tasks[sleeper.job.task].clerk
+      if @ready[clerk].is_empty() {
+        @scheduler.wake(clerk)
+        @set_runnable(clerk, true)
+      }
+
+      @ready[clerk].push_back(sleeper.job)
+    }
+
+    if @scheduler.has_runnable() {
+      @run_tick()
+    } else {
+      @now = min(@sleepers.peek()?.wakes_at else end, end)
+    }
+  }
+
+  for id in 0..@books.size { @catch_up(id) }
+}
+
+fn Plain.run_tick(edit self) {
+  var chosen = root
+  @scheduler.run_tick(@now, clerk => {
+    chosen = clerk
+    edit ready = @ready[clerk]
+    first = ready.pop_front() else panic("only a clerk with a ready task is scheduled")
+    if first.copies > 1 { ready.push_front(Job { ..first, copies: first.copies - 1 }) }
+
+    job = Job { ..first, copies: 1, ticks_left: first.ticks_left - 1 }
+    if job.ticks_left > 0 {
+      ready.push_back(job)
+    } else if job.bursts_left > 1 {
+      task = @tasks[job.task]
+      next = Job { ..job, ticks_left: task.run, bursts_left: job.bursts_left - 1 }
+      @sleepers.push(Sleeper { wakes_at: @now + 1 + task.sleep, job: next }, wakes_before)
+    }
+
+    not ready.is_empty()
+  })
+
+  @now += 1
+  if @ready[chosen].is_empty() { @set_runnable(chosen, false) }
+  @books[root].received += 1
+  while chosen != root {
+    @books[chosen].received += 1
+    chosen = @tree.accounts[chosen].parent
+  }
+}
+
+fn Plain.set_runnable(edit self, id: Id, is_runnable: Bool) {
+  @catch_up(id)
+  if @books[id].is_runnable == is_runnable { return }
+
+  @books[id].is_runnable = is_runnable
+  if id == root { return }
+
+  account = @tree.accounts[id]
+  @books[account.parent].runnable_shares += if is_runnable {
+    account.shares
+  } else {
+    -account.shares
+  }
+
+  @set_runnable(account.parent, @books[account.parent].runnable_shares > 0)
+}
+
+fn Plain.catch_up(edit self, id: Id) {
+  account = @tree.accounts[id]
+  if id != root { @catch_up(account.parent) }
+
+  parent_per_share = if id == root { whole_tick * @now } else { @books[account.parent].per_share }
+  edit books = @books[id]
+  if books.is_runnable {
+    gain = (parent_per_share - books.parent_per_share) * account.shares
+    books.earned += gain
+    if books.runnable_shares > 0 { books.per_share += gain / books.runnable_shares }
+  }
+
+  books.parent_per_share = parent_per_share
+}
+
+fn Plain.is_finished(self) -> Bool { not @scheduler.has_runnable() and @sleepers.is_empty() }
+
+pub fn plain_report(script: Script) -> Text {
+  var plain = Plain.new(script.tree, script.tasks, script.half_life), hour = 0
+  var report = "Times are in ticks of {script.duration_text(1)}. "
+  report.add("Remembered use halves every {script.duration_text(script.half_life)}.\n")
+
+  start = copy plain
+  while (if script.hours is some(hours) { hour < hours } else { not plain.is_finished() }) {
+    hour += 1
+    previous = copy plain
+    plain.run_until(hour * script.ticks_per_hour())
+    report.add(period_text("Hour {hour}", previous, plain))
+  }
+
+  report.add(period_text("Whole run", start, plain))
+  if not plain.is_finished() {
+    report.add("\nSome tasks hadn't finished when the run ended.\n")
+  }
+
+  report
+}
+
+fn period_text(title: Str, start: Plain, end: Plain) -> Text {
+  figures = List.filled_by(end.books.size, id => Figures {
+    received: end.books[id].received - start.books[id].received,
+    entitled: to_tenths(end.books[id].earned - start.books[id].earned, whole_tick),
+    remembered: if id == root {
+      0
+    } else {
+      to_tenths(end.scheduler.remembered(id, end.now), decay.one_tick)
+    },
+  })
+
+  busy = figures[root].received
+  table = plain_table(end.tree, figures, busy)
+  "\n{title}: {busy} busy, {end.now - start.now - busy} idle\n{table}"
+}
+
+fn to_tenths(fixed_point: i128, one: i128) -> Int { Int((fixed_point * 10 + one / 2) / one) }
+
+pub fn plain_table(city: Tree, figures: [Figures], busy_ticks: Int) -> Text {
+  agreed = city.agreed_fractions()
+  var rows: List<List<Text>> = [
+    ["account", "agreed", "got", "entitled", "received", "difference", "remembered"],
+  ]
+  for id in city.outline() {
+    Figures { received, entitled, remembered } = figures[id]
+    difference = received * 10 - entitled
+    sign = if difference > 0 { "+" } else if difference < 0 { "-" } else { "" }
+    rows.push([
+      city.accounts[id].path,
+      percentage(agreed[id]),
+      if busy_ticks == 0 { "-" } else { percentage(F64(received) / F64(busy_ticks)) },
+      tenths_text(entitled),
+      "{received}",
+      "{sign}{tenths_text(difference.abs())}",
+      tenths_text(remembered),
+    ])
+  }
+
+  unicode.format_table(rows, alignments)
+}
+
+pub fn percentage(fraction: F64) -> Text { "{(100.0 * fraction).to_fixed(1)}%" }
+
+pub fn tenths_text(tenths: Int) -> Text { "{tenths / 10}.{tenths % 10}" }
