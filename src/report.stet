@@ -5,23 +5,31 @@ import ./processor { Processor, Reading }
 import ./script { Script }
 import ./tables { Figures, Tables }
 import ./tree { root }
+import ./workload { Task }
 
 // The totals at one time, with a reading for each account.
 data Snapshot { tick: Int, busy_ticks: Int, readings: List<Reading> }
 
 // Passes each table to `emit` as soon as it's ready, so a long report is never held in memory.
 pub fn write<E>(script: Script, emit: fn([u8]) fails E) {
-  var tables = Tables.new(script.tree)
-  var processor = Processor.new(script.tree, script.tasks, script.half_life)
+  // An account with no task below it never runs or earns anything, so it isn't simulated.
+  (active, active_ids) = script.tree.pruned_to(script.tasks.map(task => task.clerk))
+  tasks = script.tasks.map(task => Task {
+    ..task,
+    clerk: active_ids[task.clerk] else panic("a clerk with a task is kept"),
+  })
+
+  var tables = Tables.new(script.tree, active_ids)
+  var processor = Processor.new(active, tasks, script.half_life)
   tables.add_text("Times are in ticks of {script.duration_text(1)}. ")
   tables.add_text("Remembered use halves every {script.duration_text(script.half_life)}.\n")
 
-  start = snapshot(edit processor, script.tree.accounts.size)
+  start = snapshot(edit processor, active.accounts.size)
   var latest = copy start, hour = 0
   while not is_over(script, processor, hour) {
     hour += 1
     processor.run_until(hour * script.ticks_per_hour())
-    previous = replace(edit latest, snapshot(edit processor, script.tree.accounts.size))
+    previous = replace(edit latest, snapshot(edit processor, active.accounts.size))
     add_period(edit tables, "Hour {hour}", previous, latest, emit)
     tables.flush(emit)
   }

@@ -12,7 +12,7 @@ const agreed_width = "agreed".size  // That's as wide as "100.0%".
 // What a table says of one account. `entitled` and `remembered` are in tenths of a tick.
 pub data Figures { received: Int = 0, entitled: Int = 0, remembered: Int = 0 }
 
-data Row { id: Id, label_end: Size }
+data Row { figures_at: Id?, label_end: Size }
 
 // A row's label is its account and agreed columns, which are the same in every table.
 pub type Tables { account_width: Size, labels: List<u8>, rows: List<Row>, unwritten: List<u8> }
@@ -20,7 +20,8 @@ pub type Tables { account_width: Size, labels: List<u8>, rows: List<Row>, unwrit
 // Where each of the other columns ends, counting from the end of the label.
 data Columns { got: Size, entitled: Size, received: Size, difference: Size, remembered: Size }
 
-pub fn Tables.new(tree: Tree) -> Tables {
+// `figures_at` says where each account's figures will be. It's none for one that's always idle.
+pub fn Tables.new(tree: Tree, figures_at: [Id?]) -> Tables {
   var account_width: Size = "account".size
   for account in tree.accounts {
     account_width = max(account_width, unicode.display_width(account.path))
@@ -34,7 +35,7 @@ pub fn Tables.new(tree: Tree) -> Tables {
     labels.grow_by(account_width - unicode.display_width(path) + gap + agreed_width, ' ')
     end = labels.size
     put_percentage(edit labels, end, percent_in_tenths(agreed[id]))
-    rows.push(Row { id, label_end: end })
+    rows.push(Row { figures_at: figures_at[id], label_end: end })
   }
 
   Tables { account_width, labels, rows, unwritten: [] }
@@ -42,7 +43,7 @@ pub fn Tables.new(tree: Tree) -> Tables {
 
 pub fn Tables.add_text(edit self, text: Str) { @unwritten.extend(text) }
 
-// Adds a table, with each account's figures at its id, and passes on each piece that's full.
+// Adds a table, and passes on each piece that's full. The first figures are the root's.
 pub fn Tables.add<E>(edit self, figures: [Figures], busy_ticks: Int, emit: fn([u8]) fails E) {
   columns = Columns.to_fit(figures[1..], busy_ticks, has_rows: not @rows.is_empty())
   @add_text("{"account".pad_end(@account_width + gap)}agreed{columns.headings()}\n")
@@ -55,8 +56,8 @@ pub fn Tables.add<E>(edit self, figures: [Figures], busy_ticks: Int, emit: fn([u
     label_start = row.label_end
     start = @unwritten.size
     @unwritten.extend(idle)
-    if figures[row.id] != Figures {} {
-      columns.put(edit @unwritten[start..], figures[row.id], busy_ticks)
+    if row.figures_at is some(at) {
+      columns.put(edit @unwritten[start..], figures[at], busy_ticks)
     }
 
     if @unwritten.size >= piece_bytes { @flush(emit) }

@@ -3,7 +3,8 @@ import ./plain { percentage, plain_table, tenths_text }
 import ./script
 
 fn table_of(city: Tree, figures: [Figures], busy_ticks: Int) -> Text {
-  var tables = Tables.new(city), written = List<u8>()
+  figures_at: List<Id?> = List.filled_by(figures.size, id => id)
+  var tables = Tables.new(city, figures_at), written = List<u8>()
   tables.add(figures, busy_ticks, piece => written.extend(piece))
   tables.flush(piece => written.extend(piece))
   written.utf8_lossy()

@@ -42,6 +42,32 @@ pub fn Tree.outline(self) -> List<Id> {
   outline
 }
 
+// Returns a tree of just these clerks and the departments above them, without their paths, and the
+// id in it of each account that was kept. Siblings keep their order, and get consecutive ids.
+pub fn Tree.pruned_to(self, clerks: [Id]) -> (Tree, List<Id?>) {
+  var is_kept = List.filled(@accounts.size, false), kept = List<Id>()
+  for clerk in clerks { is_kept[clerk] = true }
+  for id in reverse 1..@accounts.size {
+    if not is_kept[id] { continue }
+    is_kept[@accounts[id].parent] = true
+    kept.push(id)
+  }
+
+  kept.reverse()
+  kept.sort_by_int(id => @accounts[id].parent)
+
+  var pruned = Tree.new(), new_ids = List<Id?>.filled(@accounts.size, none)
+  new_ids[root] = root
+  for id in kept {
+    account = @accounts[id]
+    parent = new_ids[account.parent] else panic("a department is sorted ahead of its members")
+    new_ids[id] =
+      pruned.add(Account { path: "", kind: account.kind, shares: account.shares, parent })
+  }
+
+  (pruned, new_ids)
+}
+
 // Returns the fraction of the whole server that each account's shares stand for.
 pub fn Tree.agreed_fractions(self) -> List<F64> {
   var issued = List.filled(@accounts.size, 0)
