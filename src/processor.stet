@@ -15,7 +15,7 @@ pub type Processor {
 // An account's totals so far. The last two are in the fixed points of their own modules.
 pub data Reading { received: Int = 0, entitled: i128 = 0, remembered: i128 = 0 }
 
-pub fn Processor.new(tree: Tree, take tasks: List<Task>, half_life: HalfLife) -> Processor {
+pub fn Processor.new(tree: Tree, tasks: [Task], half_life: HalfLife) -> Processor {
   Processor {
     now: 0,
     scheduler: Scheduler.new(tree, half_life),
@@ -55,7 +55,7 @@ pub fn Processor.reading(edit self, id: Id) -> Reading {
 
 fn Processor.run_tick(edit self) {
   @scheduler.run_tick(@now, clerk => {
-    is_runnable = @workload.run(clerk, @now)
+    is_runnable = @workload.run(clerk, 1, @now + 1)
     if not is_runnable { @entitlements.stop(clerk, @now + 1) }
     is_runnable
   })

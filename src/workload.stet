@@ -1,4 +1,8 @@
 // The scripted tasks as they run: which are asleep, and whose turn it is among each clerk's own.
+//
+// Whose turn it is only matters when a burst ends or a task joins the line. So each clerk has a
+// plan, a number of ticks of which only the last can end a burst, and a tick just counts it down.
+// The turns are taken all at once, when the plan runs out or the line changes.
 import ./decay { Natural }
 import ./tree { Id }
 
@@ -15,27 +19,75 @@ pub data Task {
   copies: Positive = 1,
 }
 
-// Copies of one task that have got equally far. A copy is only split off when it first runs, so
-// those that are still waiting take no memory.
-data Job { task: Size, copies: Positive, ticks_left: Natural, bursts_left: Positive }
+// A plan looks no further than this, so a long line is as cheap to join as a short one.
+const jobs_in_plan = 8
 
-data Sleeper { wakes_at: Natural, job: Job }
+// A plan that would be longer is made in several parts, which keeps its sums from overflowing.
+const longest_plan = 1 << 50
 
-pub type Workload { tasks: List<Task>, sleepers: Heap<Sleeper>, ready: List<Deque<Job>> }
+// A position in `Workload.jobs`, whose first item isn't used.
+type JobId = u32
+const no_job: JobId = 0
 
-// Copies of a task fall asleep at different ticks, so this order has no ties.
-fn wakes_before(a: Sleeper, b: Sleeper) -> Bool {
-  (a.wakes_at, a.job.task) < (b.wakes_at, b.job.task)
+// Copies of one task that have got equally far, and are next to each other in their clerk's line.
+data Job {
+  task: Size,
+  clerk: Id,
+  run: Natural,
+  sleep: Natural,
+  copies: Natural,
+  ticks_left: Natural,
+  bursts_left: Natural,
+  next: JobId = no_job,
 }
 
-pub fn Workload.new(take tasks: List<Task>, account_count: Size) -> Workload {
-  var sleepers = Heap<Sleeper>()
-  for index, task in tasks {
-    job = Job { task: index, copies: task.copies, ticks_left: task.run, bursts_left: task.repeat }
-    sleepers.push(Sleeper { wakes_at: task.start, job }, wakes_before)
+// A clerk's ready jobs, as they stood when the plan was made.
+data Line {
+  first: JobId = no_job,
+  last: JobId = no_job,
+  planned: Natural = 0,
+  countdown: Natural = 0,  // The ticks of the plan that haven't been run.
+  round: Natural = 0,      // If the plan goes round the line, the ticks that one round takes.
+}
+
+data Sleeper { wakes_at: Natural, task: Size, job: JobId }
+
+pub type Workload {
+  jobs: List<Job>,
+  unused: List<JobId>,
+  lines: List<Line>,
+  sleepers: Heap<Sleeper>,
+}
+
+// Copies of a task fall asleep at different ticks, so this order has no ties.
+fn wakes_before(a: Sleeper, b: Sleeper) -> Bool { (a.wakes_at, a.task) < (b.wakes_at, b.task) }
+
+pub fn Workload.new(tasks: [Task], account_count: Size) -> Workload {
+  var workload = Workload {
+    jobs: [Job.of(0, Task { clerk: 0, run: 1 })],
+    unused: [],
+    lines: List.filled(account_count, Line {}),
+    sleepers: Heap(),
   }
 
-  Workload { tasks, sleepers, ready: List.filled(account_count, Deque<Job>()) }
+  workload.jobs.reserve(tasks.size)
+  for index, task in tasks {
+    workload.sleep_until(workload.add(Job.of(index, task)), task.start)
+  }
+
+  workload
+}
+
+fn Job.of(index: Size, task: Task) -> Job {
+  Job {
+    task: index,
+    clerk: task.clerk,
+    run: task.run,
+    sleep: task.sleep,
+    copies: task.copies,
+    ticks_left: task.run,
+    bursts_left: task.repeat,
+  }
 }
 
 // Returns the next tick at which a task starts or wakes.
@@ -45,30 +97,139 @@ pub fn Workload.next_wake(self) -> Natural? { @sleepers.peek()?.wakes_at }
 pub fn Workload.wake_due(edit self, tick: Natural, on_runnable: fn(Id)) {
   while @next_wake() is some(due) and due <= tick {
     sleeper = @sleepers.pop(wakes_before) else panic("a sleeper is due")
-    clerk = @tasks[sleeper.job.task].clerk
-    if @ready[clerk].is_empty() { on_runnable(clerk) }
-    @ready[clerk].push_back(sleeper.job)
+    clerk = @jobs[sleeper.job].clerk
+    if @wake(sleeper.job) { on_runnable(clerk) }
   }
 }
 
-// Gives a tick to the next of a clerk's tasks, and returns whether any of them is still ready.
-pub fn Workload.run(edit self, clerk: Id, tick: Natural) -> Bool {
-  edit ready = @ready[clerk]
-  var job = take_one_copy(edit ready)
-  job.ticks_left -= 1
-  if job.ticks_left > 0 {
-    ready.push_back(job)
-  } else if job.bursts_left > 1 {
-    task = @tasks[job.task]
-    next = Job { ..job, ticks_left: task.run, bursts_left: job.bursts_left - 1 }
-    @sleepers.push(Sleeper { wakes_at: tick + 1 + task.sleep, job: next }, wakes_before)
+// Gives a clerk some ticks of their plan, which end at `end`. Returns whether they have more to
+// run.
+pub inline fn Workload.run(edit self, clerk: Id, ticks: Natural, end: Natural) -> Bool {
+  edit line = @lines[clerk]
+  line.countdown -= ticks
+  if line.countdown > 0 { return true }
+
+  id = line.first
+  if line.round == 1 and line.planned == @jobs[id].ticks_left {
+    line.first = no_job
+    @end_burst(id, end)
+    return false
   }
 
-  not ready.is_empty()
+  @take_turns(clerk, end)
+  @plan(clerk)
+  true
 }
 
-fn take_one_copy(edit ready: Deque<Job>) -> Job {
-  job = ready.pop_front() else panic("only a clerk with a ready task is scheduled")
-  if job.copies > 1 { ready.push_front(Job { ..job, copies: job.copies - 1 }) }
-  Job { ..job, copies: 1 }
+// Puts a job at the back of its clerk's line, and returns whether that was empty.
+inline fn Workload.wake(edit self, id: JobId) -> Bool {
+  job = @jobs[id]
+  edit line = @lines[job.clerk]
+  was_empty = line.first == no_job
+  if was_empty and job.copies == 1 {
+    line = Line { first: id, last: id, planned: job.run, countdown: job.run, round: 1 }
+  } else {
+    @join_line(job.clerk, id)
+  }
+
+  was_empty
+}
+
+fn Workload.join_line(edit self, clerk: Id, id: JobId) {
+  // The plan hasn't run out, so no burst ends in these turns, and the time isn't needed.
+  if @lines[clerk].first != no_job { @take_turns(clerk, end: 0) }
+
+  @push_back(clerk, id)
+  @plan(clerk)
+}
+
+// Plans up to the first tick that ends a burst, or to the last job that's looked at.
+fn Workload.plan(edit self, clerk: Id) {
+  edit line = @lines[clerk]
+  var id = line.first, round = 0, fewest_left = Int.max_value(), ticks_ahead = 0
+  for _ in 0..jobs_in_plan {
+    job = @jobs[id]
+    if job.ticks_left < fewest_left { (fewest_left, ticks_ahead) = (job.ticks_left, round) }
+    round += min(job.copies, longest_plan)
+    id = job.next
+    if id == no_job { break }
+  }
+
+  to_burst_end = i128(fewest_left - 1) * round + ticks_ahead + 1
+  in_sight = if id == no_job { longest_plan } else { min(round, longest_plan) }
+  line.planned = Int(min(to_burst_end, i128(in_sight)))
+  line.countdown = line.planned
+  line.round = round
+}
+
+// Brings a line up to date with the ticks of its plan that have been run.
+fn Workload.take_turns(edit self, clerk: Id, end: Natural) {
+  line = @lines[clerk]
+  var ticks = line.planned - line.countdown
+  if ticks > line.round {
+    rounds = (ticks - 1) / line.round
+    ticks -= rounds * line.round
+    var id = line.first
+    while id != no_job {
+      @jobs[id].ticks_left -= rounds
+      id = @jobs[id].next
+    }
+  }
+
+  while ticks > 0 {
+    id = @pop_copies(clerk, ticks)
+    ticks -= @jobs[id].copies
+    @jobs[id].ticks_left -= 1
+    if @jobs[id].ticks_left > 0 { @push_back(clerk, id) } else { @end_burst(id, end) }
+  }
+}
+
+// Takes up to this many copies of the first job out of a line.
+inline fn Workload.pop_copies(edit self, clerk: Id, most: Natural) -> JobId {
+  id = @lines[clerk].first
+  if @jobs[id].copies > most {
+    @jobs[id].copies -= most
+    return @add(Job { ..@jobs[id], copies: most, next: no_job })
+  }
+
+  @lines[clerk].first = replace(edit @jobs[id].next, no_job)
+  id
+}
+
+inline fn Workload.push_back(edit self, clerk: Id, id: JobId) {
+  edit line = @lines[clerk]
+  if line.first == no_job {
+    (line.first, line.last) = (id, id)
+  } else if @jobs[line.last].is_level_with(@jobs[id]) {
+    @jobs[line.last].copies += @jobs[id].copies
+    @unused.push(id)
+  } else {
+    @jobs[line.last].next = id
+    line.last = id
+  }
+}
+
+fn Job.is_level_with(self, other: Job) -> Bool {
+  @task == other.task and @ticks_left == other.ticks_left and @bursts_left == other.bursts_left
+}
+
+inline fn Workload.end_burst(edit self, id: JobId, end: Natural) {
+  edit job = @jobs[id]
+  job.bursts_left -= 1
+  job.ticks_left = job.run
+  if job.bursts_left > 0 { @sleep_until(id, end + job.sleep) } else { @unused.push(id) }
+}
+
+fn Workload.sleep_until(edit self, id: JobId, wakes_at: Natural) {
+  @sleepers.push(Sleeper { wakes_at, task: @jobs[id].task, job: id }, wakes_before)
+}
+
+fn Workload.add(edit self, job: Job) -> JobId {
+  if @unused.pop() is some(id) {
+    @jobs[id] = job
+    return id
+  }
+
+  @jobs.push(job)
+  JobId(@jobs.size - 1)
 }

@@ -1,12 +1,23 @@
+import random
+
+// Finds whose turn it is on a copy, so that the real workload's turns are still left until later.
+fn Workload.next_task(self) -> Size {
+  var caught_up = copy self
+  caught_up.take_turns(0, end: 0)
+  caught_up.jobs[caught_up.lines[0].first].task
+}
+
+fn Workload.jobs_in_use(self) -> Int { @jobs.size - 1 - @unused.size }
+
 // Runs one clerk's tasks to their end. Each tick is drawn as its task's position, or a dot if idle.
-fn timeline(take tasks: List<Task>) -> Text {
+fn timeline(tasks: [Task]) -> Text {
   var workload = Workload.new(tasks, 1), drawing = "", is_runnable = false
   while is_runnable or workload.next_wake() is not none {
     tick = drawing.size
     workload.wake_due(tick, _ => { is_runnable = true })
     if is_runnable {
-      drawing.add("{workload.ready[0][0].task}")
-      is_runnable = workload.run(0, tick)
+      drawing.add("{workload.next_task()}")
+      is_runnable = workload.run(0, 1, tick + 1)
     } else {
       drawing.add(".")
     }
@@ -39,5 +50,59 @@ test "each copy gets its own turn and its own sleep" {
 test "copies that haven't run yet share one job" {
   var workload = Workload.new([Task { clerk: 0, run: 2, copies: Int.max_value() }], 1)
   workload.wake_due(0, _ => {})
-  expect workload.run(0, 0) and workload.ready[0].size == 2
+  expect workload.run(0, 1, 1)
+  workload.take_turns(0, end: 1)
+  expect workload.jobs_in_use() == 2
+}
+
+test "copies that have got equally far share one job again" {
+  tasks = [Task { clerk: 0, run: 9, copies: 50 }, Task { clerk: 0, run: 1, sleep: 2, repeat: 99 }]
+  var workload = Workload.new(tasks, 1)
+  for tick in 0..300 {
+    workload.wake_due(tick, _ => {})
+    expect workload.run(0, 1, tick + 1) and workload.jobs_in_use() <= 4
+  }
+}
+
+// Draws the same timeline from a plain list, with an item for each copy.
+fn plain_timeline(tasks: [Task]) -> Text {
+  var asleep = List<(Int, Int, Int)>(), ready = List<(Int, Int)>(), drawing = ""
+  for index, task in tasks { asleep.grow_by(task.copies, (task.start, index, 0)) }
+  while not asleep.is_empty() or not ready.is_empty() {
+    tick = drawing.size
+    for (wakes_at, index, done) in asleep.sorted() {
+      if wakes_at == tick { ready.push((index, done)) }
+    }
+
+    asleep.retain(sleeper => sleeper.0 != tick)
+    if ready.is_empty() {
+      drawing.add(".")
+      continue
+    }
+
+    (index, done) = ready.remove(0)
+    task = tasks[index]
+    drawing.add("{index}")
+    if (done + 1) % task.run != 0 {
+      ready.push((index, done + 1))
+    } else if done + 1 < task.run * task.repeat {
+      asleep.push((tick + 1 + task.sleep, index, done + 1))
+    }
+  }
+
+  drawing
+}
+
+test "planned turns are the ones that a plain line takes" (seed: u32) {
+  var rng = random.new(seed)
+  tasks = List.filled_by(1 + rng.below(10), _ => Task {
+    clerk: 0,
+    start: rng.below(3) * rng.below(30),
+    run: 1 + rng.below(7),
+    sleep: rng.below(3) * rng.below(50),
+    repeat: 1 + rng.below(3),
+    copies: 1 + rng.below(2) * rng.below(5),
+  })
+
+  expect timeline(tasks) == plain_timeline(tasks)
 }
