@@ -26,21 +26,19 @@ pub fn Processor.new(tree: Tree, tasks: [Task], half_life: HalfLife) -> Processo
 
 pub fn Processor.run_until(edit self, end: Natural) {
   while @now < end {
-    @workload.wake_due(@now, clerk => {
-      @scheduler.wake(clerk)
-      @entitlements.start(clerk, @now)
-    })
-
-    if @scheduler.has_runnable() {
-      @run_tick()
-    } else {
-      @now = min(@workload.next_wake() else end, end)
+    if @now == @workload.next_wake() {
+      @workload.wake_due(clerk => {
+        @scheduler.wake(clerk)
+        @entitlements.start(clerk, @now)
+      })
     }
+
+    if @scheduler.has_runnable() { @run_tick() } else { @now = min(@workload.next_wake(), end) }
   }
 }
 
 pub fn Processor.is_finished(self) -> Bool {
-  not @scheduler.has_runnable() and @workload.next_wake() is none
+  not @scheduler.has_runnable() and not @workload.has_sleepers()
 }
 
 pub fn Processor.busy_ticks(self) -> Int { @scheduler.ledger.ticks[root] }

@@ -3,6 +3,7 @@
 // Whose turn it is only matters when a burst ends or a task joins the line. So each clerk has a
 // plan, a number of ticks of which only the last can end a burst, and a tick just counts it down.
 // The turns are taken all at once, when the plan runs out or the line changes.
+import ./alarms { Alarms }
 import ./decay { Natural }
 import ./tree { Id }
 
@@ -26,8 +27,8 @@ const jobs_in_plan = 8
 const longest_plan = 1 << 50
 
 // A position in `Workload.jobs`, whose first item isn't used.
-type JobId = u32
-const no_job: JobId = 0
+type JobId = alarms.Owner
+const no_job = alarms.nobody
 
 // Copies of one task that have got equally far, and are next to each other in their clerk's line.
 data Job {
@@ -50,29 +51,26 @@ data Line {
   round: Natural = 0,      // If the plan goes round the line, the ticks that one round takes.
 }
 
-data Sleeper { wakes_at: Natural, task: Size, job: JobId }
-
 pub type Workload {
   jobs: List<Job>,
-  unused: List<JobId>,
+  unused: List<JobId> = [],
   lines: List<Line>,
-  sleepers: Heap<Sleeper>,
+  alarms: Alarms,
+  due: List<JobId> = [],  // Scratch space.
 }
 
-// Copies of a task fall asleep at different ticks, so this order has no ties.
-fn wakes_before(a: Sleeper, b: Sleeper) -> Bool { (a.wakes_at, a.task) < (b.wakes_at, b.task) }
-
 pub fn Workload.new(tasks: [Task], account_count: Size) -> Workload {
+  longest_sleep = tasks.max_by(task => task.sleep)?.sleep else 0
   var workload = Workload {
     jobs: [Job.of(0, Task { clerk: 0, run: 1 })],
-    unused: [],
     lines: List.filled(account_count, Line {}),
-    sleepers: Heap(),
+    alarms: Alarms.new(longest_sleep, tasks.size),
   }
 
-  workload.jobs.reserve(tasks.size)
+  workload.jobs.reserve_exact(tasks.size)
   for index, task in tasks {
-    workload.sleep_until(workload.add(Job.of(index, task)), task.start)
+    id = workload.add(Job.of(index, task))
+    workload.alarms.set(id, now: 0, wait: task.start)
   }
 
   workload
@@ -90,16 +88,36 @@ fn Job.of(index: Size, task: Task) -> Job {
   }
 }
 
-// Returns the next tick at which a task starts or wakes.
-pub fn Workload.next_wake(self) -> Natural? { @sleepers.peek()?.wakes_at }
+pub fn Workload.has_sleepers(self) -> Bool { not @alarms.is_empty() }
+
+// No task starts or wakes before this tick, at which `wake_due` has to be called.
+pub inline fn Workload.next_wake(self) -> Natural { @alarms.next }
 
 // Readies the tasks that are due, and calls `on_runnable` for each clerk who had none ready before.
-pub fn Workload.wake_due(edit self, tick: Natural, on_runnable: fn(Id)) {
-  while @next_wake() is some(due) and due <= tick {
-    sleeper = @sleepers.pop(wakes_before) else panic("a sleeper is due")
-    clerk = @jobs[sleeper.job].clerk
-    if @wake(sleeper.job) { on_runnable(clerk) }
+pub inline fn Workload.wake_due(edit self, on_runnable: fn(Id)) {
+  var id = @alarms.take_due()
+  if @alarms.follower(id) != no_job {
+    @sort_due(id)
+    id = @due.pop() else panic("several jobs are due")
   }
+
+  while id != no_job {
+    clerk = @jobs[id].clerk
+    if @wake(id) { on_runnable(clerk) }
+    id = @due.pop() else no_job
+  }
+}
+
+// Lists the jobs that are due together, with the last in the script first. Copies of a task fall
+// asleep at different ticks, so there are no ties.
+fn Workload.sort_due(edit self, first: JobId) {
+  var id = first
+  while id != no_job {
+    @due.push(id)
+    id = @alarms.follower(id)
+  }
+
+  @due.sort_by(job => -@jobs[job].task)
 }
 
 // Gives a clerk some ticks of their plan, which end at `end`. Returns whether they have more to
@@ -217,11 +235,7 @@ inline fn Workload.end_burst(edit self, id: JobId, end: Natural) {
   edit job = @jobs[id]
   job.bursts_left -= 1
   job.ticks_left = job.run
-  if job.bursts_left > 0 { @sleep_until(id, end + job.sleep) } else { @unused.push(id) }
-}
-
-fn Workload.sleep_until(edit self, id: JobId, wakes_at: Natural) {
-  @sleepers.push(Sleeper { wakes_at, task: @jobs[id].task, job: id }, wakes_before)
+  if job.bursts_left > 0 { @alarms.set(id, end, job.sleep) } else { @unused.push(id) }
 }
 
 fn Workload.add(edit self, job: Job) -> JobId {

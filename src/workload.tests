@@ -12,9 +12,12 @@ fn Workload.jobs_in_use(self) -> Int { @jobs.size - 1 - @unused.size }
 // Runs one clerk's tasks to their end. Each tick is drawn as its task's position, or a dot if idle.
 fn timeline(tasks: [Task]) -> Text {
   var workload = Workload.new(tasks, 1), drawing = "", is_runnable = false
-  while is_runnable or workload.next_wake() is not none {
+  while is_runnable or workload.has_sleepers() {
     tick = drawing.size
-    workload.wake_due(tick, _ => { is_runnable = true })
+    if tick == workload.next_wake() {
+      workload.wake_due(_ => { is_runnable = true })
+    }
+
     if is_runnable {
       drawing.add("{workload.next_task()}")
       is_runnable = workload.run(0, 1, tick + 1)
@@ -49,7 +52,7 @@ test "each copy gets its own turn and its own sleep" {
 
 test "copies that haven't run yet share one job" {
   var workload = Workload.new([Task { clerk: 0, run: 2, copies: Int.max_value() }], 1)
-  workload.wake_due(0, _ => {})
+  workload.wake_due(_ => {})
   expect workload.run(0, 1, 1)
   workload.take_turns(0, end: 1)
   expect workload.jobs_in_use() == 2
@@ -59,7 +62,10 @@ test "copies that have got equally far share one job again" {
   tasks = [Task { clerk: 0, run: 9, copies: 50 }, Task { clerk: 0, run: 1, sleep: 2, repeat: 99 }]
   var workload = Workload.new(tasks, 1)
   for tick in 0..300 {
-    workload.wake_due(tick, _ => {})
+    if tick == workload.next_wake() {
+      workload.wake_due(_ => {})
+    }
+
     expect workload.run(0, 1, tick + 1) and workload.jobs_in_use() <= 4
   }
 }

@@ -1,0 +1,94 @@
+// When each sleeping job wakes. Alarms for the near future are kept in a wheel, which has a slot
+// for each tick and is used round and round. The rest are in a heap.
+import ./decay { Natural }
+
+// Whom an alarm is for. Nobody has two at once.
+pub type Owner = u32
+pub const nobody: Owner = 0
+
+const slots_per_word = 64
+const most_slots = 1 << 18
+
+data Alarm { at: Natural, owner: Owner }
+
+pub type Alarms {
+  // No alarm is due before this tick. There may be none at it either.
+  pub readonly next: Natural,
+  slots: List<Owner>,      // The first owner who's due at each tick.
+  followers: List<Owner>,  // For each owner, the next one who's due at the same tick.
+  filled: List<u64>,       // A bit for each slot.
+  filled_count: Int,
+  distant: Heap<Alarm>,
+  next_distant: Natural,
+}
+
+fn is_sooner(a: Alarm, b: Alarm) -> Bool { a.at < b.at }
+
+// The wheel reaches as far as the longest wait, unless nearly all of its slots would be empty.
+pub fn Alarms.new(longest_wait: Natural, expected_owners: Size) -> Alarms {
+  reach = min(min(longest_wait, slots_per_word * expected_owners), most_slots - 1)
+  size = max(1 << reach.bit_width(), 2 * slots_per_word)
+  Alarms {
+    next: Int.max_value(),
+    slots: List.filled(size, nobody),
+    followers: List.filled(expected_owners + 1, nobody),
+    filled: List.filled(size / slots_per_word, u64(0)),
+    filled_count: 0,
+    distant: Heap(),
+    next_distant: Int.max_value(),
+  }
+}
+
+pub fn Alarms.is_empty(self) -> Bool { @filled_count == 0 and @distant.is_empty() }
+
+pub inline fn Alarms.set(edit self, owner: Owner, now: Natural, wait: Natural) {
+  at = now + wait
+  @next = min(@next, at)
+  if Int(owner) >= @followers.size { @followers.grow_to(Int(owner) + 1, nobody) }
+  if wait < @slots.size { @put_in_wheel(owner, at) } else { @put_in_heap(owner, at) }
+}
+
+// Removes the alarms that are due, and returns one of their owners. `follower` gives the others, in
+// no particular order. It has to be called at each tick that `next` names.
+pub inline fn Alarms.take_due(edit self) -> Owner {
+  now = @next
+  if now == @next_distant { @bring_near(now) }
+
+  slot = now & (@slots.size - 1)
+  first = replace(edit @slots[slot], nobody)
+  @filled[slot >> 6] &= ~(u64(1) << (slot & 63))
+  @filled_count -= Int(first != nobody)
+  @next = @next_distant
+  if @filled_count > 0 { @next = min(@next, now + @empty_slots_from(slot)) }
+  first
+}
+
+pub inline fn Alarms.follower(self, owner: Owner) -> Owner { @followers[Int(owner)] }
+
+// Counts the empty slots from this one on, up to a word's worth.
+inline fn Alarms.empty_slots_from(self, slot: Size) -> Int {
+  here = @filled[slot >> 6]
+  after = @filled[((slot >> 6) + 1) & (@filled.size - 1)]
+  ((here >> (slot & 63)) | ((after <<% 1) <<% (63 - (slot & 63)))).trailing_zeros()
+}
+
+inline fn Alarms.put_in_wheel(edit self, owner: Owner, at: Natural) {
+  slot = at & (@slots.size - 1)
+  follower = replace(edit @slots[slot], owner)
+  @followers[Int(owner)] = follower
+  @filled[slot >> 6] |= u64(1) << (slot & 63)
+  @filled_count += Int(follower == nobody)
+}
+
+fn Alarms.put_in_heap(edit self, owner: Owner, at: Natural) {
+  @distant.push(Alarm { at, owner }, is_sooner)
+  @next_distant = min(@next_distant, at)
+}
+
+fn Alarms.bring_near(edit self, now: Natural) {
+  while @next_distant == now {
+    alarm = @distant.pop(is_sooner) else panic("an alarm is due")
+    @put_in_wheel(alarm.owner, now)
+    @next_distant = @distant.peek()?.at else Int.max_value()
+  }
+}

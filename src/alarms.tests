@@ -1,0 +1,37 @@
+import random
+
+test "each alarm rings once, at its tick, whether it's near or far" (seed: u32) {
+  var rng = random.new(seed), alarms = Alarms.new(longest_wait: 200, expected_owners: 3)
+  var due_at = Map<Owner, Int>(), now = 0
+  for _ in 0..200 {
+    for _ in 0..rng.below(3) {
+      owner = Owner(1 + rng.below(20))
+      if due_at.has(owner) { continue }
+
+      wait = [0, 1, 63, 64, 255, 256, 257, rng.below(9), rng.below(900)][rng.below(9)]
+      alarms.set(owner, now, wait)
+      due_at[owner] = now + wait
+    }
+
+    expect alarms.is_empty() == due_at.is_empty()
+    expect due_at.all((_, at) => now <= alarms.next <= at)
+    if due_at.is_empty() { continue }
+
+    now = alarms.next
+    var ringing = alarms.take_due()
+    while ringing != nobody {
+      expect due_at.swap_remove(ringing) == now
+      ringing = alarms.follower(ringing)
+    }
+
+    expect alarms.next > now
+  }
+}
+
+test "a long wait for a lone alarm is passed in one step" {
+  var alarms = Alarms.new(longest_wait: 1 << 40, expected_owners: 1)
+  alarms.set(1, now: 0, wait: 3)
+  alarms.set(2, now: 0, wait: 1 << 40)
+  expect alarms.take_due() == 1 and alarms.next == 1 << 40
+  expect alarms.take_due() == 2 and alarms.is_empty()
+}
