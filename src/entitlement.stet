@@ -31,48 +31,10 @@ pub fn Entitlements.new(tree: Tree) -> Entitlements {
   }
 }
 
-// Records that a clerk is runnable from this tick on.
-pub fn Entitlements.start(edit self, clerk: Id, tick: Natural) {
-  @catch_up(clerk, tick)
-
-  var id = clerk
-  while not @holders[id].is_runnable {
-    @holders[id].is_runnable = true
-    if id == root { return }
-
-    parent = @holders[id].parent
-    @holders[parent].runnable_shares += @holders[id].shares
-    id = parent
-  }
-}
-
-// Records that a clerk has nothing to run from this tick on.
-pub fn Entitlements.stop(edit self, clerk: Id, tick: Natural) {
-  require clerk < @holders.size and @holders[clerk].is_runnable
-
-  @catch_up(clerk, tick)
-
-  var id = clerk
-  while @holders[id].runnable_shares == 0 {
-    @holders[id].is_runnable = false
-    if id == root { return }
-
-    parent = @holders[id].parent
-    @holders[parent].runnable_shares -= @holders[id].shares
-    id = parent
-  }
-}
-
-// Returns an account's entitlement for all the ticks before this one.
-pub fn Entitlements.earned(edit self, id: Id, tick: Natural) -> i128 {
-  @catch_up(id, tick)
-  @holders[id].earned
-}
-
-// Brings every holder from the root down to this one up to date.
-fn Entitlements.catch_up(edit self, lowest: Id, tick: Natural) {
+// Records that an idle clerk is runnable from this tick on, or that a runnable one is idle.
+pub fn Entitlements.switch(edit self, clerk: Id, tick: Natural) {
   @path.clear()
-  var id = lowest
+  var id = clerk
   while id != root {
     @path.push(id)
     id = @holders[id].parent
@@ -80,7 +42,30 @@ fn Entitlements.catch_up(edit self, lowest: Id, tick: Natural) {
 
   var per_share = @holders[root].catch_up(one_tick * tick)
   for below in reverse @path { per_share = @holders[below].catch_up(per_share) }
+
+  var is_runnable = not @holders[clerk].is_runnable
+  for below in @path {
+    edit holder = @holders[below]
+    change = (Int(is_runnable) - Int(holder.is_runnable)) * holder.shares
+    holder.is_runnable = is_runnable
+    edit parent = @holders[holder.parent]
+    parent.runnable_shares += change
+    is_runnable = parent.runnable_shares > 0
+  }
+
+  @holders[root].is_runnable = is_runnable
 }
+
+// Brings every holder up to date.
+pub fn Entitlements.catch_up(edit self, tick: Natural) {
+  _ = @holders[root].catch_up(one_tick * tick)
+  for id in 1..@holders.size {
+    _ = @holders[id].catch_up(@holders[@holders[id].parent].per_share)
+  }
+}
+
+// Returns an account's entitlement up to the tick at which it last caught up.
+pub fn Entitlements.earned(self, id: Id) -> i128 { @holders[id].earned }
 
 // Collects what this holder's shares have earned, and returns its own members' total per share.
 fn Holder.catch_up(edit self, parent_per_share: i128) -> i128 {

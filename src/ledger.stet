@@ -1,4 +1,5 @@
 // The ticks that each account has been charged. Unlike remembered use, these never fade.
+import ./decay { Natural }
 import ./tree { Account, Id, Tree, root }
 
 pub type Ledger { pub readonly tree: Tree, pub readonly ticks: List<Int> }
@@ -25,11 +26,11 @@ pub fn Ledger.new(take tree: Tree) -> Ledger {
   Ledger { ticks: List.filled(tree.accounts.size, 0), tree }
 }
 
-// Charges one tick to a clerk, and to each department above them.
-pub fn Ledger.charge(edit self, clerk: Id) {
+// Charges some ticks to a clerk, and to each department above them.
+pub fn Ledger.charge(edit self, clerk: Id, count: Natural) {
   require clerk < @ticks.size and @tree.accounts[clerk].kind == :clerk
   claim @tree == old @tree
-  claim @ticks[clerk] == (old @ticks)[clerk] + 1
+  claim @ticks[clerk] == (old @ticks)[clerk] + count
 
   // No clerk pays for another's work, and nobody's charge is taken back.
   claim every id in 0..@ticks.size {
@@ -42,30 +43,32 @@ pub fn Ledger.charge(edit self, clerk: Id) {
   while payer != root {
     invariant payer == clerk or @tree.accounts[payer].kind == :department
 
-    // Every department adds up, except that the next to pay is one tick short.
+    // Every department adds up, except that the next to pay is short by this charge.
     invariant every id in 0..@ticks.size {
       match @tree.accounts[id].kind {
-        :clerk => @ticks[id] == (old @ticks)[id] + Int(id == clerk and payer != clerk)
+        :clerk =>
+          @ticks[id] == (old @ticks)[id] + (if id == clerk and payer != clerk { count } else { 0 })
         :department => @ticks[id] >= (old @ticks)[id]
-          and @ticks[id] + Int(id == payer) == members_total(@tree.accounts, @ticks, id)
+          and @ticks[id] + (if id == payer { count } else { 0 })
+            == members_total(@tree.accounts, @ticks, id)
       }
     }
 
-    proof only_parent_total_grows(@tree.accounts, @ticks, payer)
-    @ticks[payer] += 1
+    proof only_parent_total_grows(@tree.accounts, @ticks, payer, count)
+    @ticks[payer] += count
     payer = @tree.accounts[payer].parent
   }
 
-  @ticks[root] += 1
+  @ticks[root] += count
 }
 
-proof fn only_parent_total_grows(accounts: [Account], ticks: [Int], payer: Int) {
+proof fn only_parent_total_grows(accounts: [Account], ticks: [Int], payer: Int, count: Int) {
   require 0 <= payer < ticks.size, ticks.size == accounts.size
 
-  spec charged = ticks.with_item_at(payer, ticks[payer] + 1)
+  spec charged = ticks.with_item_at(payer, ticks[payer] + count)
   claim every department in 0..ticks.size {
     members_total(accounts, charged, department) - members_total(accounts, ticks, department)
-      == Int(payer != root and accounts[payer].parent == department)
+      == (if payer != root and accounts[payer].parent == department { count } else { 0 })
   } by {
     sum_differs_at(
       range_list(0, ticks.size),

@@ -9,6 +9,9 @@ test "a tick is charged to the clerk and to each department above" {
   bob = add_clerk(edit city, works)
 
   var ledger = Ledger.new(city)
-  for clerk in [ann, bob, ann] { ledger.charge(clerk) }
+  for clerk in [ann, bob, ann] { ledger.charge(clerk, 1) }
   expect ledger.ticks == [3, 3, 2, 0, 2, 1]
+
+  ledger.charge(bob, 10)
+  expect ledger.ticks == [13, 13, 2, 0, 2, 11]
 }

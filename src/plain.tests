@@ -27,6 +27,7 @@ pub data Books {
 pub data Plain {
   tree: Tree,
   tasks: List<Task>,
+  half_life: Int,
   now: Int = 0,
   scheduler: Scheduler,
   sleepers: Heap<Sleeper>,
@@ -48,6 +49,7 @@ pub fn Plain.new(tree: Tree, tasks: [Task], half_life: Int) -> Plain {
   Plain {
     tree,
     tasks,
+    half_life,
     scheduler: Scheduler.new(tree, half_life),
     sleepers,
     ready: List.filled(tree.accounts.size, Deque<Job>()),
@@ -169,7 +171,7 @@ fn period_text(title: Str, start: Plain, end: Plain) -> Text {
     remembered: if id == root {
       0
     } else {
-      to_tenths(end.scheduler.remembered(id, end.now), decay.one_tick)
+      to_tenths(end.scheduler.use_of(id).remembered(end.now, end.half_life), decay.one_tick)
     },
   })
 

@@ -1,39 +1,59 @@
-// The simulated processor, which runs a workload under the scheduler one tick at a time.
-import ./decay { HalfLife, Natural }
-import ./entitlement { Entitlements }
+// The simulated processor, which runs a workload under the scheduler. It keeps no books, but logs
+// what they need.
+import ./decay { HalfLife, Natural, Use }
 import ./scheduler { Scheduler }
 import ./tree { Id, Tree, root }
 import ./workload { Task, Workload }
 
 pub type Processor {
   pub readonly now: Natural,
+  account_count: Size,
   scheduler: Scheduler,
-  entitlements: Entitlements,
   workload: Workload,
 }
 
-// An account's totals so far. The last two are in the fixed points of their own modules.
-pub data Reading { received: Int = 0, entitled: i128 = 0, remembered: i128 = 0 }
+// A clerk became runnable, or stopped being so, this long after the log began.
+pub data Change { clerk: u32, ticks_in: u32 }
+
+pub data Log { start: Natural = 0, changes: List<Change> = [] }
+
+// An account's totals so far. Only a clerk runs, so a department's `ticks_run` is 0.
+pub data Meter { ticks_run: Natural, use: Use }
 
 pub fn Processor.new(tree: Tree, tasks: [Task], half_life: HalfLife) -> Processor {
   Processor {
     now: 0,
+    account_count: tree.accounts.size,
     scheduler: Scheduler.new(tree, half_life),
-    entitlements: Entitlements.new(tree),
     workload: Workload.new(tasks, tree.accounts.size),
   }
 }
 
-pub fn Processor.run_until(edit self, end: Natural) {
-  while @now < end {
+// Starts the log afresh, and runs until `end` or until it has about `most_changes`.
+pub fn Processor.run(edit self, end: Natural, edit log: Log, most_changes: Size) {
+  require end - @now <= u32.max_value()
+
+  log.start = @now
+  log.changes.clear()
+  while @now < end and log.changes.size < most_changes {
     if @now == @workload.next_wake() {
       @workload.wake_due(clerk => {
         @scheduler.wake(clerk)
-        @entitlements.start(clerk, @now)
+        log.add(clerk, @now)
       })
     }
 
-    if @scheduler.has_runnable() { @run_tick() } else { @now = min(@workload.next_wake(), end) }
+    if @scheduler.has_runnable() {
+      @scheduler.run_tick(@now, clerk => {
+        is_runnable = @workload.run(clerk, 1, @now + 1)
+        if not is_runnable { log.add(clerk, @now + 1) }
+        is_runnable
+      })
+
+      @now += 1
+    } else {
+      @now = min(@workload.next_wake(), end)
+    }
   }
 }
 
@@ -41,22 +61,14 @@ pub fn Processor.is_finished(self) -> Bool {
   not @scheduler.has_runnable() and not @workload.has_sleepers()
 }
 
-pub fn Processor.busy_ticks(self) -> Int { @scheduler.ledger.ticks[root] }
-
-pub fn Processor.reading(edit self, id: Id) -> Reading {
-  Reading {
-    received: @scheduler.ledger.ticks[id],
-    entitled: @entitlements.earned(id, @now),
-    remembered: @scheduler.remembered(id, @now),
-  }
+// Returns each account's meter, at its id.
+pub fn Processor.meters(self) -> List<Meter> {
+  List.filled_by(@account_count, id => Meter {
+    ticks_run: @workload.ticks_run(id),
+    use: if id == root { Use.new() } else { @scheduler.use_of(id) },
+  })
 }
 
-fn Processor.run_tick(edit self) {
-  @scheduler.run_tick(@now, clerk => {
-    is_runnable = @workload.run(clerk, 1, @now + 1)
-    if not is_runnable { @entitlements.stop(clerk, @now + 1) }
-    is_runnable
-  })
-
-  @now += 1
+inline fn Log.add(edit self, clerk: Id, tick: Natural) {
+  @changes.push(Change { clerk: u32(clerk), ticks_in: u32(tick - @start) })
 }

@@ -1,8 +1,27 @@
 import random
+import ./books { Books, Reading }
+import ./entitlement
 import ./helpers { add_clerk, add_department }
 import ./model { Model }
 
 type ShortHalfLife = Int where 1 <= it <= 60
+
+// A processor, with the books that are kept from its log.
+type Server { processor: Processor, books: Books, readings: List<Reading> = [] }
+
+fn Server.new(city: Tree, tasks: [Task], half_life: HalfLife) -> Server {
+  Server { processor: Processor.new(city, tasks, half_life), books: Books.new(city, half_life) }
+}
+
+fn Server.run_until(edit self, end: Natural) {
+  var log = Log {}
+  while @processor.now < end {
+    @processor.run(end, edit log, most_changes: 3)
+    @books.post(log)
+  }
+
+  @readings = @books.balance(@processor.meters(), end)
+}
 
 // Makes a small tree, which may have empty departments and idle clerks, and some tasks for it.
 fn random_city(seed: u32) -> (Tree, List<Task>) {
@@ -38,17 +57,17 @@ test "it agrees with the plain model, however often it's read" (
   half_life: ShortHalfLife,
 ) {
   (city, tasks) = random_city(seed)
-  var processor = Processor.new(city, tasks, half_life)
+  var server = Server.new(city, tasks, half_life)
   var plain = Model.new(city.accounts, tasks, half_life)
   stride = each(1, 45)
   for end in 0..=min(model.max_half_lives * half_life, 270) by stride {
-    processor.run_until(end)
+    server.run_until(end)
     while plain.now < end { plain.step() }
 
-    expect processor.busy_ticks() == plain.received[root]
-    expect processor.is_finished() == plain.is_finished()
+    expect server.readings[root].received == plain.received[root]
+    expect server.processor.is_finished() == plain.is_finished()
     for id in 1..city.accounts.size {
-      reading = processor.reading(id)
+      reading = server.readings[id]
       remembered = plain.remembered[id]
       expect reading.received == plain.received[id]
       expect is_close(reading.entitled, entitlement.one_tick, plain.entitled[id], 1e-8)
@@ -68,14 +87,14 @@ test "nobody's time changes when a clerk splits their work into more tasks" (
     Task { clerk, run: 1, copies: 200 },
     Task { clerk, run: 1, repeat: 200 },
   )
-  var honest = Processor.new(city, others + [Task { clerk, run: 200 }], half_life)
-  var greedy = Processor.new(city, others + [split], half_life)
+  var honest = Server.new(city, others + [Task { clerk, run: 200 }], half_life)
+  var greedy = Server.new(city, others + [split], half_life)
   for end in 0..=200 by 20 {
     honest.run_until(end)
     greedy.run_until(end)
     for id in 1..city.accounts.size {
-      expect greedy.reading(id).received == honest.reading(id).received
-      expect greedy.reading(id).remembered == honest.reading(id).remembered
+      expect greedy.readings[id].received == honest.readings[id].received
+      expect greedy.readings[id].remembered == honest.readings[id].remembered
     }
   }
 }
@@ -85,14 +104,14 @@ test "a newcomer has the processor for one half-life, and then shares it" {
   parks = add_department(edit city)
   regular = add_clerk(edit city, parks)
   newcomer = add_clerk(edit city, parks)
-  var processor = Processor.new(
+  var server = Server.new(
     city,
     [Task { clerk: regular, run: 9999 }, Task { clerk: newcomer, start: 2000, run: 9999 }],
     100,
   )
 
-  processor.run_until(2100)
-  expect processor.reading(newcomer).received == 100
-  processor.run_until(2300)
-  expect processor.reading(newcomer).received == 200
+  server.run_until(2100)
+  expect server.readings[newcomer].received == 100
+  server.run_until(2300)
+  expect server.readings[newcomer].received == 200
 }

@@ -1,12 +1,11 @@
 // Chooses the clerk who gets each tick, and charges them for it. It knows only whether a clerk has
 // something to run, and nothing of tasks, so there's nothing to gain by starting or ending one.
-import ./decay { Charge, HalfLife, Natural }
-import ./ledger { Ledger }
+import ./decay { Charge, HalfLife, Natural, Use }
 import ./run_queue { RunQueue, Seat }
 import ./tree { Id, Tree, root }
 
 pub type Scheduler {
-  pub readonly ledger: Ledger,
+  parents: List<Id>,
   half_life: HalfLife,
   queues: List<RunQueue>,  // Each account's members. A clerk has none.
   seats: List<Seat>,       // Each account's seat in its parent's queue. The root's isn't used.
@@ -28,17 +27,16 @@ pub fn Scheduler.new(tree: Tree, half_life: HalfLife) -> Scheduler {
     seats.push(queues[account.parent].add(id, account.shares))
   }
 
-  Scheduler { ledger: Ledger.new(tree), half_life, queues, seats }
+  Scheduler { parents: tree.accounts.map(account => account.parent), half_life, queues, seats }
 }
 
 // Makes a clerk runnable, along with the departments above them.
 pub fn Scheduler.wake(edit self, clerk: Id) {
-  claim @ledger == old @ledger
   claim keeps_all_use(old @queues, @queues)
 
   var id = clerk
   while id != root {
-    parent = @ledger.tree.accounts[id].parent
+    parent = @parents[id]
     @queues[parent].wake(@seats[id])
     id = parent
   }
@@ -49,28 +47,22 @@ pub fn Scheduler.has_runnable(self) -> Bool { @queues[root].has_runnable() }
 // Gives one tick to a clerk. `work` runs it, and returns whether the clerk has more to run.
 pub fn Scheduler.run_tick(edit self, tick: Natural, work: fn(Id) -> Bool) {
   claim keeps_all_use(old @queues, @queues)
-  claim @ledger.ticks.size == old @ledger.ticks.size
-  claim every id, charged in old @ledger.ticks { @ledger.ticks[id] >= charged }
 
   clerk = @next_clerk()
   var is_runnable = work(clerk)
-  @ledger.charge(clerk)
-
   charge = Charge.at(tick, @half_life)
   var id = clerk
   while id != root {
-    id = @ledger.tree.accounts[id].parent
+    id = @parents[id]
     @queues[id].charge_first(charge, is_runnable)
     is_runnable = @queues[id].has_runnable()
   }
 }
 
-// Returns what's left of an account's use at a tick, in the fixed point of `decay.one_tick`.
-pub fn Scheduler.remembered(self, id: Id, tick: Natural) -> i128 {
+pub fn Scheduler.use_of(self, id: Id) -> Use {
   require id != root
 
-  siblings = @queues[@ledger.tree.accounts[id].parent]
-  siblings.members[@seats[id]].use.remembered(tick, @half_life)
+  @queues[@parents[id]].members[@seats[id]].use
 }
 
 fn Scheduler.next_clerk(self) -> Id {

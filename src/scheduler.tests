@@ -1,4 +1,12 @@
 import ./helpers { add_clerk, add_department }
+import ./ledger { Ledger }
+
+fn Scheduler.charge_tick(edit self, edit ledger: Ledger, tick: Natural, has_more: fn(Id) -> Bool) {
+  @run_tick(tick, clerk => {
+    ledger.charge(clerk, 1)
+    has_more(clerk)
+  })
+}
 
 test "a department's time depends on its shares, and not on how many clerks it has" {
   var city = Tree.new()
@@ -10,10 +18,10 @@ test "a department's time depends on its shares, and not on how many clerks it h
     add_clerk(edit city, water),
   ]
 
-  var scheduler = Scheduler.new(city, decay.max_half_life)
+  var scheduler = Scheduler.new(city, decay.max_half_life), ledger = Ledger.new(city)
   for clerk in clerks { scheduler.wake(clerk) }
-  for tick in 0..400 { scheduler.run_tick(tick, _ => true) }
-  expect scheduler.ledger.ticks == [400, 100, 300, 20, 80, 300]
+  for tick in 0..400 { scheduler.charge_tick(edit ledger, tick, _ => true) }
+  expect ledger.ticks == [400, 100, 300, 20, 80, 300]
 }
 
 test "a clerk who stops and starts again after every tick gains nothing" {
@@ -22,14 +30,14 @@ test "a clerk who stops and starts again after every tick gains nothing" {
   restarter = add_clerk(edit city, parks)
   steady = add_clerk(edit city, parks)
 
-  var scheduler = Scheduler.new(city, each(1, 7, 1000))
+  var scheduler = Scheduler.new(city, each(1, 7, 1000)), ledger = Ledger.new(city)
   scheduler.wake(steady)
   for tick in 0..100 {
     scheduler.wake(restarter)
-    scheduler.run_tick(tick, clerk => clerk == steady)
+    scheduler.charge_tick(edit ledger, tick, clerk => clerk == steady)
   }
 
-  expect scheduler.ledger.ticks == [100, 100, 50, 50]
+  expect ledger.ticks == [100, 100, 50, 50]
 }
 
 test "a department is runnable until its last clerk stops, and its use outlasts that" {
@@ -44,7 +52,8 @@ test "a department is runnable until its last clerk stops, and its use outlasts 
   expect scheduler.has_runnable()
   scheduler.run_tick(1, _ => false)
   expect not scheduler.has_runnable()
-  expect scheduler.remembered(parks, 2) == decay.one_tick / 4 + decay.one_tick / 2
+  expect scheduler.use_of(parks).remembered(2, half_life: 1)
+    == decay.one_tick / 4 + decay.one_tick / 2
 }
 
 test "nobody starves when a round of turns takes hundreds of half-lives" {
@@ -52,8 +61,8 @@ test "nobody starves when a round of turns takes hundreds of half-lives" {
   parks = add_department(edit city)
   clerks = List.filled_by(300, _ => add_clerk(edit city, parks))
 
-  var scheduler = Scheduler.new(city, 1)
+  var scheduler = Scheduler.new(city, 1), ledger = Ledger.new(city)
   for clerk in clerks { scheduler.wake(clerk) }
-  for tick in 0..900 { scheduler.run_tick(tick, _ => true) }
-  expect clerks.all(clerk => scheduler.ledger.ticks[clerk] == 3)
+  for tick in 0..900 { scheduler.charge_tick(edit ledger, tick, _ => true) }
+  expect clerks.all(clerk => ledger.ticks[clerk] == 3)
 }

@@ -47,8 +47,9 @@ data Line {
   first: JobId = no_job,
   last: JobId = no_job,
   planned: Natural = 0,
-  countdown: Natural = 0,  // The ticks of the plan that haven't been run.
-  round: Natural = 0,      // If the plan goes round the line, the ticks that one round takes.
+  ticks_before: Natural = 0,  // The ticks that the clerk ran before this plan.
+  countdown: Natural = 0,     // The ticks of the plan that haven't been run.
+  round: Natural = 0,         // If the plan goes round the line, the ticks that one round takes.
 }
 
 pub type Workload {
@@ -87,6 +88,8 @@ fn Job.of(index: Size, task: Task) -> Job {
     bursts_left: task.repeat,
   }
 }
+
+pub fn Workload.ticks_run(self, clerk: Id) -> Natural { @lines[clerk].ticks_run() }
 
 pub fn Workload.has_sleepers(self) -> Bool { not @alarms.is_empty() }
 
@@ -145,7 +148,8 @@ inline fn Workload.wake(edit self, id: JobId) -> Bool {
   edit line = @lines[job.clerk]
   was_empty = line.first == no_job
   if was_empty and job.copies == 1 {
-    line = Line { first: id, last: id, planned: job.run, countdown: job.run, round: 1 }
+    (line.first, line.last) = (id, id)
+    line.start_plan(job.run, round: 1)
   } else {
     @join_line(job.clerk, id)
   }
@@ -175,10 +179,15 @@ fn Workload.plan(edit self, clerk: Id) {
 
   to_burst_end = i128(fewest_left - 1) * round + ticks_ahead + 1
   in_sight = if id == no_job { longest_plan } else { min(round, longest_plan) }
-  line.planned = Int(min(to_burst_end, i128(in_sight)))
-  line.countdown = line.planned
-  line.round = round
+  line.start_plan(Int(min(to_burst_end, i128(in_sight))), round)
 }
+
+inline fn Line.start_plan(edit self, ticks: Natural, round: Natural) {
+  @ticks_before = @ticks_run()
+  (@planned, @countdown, @round) = (ticks, ticks, round)
+}
+
+fn Line.ticks_run(self) -> Natural { @ticks_before + (@planned - @countdown) }
 
 // Brings a line up to date with the ticks of its plan that have been run.
 fn Workload.take_turns(edit self, clerk: Id, end: Natural) {
