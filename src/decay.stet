@@ -40,6 +40,15 @@ pub fn Charge.at(tick: Natural, half_life: HalfLife) -> Charge {
   Charge { weight: step_weights[step], epoch: tick / half_life }
 }
 
+// Returns the first tick after this one whose charge may be different.
+pub fn next_change(tick: Natural, half_life: HalfLife) -> Natural {
+  into_epoch = tick % half_life
+  next_step = into_epoch * steps_per_epoch / half_life + 1
+  tick - into_epoch + (next_step * half_life).ceil_div(steps_per_epoch)
+}
+
+pub fn Use.of(amount: Natural, epoch: Natural) -> Use { Use { amount, epoch } }
+
 pub fn Use.new() -> Use { Use { amount: 0, epoch: 0 } }
 
 pub fn Use.plus(self, charge: Charge) -> Use {
@@ -58,7 +67,7 @@ pub fn Use.remembered(self, tick: Natural, half_life: HalfLife) -> i128 {
   i128(@amount_in(now.epoch)) * one_tick / now.weight
 }
 
-fn Use.amount_in(self, epoch: Natural) -> Natural {
+pub fn Use.amount_in(self, epoch: Natural) -> Natural {
   require @epoch <= epoch
 
   Int(halved(@amount, epoch - @epoch))

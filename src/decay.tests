@@ -50,3 +50,10 @@ test "the largest use that the longest half-life allows can still be charged and
   expect charged.remembered(last_tick, max_half_life)
     == full.remembered(last_tick, max_half_life) + one_tick
 }
+
+test "a charge stays the same until its next change" (half_life: ShortHalfLife, tick: u16) {
+  change = next_change(tick, half_life)
+  expect change > tick
+  expect Charge.at(change - 1, half_life) == Charge.at(tick, half_life)
+  expect Charge.at(change, half_life) != Charge.at(tick, half_life)
+}

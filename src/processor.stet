@@ -1,6 +1,7 @@
 // The simulated processor, which runs a workload under the scheduler. It keeps no books, but logs
 // what they need.
 import ./decay { HalfLife, Natural, Use }
+import ./row_scheduler { RowScheduler }
 import ./scheduler { Scheduler }
 import ./tree { Id, Tree, root }
 import ./workload { Task, Workload }
@@ -8,9 +9,12 @@ import ./workload { Task, Workload }
 pub type Processor {
   pub readonly now: Natural,
   account_count: Size,
-  scheduler: Scheduler,
+  scheduler: AnyScheduler,
   workload: Workload,
 }
+
+// Both make the same choices. Rows are much faster, and heaps can take any tree and half-life.
+type AnyScheduler = rows(RowScheduler) | heaps(Scheduler)
 
 // A clerk became runnable, or stopped being so, this long after the log began.
 pub data Change { clerk: u32, ticks_in: u32 }
@@ -24,7 +28,10 @@ pub fn Processor.new(tree: Tree, tasks: [Task], half_life: HalfLife) -> Processo
   Processor {
     now: 0,
     account_count: tree.accounts.size,
-    scheduler: Scheduler.new(tree, half_life),
+    scheduler: match RowScheduler.new(tree, half_life) {
+      some(rows) => :rows(rows)
+      none => :heaps(Scheduler.new(tree, half_life))
+    },
     workload: Workload.new(tasks, tree.accounts.size),
   }
 }
@@ -35,37 +42,100 @@ pub fn Processor.run(edit self, end: Natural, edit log: Log, most_changes: Size)
 
   log.start = @now
   log.changes.clear()
-  while @now < end and log.changes.size < most_changes {
-    if @now == @workload.next_wake() {
-      @workload.wake_due(clerk => {
-        @scheduler.wake(clerk)
-        log.add(clerk, @now)
-      })
-    }
-
-    if @scheduler.has_runnable() {
-      @scheduler.run_tick(@now, clerk => {
-        is_runnable = @workload.run(clerk, 1, @now + 1)
-        if not is_runnable { log.add(clerk, @now + 1) }
-        is_runnable
-      })
-
-      @now += 1
-    } else {
-      @now = min(@workload.next_wake(), end)
-    }
+  match edit @scheduler {
+    :rows(rows) => @now = run_rows(edit rows, edit @workload, end, edit log, most_changes)
+    :heaps(heaps) => @now = run_heaps(edit heaps, edit @workload, end, edit log, most_changes)
   }
 }
 
+simd fn run_rows(
+  edit scheduler: RowScheduler,
+  edit workload: Workload,
+  end: Natural,
+  edit log: Log,
+  most_changes: Size,
+) -> Natural {
+  var now = log.start
+  while now < end and log.changes.size < most_changes {
+    if now >= scheduler.next_change { scheduler.set_time(now) }
+    if now == workload.next_wake() {
+      workload.wake_due(clerk => {
+        scheduler.wake(clerk)
+        log.add(clerk, now)
+      })
+    }
+
+    if not scheduler.has_runnable() {
+      now = min(workload.next_wake(), end)
+      continue
+    }
+
+    until = min(scheduler.next_change, end)
+    loop {
+      clerk = scheduler.run_tick()
+      now += 1
+      if not workload.run(clerk, 1, now) {
+        scheduler.stop(clerk)
+        log.add(clerk, now)
+        break
+      }
+
+      if now >= min(until, workload.next_wake()) { break }
+    }
+  }
+
+  now
+}
+
+fn run_heaps(
+  edit scheduler: Scheduler,
+  edit workload: Workload,
+  end: Natural,
+  edit log: Log,
+  most_changes: Size,
+) -> Natural {
+  var now = log.start
+  while now < end and log.changes.size < most_changes {
+    if now == workload.next_wake() {
+      workload.wake_due(clerk => {
+        scheduler.wake(clerk)
+        log.add(clerk, now)
+      })
+    }
+
+    if scheduler.has_runnable() {
+      scheduler.run_tick(now, clerk => {
+        is_runnable = workload.run(clerk, 1, now + 1)
+        if not is_runnable { log.add(clerk, now + 1) }
+        is_runnable
+      })
+
+      now += 1
+    } else {
+      now = min(workload.next_wake(), end)
+    }
+  }
+
+  now
+}
+
 pub fn Processor.is_finished(self) -> Bool {
-  not @scheduler.has_runnable() and not @workload.has_sleepers()
+  has_runnable = match @scheduler {
+    :rows(rows) => rows.has_runnable()
+    :heaps(heaps) => heaps.has_runnable()
+  }
+
+  not has_runnable and not @workload.has_sleepers()
 }
 
 // Returns each account's meter, at its id.
 pub fn Processor.meters(self) -> List<Meter> {
   List.filled_by(@account_count, id => Meter {
     ticks_run: @workload.ticks_run(id),
-    use: if id == root { Use.new() } else { @scheduler.use_of(id) },
+    use: match @scheduler {
+      :rows(rows) => rows.use_of(id)
+      :heaps(heaps) => if id == root { Use.new() } else { heaps.use_of(id) }
+    },
   })
 }
 

@@ -45,7 +45,11 @@ fn random_city(seed: u32) -> (Tree, List<Task>) {
     copies: 1 + rng.below(3),
   })
 
-  (city, tasks)
+  if seed % 2 == 0 { return (city, tasks) }
+
+  // Only a pruned tree is sure to have its siblings together, as the rows need.
+  (pruned, new_ids) = city.pruned_to(clerks)
+  (pruned, tasks.map(task => Task { ..task, clerk: new_ids[task.clerk] else panic("it's kept") }))
 }
 
 fn is_close(fixed: i128, one: i128, expected: F64, tolerance: F64) -> Bool {
@@ -81,7 +85,7 @@ test "nobody's time changes when a clerk splits their work into more tasks" (
   half_life: ShortHalfLife,
 ) {
   (city, others) = random_city(seed)
-  clerk = city.accounts.size - 1
+  clerk = city.accounts.find_last_where(account => account.kind == :clerk) else panic("it has one")
   split = each(
     Task { clerk, run: 200, copies: 1000 },
     Task { clerk, run: 1, copies: 200 },

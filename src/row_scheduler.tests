@@ -1,0 +1,107 @@
+import random
+import ./helpers { add_clerk, add_department }
+import ./scheduler { Scheduler }
+
+// Makes a pruned tree and lists its clerks. Some departments need more than one block.
+fn random_city(edit rng: random.Rng) -> (Tree, List<Id>) {
+  most_shares = [1, 3, 100, tree.max_shares][rng.below(4)]
+  var city = Tree.new(), departments: List<Id> = [root]
+  for _ in 0..rng.below(4) {
+    parent = departments[rng.below(departments.size)]
+    departments.push(add_department(edit city, 1 + rng.below(most_shares), parent))
+  }
+
+  clerks = List.filled_by(1 + rng.below([4, 50][rng.below(2)]), _ => {
+    add_clerk(edit city, departments[rng.below(departments.size)], 1 + rng.below(most_shares))
+  })
+
+  (pruned, new_ids) = city.pruned_to(clerks)
+  (pruned, clerks.filter_map(clerk => new_ids[clerk]))
+}
+
+fn rows_for(city: Tree, half_life: HalfLife) -> RowScheduler {
+  RowScheduler.new(city, half_life) else panic("the tree suits rows")
+}
+
+// Gives an account a use that it would take too long to run up.
+fn RowScheduler.preload(edit self, id: Id, amount: u64) { @nodes[id].amount = amount }
+
+test "it chooses and charges just as the heaps do" (seed: u32) {
+  var rng = random.new(seed)
+  (city, clerks) = random_city(edit rng)
+  half_life = [city.accounts.size, 100, 5000, decay.max_half_life][rng.below(4)]
+  var fast = rows_for(city, half_life), plain = Scheduler.new(city, half_life)
+  var is_runnable = List.filled(city.accounts.size, false), tick = 0
+  stop_odds = 2 + rng.below(20)
+  for _ in 0..400 {
+    if rng.below(60) == 0 { tick += rng.below(half_life * [1, 25, 200][rng.below(3)]) }
+    if tick >= fast.next_change { fast.set_time(tick) }
+
+    waking = clerks[rng.below(clerks.size)]
+    if not is_runnable[waking] and rng.below(3) == 0 {
+      is_runnable[waking] = true
+      fast.wake(waking)
+      plain.wake(waking)
+    }
+
+    expect fast.has_runnable() == plain.has_runnable()
+    if not plain.has_runnable() { continue }
+
+    clerk = fast.run_tick()
+    is_runnable[clerk] = rng.below(stop_odds) > 0
+    if not is_runnable[clerk] { fast.stop(clerk) }
+    plain.run_tick(tick, chosen => {
+      expect chosen == clerk
+      is_runnable[clerk]
+    })
+
+    tick += 1
+  }
+
+  for id in 1..city.accounts.size { expect fast.use_of(id) == plain.use_of(id) }
+}
+
+test "between equal shares, the least bit less use goes first" {
+  var city = Tree.new()
+  parks = add_department(edit city)
+  clerks = List.filled_by(20, _ => add_clerk(edit city, parks, 7))
+
+  var scheduler = rows_for(city, decay.max_half_life)
+  amount = each(u64(0), 1 << 33, 1 << 61)
+  scheduler.set_time(0)
+  for seat, clerk in clerks {
+    scheduler.preload(clerk, amount + u64(clerks.size - seat))
+    scheduler.wake(clerk)
+  }
+
+  for clerk in reverse clerks { expect scheduler.run_tick() == clerk }
+}
+
+test "use that's been rounded away still counts against a clerk" {
+  var city = Tree.new()
+  parks = add_department(edit city)
+  clerks = List.filled_by(3, _ => add_clerk(edit city, parks))
+
+  var scheduler = rows_for(city, 10)
+  scheduler.set_time(0)
+  for clerk in clerks { scheduler.wake(clerk) }
+  expect scheduler.run_tick() == clerks[0]
+
+  scheduler.set_time(10 * each(1, 21, 64, 128, 9999))
+  expect List.filled_by(3, _ => scheduler.run_tick()) == [clerks[1], clerks[2], clerks[0]]
+}
+
+test "a crowded department, a short half-life or scattered siblings are left to the heaps" {
+  var city = Tree.new()
+  parks = add_department(edit city)
+  for _ in 0..most_members { _ = add_clerk(edit city, parks) }
+  expect RowScheduler.new(city, city.accounts.size) is not none
+  expect RowScheduler.new(city, city.accounts.size - 1) is none
+
+  var crowded = copy city
+  _ = add_clerk(edit crowded, parks)
+  expect RowScheduler.new(crowded, 9999) is none
+
+  _ = add_department(edit city)
+  expect RowScheduler.new(city, 9999) is none
+}
