@@ -15,6 +15,12 @@ data Options {
 
 Options is cli.Cli { file as "SCRIPT" }
 
+// The report is written between steps of a pipeline, where `io.write_stdout` isn't allowed to wait.
+fn write_piece(piece: [u8]) {
+  Stdout.write(piece)
+  if Stdout.flush() is :failed(reason) { fail io.Error { path: "standard output", reason } }
+}
+
 fn main() -> u8 {
   options = cli.read<Options>("fairshare") catch e { return cli.report(e) }
   input = io.reader_or_stdin(options.file?.path()).read_all() catch e {
@@ -26,7 +32,7 @@ fn main() -> u8 {
     return io.report(1, "fairshare: line {e.line_number}: {system.unquoted_line(e.message)}")
   }
 
-  report.write(parsed, piece => io.write_stdout(piece)) catch e {
+  report.write(parsed, write_piece) catch e {
     if e.reason is :closed { return 141 }  // As after `| head`, which isn't worth a message.
     return io.report(3, "fairshare: the report is incomplete: {e}")
   }

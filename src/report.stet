@@ -24,7 +24,7 @@ type Report {
 }
 
 // Passes the tables to `emit` as they're ready, so a long report is never held in memory.
-pub fn write<E>(script: Script, emit: fn([u8]) fails E) {
+pub fn write<E>(script: Script, emit: nonblocking fn([u8]) fails E) {
   // An account with no task below it never runs or earns anything, so it isn't simulated.
   (active, active_ids) = script.tree.pruned_to(script.tasks.map(task => task.clerk))
   tasks = script.tasks.map(task => Task {
@@ -48,8 +48,14 @@ pub fn write<E>(script: Script, emit: fn([u8]) fails E) {
   report.tables.add_text("Times are in ticks of {script.duration_text(1)}. ")
   report.tables.add_text("Remembered use halves every {script.duration_text(script.half_life)}.\n")
 
-  var stretch = Stretch {}
-  while run.advance(edit stretch) { report.add(edit stretch, emit) }
+  // The processor runs on one core, while the books and the tables are done on another.
+  var stretches = List.filled(16, Stretch {})
+  _ = stretches.pipeline(
+    Int.max_value(),
+    (_, edit stretch) => run.advance(edit stretch),
+    (_, edit stretch) => report.add(edit stretch, emit),
+  )
+
   report.finish(run.processor.is_finished(), emit)
 }
 
