@@ -70,17 +70,12 @@ simd fn run_rows(
       continue
     }
 
-    until = min(scheduler.next_change, end)
-    loop {
-      clerk = scheduler.run_tick()
-      now += 1
-      if not workload.run(clerk, 1, now) {
-        scheduler.stop(clerk)
-        log.add(clerk, now)
-        break
-      }
-
-      if now >= min(until, workload.next_wake()) { break }
+    until = min(min(scheduler.next_change, end), workload.next_wake())
+    (clerk, ticks_left) = scheduler.run(until - now, edit workload.countdowns)
+    now = until - ticks_left
+    if workload.countdowns[clerk] == 0 and not workload.end_plan(clerk, now) {
+      scheduler.stop(clerk)
+      log.add(clerk, now)
     }
   }
 
@@ -105,7 +100,8 @@ fn run_heaps(
 
     if scheduler.has_runnable() {
       scheduler.run_tick(now, clerk => {
-        is_runnable = workload.run(clerk, 1, now + 1)
+        workload.countdowns[clerk] -= 1
+        is_runnable = workload.countdowns[clerk] > 0 or workload.end_plan(clerk, now + 1)
         if not is_runnable { log.add(clerk, now + 1) }
         is_runnable
       })

@@ -1,41 +1,40 @@
 // Makes the same choices as src/scheduler.stet, many times faster, for the trees that suit it.
 //
-// Each department keeps its runnable members in a sorted row. A member's key is its use per share,
-// scaled to fit 32 bits, with its seat in place of the lowest bits. That's only an estimate, so
-// keys that are too close to call are settled by comparing the exact uses.
+// Each department keeps its runnable members in a sorted row. A member's key is an estimate of its
+// use per share, scaled to fit 32 bits, with its seat in place of the lowest bits. Keys that are
+// too close to call are settled by comparing the exact uses.
 //
 // When an epoch begins the runnable accounts are converted to its units, so a tick doesn't have to
 // ask. An idle account is left alone until it wakes.
 import hint
 import ./decay { Charge, HalfLife, Natural, Use }
 import ./rows { Block, Key, block_size, no_key }
-import ./tree { Id, Shares, Tree, root }
+import ./tree { Id, Tree, root }
 
 // In a longer row, a heap is faster when many keys are too close to call.
-const most_members = 256
+const most_members = 128
 
 // This leaves a clear gap below `no_key`.
 const highest_estimate: u64 = (1 << 32) - 4 * most_members
 
-// What's needed of an account on every tick, wake and stop.
+// An account. It fills one cache line.
 data Node {
   amount: u64 = 0,  // Its use, in the units of `epoch`.
   epoch: Natural = 0,
-  rate: u64 = 0,       // While it's runnable, its estimate is `amount * rate / 2^64`.
-  full_rate: u64 = 0,  // The rate before its department's `shift`.
+  rounded: u64 = 0,    // What `amount` was when it was converted to them.
+  full_rate: u64 = 0,  // 2^64 for the sibling with the fewest shares, and less for the others.
+  rate: u64 = 0,       // While it's runnable, `full_rate` at the scale of its department's row.
+  shares: u32,
   parent: u32,
   first_member: u32 = 0,
   first_block: u32 = 0,
-  block_count: u32 = 0,  // A clerk has none.
-  seat_mask: Key = 0,
-  shift: u32 = 0,
-  spare: u64 = 0,
+  block_count: u16 = 0,  // A clerk has none.
+  seat_mask: u16 = 0,
+  shift: u8 = 0,  // The scale of its own row.
 }
 
-// Converting an amount to a later epoch rounds it, and an account isn't ranked by the rounded
-// amount until it has been charged again. So this keeps the use that was converted, and what it
-// came to.
-data Exact { shares: Shares, carried: Use = Use.new(), rounded: u64 = 0 }
+// Where a department's row is, and how to read its keys.
+data Row { department: Id, first_member: Id, start: Size, size: Size, seat_mask: Key }
 
 pub type RowScheduler {
   half_life: HalfLife,
@@ -44,7 +43,8 @@ pub type RowScheduler {
   // The tick at which `set_time` is next needed.
   pub readonly next_change: Natural = 0,
   nodes: List<Node>,
-  exact: List<Exact>,
+  // Each account's use before it was converted, which is the exact one until it's charged again.
+  unrounded: List<Use>,
   blocks: List<Block>,
 }
 
@@ -54,7 +54,8 @@ pub fn RowScheduler.new(tree: Tree, half_life: HalfLife) -> RowScheduler? {
   accounts = tree.accounts
   if half_life < accounts.size { return none }
 
-  var nodes = accounts.map(account => Node { parent: u32(account.parent) })
+  var nodes =
+    accounts.map(account => Node { shares: u32(account.shares), parent: u32(account.parent) })
   var first = 1, block_count = 0
   for members in accounts[1..].chunks_by(account => account.parent) {
     if members.size > most_members or nodes[members[0].parent].block_count > 0 { return none }
@@ -67,8 +68,8 @@ pub fn RowScheduler.new(tree: Tree, half_life: HalfLife) -> RowScheduler? {
     edit department = nodes[members[0].parent]
     department.first_member = u32(first)
     department.first_block = u32(block_count)
-    department.block_count = u32(members.size.ceil_div(block_size))
-    department.seat_mask = Key((1 << max(members.size - 1, 3).bit_width()) - 1)
+    department.block_count = u16(members.size.ceil_div(block_size))
+    department.seat_mask = u16(seat_mask_for(department.block_count))
     first += members.size
     block_count += department.block_count
   }
@@ -78,7 +79,7 @@ pub fn RowScheduler.new(tree: Tree, half_life: HalfLife) -> RowScheduler? {
   RowScheduler {
     half_life,
     nodes,
-    exact: accounts.map(account => Exact { shares: account.shares }),
+    unrounded: List.filled(accounts.size, Use.new()),
     blocks: List.filled(block_count, rows.empty_block),
   }
 }
@@ -87,15 +88,12 @@ pub inline fn RowScheduler.has_runnable(self) -> Bool { @blocks[0][0] != no_key 
 
 pub fn RowScheduler.use_of(self, id: Id) -> Use {
   node = @nodes[id]
-  if node.amount == @exact[id].rounded {
-    @exact[id].carried
-  } else {
-    Use.of(Int(node.amount), node.epoch)
-  }
+  if node.is_exact() { Use.of(Int(node.amount), node.epoch) } else { @unrounded[id] }
 }
 
 // Sets what the ticks from this one until `next_change` weigh.
 pub fn RowScheduler.set_time(edit self, tick: Natural) {
+  hint.no_inline()
   charge = Charge.at(tick, @half_life)
   @weight = u64(charge.weight)
   @next_change = decay.next_change(tick, @half_life)
@@ -116,161 +114,303 @@ pub fn RowScheduler.set_time(edit self, tick: Natural) {
 
 // Makes an idle clerk runnable, along with the departments above them.
 pub inline fn RowScheduler.wake(edit self, clerk: Id) {
-  var id = clerk, joins = true
-  while id != root {
-    if @nodes[id].epoch != @epoch {
-      hint.cold_path()
-      @convert(id)
-    }
-
-    parent = Int(@nodes[id].parent)
-    department = @nodes[parent]
-    @nodes[id].rate = @nodes[id].full_rate >> (department.shift & 63)
-    estimate = @nodes[id].estimate()
-    was_idle = @blocks[Int(department.first_block)][0] == no_key
-    if estimate > highest_estimate {
-      hint.cold_path()
-      @rank(parent, @runnable_members(parent) + [id])
-    } else {
-      rows.add(
-        edit @blocks[department.row_start()..department.row_end()],
-        department.key(id, estimate) | unless(joins),
-      )
-    }
-
-    joins = joins & was_idle
-    id = parent
-  }
+  @climb(clerk, (edit scheduler, row, id, joins) => scheduler.join(row, id, joins))
 }
 
 // Makes a runnable clerk idle, along with the departments that have nobody else to run.
 pub inline fn RowScheduler.stop(edit self, clerk: Id) {
-  var id = clerk, leaves = true
-  while id != root {
-    node = @nodes[id]
-    department = @nodes[Int(node.parent)]
-    edit row = @blocks[department.row_start()..department.row_end()]
-    is_alone = row[0][1] == no_key
-    rows.remove(edit row, department.key(id, node.estimate()) | unless(leaves))
-    leaves = leaves & is_alone
-    id = Int(node.parent)
+  @climb(clerk, (edit scheduler, row, id, leaves) => scheduler.leave(row, id, leaves))
+}
+
+// Takes a change up from a clerk. `change` is told whether it affects an account, and returns
+// whether it would then affect the department. That's too hard to predict to be worth a branch,
+// except before the root's row, which is usually the longest.
+inline fn RowScheduler.climb(
+  edit self,
+  clerk: Id,
+  change: fn(edit RowScheduler, Row, Id, Bool) -> Bool,
+) {
+  var id = clerk, is_affected = true
+  while @nodes[id].parent != 0 {
+    row = @row(Int(@nodes[id].parent))
+    spreads = if row.size == 1 {
+      change(edit self, row.of_size(1), id, is_affected)
+    } else {
+      hint.cold_path()
+      change(edit self, row, id, is_affected)
+    }
+
+    (id, is_affected) = (row.department, is_affected & spreads)
+  }
+
+  if is_affected {
+    _ = @with_top_row((edit scheduler, top) => change(edit scheduler, top, id, true))
   }
 }
 
-// Gives a tick to the most deserving clerk, and returns their id.
-pub inline fn RowScheduler.run_tick(edit self) -> Id {
-  var id = @charge_first(root)
-  while @nodes[id].block_count > 0 { id = @charge_first(id) }
+// Gives `use` the root's row. If it's short its size is a constant, so loops over it are unrolled.
+inline fn RowScheduler.with_top_row<R>(edit self, use: fn(edit RowScheduler, Row) -> R) -> R {
+  top = Row { ..@row(root), first_member: root + 1, start: 0 }
+  if top.size == 3 {
+    use(edit self, top.of_size(3))
+  } else if top.size == 2 {
+    use(edit self, top.of_size(2))
+  } else if top.size == 1 {
+    use(edit self, top.of_size(1))
+  } else {
+    use(edit self, top)
+  }
+}
+
+// Gives each tick to the most deserving clerk, and takes it off their countdown, until this many
+// have been run or a countdown ends. Returns the last clerk, and the ticks that weren't run.
+pub inline fn RowScheduler.run(edit self, ticks: Size, edit countdowns: [Size]) -> (Id, Size) {
+  require ticks > 0, countdowns.size == @nodes.size
+
+  @with_top_row((edit scheduler, top) => {
+    var ticks_left = ticks
+    loop {
+      (clerk, turn) = scheduler.run_turn(top, ticks_left, countdowns)
+      ticks_left -= turn
+      countdowns[clerk] -= turn
+      if countdowns[clerk] == 0 or ticks_left == 0 { return (clerk, ticks_left) }
+    }
+  })
+}
+
+// Charges the most deserving clerk for one tick, or for more if they're sure to get those too.
+inline fn RowScheduler.run_turn(
+  edit self,
+  top: Row,
+  ticks: Size,
+  countdowns: [Size],
+) -> (Id, Size) {
+  var id = @first(top), turn: Size = 1, weight = @weight
+  var estimate = (@nodes[id].amount + weight).mul_high(@nodes[id].rate)
+  if estimate < u64(@blocks[top.start][1]) {
+    turn = @longest_turn(top, ticks, countdowns)
+    weight *= u64(turn)
+    estimate = (@nodes[id].amount + weight).mul_high(@nodes[id].rate)
+  }
+
+  @nodes[id].amount += weight
+  @requeue_first(top, id, estimate)
+  loop {
+    row = @row(id)
+    if row.size == 1 {
+      id = @charge_first(row.of_size(1), weight)
+    } else if row.size == 0 {
+      return (id, turn)
+    } else {
+      hint.cold_path()
+      id = @charge_first(row, weight)
+    }
+  }
+}
+
+// Returns a number of ticks in which the first member of each row, from here down, stays first.
+inline fn RowScheduler.longest_turn(self, top: Row, ticks: Size, countdowns: [Size]) -> Size {
+  var row = top, turn = ticks
+  loop {
+    (first, second) = (@blocks[row.start][0], @blocks[row.start][1])
+    id = row.member(first)
+    lead = max(Int(second) - Int(first) - 3 * (Int(row.seat_mask) + 1), 0)
+    stride = u32(@weight.mul_high(@nodes[id].rate) + 1)
+    turn = min(turn, Int(u32(lead) / stride) + 1)
+    row = @row(id)
+    if row.size == 0 { return min(turn, countdowns[id]) }
+  }
+}
+
+inline fn RowScheduler.charge_first(edit self, row: Row, weight: u64) -> Id {
+  id = @first(row)
+  @nodes[id].amount += weight
+  @requeue_first(row, id, @nodes[id].estimate())
   id
 }
 
-inline fn RowScheduler.charge_first(edit self, parent: Id) -> Id {
-  department = @nodes[parent]
-  if department.is_too_close(
-    @blocks[department.row_start()][0],
-    @blocks[department.row_start()][1],
-  ) {
+inline fn RowScheduler.first(edit self, row: Row) -> Id {
+  var first = @blocks[row.start][0]
+  if row.is_too_close(first, @blocks[row.start][1]) {
     hint.cold_path()
-    @break_tie(parent)
+    first = @break_tie(row.department)
   }
 
-  id = department.member(@blocks[department.row_start()][0])
-  @nodes[id].amount += @weight
-  estimate = @nodes[id].estimate()
+  row.member(first)
+}
+
+inline fn RowScheduler.requeue_first(edit self, row: Row, id: Id, estimate: u64) {
   if estimate > highest_estimate {
     hint.cold_path()
-    @rank(parent, @runnable_members(parent))
+    @rescale(row.department, id)
   } else {
-    rows.replace_first(
-      edit @blocks[department.row_start()..department.row_end()],
-      department.key(id, estimate),
-    )
+    rows.replace_first(edit @blocks[row.start..row.end()], row.key(id, estimate))
+  }
+}
+
+// Adds a member to a row if it joins, and returns whether the row was empty.
+inline fn RowScheduler.join(edit self, row: Row, id: Id, joins: Bool) -> Bool {
+  if @nodes[id].epoch != @epoch {
+    hint.cold_path()
+    @convert(id)
   }
 
-  id
-}
-
-// Returns `no_key` unless the condition holds, as bits to set in a key.
-inline fn unless(condition: Bool) -> Key { Key(Int(condition)) -% 1 }
-
-inline fn Node.estimate(self) -> u64 { @amount.mul_high(@rate) }
-
-inline fn Node.row_start(self) -> Size { Int(@first_block) }
-
-inline fn Node.row_end(self) -> Size { Int(@first_block) + Int(@block_count) }
-
-inline fn Node.key(self, member: Id, estimate: u64) -> Key {
-  (Key(estimate) & ~@seat_mask) | Key.wrap(member - Int(@first_member))
-}
-
-inline fn Node.member(self, key: Key) -> Id { Int(@first_member) + Int(key & @seat_mask) }
-
-// An estimate is short by less than 3, and a seat hides at least 2 of its bits. So keys that differ
-// by twice the span of the seats are in the right order.
-inline fn Node.is_too_close(self, key: Key, higher: Key) -> Bool {
-  Int(higher) - Int(key) <= 2 * Int(@seat_mask) + 1
-}
-
-// Moves the key of the member that really goes first to the front of a row.
-fn RowScheduler.break_tie(edit self, parent: Id) {
-  department = @nodes[parent]
-  row = @blocks[department.row_start()..department.row_end()]
-  least = row[0][0]
-  var best_place: Size = 0, best = department.member(least)
-  for place in 1..row.size * block_size {
-    key = rows.key_at(row, place)
-    if not department.is_too_close(least, key) { break }
-
-    id = department.member(key)
-    order =
-      decay.compare_per_share(@use_of(id), @exact[id].shares, @use_of(best), @exact[best].shares)
-    if order < 0 or (order == 0 and id < best) { (best_place, best) = (place, id) }
+  @nodes[id].rate = @nodes[id].full_rate >> (@nodes[row.department].shift & 63)
+  estimate = @nodes[id].estimate()
+  was_empty = @blocks[row.start][0] == no_key
+  if estimate > highest_estimate {
+    hint.cold_path()
+    @rescale(row.department, id)
+  } else {
+    rows.add(edit @blocks[row.start..row.end()], only_if(joins, row.key(id, estimate)))
   }
 
-  edit places = @blocks[department.row_start()..department.row_end()]
-  best_key = rows.key_at(places, best_place)
-  for place in reverse 0..best_place {
-    rows.set_key_at(edit places, place + 1, rows.key_at(places, place))
-  }
-
-  places[0][0] = best_key
+  was_empty
 }
 
-fn RowScheduler.convert(edit self, id: Id) {
-  carried = @use_of(id)
-  rounded = u64(carried.amount_in(@epoch))
-  (@exact[id].carried, @exact[id].rounded) = (carried, rounded)
-  (@nodes[id].amount, @nodes[id].epoch) = (rounded, @epoch)
+// Removes a member from a row if it leaves, and returns whether it was alone there.
+inline fn RowScheduler.leave(edit self, row: Row, id: Id, leaves: Bool) -> Bool {
+  was_alone = @blocks[row.start][1] == no_key
+  key = row.key(id, @nodes[id].estimate())
+  rows.remove(edit @blocks[row.start..row.end()], only_if(leaves, key))
+  was_alone
 }
 
-fn RowScheduler.runnable_members(self, parent: Id) -> List<Id> {
-  department = @nodes[parent]
-  var members = List<Id>()
-  for block in @blocks[department.row_start()..department.row_end()] {
+// Moves the key of the member that really goes first to the front of a row, and returns it.
+simd fn RowScheduler.break_tie(edit self, department: Id) -> Key {
+  hint.no_inline()
+  row = @row(department)
+  best = @exact_first(row)
+  rows.move_to_front(edit @blocks[row.start..row.end()], best)
+  best
+}
+
+fn RowScheduler.exact_first(self, row: Row) -> Key {
+  hint.no_inline()
+  least = @blocks[row.start][0]
+  members = @nodes[row.first_member..]
+  var best = least, rival = members[row.seat(least)]
+  for block in @blocks[row.start..row.end()] {
     for key in block {
-      if key == no_key { return members }
-      members.push(department.member(key))
+      if not row.is_too_close(least, key) { return best }
+
+      node = members[row.seat(key)]
+      are_exact = node.is_exact() and rival.is_exact()
+
+      // This is the usual kind of tie. Equal amounts are already in the order of their seats.
+      if are_exact and node.shares == rival.shares and node.amount >= rival.amount { continue }
+
+      order = if are_exact {
+        i128(node.amount) * rival.shares - i128(rival.amount) * node.shares
+      } else {
+        hint.cold_path()
+        @compare_unrounded(row.member(key), row.member(best))
+      }
+
+      if order < 0 or (order == 0 and row.seat(key) < row.seat(best)) {
+        hint.cold_path()
+        (best, rival) = (key, node)
+      }
     }
   }
 
-  members
+  best
 }
 
-// Fills a row afresh, at the largest scale at which these members fit.
-simd fn RowScheduler.rank(edit self, parent: Id, members: [Id]) {
-  var highest: u64 = 0, shift: u32 = 0
+fn RowScheduler.compare_unrounded(self, a: Id, b: Id) -> i128 {
+  hint.no_inline()
+  decay.compare_per_share(@use_of(a), @nodes[a].shares, @use_of(b), @nodes[b].shares)
+}
+
+fn RowScheduler.convert(edit self, id: Id) {
+  hint.no_inline()
+  use = @use_of(id)
+  @unrounded[id] = use
+  edit node = @nodes[id]
+  node.amount = u64(use.amount_in(@epoch))
+  (node.rounded, node.epoch) = (node.amount, @epoch)
+}
+
+// Makes room in a row for a member whose estimate is too high for its scale.
+fn RowScheduler.rescale(edit self, department: Id, id: Id) {
+  hint.no_inline()
+  var members = @runnable_members(department)
+  members.push_unique(id)
+  @rank(department, members)
+}
+
+// Fills a row afresh, at the finest scale at which these members fit.
+simd fn RowScheduler.rank(edit self, department: Id, members: [Id]) {
+  var highest: u64 = 0, shift: u8 = 0
   for id in members {
     highest = max(highest, @nodes[id].amount.mul_high(@nodes[id].full_rate))
   }
 
   while highest >> shift > highest_estimate { shift += 1 }
 
-  @nodes[parent].shift = shift
-  department = @nodes[parent]
-  edit row = @blocks[department.row_start()..department.row_end()]
-  row.fill(rows.empty_block)
+  @nodes[department].shift = shift
+  row = @row(department)
+  edit blocks = @blocks[row.start..row.end()]
+  blocks.fill(rows.empty_block)
   for id in members {
     @nodes[id].rate = @nodes[id].full_rate >> shift
-    rows.add(edit row, department.key(id, @nodes[id].estimate()))
+    rows.add(edit blocks, row.key(id, @nodes[id].estimate()))
   }
 }
+
+fn RowScheduler.runnable_members(self, department: Id) -> List<Id> {
+  row = @row(department)
+  var members = List<Id>()
+  for block in @blocks[row.start..row.end()] {
+    for key in block {
+      if key == no_key { return members }
+      members.push(row.member(key))
+    }
+  }
+
+  members
+}
+
+inline fn RowScheduler.row(self, department: Id) -> Row {
+  node = @nodes[department]
+  Row {
+    department,
+    first_member: node.first_member,
+    start: node.first_block,
+    size: node.block_count,
+    seat_mask: node.seat_mask,
+  }
+}
+
+// True if it's been charged since its amount was rounded.
+inline fn Node.is_exact(self) -> Bool { @amount != @rounded }
+
+inline fn Node.estimate(self) -> u64 { @amount.mul_high(@rate) }
+
+inline fn seat_mask_for(block_count: Size) -> Key {
+  Key((block_size << (block_count - 1).bit_width()) - 1)
+}
+
+// Returns the same row, given the size that it's known to have.
+inline fn Row.of_size(self, size: Size) -> Row {
+  Row { ..self, size, seat_mask: seat_mask_for(size) }
+}
+
+inline fn Row.end(self) -> Size { @start + @size }
+
+inline fn Row.key(self, member: Id, estimate: u64) -> Key {
+  (Key(estimate) & ~@seat_mask) | Key(member - @first_member)
+}
+
+inline fn Row.seat(self, key: Key) -> Size { Int(key & @seat_mask) }
+
+inline fn Row.member(self, key: Key) -> Id { @first_member + @seat(key) }
+
+// Rounding leaves an estimate short by less than 3, and a seat hides at least 4 of its bits. So
+// keys that differ by twice the span of the seats are in the right order.
+inline fn Row.is_too_close(self, key: Key, higher: Key) -> Bool {
+  Int(higher) - Int(key) < 2 * (Int(@seat_mask) + 1)
+}
+
+// Returns the key or `no_key`, without a branch.
+inline fn only_if(condition: Bool, key: Key) -> Key { key | (Key(Int(condition)) -% 1) }

@@ -11,7 +11,7 @@ fn random_city(edit rng: random.Rng) -> (Tree, List<Id>) {
     departments.push(add_department(edit city, 1 + rng.below(most_shares), parent))
   }
 
-  clerks = List.filled_by(1 + rng.below([4, 50][rng.below(2)]), _ => {
+  clerks = List.filled_by(1 + rng.below([4, 50, 100][rng.below(3)]), _ => {
     add_clerk(edit city, departments[rng.below(departments.size)], 1 + rng.below(most_shares))
   })
 
@@ -23,6 +23,11 @@ fn rows_for(city: Tree, half_life: HalfLife) -> RowScheduler {
   RowScheduler.new(city, half_life) else panic("the tree suits rows")
 }
 
+fn RowScheduler.run_tick(edit self) -> Id {
+  var countdowns = List<Size>.filled(@nodes.size, 1)
+  @run(1, edit countdowns).0
+}
+
 // Gives an account a use that it would take too long to run up.
 fn RowScheduler.preload(edit self, id: Id, amount: u64) { @nodes[id].amount = amount }
 
@@ -31,15 +36,17 @@ test "it chooses and charges just as the heaps do" (seed: u32) {
   (city, clerks) = random_city(edit rng)
   half_life = [city.accounts.size, 100, 5000, decay.max_half_life][rng.below(4)]
   var fast = rows_for(city, half_life), plain = Scheduler.new(city, half_life)
-  var is_runnable = List.filled(city.accounts.size, false), tick = 0
-  stop_odds = 2 + rng.below(20)
-  for _ in 0..400 {
-    if rng.below(60) == 0 { tick += rng.below(half_life * [1, 25, 200][rng.below(3)]) }
+  var countdowns = List<Size>.filled(city.accounts.size, 0), tick = 0
+  longest_burst = 1 + rng.below(30)
+  for _ in 0..150 {
+    if rng.below(30) == 0 { tick += rng.below(half_life * [1, 25, 200][rng.below(3)]) }
     if tick >= fast.next_change { fast.set_time(tick) }
 
-    waking = clerks[rng.below(clerks.size)]
-    if not is_runnable[waking] and rng.below(3) == 0 {
-      is_runnable[waking] = true
+    for _ in 0..rng.below(3) {
+      waking = clerks[rng.below(clerks.size)]
+      if countdowns[waking] > 0 { continue }
+
+      countdowns[waking] = 1 + rng.below(longest_burst)
       fast.wake(waking)
       plain.wake(waking)
     }
@@ -47,15 +54,22 @@ test "it chooses and charges just as the heaps do" (seed: u32) {
     expect fast.has_runnable() == plain.has_runnable()
     if not plain.has_runnable() { continue }
 
-    clerk = fast.run_tick()
-    is_runnable[clerk] = rng.below(stop_odds) > 0
-    if not is_runnable[clerk] { fast.stop(clerk) }
-    plain.run_tick(tick, chosen => {
-      expect chosen == clerk
-      is_runnable[clerk]
-    })
+    var expected = copy countdowns, last_chosen = root
+    ticks = min(1 + rng.below(12), fast.next_change - tick)
+    (clerk, ticks_left) = fast.run(ticks, edit countdowns)
+    if countdowns[clerk] == 0 { fast.stop(clerk) } else { expect ticks_left == 0 }
 
-    tick += 1
+    for _ in 0..ticks - ticks_left {
+      plain.run_tick(tick, chosen => {
+        last_chosen = chosen
+        expected[chosen] -= 1
+        expected[chosen] > 0
+      })
+
+      tick += 1
+    }
+
+    expect clerk == last_chosen and countdowns == expected
   }
 
   for id in 1..city.accounts.size { expect fast.use_of(id) == plain.use_of(id) }

@@ -14,10 +14,6 @@ pub inline fn key_at(row: [Block], place: Size) -> Key {
   row[place / block_size][place % block_size]
 }
 
-pub inline fn set_key_at(edit row: [Block], place: Size, key: Key) {
-  row[place / block_size][place % block_size] = key
-}
-
 // Adds a key to a row that has room for it.
 pub inline fn add(edit row: [Block], key: Key) {
   var previous: Block = [0; block_size]
@@ -39,6 +35,13 @@ pub inline fn remove(edit row: [Block], key: Key) {
   }
 
   row[row.size - 1] = without(held, empty_block, key)
+}
+
+// Puts a key that's in the row ahead of the others, which stay in order.
+pub inline fn move_to_front(edit row: [Block], key: Key) {
+  remove(edit row, key)
+  add(edit row, 0)
+  row[0][0] = key
 }
 
 // Drops the first key, which needn't be the least, and adds another.

@@ -14,8 +14,11 @@ test "a row holds what a sorted list would" (seed: u32) {
     } else if choice == 4 {
       remove(edit row, plain.remove(rng.below(plain.size)))
     } else {
+      dropped = rng.below(2) * rng.below(plain.size)
+      move_to_front(edit row, plain[dropped])
+      expect key_at(row, 0) == plain[dropped]
       replace_first(edit row, key)
-      plain[0] = key
+      plain[dropped] = key
     }
 
     add(edit row, no_key)

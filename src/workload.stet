@@ -3,6 +3,7 @@
 // Whose turn it is only matters when a burst ends or a task joins the line. So each clerk has a
 // plan, a number of ticks of which only the last can end a burst, and a tick just counts it down.
 // The turns are taken all at once, when the plan runs out or the line changes.
+import hint
 import ./alarms { Alarms }
 import ./decay { Natural }
 import ./tree { Id }
@@ -47,15 +48,17 @@ data Line {
   first: JobId = no_job,
   last: JobId = no_job,
   planned: Natural = 0,
-  ticks_before: Natural = 0,  // The ticks that the clerk ran before this plan.
-  countdown: Natural = 0,     // The ticks of the plan that haven't been run.
-  round: Natural = 0,         // If the plan goes round the line, the ticks that one round takes.
+  ticks_at_end: Int = 0,  // The ticks that the clerk will have run by the end of this plan.
+  round: Natural = 0,     // If the plan goes round the line, the ticks that one round takes.
 }
 
 pub type Workload {
   jobs: List<Job>,
   unused: List<JobId> = [],
   lines: List<Line>,
+  // For each clerk, the ticks of their plan that haven't been run. Whoever runs some takes them
+  // off, and calls `end_plan` if that leaves none.
+  pub countdowns: List<Size>,
   alarms: Alarms,
   due: List<JobId> = [],  // Scratch space.
 }
@@ -65,6 +68,7 @@ pub fn Workload.new(tasks: [Task], account_count: Size) -> Workload {
   var workload = Workload {
     jobs: [Job.of(0, Task { clerk: 0, run: 1 })],
     lines: List.filled(account_count, Line {}),
+    countdowns: List.filled(account_count, 0),
     alarms: Alarms.new(longest_sleep, tasks.size),
   }
 
@@ -89,7 +93,9 @@ fn Job.of(index: Size, task: Task) -> Job {
   }
 }
 
-pub fn Workload.ticks_run(self, clerk: Id) -> Natural { @lines[clerk].ticks_run() }
+pub fn Workload.ticks_run(self, clerk: Id) -> Natural {
+  @lines[clerk].ticks_at_end - @countdowns[clerk]
+}
 
 pub fn Workload.has_sleepers(self) -> Bool { not @alarms.is_empty() }
 
@@ -123,13 +129,9 @@ fn Workload.sort_due(edit self, first: JobId) {
   @due.sort_by(job => -@jobs[job].task)
 }
 
-// Gives a clerk some ticks of their plan, which end at `end`. Returns whether they have more to
-// run.
-pub inline fn Workload.run(edit self, clerk: Id, ticks: Natural, end: Natural) -> Bool {
+// Ends a plan whose last tick has just been run, and returns whether the clerk has more to run.
+pub inline fn Workload.end_plan(edit self, clerk: Id, end: Natural) -> Bool {
   edit line = @lines[clerk]
-  line.countdown -= ticks
-  if line.countdown > 0 { return true }
-
   id = line.first
   if line.round == 1 and line.planned == @jobs[id].ticks_left {
     line.first = no_job
@@ -149,7 +151,7 @@ inline fn Workload.wake(edit self, id: JobId) -> Bool {
   was_empty = line.first == no_job
   if was_empty and job.copies == 1 {
     (line.first, line.last) = (id, id)
-    line.start_plan(job.run, round: 1)
+    @start_plan(job.clerk, job.run, round: 1)
   } else {
     @join_line(job.clerk, id)
   }
@@ -158,6 +160,8 @@ inline fn Workload.wake(edit self, id: JobId) -> Bool {
 }
 
 fn Workload.join_line(edit self, clerk: Id, id: JobId) {
+  hint.no_inline()
+
   // The plan hasn't run out, so no burst ends in these turns, and the time isn't needed.
   if @lines[clerk].first != no_job { @take_turns(clerk, end: 0) }
 
@@ -179,20 +183,20 @@ fn Workload.plan(edit self, clerk: Id) {
 
   to_burst_end = i128(fewest_left - 1) * round + ticks_ahead + 1
   in_sight = if id == no_job { longest_plan } else { min(round, longest_plan) }
-  line.start_plan(Int(min(to_burst_end, i128(in_sight))), round)
+  @start_plan(clerk, Int(min(to_burst_end, i128(in_sight))), round)
 }
 
-inline fn Line.start_plan(edit self, ticks: Natural, round: Natural) {
-  @ticks_before = @ticks_run()
-  (@planned, @countdown, @round) = (ticks, ticks, round)
+inline fn Workload.start_plan(edit self, clerk: Id, ticks: Natural, round: Natural) {
+  edit line = @lines[clerk]
+  line.ticks_at_end += ticks - @countdowns[clerk]
+  (line.planned, line.round) = (ticks, round)
+  @countdowns[clerk] = ticks
 }
-
-fn Line.ticks_run(self) -> Natural { @ticks_before + (@planned - @countdown) }
 
 // Brings a line up to date with the ticks of its plan that have been run.
 fn Workload.take_turns(edit self, clerk: Id, end: Natural) {
   line = @lines[clerk]
-  var ticks = line.planned - line.countdown
+  var ticks = line.planned - @countdowns[clerk]
   if ticks > line.round {
     rounds = (ticks - 1) / line.round
     ticks -= rounds * line.round

@@ -7,6 +7,11 @@ fn Workload.next_task(self) -> Size {
   caught_up.jobs[caught_up.lines[0].first].task
 }
 
+fn Workload.run_tick(edit self, end: Natural) -> Bool {
+  @countdowns[0] -= 1
+  @countdowns[0] > 0 or @end_plan(0, end)
+}
+
 fn Workload.jobs_in_use(self) -> Int { @jobs.size - 1 - @unused.size }
 
 // Runs one clerk's tasks to their end. Each tick is drawn as its task's position, or a dot if idle.
@@ -20,7 +25,7 @@ fn timeline(tasks: [Task]) -> Text {
 
     if is_runnable {
       drawing.add("{workload.next_task()}")
-      is_runnable = workload.run(0, 1, tick + 1)
+      is_runnable = workload.run_tick(tick + 1)
     } else {
       drawing.add(".")
     }
@@ -53,7 +58,7 @@ test "each copy gets its own turn and its own sleep" {
 test "copies that haven't run yet share one job" {
   var workload = Workload.new([Task { clerk: 0, run: 2, copies: Int.max_value() }], 1)
   workload.wake_due(_ => {})
-  expect workload.run(0, 1, 1)
+  expect workload.run_tick(1)
   workload.take_turns(0, end: 1)
   expect workload.jobs_in_use() == 2
 }
@@ -66,7 +71,7 @@ test "copies that have got equally far share one job again" {
       workload.wake_due(_ => {})
     }
 
-    expect workload.run(0, 1, tick + 1) and workload.jobs_in_use() <= 4
+    expect workload.run_tick(tick + 1) and workload.jobs_in_use() <= 4
   }
 }
 
