@@ -4,77 +4,109 @@
 // A department only keeps a running total of what one share in it has earned. Its members catch up
 // with that when someone below them starts or stops, or when they're read, so a tick costs nothing.
 import ./decay { Natural }
-import ./tree { Id, Shares, Tree, root }
+import ./tree { Id, Tree, root }
 
 // Entitlements are in fixed point, with 64 bits after the point.
 pub const one_tick = i128(1) << 64
 
 type Holder {
-  parent: Id,
-  shares: Shares,
-  is_runnable: Bool = false,
   earned: i128 = 0,
   parent_per_share: i128 = 0,  // The parent's `per_share`, when this holder last caught up.
-  runnable_shares: Int = 0,    // The shares of this holder's runnable members.
   per_share: i128 = 0,
+  runnable_shares: u64 = 0,  // The shares of its runnable members. A runnable clerk has 1.
+  parent: u32,
+  shares: u32,
 }
 
-// `path` is scratch space, kept to save an allocation in each call.
-pub type Entitlements { holders: List<Holder>, path: List<Id> = [] }
+// `path` is scratch space, with room for the departments above any clerk.
+pub type Entitlements { holders: List<Holder>, path: List<u32> }
 
 pub fn Entitlements.new(tree: Tree) -> Entitlements {
   Entitlements {
     holders: tree.accounts.map(account => Holder {
-      parent: account.parent,
-      shares: account.shares,
+      parent: u32(account.parent),
+      shares: u32(account.shares),
     }),
+    path: List.filled(tree.accounts.count(account => account.kind == :department), u32(0)),
   }
 }
 
 // Records that an idle clerk is runnable from this tick on, or that a runnable one is idle.
-pub fn Entitlements.switch(edit self, clerk: Id, tick: Natural) {
-  @path.clear()
-  var id = clerk
-  while id != root {
-    @path.push(id)
-    id = @holders[id].parent
+pub inline fn Entitlements.switch(edit self, clerk: Id, tick: Natural) {
+  var depth: Size = 0, above = @holders[clerk].parent
+  while above != 0 {
+    @path[depth] = above
+    depth += 1
+    above = @holders[Int(above)].parent
   }
 
-  var per_share = @holders[root].catch_up(one_tick * tick)
-  for below in reverse @path { per_share = @holders[below].catch_up(per_share) }
+  var per_share = @holders[root].share_out(one_tick * tick)
+  for id in reverse @path[..depth] { per_share = @holders[Int(id)].share_out(per_share) }
 
-  var is_runnable = not @holders[clerk].is_runnable
-  for below in @path {
-    edit holder = @holders[below]
-    change = (Int(is_runnable) - Int(holder.is_runnable)) * holder.shares
-    holder.is_runnable = is_runnable
-    edit parent = @holders[holder.parent]
-    parent.runnable_shares += change
-    is_runnable = parent.runnable_shares > 0
-  }
+  edit holder = @holders[clerk]
+  _ = holder.collect(per_share)
 
-  @holders[root].is_runnable = is_runnable
+  // How far up the change goes is hard to predict, so it's taken all the way, even as nothing.
+  is_starting = holder.runnable_shares == 0
+  holder.runnable_shares = u64(Int(is_starting))
+  var change = (2 * Int(is_starting) - 1) * Int(holder.shares)
+  for id in @path[..depth] { change = @holders[Int(id)].add_runnable(change) }
+  _ = @holders[root].add_runnable(change)
 }
 
 // Brings every holder up to date.
 pub fn Entitlements.catch_up(edit self, tick: Natural) {
-  _ = @holders[root].catch_up(one_tick * tick)
+  _ = @holders[root].share_out(one_tick * tick)
   for id in 1..@holders.size {
-    _ = @holders[id].catch_up(@holders[@holders[id].parent].per_share)
+    _ = @holders[id].share_out(@holders[Int(@holders[id].parent)].per_share)
   }
 }
 
 // Returns an account's entitlement up to the tick at which it last caught up.
 pub fn Entitlements.earned(self, id: Id) -> i128 { @holders[id].earned }
 
-// Collects what this holder's shares have earned, and returns its own members' total per share.
-fn Holder.catch_up(edit self, parent_per_share: i128) -> i128 {
-  if @is_runnable and parent_per_share > @parent_per_share {
-    gain = (parent_per_share - @parent_per_share) * @shares
-    @earned += gain
-    if @runnable_shares > 0 { @per_share += gain / @runnable_shares }
+// Returns the change that this makes to the parent's runnable shares.
+inline fn Holder.add_runnable(edit self, shares: Int) -> Int {
+  was_runnable = @is_runnable()
+  @runnable_shares = u64(Int(@runnable_shares) + shares)
+  (Int(@is_runnable()) - Int(was_runnable)) * Int(@shares)
+}
+
+inline fn Holder.is_runnable(self) -> Bool { @runnable_shares > 0 }
+
+// Collects what this holder's shares have earned since it last caught up, and returns that.
+inline fn Holder.collect(edit self, parent_per_share: i128) -> Wide {
+  gain =
+    Wide.of(parent_per_share - @parent_per_share).times(u64(@shares) * u64(Int(@is_runnable())))
+  @earned += gain.value()
+  @parent_per_share = parent_per_share
+  gain
+}
+
+// Collects this holder's gain, and returns its own members' total per share.
+inline fn Holder.share_out(edit self, parent_per_share: i128) -> i128 {
+  gain = @collect(parent_per_share)
+  @per_share += gain.over(max(@runnable_shares, 1)).value()
+  @per_share
+}
+
+// An i128 that isn't negative. In halves, it's multiplied or divided by a u64 without a call.
+data Wide { high: u64, low: u64 }
+
+inline fn Wide.of(value: i128) -> Wide { Wide { high: u64(value >> 64), low: u64.wrap(value) } }
+
+inline fn Wide.value(self) -> i128 { i128(Int(@high)) * one_tick + @low }
+
+inline fn Wide.times(self, factor: u64) -> Wide {
+  Wide { high: @high * factor + @low.mul_high(factor), low: @low *% factor }
+}
+
+inline fn Wide.over(self, divisor: u64) -> Wide {
+  require divisor > 0
+
+  if @high < divisor {
+    return Wide { high: 0, low: @high.div_wide(@low, divisor).0 }
   }
 
-  @parent_per_share = parent_per_share
-  @per_share
+  Wide { high: @high / divisor, low: (@high % divisor).div_wide(@low, divisor).0 }
 }

@@ -1,4 +1,5 @@
 import ./helpers { add_clerk, add_department }
+import ./tree { Shares }
 
 fn Entitlements.whole_ticks(edit self, tick: Natural) -> List<Int> {
   @catch_up(tick)
@@ -48,4 +49,18 @@ test "the most unequal shares stay exact to a tick over the longest run" {
   rounds = 9_000_000_000
   expect ideal.whole_ticks(rounds * (tree.max_shares + 1))[2..]
     == [rounds, rounds * tree.max_shares]
+}
+
+test "halves multiply and divide as an i128 does" (
+  high: u32,
+  low: u64,
+  factor: Shares,
+  divisor: u64,
+) {
+  value = i128(high) * one_tick + low
+  product = Wide.of(value).times(u64(factor))
+  expect product.value() == value * factor
+  if divisor > 0 {
+    expect product.over(divisor).value() == value * factor / divisor
+  }
 }

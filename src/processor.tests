@@ -3,6 +3,7 @@ import ./books { Books, Reading }
 import ./entitlement
 import ./helpers { add_clerk, add_department }
 import ./model { Model }
+import ./plain { Plain }
 
 type ShortHalfLife = Int where 1 <= it <= 60
 
@@ -77,6 +78,17 @@ test "it agrees with the plain model, however often it's read" (
       expect is_close(reading.entitled, entitlement.one_tick, plain.entitled[id], 1e-8)
       expect is_close(reading.remembered, decay.one_tick, remembered, remembered / 1000.0 + 1e-5)
     }
+  }
+}
+
+test "entitlements are rounded to the last bit as the plain program's are" (seed: u32) {
+  (city, tasks) = random_city(seed)
+  var server = Server.new(city, tasks, 50), untuned = Plain.new(city, tasks, 50)
+  for end in 0..=300 by 60 {
+    server.run_until(end)
+    untuned.run_until(end)
+    expect server.readings.map(reading => reading.entitled)
+      == untuned.books.map(books => books.earned)
   }
 }
 
