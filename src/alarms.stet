@@ -1,5 +1,6 @@
 // When each sleeping job wakes. Alarms for the near future are kept in a wheel, which has a slot
 // for each tick and is used round and round. The rest are in a heap.
+import hint
 import ./decay { Natural }
 
 // Whom an alarm is for. Nobody has two at once.
@@ -17,7 +18,7 @@ pub type Alarms {
   slots: List<Owner>,      // The first owner who's due at each tick.
   followers: List<Owner>,  // For each owner, the next one who's due at the same tick.
   filled: List<u64>,       // A bit for each slot.
-  filled_count: Int,
+  last_in_wheel: Int,      // The wheel has no alarm after this tick.
   distant: Heap<Alarm>,
   next_distant: Natural,
 }
@@ -31,20 +32,19 @@ pub fn Alarms.new(longest_wait: Natural, expected_owners: Size) -> Alarms {
   Alarms {
     next: Int.max_value(),
     slots: List.filled(size, nobody),
-    followers: List.filled(expected_owners + 1, nobody),
+    followers: [],
     filled: List.filled(size / slots_per_word, u64(0)),
-    filled_count: 0,
+    last_in_wheel: 0,
     distant: Heap(),
     next_distant: Int.max_value(),
   }
 }
 
-pub fn Alarms.is_empty(self) -> Bool { @filled_count == 0 and @distant.is_empty() }
+pub fn Alarms.is_empty(self) -> Bool { @next == Int.max_value() }
 
 pub inline fn Alarms.set(edit self, owner: Owner, now: Natural, wait: Natural) {
   at = now + wait
   @next = min(@next, at)
-  if Int(owner) >= @followers.size { @followers.grow_to(Int(owner) + 1, nobody) }
   if wait < @slots.size { @put_in_wheel(owner, at) } else { @put_in_heap(owner, at) }
 }
 
@@ -57,9 +57,8 @@ pub inline fn Alarms.take_due(edit self) -> Owner {
   slot = now & (@slots.size - 1)
   first = replace(edit @slots[slot], nobody)
   @filled[slot >> 6] &= ~(u64(1) << (slot & 63))
-  @filled_count -= Int(first != nobody)
   @next = @next_distant
-  if @filled_count > 0 { @next = min(@next, now + @empty_slots_from(slot)) }
+  if @last_in_wheel > now { @next = min(@next, now + @empty_slots_from(slot)) }
   first
 }
 
@@ -74,18 +73,24 @@ inline fn Alarms.empty_slots_from(self, slot: Size) -> Int {
 
 inline fn Alarms.put_in_wheel(edit self, owner: Owner, at: Natural) {
   slot = at & (@slots.size - 1)
-  follower = replace(edit @slots[slot], owner)
-  @followers[Int(owner)] = follower
+  if Int(owner) >= @followers.size {
+    hint.cold_path()
+    @followers.grow_to(Int(owner) + 1, nobody)
+  }
+
+  @followers[Int(owner)] = replace(edit @slots[slot], owner)
   @filled[slot >> 6] |= u64(1) << (slot & 63)
-  @filled_count += Int(follower == nobody)
+  @last_in_wheel = max(@last_in_wheel, at)
 }
 
 fn Alarms.put_in_heap(edit self, owner: Owner, at: Natural) {
+  hint.no_inline()
   @distant.push(Alarm { at, owner }, is_sooner)
   @next_distant = min(@next_distant, at)
 }
 
 fn Alarms.bring_near(edit self, now: Natural) {
+  hint.no_inline()
   while @next_distant == now {
     alarm = @distant.pop(is_sooner) else panic("an alarm is due")
     @put_in_wheel(alarm.owner, now)

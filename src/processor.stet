@@ -73,7 +73,7 @@ simd fn run_rows(
     until = min(min(scheduler.next_change, end), workload.next_wake())
     (clerk, ticks_left) = scheduler.run(until - now, edit workload.countdowns)
     now = until - ticks_left
-    if workload.countdowns[clerk] == 0 and not workload.end_plan(clerk, now) {
+    if workload.countdowns[clerk] == 0 and not workload.end_countdown(clerk, now) {
       scheduler.stop(clerk)
       log.add(clerk, now)
     }
@@ -101,7 +101,7 @@ fn run_heaps(
     if scheduler.has_runnable() {
       scheduler.run_tick(now, clerk => {
         workload.countdowns[clerk] -= 1
-        is_runnable = workload.countdowns[clerk] > 0 or workload.end_plan(clerk, now + 1)
+        is_runnable = workload.countdowns[clerk] > 0 or workload.end_countdown(clerk, now + 1)
         if not is_runnable { log.add(clerk, now + 1) }
         is_runnable
       })

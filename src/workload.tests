@@ -1,22 +1,21 @@
 import random
 
-// Finds whose turn it is on a copy, so that the real workload's turns are still left until later.
+const ann: Id = 1
+
+fn Workload.caught_up(self) -> Lines { lines.caught_up(@lines, ann, @countdowns[ann]) }
+
 fn Workload.next_task(self) -> Size {
-  var caught_up = copy self
-  caught_up.take_turns(0, end: 0)
-  caught_up.jobs[caught_up.lines[0].first].task
+  if @solos[ann].run > 0 { 0 } else { lines.first_task(@caught_up(), ann) }
 }
 
 fn Workload.run_tick(edit self, end: Natural) -> Bool {
-  @countdowns[0] -= 1
-  @countdowns[0] > 0 or @end_plan(0, end)
+  @countdowns[ann] -= 1
+  @countdowns[ann] > 0 or @end_countdown(ann, end)
 }
-
-fn Workload.jobs_in_use(self) -> Int { @jobs.size - 1 - @unused.size }
 
 // Runs one clerk's tasks to their end. Each tick is drawn as its task's position, or a dot if idle.
 fn timeline(tasks: [Task]) -> Text {
-  var workload = Workload.new(tasks, 1), drawing = "", is_runnable = false
+  var workload = Workload.new(tasks, 2), drawing = "", is_runnable = false
   while is_runnable or workload.has_sleepers() {
     tick = drawing.size
     if tick == workload.next_wake() {
@@ -35,43 +34,46 @@ fn timeline(tasks: [Task]) -> Text {
 }
 
 test "a task starts on time, and sleeps between bursts but not after the last" {
-  expect timeline([Task { clerk: 0, start: 1, run: 2, sleep: 3, repeat: 3 }]) == ".00...00...00"
+  expect timeline([Task { clerk: ann, start: 1, run: 2, sleep: 3, repeat: 3 }]) == ".00...00...00"
 }
 
 test "a task with no sleep starts again at once" {
-  expect timeline([Task { clerk: 0, run: 1, repeat: 3 }]) == "000"
+  expect timeline([Task { clerk: ann, run: 1, repeat: 3 }]) == "000"
 }
 
 test "a clerk's tasks take turns, and one that wakes joins the back" {
   expect timeline([
-    Task { clerk: 0, start: 1, run: 1 },
-    Task { clerk: 0, run: 3 },
-    Task { clerk: 0, run: 2 },
+    Task { clerk: ann, start: 1, run: 1 },
+    Task { clerk: ann, run: 3 },
+    Task { clerk: ann, run: 2 },
   ]) == "121021"
 }
 
 test "each copy gets its own turn and its own sleep" {
-  expect timeline([Task { clerk: 0, run: 2, copies: 3 }, Task { clerk: 0, run: 2 }]) == "00010001"
-  expect timeline([Task { clerk: 0, run: 1, sleep: 3, repeat: 2, copies: 2 }]) == "00..00"
+  expect timeline([Task { clerk: ann, run: 2, copies: 3 }, Task { clerk: ann, run: 2 }])
+    == "00010001"
+  expect timeline([Task { clerk: ann, run: 1, sleep: 3, repeat: 2, copies: 2 }]) == "00..00"
 }
 
 test "copies that haven't run yet share one job" {
-  var workload = Workload.new([Task { clerk: 0, run: 2, copies: Int.max_value() }], 1)
+  var workload = Workload.new([Task { clerk: ann, run: 2, copies: Int.max_value() }], 2)
   workload.wake_due(_ => {})
   expect workload.run_tick(1)
-  workload.take_turns(0, end: 1)
-  expect workload.jobs_in_use() == 2
+  expect lines.jobs_in_use(workload.caught_up()) == 2
 }
 
 test "copies that have got equally far share one job again" {
-  tasks = [Task { clerk: 0, run: 9, copies: 50 }, Task { clerk: 0, run: 1, sleep: 2, repeat: 99 }]
-  var workload = Workload.new(tasks, 1)
+  tasks = [
+    Task { clerk: ann, run: 9, copies: 50 },
+    Task { clerk: ann, run: 1, sleep: 2, repeat: 99 },
+  ]
+  var workload = Workload.new(tasks, 2)
   for tick in 0..300 {
     if tick == workload.next_wake() {
       workload.wake_due(_ => {})
     }
 
-    expect workload.run_tick(tick + 1) and workload.jobs_in_use() <= 4
+    expect workload.run_tick(tick + 1) and lines.jobs_in_use(workload.lines) <= 4
   }
 }
 
@@ -107,7 +109,7 @@ fn plain_timeline(tasks: [Task]) -> Text {
 test "planned turns are the ones that a plain line takes" (seed: u32) {
   var rng = random.new(seed)
   tasks = List.filled_by(1 + rng.below(10), _ => Task {
-    clerk: 0,
+    clerk: ann,
     start: rng.below(3) * rng.below(30),
     run: 1 + rng.below(7),
     sleep: rng.below(3) * rng.below(50),

@@ -1,0 +1,189 @@
+// Whose turn it is among each clerk's own tasks.
+//
+// That only matters when a burst ends or a task joins the line. So each line has a plan, a number
+// of ticks of which only the last can end a burst, and the caller just counts it down. The turns
+// are taken all at once, when the plan runs out or the line changes.
+import ./decay { Natural }
+import ./tree { Id }
+import ./workload { Task }
+
+// A plan looks no further than this, so a long line is as cheap to join as a short one.
+const jobs_in_plan = 8
+
+// A plan that would be longer is made in several parts, which keeps its sums from overflowing.
+const longest_plan = 1 << 50
+
+// A position in `Lines.jobs`, whose first item isn't used.
+pub type JobId = u32
+const no_job: JobId = 0
+
+// Copies of one task that have got equally far, and are next to each other in their clerk's line.
+data Job {
+  task: Size,
+  clerk: Id,
+  run: Natural,
+  sleep: Natural,
+  copies: Natural,
+  ticks_left: Natural,
+  bursts_left: Natural,
+  next: JobId = no_job,
+}
+
+// A clerk's ready jobs, as they stood when the plan was made.
+data Line {
+  first: JobId = no_job,
+  last: JobId = no_job,
+  planned: Size = 0,
+  round: Natural = 0,     // If the plan goes round the line, the ticks that one round takes.
+  ticks_at_end: Int = 0,  // The ticks that the clerk will have run by the end of the plan.
+}
+
+pub type Lines { jobs: List<Job>, unused: List<JobId> = [], lines: List<Line> }
+
+// A job that has left its line, and has to join it again after this many ticks.
+pub data Sleeper { job: JobId, sleep: Natural }
+
+pub fn Lines.new(account_count: Size) -> Lines {
+  Lines { jobs: [Job.of(0, Task { clerk: 0, run: 1 })], lines: List.filled(account_count, Line {}) }
+}
+
+// Makes a job for the task at this position in the script. It isn't in a line yet.
+pub fn Lines.add_task(edit self, index: Size, task: Task) -> JobId { @add(Job.of(index, task)) }
+
+fn Job.of(index: Size, task: Task) -> Job {
+  Job {
+    task: index,
+    clerk: task.clerk,
+    run: task.run,
+    sleep: task.sleep,
+    copies: task.copies,
+    ticks_left: task.run,
+    bursts_left: task.repeat,
+  }
+}
+
+pub fn Lines.task_of(self, id: JobId) -> Size { @jobs[id].task }
+
+pub fn Lines.clerk_of(self, id: JobId) -> Id { @jobs[id].clerk }
+
+// Returns the ticks that a clerk will have run when their countdown ends.
+pub fn Lines.ticks_at_end(self, clerk: Id) -> Int { @lines[clerk].ticks_at_end }
+
+// Puts a job at the back of its clerk's line, and sets their countdown for a new plan.
+pub fn Lines.join(edit self, id: JobId, edit countdown: Size) {
+  clerk = @jobs[id].clerk
+  if countdown > 0 {
+    // The plan hasn't run out, so no burst ends in these turns.
+    @lines[clerk].ticks_at_end -= countdown
+    _ = @take_turns(clerk, @lines[clerk].planned - countdown)
+  }
+
+  @push_back(clerk, id)
+  countdown = @plan(clerk)
+}
+
+// Follows a countdown that has ended with another, unless that leaves the line empty.
+pub fn Lines.end_plan(edit self, clerk: Id, edit countdown: Size) -> Sleeper? {
+  require countdown == 0
+
+  sleeper = @take_turns(clerk, @lines[clerk].planned)
+  if @lines[clerk].first != no_job { countdown = @plan(clerk) }
+  sleeper
+}
+
+// Plans up to the first tick that ends a burst, or to the last job that's looked at.
+fn Lines.plan(edit self, clerk: Id) -> Size {
+  edit line = @lines[clerk]
+  var id = line.first, round = 0, fewest_left = Int.max_value(), ticks_ahead = 0
+  for _ in 0..jobs_in_plan {
+    job = @jobs[id]
+    if job.ticks_left < fewest_left { (fewest_left, ticks_ahead) = (job.ticks_left, round) }
+    round += min(job.copies, longest_plan)
+    id = job.next
+    if id == no_job { break }
+  }
+
+  to_burst_end = i128(fewest_left - 1) * round + ticks_ahead + 1
+  in_sight = if id == no_job { longest_plan } else { min(round, longest_plan) }
+  line.start_plan(Int(min(to_burst_end, i128(in_sight))), round)
+}
+
+inline fn Line.start_plan(edit self, ticks: Size, round: Natural) -> Size {
+  (@planned, @round) = (ticks, round)
+  @ticks_at_end += ticks
+  ticks
+}
+
+// Brings a line up to date with some ticks of its plan.
+fn Lines.take_turns(edit self, clerk: Id, ticks_run: Size) -> Sleeper? {
+  line = @lines[clerk]
+  var ticks: Int = ticks_run
+  if ticks > line.round {
+    rounds = (ticks - 1) / line.round
+    ticks -= rounds * line.round
+    var id = line.first
+    while id != no_job {
+      @jobs[id].ticks_left -= rounds
+      id = @jobs[id].next
+    }
+  }
+
+  while ticks > 0 {
+    id = @pop_copies(clerk, ticks)
+    ticks -= @jobs[id].copies
+    @jobs[id].ticks_left -= 1
+    if @jobs[id].ticks_left == 0 { return @end_burst(id) }
+    @push_back(clerk, id)
+  }
+
+  none
+}
+
+inline fn Lines.end_burst(edit self, id: JobId) -> Sleeper? {
+  edit job = @jobs[id]
+  job.bursts_left -= 1
+  job.ticks_left = job.run
+  if job.bursts_left > 0 { return Sleeper { job: id, sleep: job.sleep } }
+
+  @unused.push(id)
+  none
+}
+
+// Takes up to this many copies of the first job out of a line.
+inline fn Lines.pop_copies(edit self, clerk: Id, most: Natural) -> JobId {
+  id = @lines[clerk].first
+  if @jobs[id].copies > most {
+    @jobs[id].copies -= most
+    return @add(Job { ..@jobs[id], copies: most, next: no_job })
+  }
+
+  @lines[clerk].first = replace(edit @jobs[id].next, no_job)
+  id
+}
+
+inline fn Lines.push_back(edit self, clerk: Id, id: JobId) {
+  edit line = @lines[clerk]
+  if line.first == no_job {
+    (line.first, line.last) = (id, id)
+  } else if @jobs[line.last].is_level_with(@jobs[id]) {
+    @jobs[line.last].copies += @jobs[id].copies
+    @unused.push(id)
+  } else {
+    @jobs[line.last].next = id
+    line.last = id
+  }
+}
+
+fn Job.is_level_with(self, other: Job) -> Bool {
+  @task == other.task and @ticks_left == other.ticks_left and @bursts_left == other.bursts_left
+}
+
+fn Lines.add(edit self, job: Job) -> JobId {
+  if @unused.pop() is some(id) {
+    @jobs[id] = job
+    return id
+  }
+
+  @jobs.push(job)
+  JobId(@jobs.size - 1)
+}
