@@ -70,7 +70,7 @@ pub fn Lines.clerk_of(self, id: JobId) -> Id { @jobs[id].clerk }
 pub fn Lines.ticks_at_end(self, clerk: Id) -> Int { @lines[clerk].ticks_at_end }
 
 // Puts a job at the back of its clerk's line, and sets their countdown for a new plan.
-pub fn Lines.join(edit self, id: JobId, edit countdown: Size) {
+pub fn Lines.join(edit self, id: JobId, edit countdown: Natural) {
   clerk = @jobs[id].clerk
   if countdown > 0 {
     // The plan hasn't run out, so no burst ends in these turns.
@@ -83,7 +83,7 @@ pub fn Lines.join(edit self, id: JobId, edit countdown: Size) {
 }
 
 // Follows a countdown that has ended with another, unless that leaves the line empty.
-pub fn Lines.end_plan(edit self, clerk: Id, edit countdown: Size) -> Sleeper? {
+pub fn Lines.end_plan(edit self, clerk: Id, edit countdown: Natural) -> Sleeper? {
   require countdown == 0
 
   sleeper = @take_turns(clerk, @lines[clerk].planned)

@@ -17,12 +17,18 @@ const most_members = 128
 // This leaves a clear gap below `no_key`.
 const highest_estimate: u64 = (1 << 32) - 4 * most_members
 
+// Amounts are kept multiplied by this, so that an estimate can be finer than one unit of use.
+const magnification: u64 = most_members / 2
+
+// That keeps a magnified amount under 2^63.
+const longest_half_life = 1 << 35
+
 // An account. It fills one cache line.
 data Node {
-  amount: u64 = 0,  // Its use, in the units of `epoch`.
+  amount: u64 = 0,  // Its use in the units of `epoch`, magnified.
   epoch: Natural = 0,
   rounded: u64 = 0,    // What `amount` was when it was converted to them.
-  full_rate: u64 = 0,  // 2^64 for the sibling with the fewest shares, and less for the others.
+  full_rate: u64 = 0,  // Inversely proportional to its shares.
   rate: u64 = 0,       // While it's runnable, `full_rate` at the scale of its department's row.
   shares: u32,
   parent: u32,
@@ -49,10 +55,10 @@ pub type RowScheduler {
 }
 
 // Returns none unless siblings have consecutive ids and fit in a row, and a half-life has a tick
-// for each account, which pays for converting it.
+// for each account, which pays for converting it, without being too long.
 pub fn RowScheduler.new(tree: Tree, half_life: HalfLife) -> RowScheduler? {
   accounts = tree.accounts
-  if half_life < accounts.size { return none }
+  if not (accounts.size <= half_life <= longest_half_life) { return none }
 
   var nodes =
     accounts.map(account => Node { shares: u32(account.shares), parent: u32(account.parent) })
@@ -60,18 +66,22 @@ pub fn RowScheduler.new(tree: Tree, half_life: HalfLife) -> RowScheduler? {
   for members in accounts[1..].chunks_by(account => account.parent) {
     if members.size > most_members or nodes[members[0].parent].block_count > 0 { return none }
 
+    size = members.size.ceil_div(block_size)
     least_shares = members.min_by(member => member.shares)?.shares else panic("it has members")
+
+    // At this rate one unit of use, which is the most that's rounded off, is half the seats' span.
+    highest_rate = i128(u64.max_value()) * (seat_mask_for(size) + 1) / 2 / magnification
     for seat, member in members {
-      nodes[first + seat].full_rate = u64(i128(u64.max_value()) * least_shares / member.shares)
+      nodes[first + seat].full_rate = u64(highest_rate * least_shares / member.shares)
     }
 
     edit department = nodes[members[0].parent]
     department.first_member = u32(first)
     department.first_block = u32(block_count)
-    department.block_count = u16(members.size.ceil_div(block_size))
-    department.seat_mask = u16(seat_mask_for(department.block_count))
+    department.block_count = u16(size)
+    department.seat_mask = u16(seat_mask_for(size))
     first += members.size
-    block_count += department.block_count
+    block_count += size
   }
 
   if block_count == 0 { return none }
@@ -88,14 +98,18 @@ pub inline fn RowScheduler.has_runnable(self) -> Bool { @blocks[0][0] != no_key 
 
 pub fn RowScheduler.use_of(self, id: Id) -> Use {
   node = @nodes[id]
-  if node.is_exact() { Use.of(Int(node.amount), node.epoch) } else { @unrounded[id] }
+  if node.is_exact() {
+    Use.of(Int(node.amount / magnification), node.epoch)
+  } else {
+    @unrounded[id]
+  }
 }
 
 // Sets what the ticks from this one until `next_change` weigh.
 pub fn RowScheduler.set_time(edit self, tick: Natural) {
   hint.no_inline()
   charge = Charge.at(tick, @half_life)
-  @weight = u64(charge.weight)
+  @weight = u64(charge.weight) * magnification
   @next_change = decay.next_change(tick, @half_life)
   if charge.epoch == @epoch { return }
 
@@ -164,7 +178,11 @@ inline fn RowScheduler.with_top_row<R>(edit self, use: fn(edit RowScheduler, Row
 
 // Gives each tick to the most deserving clerk, and takes it off their countdown, until this many
 // have been run or a countdown ends. Returns the last clerk, and the ticks that weren't run.
-pub inline fn RowScheduler.run(edit self, ticks: Size, edit countdowns: [Size]) -> (Id, Size) {
+pub inline fn RowScheduler.run(
+  edit self,
+  ticks: Natural,
+  edit countdowns: [Natural],
+) -> (Id, Natural) {
   require ticks > 0, countdowns.size == @nodes.size
 
   @with_top_row((edit scheduler, top) => {
@@ -182,10 +200,10 @@ pub inline fn RowScheduler.run(edit self, ticks: Size, edit countdowns: [Size]) 
 inline fn RowScheduler.run_turn(
   edit self,
   top: Row,
-  ticks: Size,
-  countdowns: [Size],
-) -> (Id, Size) {
-  var id = @first(top), turn: Size = 1, weight = @weight
+  ticks: Natural,
+  countdowns: [Natural],
+) -> (Id, Natural) {
+  var id = @first(top), turn: Natural = 1, weight = @weight
   var estimate = (@nodes[id].amount + weight).mul_high(@nodes[id].rate)
   if estimate < u64(@blocks[top.start][1]) {
     turn = @longest_turn(top, ticks, countdowns)
@@ -209,7 +227,12 @@ inline fn RowScheduler.run_turn(
 }
 
 // Returns a number of ticks in which the first member of each row, from here down, stays first.
-inline fn RowScheduler.longest_turn(self, top: Row, ticks: Size, countdowns: [Size]) -> Size {
+inline fn RowScheduler.longest_turn(
+  self,
+  top: Row,
+  ticks: Natural,
+  countdowns: [Natural],
+) -> Natural {
   var row = top, turn = ticks
   loop {
     (first, second) = (@blocks[row.start][0], @blocks[row.start][1])
@@ -327,7 +350,7 @@ fn RowScheduler.convert(edit self, id: Id) {
   use = @use_of(id)
   @unrounded[id] = use
   edit node = @nodes[id]
-  node.amount = u64(use.amount_in(@epoch))
+  node.amount = u64(use.amount_in(@epoch)) * magnification
   (node.rounded, node.epoch) = (node.amount, @epoch)
 }
 
@@ -406,8 +429,8 @@ inline fn Row.seat(self, key: Key) -> Size { Int(key & @seat_mask) }
 
 inline fn Row.member(self, key: Key) -> Id { @first_member + @seat(key) }
 
-// Rounding leaves an estimate short by less than 3, and a seat hides at least 4 of its bits. So
-// keys that differ by twice the span of the seats are in the right order.
+// Rounding leaves an estimate short by less than the span of the seats, and a seat hides as much
+// again. So keys that differ by twice that span are in the right order.
 inline fn Row.is_too_close(self, key: Key, higher: Key) -> Bool {
   Int(higher) - Int(key) < 2 * (Int(@seat_mask) + 1)
 }

@@ -24,19 +24,21 @@ fn rows_for(city: Tree, half_life: HalfLife) -> RowScheduler {
 }
 
 fn RowScheduler.run_tick(edit self) -> Id {
-  var countdowns = List<Size>.filled(@nodes.size, 1)
+  var countdowns = List<Natural>.filled(@nodes.size, 1)
   @run(1, edit countdowns).0
 }
 
 // Gives an account a use that it would take too long to run up.
-fn RowScheduler.preload(edit self, id: Id, amount: u64) { @nodes[id].amount = amount }
+fn RowScheduler.preload(edit self, id: Id, amount: u64) {
+  @nodes[id].amount = amount * magnification
+}
 
 test "it chooses and charges just as the heaps do" (seed: u32) {
   var rng = random.new(seed)
   (city, clerks) = random_city(edit rng)
-  half_life = [city.accounts.size, 100, 5000, decay.max_half_life][rng.below(4)]
+  half_life = [city.accounts.size, 100, 5000, longest_half_life][rng.below(4)]
   var fast = rows_for(city, half_life), plain = Scheduler.new(city, half_life)
-  var countdowns = List<Size>.filled(city.accounts.size, 0), tick = 0
+  var countdowns = List<Natural>.filled(city.accounts.size, 0), tick = 0
   longest_burst = 1 + rng.below(30)
   for _ in 0..150 {
     if rng.below(30) == 0 { tick += rng.below(half_life * [1, 25, 200][rng.below(3)]) }
@@ -80,8 +82,8 @@ test "between equal shares, the least bit less use goes first" {
   parks = add_department(edit city)
   clerks = List.filled_by(20, _ => add_clerk(edit city, parks, 7))
 
-  var scheduler = rows_for(city, decay.max_half_life)
-  amount = each(u64(0), 1 << 33, 1 << 61)
+  var scheduler = rows_for(city, longest_half_life)
+  amount = each(u64(0), 1 << 33, 1 << 56)
   scheduler.set_time(0)
   for seat, clerk in clerks {
     scheduler.preload(clerk, amount + u64(clerks.size - seat))
@@ -105,12 +107,12 @@ test "use that's been rounded away still counts against a clerk" {
   expect List.filled_by(3, _ => scheduler.run_tick()) == [clerks[1], clerks[2], clerks[0]]
 }
 
-test "a crowded department, a short half-life or scattered siblings are left to the heaps" {
+test "a crowded department, an extreme half-life or scattered siblings are left to the heaps" {
   var city = Tree.new()
   parks = add_department(edit city)
   for _ in 0..most_members { _ = add_clerk(edit city, parks) }
   expect RowScheduler.new(city, city.accounts.size) is not none
-  expect RowScheduler.new(city, city.accounts.size - 1) is none
+  expect RowScheduler.new(city, each(city.accounts.size - 1, longest_half_life + 1)) is none
 
   var crowded = copy city
   _ = add_clerk(edit crowded, parks)

@@ -26,7 +26,7 @@ data Solo { run: Size = 0, sleep: Natural = 0, bursts_left: Natural = 0, ticks_a
 pub type Workload {
   // For each clerk, the ticks that they can run before `end_countdown` is needed, or 0 if they're
   // idle. Whoever runs some takes them off.
-  pub countdowns: List<Size>,
+  pub countdowns: List<Natural>,
   solos: List<Solo>,
   lines: Lines,
   alarms: Alarms,  // A solo's alarm has its clerk's id, and those for jobs come after all of them.
