@@ -128,38 +128,31 @@ pub fn RowScheduler.set_time(edit self, tick: Natural) {
 
 // Makes an idle clerk runnable, along with the departments above them.
 pub inline fn RowScheduler.wake(edit self, clerk: Id) {
-  @climb(clerk, (edit scheduler, row, id, joins) => scheduler.join(row, id, joins))
+  @climb(clerk, (edit scheduler, row, id) => scheduler.join(row, id))
 }
 
 // Makes a runnable clerk idle, along with the departments that have nobody else to run.
 pub inline fn RowScheduler.stop(edit self, clerk: Id) {
-  @climb(clerk, (edit scheduler, row, id, leaves) => scheduler.leave(row, id, leaves))
+  @climb(clerk, (edit scheduler, row, id) => scheduler.leave(row, id))
 }
 
-// Takes a change up from a clerk. `change` is told whether it affects an account, and returns
-// whether it would then affect the department. That's too hard to predict to be worth a branch,
-// except before the root's row, which is usually the longest.
-inline fn RowScheduler.climb(
-  edit self,
-  clerk: Id,
-  change: fn(edit RowScheduler, Row, Id, Bool) -> Bool,
-) {
-  var id = clerk, is_affected = true
-  while @nodes[id].parent != 0 {
+// Makes a change to a clerk, and then to each department above them, while it returns true.
+inline fn RowScheduler.climb(edit self, clerk: Id, change: fn(edit RowScheduler, Row, Id) -> Bool) {
+  var id = clerk
+  while Int(@nodes[id].parent) != root {
     row = @row(Int(@nodes[id].parent))
     spreads = if row.size == 1 {
-      change(edit self, row.of_size(1), id, is_affected)
+      change(edit self, row.of_size(1), id)
     } else {
       hint.cold_path()
-      change(edit self, row, id, is_affected)
+      change(edit self, row, id)
     }
 
-    (id, is_affected) = (row.department, is_affected & spreads)
+    if not spreads { return }
+    id = row.department
   }
 
-  if is_affected {
-    _ = @with_top_row((edit scheduler, top) => change(edit scheduler, top, id, true))
-  }
+  _ = @with_top_row((edit scheduler, top) => change(edit scheduler, top, id))
 }
 
 // Gives `use` the root's row. If it's short its size is a constant, so loops over it are unrolled.
@@ -271,8 +264,8 @@ inline fn RowScheduler.requeue_first(edit self, row: Row, id: Id, estimate: u64)
   }
 }
 
-// Adds a member to a row if it joins, and returns whether the row was empty.
-inline fn RowScheduler.join(edit self, row: Row, id: Id, joins: Bool) -> Bool {
+// Adds a member to a row, and returns whether the row was empty.
+inline fn RowScheduler.join(edit self, row: Row, id: Id) -> Bool {
   if @nodes[id].epoch != @epoch {
     hint.cold_path()
     @convert(id)
@@ -285,17 +278,16 @@ inline fn RowScheduler.join(edit self, row: Row, id: Id, joins: Bool) -> Bool {
     hint.cold_path()
     @rescale(row.department, id)
   } else {
-    rows.add(edit @blocks[row.start..row.end()], only_if(joins, row.key(id, estimate)))
+    rows.add(edit @blocks[row.start..row.end()], row.key(id, estimate))
   }
 
   was_empty
 }
 
-// Removes a member from a row if it leaves, and returns whether it was alone there.
-inline fn RowScheduler.leave(edit self, row: Row, id: Id, leaves: Bool) -> Bool {
+// Removes a member from a row, and returns whether it was alone there.
+inline fn RowScheduler.leave(edit self, row: Row, id: Id) -> Bool {
   was_alone = @blocks[row.start][1] == no_key
-  key = row.key(id, @nodes[id].estimate())
-  rows.remove(edit @blocks[row.start..row.end()], only_if(leaves, key))
+  rows.remove(edit @blocks[row.start..row.end()], row.key(id, @nodes[id].estimate()))
   was_alone
 }
 
@@ -434,6 +426,3 @@ inline fn Row.member(self, key: Key) -> Id { @first_member + @seat(key) }
 inline fn Row.is_too_close(self, key: Key, higher: Key) -> Bool {
   Int(higher) - Int(key) < 2 * (Int(@seat_mask) + 1)
 }
-
-// Returns the key or `no_key`, without a branch.
-inline fn only_if(condition: Bool, key: Key) -> Key { key | (Key(Int(condition)) -% 1) }
