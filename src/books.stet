@@ -4,15 +4,15 @@ import ./decay { HalfLife, Natural }
 import ./entitlement { Entitlements }
 import ./ledger { Ledger }
 import ./processor { Log, Meter }
-import ./tree { Tree }
+import ./tree { Id, Tree }
 
 pub type Books { half_life: HalfLife, ledger: Ledger, entitlements: Entitlements }
 
 // An account's totals so far. The last two are in the fixed points of their own modules.
 pub data Reading { received: Int = 0, entitled: i128 = 0, remembered: i128 = 0 }
 
-pub fn Books.new(tree: Tree, half_life: HalfLife) -> Books {
-  Books { half_life, ledger: Ledger.new(tree), entitlements: Entitlements.new(tree) }
+pub fn Books.new(take tree: Tree, half_life: HalfLife) -> Books {
+  Books { half_life, entitlements: Entitlements.new(tree), ledger: Ledger.new(tree) }
 }
 
 pub fn Books.post(edit self, log: Log) {
@@ -21,8 +21,8 @@ pub fn Books.post(edit self, log: Log) {
   }
 }
 
-// Returns each account's reading, given the meters at a tick up to which the log has been posted.
-pub fn Books.balance(edit self, meters: [Meter], tick: Natural) -> List<Reading> {
+// Brings the books up to a tick, given the meters then. The log has to be posted that far.
+pub fn Books.balance(edit self, meters: [Meter], tick: Natural) {
   for id, meter in meters {
     if @ledger.tree.accounts[id].kind == :clerk and meter.ticks_run != @ledger.ticks[id] {
       @ledger.charge(id, meter.ticks_run - @ledger.ticks[id])
@@ -30,9 +30,13 @@ pub fn Books.balance(edit self, meters: [Meter], tick: Natural) -> List<Reading>
   }
 
   @entitlements.catch_up(tick)
-  List.filled_by(meters.size, id => Reading {
+}
+
+// Returns an account's reading, at the tick when the books were last balanced.
+pub fn Books.reading(self, id: Id, meter: Meter, tick: Natural) -> Reading {
+  Reading {
     received: @ledger.ticks[id],
     entitled: @entitlements.earned(id),
-    remembered: meters[id].use.remembered(tick, @half_life),
-  })
+    remembered: meter.use.remembered(tick, @half_life),
+  }
 }

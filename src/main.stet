@@ -15,6 +15,13 @@ data Options {
 
 Options is cli.Cli { file as "SCRIPT" }
 
+type NotUtf8 {}
+
+fn read_script(path: Path?) -> script.Script {
+  input = io.reader_or_stdin(path).read_all()
+  script.parse(input.utf8() else fail NotUtf8 {})
+}
+
 // The report is written between steps of a pipeline, where `io.write_stdout` isn't allowed to wait.
 fn write_piece(piece: [u8]) {
   Stdout.write(piece)
@@ -23,13 +30,15 @@ fn write_piece(piece: [u8]) {
 
 fn main() -> u8 {
   options = cli.read<Options>("fairshare") catch e { return cli.report(e) }
-  input = io.reader_or_stdin(options.file?.path()).read_all() catch e {
-    return io.report(2, "fairshare: {e}")
-  }
-
-  text = input.utf8() else return io.report(1, "fairshare: the script isn't UTF-8")
-  parsed = script.parse(text) catch e {
-    return io.report(1, "fairshare: line {e.line_number}: {system.unquoted_line(e.message)}")
+  parsed = read_script(options.file?.path()) catch e {
+    return match e {
+      io.Error(error) => io.report(2, "fairshare: {error}")
+      NotUtf8(_) => io.report(1, "fairshare: the script isn't UTF-8")
+      script.Invalid(invalid) => io.report(
+        1,
+        "fairshare: line {invalid.line_number}: {system.unquoted_line(invalid.message)}",
+      )
+    }
   }
 
   report.write(parsed, write_piece) catch e {

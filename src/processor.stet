@@ -4,7 +4,7 @@ import ./decay { HalfLife, Natural, Use }
 import ./row_scheduler { RowScheduler }
 import ./scheduler { Scheduler }
 import ./tree { Id, Tree, root }
-import ./workload { Task, Workload }
+import ./workload { Positive, Task, Workload }
 
 pub type Processor {
   pub readonly now: Natural,
@@ -19,7 +19,7 @@ type AnyScheduler = rows(RowScheduler) | heaps(Scheduler)
 // A clerk became runnable, or stopped being so, this long after the log began.
 pub data Change { clerk: u32, ticks_in: u32 }
 
-pub data Log { start: Natural = 0, changes: List<Change> = [] }
+pub data Log { start: Natural = 0, changes: List<Change>, full_size: Size }
 
 // An account's totals so far. Only a clerk runs, so a department's `ticks_run` is 0.
 pub data Meter { ticks_run: Natural, use: Use }
@@ -36,15 +36,15 @@ pub fn Processor.new(tree: Tree, tasks: [Task], half_life: HalfLife) -> Processo
   }
 }
 
-// Starts the log afresh, and runs until `end` or until it has about `most_changes`.
-pub fn Processor.run(edit self, end: Natural, edit log: Log, most_changes: Size) {
+// Starts the log afresh, and runs until `end` or until it's full.
+pub fn Processor.run(edit self, end: Natural, edit log: Log) {
   require end - @now <= u32.max_value()
 
   log.start = @now
   log.changes.clear()
   match edit @scheduler {
-    :rows(rows) => @now = run_rows(edit rows, edit @workload, end, edit log, most_changes)
-    :heaps(heaps) => @now = run_heaps(edit heaps, edit @workload, end, edit log, most_changes)
+    :rows(rows) => @now = run_rows(edit rows, edit @workload, end, edit log)
+    :heaps(heaps) => @now = run_heaps(edit heaps, edit @workload, end, edit log)
   }
 }
 
@@ -53,10 +53,9 @@ simd fn run_rows(
   edit workload: Workload,
   end: Natural,
   edit log: Log,
-  most_changes: Size,
 ) -> Natural {
   var now = log.start
-  while now < end and log.changes.size < most_changes {
+  while now < end and not log.is_full() {
     if now >= scheduler.next_change { scheduler.set_time(now) }
     if now == workload.next_wake() {
       workload.wake_due(clerk => {
@@ -87,10 +86,9 @@ fn run_heaps(
   edit workload: Workload,
   end: Natural,
   edit log: Log,
-  most_changes: Size,
 ) -> Natural {
   var now = log.start
-  while now < end and log.changes.size < most_changes {
+  while now < end and not log.is_full() {
     if now == workload.next_wake() {
       workload.wake_due(clerk => {
         scheduler.wake(clerk)
@@ -134,6 +132,15 @@ pub fn Processor.meters(self) -> List<Meter> {
     },
   })
 }
+
+// Makes a log with room for this many changes. It only grows if many tasks wake on its last tick.
+pub fn Log.new(room: Positive) -> Log {
+  var changes = List<Change>()
+  changes.reserve_exact(room)
+  Log { changes, full_size: room - room / 64 }
+}
+
+inline fn Log.is_full(self) -> Bool { @changes.size >= @full_size }
 
 inline fn Log.add(edit self, clerk: Id, tick: Natural) {
   @changes.push(Change { clerk: u32(clerk), ticks_in: u32(tick - @start) })

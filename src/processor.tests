@@ -15,13 +15,15 @@ fn Server.new(city: Tree, tasks: [Task], half_life: HalfLife) -> Server {
 }
 
 fn Server.run_until(edit self, end: Natural) {
-  var log = Log {}
+  var log = Log.new(room: 3)
   while @processor.now < end {
-    @processor.run(end, edit log, most_changes: 3)
+    @processor.run(end, edit log)
     @books.post(log)
   }
 
-  @readings = @books.balance(@processor.meters(), end)
+  meters = @processor.meters()
+  @books.balance(meters, end)
+  @readings = List.filled_by(meters.size, id => @books.reading(id, meters[id], end))
 }
 
 // Makes a small tree, which may have empty departments and idle clerks, and some tasks for it.

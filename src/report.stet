@@ -5,13 +5,15 @@ import ./entitlement
 import ./processor { Log, Meter, Processor }
 import ./script { Script }
 import ./tables { Figures, Tables }
-import ./tree { root }
-import ./workload { Task }
+import ./tree { Tree, root }
 
+// The two cores swap half of the stretches at a time. With less in them, the processor would have
+// to wait whenever a table was being written.
+const stretch_count = 16
 const changes_per_stretch = 4096
 
 // What happened in part of an hour. If it's the hour's last part, it has the meters at its end.
-data Stretch { log: Log = Log {}, meters: List<Meter>? = none }
+data Stretch { log: Log, meters: List<Meter>? = none }
 
 type Run { ticks_per_hour: Int, hours: Int?, hours_run: Int = 0, processor: Processor }
 
@@ -24,39 +26,40 @@ type Report {
 }
 
 // Passes the tables to `emit` as they're ready, so a long report is never held in memory.
-pub fn write<E>(script: Script, emit: nonblocking fn([u8]) fails E) {
-  // An account with no task below it never runs or earns anything, so it isn't simulated.
-  (active, active_ids) = script.tree.pruned_to(script.tasks.map(task => task.clerk))
-  tasks = script.tasks.map(task => Task {
-    ..task,
-    clerk: active_ids[task.clerk] else panic("a clerk with a task is kept"),
-  })
-
-  var run = Run {
-    ticks_per_hour: script.ticks_per_hour(),
-    hours: script.hours,
-    processor: Processor.new(active, tasks, script.half_life),
-  }
-
-  var report = Report {
-    ticks_per_hour: script.ticks_per_hour(),
-    books: Books.new(active, script.half_life),
-    latest: List.filled(active.accounts.size, Reading {}),
-    tables: Tables.new(script.tree, active_ids),
-  }
-
-  report.tables.add_text("Times are in ticks of {script.duration_text(1)}. ")
-  report.tables.add_text("Remembered use halves every {script.duration_text(script.half_life)}.\n")
+pub fn write<E>(take script: Script, emit: nonblocking fn([u8]) fails E) {
+  var (run, report) = prepare(script)
+  var stretches = List.filled_by(stretch_count, _ => Stretch { log: Log.new(changes_per_stretch) })
 
   // The processor runs on one core, while the books and the tables are done on another.
-  var stretches = List.filled(16, Stretch {})
   _ = stretches.pipeline(
     Int.max_value(),
     (_, edit stretch) => run.advance(edit stretch),
-    (_, edit stretch) => report.add(edit stretch, emit),
+    (_, edit stretch) => report.add(stretch, emit),
   )
 
   report.finish(run.processor.is_finished(), emit)
+}
+
+// This takes the script so that its memory is free again before the run.
+fn prepare(take script: Script) -> (Run, Report) {
+  // An account with no task below it never runs or earns anything, so it isn't simulated.
+  (active, active_ids) = script.tree.pruned_to(script.tasks.map(task => task.clerk))
+  for edit task in script.tasks {
+    task.clerk = active_ids[task.clerk] else panic("a clerk with a task is kept")
+  }
+
+  var tables = Tables.new(script.tree, active_ids)
+  script.tree = Tree.new()
+  tables.add_text("Times are in ticks of {script.duration_text(1)}. ")
+  tables.add_text("Remembered use halves every {script.duration_text(script.half_life)}.\n")
+
+  ticks_per_hour = script.ticks_per_hour()
+  processor = Processor.new(active, script.tasks, script.half_life)
+  latest = List.filled(active.accounts.size, Reading {})
+  (
+    Run { ticks_per_hour, hours: script.hours, processor },
+    Report { ticks_per_hour, books: Books.new(active, script.half_life), latest, tables },
+  )
 }
 
 // Runs the next stretch, or returns false if the run is over.
@@ -64,7 +67,9 @@ fn Run.advance(edit self, edit stretch: Stretch) -> Bool {
   hour_start = @hours_run * @ticks_per_hour
   if @processor.now == hour_start and @is_over() { return false }
 
-  @processor.run(hour_start + @ticks_per_hour, edit stretch.log, changes_per_stretch)
+  // Memory is soonest used again if it's freed by the core that allocated it.
+  stretch.meters = none
+  @processor.run(hour_start + @ticks_per_hour, edit stretch.log)
   if @processor.now == hour_start + @ticks_per_hour {
     @hours_run += 1
     stretch.meters = @processor.meters()
@@ -77,14 +82,18 @@ fn Run.is_over(self) -> Bool {
   if @hours is some(hours) { @hours_run >= hours } else { @processor.is_finished() }
 }
 
-fn Report.add<E>(edit self, edit stretch: Stretch, emit: fn([u8]) fails E) {
+fn Report.add<E>(edit self, stretch: Stretch, emit: fn([u8]) fails E) {
   @books.post(stretch.log)
-  meters = stretch.meters.take() else return
+  meters = stretch.meters else return
 
   @hours_reported += 1
-  readings = @books.balance(meters, @hours_reported * @ticks_per_hour)
-  figures = List.filled_by(readings.size, id => between(@latest[id], readings[id]))
-  @latest = readings
+  now = @hours_reported * @ticks_per_hour
+  @books.balance(meters, now)
+  figures = List.filled_by(meters.size, id => {
+    reading = @books.reading(id, meters[id], now)
+    between(replace(edit @latest[id], reading), reading)
+  })
+
   @add_table("Hour {@hours_reported}", @ticks_per_hour, figures, emit)
   @tables.flush(emit)
 }

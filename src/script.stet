@@ -34,7 +34,7 @@ type Parser {
   half_life: HalfLife? = none,
   hours: Positive? = none,
   tree: Tree,
-  ids: Map<Text, Id> = Map(),
+  ids: Map<Str, Id> = Map(),
   tasks: List<Task> = [],
 }
 
@@ -48,11 +48,12 @@ pub fn Script.duration_text(self, ticks: Positive) -> Text {
 }
 
 pub fn parse(text: Str) -> Script {
-  var parser = Parser { tree: Tree.new() }
-  for index, line in text.trim_prefix("\u{feff}").lines() {
+  var parser = Parser { tree: Tree.new() }, line_number = 0
+  for line in text.trim_prefix("\u{feff}").split('\n') {
+    line_number += 1
     (statement, _comment) = line.cut('#')
     parser.read_statement(statement.words().list()) catch mistake {
-      fail Invalid { line_number: index + 1, message: mistake.message }
+      fail Invalid { line_number, message: mistake.message }
     }
   }
 
@@ -71,6 +72,8 @@ fn mistake(take message: Text) -> Mistake { Mistake { message } }
 fn Parser.tick_length(self) -> Positive { @tick_ms else 1000 }
 
 fn Parser.read_statement(edit self, words: [Str]) {
+  from words
+
   match words {
     [] => {}
     ["tick", duration] => @set_tick(duration)
@@ -112,6 +115,8 @@ fn Parser.set_hours(edit self, count: Str) {
 }
 
 fn Parser.add_account(edit self, kind: Kind, path: Str, count: Str) {
+  from path
+
   if path.split('/').has("") { fail mistake("'{path}' has an empty name in it") }
   if path.chars.any(c => c.is_unsafe_to_print()) {
     fail mistake("a name can't hold a control character")

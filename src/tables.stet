@@ -4,7 +4,7 @@ import unicode
 import ./tree { Id, Tree }
 
 // How much of the report is gathered for each write.
-const piece_bytes = 64 << 10
+const piece_bytes = 60 << 10
 
 const gap = 2
 const agreed_width = "agreed".size  // That's as wide as "100.0%".
@@ -12,7 +12,7 @@ const agreed_width = "agreed".size  // That's as wide as "100.0%".
 // What a table says of one account. `entitled` and `remembered` are in tenths of a tick.
 pub data Figures { received: Int = 0, entitled: Int = 0, remembered: Int = 0 }
 
-data Row { figures_at: Id?, label_end: Size }
+data Row { figures_at: u32?, label_end: Size }
 
 // A row's label is its account and agreed columns, which are the same in every table.
 pub type Tables { account_width: Size, labels: List<u8>, rows: List<Row>, unwritten: List<u8> }
@@ -29,13 +29,15 @@ pub fn Tables.new(tree: Tree, figures_at: [Id?]) -> Tables {
 
   agreed = tree.agreed_fractions()
   var labels = List<u8>(), rows = List<Row>()
+  labels.reserve_exact(tree.accounts.size * (account_width + gap + agreed_width))
+  rows.reserve_exact(tree.accounts.size - 1)
   for id in tree.outline() {
     path = tree.accounts[id].path
     labels.extend(path)
     labels.grow_by(account_width - unicode.display_width(path) + gap + agreed_width, ' ')
     end = labels.size
     put_percentage(edit labels, end, percent_in_tenths(agreed[id]))
-    rows.push(Row { figures_at: figures_at[id], label_end: end })
+    rows.push(Row { figures_at: figures_at[id].map(at => u32(at)), label_end: end })
   }
 
   Tables { account_width, labels, rows, unwritten: [] }

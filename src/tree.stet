@@ -30,13 +30,18 @@ pub fn Tree.add(edit self, take account: Account) -> Id {
 
 // Returns every account but the root, with each department just ahead of its members.
 pub fn Tree.outline(self) -> List<Id> {
-  var members = List.filled(@accounts.size, List<Id>())
-  for id in 1..@accounts.size { members[@accounts[id].parent].push(id) }
+  // The root is nobody's member, so it marks the end of each list.
+  var first_member = List<Id>.filled(@accounts.size, root), next_sibling = copy first_member
+  for id in reverse 1..@accounts.size {
+    next_sibling[id] = replace(edit first_member[@accounts[id].parent], id)
+  }
 
-  var outline = List<Id>(), pending = members[root].reversed()
+  var outline = List<Id>(), pending: List<Id> = [first_member[root]]
+  outline.reserve_exact(@accounts.size - 1)
   while pending.pop() is some(id) {
+    if id == root { continue }
     outline.push(id)
-    for member in reverse members[id] { pending.push(member) }
+    pending.extend([next_sibling[id], first_member[id]])
   }
 
   outline
@@ -57,6 +62,7 @@ pub fn Tree.pruned_to(self, clerks: [Id]) -> (Tree, List<Id?>) {
   kept.sort_by_int(id => @accounts[id].parent)
 
   var pruned = Tree.new(), new_ids = List<Id?>.filled(@accounts.size, none)
+  pruned.accounts.reserve_exact(kept.size)
   new_ids[root] = root
   for id in kept {
     account = @accounts[id]
@@ -74,6 +80,7 @@ pub fn Tree.agreed_fractions(self) -> List<F64> {
   for account in @accounts[1..] { issued[account.parent] += account.shares }
 
   var fractions: List<F64> = [1.0]
+  fractions.reserve_exact(@accounts.size - 1)
   for account in @accounts[1..] {
     fractions.push(fractions[account.parent] * F64(account.shares) / F64(issued[account.parent]))
   }
