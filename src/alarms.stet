@@ -1,6 +1,5 @@
 // When each sleeping job wakes. Alarms for the near future are kept in a wheel, which has a slot
 // for each tick and is used round and round. The rest are in a heap.
-import hint
 import ./decay { Natural }
 
 // Whom an alarm is for. Nobody has two at once.
@@ -73,10 +72,7 @@ inline fn Alarms.empty_slots_from(self, slot: Size) -> Int {
 
 inline fn Alarms.put_in_wheel(edit self, owner: Owner, at: Natural) {
   slot = at & (@slots.size - 1)
-  if Int(owner) >= @followers.size {
-    hint.cold_path()
-    @followers.grow_to(Int(owner) + 1, nobody)
-  }
+  if Int(owner) >= @followers.size { @followers.grow_to(Int(owner) + 1, nobody) }
 
   @followers[Int(owner)] = replace(edit @slots[slot], owner)
   @filled[slot >> 6] |= u64(1) << (slot & 63)
@@ -84,13 +80,11 @@ inline fn Alarms.put_in_wheel(edit self, owner: Owner, at: Natural) {
 }
 
 fn Alarms.put_in_heap(edit self, owner: Owner, at: Natural) {
-  hint.no_inline()
   @distant.push(Alarm { at, owner }, is_sooner)
   @next_distant = min(@next_distant, at)
 }
 
 fn Alarms.bring_near(edit self, now: Natural) {
-  hint.no_inline()
   while @next_distant == now {
     alarm = @distant.pop(is_sooner) else panic("an alarm is due")
     @put_in_wheel(alarm.owner, now)

@@ -6,7 +6,6 @@
 //
 // When an epoch begins the runnable accounts are converted to its units, so a tick doesn't have to
 // ask. An idle account is left alone until it wakes.
-import hint
 import ./decay { Charge, HalfLife, Natural, Use }
 import ./rows { Block, Key, block_size, no_key }
 import ./tree { Id, Tree, root }
@@ -107,7 +106,6 @@ pub fn RowScheduler.use_of(self, id: Id) -> Use {
 
 // Sets what the ticks from this one until `next_change` weigh.
 pub fn RowScheduler.set_time(edit self, tick: Natural) {
-  hint.no_inline()
   charge = Charge.at(tick, @half_life)
   @weight = u64(charge.weight) * magnification
   @next_change = decay.next_change(tick, @half_life)
@@ -144,7 +142,6 @@ inline fn RowScheduler.climb(edit self, clerk: Id, change: fn(edit RowScheduler,
     spreads = if row.size == 1 {
       change(edit self, row.of_size(1), id)
     } else {
-      hint.cold_path()
       change(edit self, row, id)
     }
 
@@ -213,7 +210,6 @@ inline fn RowScheduler.run_turn(
     } else if row.size == 0 {
       return (id, turn)
     } else {
-      hint.cold_path()
       id = @charge_first(row, weight)
     }
   }
@@ -247,17 +243,13 @@ inline fn RowScheduler.charge_first(edit self, row: Row, weight: u64) -> Id {
 
 inline fn RowScheduler.first(edit self, row: Row) -> Id {
   var first = @blocks[row.start][0]
-  if row.is_too_close(first, @blocks[row.start][1]) {
-    hint.cold_path()
-    first = @break_tie(row.department)
-  }
+  if row.is_too_close(first, @blocks[row.start][1]) { first = @break_tie(row.department) }
 
   row.member(first)
 }
 
 inline fn RowScheduler.requeue_first(edit self, row: Row, id: Id, estimate: u64) {
   if estimate > highest_estimate {
-    hint.cold_path()
     @rescale(row.department, id)
   } else {
     rows.replace_first(edit @blocks[row.start..row.end()], row.key(id, estimate))
@@ -266,16 +258,12 @@ inline fn RowScheduler.requeue_first(edit self, row: Row, id: Id, estimate: u64)
 
 // Adds a member to a row, and returns whether the row was empty.
 inline fn RowScheduler.join(edit self, row: Row, id: Id) -> Bool {
-  if @nodes[id].epoch != @epoch {
-    hint.cold_path()
-    @convert(id)
-  }
+  if @nodes[id].epoch != @epoch { @convert(id) }
 
   @nodes[id].rate = @nodes[id].full_rate >> (@nodes[row.department].shift & 63)
   estimate = @nodes[id].estimate()
   was_empty = @blocks[row.start][0] == no_key
   if estimate > highest_estimate {
-    hint.cold_path()
     @rescale(row.department, id)
   } else {
     rows.add(edit @blocks[row.start..row.end()], row.key(id, estimate))
@@ -293,7 +281,6 @@ inline fn RowScheduler.leave(edit self, row: Row, id: Id) -> Bool {
 
 // Moves the key of the member that really goes first to the front of a row, and returns it.
 simd fn RowScheduler.break_tie(edit self, department: Id) -> Key {
-  hint.no_inline()
   row = @row(department)
   best = @exact_first(row)
   rows.move_to_front(edit @blocks[row.start..row.end()], best)
@@ -301,7 +288,6 @@ simd fn RowScheduler.break_tie(edit self, department: Id) -> Key {
 }
 
 fn RowScheduler.exact_first(self, row: Row) -> Key {
-  hint.no_inline()
   least = @blocks[row.start][0]
   members = @nodes[row.first_member..]
   var best = least, rival = members[row.seat(least)]
@@ -318,12 +304,10 @@ fn RowScheduler.exact_first(self, row: Row) -> Key {
       order = if are_exact {
         i128(node.amount) * rival.shares - i128(rival.amount) * node.shares
       } else {
-        hint.cold_path()
         @compare_unrounded(row.member(key), row.member(best))
       }
 
       if order < 0 or (order == 0 and row.seat(key) < row.seat(best)) {
-        hint.cold_path()
         (best, rival) = (key, node)
       }
     }
@@ -333,12 +317,10 @@ fn RowScheduler.exact_first(self, row: Row) -> Key {
 }
 
 fn RowScheduler.compare_unrounded(self, a: Id, b: Id) -> i128 {
-  hint.no_inline()
   decay.compare_per_share(@use_of(a), @nodes[a].shares, @use_of(b), @nodes[b].shares)
 }
 
 fn RowScheduler.convert(edit self, id: Id) {
-  hint.no_inline()
   use = @use_of(id)
   @unrounded[id] = use
   edit node = @nodes[id]
@@ -348,7 +330,6 @@ fn RowScheduler.convert(edit self, id: Id) {
 
 // Makes room in a row for a member whose estimate is too high for its scale.
 fn RowScheduler.rescale(edit self, department: Id, id: Id) {
-  hint.no_inline()
   var members = @runnable_members(department)
   members.push_unique(id)
   @rank(department, members)

@@ -1,6 +1,5 @@
 // The scripted tasks as they run: which are asleep, and how long each clerk can run before one of
 // their bursts may end.
-import hint
 import ./alarms { Alarms, Owner, nobody }
 import ./decay { Natural }
 import ./lines { JobId, Lines }
@@ -79,7 +78,6 @@ pub inline fn Workload.wake_due(edit self, on_runnable: fn(Id)) {
       @countdowns[owner] = solo.run
       on_runnable(owner)
     } else {
-      hint.cold_path()
       @due.push(JobId(Int(owner) - @solos.size))
     }
 
@@ -89,7 +87,6 @@ pub inline fn Workload.wake_due(edit self, on_runnable: fn(Id)) {
   if @due.is_empty() { return }
 
   // Copies of a task fall asleep at different ticks, so the script's order has no ties.
-  hint.cold_path()
   if @due.size > 1 { @due.sort_by(job => @lines.task_of(job)) }
   for job in @due {
     clerk = @lines.clerk_of(job)
@@ -111,7 +108,6 @@ pub inline fn Workload.end_countdown(edit self, clerk: Id, now: Natural) -> Bool
 }
 
 fn Workload.end_plan(edit self, clerk: Id, now: Natural) -> Bool {
-  hint.no_inline()
   if @lines.end_plan(clerk, edit @countdowns[clerk]) is some(sleeper) {
     @set_alarm(sleeper.job, now, sleeper.sleep)
   }
