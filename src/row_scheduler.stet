@@ -35,7 +35,7 @@ data Node {
   first_block: u32 = 0,
   block_count: u16 = 0,  // A clerk has none.
   seat_mask: u16 = 0,
-  shift: u8 = 0,  // The scale of its own row.
+  shift: u8 = 0,  // Its members' rates are halved this many times, so that their estimates fit.
 }
 
 // Where a department's row is, and how to read its keys.
@@ -195,6 +195,8 @@ inline fn RowScheduler.run_turn(
 ) -> (Id, Natural) {
   var id = @first(top), turn: Natural = 1, weight = @weight
   var estimate = (@nodes[id].amount + weight).mul_high(@nodes[id].rate)
+
+  // A longer turn is only worth looking for if this member would be first again.
   if estimate < u64(@blocks[top.start][1]) {
     turn = @longest_turn(top, ticks, countdowns)
     weight *= u64(turn)
@@ -226,6 +228,8 @@ inline fn RowScheduler.longest_turn(
   loop {
     (first, second) = (@blocks[row.start][0], @blocks[row.start][1])
     id = row.member(first)
+
+    // The first has to stay clear of a tie, even with the bits that its seat hides.
     lead = max(Int(second) - Int(first) - 3 * (Int(row.seat_mask) + 1), 0)
     stride = u32(@weight.mul_high(@nodes[id].rate) + 1)
     turn = min(turn, Int(u32(lead) / stride) + 1)

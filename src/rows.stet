@@ -10,10 +10,6 @@ pub type Block = [Key; block_size]
 pub const no_key = Key.max_value()
 pub const empty_block: Block = [no_key; block_size]
 
-pub inline fn key_at(row: [Block], place: Size) -> Key {
-  row[place / block_size][place % block_size]
-}
-
 // Adds a key to a row that has room for it.
 pub inline fn add(edit row: [Block], key: Key) {
   var previous: Block = [0; block_size]

@@ -1,5 +1,7 @@
 import random
 
+fn key_at(row: [Block], place: Size) -> Key { row[place / block_size][place % block_size] }
+
 test "a row holds what a sorted list would" (seed: u32) {
   var rng = random.new(seed), row = List.filled(1 + rng.below(3), empty_block), plain = List<Key>()
   places = row.size * block_size
