@@ -3,7 +3,8 @@
 import ./decay { HalfLife, Natural }
 import ./entitlement { Entitlements }
 import ./ledger { Ledger }
-import ./processor { Log, Meter }
+import ./log { Log }
+import ./processor { Meter }
 import ./tree { Id, Tree }
 
 pub type Books { half_life: HalfLife, ledger: Ledger, entitlements: Entitlements }
@@ -16,9 +17,7 @@ pub fn Books.new(take tree: Tree, half_life: HalfLife) -> Books {
 }
 
 pub fn Books.post(edit self, log: Log) {
-  for change in log.changes {
-    @entitlements.switch(Int(change.clerk), log.start + Int(change.ticks_in))
-  }
+  log.replay((clerk, tick) => @entitlements.switch(clerk, tick))
 }
 
 // Brings the books up to a tick, given the meters then. The log has to be posted that far.

@@ -1,10 +1,11 @@
 // The simulated processor, which runs a workload under the scheduler. It keeps no books, but logs
 // what they need.
 import ./decay { HalfLife, Natural, Use }
+import ./log { Log }
 import ./row_scheduler { RowScheduler }
 import ./scheduler { Scheduler }
-import ./tree { Id, Tree, root }
-import ./workload { Positive, Task, Workload }
+import ./tree { Tree, root }
+import ./workload { Task, Workload }
 
 pub type Processor {
   pub readonly now: Natural,
@@ -15,11 +16,6 @@ pub type Processor {
 
 // Both make the same choices. Rows are much faster, and heaps can take any tree and half-life.
 type AnyScheduler = rows(RowScheduler) | heaps(Scheduler)
-
-// A clerk became runnable, or stopped being so, this long after the log began.
-pub data Change { clerk: u32, ticks_in: u32 }
-
-pub data Log { start: Natural = 0, changes: List<Change>, full_size: Size }
 
 // An account's totals so far. Only a clerk runs, so a department's `ticks_run` is 0.
 pub data Meter { ticks_run: Natural, use: Use }
@@ -36,15 +32,13 @@ pub fn Processor.new(tree: Tree, tasks: [Task], half_life: HalfLife) -> Processo
   }
 }
 
-// Starts the log afresh, and runs until `end` or until it's full.
+// Starts the log afresh, and runs until `end` or until the log can take no more.
 pub fn Processor.run(edit self, end: Natural, edit log: Log) {
-  require end - @now <= u32.max_value()
-
-  log.start = @now
-  log.changes.clear()
+  log.restart(@now)
+  until = min(end, log.horizon())
   match edit @scheduler {
-    :rows(rows) => @now = run_rows(edit rows, edit @workload, end, edit log)
-    :heaps(heaps) => @now = run_heaps(edit heaps, edit @workload, end, edit log)
+    :rows(rows) => @now = run_rows(edit rows, edit @workload, until, edit log)
+    :heaps(heaps) => @now = run_heaps(edit heaps, edit @workload, until, edit log)
   }
 }
 
@@ -131,17 +125,4 @@ pub fn Processor.meters(self) -> List<Meter> {
       :heaps(heaps) => if id == root { Use.new() } else { heaps.use_of(id) }
     },
   })
-}
-
-// Makes a log with room for this many changes. It only grows if many tasks wake on its last tick.
-pub fn Log.new(room: Positive) -> Log {
-  var changes = List<Change>()
-  changes.reserve_exact(room)
-  Log { changes, full_size: room - room / 64 }
-}
-
-inline fn Log.is_full(self) -> Bool { @changes.size >= @full_size }
-
-inline fn Log.add(edit self, clerk: Id, tick: Natural) {
-  @changes.push(Change { clerk: u32(clerk), ticks_in: u32(tick - @start) })
 }

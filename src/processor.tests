@@ -4,6 +4,7 @@ import ./entitlement
 import ./helpers { add_clerk, add_department }
 import ./model { Model }
 import ./plain { Plain }
+import ./tree { Id }
 
 type ShortHalfLife = Int where 1 <= it <= 60
 
@@ -15,7 +16,7 @@ fn Server.new(city: Tree, tasks: [Task], half_life: HalfLife) -> Server {
 }
 
 fn Server.run_until(edit self, end: Natural) {
-  var log = Log.new(room: 3)
+  var log = Log.new(room: 3, @processor.account_count)
   while @processor.now < end {
     @processor.run(end, edit log)
     @books.post(log)

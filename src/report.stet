@@ -2,15 +2,16 @@
 import ./books { Books, Reading }
 import ./decay
 import ./entitlement
-import ./processor { Log, Meter, Processor }
+import ./log { Log }
+import ./processor { Meter, Processor }
 import ./script { Script }
 import ./tables { Figures, Tables }
 import ./tree { Tree, root }
 
-// The two cores swap half of the stretches at a time. With less in them, the processor would have
-// to wait whenever a table was being written.
+// The two cores swap half of the stretches at a time, and each swap may have to wake one of them.
+// On a busy machine that's slow, so a megabyte is spent on making it rare.
 const stretch_count = 16
-const changes_per_stretch = 4096
+const changes_per_stretch = 16_384
 
 // What happened in part of an hour. If it's the hour's last part, it has the meters at its end.
 data Stretch { log: Log, meters: List<Meter>? = none }
@@ -28,7 +29,9 @@ type Report {
 // Passes the tables to `emit` as they're ready, so a long report is never held in memory.
 pub fn write<E>(take script: Script, emit: nonblocking fn([u8]) fails E) {
   var (run, report) = prepare(script)
-  var stretches = List.filled_by(stretch_count, _ => Stretch { log: Log.new(changes_per_stretch) })
+  var stretches = List.filled_by(stretch_count, _ => Stretch {
+    log: Log.new(changes_per_stretch, report.latest.size),
+  })
 
   // The processor runs on one core, while the books and the tables are done on another.
   _ = stretches.pipeline(
