@@ -73,23 +73,44 @@ Each tick goes to the runnable department with the least remembered use per shar
 member of it with the least, and so on down to a clerk, whose own tasks take turns. The clerk and
 the departments above are charged, and no other account is touched: use is stored with the number
 of the half-life in which it was last charged, and one shift brings it up to date (src/decay.stet).
-Each department keeps its runnable members in a heap. An hour of 1ms ticks with 10,000 busy clerks
-takes about a second.
+
+Two schedulers make exactly those choices. Most scripts get the fast one, in which each department
+keeps its runnable members in a short sorted row (src/row_scheduler.stet). At each half-life it
+brings the runnable accounts up to date, and still leaves the idle ones alone. The other keeps them
+in heaps (src/scheduler.stet). It's used if a department has over 128 members with tasks, or if the
+half-life is over 2^35 ticks or has fewer ticks than there are accounts with tasks.
+
+## Speed
+The processor runs on one core, while entitlements and tables are worked out on another. A city's
+week, with 5,000 clerks, 60 million ticks and a 70 MB report, takes about 0.8 s and 5 MB:
+
+    awk -f test/week.awk > tmp/week.txt
+    tmp/fairshare tmp/week.txt > tmp/report.txt
+
+It's about a fifth slower without AVX-512, and takes half as long again on one core. The heaps take
+several times as long for each tick as the rows. src/main.counts is a profile that saves about 5%.
+After changing the busiest code, take it again with `stet build --profile`, on the week and on some
+scripts that use the heaps.
 
 ## What's proved, and what's tested
 Proved, for calls that return:
 - A department's charged ticks always equal the sum of its members', at every level. A charge adds
-  one tick to its clerk, and none to any other clerk (src/ledger.stet).
+  its ticks to its clerk, and none to any other clerk, and lowers nobody's (src/ledger.stet).
+  Counting the ticks to charge is only tested.
+
+Proved of the heaps, but only tested of the rows, which most scripts use:
 - A department's queue always offers a runnable member if it has one, and no runnable sibling has
   less remembered use per share. So with equal shares, the one with less use goes first. Charging
   that member changes no other (src/run_queue.stet).
 - Nothing that the scheduler does when a clerk runs, stops or starts again lowers any account's
-  charged ticks or remembered use (src/scheduler.stet). Only time fades it.
+  remembered use (src/scheduler.stet). Only time fades it.
 
-Only tested, mostly against a slow and eager model (src/model.tests) on generated trees and tasks:
-- That the scheduler follows those queues down to the right clerk and charges the right accounts,
-  that an account is runnable just when it has work, and that the processor never idles while
-  there is any.
+Only tested, on generated trees and tasks, against a slow and eager model (src/model.tests) and
+against the plain program that this one was tuned from (src/plain.tests):
+- That the rows choose and charge just as the heaps do, and that whole reports are the plain
+  program's, byte for byte. test/week.sh checks the week's too.
+- That each scheduler goes down to the right clerk and charges the right accounts, that an account
+  is runnable just when it has work, and that the processor never idles while there is any.
 - That splitting work into more tasks changes nobody's time.
 - That use fades at the set rate, to within 0.1%.
 - Entitlements, the timing of tasks, reading scripts, and the printed report.
