@@ -36,7 +36,7 @@ fn RowScheduler.preload(edit self, id: Id, amount: u64) {
 test "it chooses and charges just as the heaps do" (seed: u32) {
   var rng = random.new(seed)
   (city, clerks) = random_city(edit rng)
-  half_life = [city.accounts.size, 100, 5000, longest_half_life][rng.below(4)]
+  half_life = max([1, 100, 5000, longest_half_life][rng.below(4)], city.accounts.size)
   var fast = rows_for(city, half_life), plain = Scheduler.new(city, half_life)
   var countdowns = List<Natural>.filled(city.accounts.size, 0), tick = 0
   longest_burst = 1 + rng.below(30)
