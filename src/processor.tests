@@ -27,6 +27,8 @@ fn Server.run_until(edit self, end: Natural) {
   @readings = List.filled_by(meters.size, id => @books.reading(id, meters[id], end))
 }
 
+pub fn uses_rows(processor: Processor) -> Bool { processor.scheduler is :rows(_) }
+
 // Makes a small tree, which may have empty departments and idle clerks, and some tasks for it.
 fn random_city(seed: u32) -> (Tree, List<Task>) {
   var rng = random.new(seed), city = Tree.new()

@@ -129,6 +129,37 @@ test "the report is the plain program's, byte for byte" (seed: u32) {
   expect report_of(text) == plain_report(script.parse(text))
 }
 
+// Makes a script in which this many siblings all have work at once, and then come and go. They're
+// departments under the server, or else one department's clerks.
+fn crowded_script(seed: u32, crowd: Int, half_life: Int) -> Text {
+  var rng = random.new(seed)
+  var text = "tick 5s\nhalf-life {5 * half_life}s\nhours 2\n"
+  most_shares = one_of(edit rng, [1, 4, tree.max_shares])
+  are_departments = rng.below(2) == 0
+  if not are_departments { text.add("department d 1\nclerk d/idle 1\n") }
+
+  for n in 0..crowd {
+    clerk = if are_departments { "d{n}/c" } else { "d/c{n}" }
+    if are_departments { text.add("department d{n} {1 + rng.below(most_shares)}\n") }
+    text.add("clerk {clerk} {1 + rng.below(most_shares)}\n")
+    text.add("task {clerk} run {5 * (2 + rng.below(4))}s repeat {1 + rng.below(4)}")
+    text.add(" sleep {5 * one_of(edit rng, [0, 3, 400])}s copies {one_of(edit rng, [1, 1, 2])}\n")
+  }
+
+  text
+}
+
+test "so is a full row's, and so is that of one member more, who needs the heaps" (seed: u32) {
+  crowd = each(127, 128, 129)
+  text = crowded_script(seed, crowd, half_life: if seed % 2 == 0 { 300 } else { 50_000 })
+  expect processor.uses_rows(prepare(script.parse(text)).0.processor) == (crowd <= 128)
+  expect report_of(text) == plain_report(script.parse(text))
+}
+
+test "the example runs on the rows" {
+  expect processor.uses_rows(prepare(script.parse(example.utf8_lossy())).0.processor)
+}
+
 test "the example's report is the plain program's" {
   text = example.utf8_lossy()
   expect report_of(text) == plain_report(script.parse(text))

@@ -33,13 +33,18 @@ fn RowScheduler.preload(edit self, id: Id, amount: u64) {
   @nodes[id].amount = amount * magnification
 }
 
-test "it chooses and charges just as the heaps do" (seed: u32) {
-  var rng = random.new(seed)
-  (city, clerks) = random_city(edit rng)
+// Takes random steps on both schedulers. Each clerk in `awake` has work from the start.
+fn compare_with_heaps(edit rng: random.Rng, city: Tree, clerks: [Id], awake: [Id]) {
   half_life = max([1, 100, 5000, longest_half_life][rng.below(4)], city.accounts.size)
   var fast = rows_for(city, half_life), plain = Scheduler.new(city, half_life)
   var countdowns = List<Natural>.filled(city.accounts.size, 0), tick = 0
   longest_burst = 1 + rng.below(30)
+  for clerk in awake {
+    countdowns[clerk] = 10 + rng.below(longest_burst)
+    fast.wake(clerk)
+    plain.wake(clerk)
+  }
+
   for _ in 0..150 {
     if rng.below(30) == 0 { tick += rng.below(half_life * [1, 25, 200][rng.below(3)]) }
     if tick >= fast.next_change { fast.set_time(tick) }
@@ -75,6 +80,21 @@ test "it chooses and charges just as the heaps do" (seed: u32) {
   }
 
   for id in 1..city.accounts.size { expect fast.use_of(id) == plain.use_of(id) }
+}
+
+test "it chooses and charges just as the heaps do" (seed: u32) {
+  var rng = random.new(seed)
+  (city, clerks) = random_city(edit rng)
+  compare_with_heaps(edit rng, city, clerks, awake: [])
+}
+
+test "so does a row with no place to spare, or with just one in its last block" (seed: u32) {
+  var rng = random.new(seed), city = Tree.new()
+  most_shares = [1, 3, tree.max_shares][rng.below(3)]
+  parent = if rng.below(2) == 0 { root } else { add_department(edit city) }
+  size = each(16, 17, 32, 33, 48, 49, 64, 65, most_members - 1, most_members)
+  clerks = List.filled_by(size, _ => add_clerk(edit city, parent, 1 + rng.below(most_shares)))
+  compare_with_heaps(edit rng, city, clerks, awake: clerks)
 }
 
 test "between equal shares, the least bit less use goes first" {
