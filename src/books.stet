@@ -5,29 +5,53 @@ import ./entitlement { Entitlements }
 import ./ledger { Ledger }
 import ./log { Log }
 import ./processor { Meter }
-import ./tree { Id, Tree }
+import ./tree { Id, Tree, root }
 
-pub type Books { half_life: HalfLife, ledger: Ledger, entitlements: Entitlements }
+pub type Books { half_life: HalfLife, pub readonly ledger: Ledger, entitlements: Entitlements }
 
 // An account's totals so far. The last two are in the fixed points of their own modules.
 pub data Reading { received: Int = 0, entitled: i128 = 0, remembered: i128 = 0 }
 
 pub fn Books.new(take tree: Tree, half_life: HalfLife) -> Books {
+  claim result.ledger.tree == tree
+  claim every charged in result.ledger.ticks { charged == 0 }
+
   Books { half_life, entitlements: Entitlements.new(tree), ledger: Ledger.new(tree) }
 }
 
 pub fn Books.post(edit self, log: Log) {
+  claim @ledger == old @ledger
+
   log.replay((clerk, tick) => @entitlements.switch(clerk, tick))
 }
 
 // Brings the books up to a tick, given the meters then. The log has to be posted that far.
 pub fn Books.balance(edit self, meters: [Meter], tick: Natural) {
-  for id, meter in meters {
-    if @ledger.tree.accounts[id].kind == :clerk and meter.ticks_run != @ledger.ticks[id] {
-      @ledger.charge(id, meter.ticks_run - @ledger.ticks[id])
-    }
+  require meters.size == @ledger.ticks.size
+  claim @ledger.tree == old @ledger.tree
+
+  // Each tick that's been run is charged once, to the clerk who ran it, and stays charged.
+  claim every id, account in @ledger.tree.accounts {
+    if account.kind == :clerk { @ledger.ticks[id] == meters[id].ticks_run }
   }
 
+  claim @ledger.ticks[root] == meters.sum(meter => meter.ticks_run)
+  claim every id in 0..meters.size { @ledger.ticks[id] >= (old @ledger.ticks)[id] }
+
+  for id, meter in meters {
+    invariant @ledger.tree == old @ledger.tree
+    invariant every done in 0..id {
+      meters[done].ticks_run
+        == if @ledger.tree.accounts[done].kind == :clerk { @ledger.ticks[done] } else { 0 }
+    }
+
+    invariant every other in 0..meters.size { @ledger.ticks[other] >= (old @ledger.ticks)[other] }
+
+    charged = if @ledger.tree.accounts[id].kind == :clerk { @ledger.ticks[id] } else { 0 }
+    if meter.ticks_run != charged { @ledger.charge(id, meter.ticks_run - charged) }
+  }
+
+  proof ledger.server_has_the_total(@ledger, meters.map(meter => meter.ticks_run))
   @entitlements.catch_up(tick)
 }
 

@@ -3,13 +3,28 @@ import ./decay { Natural }
 import ./tree { Account, Id, Tree, root }
 
 pub type Ledger { pub readonly tree: Tree, pub readonly ticks: List<Int> }
-  claim @ticks.size == @tree.accounts.size
-  // A department's ticks are the sum of its members', and the server's are the sum of all.
-  claim every id in 0..@ticks.size {
-    if @tree.accounts[id].kind == :department {
-      @ticks[id] == members_total(@tree.accounts, @ticks, id)
-    }
+  claim adds_up(@tree.accounts, @ticks)
+  // The server's ticks are all of its clerks', however deep they are.
+  claim @ticks[root] == clerks_total(@tree.accounts, @ticks)
+
+// True if each department's ticks are the sum of its members'.
+pub spec fn adds_up(accounts: [Account], ticks: [Int]) -> Bool {
+  ticks.size == accounts.size and every id in 0..ticks.size {
+    if accounts[id].kind == :department { ticks[id] == members_total(accounts, ticks, id) }
   }
+}
+
+spec fn clerks_total(accounts: [Account], ticks: [Int]) -> Int {
+  range_list(0, ticks.size).sum(id => clerk_ticks(accounts, ticks, id))
+}
+
+spec fn clerk_ticks(accounts: [Account], ticks: [Int], id: Int) -> Int {
+  if 0 <= id < min(accounts.size, ticks.size) and accounts[id].kind == :clerk {
+    ticks[id]
+  } else {
+    0
+  }
+}
 
 spec fn members_total(accounts: [Account], ticks: [Int], department: Int) -> Int {
   range_list(0, ticks.size).sum(id => ticks_within(accounts, ticks, department, id))
@@ -21,6 +36,7 @@ spec fn ticks_within(accounts: [Account], ticks: [Int], department: Int, id: Int
 }
 
 pub fn Ledger.new(take tree: Tree) -> Ledger {
+  claim result.tree == tree
   claim every charged in result.ticks { charged == 0 }
 
   Ledger { ticks: List.filled(tree.accounts.size, 0), tree }
@@ -43,6 +59,8 @@ pub fn Ledger.charge(edit self, clerk: Id, count: Natural) {
   while payer != root {
     invariant payer == clerk or @tree.accounts[payer].kind == :department
 
+    invariant @ticks[root] == (old @ticks)[root]
+
     // Every department adds up, except that the next to pay is short by this charge.
     invariant every id in 0..@ticks.size {
       match @tree.accounts[id].kind {
@@ -60,6 +78,34 @@ pub fn Ledger.charge(edit self, clerk: Id, count: Natural) {
   }
 
   @ticks[root] += count
+  proof sum_differs_at(
+    range_list(0, @ticks.size),
+    clerk,
+    id => clerk_ticks(@tree.accounts, @ticks, id),
+    id => clerk_ticks(@tree.accounts, old @ticks, id),
+  )
+}
+
+// What was charged between two readings of a ledger adds up as well.
+pub proof fn period_adds_up(accounts: [Account], start: [Int], end: [Int], period: [Int]) {
+  require adds_up(accounts, start), adds_up(accounts, end), period.size == accounts.size
+  require every id in 0..period.size { period[id] == end[id] - start[id] }
+  claim adds_up(accounts, period)
+
+  prove every id in 0..period.size {
+    members_total(accounts, period, id)
+      == members_total(accounts, end, id) - members_total(accounts, start, id)
+  }
+}
+
+// The server's ticks are all that have been run, if only clerks have run any.
+pub proof fn server_has_the_total(ledger: Ledger, ticks_run: [Int]) {
+  require ticks_run.size == ledger.ticks.size
+  require every id, account in ledger.tree.accounts {
+    ticks_run[id] == if account.kind == :clerk { ledger.ticks[id] } else { 0 }
+  }
+
+  claim ledger.ticks[root] == ticks_run.sum()
 }
 
 proof fn only_parent_total_grows(accounts: [Account], ticks: [Int], payer: Int, count: Int) {

@@ -2,6 +2,7 @@
 import ./books { Books, Reading }
 import ./decay
 import ./entitlement
+import ./ledger
 import ./log { Log }
 import ./processor { Meter, Processor }
 import ./script { Script }
@@ -25,6 +26,9 @@ type Report {
   latest: List<Reading>,
   tables: Tables,
 }
+  // The next hour starts from what's been charged so far, so no tick is in two hours, or in none.
+  claim @latest.size == @books.ledger.ticks.size
+  claim every id, reading in @latest { reading.received == @books.ledger.ticks[id] }
 
 // Passes the tables to `emit` as they're ready, so a long report is never held in memory.
 pub fn write<E>(take script: Script, emit: nonblocking fn([u8]) fails E) {
@@ -90,19 +94,64 @@ fn Report.add<E>(edit self, stretch: Stretch, emit: fn([u8]) fails E) {
   meters = stretch.meters else return
 
   @hours_reported += 1
-  now = @hours_reported * @ticks_per_hour
-  @books.balance(meters, now)
-  figures = List.filled_by(meters.size, id => {
-    reading = @books.reading(id, meters[id], now)
-    between(replace(edit @latest[id], reading), reading)
-  })
-
+  figures = @close_hour(meters)
   @add_table("Hour {@hours_reported}", @ticks_per_hour, figures, emit)
   @tables.flush(emit)
 }
 
+// Returns the figures of the hour that ends with these meters.
+fn Report.close_hour(edit self, meters: [Meter]) -> List<Figures> {
+  claim @books.ledger.tree == old @books.ledger.tree
+  claim ledger.adds_up(@books.ledger.tree.accounts, result.map(figures => figures.received))
+  claim every id, figures in result {
+    figures.received == @books.ledger.ticks[id] - (old @books.ledger.ticks)[id]
+  }
+
+  // A clerk receives what they ran in the hour, and the server is busy for what they all ran.
+  claim every id, account in @books.ledger.tree.accounts {
+    if account.kind == :clerk { @books.ledger.ticks[id] == meters[id].ticks_run }
+  }
+
+  claim @books.ledger.ticks[root] == meters.sum(meter => meter.ticks_run)
+  claim every figures in result { figures.received >= 0 }
+
+  now = @hours_reported * @ticks_per_hour
+  @books.balance(meters, now)
+  var figures = List<Figures>()
+  figures.reserve_exact(meters.size)
+  for id, meter in meters {
+    invariant figures.size == id and @latest.size == meters.size
+    invariant every other in 0..meters.size {
+      if other < id {
+        @latest[other].received == @books.ledger.ticks[other]
+          and figures[other].received
+            == @books.ledger.ticks[other] - (old @books.ledger.ticks)[other]
+      } else {
+        @latest[other].received == (old @books.ledger.ticks)[other]
+      }
+    }
+
+    reading = @books.reading(id, meter, now)
+    figures.push(between(replace(edit @latest[id], reading), reading))
+  }
+
+  proof ledger.period_adds_up(
+    @books.ledger.tree.accounts,
+    old @books.ledger.ticks,
+    @books.ledger.ticks,
+    figures.map(one => one.received),
+  )
+  figures
+}
+
+fn Report.whole_run(self) -> List<Figures> {
+  claim result.map(figures => figures.received) == @books.ledger.ticks
+
+  @latest.map(reading => between(Reading {}, reading))
+}
+
 fn Report.finish<E>(edit self, has_finished: Bool, emit: fn([u8]) fails E) {
-  figures = @latest.map(reading => between(Reading {}, reading))
+  figures = @whole_run()
   @add_table("Whole run", @hours_reported * @ticks_per_hour, figures, emit)
   if not has_finished {
     @tables.add_text("\nSome tasks hadn't finished when the run ended.\n")
@@ -118,6 +167,9 @@ fn Report.add_table<E>(
   figures: [Figures],
   emit: fn([u8]) fails E,
 ) {
+  // In every table, each department has received the sum of what its members have.
+  proved require ledger.adds_up(@books.ledger.tree.accounts, figures.map(one => one.received))
+
   busy = figures[root].received
   @tables.add_text("\n{title}: {busy} busy, {ticks - busy} idle\n")
   @tables.add(figures, busy, emit)
