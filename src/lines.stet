@@ -40,15 +40,29 @@ data Line {
 
 pub type Lines { jobs: List<Job>, unused: List<JobId> = [], lines: List<Line> }
 
+// For each account, the ticks that it will have run when its countdown ends.
+pub spec fn Lines.totals(self) -> [Int] { @lines.map(line => line.ticks_at_end) }
+
+// True if one clerk's total has moved by this much, and nobody else's has.
+spec fn moves_total(before: [Int], after: [Int], clerk: Int, ticks: Int) -> Bool {
+  0 <= clerk < before.size and after == before.with_item_at(clerk, before[clerk] + ticks)
+}
+
 // A job that has left its line, and has to join it again after this many ticks.
 pub data Sleeper { job: JobId, sleep: Natural }
 
 pub fn Lines.new(account_count: Size) -> Lines {
+  claim result.totals().size == account_count and every total in result.totals() { total == 0 }
+
   Lines { jobs: [Job.of(0, Task { clerk: 0, run: 1 })], lines: List.filled(account_count, Line {}) }
 }
 
 // Makes a job for the task at this position in the script. It isn't in a line yet.
-pub fn Lines.add_task(edit self, index: Size, task: Task) -> JobId { @add(Job.of(index, task)) }
+pub fn Lines.add_task(edit self, index: Size, task: Task) -> JobId {
+  claim @totals() == old @totals()
+
+  @add(Job.of(index, task))
+}
 
 fn Job.of(index: Size, task: Task) -> Job {
   Job {
@@ -67,10 +81,17 @@ pub fn Lines.task_of(self, id: JobId) -> Size { @jobs[id].task }
 pub fn Lines.clerk_of(self, id: JobId) -> Id { @jobs[id].clerk }
 
 // Returns the ticks that a clerk will have run when their countdown ends.
-pub fn Lines.ticks_at_end(self, clerk: Id) -> Int { @lines[clerk].ticks_at_end }
+pub fn Lines.ticks_at_end(self, clerk: Id) -> Int {
+  claim clerk < @totals().size and result == @totals()[clerk]
+
+  @lines[clerk].ticks_at_end
+}
 
 // Puts a job at the back of its clerk's line, and sets their countdown for a new plan.
 pub fn Lines.join(edit self, id: JobId, edit countdown: Natural) {
+  claim countdown > 0
+  claim moves_total(old @totals(), @totals(), (old self).clerk_of(id), countdown - old countdown)
+
   clerk = @jobs[id].clerk
   if countdown > 0 {
     // The plan hasn't run out, so no burst ends in these turns.
@@ -85,6 +106,7 @@ pub fn Lines.join(edit self, id: JobId, edit countdown: Natural) {
 // Follows a countdown that has ended with another, unless that leaves the line empty.
 pub fn Lines.end_plan(edit self, clerk: Id, edit countdown: Natural) -> Sleeper? {
   require countdown == 0
+  claim moves_total(old @totals(), @totals(), clerk, countdown)
 
   sleeper = @take_turns(clerk, @lines[clerk].planned)
   if @lines[clerk].first != no_job { countdown = @plan(clerk) }
@@ -93,6 +115,8 @@ pub fn Lines.end_plan(edit self, clerk: Id, edit countdown: Natural) -> Sleeper?
 
 // Plans up to the first tick that ends a burst, or to the last job that's looked at.
 fn Lines.plan(edit self, clerk: Id) -> Size {
+  claim result > 0 and moves_total(old @totals(), @totals(), clerk, result)
+
   edit line = @lines[clerk]
   var id = line.first, round = 0, fewest_left = Int.max_value(), ticks_ahead = 0
   for _ in 0..jobs_in_plan {
@@ -109,6 +133,8 @@ fn Lines.plan(edit self, clerk: Id) -> Size {
 }
 
 inline fn Line.start_plan(edit self, ticks: Size, round: Natural) -> Size {
+  require ticks > 0
+
   (@planned, @round) = (ticks, round)
   @ticks_at_end += ticks
   ticks
@@ -116,6 +142,8 @@ inline fn Line.start_plan(edit self, ticks: Size, round: Natural) -> Size {
 
 // Brings a line up to date with some ticks of its plan.
 fn Lines.take_turns(edit self, clerk: Id, ticks_run: Size) -> Sleeper? {
+  claim @totals() == old @totals()
+
   line = @lines[clerk]
   var ticks: Int = ticks_run
   if ticks > line.round {

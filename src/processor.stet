@@ -4,7 +4,7 @@ import ./decay { HalfLife, Natural, Use }
 import ./log { Log }
 import ./row_scheduler { RowScheduler }
 import ./scheduler { Scheduler }
-import ./tree { Tree, root }
+import ./tree { Id, Tree, root }
 import ./workload { Task, Workload }
 
 pub type Processor {
@@ -48,14 +48,15 @@ simd fn run_rows(
   end: Natural,
   edit log: Log,
 ) -> Natural {
-  var now = log.start
+  var now = log.start, woken = List<Id>()
   while now < end and not log.is_full() {
     if now >= scheduler.next_change { scheduler.set_time(now) }
     if now == workload.next_wake() {
-      workload.wake_due(clerk => {
+      workload.wake_due(edit woken)
+      for clerk in woken {
         scheduler.wake(clerk)
         log.add(clerk, now)
-      })
+      }
     }
 
     if not scheduler.has_runnable() {
@@ -81,13 +82,14 @@ fn run_heaps(
   end: Natural,
   edit log: Log,
 ) -> Natural {
-  var now = log.start
+  var now = log.start, woken = List<Id>()
   while now < end and not log.is_full() {
     if now == workload.next_wake() {
-      workload.wake_due(clerk => {
+      workload.wake_due(edit woken)
+      for clerk in woken {
         scheduler.wake(clerk)
         log.add(clerk, now)
-      })
+      }
     }
 
     if scheduler.has_runnable() {

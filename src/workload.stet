@@ -32,7 +32,22 @@ pub type Workload {
   due: List<JobId> = [],  // Scratch space.
 }
 
+// The ticks that each account has run so far.
+pub spec fn Workload.counts(self) -> [Int] {
+  claim result.size == @countdowns.size
+
+  range_list(0, @countdowns.size).map(id => @total(id) - @countdowns[id])
+}
+
+// The ticks that an account will have run when its countdown ends.
+pub spec fn Workload.total(self, id: Int) -> Int {
+  (@solos.get(id)?.ticks_at_end else 0) + (@lines.totals().get(id) else 0)
+}
+
 pub fn Workload.new(tasks: [Task], account_count: Size) -> Workload {
+  claim result.countdowns.size == account_count
+  claim every id in 0..account_count { result.countdowns[id] == 0 and result.counts()[id] == 0 }
+
   longest_sleep = tasks.max_by(task => task.sleep)?.sleep else 0
   var workload = Workload {
     countdowns: List.filled(account_count, 0),
@@ -61,6 +76,8 @@ pub fn Workload.new(tasks: [Task], account_count: Size) -> Workload {
 }
 
 pub fn Workload.ticks_run(self, clerk: Id) -> Natural {
+  claim clerk < @countdowns.size and result == @counts()[clerk]
+
   @solos[clerk].ticks_at_end + @lines.ticks_at_end(clerk) - @countdowns[clerk]
 }
 
@@ -69,14 +86,21 @@ pub fn Workload.has_sleepers(self) -> Bool { not @alarms.is_empty() }
 // No task starts or wakes before this tick, at which `wake_due` has to be called.
 pub inline fn Workload.next_wake(self) -> Natural { @alarms.next }
 
-// Readies the tasks that are due, and calls `on_runnable` for each clerk who had none ready before.
-pub inline fn Workload.wake_due(edit self, on_runnable: fn(Id)) {
+// Readies the tasks that are due, and fills `woken` with the clerks who had none ready before.
+pub inline fn Workload.wake_due(edit self, edit woken: List<Id>) {
+  // Starting a task erases no tick that's been run, and adds none.
+  claim @counts() == old @counts()
+  claim lists_the_woken(woken, old @countdowns, @countdowns)
+
+  woken.clear()
   var owner = @alarms.take_due()
   while owner != nobody {
+    invariant @counts() == old @counts()
+    invariant lists_the_woken(woken, old @countdowns, @countdowns)
+
     if edit @solos.get(owner) is some(solo) {
-      solo.ticks_at_end += solo.run
-      @countdowns[owner] = solo.run
-      on_runnable(owner)
+      solo.begin_burst(edit @countdowns[owner])
+      woken.push(owner)
     } else {
       @due.push(JobId(Int(owner) - @solos.size))
     }
@@ -89,16 +113,43 @@ pub inline fn Workload.wake_due(edit self, on_runnable: fn(Id)) {
   // Copies of a task fall asleep at different ticks, so the script's order has no ties.
   if @due.size > 1 { @due.sort_by(job => @lines.task_of(job)) }
   for job in @due {
+    invariant @counts() == old @counts()
+    invariant lists_the_woken(woken, old @countdowns, @countdowns)
+
     clerk = @lines.clerk_of(job)
-    if @countdowns[clerk] == 0 { on_runnable(clerk) }
+    if @countdowns[clerk] == 0 { woken.push(clerk) }
     @lines.join(job, edit @countdowns[clerk])
   }
 
   @due.clear()
 }
 
+// True if nobody's work has gone, and each clerk who had none and now has some is listed once.
+pub spec fn lists_the_woken(woken: [Id], before: [Natural], after: [Natural]) -> Bool {
+  after.size == before.size
+    and (every id in woken { id < before.size and before[id] == 0 })
+    and (every id in 0..after.size { (after[id] > 0) == (before[id] > 0 or woken.has(id)) })
+    and every j in 0..woken.size {
+      every i in 0..j { woken[i] != woken[j] }
+    }
+}
+
+inline fn Solo.begin_burst(edit self, edit countdown: Natural) {
+  require @run > 0 and countdown == 0
+
+  @ticks_at_end += @run
+  countdown = @run
+}
+
 // Follows up a countdown whose last tick has just been run, and returns whether the clerk has more.
 pub inline fn Workload.end_countdown(edit self, clerk: Id, now: Natural) -> Bool {
+  require @countdowns[clerk] == 0
+
+  // Ending a task erases no tick that's been run, even if the clerk goes straight on to another.
+  claim @counts() == old @counts()
+  claim @countdowns == (old @countdowns).with_item_at(clerk, @countdowns[clerk])
+  claim result == (@countdowns[clerk] > 0)
+
   edit solo = @solos[clerk]
   if solo.run == 0 { return @end_plan(clerk, now) }
 

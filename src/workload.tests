@@ -8,6 +8,12 @@ fn Workload.next_task(self) -> Size {
   if @solos[ann].run > 0 { 0 } else { lines.first_task(@caught_up(), ann) }
 }
 
+fn Workload.wake(edit self) -> List<Id> {
+  var woken = List<Id>()
+  @wake_due(edit woken)
+  woken
+}
+
 fn Workload.run_tick(edit self, end: Natural) -> Bool {
   @countdowns[ann] -= 1
   @countdowns[ann] > 0 or @end_countdown(ann, end)
@@ -18,9 +24,7 @@ fn timeline(tasks: [Task]) -> Text {
   var workload = Workload.new(tasks, 2), drawing = "", is_runnable = false
   while is_runnable or workload.has_sleepers() {
     tick = drawing.size
-    if tick == workload.next_wake() {
-      workload.wake_due(_ => { is_runnable = true })
-    }
+    if tick == workload.next_wake() and workload.wake() == [ann] { is_runnable = true }
 
     if is_runnable {
       drawing.add("{workload.next_task()}")
@@ -57,7 +61,7 @@ test "each copy gets its own turn and its own sleep" {
 
 test "copies that haven't run yet share one job" {
   var workload = Workload.new([Task { clerk: ann, run: 2, copies: Int.max_value() }], 2)
-  workload.wake_due(_ => {})
+  expect workload.wake() == [ann]
   expect workload.run_tick(1)
   expect lines.jobs_in_use(workload.caught_up()) == 2
 }
@@ -69,9 +73,7 @@ test "copies that have got equally far share one job again" {
   ]
   var workload = Workload.new(tasks, 2)
   for tick in 0..300 {
-    if tick == workload.next_wake() {
-      workload.wake_due(_ => {})
-    }
+    if tick == workload.next_wake() { _ = workload.wake() }
 
     expect workload.run_tick(tick + 1) and lines.jobs_in_use(workload.lines) <= 4
   }
