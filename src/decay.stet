@@ -30,6 +30,16 @@ pub type Use { pub readonly amount: Natural, pub readonly epoch: Natural }
 // over the same divisor, so it's what the claims compare.
 pub spec fn Use.exact(self) -> Int { @amount * pow2(@epoch) }
 
+// An exact use after some more ticks. It's first rounded down to the units of their epoch.
+pub spec fn charged(use: Int, ticks: Int, charge: Charge) -> Int {
+  opaque
+
+  claim if use >= 0 and ticks > 0 { result > use }
+
+  unit = pow2(charge.epoch)
+  if ticks == 0 { use } else { (use / unit + ticks * charge.weight) * unit }
+}
+
 fn weight_of_step(step: Int) -> Weight {
   growth = F64(2).pow(F64(step) / F64(steps_per_epoch))
   (growth * F64(one_tick)).round().to_int() else panic("a weight is finite")
@@ -56,8 +66,8 @@ pub fn Use.plus(self, charge: Charge) -> Use {
 
   // What's rounded off the old use never outweighs the charge.
   claim result.exact() > @exact()
+  claim result.exact() == charged(@exact(), 1, charge)
 
-  proof pow2_of_sum(charge.epoch - @epoch, @epoch)
   Use { amount: @amount_in(charge.epoch) + charge.weight, epoch: charge.epoch }
 }
 
@@ -69,7 +79,10 @@ pub fn Use.remembered(self, tick: Natural, half_life: HalfLife) -> i128 {
 
 pub fn Use.amount_in(self, epoch: Natural) -> Natural {
   require @epoch <= epoch
+  claim result * pow2(epoch) <= @exact() < (result + 1) * pow2(epoch)
+  claim result == @exact() / pow2(epoch)
 
+  proof pow2_of_sum(epoch - @epoch, @epoch)
   Int(halved(@amount, epoch - @epoch))
 }
 

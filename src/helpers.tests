@@ -1,3 +1,5 @@
+import ./decay { Natural }
+import ./scheduler { Scheduler }
 import ./tree { Account, Id, Shares, Tree, root }
 
 pub fn add_department(edit city: Tree, shares: Shares = 1, parent: Id = root) -> Id {
@@ -6,4 +8,10 @@ pub fn add_department(edit city: Tree, shares: Shares = 1, parent: Id = root) ->
 
 pub fn add_clerk(edit city: Tree, parent: Id, shares: Shares = 1) -> Id {
   city.add(Account { path: "", kind: :clerk, shares, parent })
+}
+
+// Gives one tick to a clerk. `work` runs it, and returns whether the clerk has more to run.
+pub fn run_tick(edit heaps: Scheduler, tick: Natural, work: fn(Id) -> Bool) {
+  clerk = heaps.next_clerk()
+  heaps.charge(clerk, tick, work(clerk))
 }

@@ -3,6 +3,7 @@
 // has to, so their reports can be compared byte for byte.
 import unicode { Align }
 import ./decay
+import ./helpers
 import ./scheduler { Scheduler }
 import ./script { Script }
 import ./tables { Figures }
@@ -82,7 +83,7 @@ pub fn Plain.run_until(edit self, end: Int) {
 
 fn Plain.run_tick(edit self) {
   var chosen = root
-  @scheduler.run_tick(@now, clerk => {
+  helpers.run_tick(edit @scheduler, @now, clerk => {
     chosen = clerk
     edit ready = @ready[clerk]
     first = ready.pop_front() else panic("only a clerk with a ready task is scheduled")

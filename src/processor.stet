@@ -93,14 +93,12 @@ fn run_heaps(
     }
 
     if scheduler.has_runnable() {
-      scheduler.run_tick(now, clerk => {
-        workload.countdowns[clerk] -= 1
-        is_runnable = workload.countdowns[clerk] > 0 or workload.end_countdown(clerk, now + 1)
-        if not is_runnable { log.add(clerk, now + 1) }
-        is_runnable
-      })
-
+      clerk = scheduler.next_clerk()
+      workload.countdowns[clerk] -= 1
+      has_more = workload.countdowns[clerk] > 0 or workload.end_countdown(clerk, now + 1)
+      scheduler.charge(clerk, now, has_more)
       now += 1
+      if not has_more { log.add(clerk, now) }
     } else {
       now = min(workload.next_wake(), end)
     }

@@ -67,7 +67,7 @@ fn compare_with_heaps(edit rng: random.Rng, city: Tree, clerks: [Id], awake: [Id
     if countdowns[clerk] == 0 { fast.stop(clerk) } else { expect ticks_left == 0 }
 
     for _ in 0..ticks - ticks_left {
-      plain.run_tick(tick, chosen => {
+      helpers.run_tick(edit plain, tick, chosen => {
         last_chosen = chosen
         expected[chosen] -= 1
         expected[chosen] > 0

@@ -25,12 +25,12 @@ spec fn is_current(entry: Entry, members: [Member]) -> Bool {
     and member.shares == entry.shares
 }
 
-// True if the member in this seat is runnable, and no runnable sibling has less use per share.
+// True if the member in this seat is runnable, and no runnable sibling has less use per share, or
+// as much and an earlier seat.
 pub spec fn is_most_deserving(members: [Member], seat: Int) -> Bool {
-  members.get(seat) is some(chosen) and chosen.is_runnable and every other in members {
-    if other.is_runnable {
-      chosen.use.exact() * other.shares <= other.use.exact() * chosen.shares
-    }
+  members.get(seat) is some(chosen) and chosen.is_runnable and every at, other in members {
+    (left, right) = (chosen.use.exact() * other.shares, other.use.exact() * chosen.shares)
+    if other.is_runnable { left < right or (left == right and seat <= at) }
   }
 }
 
@@ -46,7 +46,11 @@ pub fn RunQueue.add(edit self, account: Id, shares: Shares) -> Seat {
   @members.size - 1
 }
 
-pub fn RunQueue.has_runnable(self) -> Bool { not @heap.is_empty() }
+pub fn RunQueue.has_runnable(self) -> Bool {
+  claim result == any member in @members { member.is_runnable }
+
+  not @heap.is_empty()
+}
 
 // Returns the seat of the member who runs next.
 pub fn RunQueue.first(self) -> Seat? {

@@ -1,72 +1,246 @@
 // Chooses the clerk who gets each tick, and charges them for it. It knows only whether a clerk has
 // something to run, and nothing of tasks, so there's nothing to gain by starting or ending one.
 import ./decay { Charge, HalfLife, Natural, Use }
-import ./run_queue { RunQueue, Seat }
+import ./fairness { Standings, is_leaf, pays_for }
+import ./run_queue { Member, RunQueue, Seat }
 import ./tree { Id, Tree, root }
 
 pub type Scheduler {
   parents: List<Id>,
-  half_life: HalfLife,
+  pub readonly half_life: HalfLife,
   queues: List<RunQueue>,  // Each account's members. A clerk has none.
   seats: List<Seat>,       // Each account's seat in its parent's queue. The root's isn't used.
+  tree: ProofOnly<Tree>,
+}
+  claim seats_everyone(@tree, @queues, @seats)
+  claim @parents == @tree.accounts.map(account => account.parent)
+  claim every id in 1..@seats.size { is_settled(@tree, @queues, @seats, id) }
+
+// True if each department's queue has just its members, in the order in which they were declared.
+spec fn seats_everyone(city: Tree, queues: [RunQueue], seats: [Seat]) -> Bool {
+  queues.size == city.accounts.size
+    and seats.size == city.accounts.size
+    and seats_so_far(city, queues, seats)
 }
 
-// True if no account has lost any of its remembered use.
-spec fn keeps_all_use(before: [RunQueue], after: [RunQueue]) -> Bool {
-  after.size == before.size and every id, queue in before {
-    after[id].members.size == queue.members.size and every seat, member in queue.members {
-      after[id].members[seat].use.exact() >= member.use.exact()
+spec fn seats_so_far(city: Tree, queues: [RunQueue], seats: [Seat]) -> Bool {
+  require seats.size <= queues.size, queues.size == city.accounts.size
+
+  (every id in 1..seats.size {
+    queues[city.accounts[id].parent].members.get(seats[id]) is some(member)
+      and member.account == id
+      and member.shares == city.accounts[id].shares
+  })
+    and (every department, queue in queues {
+      every seat, member in queue.members {
+        root < member.account < seats.size
+          and city.accounts[member.account].parent == department
+          and seats[member.account] == seat
+      }
+    })
+    and every b in 1..seats.size {
+      every a in 1..b {
+        if fairness.are_siblings(city, a, b) { seats[a] < seats[b] }
+      }
     }
+}
+
+spec fn member_at(city: Tree, queues: [RunQueue], seats: [Seat], id: Int) -> Member {
+  require seats_everyone(city, queues, seats), root < id < seats.size
+
+  queues[city.accounts[id].parent].members[seats[id]]
+}
+
+// True unless it's a department whose own state is at odds with its members'.
+spec fn is_settled(city: Tree, queues: [RunQueue], seats: [Seat], id: Int) -> Bool {
+  require seats_everyone(city, queues, seats), root < id < seats.size
+
+  queues[id].members.is_empty()
+    or member_at(city, queues, seats, id).is_runnable
+      == any member in queues[id].members { member.is_runnable }
+}
+
+pub spec fn Scheduler.standings(self) -> Standings {
+  claim result.is_consistent()
+
+  ids = range_list(0, @seats.size)
+  Standings {
+    tree: @tree,
+    uses: ids.map(id => if id == root {
+      0
+    } else {
+      member_at(@tree, @queues, @seats, id).use.exact()
+    }),
+    runnable: ids.map(id => id != root and member_at(@tree, @queues, @seats, id).is_runnable),
   }
 }
 
 pub fn Scheduler.new(tree: Tree, half_life: HalfLife) -> Scheduler {
+  claim result.standings().tree == tree and result.standings().is_fresh()
+
   var queues = List.filled(tree.accounts.size, RunQueue.new()), seats: List<Seat> = [0]
   for id in 1..tree.accounts.size {
+    invariant seats.size == id and queues.size == tree.accounts.size
+    invariant seats_so_far(tree, queues, seats)
+    invariant every queue in queues {
+      every member in queue.members { member.use.amount == 0 and not member.is_runnable }
+    }
+
     account = tree.accounts[id]
     seats.push(queues[account.parent].add(id, account.shares))
   }
 
-  Scheduler { parents: tree.accounts.map(account => account.parent), half_life, queues, seats }
+  parents = tree.accounts.map(account => account.parent)
+  Scheduler { parents, half_life, queues, seats, tree: proof_only(tree) }
 }
 
 // Makes a clerk runnable, along with the departments above them.
 pub fn Scheduler.wake(edit self, clerk: Id) {
-  claim keeps_all_use(old @queues, @queues)
+  require clerk != root and @queues[clerk].members.is_empty()
+  claim is_leaf(@tree, clerk) and fairness.switches(old @standings(), @standings(), clerk, true)
+
+  // Everyone comes back with the use that they left with.
+  claim @standings().uses == (old @standings()).uses
 
   var id = clerk
   while id != root {
+    invariant id < @seats.size and seats_everyone(@tree, @queues, @seats)
+    invariant id == clerk or any member in @queues[id].members { member.is_runnable }
+    invariant every other in 1..@seats.size {
+      (now, was) =
+        (member_at(@tree, @queues, @seats, other), member_at(@tree, old @queues, @seats, other))
+      now.use == was.use
+        and (other == id or is_settled(@tree, @queues, @seats, other))
+        and if is_leaf(@tree, other) {
+          now.is_runnable == (was.is_runnable or (other == clerk and id != clerk))
+        }
+    }
+
     parent = @parents[id]
     @queues[parent].wake(@seats[id])
     id = parent
   }
 }
 
-pub fn Scheduler.has_runnable(self) -> Bool { @queues[root].has_runnable() }
+pub fn Scheduler.has_runnable(self) -> Bool {
+  claim result == @standings().has_runnable_clerk()
 
-// Gives one tick to a clerk. `work` runs it, and returns whether the clerk has more to run.
-pub fn Scheduler.run_tick(edit self, tick: Natural, work: fn(Id) -> Bool) {
-  claim keeps_all_use(old @queues, @queues)
+  proof fairness.work_shows_at_the_top(@standings())
+  @queues[root].has_runnable()
+}
 
-  clerk = @next_clerk()
-  var is_runnable = work(clerk)
+// Returns the clerk who gets the next tick.
+pub fn Scheduler.next_clerk(self) -> Id {
+  require @has_runnable()
+  claim @standings().is_next(result)
+
+  var id = root
+  while @queues[id].first() is some(seat) {
+    invariant id < @seats.size and (id == root or @standings().runnable[id])
+    invariant every above in 1..@seats.size {
+      if pays_for(@tree, above, id) { @standings().leads_with(above, @standings().uses[above]) }
+    }
+
+    id = @queues[id].members[seat].account
+  }
+
+  id
+}
+
+// Charges the next clerk for a tick, along with the departments above them.
+pub fn Scheduler.charge(edit self, clerk: Id, tick: Natural, has_more: Bool) {
+  proved require @standings().is_next(clerk)
+  claim fairness.charges(old @standings(), @standings(), clerk, 1, Charge.at(tick, @half_life))
+  claim fairness.switches(old @standings(), @standings(), clerk, has_more)
+  claim fairness.keeps_all_use(old @standings(), @standings())
+
+  prove @queues[clerk].members.get(0) is none by {
+    if @queues[clerk].members.get(0) is some(member) {
+      prove @tree.accounts[member.account].parent == clerk
+    }
+  }
+
   charge = Charge.at(tick, @half_life)
-  var id = clerk
+  var id = clerk, is_runnable = has_more
   while id != root {
+    invariant id < @seats.size and seats_everyone(@tree, @queues, @seats)
+    invariant every other in 0..id { @queues[other].members == (old @queues)[other].members }
+    invariant id == clerk or not is_leaf(@tree, id)
+    invariant is_runnable
+      == if id == clerk {
+        has_more
+      } else {
+        any member in @queues[id].members { member.is_runnable }
+      }
+
+    invariant every other in 1..@seats.size {
+      pays_for(@tree, other, id) == (pays_for(@tree, other, clerk) and other <= id)
+    }
+
+    invariant every other in 1..@seats.size {
+      (now, was) =
+        (member_at(@tree, @queues, @seats, other), member_at(@tree, old @queues, @seats, other))
+      if other > id and pays_for(@tree, other, clerk) {
+        now.use.exact() == decay.charged(was.use.exact(), 1, charge)
+          and (other != clerk or now.is_runnable == has_more)
+          and (other == clerk or not is_leaf(@tree, other))
+      } else {
+        now == was
+      }
+    }
+
+    invariant every other in 1..@seats.size {
+      other == id or is_settled(@tree, @queues, @seats, other)
+    }
+
+    prove old @standings().leads_with(id, old @standings().uses[id])
+    spec (payer, before) = (id, @queues)
     id = @parents[id]
+    proof if @queues[id].first() is some(seat) {
+      leader_is_first(old self, payer, @queues[id], seat)
+    }
+
     @queues[id].charge_first(charge, is_runnable)
+    prove every other in 1..@seats.size {
+      other == payer
+        or member_at(@tree, @queues, @seats, other) == member_at(@tree, before, @seats, other)
+    }
+
+    prove member_at(@tree, @queues, @seats, payer).is_runnable == is_runnable
+    prove is_settled(@tree, @queues, @seats, payer)
     is_runnable = @queues[id].has_runnable()
   }
 }
 
 pub fn Scheduler.use_of(self, id: Id) -> Use {
   require id != root
+  claim result.exact() == @standings().uses[id]
 
   @queues[@parents[id]].members[@seats[id]].use
 }
 
-fn Scheduler.next_clerk(self) -> Id {
-  var id = root
-  while @queues[id].first() is some(seat) { id = @queues[id].members[seat].account }
-  id
+proof fn leader_is_first(scheduler: Scheduler, id: Int, queue: RunQueue, seat: Int) {
+  spec standings = scheduler.standings()
+
+  require root < id < scheduler.seats.size, standings.leads_with(id, standings.uses[id])
+  require queue.members == scheduler.queues[scheduler.parents[id]].members
+  require run_queue.is_most_deserving(queue.members, seat)
+
+  claim seat == scheduler.seats[id]
+
+  (first, leader) = (queue.members[seat], queue.members[scheduler.seats[id]])
+  prove fairness.are_siblings(scheduler.tree, id, first.account)
+    and standings.runnable[first.account]
+  prove standings.uses[first.account] == first.use.exact()
+    and standings.uses[id] == leader.use.exact()
+  prove first.use.exact() * leader.shares <= leader.use.exact() * first.shares
+  if first.account != id {
+    prove fairness.is_ahead(
+      scheduler.tree,
+      id,
+      leader.use.exact(),
+      first.account,
+      first.use.exact(),
+    )
+  }
 }

@@ -1,8 +1,8 @@
-import ./helpers { add_clerk, add_department }
+import ./helpers { add_clerk, add_department, run_tick }
 import ./ledger { Ledger }
 
 fn Scheduler.charge_tick(edit self, edit ledger: Ledger, tick: Natural, has_more: fn(Id) -> Bool) {
-  @run_tick(tick, clerk => {
+  run_tick(edit self, tick, clerk => {
     ledger.charge(clerk, 1)
     has_more(clerk)
   })
@@ -48,9 +48,9 @@ test "a department is runnable until its last clerk stops, and its use outlasts 
   var scheduler = Scheduler.new(city, 1)
   expect not scheduler.has_runnable()
   for clerk in clerks { scheduler.wake(clerk) }
-  scheduler.run_tick(0, _ => false)
+  run_tick(edit scheduler, 0, _ => false)
   expect scheduler.has_runnable()
-  scheduler.run_tick(1, _ => false)
+  run_tick(edit scheduler, 1, _ => false)
   expect not scheduler.has_runnable()
   expect scheduler.use_of(parks).remembered(2, half_life: 1)
     == decay.one_tick / 4 + decay.one_tick / 2
