@@ -6,6 +6,8 @@
 //
 // When an epoch begins the runnable accounts are converted to its units, so a tick doesn't have to
 // ask. An idle account is left alone until it wakes.
+part proofs/layout
+
 import ./decay { Charge, HalfLife, Natural, Use }
 import ./rows { Block, Key, block_size, no_key }
 import ./tree { Id, Tree, root }
@@ -35,6 +37,7 @@ data Node {
   first_block: u32 = 0,
   block_count: u16 = 0,  // A clerk has none.
   seat_mask: u16 = 0,
+  member_count: u8 = 0,
   shift: u8 = 0,  // Its members' rates are halved this many times, so that their estimates fit.
 }
 
@@ -51,35 +54,45 @@ pub type RowScheduler {
   // Each account's use before it was converted, which is the exact one until it's charged again.
   unrounded: List<Use>,
   blocks: List<Block>,
+  tree: ProofOnly<Tree>,
+  // The nodes as they were made. Later ones are compared with these, so nothing is proved twice.
+  plan: ProofOnly<List<Node>>,
 }
+  claim is_laid_out(@tree, @plan, @plan.size, @blocks.size) and @blocks.size > 0
+  claim @nodes.size == @plan.size and every id, node in @nodes { node.is_placed_as(@plan[id]) }
 
 // Returns none unless siblings have consecutive ids and fit in a row, and a half-life has a tick
 // for each account, which pays for converting it, without being too long.
 pub fn RowScheduler.new(tree: Tree, half_life: HalfLife) -> RowScheduler? {
+  claim if result is some(scheduler) { scheduler.tree == tree }
+
   accounts = tree.accounts
   if not (accounts.size <= half_life <= longest_half_life) { return none }
 
   var nodes =
     accounts.map(account => Node { shares: u32(account.shares), parent: u32(account.parent) })
-  var first = 1, block_count = 0
-  for members in accounts[1..].chunks_by(account => account.parent) {
-    if members.size > most_members or nodes[members[0].parent].block_count > 0 { return none }
+  var first: Id = 1, block_count: Size = 0
+  while first < accounts.size {
+    invariant first <= accounts.size and (first == 1) == (block_count == 0)
+    invariant is_laid_out(tree, nodes, first, block_count)
+    invariant every node in nodes { node.is_unused() }
 
-    size = members.size.ceil_div(block_size)
-    least_shares = members.min_by(member => member.shares)?.shares else panic("it has members")
+    parent = accounts[first].parent
+    rest = accounts[first..]
+    count = rest.find_where(account => account.parent != parent) else rest.size
+    if count > most_members or nodes[parent].block_count > 0 { return none }
 
-    // At this rate one unit of use, which is the most that's rounded off, is half the seats' span.
-    highest_rate = i128(u64.max_value()) * (seat_mask_for(size) + 1) / 2 / magnification
-    for seat, member in members {
-      nodes[first + seat].full_rate = u64(highest_rate * least_shares / member.shares)
-    }
+    size = count.ceil_div(block_size)
+    spec before = nodes
+    set_rates(edit nodes[first..first + count], seat_mask_for(size))
 
-    edit department = nodes[members[0].parent]
+    edit department = nodes[parent]
     department.first_member = u32(first)
+    department.member_count = u8(count)
     department.first_block = u32(block_count)
     department.block_count = u16(size)
     department.seat_mask = u16(seat_mask_for(size))
-    first += members.size
+    first += count
     block_count += size
   }
 
@@ -87,9 +100,41 @@ pub fn RowScheduler.new(tree: Tree, half_life: HalfLife) -> RowScheduler? {
 
   RowScheduler {
     half_life,
+    tree: proof_only(tree),
+    plan: proof_only(nodes),
     nodes,
     unrounded: List.filled(accounts.size, Use.new()),
     blocks: List.filled(block_count, rows.empty_block),
+  }
+}
+
+// Gives siblings the highest rates that their row allows.
+fn set_rates(edit members: [Node], seat_mask: Key) {
+  claim every seat, member in members {
+    member == Node { ..(old members)[seat], full_rate: member.full_rate }
+      and is_slow_enough(member.full_rate, seat_mask)
+  }
+
+  claim every a in members {
+    every b in members { is_in_ratio(a.full_rate, a.shares, b.full_rate, b.shares) }
+  }
+
+  least_shares = members.min_by(member => member.shares)?.shares else panic("it has members")
+
+  // At this rate one unit of use, which is the most that's rounded off, is half the seats' span.
+  highest_rate = i128(u64.max_value()) * (seat_mask + 1) / 2 / magnification
+  scale = highest_rate * least_shares
+  for seat in 0..members.size {
+    invariant every other, member in members {
+      member == Node { ..(old members)[other], full_rate: member.full_rate }
+    }
+
+    invariant every member in members[..seat] {
+      member.full_rate * member.shares <= scale < (member.full_rate + 1) * member.shares
+        and member.full_rate <= highest_rate
+    }
+
+    members[seat].full_rate = u64(scale / members[seat].shares)
   }
 }
 
