@@ -64,6 +64,12 @@ pub spec fn Standings.has_runnable_member(self, department: Int) -> Bool {
   any id in 1..@uses.size { @tree.accounts[id].parent == department and @runnable[id] }
 }
 
+pub spec fn Standings.has_runnable_sibling(self, id: Int) -> Bool {
+  any other in 1..@uses.size {
+    other != id and are_siblings(@tree, id, other) and @runnable[other]
+  }
+}
+
 pub spec fn Standings.has_runnable_clerk(self) -> Bool {
   any id in 1..@uses.size { is_leaf(@tree, id) and @runnable[id] }
 }
@@ -153,4 +159,54 @@ proof fn shows_below(standings: Standings, id: Int) {
   } by {
     shows_below(standings, member)
   }
+}
+
+// True if a clerk's change of state has been passed up as far as this account, which is yet to
+// change.
+pub spec fn is_switching(
+  start: Standings,
+  now: Standings,
+  clerk: Int,
+  is_runnable: Bool,
+  id: Int,
+) -> Bool {
+  root < id < now.uses.size
+    and is_leaf(now.tree, clerk)
+    and now.runnable[id] != is_runnable
+    and switches(start, now, clerk, if id == clerk { not is_runnable } else { is_runnable })
+    and (id == clerk or (not is_leaf(now.tree, id) and now.has_runnable_member(id) == is_runnable))
+    and every other in 1..now.uses.size {
+      if other != id and not is_leaf(now.tree, other) {
+        now.runnable[other] == now.has_runnable_member(other)
+      }
+    }
+}
+
+// Once that account has changed, its department has to as well, unless another member is runnable.
+pub proof fn switch_climbs(
+  start: Standings,
+  before: Standings,
+  after: Standings,
+  clerk: Int,
+  is_runnable: Bool,
+  id: Int,
+) {
+  spec parent = before.tree.accounts[id].parent
+
+  require is_switching(start, before, clerk, is_runnable, id)
+  require after.tree == before.tree, after.runnable == before.runnable.with_item_at(id, is_runnable)
+
+  claim if parent == root or before.has_runnable_sibling(id) {
+    after.is_consistent() and switches(start, after, clerk, is_runnable)
+  } else {
+    is_switching(start, after, clerk, is_runnable, parent)
+  }
+
+  prove every other in 1..after.uses.size {
+    other == parent or after.has_runnable_member(other) == before.has_runnable_member(other)
+  }
+
+  prove before.has_runnable_member(parent)
+    == (before.has_runnable_sibling(id) or before.runnable[id])
+  prove after.has_runnable_member(parent) == (before.has_runnable_sibling(id) or after.runnable[id])
 }

@@ -1,6 +1,7 @@
 // The simulated processor, which runs a workload under the scheduler. It keeps no books, but logs
 // what they need.
 import ./decay { HalfLife, Natural, Use }
+import ./fairness { Standings, is_leaf }
 import ./log { Log }
 import ./row_scheduler { RowScheduler }
 import ./scheduler { Scheduler }
@@ -13,9 +14,33 @@ pub type Processor {
   scheduler: AnyScheduler,
   workload: Workload,
 }
+  claim if @scheduler is :rows(rows) { rows.is_sound() }
+  claim is_in_step(@scheduler.standings(), @workload.countdowns)
 
 // Both make the same choices. Rows are much faster, and heaps can take any tree and half-life.
 type AnyScheduler = rows(RowScheduler) | heaps(Scheduler)
+
+spec fn AnyScheduler.standings(self) -> Standings {
+  match self {
+    :rows(rows) => rows.standings()
+    :heaps(heaps) => heaps.standings()
+  }
+}
+
+// True if only clerks have work, and the scheduler takes just those who do to be runnable.
+spec fn is_in_step(standings: Standings, countdowns: [Natural]) -> Bool {
+  countdowns.size == standings.uses.size and every id, countdown in countdowns {
+    (countdown > 0) == (is_leaf(standings.tree, id) and standings.runnable[id])
+  }
+}
+
+// The same, but for some clerks whose work the scheduler hasn't been told of yet.
+spec fn is_in_step_but_for(untold: [Id], standings: Standings, countdowns: [Natural]) -> Bool {
+  countdowns.size == standings.uses.size and every id, countdown in countdowns {
+    (countdown > 0 and not untold.has(id))
+      == (is_leaf(standings.tree, id) and standings.runnable[id])
+  }
+}
 
 // An account's totals so far. Only a clerk runs, so a department's `ticks_run` is 0.
 pub data Meter { ticks_run: Natural, use: Use }
@@ -48,12 +73,20 @@ simd fn run_rows(
   end: Natural,
   edit log: Log,
 ) -> Natural {
+  proved require scheduler.is_sound() and is_in_step(scheduler.standings(), workload.countdowns)
+  claim scheduler.is_sound() and is_in_step(scheduler.standings(), workload.countdowns)
+
   var now = log.start, woken = List<Id>()
   while now < end and not log.is_full() {
+    invariant scheduler.is_sound() and is_in_step(scheduler.standings(), workload.countdowns)
+
     if now >= scheduler.next_change { scheduler.set_time(now) }
     if now == workload.next_wake() {
       workload.wake_due(edit woken)
-      for clerk in woken {
+      for told, clerk in woken {
+        invariant scheduler.is_sound()
+        invariant is_in_step_but_for(woken[told..], scheduler.standings(), workload.countdowns)
+
         scheduler.wake(clerk)
         log.add(clerk, now)
       }
@@ -82,11 +115,18 @@ fn run_heaps(
   end: Natural,
   edit log: Log,
 ) -> Natural {
+  proved require is_in_step(scheduler.standings(), workload.countdowns)
+  claim is_in_step(scheduler.standings(), workload.countdowns)
+
   var now = log.start, woken = List<Id>()
   while now < end and not log.is_full() {
+    invariant is_in_step(scheduler.standings(), workload.countdowns)
+
     if now == workload.next_wake() {
       workload.wake_due(edit woken)
-      for clerk in woken {
+      for told, clerk in woken {
+        invariant is_in_step_but_for(woken[told..], scheduler.standings(), workload.countdowns)
+
         scheduler.wake(clerk)
         log.add(clerk, now)
       }

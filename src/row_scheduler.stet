@@ -6,9 +6,10 @@
 //
 // When an epoch begins the runnable accounts are converted to its units, so a tick doesn't have to
 // ask. An idle account is left alone until it wakes.
-part proofs/layout
+part proofs/layout, proofs/state
 
 import ./decay { Charge, HalfLife, Natural, Use }
+import ./fairness { Standings, is_leaf }
 import ./rows { Block, Key, block_size, no_key }
 import ./tree { Id, Tree, root }
 
@@ -45,9 +46,9 @@ data Node {
 data Row { department: Id, first_member: Id, start: Size, size: Size, seat_mask: Key }
 
 pub type RowScheduler {
-  half_life: HalfLife,
+  pub readonly half_life: HalfLife,
   epoch: Natural = 0,
-  weight: u64 = 0,
+  weight: u64 = decay.one_tick * magnification,
   // The tick at which `set_time` is next needed.
   pub readonly next_change: Natural = 0,
   nodes: List<Node>,
@@ -57,14 +58,43 @@ pub type RowScheduler {
   tree: ProofOnly<Tree>,
   // The nodes as they were made. Later ones are compared with these, so nothing is proved twice.
   plan: ProofOnly<List<Node>>,
+  // Each account's key in its department's row, or `no_key` if it's idle.
+  keys: ProofOnly<List<Key>>,
+  // The department, if any, that has just settled a tie and not yet requeued the winner.
+  out_of_order: ProofOnly<Int> = proof_only(no_department),
+  // What `epoch` and `weight` stand for.
+  pub readonly charge: ProofOnly<Charge> = proof_only(Charge { weight: decay.one_tick, epoch: 0 }),
 }
   claim is_laid_out(@tree, @plan, @plan.size, @blocks.size) and @blocks.size > 0
   claim @nodes.size == @plan.size and every id, node in @nodes { node.is_placed_as(@plan[id]) }
+  claim @unrounded.size == @plan.size and @keys.size == @plan.size
+  claim every id, node in @nodes { node.is_rounded_from(@unrounded[id]) and node.shift < 64 }
+  claim rows_hold(@plan, @blocks, @keys, @out_of_order)
+  claim @epoch == @charge.epoch and @weight == @charge.weight * magnification
+
+pub spec fn RowScheduler.standings(self) -> Standings {
+  ids = range_list(0, @nodes.size)
+  Standings {
+    tree: @tree,
+    uses: ids.map(id => @nodes[id].exact_use(@unrounded[id])),
+    runnable: ids.map(id => @is_runnable(id)),
+  }
+}
+
+// What each public method needs and keeps. Their helpers break it for a while, so unlike the claims
+// above it can't go on the type.
+pub spec fn RowScheduler.is_sound(self) -> Bool { @is_ranked() and @standings().is_consistent() }
 
 // Returns none unless siblings have consecutive ids and fit in a row, and a half-life has a tick
 // for each account, which pays for converting it, without being too long.
 pub fn RowScheduler.new(tree: Tree, half_life: HalfLife) -> RowScheduler? {
-  claim if result is some(scheduler) { scheduler.tree == tree }
+  claim if result is some(scheduler) {
+    scheduler.is_sound()
+      and scheduler.standings().tree == tree
+      and scheduler.standings().is_fresh()
+      and scheduler.half_life == half_life
+      and scheduler.next_change == 0
+  }
 
   accounts = tree.accounts
   if not (accounts.size <= half_life <= longest_half_life) { return none }
@@ -98,13 +128,22 @@ pub fn RowScheduler.new(tree: Tree, half_life: HalfLife) -> RowScheduler? {
 
   if block_count == 0 { return none }
 
+  blocks = List.filled(block_count, rows.empty_block)
+  spec keys = range_list(0, nodes.size).map(_ => no_key)
+  prove every node in nodes {
+    node.block_count == 0 or row_holds(node, blocks, keys, false)
+  } by {
+    rows.empty_holds_none(node.blocks_in(blocks), node.keys_in(keys), node.seat_mask)
+  }
+
   RowScheduler {
     half_life,
     tree: proof_only(tree),
     plan: proof_only(nodes),
+    keys: proof_only(keys),
     nodes,
     unrounded: List.filled(accounts.size, Use.new()),
-    blocks: List.filled(block_count, rows.empty_block),
+    blocks,
   }
 }
 
@@ -138,9 +177,18 @@ fn set_rates(edit members: [Node], seat_mask: Key) {
   }
 }
 
-pub inline fn RowScheduler.has_runnable(self) -> Bool { @blocks[0][0] != no_key }
+pub inline fn RowScheduler.has_runnable(self) -> Bool {
+  proved require @is_sound()
+  claim result == @standings().has_runnable_clerk()
+
+  proof read_front(self, root)
+  proof fairness.work_shows_at_the_top(@standings())
+  @blocks[0][0] != no_key
+}
 
 pub fn RowScheduler.use_of(self, id: Id) -> Use {
+  claim id < @nodes.size and result.exact() == @standings().uses[id]
+
   node = @nodes[id]
   if node.is_exact() {
     Use.of(Int(node.amount / magnification), node.epoch)
@@ -151,50 +199,112 @@ pub fn RowScheduler.use_of(self, id: Id) -> Use {
 
 // Sets what the ticks from this one until `next_change` weigh.
 pub fn RowScheduler.set_time(edit self, tick: Natural) {
-  charge = Charge.at(tick, @half_life)
-  @weight = u64(charge.weight) * magnification
-  @next_change = decay.next_change(tick, @half_life)
-  if charge.epoch == @epoch { return }
+  proved require @is_sound()
+  claim @is_sound() and @standings() == old @standings()
+  claim @charge == Charge.at(tick, @half_life)
+    and @next_change == decay.next_change(tick, @half_life)
 
-  @epoch = charge.epoch
+  // An idle account isn't touched.
+  claim every id in 1..@nodes.size { @is_runnable(id) or @nodes[id] == (old @nodes)[id] }
+
+  proof runnable_accounts_have_runnable_parents(self)
+  charge = Charge.at(tick, @half_life)
+  is_new_epoch = replace(edit @epoch, charge.epoch) != charge.epoch
+  @weight = u64(charge.weight) * magnification
+  @charge = proof_only(charge)
+  @next_change = decay.next_change(tick, @half_life)
+  if not is_new_epoch { return }
+
   var pending: List<Id> = [root]
   while pending.pop() is some(department) {
-    members = @runnable_members(department)
-    for id in members {
-      @convert(id)
-      if @nodes[id].block_count > 0 { pending.push(id) }
+    invariant @out_of_order == no_department and @is_all_keyed()
+    invariant has_same_use(old self, self) and @charge == charge
+    invariant every id in 1..@nodes.size { @is_runnable(id) == (old self).is_runnable(id) }
+    invariant every id in 1..@nodes.size { @is_runnable(id) or @nodes[id] == (old @nodes)[id] }
+    invariant every id in pending { @has_row(id) and (id == root or @is_runnable(id)) }
+
+    // Each account that's still in the old units is below a department that's pending.
+    invariant every id in 1..@nodes.size {
+      parent = Int(@plan[id].parent)
+      if @is_runnable(id) and @nodes[id].epoch != @epoch {
+        pending.has(parent) or (parent != root and @nodes[parent].epoch != @epoch)
+      }
     }
 
-    @rank(department, members)
+    members = @convert_members(department)
+    pending.extend(members.filter(id => @nodes[id].block_count > 0))
+  }
+
+  prove every id in 1..@nodes.size {
+    if @is_runnable(id) { @nodes[id].epoch == @epoch }
+  } by {
+    conversion_reaches(self, id)
   }
 }
 
 // Makes an idle clerk runnable, along with the departments above them.
 pub inline fn RowScheduler.wake(edit self, clerk: Id) {
-  @climb(clerk, (edit scheduler, row, id) => scheduler.join(row, id))
+  proved require @is_sound() and not (is_leaf(@tree, clerk) and @standings().runnable[clerk])
+  claim @is_sound() and is_leaf(@tree, clerk)
+  claim fairness.switches(old @standings(), @standings(), clerk, true)
+
+  // Everyone comes back with the use that they left with.
+  claim @standings().uses == (old @standings()).uses
+
+  @switch(clerk, true)
 }
 
 // Makes a runnable clerk idle, along with the departments that have nobody else to run.
 pub inline fn RowScheduler.stop(edit self, clerk: Id) {
-  @climb(clerk, (edit scheduler, row, id) => scheduler.leave(row, id))
+  proved require @is_sound() and is_leaf(@tree, clerk) and @standings().runnable[clerk]
+  claim @is_sound() and fairness.switches(old @standings(), @standings(), clerk, false)
+
+  // Stopping erases nobody's use.
+  claim @standings().uses == (old @standings()).uses
+
+  @switch(clerk, false)
 }
 
-// Makes a change to a clerk, and then to each department above them, while it returns true.
-inline fn RowScheduler.climb(edit self, clerk: Id, change: fn(edit RowScheduler, Row, Id) -> Bool) {
+// Changes a clerk's state, and then that of each department above them that it affects.
+inline fn RowScheduler.switch(edit self, clerk: Id, is_runnable: Bool) {
+  require clerk != root and @nodes[clerk].block_count == 0
+  proved require @is_sound() and if is_leaf(@tree, clerk) { @is_runnable(clerk) != is_runnable }
+  claim @is_sound() and is_leaf(@tree, clerk) and has_same_use(old self, self)
+  claim fairness.switches(old @standings(), @standings(), clerk, is_runnable)
+
+  proof leaves_have_no_rows(self, clerk)
   var id = clerk
   while Int(@nodes[id].parent) != root {
+    invariant @is_ranked() and has_same_use(old self, self)
+    invariant fairness.is_switching(old @standings(), @standings(), clerk, is_runnable, id)
+
     row = @row(Int(@nodes[id].parent))
+    spec before = @standings()
     spreads = if row.size == 1 {
-      change(edit self, row.of_size(1), id)
+      @switch_member(row.of_size(1), id, is_runnable)
     } else {
-      change(edit self, row, id)
+      @switch_member(row, id, is_runnable)
     }
 
+    proof fairness.switch_climbs(old @standings(), before, @standings(), clerk, is_runnable, id)
     if not spreads { return }
     id = row.department
   }
 
-  _ = @with_top_row((edit scheduler, top) => change(edit scheduler, top, id))
+  spec before = @standings()
+  _ = @with_top_row((edit scheduler, top) => scheduler.switch_member(top, id, is_runnable))
+  proof fairness.switch_climbs(old @standings(), before, @standings(), clerk, is_runnable, id)
+}
+
+// Returns whether that changes the state of the row's department too.
+inline fn RowScheduler.switch_member(edit self, row: Row, id: Id, is_runnable: Bool) -> Bool {
+  proved require @is_ranked() and @is_row(row) and @is_member(id, row.department)
+  proved require @is_runnable(id) != is_runnable
+  claim @is_ranked() and has_same_use(old self, self)
+  claim @standings().runnable == (old @standings()).runnable.with_item_at(id, is_runnable)
+  claim result == not (old @standings()).has_runnable_sibling(id)
+
+  if is_runnable { @join(row, id) } else { @leave(row, id) }
 }
 
 // Gives `use` the root's row. If it's short its size is a constant, so loops over it are unrolled.
@@ -219,16 +329,41 @@ pub inline fn RowScheduler.run(
   edit countdowns: [Natural],
 ) -> (Id, Natural) {
   require ticks > 0, countdowns.size == @nodes.size
+  proved require @is_sound() and @standings().has_runnable_clerk()
+  claim @is_sound() and @standings().runnable == (old @standings()).runnable
+  claim is_leaf(@tree, result.0) and @standings().runnable[result.0]
+  claim every id in 0..countdowns.size {
+    id == result.0 or (countdowns[id] > 0) == ((old countdowns)[id] > 0)
+  }
 
-  @with_top_row((edit scheduler, top) => {
-    var ticks_left = ticks
-    loop {
-      (clerk, turn) = scheduler.run_turn(top, ticks_left, countdowns)
-      ticks_left -= turn
-      countdowns[clerk] -= turn
-      if countdowns[clerk] == 0 or ticks_left == 0 { return (clerk, ticks_left) }
-    }
-  })
+  proof fairness.work_shows_at_the_top(@standings())
+  @with_top_row((edit scheduler, top) => scheduler.run_turns(top, ticks, edit countdowns))
+}
+
+inline fn RowScheduler.run_turns(
+  edit self,
+  top: Row,
+  ticks: Natural,
+  edit countdowns: [Natural],
+) -> (Id, Natural) {
+  proved require @is_sound() and @is_row(top) and top.department == root
+  proved require @standings().has_runnable_member(root)
+  claim @is_sound() and @standings().runnable == (old @standings()).runnable
+  claim is_leaf(@tree, result.0) and @is_runnable(result.0)
+  claim every id in 0..countdowns.size {
+    id == result.0 or (countdowns[id] > 0) == ((old countdowns)[id] > 0)
+  }
+
+  var ticks_left = ticks
+  loop {
+    invariant @is_sound() and @standings().runnable == (old @standings()).runnable
+    invariant every id in 0..countdowns.size { (countdowns[id] > 0) == ((old countdowns)[id] > 0) }
+
+    (clerk, turn) = @run_turn(top, ticks_left, countdowns)
+    ticks_left -= turn
+    countdowns[clerk] -= turn
+    if countdowns[clerk] == 0 or ticks_left == 0 { return (clerk, ticks_left) }
+  }
 }
 
 // Charges the most deserving clerk for one tick, or for more if they're sure to get those too.
@@ -238,6 +373,11 @@ inline fn RowScheduler.run_turn(
   ticks: Natural,
   countdowns: [Natural],
 ) -> (Id, Natural) {
+  proved require @is_sound() and @is_row(top) and top.department == root
+  proved require @standings().has_runnable_member(root)
+  claim @is_sound() and @standings().runnable == (old @standings()).runnable
+  claim is_leaf(@tree, result.0) and @is_runnable(result.0)
+
   var id = @first(top), turn: Natural = 1, weight = @weight
   var estimate = (@nodes[id].amount + weight).mul_high(@nodes[id].rate)
 
@@ -248,9 +388,13 @@ inline fn RowScheduler.run_turn(
     estimate = (@nodes[id].amount + weight).mul_high(@nodes[id].rate)
   }
 
-  @nodes[id].amount += weight
-  @requeue_first(top, id, estimate)
+  @add_weight(top, id, weight, estimate)
   loop {
+    invariant @is_ranked()
+      and @standings().runnable == (old @standings()).runnable
+      and @is_runnable(id)
+
+    proof leaves_have_no_rows(self, id)
     row = @row(id)
     if row.size == 1 {
       id = @charge_first(row.of_size(1), weight)
@@ -284,38 +428,62 @@ inline fn RowScheduler.longest_turn(
 }
 
 inline fn RowScheduler.charge_first(edit self, row: Row, weight: u64) -> Id {
+  proved require @is_ranked() and @is_row(row) and @standings().has_runnable_member(row.department)
+  proved require weight % magnification == 0
+  claim @is_ranked() and @standings().runnable == (old @standings()).runnable
+  claim @is_member(result, row.department) and @is_runnable(result)
+
   id = @first(row)
-  @nodes[id].amount += weight
-  @requeue_first(row, id, @nodes[id].estimate())
+  @add_weight(row, id, weight, (@nodes[id].amount + weight).mul_high(@nodes[id].rate))
   id
 }
 
 inline fn RowScheduler.first(edit self, row: Row) -> Id {
+  proved require @is_ranked() and @is_row(row) and @standings().has_runnable_member(row.department)
+  claim @nodes == old @nodes and @keys == old @keys and @is_at_front(result, row.department)
+
+  proof read_front(self, row.department)
   var first = @blocks[row.start][0]
   if row.is_too_close(first, @blocks[row.start][1]) { first = @break_tie(row.department) }
 
   row.member(first)
 }
 
-inline fn RowScheduler.requeue_first(edit self, row: Row, id: Id, estimate: u64) {
+// Adds to the use of a row's first member, and moves it back to the place for its new estimate.
+inline fn RowScheduler.add_weight(edit self, row: Row, id: Id, weight: u64, estimate: u64) {
+  proved require @is_all_keyed() and @is_converted() and @is_row(row)
+  proved require @is_at_front(id, row.department) and weight % magnification == 0
+  proved require estimate == (@nodes[id].amount + weight) * @nodes[id].rate / (1 << 64)
+  claim @is_ranked() and @standings().runnable == (old @standings()).runnable
+
+  @nodes[id].amount += weight
+  prove @is_keyed_but_for(id) and @has_scaled_rate(id)
   if estimate > highest_estimate {
     @rescale(row.department, id)
   } else {
-    rows.replace_first(edit @blocks[row.start..row.end()], row.key(id, estimate))
+    @replace_first_key(row, id, row.key(id, estimate))
   }
 }
 
 // Adds a member to a row, and returns whether the row was empty.
 inline fn RowScheduler.join(edit self, row: Row, id: Id) -> Bool {
+  proved require @is_ranked() and @is_row(row) and @is_member(id, row.department)
+  proved require not @is_runnable(id)
+  claim @is_ranked() and has_same_use(old self, self)
+  claim @standings().runnable == (old @standings()).runnable.with_item_at(id, true)
+  claim result == not (old @standings()).has_runnable_sibling(id)
+
+  proof read_front(self, row.department)
+  was_empty = @blocks[row.start][0] == no_key
   if @nodes[id].epoch != @epoch { @convert(id) }
 
   @nodes[id].rate = @nodes[id].full_rate >> (@nodes[row.department].shift & 63)
+  prove @is_ranked() and @has_scaled_rate(id) and has_same_use(old self, self)
   estimate = @nodes[id].estimate()
-  was_empty = @blocks[row.start][0] == no_key
   if estimate > highest_estimate {
     @rescale(row.department, id)
   } else {
-    rows.add(edit @blocks[row.start..row.end()], row.key(id, estimate))
+    @add_key(row, id, row.key(id, estimate))
   }
 
   was_empty
@@ -323,53 +491,137 @@ inline fn RowScheduler.join(edit self, row: Row, id: Id) -> Bool {
 
 // Removes a member from a row, and returns whether it was alone there.
 inline fn RowScheduler.leave(edit self, row: Row, id: Id) -> Bool {
+  proved require @is_ranked() and @is_row(row) and @is_member(id, row.department)
+  proved require @is_runnable(id)
+  claim @is_ranked() and has_same_use(old self, self)
+  claim @standings().runnable == (old @standings()).runnable.with_item_at(id, false)
+  claim result == not (old @standings()).has_runnable_sibling(id)
+
+  proof read_front(self, row.department)
   was_alone = @blocks[row.start][1] == no_key
-  rows.remove(edit @blocks[row.start..row.end()], row.key(id, @nodes[id].estimate()))
+  prove @is_keyed(id)
+  @remove_key(row, id, row.key(id, @nodes[id].estimate()))
   was_alone
+}
+
+inline fn RowScheduler.add_key(edit self, row: Row, id: Id, key: Key) {
+  proved require @is_row(row) and @could_have(id, key, row.department) and not @is_runnable(id)
+  proved require @out_of_order == no_department
+  claim @keys == (old @keys).with_item_at(id, key)
+
+  rows.add(edit @blocks[row.start..row.end()], key)
+  @keys = proof_only(@keys.with_item_at(id, key))
+  proof key_was_added(old self, row.department, @blocks, id, key)
+}
+
+inline fn RowScheduler.remove_key(edit self, row: Row, id: Id, key: Key) {
+  proved require @is_row(row) and @is_member(id, row.department) and @is_runnable(id)
+  proved require @out_of_order == no_department and key == @keys[id]
+  claim @keys == (old @keys).with_item_at(id, no_key)
+
+  rows.remove(edit @blocks[row.start..row.end()], key)
+  @keys = proof_only(@keys.with_item_at(id, no_key))
+  proof key_was_removed(old self, row.department, @blocks, id)
+}
+
+inline fn RowScheduler.replace_first_key(edit self, row: Row, id: Id, key: Key) {
+  proved require @is_row(row) and @could_have(id, key, row.department)
+  proved require @is_at_front(id, row.department)
+  claim @keys == (old @keys).with_item_at(id, key) and @out_of_order == no_department
+
+  rows.replace_first(edit @blocks[row.start..row.end()], key)
+  @keys = proof_only(@keys.with_item_at(id, key))
+  @out_of_order = proof_only(no_department)
+  proof first_key_was_replaced(old self, row.department, @blocks, id, key)
 }
 
 // Moves the key of the member that really goes first to the front of a row, and returns it.
 simd fn RowScheduler.break_tie(edit self, department: Id) -> Key {
+  proved require @is_ranked()
+    and @has_row(department)
+    and @standings().has_runnable_member(department)
+  claim @is_at_front(@owner_of(result, department), department)
+
   row = @row(department)
   best = @exact_first(row)
+  proof is_sorted_row(self, department)
   rows.move_to_front(edit @blocks[row.start..row.end()], best)
+  @out_of_order = proof_only(department)
+  proof key_was_moved(old self, department, @blocks, best)
   best
 }
 
 fn RowScheduler.exact_first(self, row: Row) -> Key {
+  proved require @is_ranked() and @is_row(row) and @standings().has_runnable_member(row.department)
+  claim @is_key_in(result, row.department)
+
+  proof read_front(self, row.department)
+  proof read_row(self, row.department)
   least = @blocks[row.start][0]
-  members = @nodes[row.first_member..]
-  var best = least, rival = members[row.seat(least)]
-  for block in @blocks[row.start..row.end()] {
-    for key in block {
-      if not row.is_too_close(least, key) { return best }
+  var best = least
+  for place in 1..row.size * block_size {
+    invariant @is_key_in(best, row.department)
 
-      node = members[row.seat(key)]
-      are_exact = node.is_exact() and rival.is_exact()
-
-      // This is the usual kind of tie. Equal amounts are already in the order of their seats.
-      if are_exact and node.shares == rival.shares and node.amount >= rival.amount { continue }
-
-      order = if are_exact {
-        i128(node.amount) * rival.shares - i128(rival.amount) * node.shares
-      } else {
-        @compare_unrounded(row.member(key), row.member(best))
-      }
-
-      if order < 0 or (order == 0 and row.seat(key) < row.seat(best)) {
-        (best, rival) = (key, node)
-      }
-    }
+    key = @key_at(row, place)
+    if key == no_key or not row.is_too_close(least, key) { break }
+    if @goes_before(row.member(key), row.member(best)) { best = key }
   }
 
   best
+}
+
+// Compares two runnable siblings exactly, given that the first has the higher key.
+inline fn RowScheduler.goes_before(self, a: Id, b: Id) -> Bool {
+  (node, rival) = (@nodes[a], @nodes[b])
+  are_exact = node.is_exact() and rival.is_exact()
+
+  // This is the usual kind of tie. Equal amounts are already in the order of their seats.
+  if are_exact and node.shares == rival.shares and node.amount >= rival.amount { return false }
+
+  order = if are_exact {
+    i128(node.amount) * rival.shares - i128(rival.amount) * node.shares
+  } else {
+    @compare_unrounded(a, b)
+  }
+
+  order < 0 or (order == 0 and a < b)
 }
 
 fn RowScheduler.compare_unrounded(self, a: Id, b: Id) -> i128 {
   decay.compare_per_share(@use_of(a), @nodes[a].shares, @use_of(b), @nodes[b].shares)
 }
 
+// Brings a department's runnable members into the units of this epoch, and returns them.
+fn RowScheduler.convert_members(edit self, department: Id) -> List<Id> {
+  proved require @has_row(department) and @out_of_order == no_department and @is_all_keyed()
+  claim @out_of_order == no_department and @is_all_keyed() and has_same_use(old self, self)
+  claim (old self).lists_runnable(result, department)
+  claim every id in 1..@nodes.size {
+    @is_runnable(id) == (old self).is_runnable(id)
+      and @nodes[id].epoch == (if result.has(id) { @epoch } else { (old @nodes)[id].epoch })
+      and (@is_runnable(id) or id == department or @nodes[id] == (old @nodes)[id])
+  }
+
+  members = @runnable_members(department)
+  for done, id in members {
+    invariant has_same_use(old self, self) and @is_keyed_outside(department)
+    invariant every converted in members[..done] { @nodes[converted].epoch == @epoch }
+    invariant every other in 1..@nodes.size {
+      members.has(other) or @nodes[other] == (old @nodes)[other]
+    }
+
+    @convert(id)
+  }
+
+  @rank(department, members)
+  members
+}
+
 fn RowScheduler.convert(edit self, id: Id) {
+  claim has_same_use(old self, self) and id < @nodes.size and @nodes[id].epoch == @epoch
+  claim @nodes[id].rate == (old @nodes)[id].rate and @nodes[id].shift == (old @nodes)[id].shift
+  claim @nodes == (old @nodes).with_item_at(id, @nodes[id])
+
   use = @use_of(id)
   @unrounded[id] = use
   edit node = @nodes[id]
@@ -379,41 +631,115 @@ fn RowScheduler.convert(edit self, id: Id) {
 
 // Makes room in a row for a member whose estimate is too high for its scale.
 fn RowScheduler.rescale(edit self, department: Id, id: Id) {
+  proved require @is_member(id, department)
+    and @is_keyed_but_for(id)
+    and @is_in_order_outside(department)
+  claim @out_of_order == no_department
+    and @is_all_keyed()
+    and only_reranks(old self, self, department)
+  claim every other in 1..@nodes.size {
+    @is_runnable(other) == (other == id or (old self).is_runnable(other))
+  }
+
   var members = @runnable_members(department)
-  members.push_unique(id)
+  if not members.has(id) { members.push(id) }
   @rank(department, members)
 }
 
 // Fills a row afresh, at the finest scale at which these members fit.
 simd fn RowScheduler.rank(edit self, department: Id, members: [Id]) {
+  proved require @has_row(department)
+    and @is_keyed_outside(department)
+    and @is_in_order_outside(department)
+  proved require are_distinct(members) and every id in members { @is_member(id, department) }
+  claim @out_of_order == no_department
+    and @is_all_keyed()
+    and only_reranks(old self, self, department)
+  claim every id in 1..@nodes.size {
+    if @is_member(id, department) { @is_runnable(id) == members.has(id) }
+  }
+
+  shift = @shift_for(members)
+  row = @row(department)
+  @clear(row)
+  @nodes[department].shift = shift
+  for done, id in members {
+    invariant @out_of_order == no_department
+      and @is_all_keyed()
+      and @nodes[department].shift == shift
+    invariant only_reranks(old self, self, department)
+    invariant every other in 1..@nodes.size {
+      if @is_member(other, department) { @is_runnable(other) == members[..done].has(other) }
+    }
+
+    @nodes[id].rate = @nodes[id].full_rate >> shift
+    proof scaling_shrinks(@nodes[id].amount, @nodes[id].full_rate, shift)
+    @add_key(row, id, row.key(id, @nodes[id].estimate()))
+  }
+}
+
+inline fn RowScheduler.shift_for(self, members: [Id]) -> u8 {
+  claim result < 64 and every id in members {
+    id < @nodes.size
+      and @nodes[id].amount.mul_high(@nodes[id].full_rate) >> result <= highest_estimate
+  }
+
   var highest: u64 = 0, shift: u8 = 0
   for id in members {
     highest = max(highest, @nodes[id].amount.mul_high(@nodes[id].full_rate))
   }
 
   while highest >> shift > highest_estimate { shift += 1 }
-
-  @nodes[department].shift = shift
-  row = @row(department)
-  edit blocks = @blocks[row.start..row.end()]
-  blocks.fill(rows.empty_block)
-  for id in members {
-    @nodes[id].rate = @nodes[id].full_rate >> shift
-    rows.add(edit blocks, row.key(id, @nodes[id].estimate()))
+  prove every id in members { @nodes[id].amount.mul_high(@nodes[id].full_rate) <= highest }
+  prove every lower: u64 {
+    if lower <= highest { lower >> shift <= highest >> shift }
   }
+
+  shift
+}
+
+inline fn RowScheduler.clear(edit self, row: Row) {
+  proved require @is_row(row) and @is_in_order_outside(row.department)
+  claim @out_of_order == no_department
+  claim every id, key in @keys {
+    key == if @is_member(id, row.department) { no_key } else { (old @keys)[id] }
+  }
+
+  spec keys = range_list(0, @keys.size)
+    .map(id => if @is_member(id, row.department) { no_key } else { @keys[id] })
+  spec node = @plan[row.department]
+  @blocks[row.start..row.end()].fill(rows.empty_block)
+  @keys = proof_only(keys)
+  @out_of_order = proof_only(no_department)
+  proof rows.empty_holds_none(node.blocks_in(@blocks), node.keys_in(keys), node.seat_mask)
+  proof close_row(old self, row.department, @blocks, keys, no_department)
 }
 
 fn RowScheduler.runnable_members(self, department: Id) -> List<Id> {
+  proved require @has_row(department)
+  claim @lists_runnable(result, department)
+
+  proof read_row(self, department)
   row = @row(department)
   var members = List<Id>()
-  for block in @blocks[row.start..row.end()] {
-    for key in block {
-      if key == no_key { return members }
-      members.push(row.member(key))
+  for place in 0..row.size * block_size {
+    invariant members.size == place and every at, id in members {
+      @key_in(department, at) != no_key and id == @owner_of(@key_in(department, at), department)
     }
+
+    key = @key_at(row, place)
+    if key == no_key { break }
+    members.push(row.member(key))
   }
 
   members
+}
+
+inline fn RowScheduler.key_at(self, row: Row, place: Size) -> Key {
+  proved require @is_row(row) and place < row.size * block_size
+  claim result == @key_in(row.department, place)
+
+  @blocks[row.start + place / block_size][place % block_size]
 }
 
 inline fn RowScheduler.row(self, department: Id) -> Row {
@@ -444,6 +770,12 @@ inline fn Row.of_size(self, size: Size) -> Row {
 inline fn Row.end(self) -> Size { @start + @size }
 
 inline fn Row.key(self, member: Id, estimate: u64) -> Key {
+  proved require is_mask(@seat_mask) and 0 <= member - @first_member <= @seat_mask
+  proved require estimate <= highest_estimate
+  claim result == key_of(estimate, member - @first_member, @seat_mask)
+  claim result != no_key and Int(result & @seat_mask) == member - @first_member
+
+  proof key_in_bits(Key(estimate), Key(member - @first_member), @seat_mask)
   (Key(estimate) & ~@seat_mask) | Key(member - @first_member)
 }
 
