@@ -34,10 +34,20 @@ pub spec fn Use.exact(self) -> Int { @amount * pow2(@epoch) }
 pub spec fn charged(use: Int, ticks: Int, charge: Charge) -> Int {
   opaque
 
-  claim if use >= 0 and ticks > 0 { result > use }
+  claim if ticks > 0 { result > use }
+  claim if ticks == 0 { result == use }
 
   unit = pow2(charge.epoch)
   if ticks == 0 { use } else { (use / unit + ticks * charge.weight) * unit }
+}
+
+// Charging for some ticks at once is the same as charging for them in two parts.
+pub proof fn charges_add_up(use: Int, first: Int, second: Int, charge: Charge) {
+  require first >= 0, second >= 0
+  claim charged(charged(use, first, charge), second, charge) == charged(use, first + second, charge)
+
+  unit = pow2(charge.epoch)
+  prove (use / unit + first * charge.weight) * unit / unit == use / unit + first * charge.weight
 }
 
 fn weight_of_step(step: Int) -> Weight {

@@ -1,5 +1,5 @@
 // The rules that both schedulers are proved to keep. There's no code here, only terms for claims.
-import ./decay { Charge }
+import ./decay { Charge, Natural }
 import ./tree { Tree, root }
 
 // What a scheduler knows of each account, at its id. A use is as `Use.exact` gives it. The root
@@ -45,11 +45,29 @@ pub spec fn Standings.leads_with(self, id: Int, use: Int) -> Bool {
   }
 }
 
+// True if this account and each department above it lead.
+pub spec fn Standings.path_leads(self, end: Int) -> Bool {
+  every id in 1..@uses.size {
+    if pays_for(@tree, id, end) { @leads_with(id, @uses[id]) }
+  }
+}
+
 // True if this clerk is the most deserving in their department, which is the most deserving in its
 // own, and so on up.
 pub spec fn Standings.is_next(self, clerk: Int) -> Bool {
-  is_leaf(@tree, clerk) and every id in 1..@uses.size {
-    if pays_for(@tree, id, clerk) { @leads_with(id, @uses[id]) }
+  is_leaf(@tree, clerk) and @path_leads(clerk)
+}
+
+// True if this account would still lead before each of these ticks, if it got them all.
+pub spec fn Standings.leads_for(self, id: Int, ticks: Int, charge: Charge) -> Bool {
+  root < id < @uses.size
+    and every done in 0..ticks { @leads_with(id, decay.charged(@uses[id], done, charge)) }
+}
+
+// True if this account and each department above it lead for all of these ticks.
+pub spec fn Standings.path_leads_for(self, end: Int, ticks: Int, charge: Charge) -> Bool {
+  every id in 1..@uses.size {
+    if pays_for(@tree, id, end) { @leads_for(id, ticks, charge) }
   }
 }
 
@@ -72,6 +90,13 @@ pub spec fn Standings.has_runnable_sibling(self, id: Int) -> Bool {
 
 pub spec fn Standings.has_runnable_clerk(self) -> Bool {
   any id in 1..@uses.size { is_leaf(@tree, id) and @runnable[id] }
+}
+
+// True if each runnable clerk has at least a tick to run.
+pub spec fn Standings.has_work_for(self, countdowns: [Natural]) -> Bool {
+  countdowns.size == @uses.size and every id in 1..@uses.size {
+    if is_leaf(@tree, id) and @runnable[id] { countdowns[id] > 0 }
+  }
 }
 
 // True if nobody has any use, or anything to run.
@@ -209,4 +234,154 @@ pub proof fn switch_climbs(
   prove before.has_runnable_member(parent)
     == (before.has_runnable_sibling(id) or before.runnable[id])
   prove after.has_runnable_member(parent) == (before.has_runnable_sibling(id) or after.runnable[id])
+}
+
+pub proof fn ahead_is_transitive(
+  city: Tree,
+  a: Int,
+  a_use: Int,
+  b: Int,
+  b_use: Int,
+  c: Int,
+  c_use: Int,
+) {
+  require [a, b, c].all(id => 0 <= id < city.accounts.size)
+  require is_ahead(city, a, a_use, b, b_use), is_ahead(city, b, b_use, c, c_use)
+  claim is_ahead(city, a, a_use, c, c_use)
+}
+
+// An account that deserves the last of some ticks deserved the ones before it.
+pub proof fn last_tick_is_hardest(standings: Standings, id: Int, ticks: Int, charge: Charge) {
+  require root < id < standings.uses.size, ticks > 0
+  require standings.leads_with(id, decay.charged(standings.uses[id], ticks - 1, charge))
+  claim standings.leads_for(id, ticks, charge)
+
+  use = standings.uses[id]
+  prove every done in 0..ticks { standings.leads_with(id, decay.charged(use, done, charge)) } by {
+    decay.charges_add_up(use, done, ticks - 1 - done, charge)
+    prove decay.charged(use, done, charge) <= decay.charged(use, ticks - 1, charge)
+  }
+}
+
+// The rules leave no choice, so any two schedulers that keep them run the same clerk.
+pub proof fn only_one_is_next(standings: Standings, a: Int, b: Int) {
+  require standings.is_next(a), standings.is_next(b)
+  claim a == b
+
+  leading_paths_meet(standings, a, b)
+  if a != b {
+    if a < b {
+      has_member_below(standings.tree, a, b)
+    } else {
+      has_member_below(standings.tree, b, a)
+    }
+  }
+}
+
+// Of two paths that lead at every level, one is the start of the other.
+proof fn leading_paths_meet(standings: Standings, a: Int, b: Int) {
+  spec city = standings.tree
+
+  require root < a < city.accounts.size, root < b < city.accounts.size
+  require standings.path_leads(a), standings.path_leads(b)
+  decreases a + b
+
+  claim if a <= b { pays_for(city, a, b) } else { pays_for(city, b, a) }
+
+  (low, high) = (min(a, b), max(a, b))
+  (above_low, above_high) = (city.accounts[low].parent, city.accounts[high].parent)
+  prove standings.leads_with(low, standings.uses[low])
+    and standings.leads_with(high, standings.uses[high])
+  if above_high != root { leading_paths_meet(standings, low, above_high) }
+  if low != high and above_high < low {
+    sibling = step_towards(city, above_high, low)
+    prove standings.leads_with(sibling, standings.uses[sibling])
+    prove sibling == high
+  }
+}
+
+// Returns the member of a department that's on the way down to an account below it.
+spec fn step_towards(city: Tree, department: Int, id: Int) -> Int {
+  require root < id < city.accounts.size,
+    department == root or (department != id and pays_for(city, department, id))
+  decreases id
+  claim pays_for(city, result, id) and city.accounts[result].parent == department
+
+  parent = city.accounts[id].parent
+  if parent == department { id } else { step_towards(city, department, parent) }
+}
+
+proof fn has_member_below(city: Tree, department: Int, id: Int) {
+  require department != id, pays_for(city, department, id)
+  claim not is_leaf(city, department)
+
+  prove city.accounts[step_towards(city, department, id)].parent == department
+}
+
+// True if whoever is next would be for all of these ticks.
+pub spec fn Standings.is_sure_of(self, ticks: Int, charge: Charge) -> Bool {
+  every clerk in 1..@uses.size {
+    if @is_next(clerk) { @path_leads_for(clerk, ticks, charge) }
+  }
+}
+
+pub proof fn sure_of_the_leader(standings: Standings, clerk: Int, ticks: Int, charge: Charge) {
+  require is_leaf(standings.tree, clerk), ticks > 0
+  require ticks == 1 or standings.path_leads_for(clerk, ticks, charge)
+  claim standings.is_sure_of(ticks, charge)
+
+  if ticks > 1 {
+    prove every id in 1..standings.uses.size {
+      if pays_for(standings.tree, id, clerk) {
+        standings.leads_with(id, decay.charged(standings.uses[id], 0, charge))
+      }
+    }
+
+    prove every other in 1..standings.uses.size {
+      if standings.is_next(other) { other == clerk }
+    } by {
+      only_one_is_next(standings, clerk, other)
+    }
+  }
+}
+
+pub spec fn Standings.with_charge(self, id: Int, ticks: Int, charge: Charge) -> Standings {
+  require 0 <= id < @uses.size
+
+  Standings { ..self, uses: @uses.with_item_at(id, decay.charged(@uses[id], ticks, charge)) }
+}
+
+// True if the accounts that lead have been charged, from the top down as far as this one.
+pub spec fn is_charging(
+  before: Standings,
+  now: Standings,
+  id: Int,
+  ticks: Int,
+  charge: Charge,
+) -> Bool {
+  charges(before, now, id, ticks, charge)
+    and now.runnable == before.runnable
+    and now.is_consistent()
+    and root < id < now.uses.size
+    and now.runnable[id]
+    and before.path_leads(id)
+}
+
+// The members of an account that's just been charged haven't been, so their leader is the same.
+pub proof fn charge_descends(
+  before: Standings,
+  midway: Standings,
+  after: Standings,
+  above: Int,
+  id: Int,
+  ticks: Int,
+  charge: Charge,
+) {
+  require is_charging(before, midway, above, ticks, charge)
+  require root < id < midway.uses.size, midway.tree.accounts[id].parent == above
+  require midway.leads_with(id, midway.uses[id]), after == midway.with_charge(id, ticks, charge)
+  claim is_charging(before, after, id, ticks, charge)
+
+  prove every other in above + 1..midway.uses.size { midway.uses[other] == before.uses[other] }
+  prove before.leads_with(id, before.uses[id])
 }

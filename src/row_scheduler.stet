@@ -6,7 +6,7 @@
 //
 // When an epoch begins the runnable accounts are converted to its units, so a tick doesn't have to
 // ask. An idle account is left alone until it wakes.
-part proofs/layout, proofs/state
+part proofs/layout, proofs/state, proofs/order
 
 import ./decay { Charge, HalfLife, Natural, Use }
 import ./fairness { Standings, is_leaf }
@@ -330,6 +330,7 @@ pub inline fn RowScheduler.run(
 ) -> (Id, Natural) {
   require ticks > 0, countdowns.size == @nodes.size
   proved require @is_sound() and @standings().has_runnable_clerk()
+  proved require @standings().has_work_for(countdowns)
   claim @is_sound() and @standings().runnable == (old @standings()).runnable
   claim is_leaf(@tree, result.0) and @standings().runnable[result.0]
   claim every id in 0..countdowns.size {
@@ -348,6 +349,8 @@ inline fn RowScheduler.run_turns(
 ) -> (Id, Natural) {
   proved require @is_sound() and @is_row(top) and top.department == root
   proved require @standings().has_runnable_member(root)
+    and @standings().has_work_for(countdowns)
+    and ticks > 0
   claim @is_sound() and @standings().runnable == (old @standings()).runnable
   claim is_leaf(@tree, result.0) and @is_runnable(result.0)
   claim every id in 0..countdowns.size {
@@ -357,6 +360,7 @@ inline fn RowScheduler.run_turns(
   var ticks_left = ticks
   loop {
     invariant @is_sound() and @standings().runnable == (old @standings()).runnable
+    invariant ticks_left > 0
     invariant every id in 0..countdowns.size { (countdowns[id] > 0) == ((old countdowns)[id] > 0) }
 
     (clerk, turn) = @run_turn(top, ticks_left, countdowns)
@@ -373,13 +377,22 @@ inline fn RowScheduler.run_turn(
   ticks: Natural,
   countdowns: [Natural],
 ) -> (Id, Natural) {
+  spec before = old @standings()
+
   proved require @is_sound() and @is_row(top) and top.department == root
-  proved require @standings().has_runnable_member(root)
-  claim @is_sound() and @standings().runnable == (old @standings()).runnable
+  proved require @standings().has_work_for(countdowns)
+    and @standings().has_runnable_member(root)
+    and ticks > 0
+  claim @is_sound() and @standings().runnable == before.runnable and 0 < result.1 <= ticks
   claim is_leaf(@tree, result.0) and @is_runnable(result.0)
+
+  // The clerk is the most deserving at every level, for each tick of the turn, and pays for it.
+  claim before.is_next(result.0) and before.path_leads_for(result.0, result.1, @charge)
+  claim fairness.charges(before, @standings(), result.0, result.1, @charge)
 
   var id = @first(top), turn: Natural = 1, weight = @weight
   var estimate = (@nodes[id].amount + weight).mul_high(@nodes[id].rate)
+  prove @standings() == before
 
   // A longer turn is only worth looking for if this member would be first again.
   if estimate < u64(@blocks[top.start][1]) {
@@ -388,21 +401,41 @@ inline fn RowScheduler.run_turn(
     estimate = (@nodes[id].amount + weight).mul_high(@nodes[id].rate)
   }
 
-  @add_weight(top, id, weight, estimate)
+  prove turn > 0 and weight == turn * @weight and before.is_sure_of(turn, @charge)
+  @add_weight(top, id, weight, estimate, proof_only(turn))
+  id = @charge_below(id, weight, proof_only(turn), proof_only(before))
+  (id, turn)
+}
+
+// Goes down from an account that's been charged, charging the first member of each row in turn.
+inline fn RowScheduler.charge_below(
+  edit self,
+  start: Id,
+  weight: u64,
+  ticks: ProofOnly<Int>,
+  before: ProofOnly<Standings>,
+) -> Id {
+  proved require @is_ranked() and ticks > 0 and weight == ticks * @weight
+  proved require fairness.is_charging(before, @standings(), start, ticks, @charge)
+  claim @is_ranked() and fairness.is_charging(before, @standings(), result, ticks, @charge)
+  claim is_leaf(@tree, result)
+
+  var id = start
   loop {
-    invariant @is_ranked()
-      and @standings().runnable == (old @standings()).runnable
-      and @is_runnable(id)
+    invariant @is_ranked() and fairness.is_charging(before, @standings(), id, ticks, @charge)
 
     proof leaves_have_no_rows(self, id)
+    spec (above, midway) = (id, @standings())
     row = @row(id)
     if row.size == 1 {
-      id = @charge_first(row.of_size(1), weight)
+      id = @charge_first(row.of_size(1), weight, ticks)
     } else if row.size == 0 {
-      return (id, turn)
+      return id
     } else {
-      id = @charge_first(row, weight)
+      id = @charge_first(row, weight, ticks)
     }
+
+    proof fairness.charge_descends(before, midway, @standings(), above, id, ticks, @charge)
   }
 }
 
@@ -413,56 +446,114 @@ inline fn RowScheduler.longest_turn(
   ticks: Natural,
   countdowns: [Natural],
 ) -> Natural {
+  proved require @is_all_keyed() and @is_converted() and @standings().is_consistent()
+  proved require @is_row(top) and top.department == root and @standings().has_runnable_member(root)
+  proved require @standings().has_work_for(countdowns) and ticks > 0
+  claim 0 < result <= ticks and @standings().is_sure_of(result, @charge)
+
   var row = top, turn = ticks
   loop {
-    (first, second) = (@blocks[row.start][0], @blocks[row.start][1])
-    id = row.member(first)
+    invariant @is_row(row)
+      and @standings().has_runnable_member(row.department)
+      and 0 < turn <= ticks
+    invariant turn == 1 or @standings().path_leads_for(row.department, turn, @charge)
 
-    // The first has to stay clear of a tie, even with the bits that its seat hides.
-    lead = max(Int(second) - Int(first) - 3 * (Int(row.seat_mask) + 1), 0)
-    stride = u32(@weight.mul_high(@nodes[id].rate) + 1)
-    turn = min(turn, Int(u32(lead) / stride) + 1)
+    (id, lead) = @lead_of_first(row)
+    turn = min(turn, lead)
+    prove turn == 1 or @standings().path_leads_for(id, turn, @charge)
+    proof leaves_have_no_rows(self, id)
     row = @row(id)
-    if row.size == 0 { return min(turn, countdowns[id]) }
+    if row.size == 0 {
+      proof fairness.sure_of_the_leader(@standings(), id, min(turn, countdowns[id]), @charge)
+      return min(turn, countdowns[id])
+    }
   }
 }
 
-inline fn RowScheduler.charge_first(edit self, row: Row, weight: u64) -> Id {
+// Returns the member at the front of a row, and the ticks for which it's sure to lead, or else 1.
+inline fn RowScheduler.lead_of_first(self, row: Row) -> (Id, Natural) {
+  proved require @is_all_keyed() and @is_converted()
+  proved require @is_row(row) and @standings().has_runnable_member(row.department)
+  claim @is_member(result.0, row.department) and @is_runnable(result.0) and result.1 > 0
+  claim result.1 == 1 or @standings().leads_for(result.0, result.1, @charge)
+
+  proof read_front(self, row.department)
+  (first, second) = (@blocks[row.start][0], @blocks[row.start][1])
+  id = row.member(first)
+
+  // The first has to stay clear of a tie, even with the bits that its seat hides.
+  lead = max(Int(second) - Int(first) - 3 * (Int(row.seat_mask) + 1), 0)
+  stride = u32(@weight.mul_high(@nodes[id].rate) + 1)
+  ticks = Int(u32(lead) / stride) + 1
+  proof if ticks > 1 { front_leads(self, row.department, ticks, stride) }
+  (id, ticks)
+}
+
+inline fn RowScheduler.charge_first(edit self, row: Row, weight: u64, ticks: ProofOnly<Int>) -> Id {
+  spec before = old @standings()
+
   proved require @is_ranked() and @is_row(row) and @standings().has_runnable_member(row.department)
-  proved require weight % magnification == 0
-  claim @is_ranked() and @standings().runnable == (old @standings()).runnable
-  claim @is_member(result, row.department) and @is_runnable(result)
+  proved require ticks > 0 and weight == ticks * @weight
+  claim @is_ranked() and @is_member(result, row.department)
+  claim before.leads_with(result, before.uses[result])
+  claim @standings() == before.with_charge(result, ticks, @charge)
 
   id = @first(row)
-  @add_weight(row, id, weight, (@nodes[id].amount + weight).mul_high(@nodes[id].rate))
+  prove @standings() == before
+  @add_weight(row, id, weight, (@nodes[id].amount + weight).mul_high(@nodes[id].rate), ticks)
   id
 }
 
+// Returns the most deserving member of a row, whose key is then at its front.
 inline fn RowScheduler.first(edit self, row: Row) -> Id {
   proved require @is_ranked() and @is_row(row) and @standings().has_runnable_member(row.department)
   claim @nodes == old @nodes and @keys == old @keys and @is_at_front(result, row.department)
+  claim (old @standings()).leads_with(result, (old @standings()).uses[result])
 
   proof read_front(self, row.department)
   var first = @blocks[row.start][0]
+  spec is_tie = row.is_too_close(first, @blocks[row.start][1])
+  proof if not is_tie {
+    front_leads(self, row.department, 1, 1)
+    prove @standings().leads_with(
+      row.member(first),
+      decay.charged(@standings().uses[row.member(first)], 0, @charge),
+    )
+  }
+
   if row.is_too_close(first, @blocks[row.start][1]) { first = @break_tie(row.department) }
 
   row.member(first)
 }
 
 // Adds to the use of a row's first member, and moves it back to the place for its new estimate.
-inline fn RowScheduler.add_weight(edit self, row: Row, id: Id, weight: u64, estimate: u64) {
+inline fn RowScheduler.add_weight(
+  edit self,
+  row: Row,
+  id: Id,
+  weight: u64,
+  estimate: u64,
+  ticks: ProofOnly<Int>,
+) {
   proved require @is_all_keyed() and @is_converted() and @is_row(row)
-  proved require @is_at_front(id, row.department) and weight % magnification == 0
+  proved require @is_at_front(id, row.department) and ticks > 0 and weight == ticks * @weight
   proved require estimate == (@nodes[id].amount + weight) * @nodes[id].rate / (1 << 64)
-  claim @is_ranked() and @standings().runnable == (old @standings()).runnable
+  claim @is_ranked() and @standings() == (old @standings()).with_charge(id, ticks, @charge)
 
+  proof weight_is_charge(@nodes[id], @unrounded[id], ticks, @charge)
+  prove weight == ticks * @charge.weight * magnification and weight > 0
   @nodes[id].amount += weight
   prove @is_keyed_but_for(id) and @has_scaled_rate(id)
+  prove @exact_use(id) == decay.charged((old self).exact_use(id), ticks, @charge)
+  spec charged = @standings()
+  prove charged == (old @standings()).with_charge(id, ticks, @charge)
   if estimate > highest_estimate {
     @rescale(row.department, id)
   } else {
     @replace_first_key(row, id, row.key(id, estimate))
   }
+
+  prove @standings() == charged
 }
 
 // Adds a member to a row, and returns whether the row was empty.
@@ -541,6 +632,7 @@ simd fn RowScheduler.break_tie(edit self, department: Id) -> Key {
     and @has_row(department)
     and @standings().has_runnable_member(department)
   claim @is_at_front(@owner_of(result, department), department)
+  claim (old self).is_leading_key(result, department)
 
   row = @row(department)
   best = @exact_first(row)
@@ -553,27 +645,51 @@ simd fn RowScheduler.break_tie(edit self, department: Id) -> Key {
 
 fn RowScheduler.exact_first(self, row: Row) -> Key {
   proved require @is_ranked() and @is_row(row) and @standings().has_runnable_member(row.department)
-  claim @is_key_in(result, row.department)
+  claim @is_key_in(result, row.department) and @is_leading_key(result, row.department)
 
   proof read_front(self, row.department)
   proof read_row(self, row.department)
   least = @blocks[row.start][0]
-  var best = least
-  for place in 1..row.size * block_size {
-    invariant @is_key_in(best, row.department)
+  var best = least, place: Size = 1
+  while place < row.size * block_size {
+    invariant place > 0 and @leads_up_to(best, row.department, place)
+    invariant best <= @key_in(row.department, place - 1) < no_key
 
     key = @key_at(row, place)
     if key == no_key or not row.is_too_close(least, key) { break }
-    if @goes_before(row.member(key), row.member(best)) { best = key }
+
+    spec (id, rival) = (@owner_of(key, row.department), @owner_of(best, row.department))
+    prove key > best and @is_key_in(key, row.department)
+    if @goes_before(row.member(key), row.member(best)) {
+      prove every earlier in 0..place {
+        @is_ahead(id, @owner_of(@key_in(row.department, earlier), row.department))
+      } by {
+        is_ahead_in_turn(
+          self,
+          id,
+          rival,
+          @owner_of(@key_in(row.department, earlier), row.department),
+        )
+      }
+
+      best = key
+    }
+
+    place += 1
   }
 
+  proof far_keys_are_behind(self, best, row.department, place)
   best
 }
 
 // Compares two runnable siblings exactly, given that the first has the higher key.
 inline fn RowScheduler.goes_before(self, a: Id, b: Id) -> Bool {
+  proved require @are_rivals(a, b) and @keys[a] > @keys[b]
+  claim result == @is_ahead(a, b) and result != @is_ahead(b, a)
+
   (node, rival) = (@nodes[a], @nodes[b])
   are_exact = node.is_exact() and rival.is_exact()
+  proof if are_exact { exact_amounts_order_uses(self, a, b) }
 
   // This is the usual kind of tie. Equal amounts are already in the order of their seats.
   if are_exact and node.shares == rival.shares and node.amount >= rival.amount { return false }
