@@ -21,6 +21,8 @@ pub type Alarms {
   distant: Heap<Alarm>,
   next_distant: Natural,
 }
+  claim @next <= @next_distant and is_heap(@distant.items(), is_sooner)
+  claim every alarm in @distant.items() { @next_distant <= alarm.at }
 
 fn is_sooner(a: Alarm, b: Alarm) -> Bool { a.at < b.at }
 
@@ -42,6 +44,8 @@ pub fn Alarms.new(longest_wait: Natural, expected_owners: Size) -> Alarms {
 pub fn Alarms.is_empty(self) -> Bool { @next == Int.max_value() }
 
 pub inline fn Alarms.set(edit self, owner: Owner, now: Natural, wait: Natural) {
+  claim @next == min(old @next, now + wait)
+
   at = now + wait
   @next = min(@next, at)
   if wait < @slots.size { @put_in_wheel(owner, at) } else { @put_in_heap(owner, at) }
@@ -50,6 +54,8 @@ pub inline fn Alarms.set(edit self, owner: Owner, now: Natural, wait: Natural) {
 // Removes the alarms that are due, and returns one of their owners. `follower` gives the others, in
 // no particular order. It has to be called at each tick that `next` names.
 pub inline fn Alarms.take_due(edit self) -> Owner {
+  claim @next > old @next or @is_empty()
+
   now = @next
   if now == @next_distant { @bring_near(now) }
 
@@ -65,6 +71,8 @@ pub inline fn Alarms.follower(self, owner: Owner) -> Owner { @followers[Int(owne
 
 // Counts the empty slots from this one on, up to a word's worth.
 inline fn Alarms.empty_slots_from(self, slot: Size) -> Int {
+  claim result >= 0 and if @filled[slot >> 6] & (u64(1) << (slot & 63)) == 0 { result > 0 }
+
   here = @filled[slot >> 6]
   after = @filled[((slot >> 6) + 1) & (@filled.size - 1)]
   ((here >> (slot & 63)) | ((after <<% 1) <<% (63 - (slot & 63)))).trailing_zeros()
@@ -80,14 +88,22 @@ inline fn Alarms.put_in_wheel(edit self, owner: Owner, at: Natural) {
 }
 
 fn Alarms.put_in_heap(edit self, owner: Owner, at: Natural) {
+  proved require @next <= at
+
   @distant.push(Alarm { at, owner }, is_sooner)
   @next_distant = min(@next_distant, at)
 }
 
 fn Alarms.bring_near(edit self, now: Natural) {
+  proved require now == @next_distant
+  claim @next_distant > now
+
   while @next_distant == now {
+    invariant @next_distant >= now
+
     alarm = @distant.pop(is_sooner) else panic("an alarm is due")
-    @put_in_wheel(alarm.owner, now)
+    proof heap_root_is_minimum(@distant.items(), is_sooner)
     @next_distant = @distant.peek()?.at else Int.max_value()
+    @put_in_wheel(alarm.owner, now)
   }
 }

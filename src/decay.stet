@@ -60,10 +60,24 @@ pub fn Charge.at(tick: Natural, half_life: HalfLife) -> Charge {
   Charge { weight: step_weights[step], epoch: tick / half_life }
 }
 
+// True if each of these ticks has this charge.
+pub spec fn is_steady(start: Natural, end: Natural, half_life: HalfLife, charge: Charge) -> Bool {
+  every tick in start..end { Charge.at(tick, half_life) == charge }
+}
+
 // Returns the first tick after this one whose charge may be different.
 pub fn next_change(tick: Natural, half_life: HalfLife) -> Natural {
+  claim result > tick and is_steady(tick, result, half_life, Charge.at(tick, half_life))
+
   into_epoch = tick % half_life
   next_step = into_epoch * steps_per_epoch / half_life + 1
+  spec end = (next_step * half_life).ceil_div(steps_per_epoch)
+  prove into_epoch < end <= half_life
+  prove every later in tick..tick - into_epoch + end {
+    later / half_life == tick / half_life and later % half_life == later - tick + into_epoch
+  }
+
+  prove every into in into_epoch..end { into * steps_per_epoch / half_life == next_step - 1 }
   tick - into_epoch + (next_step * half_life).ceil_div(steps_per_epoch)
 }
 

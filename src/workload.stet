@@ -91,6 +91,7 @@ pub inline fn Workload.wake_due(edit self, edit woken: List<Id>) {
   // Starting a task erases no tick that's been run, and adds none.
   claim @counts() == old @counts()
   claim lists_the_woken(woken, old @countdowns, @countdowns)
+  claim @next_wake() > old @next_wake() or not @has_sleepers()
 
   woken.clear()
   var owner = @alarms.take_due()
@@ -149,6 +150,7 @@ pub inline fn Workload.end_countdown(edit self, clerk: Id, now: Natural) -> Bool
   claim @counts() == old @counts()
   claim @countdowns == (old @countdowns).with_item_at(clerk, @countdowns[clerk])
   claim result == (@countdowns[clerk] > 0)
+  claim @next_wake() >= min(old @next_wake(), now)
 
   edit solo = @solos[clerk]
   if solo.run == 0 { return @end_plan(clerk, now) }
