@@ -131,6 +131,50 @@ pub spec fn charges(
   }
 }
 
+// The ticks that an account has to pay for, given those that each clerk ran.
+pub spec fn ticks_owed(city: Tree, id: Int, ticks_run: [Int]) -> Int {
+  range_list(0, ticks_run.size).sum(clerk => owed_for(city, id, ticks_run, clerk))
+}
+
+spec fn owed_for(city: Tree, id: Int, ticks_run: [Int], clerk: Int) -> Int {
+  if pays_for(city, id, clerk) { ticks_run.get(clerk) else 0 } else { 0 }
+}
+
+// True if it's fair that each clerk ran these ticks, and they've been paid for. Nobody woke
+// meanwhile.
+pub spec fn is_fair_run(before: Standings, uses: [Int], ticks_run: [Int], charge: Charge) -> Bool {
+  opaque
+
+  uses.size == before.uses.size
+    and ticks_run.size == before.uses.size
+    // Only runnable clerks ran.
+    and (every id, ticks in ticks_run {
+      ticks == 0 or (ticks > 0 and is_leaf(before.tree, id) and before.runnable[id])
+    })
+    and every id in 1..uses.size {
+      ticks = ticks_owed(before.tree, id, ticks_run)
+
+      // Each account paid for its own clerks' ticks, and no others. Before the last of them, it
+      // was still ahead of where any runnable sibling has ended up.
+      ticks >= 0
+        and uses[id] == decay.charged(before.uses[id], ticks, charge)
+        and if ticks > 0 {
+          Standings { ..before, uses }.leads_with(
+            id,
+            decay.charged(before.uses[id], ticks - 1, charge),
+          )
+        }
+    }
+}
+
+// How much each number has grown.
+pub spec fn growth(before: [Int], after: [Int]) -> [Int] {
+  claim result.size == after.size
+  claim every id, gain in result { gain == after[id] - (before.get(id) else 0) }
+
+  range_list(0, after.size).map(id => after[id] - (before.get(id) else 0))
+}
+
 // True if no account has lost any of its remembered use.
 pub spec fn keeps_all_use(before: Standings, after: Standings) -> Bool {
   after.tree == before.tree and every id in 1..after.uses.size { after.uses[id] >= before.uses[id] }
@@ -384,4 +428,70 @@ pub proof fn charge_descends(
 
   prove every other in above + 1..midway.uses.size { midway.uses[other] == before.uses[other] }
   prove before.leads_with(id, before.uses[id])
+}
+
+pub proof fn no_run_is_fair(standings: Standings, ticks_run: [Int], charge: Charge) {
+  require ticks_run.size == standings.uses.size, every ticks in ticks_run { ticks == 0 }
+  claim is_fair_run(standings, standings.uses, ticks_run, charge) and ticks_run.sum() == 0
+
+  prove every id in 1..ticks_run.size { ticks_owed(standings.tree, id, ticks_run) == 0 }
+}
+
+// A fair run is still fair after one more turn by the clerk who's next.
+pub proof fn turn_is_fair(
+  start: Standings,
+  before: Standings,
+  after: Standings,
+  so_far: [Int],
+  ticks_run: [Int],
+  clerk: Int,
+  turn: Int,
+  charge: Charge,
+) {
+  spec city = start.tree
+
+  require before.tree == city,
+    before.runnable == start.runnable,
+    is_fair_run(start, before.uses, so_far, charge)
+  require turn > 0, before.is_next(clerk), before.path_leads_for(clerk, turn, charge)
+  require charges(before, after, clerk, turn, charge)
+  require clerk < so_far.size, ticks_run == so_far.with_item_at(clerk, so_far[clerk] + turn)
+
+  claim is_fair_run(start, after.uses, ticks_run, charge) and ticks_run.sum() == so_far.sum() + turn
+
+  prove so_far.size == start.uses.size and before.leads_with(clerk, before.uses[clerk])
+  prove every id in 1..so_far.size {
+    ticks_owed(city, id, ticks_run)
+      == ticks_owed(city, id, so_far) + (if pays_for(city, id, clerk) { turn } else { 0 })
+  } by {
+    sum_differs_at(
+      range_list(0, so_far.size),
+      clerk,
+      one => owed_for(city, id, ticks_run, one),
+      one => owed_for(city, id, so_far, one),
+    )
+  }
+
+  prove keeps_all_use(before, after)
+  prove every id in 1..so_far.size {
+    ticks = ticks_owed(city, id, ticks_run)
+    ticks >= 0
+      and after.uses[id] == decay.charged(start.uses[id], ticks, charge)
+      and if ticks > 0 {
+        before.leads_with(id, decay.charged(start.uses[id], ticks - 1, charge))
+      }
+  } by {
+    decay.charges_add_up(start.uses[id], ticks_owed(city, id, so_far), turn, charge)
+    decay.charges_add_up(start.uses[id], ticks_owed(city, id, so_far), turn - 1, charge)
+    if pays_for(city, id, clerk) {
+      prove before.leads_with(id, decay.charged(before.uses[id], turn - 1, charge))
+    }
+  }
+
+  prove every id in 1..so_far.size {
+    use = decay.charged(start.uses[id], ticks_owed(city, id, ticks_run) - 1, charge)
+    if ticks_owed(city, id, ticks_run) > 0 {
+      Standings { ..start, uses: after.uses }.leads_with(id, use)
+    }
+  }
 }

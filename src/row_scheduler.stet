@@ -201,8 +201,7 @@ pub fn RowScheduler.use_of(self, id: Id) -> Use {
 pub fn RowScheduler.set_time(edit self, tick: Natural) {
   proved require @is_sound()
   claim @is_sound() and @standings() == old @standings()
-  claim @charge == Charge.at(tick, @half_life)
-    and @next_change == decay.next_change(tick, @half_life)
+  claim @next_change > tick and decay.is_steady(tick, @next_change, @half_life, @charge)
 
   // An idle account isn't touched.
   claim every id in 1..@nodes.size { @is_runnable(id) or @nodes[id] == (old @nodes)[id] }
@@ -337,6 +336,16 @@ pub inline fn RowScheduler.run(
     id == result.0 or (countdowns[id] > 0) == ((old countdowns)[id] > 0)
   }
 
+  // Each tick came off one clerk's countdown, and they deserved it and paid for it.
+  claim fairness.is_fair_run(
+    old @standings(),
+    @standings().uses,
+    fairness.growth(countdowns, old countdowns),
+    @charge,
+  )
+  claim fairness.growth(countdowns, old countdowns).sum() == ticks - result.1 and result.1 < ticks
+  claim countdowns[result.0] < (old countdowns)[result.0]
+
   proof fairness.work_shows_at_the_top(@standings())
   @with_top_row((edit scheduler, top) => scheduler.run_turns(top, ticks, edit countdowns))
 }
@@ -357,15 +366,44 @@ inline fn RowScheduler.run_turns(
     id == result.0 or (countdowns[id] > 0) == ((old countdowns)[id] > 0)
   }
 
+  claim fairness.is_fair_run(
+    old @standings(),
+    @standings().uses,
+    fairness.growth(countdowns, old countdowns),
+    @charge,
+  )
+  claim fairness.growth(countdowns, old countdowns).sum() == ticks - result.1 and result.1 < ticks
+  claim countdowns[result.0] < (old countdowns)[result.0]
+
+  proof fairness.no_run_is_fair(@standings(), fairness.growth(countdowns, countdowns), @charge)
   var ticks_left = ticks
   loop {
     invariant @is_sound() and @standings().runnable == (old @standings()).runnable
-    invariant ticks_left > 0
+    invariant 0 < ticks_left <= ticks
+    invariant fairness.is_fair_run(
+      old @standings(),
+      @standings().uses,
+      fairness.growth(countdowns, old countdowns),
+      @charge,
+    )
+    invariant fairness.growth(countdowns, old countdowns).sum() == ticks - ticks_left
+    invariant every id in 0..countdowns.size { countdowns[id] <= (old countdowns)[id] }
     invariant every id in 0..countdowns.size { (countdowns[id] > 0) == ((old countdowns)[id] > 0) }
 
+    spec (before, so_far) = (@standings(), fairness.growth(countdowns, old countdowns))
     (clerk, turn) = @run_turn(top, ticks_left, countdowns)
     ticks_left -= turn
     countdowns[clerk] -= turn
+    proof fairness.turn_is_fair(
+      old @standings(),
+      before,
+      @standings(),
+      so_far,
+      fairness.growth(countdowns, old countdowns),
+      clerk,
+      turn,
+      @charge,
+    )
     if countdowns[clerk] == 0 or ticks_left == 0 { return (clerk, ticks_left) }
   }
 }
