@@ -88,8 +88,12 @@ pub spec fn Standings.has_runnable_sibling(self, id: Int) -> Bool {
   }
 }
 
+pub spec fn Standings.is_runnable_clerk(self, id: Int) -> Bool {
+  is_leaf(@tree, id) and @runnable[id]
+}
+
 pub spec fn Standings.has_runnable_clerk(self) -> Bool {
-  any id in 1..@uses.size { is_leaf(@tree, id) and @runnable[id] }
+  any id in 1..@uses.size { @is_runnable_clerk(id) }
 }
 
 // True if each runnable clerk has at least a tick to run.
@@ -494,4 +498,22 @@ pub proof fn turn_is_fair(
       Standings { ..start, uses: after.uses }.leads_with(id, use)
     }
   }
+}
+
+pub proof fn clerk_owes_their_own(city: Tree, id: Int, ticks_run: [Int]) {
+  require is_leaf(city, id), id < ticks_run.size
+  claim ticks_owed(city, id, ticks_run) == ticks_run[id]
+
+  prove every other in 0..ticks_run.size {
+    if pays_for(city, id, other) { other == id }
+  } by {
+    if other != id { has_member_below(city, id, other) }
+  }
+
+  sum_differs_at(
+    range_list(0, ticks_run.size),
+    id,
+    clerk => owed_for(city, id, ticks_run, clerk),
+    _ => 0,
+  )
 }

@@ -1,8 +1,9 @@
 // The simulated processor, which runs a workload under the scheduler. It keeps no books, but logs
 // what they need.
-import ./decay { HalfLife, Natural, Use }
-import ./fairness { Standings, is_leaf }
+import ./decay { Charge, HalfLife, Natural, Use }
+import ./fairness { Standings }
 import ./log { Log }
+import ./progress { Snapshot, does_no_harm, is_in_step }
 import ./row_scheduler { RowScheduler }
 import ./scheduler { Scheduler }
 import ./tree { Id, Tree, root }
@@ -14,7 +15,8 @@ pub type Processor {
   scheduler: AnyScheduler,
   workload: Workload,
 }
-  claim if @scheduler is :rows(rows) { rows.is_sound() }
+  claim if @scheduler is :rows(rows) { is_ready(rows, @now) }
+  claim @now <= @workload.next_wake() and @account_count == @workload.countdowns.size
   claim is_in_step(@scheduler.standings(), @workload.countdowns)
 
 // Both make the same choices. Rows are much faster, and heaps can take any tree and half-life.
@@ -27,25 +29,28 @@ spec fn AnyScheduler.standings(self) -> Standings {
   }
 }
 
-// True if only clerks have work, and the scheduler takes just those who do to be runnable.
-spec fn is_in_step(standings: Standings, countdowns: [Natural]) -> Bool {
-  countdowns.size == standings.uses.size and every id, countdown in countdowns {
-    (countdown > 0) == (is_leaf(standings.tree, id) and standings.runnable[id])
-  }
+// True if the rows are sound, and have the right charge for each tick until they next set the time.
+spec fn is_ready(rows: RowScheduler, now: Natural) -> Bool {
+  rows.is_sound() and decay.is_steady(now, rows.next_change, rows.half_life, rows.charge)
 }
 
-// The same, but for some clerks whose work the scheduler hasn't been told of yet.
-spec fn is_in_step_but_for(untold: [Id], standings: Standings, countdowns: [Natural]) -> Bool {
-  countdowns.size == standings.uses.size and every id, countdown in countdowns {
-    (countdown > 0 and not untold.has(id))
-      == (is_leaf(standings.tree, id) and standings.runnable[id])
-  }
+spec fn snapshot(now: Int, standings: Standings, workload: Workload) -> Snapshot {
+  Snapshot { now, standings, counts: workload.counts() }
+}
+
+pub spec fn Processor.snapshot(self) -> Snapshot {
+  snapshot(@now, @scheduler.standings(), @workload)
 }
 
 // An account's totals so far. Only a clerk runs, so a department's `ticks_run` is 0.
 pub data Meter { ticks_run: Natural, use: Use }
 
 pub fn Processor.new(tree: Tree, tasks: [Task], half_life: HalfLife) -> Processor {
+  spec start = result.snapshot()
+
+  claim start.now == 0 and start.standings.tree == tree and start.standings.is_fresh()
+  claim every count in start.counts { count == 0 }
+
   Processor {
     now: 0,
     account_count: tree.accounts.size,
@@ -59,6 +64,8 @@ pub fn Processor.new(tree: Tree, tasks: [Task], half_life: HalfLife) -> Processo
 
 // Starts the log afresh, and runs until `end` or until the log can take no more.
 pub fn Processor.run(edit self, end: Natural, edit log: Log) {
+  claim does_no_harm(old @snapshot(), @snapshot())
+
   log.restart(@now)
   until = min(end, log.horizon())
   match edit @scheduler {
@@ -73,40 +80,111 @@ simd fn run_rows(
   end: Natural,
   edit log: Log,
 ) -> Natural {
-  proved require scheduler.is_sound() and is_in_step(scheduler.standings(), workload.countdowns)
-  claim scheduler.is_sound() and is_in_step(scheduler.standings(), workload.countdowns)
+  spec start = snapshot(old log.start, old scheduler.standings(), old workload)
 
+  proved require is_ready(scheduler, log.start) and log.start <= workload.next_wake()
+  proved require is_in_step(scheduler.standings(), workload.countdowns)
+  claim is_ready(scheduler, result) and result <= workload.next_wake()
+  claim is_in_step(scheduler.standings(), workload.countdowns)
+  claim does_no_harm(start, snapshot(result, scheduler.standings(), workload))
+
+  proof progress.nothing_is_harmless(start)
   var now = log.start, woken = List<Id>()
   while now < end and not log.is_full() {
-    invariant scheduler.is_sound() and is_in_step(scheduler.standings(), workload.countdowns)
+    invariant is_ready(scheduler, now) and now <= workload.next_wake()
+    invariant is_in_step(scheduler.standings(), workload.countdowns)
+    invariant does_no_harm(start, snapshot(now, scheduler.standings(), workload))
 
+    spec before = snapshot(now, scheduler.standings(), workload)
     if now >= scheduler.next_change { scheduler.set_time(now) }
     if now == workload.next_wake() {
-      workload.wake_due(edit woken)
-      for told, clerk in woken {
-        invariant scheduler.is_sound()
-        invariant is_in_step_but_for(woken[told..], scheduler.standings(), workload.countdowns)
-
-        scheduler.wake(clerk)
-        log.add(clerk, now)
-      }
+      wake_rows(edit scheduler, edit workload, edit woken, now, edit log)
     }
 
-    if not scheduler.has_runnable() {
-      now = min(workload.next_wake(), end)
-      continue
-    }
-
-    until = min(min(scheduler.next_change, end), workload.next_wake())
-    (clerk, ticks_left) = scheduler.run(until - now, edit workload.countdowns)
-    now = until - ticks_left
-    if workload.countdowns[clerk] == 0 and not workload.end_countdown(clerk, now) {
-      scheduler.stop(clerk)
-      log.add(clerk, now)
-    }
+    spec awake = snapshot(now, scheduler.standings(), workload)
+    proof progress.waking_is_harmless(start, before, awake)
+    now = step_rows(edit scheduler, edit workload, now, end, edit log)
+    proof progress.fair_step_is_harmless(
+      start,
+      awake,
+      snapshot(now, scheduler.standings(), workload),
+      scheduler.charge,
+    )
   }
 
   now
+}
+
+// Readies the tasks that are due. `woken` is scratch space.
+inline fn wake_rows(
+  edit scheduler: RowScheduler,
+  edit workload: Workload,
+  edit woken: List<Id>,
+  now: Natural,
+  edit log: Log,
+) {
+  spec before = snapshot(now, old scheduler.standings(), old workload)
+
+  proved require scheduler.is_sound() and is_in_step(scheduler.standings(), workload.countdowns)
+  claim scheduler.is_sound() and is_in_step(scheduler.standings(), workload.countdowns)
+  claim progress.only_wakes(before, snapshot(now, scheduler.standings(), workload))
+  claim workload.next_wake() > old workload.next_wake() or not workload.has_sleepers()
+
+  workload.wake_due(edit woken)
+  for told, clerk in woken {
+    invariant scheduler.is_sound()
+      and progress.is_in_step_but_for(woken[told..], scheduler.standings(), workload.countdowns)
+    invariant progress.only_wakes(before, snapshot(now, scheduler.standings(), workload))
+
+    scheduler.wake(clerk)
+    log.add(clerk, now)
+  }
+}
+
+// Runs or idles until something happens, and returns that tick.
+inline fn step_rows(
+  edit scheduler: RowScheduler,
+  edit workload: Workload,
+  now: Natural,
+  end: Natural,
+  edit log: Log,
+) -> Natural {
+  spec before = snapshot(now, old scheduler.standings(), old workload)
+
+  proved require is_ready(scheduler, now) and is_in_step(scheduler.standings(), workload.countdowns)
+  proved require now < end and now < workload.next_wake() and now < scheduler.next_change
+  claim is_ready(scheduler, result) and is_in_step(scheduler.standings(), workload.countdowns)
+  claim now < result <= min(end, workload.next_wake())
+  claim progress.is_fair_step(
+    before,
+    snapshot(result, scheduler.standings(), workload),
+    scheduler.charge,
+  )
+  claim if before.standings.has_runnable_clerk() {
+    decay.is_steady(now, result, scheduler.half_life, scheduler.charge)
+  }
+
+  if not scheduler.has_runnable() {
+    proof fairness.no_run_is_fair(
+      before.standings,
+      fairness.growth(before.counts, before.counts),
+      scheduler.charge,
+    )
+    return min(workload.next_wake(), end)
+  }
+
+  until = min(min(scheduler.next_change, end), workload.next_wake())
+  (clerk, ticks_left) = scheduler.run(until - now, edit workload.countdowns)
+  prove fairness.growth(before.counts, workload.counts())
+    == fairness.growth(workload.countdowns, old workload.countdowns)
+  prove fairness.growth(before.counts, workload.counts())[clerk] > 0
+  reached = until - ticks_left
+  if workload.countdowns[clerk] == 0 and not workload.end_countdown(clerk, reached) {
+    scheduler.stop(clerk)
+    log.add(clerk, reached)
+  }
+
+  reached
 }
 
 fn run_heaps(
@@ -115,39 +193,108 @@ fn run_heaps(
   end: Natural,
   edit log: Log,
 ) -> Natural {
-  proved require is_in_step(scheduler.standings(), workload.countdowns)
-  claim is_in_step(scheduler.standings(), workload.countdowns)
+  spec start = snapshot(old log.start, old scheduler.standings(), old workload)
 
+  proved require is_in_step(scheduler.standings(), workload.countdowns)
+    and log.start <= workload.next_wake()
+  claim is_in_step(scheduler.standings(), workload.countdowns) and result <= workload.next_wake()
+  claim does_no_harm(start, snapshot(result, scheduler.standings(), workload))
+
+  proof progress.nothing_is_harmless(start)
   var now = log.start, woken = List<Id>()
   while now < end and not log.is_full() {
-    invariant is_in_step(scheduler.standings(), workload.countdowns)
+    invariant is_in_step(scheduler.standings(), workload.countdowns) and now <= workload.next_wake()
+    invariant does_no_harm(start, snapshot(now, scheduler.standings(), workload))
 
+    spec before = snapshot(now, scheduler.standings(), workload)
     if now == workload.next_wake() {
-      workload.wake_due(edit woken)
-      for told, clerk in woken {
-        invariant is_in_step_but_for(woken[told..], scheduler.standings(), workload.countdowns)
-
-        scheduler.wake(clerk)
-        log.add(clerk, now)
-      }
+      wake_heaps(edit scheduler, edit workload, edit woken, now, edit log)
     }
 
-    if scheduler.has_runnable() {
-      clerk = scheduler.next_clerk()
-      workload.countdowns[clerk] -= 1
-      has_more = workload.countdowns[clerk] > 0 or workload.end_countdown(clerk, now + 1)
-      scheduler.charge(clerk, now, has_more)
-      now += 1
-      if not has_more { log.add(clerk, now) }
-    } else {
-      now = min(workload.next_wake(), end)
-    }
+    spec awake = snapshot(now, scheduler.standings(), workload)
+    spec charge = Charge.at(now, scheduler.half_life)
+    proof progress.waking_is_harmless(start, before, awake)
+    now = step_heaps(edit scheduler, edit workload, now, end, edit log)
+    proof progress.fair_step_is_harmless(
+      start,
+      awake,
+      snapshot(now, scheduler.standings(), workload),
+      charge,
+    )
   }
 
   now
 }
 
+inline fn wake_heaps(
+  edit scheduler: Scheduler,
+  edit workload: Workload,
+  edit woken: List<Id>,
+  now: Natural,
+  edit log: Log,
+) {
+  spec before = snapshot(now, old scheduler.standings(), old workload)
+
+  proved require is_in_step(scheduler.standings(), workload.countdowns)
+  claim is_in_step(scheduler.standings(), workload.countdowns)
+  claim progress.only_wakes(before, snapshot(now, scheduler.standings(), workload))
+  claim workload.next_wake() > old workload.next_wake() or not workload.has_sleepers()
+
+  workload.wake_due(edit woken)
+  for told, clerk in woken {
+    invariant progress.is_in_step_but_for(woken[told..], scheduler.standings(), workload.countdowns)
+    invariant progress.only_wakes(before, snapshot(now, scheduler.standings(), workload))
+
+    scheduler.wake(clerk)
+    log.add(clerk, now)
+  }
+}
+
+// Runs one tick, or idles until something happens, and returns the tick that's next.
+inline fn step_heaps(
+  edit scheduler: Scheduler,
+  edit workload: Workload,
+  now: Natural,
+  end: Natural,
+  edit log: Log,
+) -> Natural {
+  spec before = snapshot(now, old scheduler.standings(), old workload)
+  spec charge = Charge.at(now, old scheduler.half_life)
+
+  proved require is_in_step(scheduler.standings(), workload.countdowns)
+  proved require now < end and now < workload.next_wake()
+  claim is_in_step(scheduler.standings(), workload.countdowns)
+  claim now < result <= min(end, workload.next_wake())
+  claim progress.is_fair_step(before, snapshot(result, scheduler.standings(), workload), charge)
+  claim if before.standings.has_runnable_clerk() { result == now + 1 }
+
+  if not scheduler.has_runnable() {
+    proof fairness.no_run_is_fair(
+      before.standings,
+      fairness.growth(before.counts, before.counts),
+      charge,
+    )
+    return min(workload.next_wake(), end)
+  }
+
+  clerk = scheduler.next_clerk()
+  workload.countdowns[clerk] -= 1
+  prove workload.counts() == before.counts.with_item_at(clerk, before.counts[clerk] + 1)
+  has_more = workload.countdowns[clerk] > 0 or workload.end_countdown(clerk, now + 1)
+  scheduler.charge(clerk, now, has_more)
+  proof progress.one_tick_is_fair(
+    before,
+    snapshot(now + 1, scheduler.standings(), workload),
+    clerk,
+    charge,
+  )
+  if not has_more { log.add(clerk, now + 1) }
+  now + 1
+}
+
 pub fn Processor.is_finished(self) -> Bool {
+  claim if result { not @snapshot().standings.has_runnable_clerk() }
+
   has_runnable = match @scheduler {
     :rows(rows) => rows.has_runnable()
     :heaps(heaps) => heaps.has_runnable()
@@ -158,6 +305,9 @@ pub fn Processor.is_finished(self) -> Bool {
 
 // Returns each account's meter, at its id.
 pub fn Processor.meters(self) -> List<Meter> {
+  claim result.map(meter => meter.ticks_run) == @snapshot().counts
+  claim every id in 1..result.size { result[id].use.exact() == @snapshot().standings.uses[id] }
+
   List.filled_by(@account_count, id => Meter {
     ticks_run: @workload.ticks_run(id),
     use: match @scheduler {

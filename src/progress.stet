@@ -1,0 +1,122 @@
+// What the processor is proved to do as time passes. There's no code here, only terms for claims.
+import ./decay { Charge, Natural }
+import ./fairness { Standings, is_leaf }
+import ./tree { Id }
+
+// The processor at one tick. `counts` has the ticks that each account has run so far.
+pub spec data Snapshot { now: Int, standings: Standings, counts: List<Int> }
+
+// True if only clerks have work, and the scheduler takes just those who do to be runnable.
+pub spec fn is_in_step(standings: Standings, countdowns: [Natural]) -> Bool {
+  is_in_step_but_for([], standings, countdowns)
+}
+
+// The same, but for some clerks whose work the scheduler hasn't been told of yet.
+pub spec fn is_in_step_but_for(untold: [Id], standings: Standings, countdowns: [Natural]) -> Bool {
+  countdowns.size == standings.uses.size and every id, countdown in countdowns {
+    (countdown > 0 and not untold.has(id)) == standings.is_runnable_clerk(id)
+  }
+}
+
+// The rule for the ticks between one event and the next.
+pub spec fn is_fair_step(before: Snapshot, after: Snapshot, charge: Charge) -> Bool {
+  ticks_run = fairness.growth(before.counts, after.counts)
+  after.now >= before.now
+    and after.standings.tree == before.standings.tree
+    and before.counts.size == after.counts.size
+    and fairness.is_fair_run(before.standings, after.standings.uses, ticks_run, charge)
+    // Each tick is run by exactly one clerk, unless nobody has anything to run.
+    and ticks_run.sum()
+      == (if before.standings.has_runnable_clerk() { after.now - before.now } else { 0 })
+    // A clerk's work only ends by being run.
+    and every id, ticks in ticks_run {
+      if ticks == 0 and before.standings.is_runnable_clerk(id) {
+        after.standings.is_runnable_clerk(id)
+      }
+    }
+}
+
+// What must never happen, over any length of time, whatever tasks start and end in it.
+pub spec fn does_no_harm(before: Snapshot, after: Snapshot) -> Bool {
+  opaque
+
+  (elapsed, busy) = (after.now - before.now, after.counts.sum() - before.counts.sum())
+  before.counts.size == before.standings.uses.size
+    and after.counts.size == before.counts.size
+    // Nobody's use is erased, and no tick is counted twice.
+    and fairness.keeps_all_use(before.standings, after.standings)
+    and busy <= elapsed
+    and every id, count in after.counts {
+      has_run = count > before.counts[id]
+      count >= before.counts[id]
+        and if is_leaf(after.standings.tree, id) {
+          // A clerk's use rises if they've run, and only then.
+          has_run == (after.standings.uses[id] > before.standings.uses[id])
+            // Nobody waits while the processor idles.
+            and if before.standings.runnable[id] and not has_run {
+              after.standings.runnable[id] and busy == elapsed
+            }
+        } else {
+          not has_run
+        }
+    }
+}
+
+// True if time has stood still, and all that's happened is that some clerks have got work.
+pub spec fn only_wakes(before: Snapshot, after: Snapshot) -> Bool {
+  (after.now, after.counts) == (before.now, before.counts)
+    and after.standings.tree == before.standings.tree
+    and after.standings.uses == before.standings.uses
+    and every id in 1..before.standings.uses.size {
+      if before.standings.is_runnable_clerk(id) { after.standings.is_runnable_clerk(id) }
+    }
+}
+
+pub proof fn nothing_is_harmless(snapshot: Snapshot) {
+  require snapshot.counts.size == snapshot.standings.uses.size
+  claim does_no_harm(snapshot, snapshot)
+}
+
+pub proof fn waking_is_harmless(start: Snapshot, before: Snapshot, after: Snapshot) {
+  require does_no_harm(start, before), only_wakes(before, after)
+  claim does_no_harm(start, after)
+}
+
+pub proof fn fair_step_is_harmless(
+  start: Snapshot,
+  before: Snapshot,
+  after: Snapshot,
+  charge: Charge,
+) {
+  require does_no_harm(start, before), is_fair_step(before, after, charge)
+  claim does_no_harm(start, after)
+
+  ticks_run = fairness.growth(before.counts, after.counts)
+  prove ticks_run.size == before.standings.uses.size
+  prove ticks_run.sum() == after.counts.sum() - before.counts.sum()
+  prove every id in 1..ticks_run.size {
+    if is_leaf(before.standings.tree, id) {
+      fairness.ticks_owed(before.standings.tree, id, ticks_run) == ticks_run[id]
+    }
+  } by {
+    fairness.clerk_owes_their_own(before.standings.tree, id, ticks_run)
+  }
+
+  prove does_no_harm(before, after)
+}
+
+// A single tick for the clerk who's next is a fair run.
+pub proof fn one_tick_is_fair(before: Snapshot, after: Snapshot, clerk: Int, charge: Charge) {
+  spec ticks_run = fairness.growth(before.counts, after.counts)
+
+  require before.standings.is_next(clerk), before.counts.size == before.standings.uses.size
+  require fairness.charges(before.standings, after.standings, clerk, 1, charge)
+  require after.counts == before.counts.with_item_at(clerk, before.counts[clerk] + 1)
+
+  claim fairness.is_fair_run(before.standings, after.standings.uses, ticks_run, charge)
+  claim ticks_run.sum() == 1
+
+  (standings, so_far) = (before.standings, fairness.growth(before.counts, before.counts))
+  fairness.no_run_is_fair(standings, so_far, charge)
+  fairness.turn_is_fair(standings, standings, after.standings, so_far, ticks_run, clerk, 1, charge)
+}
