@@ -56,6 +56,8 @@ fn weight_of_step(step: Int) -> Weight {
 }
 
 pub fn Charge.at(tick: Natural, half_life: HalfLife) -> Charge {
+  claim result.epoch * half_life <= tick < (result.epoch + 1) * half_life
+
   step = tick % half_life * steps_per_epoch / half_life
   Charge { weight: step_weights[step], epoch: tick / half_life }
 }

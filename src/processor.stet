@@ -34,6 +34,11 @@ spec fn is_ready(rows: RowScheduler, now: Natural) -> Bool {
   rows.is_sound() and decay.is_steady(now, rows.next_change, rows.half_life, rows.charge)
 }
 
+// True if a run has got to its end, or has filled the log on the way.
+spec fn stops_in_time(start: Int, now: Int, end: Int, log: Log) -> Bool {
+  log.start == start and start <= now <= max(start, end) and (now >= end or log.is_full())
+}
+
 spec fn snapshot(now: Int, standings: Standings, workload: Workload) -> Snapshot {
   Snapshot { now, standings, counts: workload.counts() }
 }
@@ -65,6 +70,7 @@ pub fn Processor.new(tree: Tree, tasks: [Task], half_life: HalfLife) -> Processo
 // Starts the log afresh, and runs until `end` or until the log can take no more.
 pub fn Processor.run(edit self, end: Natural, edit log: Log) {
   claim does_no_harm(old @snapshot(), @snapshot())
+  claim stops_in_time(old @now, @now, min(end, log.horizon()), log)
 
   log.restart(@now)
   until = min(end, log.horizon())
@@ -87,6 +93,7 @@ simd fn run_rows(
   claim is_ready(scheduler, result) and result <= workload.next_wake()
   claim is_in_step(scheduler.standings(), workload.countdowns)
   claim does_no_harm(start, snapshot(result, scheduler.standings(), workload))
+  claim stops_in_time(start.now, result, end, log) and log.horizon() == (old log).horizon()
 
   proof progress.nothing_is_harmless(start)
   var now = log.start, woken = List<Id>()
@@ -94,6 +101,7 @@ simd fn run_rows(
     invariant is_ready(scheduler, now) and now <= workload.next_wake()
     invariant is_in_step(scheduler.standings(), workload.countdowns)
     invariant does_no_harm(start, snapshot(now, scheduler.standings(), workload))
+    invariant start.now <= now <= max(start.now, end)
 
     spec before = snapshot(now, scheduler.standings(), workload)
     if now >= scheduler.next_change { scheduler.set_time(now) }
@@ -199,12 +207,14 @@ fn run_heaps(
     and log.start <= workload.next_wake()
   claim is_in_step(scheduler.standings(), workload.countdowns) and result <= workload.next_wake()
   claim does_no_harm(start, snapshot(result, scheduler.standings(), workload))
+  claim stops_in_time(start.now, result, end, log) and log.horizon() == (old log).horizon()
 
   proof progress.nothing_is_harmless(start)
   var now = log.start, woken = List<Id>()
   while now < end and not log.is_full() {
     invariant is_in_step(scheduler.standings(), workload.countdowns) and now <= workload.next_wake()
     invariant does_no_harm(start, snapshot(now, scheduler.standings(), workload))
+    invariant start.now <= now <= max(start.now, end)
 
     spec before = snapshot(now, scheduler.standings(), workload)
     if now == workload.next_wake() {
@@ -293,7 +303,7 @@ inline fn step_heaps(
 }
 
 pub fn Processor.is_finished(self) -> Bool {
-  claim if result { not @snapshot().standings.has_runnable_clerk() }
+  claim result == not (@snapshot().standings.has_runnable_clerk() or @workload.has_sleepers())
 
   has_runnable = match @scheduler {
     :rows(rows) => rows.has_runnable()
