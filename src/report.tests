@@ -156,6 +156,40 @@ test "so is a full row's, and so is that of one member more, who needs the heaps
   expect report_of(text) == plain_report(script.parse(text))
 }
 
+// Reads the tables back. Each has its busy ticks under an empty path, and then what each account
+// received.
+fn received_in(report: Str) -> List<Map<Text, Int>> {
+  var tables = List<Map<Text, Int>>()
+  for line in report.lines()[1..] {
+    words = line.words().list()
+    if words.last() == "idle" {
+      busy = words[words.size - 4].to_int() else panic("it's a title")
+      tables.push(Map.of_pairs([("", busy)]))
+    } else if words.get(4)?.to_int() is some(received) {
+      tables[tables.size - 1][words[0]] = received
+    }
+  }
+
+  tables
+}
+
+test "as printed, clerks add up to their departments, and hours to the whole run" (seed: u32) {
+  text = random_script(seed)
+  accounts = script.parse(text).tree.accounts
+  tables = received_in(report_of(text))
+  (hours, whole_run) = (tables[..tables.size - 1], tables[tables.size - 1])
+  for id, account in accounts {
+    expect whole_run[account.path] == hours.sum(hour => hour[account.path])
+    if account.kind == :clerk { continue }
+
+    prefix = if id == root { "" } else { "{account.path}/" }
+    clerks = accounts.filter(other => other.kind == :clerk and other.path.starts_with(prefix))
+    for table in tables {
+      expect table[account.path] == clerks.sum(clerk => table[clerk.path])
+    }
+  }
+}
+
 test "the example runs on the rows" {
   expect processor.uses_rows(prepare(script.parse(example.utf8_lossy())).0.processor)
 }
