@@ -1,4 +1,6 @@
 // What the processor is proved to do as time passes. There's no code here, only terms for claims.
+part proofs/progress
+
 import ./decay { Charge, Natural }
 import ./fairness { Standings, is_leaf }
 import ./tree { Id }
@@ -70,53 +72,4 @@ pub spec fn only_wakes(before: Snapshot, after: Snapshot) -> Bool {
     and every id in 1..before.standings.uses.size {
       if before.standings.is_runnable_clerk(id) { after.standings.is_runnable_clerk(id) }
     }
-}
-
-pub proof fn nothing_is_harmless(snapshot: Snapshot) {
-  require snapshot.counts.size == snapshot.standings.uses.size
-  claim does_no_harm(snapshot, snapshot)
-}
-
-pub proof fn waking_is_harmless(start: Snapshot, before: Snapshot, after: Snapshot) {
-  require does_no_harm(start, before), only_wakes(before, after)
-  claim does_no_harm(start, after)
-}
-
-pub proof fn fair_step_is_harmless(
-  start: Snapshot,
-  before: Snapshot,
-  after: Snapshot,
-  charge: Charge,
-) {
-  require does_no_harm(start, before), is_fair_step(before, after, charge)
-  claim does_no_harm(start, after)
-
-  ticks_run = fairness.growth(before.counts, after.counts)
-  prove ticks_run.size == before.standings.uses.size
-  prove ticks_run.sum() == after.counts.sum() - before.counts.sum()
-  prove every id in 1..ticks_run.size {
-    if is_leaf(before.standings.tree, id) {
-      fairness.ticks_owed(before.standings.tree, id, ticks_run) == ticks_run[id]
-    }
-  } by {
-    fairness.clerk_owes_their_own(before.standings.tree, id, ticks_run)
-  }
-
-  prove does_no_harm(before, after)
-}
-
-// A single tick for the clerk who's next is a fair run.
-pub proof fn one_tick_is_fair(before: Snapshot, after: Snapshot, clerk: Int, charge: Charge) {
-  spec ticks_run = fairness.growth(before.counts, after.counts)
-
-  require before.standings.is_next(clerk), before.counts.size == before.standings.uses.size
-  require fairness.charges(before.standings, after.standings, clerk, 1, charge)
-  require after.counts == before.counts.with_item_at(clerk, before.counts[clerk] + 1)
-
-  claim fairness.is_fair_run(before.standings, after.standings.uses, ticks_run, charge)
-  claim ticks_run.sum() == 1
-
-  (standings, so_far) = (before.standings, fairness.growth(before.counts, before.counts))
-  fairness.no_run_is_fair(standings, so_far, charge)
-  fairness.turn_is_fair(standings, standings, after.standings, so_far, ticks_run, clerk, 1, charge)
 }

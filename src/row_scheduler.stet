@@ -6,7 +6,7 @@
 //
 // When an epoch begins the runnable accounts are converted to its units, so a tick doesn't have to
 // ask. An idle account is left alone until it wakes.
-part proofs/layout, proofs/state, proofs/order
+part row_turns, row_upkeep, proofs/layout, proofs/state, proofs/order
 
 import ./decay { Charge, HalfLife, Natural, Use }
 import ./fairness { Standings, is_leaf }
@@ -348,552 +348,6 @@ pub inline fn RowScheduler.run(
 
   proof fairness.work_shows_at_the_top(@standings())
   @with_top_row((edit scheduler, top) => scheduler.run_turns(top, ticks, edit countdowns))
-}
-
-inline fn RowScheduler.run_turns(
-  edit self,
-  top: Row,
-  ticks: Natural,
-  edit countdowns: [Natural],
-) -> (Id, Natural) {
-  proved require @is_sound() and @is_row(top) and top.department == root
-  proved require @standings().has_runnable_member(root)
-    and @standings().has_work_for(countdowns)
-    and ticks > 0
-  claim @is_sound() and @standings().runnable == (old @standings()).runnable
-  claim is_leaf(@tree, result.0) and @is_runnable(result.0)
-  claim every id in 0..countdowns.size {
-    id == result.0 or (countdowns[id] > 0) == ((old countdowns)[id] > 0)
-  }
-
-  claim fairness.is_fair_run(
-    old @standings(),
-    @standings().uses,
-    fairness.growth(countdowns, old countdowns),
-    @charge,
-  )
-  claim fairness.growth(countdowns, old countdowns).sum() == ticks - result.1 and result.1 < ticks
-  claim countdowns[result.0] < (old countdowns)[result.0]
-
-  proof fairness.no_run_is_fair(@standings(), fairness.growth(countdowns, countdowns), @charge)
-  var ticks_left = ticks
-  loop {
-    invariant @is_sound() and @standings().runnable == (old @standings()).runnable
-    invariant 0 < ticks_left <= ticks
-    invariant fairness.is_fair_run(
-      old @standings(),
-      @standings().uses,
-      fairness.growth(countdowns, old countdowns),
-      @charge,
-    )
-    invariant fairness.growth(countdowns, old countdowns).sum() == ticks - ticks_left
-    invariant every id in 0..countdowns.size { countdowns[id] <= (old countdowns)[id] }
-    invariant every id in 0..countdowns.size { (countdowns[id] > 0) == ((old countdowns)[id] > 0) }
-
-    spec (before, so_far) = (@standings(), fairness.growth(countdowns, old countdowns))
-    (clerk, turn) = @run_turn(top, ticks_left, countdowns)
-    ticks_left -= turn
-    countdowns[clerk] -= turn
-    proof fairness.turn_is_fair(
-      old @standings(),
-      before,
-      @standings(),
-      so_far,
-      fairness.growth(countdowns, old countdowns),
-      clerk,
-      turn,
-      @charge,
-    )
-    if countdowns[clerk] == 0 or ticks_left == 0 { return (clerk, ticks_left) }
-  }
-}
-
-// Charges the most deserving clerk for one tick, or for more if they're sure to get those too.
-inline fn RowScheduler.run_turn(
-  edit self,
-  top: Row,
-  ticks: Natural,
-  countdowns: [Natural],
-) -> (Id, Natural) {
-  spec before = old @standings()
-
-  proved require @is_sound() and @is_row(top) and top.department == root
-  proved require @standings().has_work_for(countdowns)
-    and @standings().has_runnable_member(root)
-    and ticks > 0
-  claim @is_sound() and @standings().runnable == before.runnable and 0 < result.1 <= ticks
-  claim is_leaf(@tree, result.0) and @is_runnable(result.0)
-
-  // The clerk is the most deserving at every level, for each tick of the turn, and pays for it.
-  claim before.is_next(result.0) and before.path_leads_for(result.0, result.1, @charge)
-  claim fairness.charges(before, @standings(), result.0, result.1, @charge)
-
-  var id = @first(top), turn: Natural = 1, weight = @weight
-  var estimate = (@nodes[id].amount + weight).mul_high(@nodes[id].rate)
-  prove @standings() == before
-
-  // A longer turn is only worth looking for if this member would be first again.
-  if estimate < u64(@blocks[top.start][1]) {
-    turn = @longest_turn(top, ticks, countdowns)
-    weight *= u64(turn)
-    estimate = (@nodes[id].amount + weight).mul_high(@nodes[id].rate)
-  }
-
-  prove turn > 0 and weight == turn * @weight and before.is_sure_of(turn, @charge)
-  @add_weight(top, id, weight, estimate, proof_only(turn))
-  id = @charge_below(id, weight, proof_only(turn), proof_only(before))
-  (id, turn)
-}
-
-// Goes down from an account that's been charged, charging the first member of each row in turn.
-inline fn RowScheduler.charge_below(
-  edit self,
-  start: Id,
-  weight: u64,
-  ticks: ProofOnly<Int>,
-  before: ProofOnly<Standings>,
-) -> Id {
-  proved require @is_ranked() and ticks > 0 and weight == ticks * @weight
-  proved require fairness.is_charging(before, @standings(), start, ticks, @charge)
-  claim @is_ranked() and fairness.is_charging(before, @standings(), result, ticks, @charge)
-  claim is_leaf(@tree, result)
-
-  var id = start
-  loop {
-    invariant @is_ranked() and fairness.is_charging(before, @standings(), id, ticks, @charge)
-
-    proof leaves_have_no_rows(self, id)
-    spec (above, midway) = (id, @standings())
-    row = @row(id)
-    if row.size == 1 {
-      id = @charge_first(row.of_size(1), weight, ticks)
-    } else if row.size == 0 {
-      return id
-    } else {
-      id = @charge_first(row, weight, ticks)
-    }
-
-    proof fairness.charge_descends(before, midway, @standings(), above, id, ticks, @charge)
-  }
-}
-
-// Returns a number of ticks in which the first member of each row, from here down, stays first.
-inline fn RowScheduler.longest_turn(
-  self,
-  top: Row,
-  ticks: Natural,
-  countdowns: [Natural],
-) -> Natural {
-  proved require @is_all_keyed() and @is_converted() and @standings().is_consistent()
-  proved require @is_row(top) and top.department == root and @standings().has_runnable_member(root)
-  proved require @standings().has_work_for(countdowns) and ticks > 0
-  claim 0 < result <= ticks and @standings().is_sure_of(result, @charge)
-
-  var row = top, turn = ticks
-  loop {
-    invariant @is_row(row)
-      and @standings().has_runnable_member(row.department)
-      and 0 < turn <= ticks
-    invariant turn == 1 or @standings().path_leads_for(row.department, turn, @charge)
-
-    (id, lead) = @lead_of_first(row)
-    turn = min(turn, lead)
-    prove turn == 1 or @standings().path_leads_for(id, turn, @charge)
-    proof leaves_have_no_rows(self, id)
-    row = @row(id)
-    if row.size == 0 {
-      proof fairness.sure_of_the_leader(@standings(), id, min(turn, countdowns[id]), @charge)
-      return min(turn, countdowns[id])
-    }
-  }
-}
-
-// Returns the member at the front of a row, and the ticks for which it's sure to lead, or else 1.
-inline fn RowScheduler.lead_of_first(self, row: Row) -> (Id, Natural) {
-  proved require @is_all_keyed() and @is_converted()
-  proved require @is_row(row) and @standings().has_runnable_member(row.department)
-  claim @is_member(result.0, row.department) and @is_runnable(result.0) and result.1 > 0
-  claim result.1 == 1 or @standings().leads_for(result.0, result.1, @charge)
-
-  proof read_front(self, row.department)
-  (first, second) = (@blocks[row.start][0], @blocks[row.start][1])
-  id = row.member(first)
-
-  // The first has to stay clear of a tie, even with the bits that its seat hides.
-  lead = max(Int(second) - Int(first) - 3 * (Int(row.seat_mask) + 1), 0)
-  stride = u32(@weight.mul_high(@nodes[id].rate) + 1)
-  ticks = Int(u32(lead) / stride) + 1
-  proof if ticks > 1 { front_leads(self, row.department, ticks, stride) }
-  (id, ticks)
-}
-
-inline fn RowScheduler.charge_first(edit self, row: Row, weight: u64, ticks: ProofOnly<Int>) -> Id {
-  spec before = old @standings()
-
-  proved require @is_ranked() and @is_row(row) and @standings().has_runnable_member(row.department)
-  proved require ticks > 0 and weight == ticks * @weight
-  claim @is_ranked() and @is_member(result, row.department)
-  claim before.leads_with(result, before.uses[result])
-  claim @standings() == before.with_charge(result, ticks, @charge)
-
-  id = @first(row)
-  prove @standings() == before
-  @add_weight(row, id, weight, (@nodes[id].amount + weight).mul_high(@nodes[id].rate), ticks)
-  id
-}
-
-// Returns the most deserving member of a row, whose key is then at its front.
-inline fn RowScheduler.first(edit self, row: Row) -> Id {
-  proved require @is_ranked() and @is_row(row) and @standings().has_runnable_member(row.department)
-  claim @nodes == old @nodes and @keys == old @keys and @is_at_front(result, row.department)
-  claim (old @standings()).leads_with(result, (old @standings()).uses[result])
-
-  proof read_front(self, row.department)
-  var first = @blocks[row.start][0]
-  spec is_tie = row.is_too_close(first, @blocks[row.start][1])
-  proof if not is_tie {
-    front_leads(self, row.department, 1, 1)
-    prove @standings().leads_with(
-      row.member(first),
-      decay.charged(@standings().uses[row.member(first)], 0, @charge),
-    )
-  }
-
-  if row.is_too_close(first, @blocks[row.start][1]) { first = @break_tie(row.department) }
-
-  row.member(first)
-}
-
-// Adds to the use of a row's first member, and moves it back to the place for its new estimate.
-inline fn RowScheduler.add_weight(
-  edit self,
-  row: Row,
-  id: Id,
-  weight: u64,
-  estimate: u64,
-  ticks: ProofOnly<Int>,
-) {
-  proved require @is_all_keyed() and @is_converted() and @is_row(row)
-  proved require @is_at_front(id, row.department) and ticks > 0 and weight == ticks * @weight
-  proved require estimate == (@nodes[id].amount + weight) * @nodes[id].rate / (1 << 64)
-  claim @is_ranked() and @standings() == (old @standings()).with_charge(id, ticks, @charge)
-
-  proof weight_is_charge(@nodes[id], @unrounded[id], ticks, @charge)
-  prove weight == ticks * @charge.weight * magnification and weight > 0
-  @nodes[id].amount += weight
-  prove @is_keyed_but_for(id) and @has_scaled_rate(id)
-  prove @exact_use(id) == decay.charged((old self).exact_use(id), ticks, @charge)
-  spec charged = @standings()
-  prove charged == (old @standings()).with_charge(id, ticks, @charge)
-  if estimate > highest_estimate {
-    @rescale(row.department, id)
-  } else {
-    @replace_first_key(row, id, row.key(id, estimate))
-  }
-
-  prove @standings() == charged
-}
-
-// Adds a member to a row, and returns whether the row was empty.
-inline fn RowScheduler.join(edit self, row: Row, id: Id) -> Bool {
-  proved require @is_ranked() and @is_row(row) and @is_member(id, row.department)
-  proved require not @is_runnable(id)
-  claim @is_ranked() and has_same_use(old self, self)
-  claim @standings().runnable == (old @standings()).runnable.with_item_at(id, true)
-  claim result == not (old @standings()).has_runnable_sibling(id)
-
-  proof read_front(self, row.department)
-  was_empty = @blocks[row.start][0] == no_key
-  if @nodes[id].epoch != @epoch { @convert(id) }
-
-  @nodes[id].rate = @nodes[id].full_rate >> (@nodes[row.department].shift & 63)
-  prove @is_ranked() and @has_scaled_rate(id) and has_same_use(old self, self)
-  estimate = @nodes[id].estimate()
-  if estimate > highest_estimate {
-    @rescale(row.department, id)
-  } else {
-    @add_key(row, id, row.key(id, estimate))
-  }
-
-  was_empty
-}
-
-// Removes a member from a row, and returns whether it was alone there.
-inline fn RowScheduler.leave(edit self, row: Row, id: Id) -> Bool {
-  proved require @is_ranked() and @is_row(row) and @is_member(id, row.department)
-  proved require @is_runnable(id)
-  claim @is_ranked() and has_same_use(old self, self)
-  claim @standings().runnable == (old @standings()).runnable.with_item_at(id, false)
-  claim result == not (old @standings()).has_runnable_sibling(id)
-
-  proof read_front(self, row.department)
-  was_alone = @blocks[row.start][1] == no_key
-  prove @is_keyed(id)
-  @remove_key(row, id, row.key(id, @nodes[id].estimate()))
-  was_alone
-}
-
-inline fn RowScheduler.add_key(edit self, row: Row, id: Id, key: Key) {
-  proved require @is_row(row) and @could_have(id, key, row.department) and not @is_runnable(id)
-  proved require @out_of_order == no_department
-  claim @keys == (old @keys).with_item_at(id, key)
-
-  rows.add(edit @blocks[row.start..row.end()], key)
-  @keys = proof_only(@keys.with_item_at(id, key))
-  proof key_was_added(old self, row.department, @blocks, id, key)
-}
-
-inline fn RowScheduler.remove_key(edit self, row: Row, id: Id, key: Key) {
-  proved require @is_row(row) and @is_member(id, row.department) and @is_runnable(id)
-  proved require @out_of_order == no_department and key == @keys[id]
-  claim @keys == (old @keys).with_item_at(id, no_key)
-
-  rows.remove(edit @blocks[row.start..row.end()], key)
-  @keys = proof_only(@keys.with_item_at(id, no_key))
-  proof key_was_removed(old self, row.department, @blocks, id)
-}
-
-inline fn RowScheduler.replace_first_key(edit self, row: Row, id: Id, key: Key) {
-  proved require @is_row(row) and @could_have(id, key, row.department)
-  proved require @is_at_front(id, row.department)
-  claim @keys == (old @keys).with_item_at(id, key) and @out_of_order == no_department
-
-  rows.replace_first(edit @blocks[row.start..row.end()], key)
-  @keys = proof_only(@keys.with_item_at(id, key))
-  @out_of_order = proof_only(no_department)
-  proof first_key_was_replaced(old self, row.department, @blocks, id, key)
-}
-
-// Moves the key of the member that really goes first to the front of a row, and returns it.
-simd fn RowScheduler.break_tie(edit self, department: Id) -> Key {
-  proved require @is_ranked()
-    and @has_row(department)
-    and @standings().has_runnable_member(department)
-  claim @is_at_front(@owner_of(result, department), department)
-  claim (old self).is_leading_key(result, department)
-
-  row = @row(department)
-  best = @exact_first(row)
-  proof is_sorted_row(self, department)
-  rows.move_to_front(edit @blocks[row.start..row.end()], best)
-  @out_of_order = proof_only(department)
-  proof key_was_moved(old self, department, @blocks, best)
-  best
-}
-
-fn RowScheduler.exact_first(self, row: Row) -> Key {
-  proved require @is_ranked() and @is_row(row) and @standings().has_runnable_member(row.department)
-  claim @is_key_in(result, row.department) and @is_leading_key(result, row.department)
-
-  proof read_front(self, row.department)
-  proof read_row(self, row.department)
-  least = @blocks[row.start][0]
-  var best = least, place: Size = 1
-  while place < row.size * block_size {
-    invariant place > 0 and @leads_up_to(best, row.department, place)
-    invariant best <= @key_in(row.department, place - 1) < no_key
-
-    key = @key_at(row, place)
-    if key == no_key or not row.is_too_close(least, key) { break }
-
-    spec (id, rival) = (@owner_of(key, row.department), @owner_of(best, row.department))
-    prove key > best and @is_key_in(key, row.department)
-    if @goes_before(row.member(key), row.member(best)) {
-      prove every earlier in 0..place {
-        @is_ahead(id, @owner_of(@key_in(row.department, earlier), row.department))
-      } by {
-        is_ahead_in_turn(
-          self,
-          id,
-          rival,
-          @owner_of(@key_in(row.department, earlier), row.department),
-        )
-      }
-
-      best = key
-    }
-
-    place += 1
-  }
-
-  proof far_keys_are_behind(self, best, row.department, place)
-  best
-}
-
-// Compares two runnable siblings exactly, given that the first has the higher key.
-inline fn RowScheduler.goes_before(self, a: Id, b: Id) -> Bool {
-  proved require @are_rivals(a, b) and @keys[a] > @keys[b]
-  claim result == @is_ahead(a, b) and result != @is_ahead(b, a)
-
-  (node, rival) = (@nodes[a], @nodes[b])
-  are_exact = node.is_exact() and rival.is_exact()
-  proof if are_exact { exact_amounts_order_uses(self, a, b) }
-
-  // This is the usual kind of tie. Equal amounts are already in the order of their seats.
-  if are_exact and node.shares == rival.shares and node.amount >= rival.amount { return false }
-
-  order = if are_exact {
-    i128(node.amount) * rival.shares - i128(rival.amount) * node.shares
-  } else {
-    @compare_unrounded(a, b)
-  }
-
-  order < 0 or (order == 0 and a < b)
-}
-
-fn RowScheduler.compare_unrounded(self, a: Id, b: Id) -> i128 {
-  decay.compare_per_share(@use_of(a), @nodes[a].shares, @use_of(b), @nodes[b].shares)
-}
-
-// Brings a department's runnable members into the units of this epoch, and returns them.
-fn RowScheduler.convert_members(edit self, department: Id) -> List<Id> {
-  proved require @has_row(department) and @out_of_order == no_department and @is_all_keyed()
-  claim @out_of_order == no_department and @is_all_keyed() and has_same_use(old self, self)
-  claim (old self).lists_runnable(result, department)
-  claim every id in 1..@nodes.size {
-    @is_runnable(id) == (old self).is_runnable(id)
-      and @nodes[id].epoch == (if result.has(id) { @epoch } else { (old @nodes)[id].epoch })
-      and (@is_runnable(id) or id == department or @nodes[id] == (old @nodes)[id])
-  }
-
-  members = @runnable_members(department)
-  for done, id in members {
-    invariant has_same_use(old self, self) and @is_keyed_outside(department)
-    invariant every converted in members[..done] { @nodes[converted].epoch == @epoch }
-    invariant every other in 1..@nodes.size {
-      members.has(other) or @nodes[other] == (old @nodes)[other]
-    }
-
-    @convert(id)
-  }
-
-  @rank(department, members)
-  members
-}
-
-fn RowScheduler.convert(edit self, id: Id) {
-  claim has_same_use(old self, self) and id < @nodes.size and @nodes[id].epoch == @epoch
-  claim @nodes[id].rate == (old @nodes)[id].rate and @nodes[id].shift == (old @nodes)[id].shift
-  claim @nodes == (old @nodes).with_item_at(id, @nodes[id])
-
-  use = @use_of(id)
-  @unrounded[id] = use
-  edit node = @nodes[id]
-  node.amount = u64(use.amount_in(@epoch)) * magnification
-  (node.rounded, node.epoch) = (node.amount, @epoch)
-}
-
-// Makes room in a row for a member whose estimate is too high for its scale.
-fn RowScheduler.rescale(edit self, department: Id, id: Id) {
-  proved require @is_member(id, department)
-    and @is_keyed_but_for(id)
-    and @is_in_order_outside(department)
-  claim @out_of_order == no_department
-    and @is_all_keyed()
-    and only_reranks(old self, self, department)
-  claim every other in 1..@nodes.size {
-    @is_runnable(other) == (other == id or (old self).is_runnable(other))
-  }
-
-  var members = @runnable_members(department)
-  if not members.has(id) { members.push(id) }
-  @rank(department, members)
-}
-
-// Fills a row afresh, at the finest scale at which these members fit.
-simd fn RowScheduler.rank(edit self, department: Id, members: [Id]) {
-  proved require @has_row(department)
-    and @is_keyed_outside(department)
-    and @is_in_order_outside(department)
-  proved require are_distinct(members) and every id in members { @is_member(id, department) }
-  claim @out_of_order == no_department
-    and @is_all_keyed()
-    and only_reranks(old self, self, department)
-  claim every id in 1..@nodes.size {
-    if @is_member(id, department) { @is_runnable(id) == members.has(id) }
-  }
-
-  shift = @shift_for(members)
-  row = @row(department)
-  @clear(row)
-  @nodes[department].shift = shift
-  for done, id in members {
-    invariant @out_of_order == no_department
-      and @is_all_keyed()
-      and @nodes[department].shift == shift
-    invariant only_reranks(old self, self, department)
-    invariant every other in 1..@nodes.size {
-      if @is_member(other, department) { @is_runnable(other) == members[..done].has(other) }
-    }
-
-    @nodes[id].rate = @nodes[id].full_rate >> shift
-    proof scaling_shrinks(@nodes[id].amount, @nodes[id].full_rate, shift)
-    @add_key(row, id, row.key(id, @nodes[id].estimate()))
-  }
-}
-
-inline fn RowScheduler.shift_for(self, members: [Id]) -> u8 {
-  claim result < 64 and every id in members {
-    id < @nodes.size
-      and @nodes[id].amount.mul_high(@nodes[id].full_rate) >> result <= highest_estimate
-  }
-
-  var highest: u64 = 0, shift: u8 = 0
-  for id in members {
-    highest = max(highest, @nodes[id].amount.mul_high(@nodes[id].full_rate))
-  }
-
-  while highest >> shift > highest_estimate { shift += 1 }
-  prove every id in members { @nodes[id].amount.mul_high(@nodes[id].full_rate) <= highest }
-  prove every lower: u64 {
-    if lower <= highest { lower >> shift <= highest >> shift }
-  }
-
-  shift
-}
-
-inline fn RowScheduler.clear(edit self, row: Row) {
-  proved require @is_row(row) and @is_in_order_outside(row.department)
-  claim @out_of_order == no_department
-  claim every id, key in @keys {
-    key == if @is_member(id, row.department) { no_key } else { (old @keys)[id] }
-  }
-
-  spec keys = range_list(0, @keys.size)
-    .map(id => if @is_member(id, row.department) { no_key } else { @keys[id] })
-  spec node = @plan[row.department]
-  @blocks[row.start..row.end()].fill(rows.empty_block)
-  @keys = proof_only(keys)
-  @out_of_order = proof_only(no_department)
-  proof rows.empty_holds_none(node.blocks_in(@blocks), node.keys_in(keys), node.seat_mask)
-  proof close_row(old self, row.department, @blocks, keys, no_department)
-}
-
-fn RowScheduler.runnable_members(self, department: Id) -> List<Id> {
-  proved require @has_row(department)
-  claim @lists_runnable(result, department)
-
-  proof read_row(self, department)
-  row = @row(department)
-  var members = List<Id>()
-  for place in 0..row.size * block_size {
-    invariant members.size == place and every at, id in members {
-      @key_in(department, at) != no_key and id == @owner_of(@key_in(department, at), department)
-    }
-
-    key = @key_at(row, place)
-    if key == no_key { break }
-    members.push(row.member(key))
-  }
-
-  members
-}
-
-inline fn RowScheduler.key_at(self, row: Row, place: Size) -> Key {
-  proved require @is_row(row) and place < row.size * block_size
-  claim result == @key_in(row.department, place)
-
-  @blocks[row.start + place / block_size][place % block_size]
 }
 
 inline fn RowScheduler.row(self, department: Id) -> Row {
