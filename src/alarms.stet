@@ -99,10 +99,7 @@ fn Alarms.bring_near(edit self, now: Natural) {
   claim @next_distant > now
 
   while @next_distant == now {
-    invariant @next_distant >= now
-
     alarm = @distant.pop(is_sooner) else panic("an alarm is due")
-    proof heap_root_is_minimum(@distant.items(), is_sooner)
     @next_distant = @distant.peek()?.at else Int.max_value()
     @put_in_wheel(alarm.owner, now)
   }

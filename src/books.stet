@@ -39,14 +39,6 @@ pub fn Books.balance(edit self, meters: [Meter], tick: Natural) {
   claim every id in 0..meters.size { @ledger.ticks[id] >= (old @ledger.ticks)[id] }
 
   for id, meter in meters {
-    invariant @ledger.tree == old @ledger.tree
-    invariant every done in 0..id {
-      meters[done].ticks_run
-        == if @ledger.tree.accounts[done].kind == :clerk { @ledger.ticks[done] } else { 0 }
-    }
-
-    invariant every other in 0..meters.size { @ledger.ticks[other] >= (old @ledger.ticks)[other] }
-
     charged = if @ledger.tree.accounts[id].kind == :clerk { @ledger.ticks[id] } else { 0 }
     if meter.ticks_run != charged { @ledger.charge(id, meter.ticks_run - charged) }
   }

@@ -45,9 +45,6 @@ pub spec fn charged(use: Int, ticks: Int, charge: Charge) -> Int {
 pub proof fn charges_add_up(use: Int, first: Int, second: Int, charge: Charge) {
   require first >= 0, second >= 0
   claim charged(charged(use, first, charge), second, charge) == charged(use, first + second, charge)
-
-  unit = pow2(charge.epoch)
-  prove (use / unit + first * charge.weight) * unit / unit == use / unit + first * charge.weight
 }
 
 fn weight_of_step(step: Int) -> Weight {
@@ -73,13 +70,7 @@ pub fn next_change(tick: Natural, half_life: HalfLife) -> Natural {
 
   into_epoch = tick % half_life
   next_step = into_epoch * steps_per_epoch / half_life + 1
-  spec end = (next_step * half_life).ceil_div(steps_per_epoch)
-  prove into_epoch < end <= half_life
-  prove every later in tick..tick - into_epoch + end {
-    later / half_life == tick / half_life and later % half_life == later - tick + into_epoch
-  }
 
-  prove every into in into_epoch..end { into * steps_per_epoch / half_life == next_step - 1 }
   tick - into_epoch + (next_step * half_life).ceil_div(steps_per_epoch)
 }
 

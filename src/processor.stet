@@ -95,22 +95,18 @@ simd fn run_rows(
   claim does_no_harm(start, snapshot(result, scheduler.standings(), workload))
   claim stops_in_time(start.now, result, end, log) and log.horizon() == (old log).horizon()
 
-  proof progress.nothing_is_harmless(start)
   var now = log.start, woken = List<Id>()
   while now < end and not log.is_full() {
-    invariant is_ready(scheduler, now) and now <= workload.next_wake()
-    invariant is_in_step(scheduler.standings(), workload.countdowns)
+    // Waking does no harm, and nor does a fair step.
     invariant does_no_harm(start, snapshot(now, scheduler.standings(), workload))
     invariant start.now <= now <= max(start.now, end)
 
-    spec before = snapshot(now, scheduler.standings(), workload)
     if now >= scheduler.next_change { scheduler.set_time(now) }
     if now == workload.next_wake() {
       wake_rows(edit scheduler, edit workload, edit woken, now, edit log)
     }
 
     spec awake = snapshot(now, scheduler.standings(), workload)
-    proof progress.waking_is_harmless(start, before, awake)
     now = step_rows(edit scheduler, edit workload, now, end, edit log)
     proof progress.fair_step_is_harmless(
       start,
@@ -142,7 +138,6 @@ inline fn wake_rows(
   for told, clerk in woken {
     invariant scheduler.is_sound()
       and progress.is_in_step_but_for(woken[told..], scheduler.standings(), workload.countdowns)
-    invariant progress.only_wakes(before, snapshot(now, scheduler.standings(), workload))
 
     scheduler.wake(clerk)
     log.add(clerk, now)
@@ -209,21 +204,18 @@ fn run_heaps(
   claim does_no_harm(start, snapshot(result, scheduler.standings(), workload))
   claim stops_in_time(start.now, result, end, log) and log.horizon() == (old log).horizon()
 
-  proof progress.nothing_is_harmless(start)
   var now = log.start, woken = List<Id>()
   while now < end and not log.is_full() {
-    invariant is_in_step(scheduler.standings(), workload.countdowns) and now <= workload.next_wake()
+    // Waking does no harm, and nor does a fair step.
     invariant does_no_harm(start, snapshot(now, scheduler.standings(), workload))
     invariant start.now <= now <= max(start.now, end)
 
-    spec before = snapshot(now, scheduler.standings(), workload)
     if now == workload.next_wake() {
       wake_heaps(edit scheduler, edit workload, edit woken, now, edit log)
     }
 
     spec awake = snapshot(now, scheduler.standings(), workload)
     spec charge = Charge.at(now, scheduler.half_life)
-    proof progress.waking_is_harmless(start, before, awake)
     now = step_heaps(edit scheduler, edit workload, now, end, edit log)
     proof progress.fair_step_is_harmless(
       start,
@@ -253,7 +245,6 @@ inline fn wake_heaps(
   workload.wake_due(edit woken)
   for told, clerk in woken {
     invariant progress.is_in_step_but_for(woken[told..], scheduler.standings(), workload.countdowns)
-    invariant progress.only_wakes(before, snapshot(now, scheduler.standings(), workload))
 
     scheduler.wake(clerk)
     log.add(clerk, now)

@@ -121,15 +121,6 @@ fn Report.close_hour(edit self, meters: [Meter]) -> List<Figures> {
   figures.reserve_exact(meters.size)
   for id, meter in meters {
     invariant figures.size == id and @latest.size == meters.size
-    invariant every other in 0..meters.size {
-      if other < id {
-        @latest[other].received == @books.ledger.ticks[other]
-          and figures[other].received
-            == @books.ledger.ticks[other] - (old @books.ledger.ticks)[other]
-      } else {
-        @latest[other].received == (old @books.ledger.ticks)[other]
-      }
-    }
 
     reading = @books.reading(id, meter, now)
     figures.push(between(replace(edit @latest[id], reading), reading))

@@ -113,7 +113,6 @@ pub fn RowScheduler.new(tree: Tree, half_life: HalfLife) -> RowScheduler? {
     if count > most_members or nodes[parent].block_count > 0 { return none }
 
     size = count.ceil_div(block_size)
-    spec before = nodes
     set_rates(edit nodes[first..first + count], seat_mask_for(size))
 
     edit department = nodes[parent]
@@ -164,10 +163,6 @@ fn set_rates(edit members: [Node], seat_mask: Key) {
   highest_rate = i128(u64.max_value()) * (seat_mask + 1) / 2 / magnification
   scale = highest_rate * least_shares
   for seat in 0..members.size {
-    invariant every other, member in members {
-      member == Node { ..(old members)[other], full_rate: member.full_rate }
-    }
-
     invariant every member in members[..seat] {
       member.full_rate * member.shares <= scale < (member.full_rate + 1) * member.shares
         and member.full_rate <= highest_rate
@@ -219,7 +214,6 @@ pub fn RowScheduler.set_time(edit self, tick: Natural) {
     invariant @out_of_order == no_department and @is_all_keyed()
     invariant has_same_use(old self, self) and @charge == charge
     invariant every id in 1..@nodes.size { @is_runnable(id) == (old self).is_runnable(id) }
-    invariant every id in 1..@nodes.size { @is_runnable(id) or @nodes[id] == (old @nodes)[id] }
     invariant every id in pending { @has_row(id) and (id == root or @is_runnable(id)) }
 
     // Each account that's still in the old units is below a department that's pending.

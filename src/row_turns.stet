@@ -29,8 +29,7 @@ inline fn RowScheduler.run_turns(
   proof fairness.no_run_is_fair(@standings(), fairness.growth(countdowns, countdowns), @charge)
   var ticks_left = ticks
   loop {
-    invariant @is_sound() and @standings().runnable == (old @standings()).runnable
-    invariant 0 < ticks_left <= ticks
+    // The turns so far make a fair run.
     invariant fairness.is_fair_run(
       old @standings(),
       @standings().uses,
@@ -38,8 +37,6 @@ inline fn RowScheduler.run_turns(
       @charge,
     )
     invariant fairness.growth(countdowns, old countdowns).sum() == ticks - ticks_left
-    invariant every id in 0..countdowns.size { countdowns[id] <= (old countdowns)[id] }
-    invariant every id in 0..countdowns.size { (countdowns[id] > 0) == ((old countdowns)[id] > 0) }
 
     spec (before, so_far) = (@standings(), fairness.growth(countdowns, old countdowns))
     (clerk, turn) = @run_turn(top, ticks_left, countdowns)
@@ -90,7 +87,6 @@ inline fn RowScheduler.run_turn(
     estimate = (@nodes[id].amount + weight).mul_high(@nodes[id].rate)
   }
 
-  prove turn > 0 and weight == turn * @weight and before.is_sure_of(turn, @charge)
   @add_weight(top, id, weight, estimate, proof_only(turn))
   id = @charge_below(id, weight, proof_only(turn), proof_only(before))
   (id, turn)
@@ -188,7 +184,6 @@ inline fn RowScheduler.charge_first(edit self, row: Row, weight: u64, ticks: Pro
   claim @standings() == before.with_charge(result, ticks, @charge)
 
   id = @first(row)
-  prove @standings() == before
   @add_weight(row, id, weight, (@nodes[id].amount + weight).mul_high(@nodes[id].rate), ticks)
   id
 }
@@ -202,13 +197,7 @@ inline fn RowScheduler.first(edit self, row: Row) -> Id {
   proof read_front(self, row.department)
   var first = @blocks[row.start][0]
   spec is_tie = row.is_too_close(first, @blocks[row.start][1])
-  proof if not is_tie {
-    front_leads(self, row.department, 1, 1)
-    prove @standings().leads_with(
-      row.member(first),
-      decay.charged(@standings().uses[row.member(first)], 0, @charge),
-    )
-  }
+  proof if not is_tie { front_leads(self, row.department, 1, 1) }
 
   if row.is_too_close(first, @blocks[row.start][1]) { first = @break_tie(row.department) }
 

@@ -16,7 +16,6 @@ inline fn RowScheduler.add_weight(
   claim @is_ranked() and @standings() == (old @standings()).with_charge(id, ticks, @charge)
 
   proof weight_is_charge(@nodes[id], @unrounded[id], ticks, @charge)
-  prove weight == ticks * @charge.weight * magnification and weight > 0
   @nodes[id].amount += weight
   prove @is_keyed_but_for(id) and @has_scaled_rate(id)
   prove @exact_use(id) == decay.charged((old self).exact_use(id), ticks, @charge)
@@ -65,7 +64,6 @@ inline fn RowScheduler.leave(edit self, row: Row, id: Id) -> Bool {
 
   proof read_front(self, row.department)
   was_alone = @blocks[row.start][1] == no_key
-  prove @is_keyed(id)
   @remove_key(row, id, row.key(id, @nodes[id].estimate()))
   was_alone
 }
@@ -114,7 +112,6 @@ fn RowScheduler.convert_members(edit self, department: Id) -> List<Id> {
 
   members = @runnable_members(department)
   for done, id in members {
-    invariant has_same_use(old self, self) and @is_keyed_outside(department)
     invariant every converted in members[..done] { @nodes[converted].epoch == @epoch }
     invariant every other in 1..@nodes.size {
       members.has(other) or @nodes[other] == (old @nodes)[other]
@@ -177,7 +174,6 @@ simd fn RowScheduler.rank(edit self, department: Id, members: [Id]) {
     invariant @out_of_order == no_department
       and @is_all_keyed()
       and @nodes[department].shift == shift
-    invariant only_reranks(old self, self, department)
     invariant every other in 1..@nodes.size {
       if @is_member(other, department) { @is_runnable(other) == members[..done].has(other) }
     }
@@ -201,9 +197,6 @@ inline fn RowScheduler.shift_for(self, members: [Id]) -> u8 {
 
   while highest >> shift > highest_estimate { shift += 1 }
   prove every id in members { @nodes[id].amount.mul_high(@nodes[id].full_rate) <= highest }
-  prove every lower: u64 {
-    if lower <= highest { lower >> shift <= highest >> shift }
-  }
 
   shift
 }

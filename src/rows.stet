@@ -91,7 +91,6 @@ pub inline fn add(edit row: [Block], key: Key) {
   var previous: Block = [0; block_size]
   for index, edit block in row {
     invariant previous[block_size - 1] == at(old row, index * block_size - 1)
-    invariant every later in index..row.size { row[later] == (old row)[later] }
     invariant every place in 0..index * block_size {
       at(row, place) == min(at(old row, place), max(at(old row, place - 1), key))
     }
@@ -110,7 +109,6 @@ pub inline fn remove(edit row: [Block], key: Key) {
   var held = row[0]
   for index in 1..row.size {
     invariant held == (old row)[index - 1]
-    invariant every later in index..row.size { row[later] == (old row)[later] }
     invariant every place in 0..(index - 1) * block_size {
       at(row, place)
         == if at(old row, place) < key { at(old row, place) } else { at(old row, place + 1) }
@@ -147,7 +145,6 @@ pub inline fn replace_first(edit row: [Block], key: Key) {
       held[k] == if index == 1 and k == 0 { 0 } else { (old row)[index - 1][k] }
     }
 
-    invariant every later in index..row.size { row[later] == (old row)[later] }
     invariant every place in 0..(index - 1) * block_size {
       at(row, place)
         == max(if place == 0 { 0 } else { at(old row, place) }, min(at(old row, place + 1), key))

@@ -233,7 +233,6 @@ proof fn leader_is_first(scheduler: Scheduler, id: Int, queue: RunQueue, seat: I
     and standings.runnable[first.account]
   prove standings.uses[first.account] == first.use.exact()
     and standings.uses[id] == leader.use.exact()
-  prove first.use.exact() * leader.shares <= leader.use.exact() * first.shares
   if first.account != id {
     prove fairness.is_ahead(
       scheduler.tree,

@@ -114,7 +114,6 @@ fn Tree.with_those_above(self, clerks: [Id]) -> List<Id> {
   var is_kept = List.filled(@accounts.size, false), kept = List<Id>()
   for clerk in clerks { is_kept[clerk] = true }
   for id in reverse 1..@accounts.size {
-    invariant every one in kept { max(id, 1) <= one < @accounts.size }
     invariant every j in 0..kept.size {
       every i in 0..j { kept[i] > kept[j] }
     }

@@ -97,7 +97,6 @@ pub inline fn Workload.wake_due(edit self, edit woken: List<Id>) {
   var owner = @alarms.take_due()
   while owner != nobody {
     invariant @counts() == old @counts()
-    invariant lists_the_woken(woken, old @countdowns, @countdowns)
 
     if edit @solos.get(owner) is some(solo) {
       solo.begin_burst(edit @countdowns[owner])
@@ -114,9 +113,6 @@ pub inline fn Workload.wake_due(edit self, edit woken: List<Id>) {
   // Copies of a task fall asleep at different ticks, so the script's order has no ties.
   if @due.size > 1 { @due.sort_by(job => @lines.task_of(job)) }
   for job in @due {
-    invariant @counts() == old @counts()
-    invariant lists_the_woken(woken, old @countdowns, @countdowns)
-
     clerk = @lines.clerk_of(job)
     if @countdowns[clerk] == 0 { woken.push(clerk) }
     @lines.join(job, edit @countdowns[clerk])

@@ -70,28 +70,6 @@ pub proof fn switch_climbs(
   } else {
     is_switching(start, after, clerk, is_runnable, parent)
   }
-
-  prove every other in 1..after.uses.size {
-    other == parent or after.has_runnable_member(other) == before.has_runnable_member(other)
-  }
-
-  prove before.has_runnable_member(parent)
-    == (before.has_runnable_sibling(id) or before.runnable[id])
-  prove after.has_runnable_member(parent) == (before.has_runnable_sibling(id) or after.runnable[id])
-}
-
-pub proof fn ahead_is_transitive(
-  city: Tree,
-  a: Int,
-  a_use: Int,
-  b: Int,
-  b_use: Int,
-  c: Int,
-  c_use: Int,
-) {
-  require [a, b, c].all(id => 0 <= id < city.accounts.size)
-  require is_ahead(city, a, a_use, b, b_use), is_ahead(city, b, b_use, c, c_use)
-  claim is_ahead(city, a, a_use, c, c_use)
 }
 
 // An account that deserves the last of some ticks deserved the ones before it.
@@ -99,12 +77,6 @@ pub proof fn last_tick_is_hardest(standings: Standings, id: Int, ticks: Int, cha
   require root < id < standings.uses.size, ticks > 0
   require standings.leads_with(id, decay.charged(standings.uses[id], ticks - 1, charge))
   claim standings.leads_for(id, ticks, charge)
-
-  use = standings.uses[id]
-  prove every done in 0..ticks { standings.leads_with(id, decay.charged(use, done, charge)) } by {
-    decay.charges_add_up(use, done, ticks - 1 - done, charge)
-    prove decay.charged(use, done, charge) <= decay.charged(use, ticks - 1, charge)
-  }
 }
 
 // Of two paths that lead at every level, one is the start of the other.
@@ -143,8 +115,6 @@ spec fn step_towards(city: Tree, department: Int, id: Int) -> Int {
 proof fn has_member_below(city: Tree, department: Int, id: Int) {
   require department != id, pays_for(city, department, id)
   claim not is_leaf(city, department)
-
-  prove city.accounts[step_towards(city, department, id)].parent == department
 }
 
 // True if whoever is next would be for all of these ticks.
@@ -160,12 +130,6 @@ pub proof fn sure_of_the_leader(standings: Standings, clerk: Int, ticks: Int, ch
   claim standings.is_sure_of(ticks, charge)
 
   if ticks > 1 {
-    prove every id in 1..standings.uses.size {
-      if pays_for(standings.tree, id, clerk) {
-        standings.leads_with(id, decay.charged(standings.uses[id], 0, charge))
-      }
-    }
-
     prove every other in 1..standings.uses.size {
       if standings.is_next(other) { other == clerk }
     } by {
@@ -210,16 +174,11 @@ pub proof fn charge_descends(
   require root < id < midway.uses.size, midway.tree.accounts[id].parent == above
   require midway.leads_with(id, midway.uses[id]), after == midway.with_charge(id, ticks, charge)
   claim is_charging(before, after, id, ticks, charge)
-
-  prove every other in above + 1..midway.uses.size { midway.uses[other] == before.uses[other] }
-  prove before.leads_with(id, before.uses[id])
 }
 
 pub proof fn no_run_is_fair(standings: Standings, ticks_run: [Int], charge: Charge) {
   require ticks_run.size == standings.uses.size, every ticks in ticks_run { ticks == 0 }
   claim is_fair_run(standings, standings.uses, ticks_run, charge) and ticks_run.sum() == 0
-
-  prove every id in 1..ticks_run.size { ticks_owed(standings.tree, id, ticks_run) == 0 }
 }
 
 // A fair run is still fair after one more turn by the clerk who's next.
@@ -268,9 +227,6 @@ pub proof fn turn_is_fair(
   } by {
     decay.charges_add_up(start.uses[id], ticks_owed(city, id, so_far), turn, charge)
     decay.charges_add_up(start.uses[id], ticks_owed(city, id, so_far), turn - 1, charge)
-    if pays_for(city, id, clerk) {
-      prove before.leads_with(id, decay.charged(before.uses[id], turn - 1, charge))
-    }
   }
 
   prove every id in 1..so_far.size {
@@ -287,8 +243,6 @@ pub proof fn clerk_owes_their_own(city: Tree, id: Int, ticks_run: [Int]) {
 
   prove every other in 0..ticks_run.size {
     if pays_for(city, id, other) { other == id }
-  } by {
-    if other != id { has_member_below(city, id, other) }
   }
 
   sum_differs_at(

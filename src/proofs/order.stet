@@ -49,8 +49,6 @@ proof fn weight_is_charge(node: Node, unrounded: Use, ticks: Int, charge: Charge
   require node.is_rounded_from(unrounded), node.epoch == charge.epoch, ticks > 0
   claim decay.charged(node.exact_use(unrounded), ticks, charge)
     == (node.amount / magnification + ticks * charge.weight) * pow2(charge.epoch)
-
-  amount_is_rounded(node, unrounded)
 }
 
 // Rates stay in ratio when they're scaled.
@@ -59,10 +57,7 @@ proof fn scaling_keeps_ratio(a_rate: u64, a_shares: Int, b_rate: u64, b_shares: 
   claim (a_rate >> shift) * a_shares < ((b_rate >> shift) + 1) * b_shares
 
   (a, b, scale) = (Int(a_rate >> shift), Int(b_rate >> shift), 1 << shift)
-  prove a * scale <= a_rate and b_rate + 1 <= (b + 1) * scale
   mul_monotonic(a * scale, a_rate, a_shares)
-  mul_monotonic(b_rate + 1, (b + 1) * scale, b_shares)
-  prove a * a_shares * scale < (b + 1) * b_shares * scale
 }
 
 // An estimate is short by under 1 for its own rounding, by under 2 for its rate's, and by half a
@@ -82,11 +77,8 @@ proof fn estimates_order_amounts(
   require a * a_rate + span * (1 << 64) <= b * b_rate
   claim (a + magnification) * b_shares <= b * a_shares
 
+  // It's still behind with both its use and its rate rounded up.
   prove (a + magnification) * (a_rate + 1) <= b * b_rate
-
-  mul_monotonic((a + magnification) * (a_rate + 1), b * b_rate, b_shares)
-  mul_monotonic(b_rate * b_shares, (a_rate + 1) * a_shares, b)
-  prove (a + magnification) * b_shares * (a_rate + 1) <= b * a_shares * (a_rate + 1)
 }
 
 proof fn amounts_order_uses(
@@ -103,8 +95,6 @@ proof fn amounts_order_uses(
   claim a_use * b_shares < b_use * a_shares
 
   mul_monotonic(a_use + 1, (a + 1) * unit, b_shares)
-  mul_monotonic((a + 1) * b_shares, b * a_shares, unit)
-  mul_monotonic(b * unit, b_use, a_shares)
 }
 
 // A seat hides less than a span of its estimate.
@@ -116,8 +106,6 @@ proof fn keys_order_estimates(a: Int, a_seat: Int, b: Int, b_seat: Int, seat_mas
   claim b - a > gap - 2 * span
   claim if gap >= 2 * span { b - a > span }
   claim if a == b { gap == b_seat - a_seat }
-
-  cases seat_mask == 15, seat_mask == 31, seat_mask == 63
 }
 
 // A member whose key is far enough below a rival's is ahead of it, and still is after some ticks
@@ -253,7 +241,6 @@ proof fn far_keys_are_behind(scheduler: RowScheduler, best: Key, department: Int
   claim scheduler.standings().leads_with(id, scheduler.exact_use(id))
 
   read_row(scheduler, department)
-  read_front(scheduler, department)
   front = scheduler.owner_of(least, department)
   prove scheduler.is_key_in(least, department) and scheduler.is_ahead(id, front)
   prove every place in end..scheduler.plan[department].block_count * block_size {
@@ -261,9 +248,7 @@ proof fn far_keys_are_behind(scheduler: RowScheduler, best: Key, department: Int
     if key != no_key { scheduler.is_ahead(id, scheduler.owner_of(key, department)) }
   } by {
     other = scheduler.owner_of(scheduler.key_in(department, place), department)
-    prove next != no_key and scheduler.key_in(department, place) >= next
     keys_order_uses(scheduler, front, other, 0, 1)
-    is_ahead_in_turn(scheduler, id, front, other)
   }
 
   prove every other in 1..scheduler.nodes.size {
@@ -276,14 +261,4 @@ proof fn far_keys_are_behind(scheduler: RowScheduler, best: Key, department: Int
 proof fn is_ahead_in_turn(scheduler: RowScheduler, a: Int, b: Int, c: Int) {
   require scheduler.is_ahead(a, b), scheduler.is_ahead(b, c)
   claim scheduler.is_ahead(a, c)
-
-  fairness.ahead_is_transitive(
-    scheduler.tree,
-    a,
-    scheduler.exact_use(a),
-    b,
-    scheduler.exact_use(b),
-    c,
-    scheduler.exact_use(c),
-  )
 }

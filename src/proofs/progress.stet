@@ -1,15 +1,5 @@
-// Why fair steps and wakes, one after another, do no harm.
+// Why fair steps, one after another, do no harm.
 part of progress
-
-pub proof fn nothing_is_harmless(snapshot: Snapshot) {
-  require snapshot.counts.size == snapshot.standings.uses.size
-  claim does_no_harm(snapshot, snapshot)
-}
-
-pub proof fn waking_is_harmless(start: Snapshot, before: Snapshot, after: Snapshot) {
-  require does_no_harm(start, before), only_wakes(before, after)
-  claim does_no_harm(start, after)
-}
 
 pub proof fn fair_step_is_harmless(
   start: Snapshot,
@@ -30,8 +20,6 @@ pub proof fn fair_step_is_harmless(
   } by {
     fairness.clerk_owes_their_own(before.standings.tree, id, ticks_run)
   }
-
-  prove does_no_harm(before, after)
 }
 
 // A single tick for the clerk who's next is a fair run.

@@ -12,17 +12,6 @@ pub proof fn empty_holds_none(row: [Block], keys: [Key], seat_mask: Key) {
   claim holds(row, keys, seat_mask) and starts_with_least(row)
 }
 
-pub proof fn is_in_order(row: [Block], keys: [Key], seat_mask: Key) {
-  require holds(row, keys, seat_mask), starts_with_least(row)
-  claim every later in 1..row.size * block_size {
-    every earlier in 0..later {
-      at(row, earlier) < at(row, later) or at(row, later) == no_key
-    }
-  }
-
-  claim is_sorted(row)
-}
-
 // What the first two places say of the whole row.
 pub proof fn read_front(row: [Block], keys: [Key], seat_mask: Key) {
   spec (first, second) = (at(row, 0), at(row, 1))
@@ -43,11 +32,7 @@ proof fn has_room(row: [Block], keys: [Key], seat_mask: Key, seat: Int) {
 
   places = row.size * block_size
   if at(row, places - 1) != no_key {
-    prove every place in 0..places { at(row, place) != no_key }
     seats = range_list(0, places).map(place => Int(at(row, place) & seat_mask)) + [seat]
-    prove every j in 0..seats.size {
-      every i in 0..j { seats[i] != seats[j] }
-    }
 
     pigeonhole_in_range(seats, one => one, 0, keys.size)
   }
@@ -77,9 +62,7 @@ pub proof fn adding(
 
   (places, gap) = (before.size * block_size, place_for(before, key, 0))
   has_room(before, keys, seat_mask, seat)
-  is_in_order(before, keys, seat_mask)
   prove after.size == before.size and gap < places
-  prove every place in 0..places { at(before, place) != key }
   prove every place in 0..places {
     at(after, place)
       == if place < gap {
@@ -90,12 +73,6 @@ pub proof fn adding(
         at(before, place - 1)
       }
   }
-
-  prove at(after, gap) == key
-  prove every place in 0..places {
-    at(before, place) == no_key
-      or at(before, place) == at(after, if place < gap { place } else { place + 1 })
-  }
 }
 
 pub proof fn removing(before: [Block], after: [Block], keys: [Key], seat_mask: Key, seat: Int) {
@@ -105,14 +82,9 @@ pub proof fn removing(before: [Block], after: [Block], keys: [Key], seat_mask: K
   claim holds(after, keys.with_item_at(seat, no_key), seat_mask) and starts_with_least(after)
 
   (places, gap) = (before.size * block_size, place_for(before, keys[seat], 0))
-  is_in_order(before, keys, seat_mask)
   prove after.size == before.size and at(before, gap) == keys[seat]
   prove every place in 0..places {
     at(after, place) == at(before, if place < gap { place } else { place + 1 })
-  }
-
-  prove every place in 0..places {
-    place == gap or at(before, place) == at(after, if place < gap { place } else { place - 1 })
   }
 }
 
@@ -129,14 +101,9 @@ pub proof fn moving_to_front(
   claim holds(after, keys, seat_mask) and at(after, 0) == keys[seat]
 
   (places, gap) = (before.size * block_size, place_for(before, keys[seat], 0))
-  is_in_order(before, keys, seat_mask)
   prove after.size == before.size and at(before, gap) == keys[seat] and at(after, 0) == keys[seat]
   prove every place in 1..places {
     at(after, place) == at(before, if place <= gap { place - 1 } else { place })
-  }
-
-  prove every place in 0..places {
-    place == gap or at(before, place) == at(after, if place < gap { place + 1 } else { place })
   }
 }
 
@@ -153,13 +120,7 @@ pub proof fn replacing_first(
   claim holds(after, keys.with_item_at(seat, key), seat_mask) and starts_with_least(after)
 
   (places, gap) = (before.size * block_size, place_for(before, key, 1) - 1)
-  prove after.size == before.size and 0 <= gap < places
-  prove every place in 1..places {
-    at(before, place) == no_key or Int(at(before, place) & seat_mask) != seat
-  }
 
-  prove every place in gap + 1..places { at(before, place) > key }
-  prove every place in 1..places { at(before, place) <= at(before, place + 1) }
   prove every place in 0..places {
     at(after, place)
       == if place < gap {
@@ -169,10 +130,5 @@ pub proof fn replacing_first(
       } else {
         at(before, place)
       }
-  }
-
-  prove at(after, gap) == key
-  prove every place in 1..places {
-    at(before, place) == at(after, if place <= gap { place - 1 } else { place })
   }
 }

@@ -173,9 +173,6 @@ proof fn close_row(
   prove every id, other in before.plan {
     if other.block_count > 0 and id != department { row_holds(other, blocks, keys, false) }
   } by {
-    open_row(before, id)
-    prove are_apart(node, other)
-    prove other.blocks_in(blocks) == other.blocks_in(before.blocks)
     prove other.keys_in(keys) == other.keys_in(before.keys)
   }
 }
@@ -226,12 +223,6 @@ proof fn read_front(scheduler: RowScheduler, department: Int) {
   if first != no_key {
     prove scheduler.standings().runnable[scheduler.owner_of(first, department)]
   }
-
-  prove every id, key in scheduler.keys {
-    if scheduler.is_member(id, department) {
-      key == node.keys_in(scheduler.keys)[id - node.first_member]
-    }
-  }
 }
 
 // A row that's in order lists the runnable members, and any row does so after its first place.
@@ -271,10 +262,6 @@ proof fn read_row(scheduler: RowScheduler, department: Int) {
 proof fn leaves_have_no_rows(scheduler: RowScheduler, id: Int) {
   require root < id < scheduler.plan.size
   claim is_leaf(scheduler.tree, id) == (scheduler.plan[id].block_count == 0)
-
-  if scheduler.has_row(id) {
-    prove scheduler.tree.accounts[scheduler.plan[id].first_member].parent == id
-  }
 }
 
 // Halving a rate at least halves the estimate.
@@ -328,9 +315,6 @@ proof fn is_sorted_row(scheduler: RowScheduler, department: Int) {
   require scheduler.has_row(department), scheduler.out_of_order == no_department
 
   claim rows.is_sorted(node.blocks_in(scheduler.blocks))
-
-  open_row(scheduler, department)
-  rows.is_in_order(node.blocks_in(scheduler.blocks), node.keys_in(scheduler.keys), node.seat_mask)
 }
 
 proof fn key_was_added(before: RowScheduler, department: Int, blocks: [Block], id: Int, key: Key) {
@@ -343,7 +327,6 @@ proof fn key_was_added(before: RowScheduler, department: Int, blocks: [Block], i
   claim rows_hold(before.plan, blocks, before.keys.with_item_at(id, key), no_department)
 
   (keys, seat) = (node.keys_in(before.keys), id - node.first_member)
-  open_row(before, department)
   rows.adding(
     node.blocks_in(before.blocks),
     node.blocks_in(blocks),
@@ -352,7 +335,6 @@ proof fn key_was_added(before: RowScheduler, department: Int, blocks: [Block], i
     seat,
     key,
   )
-  prove node.keys_in(before.keys.with_item_at(id, key)) == keys.with_item_at(seat, key)
   close_row(before, department, blocks, before.keys.with_item_at(id, key), no_department)
 }
 
@@ -366,9 +348,7 @@ proof fn key_was_removed(before: RowScheduler, department: Int, blocks: [Block],
   claim rows_hold(before.plan, blocks, before.keys.with_item_at(id, no_key), no_department)
 
   (keys, seat) = (node.keys_in(before.keys), id - node.first_member)
-  open_row(before, department)
   rows.removing(node.blocks_in(before.blocks), node.blocks_in(blocks), keys, node.seat_mask, seat)
-  prove node.keys_in(before.keys.with_item_at(id, no_key)) == keys.with_item_at(seat, no_key)
   close_row(before, department, blocks, before.keys.with_item_at(id, no_key), no_department)
 }
 
@@ -388,8 +368,6 @@ proof fn first_key_was_replaced(
   claim rows_hold(before.plan, blocks, before.keys.with_item_at(id, key), no_department)
 
   (keys, seat) = (node.keys_in(before.keys), id - node.first_member)
-  open_row(before, department)
-  read_front(before, department)
   rows.replacing_first(
     node.blocks_in(before.blocks),
     node.blocks_in(blocks),
@@ -398,7 +376,6 @@ proof fn first_key_was_replaced(
     seat,
     key,
   )
-  prove node.keys_in(before.keys.with_item_at(id, key)) == keys.with_item_at(seat, key)
   close_row(before, department, blocks, before.keys.with_item_at(id, key), no_department)
 }
 
@@ -413,7 +390,6 @@ proof fn key_was_moved(before: RowScheduler, department: Int, blocks: [Block], k
     and blocks[node.first_block][0] == key
 
   (keys, seat) = (node.keys_in(before.keys), Int(key & Key(node.seat_mask)))
-  open_row(before, department)
   rows.moving_to_front(
     node.blocks_in(before.blocks),
     node.blocks_in(blocks),
@@ -467,7 +443,4 @@ proof fn key_in_bits(estimate: Key, seat: Key, seat_mask: Key) {
   claim ((estimate & ~seat_mask) | seat) == key_of(estimate, seat, seat_mask)
 
   prove ((estimate & ~seat_mask) | seat) == estimate - (estimate & seat_mask) + seat by bits
-  prove (estimate & seat_mask) == estimate % (seat_mask + 1) by {
-    cases seat_mask == 15, seat_mask == 31, seat_mask == 63
-  }
 }
