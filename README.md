@@ -93,27 +93,47 @@ After changing the busiest code, take it again with `stet build --profile`, on t
 scripts that use the heaps.
 
 ## What's proved, and what's tested
-Proved, for calls that return:
-- A department's charged ticks always equal the sum of its members', at every level. A charge adds
-  its ticks to its clerk, and none to any other clerk, and lowers nobody's (src/ledger.stet).
-  Counting the ticks to charge is only tested.
+The proofs cover the calls that return. Those about scheduling hold of both the rows and the heaps,
+and their rules are written out in src/fairness.stet and src/progress.stet.
 
-Proved of the heaps, but only tested of the rows, which most scripts use:
-- A department's queue always offers a runnable member if it has one, and no runnable sibling has
-  less remembered use per share. So with equal shares, the one with less use goes first. Charging
-  that member changes no other (src/run_queue.stet).
-- Nothing that the scheduler does when a clerk runs, stops or starts again lowers any account's
-  remembered use (src/scheduler.stet). Only time fades it.
+### Proved
+- **Less use goes first.** Each busy tick goes to the runnable member with the least remembered use
+  per share, at every level, and a tie goes to the one declared first. So with equal shares, the one
+  with less use goes first. That leaves just one choice, and it doesn't depend on how many tasks
+  anyone has. For the rows it covers the 32-bit keys, and each tick of a long turn.
+- **Each busy tick is charged once, to the clerk who ran.** It's added to that clerk's count, and to
+  the use of the clerk and the departments above, and to nobody else's.
+- **Nothing erases a charge.** Starting or ending a task changes nobody's count of ticks, and
+  nobody's use. Running never lowers either. Only time fades use.
+- **The processor never idles while a clerk has a task ready.** A department is runnable just when
+  one of its members is, and a clerk just when the workload has ticks for them to run.
+- **Departments add up.** In the figures for each hour and for the whole run, a department has
+  received the sum of its members' ticks, at every level. A clerk's figure for an hour is what their
+  count grew by, and the busy ticks are the sum of those (src/ledger.stet, src/report.stet).
+- Leaving out the accounts with no task keeps every clerk who has one, with the same shares,
+  departments and order (`Tree.pruned_to`).
+- On the rows, the end of a half-life changes no idle account's amount or rate.
 
-Only tested, on generated trees and tasks, against a slow and eager model (src/model.tests) and
-against the plain program that this one was tuned from (src/plain.tests):
-- That the rows choose and charge just as the heaps do, and that whole reports are the plain
-  program's, byte for byte. test/week.sh checks the week's too.
-- That each scheduler goes down to the right clerk and charges the right accounts, that an account
-  is runnable just when it has work, and that the processor never idles while there is any.
-- That splitting work into more tasks changes nobody's time.
-- That use fades at the set rate, to within 0.1%.
-- Entitlements, the timing of tasks, reading scripts, and the printed report.
-- That idle accounts don't slow the ticks, and that the largest numbers fit (test/scale.sh).
+### Where the proofs stop
+These are only tested, on generated trees and tasks, against a slow and eager model
+(src/model.tests) and against the plain program that this one was tuned from (src/plain.tests).
+Whole reports have to be the plain program's, byte for byte, including those with a full row of 128
+and with 129 members. test/week.sh checks the week's too.
+- **When a task is ready:** that it starts and wakes on time, runs for as long as it asked, and
+  takes turns with its clerk's others. The proofs take the workload's word for who has work. So that
+  splitting work into more tasks changes nobody's time is only tested from end to end.
+- **What a tick weighs.** The proofs use `Charge.at` as the code does. That use then fades at the
+  set rate is tested to within 0.1%, and so is the remembered column.
+- **The way to the page:** that the processor and the books are given the script's tree and tasks,
+  that the counts are passed between the cores at each hour's end, and that each figure is printed
+  in the right row with the right digits. One test adds up the printed tables.
+- Entitlements, the log that they're worked out from, and reading scripts.
+- That idle accounts take no time, on the heaps (test/scale.sh) and on the rows (test/idle.sh), and
+  that the largest numbers fit (test/scale.sh).
 
-Indexes and overflow are checked at run time wherever the compiler hasn't ruled them out.
+### Checked at run time
+The proofs rely on these checks, which would stop the program with a panic:
+- Only an account with no members is woken, and only a clerk's count is posted to the ledger.
+- A clerk's only task doesn't wake while it's still running, and a line's plan has at least a tick.
+- A turn doesn't run past its clerk's countdown.
+- Indexes and overflow, wherever the compiler hasn't ruled them out.

@@ -1,5 +1,5 @@
 #!/bin/sh
-# Checks that idle accounts cost the rows nothing when a half-life ends. $PROGRAM is the built program.
+# Checks that idle accounts cost the rows nothing when a half-life ends, in the built $PROGRAM.
 set -eu
 
 # Four thousand clerks run once and then rest, while another runs a tick in every five seconds. No
