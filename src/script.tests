@@ -32,6 +32,11 @@ test "a mistake's line number counts blank lines and comments" {
   expect parse("# city\n\nhours") fails Invalid { line_number: 3, .. }
 }
 
+test "a comment ends at a carriage return" {
+  script = parse("{office}# the night shift\rtask parks/ann run 1m\r")
+  expect script.tasks == [Task { clerk: 2, run: 60 }]
+}
+
 test "bad settings are refused" {
   expect complaint("ticks 1s") == "'ticks' isn't tick, half-life, hours, department, clerk or task"
   expect complaint("half-life 1 h") == "expected half-life DURATION"
