@@ -1,4 +1,5 @@
 const office = "department parks 2\nclerk parks/ann 3\n"
+const line_endings: List<Text> = ["\n", "\r\n", "\r"]
 const everything = "tick 10ms\nhalf-life 5m # fades fast\n\nhours 3\n{office}  task parks/ann copies 4 at 1d run 2s sleep 1h repeat 5"
 
 fn complaint(text: Str) -> Text {
@@ -35,6 +36,32 @@ test "a mistake's line number counts blank lines and comments" {
 test "a comment ends at a carriage return" {
   script = parse("{office}# the night shift\rtask parks/ann run 1m\r")
   expect script.tasks == [Task { clerk: 2, run: 60 }]
+}
+
+test "each line is read and counted once, however it ends and whatever comments it has" (
+  layouts: List<(u8, u8)>,
+) {
+  var text: Text = office, runs = List<Int>()
+  for index, (style, ending) in layouts {
+    statement = "task parks/ann run {index + 1}s"
+    match style % 4 {
+      0 => text.add(statement)
+      1 => text.add("{statement} # {statement}")
+      2 => text.add("#{statement}")
+      else => text.add(" ")
+    }
+
+    if style % 4 < 2 { runs.push(index + 1) }
+    text.add(line_endings[Int(ending) % line_endings.size])
+  }
+
+  expect parse(text).tasks.map(task => Int(task.run)) == runs
+  _ = parse("{text}hours") catch invalid {
+    expect invalid.line_number == office.lines().size + layouts.size + 1
+    return
+  }
+
+  panic("the last line is a mistake")
 }
 
 test "bad settings are refused" {
