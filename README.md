@@ -42,7 +42,8 @@ task water/dev at 1h run 10m sleep 20m repeat 3
 
 A duration is a whole number of `ms`, `s`, `m`, `h` or `d`, up to 10000d, and has to be a whole
 number of ticks. Shares run from 1 to 1,000,000,000, and count only against an account's siblings.
-Those two limits keep the fixed-point numbers from overflowing.
+Those two limits keep the fixed-point numbers from overflowing. A line ends with LF, CR LF or CR,
+and `#` starts a comment.
 
 ## The report
 There's a table for each hour, and one for the whole run. In this one, Cleo's 500 tasks get about

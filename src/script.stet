@@ -49,11 +49,15 @@ pub fn Script.duration_text(self, ticks: Positive) -> Text {
 
 pub fn parse(text: Str) -> Script {
   var parser = Parser { tree: Tree.new() }, line_number = 0
-  for line in text.trim_prefix("\u{feff}").split('\n') {
-    line_number += 1
-    (statement, _comment) = line.cut('#')
-    parser.read_statement(statement.words().list()) catch mistake {
-      fail Invalid { line_number, message: mistake.message }
+
+  // A line ends with LF, CR LF or CR.
+  for up_to_lf in text.trim_prefix("\u{feff}").split('\n') {
+    for line in up_to_lf.trim_suffix("\r").split('\r') {
+      line_number += 1
+      (statement, _comment) = line.cut('#')
+      parser.read_statement(statement.words().list()) catch mistake {
+        fail Invalid { line_number, message: mistake.message }
+      }
     }
   }
 
