@@ -53,6 +53,12 @@ test "a table that's longer than a piece loses nothing" {
   expect table_of(city, figures, 100) == plain_table(city, figures, 100)
 }
 
+test "one long name doesn't make every account take more memory" {
+  names = List.filled_by(1000, n => "department d{n} 1")
+  city = script.parse("department {"x".repeat(10_000)} 1\n{names.join("\n")}").tree
+  expect Tables.new(city, List<Id?>.filled(city.accounts.size, none)).labels.size < 30_000
+}
+
 test "percentages that are at or near a tie round as `to_fixed` does" {
   for whole in [2000, 1600, 7] {
     for part in 0..=whole {
