@@ -59,6 +59,23 @@ test "one long name doesn't make every account take more memory" {
   expect Tables.new(city, List<Id?>.filled(city.accounts.size, none)).labels.size < 30_000
 }
 
+test "tables hold no more than the names, a few bytes for each row, and a piece to write" (
+  seed: u32,
+) {
+  var rng = random.new(seed)
+  names = List.filled_by(1 + rng.below(200), n => {
+    "{n}{["d", "é", "园"][rng.below(3)].repeat(rng.below(1 << rng.below(11)))}"
+  })
+
+  city = script.parse(names.map(name => "department {name} 1").join("\n")).tree
+  var tables = Tables.new(city, List<Id?>.filled(city.accounts.size, none)), longest_piece = 0
+  tables.add([Figures {}], 0, piece => { longest_piece = max(longest_piece, piece.size) })
+
+  expect tables.labels.size <= names.sum(name => name.size + 10)
+  longest_name = names.map(name => name.size).max() else panic("there's a name")
+  expect max(longest_piece, tables.unwritten.size) <= piece_bytes + 2 * longest_name + 100
+}
+
 test "percentages that are at or near a tie round as `to_fixed` does" {
   for whole in [2000, 1600, 7] {
     for part in 0..=whole {
