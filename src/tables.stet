@@ -12,9 +12,10 @@ const agreed_width = "agreed".size  // That's as wide as "100.0%".
 // What a table says of one account. `entitled` and `remembered` are in tenths of a tick.
 pub data Figures { received: Int = 0, entitled: Int = 0, remembered: Int = 0 }
 
-data Row { figures_at: u32?, label_end: Size }
+data Row { figures_at: u32?, label_end: Size, padding: Size }
 
-// A row's label is its account and agreed columns, which are the same in every table.
+// A row's label is its account and agreed columns, which are the same in every table. It's kept
+// without the padding between them, since one long name would make every label as long.
 pub type Tables { account_width: Size, labels: List<u8>, rows: List<Row>, unwritten: List<u8> }
 
 // Where each of the other columns ends, counting from the end of the label.
@@ -29,15 +30,16 @@ pub fn Tables.new(tree: Tree, figures_at: [Id?]) -> Tables {
 
   agreed = tree.agreed_fractions()
   var labels = List<u8>(), rows = List<Row>()
-  labels.reserve_exact(tree.accounts.size * (account_width + gap + agreed_width))
+  labels.reserve_exact(tree.accounts.sum(account => account.path.size + agreed_width))
   rows.reserve_exact(tree.accounts.size - 1)
   for id in tree.outline() {
     path = tree.accounts[id].path
     labels.extend(path)
-    labels.grow_by(account_width - unicode.display_width(path) + gap + agreed_width, ' ')
+    labels.grow_by(agreed_width, ' ')
     end = labels.size
     put_percentage(edit labels, end, percent_in_tenths(agreed[id]))
-    rows.push(Row { figures_at: figures_at[id].map(at => u32(at)), label_end: end })
+    padding = account_width - unicode.display_width(path) + gap
+    rows.push(Row { figures_at: figures_at[id].map(at => u32(at)), label_end: end, padding })
   }
 
   Tables { account_width, labels, rows, unwritten: [] }
@@ -54,7 +56,10 @@ pub fn Tables.add<E>(edit self, figures: [Figures], busy_ticks: Int, emit: fn([u
   var label_start: Size = 0
   for position in 0..@rows.size {
     row = @rows[position]
-    @unwritten.extend(@labels[label_start..row.label_end])
+    name_end = row.label_end - agreed_width
+    @unwritten.extend(@labels[label_start..name_end])
+    @unwritten.grow_by(row.padding, ' ')
+    @unwritten.extend(@labels[name_end..row.label_end])
     label_start = row.label_end
     start = @unwritten.size
     @unwritten.extend(idle)
