@@ -1,10 +1,26 @@
 #!/bin/sh
-# Checks that idle accounts cost the rows nothing when a half-life ends, in the built $PROGRAM.
+# Checks that idle accounts take no time, in the built $PROGRAM.
 set -eu
+
+# Prints the processor time that a script takes, in milliseconds, which other load hardly changes.
+# It has to be busy for this many ticks.
+time_script() (
+  timeout 120 "$PROGRAM" | grep '^Whole run' > total
+  grep -q "^Whole run: $1 busy" total || { echo "expected $1 busy, got $(cat total)" >&2; exit 1; }
+  times > used
+  awk -F '[ms ]+' 'NR == 2 { printf "%d\n", 1000 * (60 * $1 + $2) }' used
+)
+
+expect_about_as_fast() {
+  if [ "$2" -gt $((3 * $3 + 300)) ]; then
+    echo "$1: it took $2 ms with them, and $3 ms without"
+    exit 1
+  fi
+}
 
 # Four thousand clerks run once and then rest, while another runs a tick in every five seconds. No
 # department has over 128 members, and 5s has a tick for each account, so the rows are used.
-write_script() {
+idle_city() {
   awk -v half_life="$1" 'BEGIN {
     print "tick 1ms\nhalf-life " half_life "\nhours 1000\ndepartment d 1\nclerk d/busy 1"
     print "task d/busy run 1ms sleep 4999ms repeat 999999999"
@@ -12,23 +28,24 @@ write_script() {
       print "department d" d " 1"
       for (c = 0; c < 100; c++) print "clerk d" d "/c" c " 1\ntask d" d "/c" c " run 1ms"
     }
-  }' > script
+  }'
 }
-
-# Prints the processor time that a run takes, in milliseconds, which other load hardly changes.
-time_with_half_life() (
-  write_script "$1"
-  timeout 120 "$PROGRAM" script | grep '^Whole run' > total
-  grep -q '^Whole run: 724000 busy' total || { echo "$1: got $(cat total)" >&2; exit 1; }
-  times > used
-  awk -F '[ms ]+' 'NR == 2 { printf "%d\n", 1000 * (60 * $1 + $2) }' used
-)
 
 # No half-life ends in the first run, and 720,000 do in the second. It should take about as long,
 # but visiting every account at each of them would take three billion steps more.
-without=$(time_with_half_life 100d)
-with=$(time_with_half_life 5s)
-if [ "$with" -gt $((3 * without + 300)) ]; then
-  echo "half-lives slow an idle city: it took $with ms with them, and $without ms without"
-  exit 1
-fi
+without=$(idle_city 100d | time_script 724000)
+with=$(idle_city 5s | time_script 724000)
+expect_about_as_fast "half-lives slow an idle city" "$with" "$without"
+
+# One clerk works for a hundred hours, beside this many who run once and then rest.
+long_job() {
+  awk -v resting="$1" 'BEGIN {
+    print "tick 1ms\nhours 100\ndepartment d 1\nclerk d/busy 1\ntask d/busy run 100h"
+    for (c = 0; c < resting; c++) print "clerk d/c" c " 1\ntask d/c" c " run 1ms"
+  }'
+}
+
+# With 128 of them the department doesn't fit in a row, so the heaps are used.
+without=$(long_job 0 | time_script 360000000)
+with=$(long_job 128 | time_script 360000000)
+expect_about_as_fast "resting clerks slow a long job" "$with" "$without"
