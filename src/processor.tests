@@ -136,3 +136,37 @@ test "a newcomer has the processor for one half-life, and then shares it" {
   server.run_until(2300)
   expect server.readings[newcomer].received == 200
 }
+
+// Idle accounts can move any script from the rows to the heaps, so those mustn't be far slower.
+test "the heaps take a turn of any length in a step or two" (seed: u32) {
+  var rng = random.new(seed), city = Tree.new()
+  var departments: List<Id> = [root]
+  for _ in 0..1 + rng.below(3) {
+    parent = departments[rng.below(departments.size)]
+    departments.push(add_department(edit city, 1 << rng.below(10), parent))
+  }
+
+  tasks = List.filled_by(1 + rng.below(6), _ => Task {
+    clerk: add_clerk(edit city, departments[rng.below(departments.size)], 1 << rng.below(10)),
+    start: rng.below(3) * rng.below(2000),
+    run: 1 + rng.below(2000),
+  })
+
+  half_life = 1024 * (1 + rng.below(200))
+  var heaps = Scheduler.new(city, half_life), workload = Workload.new(tasks, city.accounts.size)
+  var log = Log.new(room: 99, city.accounts.size), woken = List<Id>()
+  var now = 0, turn: (Id, Int, Int)? = none, steps = 0
+  while heaps.has_runnable() or workload.has_sleepers() {
+    if now == workload.next_wake() {
+      wake_heaps(edit heaps, edit workload, edit woken, now, edit log)
+    }
+
+    // A turn lasts until someone else is next, a task is due, or a tick's weight changes.
+    clerk = if heaps.has_runnable() { heaps.next_clerk() } else { root }
+    this_turn = (clerk, workload.next_wake(), decay.next_change(now, half_life))
+    steps = if turn == this_turn { steps + 1 } else { 1 }
+    turn = this_turn
+    expect steps <= 2
+    now = step_heaps(edit heaps, edit workload, now, log.horizon(), edit log)
+  }
+}
