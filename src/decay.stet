@@ -78,14 +78,14 @@ pub fn Use.of(amount: Natural, epoch: Natural) -> Use { Use { amount, epoch } }
 
 pub fn Use.new() -> Use { Use { amount: 0, epoch: 0 } }
 
-pub fn Use.plus(self, charge: Charge) -> Use {
-  require @epoch <= charge.epoch
+pub fn Use.plus(self, charge: Charge, ticks: Natural = 1) -> Use {
+  require @epoch <= charge.epoch, ticks > 0
 
   // What's rounded off the old use never outweighs the charge.
   claim result.exact() > @exact()
-  claim result.exact() == charged(@exact(), 1, charge)
+  claim result.exact() == charged(@exact(), ticks, charge)
 
-  Use { amount: @amount_in(charge.epoch) + charge.weight, epoch: charge.epoch }
+  Use { amount: @amount_in(charge.epoch) + ticks * charge.weight, epoch: charge.epoch }
 }
 
 // Returns what's left of the use at a tick, where `one_tick` stands for one tick of use.
@@ -134,6 +134,54 @@ pub fn compare_per_share(a: Use, a_shares: Natural, b: Use, b_shares: Natural) -
     proof pow2_of_sum(b.epoch - a.epoch, a.epoch)
     0 - compare_with_older(right, left, b.epoch - a.epoch)
   }
+}
+
+// True if `a` still has less use per share than `b` after each of these ticks but the last.
+pub spec fn stays_below(
+  a: Int,
+  a_shares: Int,
+  b: Int,
+  b_shares: Int,
+  ticks: Int,
+  charge: Charge,
+) -> Bool {
+  every done in 1..ticks { charged(a, done, charge) * b_shares < b * a_shares }
+}
+
+// Returns the most ticks, up to `most`, for which `a` is sure to stay below `b`.
+pub inline fn lead_per_share(
+  a: Use,
+  a_shares: Natural,
+  b: Use,
+  b_shares: Natural,
+  charge: Charge,
+  most: Natural,
+) -> Natural {
+  require b.epoch <= charge.epoch, b_shares > 0, most > 0
+  claim 0 < result <= most
+  claim stays_below(a.exact(), a_shares, b.exact(), b_shares, result, charge)
+
+  proof pow2_of_sum(charge.epoch - b.epoch, b.epoch)
+  limit = halved(i128(b.amount) * a_shares, charge.epoch - b.epoch)
+  gap = limit - i128(a.amount_in(charge.epoch)) * b_shares
+  stride = i128(charge.weight) * b_shares
+  if gap <= stride { return 1 }
+
+  ticks = Int(min((gap - 1) / stride + 1, i128(most)))
+  prove limit * pow2(charge.epoch) <= b.exact() * a_shares
+  prove every done in 1..ticks {
+    charged(a.exact(), done, charge) * b_shares < limit * pow2(charge.epoch)
+  } by {
+    prove done * stride < gap
+    charge_is_under(a.exact(), b_shares, done, charge, limit)
+  }
+
+  ticks
+}
+
+proof fn charge_is_under(use: Int, shares: Int, ticks: Int, charge: Charge, limit: Int) {
+  require ticks > 0, (use / pow2(charge.epoch) + ticks * charge.weight) * shares < limit
+  claim charged(use, ticks, charge) * shares < limit * pow2(charge.epoch)
 }
 
 fn compare_with_older(newer: i128, older: i128, epochs: Natural) -> i128 {

@@ -1,4 +1,4 @@
-import ./decay { Natural }
+import ./decay { Charge, Natural }
 import ./scheduler { Scheduler }
 import ./tree { Account, Id, Shares, Tree, root }
 
@@ -13,5 +13,5 @@ pub fn add_clerk(edit city: Tree, parent: Id, shares: Shares = 1) -> Id {
 // Gives one tick to a clerk. `work` runs it, and returns whether the clerk has more to run.
 pub fn run_tick(edit heaps: Scheduler, tick: Natural, work: fn(Id) -> Bool) {
   clerk = heaps.next_clerk()
-  heaps.charge(clerk, tick, work(clerk))
+  heaps.charge(clerk, Charge.at(tick, heaps.half_life), 1, work(clerk))
 }

@@ -251,7 +251,7 @@ inline fn wake_heaps(
   }
 }
 
-// Runs one tick, or idles until something happens, and returns the tick that's next.
+// Runs one turn, or idles until something happens, and returns the tick that's next.
 inline fn step_heaps(
   edit scheduler: Scheduler,
   edit workload: Workload,
@@ -260,15 +260,21 @@ inline fn step_heaps(
   edit log: Log,
 ) -> Natural {
   spec before = snapshot(now, old scheduler.standings(), old workload)
-  spec charge = Charge.at(now, old scheduler.half_life)
 
   proved require is_in_step(scheduler.standings(), workload.countdowns)
   proved require now < end and now < workload.next_wake()
   claim is_in_step(scheduler.standings(), workload.countdowns)
   claim now < result <= min(end, workload.next_wake())
-  claim progress.is_fair_step(before, snapshot(result, scheduler.standings(), workload), charge)
-  claim if before.standings.has_runnable_clerk() { result == now + 1 }
+  claim progress.is_fair_step(
+    before,
+    snapshot(result, scheduler.standings(), workload),
+    Charge.at(now, scheduler.half_life),
+  )
+  claim if before.standings.has_runnable_clerk() {
+    decay.is_steady(now, result, scheduler.half_life, Charge.at(now, scheduler.half_life))
+  }
 
+  charge = Charge.at(now, scheduler.half_life)
   if not scheduler.has_runnable() {
     proof fairness.no_run_is_fair(
       before.standings,
@@ -279,18 +285,22 @@ inline fn step_heaps(
   }
 
   clerk = scheduler.next_clerk()
-  workload.countdowns[clerk] -= 1
-  prove workload.counts() == before.counts.with_item_at(clerk, before.counts[clerk] + 1)
-  has_more = workload.countdowns[clerk] > 0 or workload.end_countdown(clerk, now + 1)
-  scheduler.charge(clerk, now, has_more)
-  proof progress.one_tick_is_fair(
+  until = min(min(decay.next_change(now, scheduler.half_life), end), workload.next_wake())
+  turn = scheduler.longest_turn(clerk, charge, min(until - now, workload.countdowns[clerk]))
+  reached = now + turn
+  workload.countdowns[clerk] -= turn
+  prove workload.counts() == before.counts.with_item_at(clerk, before.counts[clerk] + turn)
+  has_more = workload.countdowns[clerk] > 0 or workload.end_countdown(clerk, reached)
+  scheduler.charge(clerk, charge, turn, has_more)
+  proof progress.one_turn_is_fair(
     before,
-    snapshot(now + 1, scheduler.standings(), workload),
+    snapshot(reached, scheduler.standings(), workload),
     clerk,
+    turn,
     charge,
   )
-  if not has_more { log.add(clerk, now + 1) }
-  now + 1
+  if not has_more { log.add(clerk, reached) }
+  reached
 }
 
 pub fn Processor.is_finished(self) -> Bool {

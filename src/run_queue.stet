@@ -1,5 +1,5 @@
 // One department's members, and the order in which the runnable ones get the processor.
-import ./decay { Charge, Use }
+import ./decay { Charge, Natural, Use }
 import ./tree { Id, Shares }
 
 // A member's position among its siblings.
@@ -32,6 +32,27 @@ pub spec fn is_most_deserving(members: [Member], seat: Int) -> Bool {
     (left, right) = (chosen.use.exact() * other.shares, other.use.exact() * chosen.shares)
     if other.is_runnable { left < right or (left == right and seat <= at) }
   }
+}
+
+// True if the member in this seat has less use per share than any runnable sibling, after each of
+// these ticks but the last.
+pub spec fn stays_ahead(members: [Member], seat: Int, ticks: Int, charge: Charge) -> Bool {
+  members.get(seat) is some(chosen) and every at, other in members {
+    if other.is_runnable and at != seat {
+      decay.stays_below(
+        chosen.use.exact(),
+        chosen.shares,
+        other.use.exact(),
+        other.shares,
+        ticks,
+        charge,
+      )
+    }
+  }
+}
+
+spec fn Entry.stays_ahead_of(self, other: Entry, ticks: Int, charge: Charge) -> Bool {
+  decay.stays_below(@use.exact(), @shares, other.use.exact(), other.shares, ticks, charge)
 }
 
 fn goes_before(a: Entry, b: Entry) -> Bool {
@@ -73,6 +94,31 @@ pub fn RunQueue.first(self) -> Seat? {
   @heap.peek()?.seat
 }
 
+// Returns a number of ticks, up to `most`, for which the first member is sure to stay first.
+pub inline fn RunQueue.lead_of_first(self, charge: Charge, most: Natural) -> Natural {
+  require most > 0
+  claim 0 < result <= most
+  claim if @first() is some(seat) { stays_ahead(@members, seat, result, charge) }
+
+  // Whoever is second is just below the heap's root.
+  entries = @heap.unordered()
+  var lead = most
+  for at in 1..min(entries.size, 3) {
+    invariant 0 < lead <= most
+    invariant every seen in 1..at { entries[0].stays_ahead_of(entries[seen], lead, charge) }
+
+    (first, rival) = (entries[0], entries[at])
+    lead = decay.lead_per_share(first.use, first.shares, rival.use, rival.shares, charge, lead)
+    if lead == 1 { return 1 }
+  }
+
+  prove every at in 1..entries.size { entries[0].stays_ahead_of(entries[at], lead, charge) } by {
+    lead_holds_below(entries, at, lead, charge)
+  }
+
+  lead
+}
+
 pub fn RunQueue.wake(edit self, seat: Seat) {
   require seat < @members.size
 
@@ -87,18 +133,18 @@ pub fn RunQueue.wake(edit self, seat: Seat) {
   @heap.push(entry, goes_before)
 }
 
-// Charges the first member for a tick, whether or not it has more to run.
-pub fn RunQueue.charge_first(edit self, charge: Charge, is_runnable: Bool) {
+// Charges the first member for some ticks, whether or not it has more to run.
+pub fn RunQueue.charge_first(edit self, charge: Charge, ticks: Natural, is_runnable: Bool) {
   // Nobody else is touched, so an idle member costs nothing.
   claim (old self).first() is some(seat)
     and @members == (old @members).with_item_at(seat, Member {
       ..(old @members)[seat],
-      use: (old @members)[seat].use.plus(charge),
+      use: (old @members)[seat].use.plus(charge, ticks),
       is_runnable,
     })
 
   first = @heap.peek() else panic("only a runnable member is charged")
-  charged = Entry { ..first, use: first.use.plus(charge) }
+  charged = Entry { ..first, use: first.use.plus(charge, ticks) }
   @members[charged.seat].use = charged.use
   @members[charged.seat].is_runnable = is_runnable
   if is_runnable {
@@ -109,6 +155,31 @@ pub fn RunQueue.charge_first(edit self, charge: Charge, is_runnable: Bool) {
     @heap.pop(goes_before)
     prove @heap.items().count(entry => entry.seat == charged.seat) == 0
     prove every entry in @heap.items() { entry.seat != charged.seat }
+  }
+}
+
+// A heap's root stays ahead of any entry for as long as it stays ahead of the two just below it.
+proof fn lead_holds_below(entries: [Entry], at: Int, ticks: Int, charge: Charge) {
+  require is_heap(entries, goes_before), 0 < at < entries.size
+  require every top in 1..min(entries.size, 3) {
+    entries[0].stays_ahead_of(entries[top], ticks, charge)
+  }
+
+  decreases at
+  claim entries[0].stays_ahead_of(entries[at], ticks, charge)
+
+  if at > 2 {
+    (first, parent, entry) = (entries[0], entries[(at - 1) / 2], entries[at])
+    lead_holds_below(entries, (at - 1) / 2, ticks, charge)
+    prove not goes_before(entry, parent)
+    prove parent.use.exact() * entry.shares <= entry.use.exact() * parent.shares
+    prove every done in 1..ticks {
+      decay.charged(first.use.exact(), done, charge) * entry.shares
+        < entry.use.exact() * first.shares
+    } by {
+      prove decay.charged(first.use.exact(), done, charge) * parent.shares
+        < parent.use.exact() * first.shares
+    }
   }
 }
 

@@ -14,7 +14,7 @@ fn queue_of(shares: [Shares]) -> RunQueue {
 fn take_turns(edit queue: RunQueue, count: Size, tick: Size = 0) -> List<Seat> {
   List.filled_by(count, _ => {
     seat = queue.first() else panic("someone is runnable")
-    queue.charge_first(Charge.at(tick, half_life), true)
+    queue.charge_first(Charge.at(tick, half_life), 1, true)
     seat
   })
 }
@@ -31,7 +31,7 @@ test "turns follow shares" {
 
 test "leaving and coming back doesn't jump the queue" {
   var queue = queue_of([1, 1])
-  queue.charge_first(Charge.at(0, half_life), false)
+  queue.charge_first(Charge.at(0, half_life), 1, false)
   queue.wake(0)
   queue.wake(0)
   expect take_turns(edit queue, 4) == [1, 0, 1, 0]

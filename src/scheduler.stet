@@ -147,10 +147,39 @@ pub fn Scheduler.next_clerk(self) -> Id {
   id
 }
 
-// Charges the next clerk for a tick, along with the departments above them.
-pub fn Scheduler.charge(edit self, clerk: Id, tick: Natural, has_more: Bool) {
+// Returns a number of ticks, up to `most`, that the next clerk is sure to get in a row.
+pub fn Scheduler.longest_turn(self, clerk: Id, charge: Charge, most: Natural) -> Natural {
+  require most > 0
   proved require @standings().is_next(clerk)
-  claim fairness.charges(old @standings(), @standings(), clerk, 1, Charge.at(tick, @half_life))
+  claim 0 < result <= most and @standings().path_leads_for(clerk, result, charge)
+
+  var id = clerk, turn = most
+  while id != root and turn > 1 {
+    invariant id < @seats.size and 0 < turn <= most
+    invariant every other in 1..@seats.size {
+      pays_for(@tree, other, id) == (pays_for(@tree, other, clerk) and other <= id)
+    }
+
+    invariant every other in id + 1..@seats.size {
+      if pays_for(@tree, other, clerk) { @standings().leads_for(other, turn, charge) }
+    }
+
+    spec payer = id
+    prove @standings().leads_with(id, @standings().uses[id])
+    id = @parents[id]
+    turn = @queues[id].lead_of_first(charge, turn)
+    proof if @queues[id].first() is some(seat) { leader_is_first(self, payer, @queues[id], seat) }
+    proof lead_in_queue(self, payer, turn, charge)
+  }
+
+  turn
+}
+
+// Charges the next clerk for some ticks, along with the departments above them.
+pub fn Scheduler.charge(edit self, clerk: Id, charge: Charge, ticks: Natural, has_more: Bool) {
+  require ticks > 0
+  proved require @standings().is_next(clerk)
+  claim fairness.charges(old @standings(), @standings(), clerk, ticks, charge)
   claim fairness.switches(old @standings(), @standings(), clerk, has_more)
   claim fairness.keeps_all_use(old @standings(), @standings())
 
@@ -160,7 +189,6 @@ pub fn Scheduler.charge(edit self, clerk: Id, tick: Natural, has_more: Bool) {
     }
   }
 
-  charge = Charge.at(tick, @half_life)
   var id = clerk, is_runnable = has_more
   while id != root {
     invariant id < @seats.size and seats_everyone(@tree, @queues, @seats)
@@ -181,7 +209,7 @@ pub fn Scheduler.charge(edit self, clerk: Id, tick: Natural, has_more: Bool) {
       (now, was) =
         (member_at(@tree, @queues, @seats, other), member_at(@tree, old @queues, @seats, other))
       if other > id and pays_for(@tree, other, clerk) {
-        now.use.exact() == decay.charged(was.use.exact(), 1, charge)
+        now.use.exact() == decay.charged(was.use.exact(), ticks, charge)
           and (other != clerk or now.is_runnable == has_more)
           and (other == clerk or not is_leaf(@tree, other))
       } else {
@@ -200,7 +228,7 @@ pub fn Scheduler.charge(edit self, clerk: Id, tick: Natural, has_more: Bool) {
       leader_is_first(old self, payer, @queues[id], seat)
     }
 
-    @queues[id].charge_first(charge, is_runnable)
+    @queues[id].charge_first(charge, ticks, is_runnable)
     prove every other in 1..@seats.size {
       other == payer
         or member_at(@tree, @queues, @seats, other) == member_at(@tree, before, @seats, other)
@@ -217,6 +245,20 @@ pub fn Scheduler.use_of(self, id: Id) -> Use {
   claim result.exact() == @standings().uses[id]
 
   @queues[@parents[id]].members[@seats[id]].use
+}
+
+proof fn lead_in_queue(scheduler: Scheduler, id: Int, ticks: Int, charge: Charge) {
+  spec standings = scheduler.standings()
+
+  require root < id < scheduler.seats.size, standings.leads_with(id, standings.uses[id])
+  require run_queue.stays_ahead(
+    scheduler.queues[scheduler.parents[id]].members,
+    scheduler.seats[id],
+    ticks,
+    charge,
+  )
+
+  claim standings.leads_for(id, ticks, charge)
 }
 
 proof fn leader_is_first(scheduler: Scheduler, id: Int, queue: RunQueue, seat: Int) {

@@ -22,18 +22,27 @@ pub proof fn fair_step_is_harmless(
   }
 }
 
-// A single tick for the clerk who's next is a fair run.
-pub proof fn one_tick_is_fair(before: Snapshot, after: Snapshot, clerk: Int, charge: Charge) {
+// A single turn for the clerk who's next is a fair run.
+pub proof fn one_turn_is_fair(
+  before: Snapshot,
+  after: Snapshot,
+  clerk: Int,
+  turn: Int,
+  charge: Charge,
+) {
   spec ticks_run = fairness.growth(before.counts, after.counts)
 
   require before.standings.is_next(clerk), before.counts.size == before.standings.uses.size
-  require fairness.charges(before.standings, after.standings, clerk, 1, charge)
-  require after.counts == before.counts.with_item_at(clerk, before.counts[clerk] + 1)
+  require turn > 0, before.standings.path_leads_for(clerk, turn, charge)
+  require fairness.charges(before.standings, after.standings, clerk, turn, charge)
+  require after.counts == before.counts.with_item_at(clerk, before.counts[clerk] + turn)
 
   claim fairness.is_fair_run(before.standings, after.standings.uses, ticks_run, charge)
-  claim ticks_run.sum() == 1
+  claim ticks_run.sum() == turn
 
   (standings, so_far) = (before.standings, fairness.growth(before.counts, before.counts))
   fairness.no_run_is_fair(standings, so_far, charge)
-  fairness.turn_is_fair(standings, standings, after.standings, so_far, ticks_run, clerk, 1, charge)
+  fairness.turn_is_fair(
+    standings, standings, after.standings, so_far, ticks_run, clerk, turn, charge,
+  )
 }
