@@ -62,6 +62,8 @@ fn is_close(fixed: i128, one: i128, expected: F64, tolerance: F64) -> Bool {
   (F64(Int(fixed * 1_000_000_000 / one)) / 1e9 - expected).abs() <= tolerance
 }
 
+fn fade(ticks: Int, half_life: Int) -> F64 { F64(0.5).pow(F64(ticks) / F64(half_life)) }
+
 test "it agrees with the plain model, however often it's read" (
   seed: u32,
   half_life: ShortHalfLife,
@@ -135,6 +137,41 @@ test "a newcomer has the processor for one half-life, and then shares it" {
   expect server.readings[newcomer].received == 100
   server.run_until(2300)
   expect server.readings[newcomer].received == 200
+}
+
+test "use fades at the set rate, and nothing overflows, however long the half-life" (seed: u32) {
+  var rng = random.new(seed), city = Tree.new()
+  parks = add_department(edit city, tree.max_shares)
+  (ann, bob) = (add_clerk(edit city, parks), add_clerk(edit city, parks, tree.max_shares))
+  half_life = min((1 << each(7..=40)) + rng.below(3) - 1, decay.max_half_life)
+
+  // Ann has the processor to herself, and Bob's two tasks have it after her.
+  (start, run, rest) = (rng.below(half_life), 4 * half_life, rng.below(3 * half_life))
+  var server = Server.new(
+    city,
+    [
+      Task { clerk: ann, start, run },
+      Task { clerk: bob, start: start + run, run: run / 2, copies: 2 },
+    ],
+    half_life,
+  )
+
+  server.run_until(start + 2 * run + rest)
+  expect server.processor.is_finished()
+  for (id, ticks, ticks_since) in [
+    (parks, 2 * run, rest),
+    (ann, run, run + rest),
+    (bob, run, rest),
+  ] {
+    reading = server.readings[id]
+    expect reading.received == ticks
+    expect (reading.entitled + entitlement.one_tick / 2) / entitlement.one_tick == ticks
+
+    // This is the sum of what's left of each tick.
+    left =
+      fade(ticks_since, half_life) * (1.0 - fade(ticks, half_life)) / (fade(-1, half_life) - 1.0)
+    expect (F64(Int(reading.remembered)) / F64(decay.one_tick) - left).abs() <= left / 1000.0
+  }
 }
 
 // Idle accounts can move any script from the rows to the heaps, so those mustn't be far slower.

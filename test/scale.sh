@@ -53,3 +53,18 @@ task d/single run 10000d
 END
 expect_received d/flood 1800000
 expect_received d/single 1800000
+
+# The longest task runs up the most use, under the rows' longest half-life and under the heaps'.
+for half_life in 34359738368ms 10000d; do
+  run <<END
+tick 1ms
+half-life $half_life
+department d 1
+clerk d/long 1
+clerk d/late 1000000000
+task d/long run 10000d
+task d/late at 9999d run 1d
+END
+  expect_received d/long 864000000000
+  expect_received d/late 86400000
+done
