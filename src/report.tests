@@ -86,6 +86,13 @@ test "a run that's cut short says so" {
   expect report.ends_with("\nSome tasks hadn't finished when the run ended.\n")
 }
 
+test "the last hour is reported even if the log fills on the tick when the last task ends" {
+  // Each burst is two changes, and a log is full when it has a sixty-fourth of its room left.
+  bursts = changes_per_stretch / 2 - each(0..=changes_per_stretch / 100)
+  report = report_of("tick 100ms\ndepartment d 1\nclerk d/c 1\ntask d/c run 100ms repeat {bursts}")
+  expect lines_of(report, "Hour") == ["Hour 1: {bursts} busy, {36_000 - bursts} idle"]
+}
+
 fn one_of(edit rng: random.Rng, choices: [Int]) -> Int { choices[rng.below(choices.size)] }
 
 // Makes a script with nested, empty and crowded departments, idle clerks, shares that are equal or
@@ -153,6 +160,19 @@ test "so is a full row's, and so is that of one member more, who needs the heaps
   crowd = each(127, 128, 129)
   text = crowded_script(seed, crowd, half_life: if seed % 2 == 0 { 300 } else { 50_000 })
   expect processor.uses_rows(prepare(script.parse(text)).0.processor) == (crowd <= 128)
+  expect report_of(text) == plain_report(script.parse(text))
+}
+
+test "so is that of floods that share a line, up to the most copies there can be" {
+  copies = each(3000, (1 << 50) + 1, Int.max_value())
+  text = """
+    hours 12
+    department parks 1
+    clerk parks/ann 1
+    task parks/ann run 3s sleep 1h repeat 2 copies {copies}
+    task parks/ann run {each(1, 2)}s sleep 2h repeat 2 copies {each(2500, copies)}
+    task parks/ann at 5h run 1s
+    """
   expect report_of(text) == plain_report(script.parse(text))
 }
 

@@ -79,6 +79,13 @@ test "copies that have got equally far share one job again" {
   }
 }
 
+test "copies that have finished take no memory" {
+  var workload = Workload.new([Task { clerk: ann, run: 1, copies: 1000 }], 2)
+  expect workload.wake() == [ann]
+  for tick in 0..300 { expect workload.run_tick(tick + 1) }
+  expect lines.jobs_in_use(workload.lines) == 1
+}
+
 // Draws the same timeline from a plain list, with an item for each copy.
 fn plain_timeline(tasks: [Task]) -> Text {
   var asleep = List<(Int, Int, Int)>(), ready = List<(Int, Int)>(), drawing = ""
