@@ -90,8 +90,19 @@ pub fn Use.plus(self, charge: Charge, ticks: Natural = 1) -> Use {
 
 // Returns what's left of the use at a tick, where `one_tick` stands for one tick of use.
 pub fn Use.remembered(self, tick: Natural, half_life: HalfLife) -> i128 {
+  claim result == left_of(@exact(), Charge.at(tick, half_life))
+
   now = Charge.at(tick, half_life)
   i128(@amount_in(now.epoch)) * one_tick / now.weight
+}
+
+spec fn left_of(use: Int, now: Charge) -> Int { use / pow2(now.epoch) * one_tick / now.weight }
+
+// The schedulers compare exact uses, and the report shows what's remembered. The two never
+// disagree.
+pub proof fn less_use_is_remembered_less(a: Use, b: Use, tick: Natural, half_life: HalfLife) {
+  require a.exact() <= b.exact(), max(a.epoch, b.epoch) <= tick / half_life
+  claim a.remembered(tick, half_life) <= b.remembered(tick, half_life)
 }
 
 pub fn Use.amount_in(self, epoch: Natural) -> Natural {

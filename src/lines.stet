@@ -43,6 +43,10 @@ pub type Lines { jobs: List<Job>, unused: List<JobId> = [], lines: List<Line> }
 // For each account, the ticks that it will have run when its countdown ends.
 pub spec fn Lines.totals(self) -> [Int] { @lines.map(line => line.ticks_at_end) }
 
+pub spec fn Lines.has_job(self, clerk: Id) -> Bool {
+  @lines.get(clerk) is some(line) and line.first != no_job
+}
+
 // True if one clerk's total has moved by this much, and nobody else's has.
 spec fn moves_total(before: [Int], after: [Int], clerk: Int, ticks: Int) -> Bool {
   0 <= clerk < before.size and after == before.with_item_at(clerk, before[clerk] + ticks)
@@ -107,6 +111,7 @@ pub fn Lines.join(edit self, id: JobId, edit countdown: Natural) {
 pub fn Lines.end_plan(edit self, clerk: Id, edit countdown: Natural) -> Sleeper? {
   require countdown == 0
   claim moves_total(old @totals(), @totals(), clerk, countdown)
+  claim (countdown > 0) == @has_job(clerk)
 
   sleeper = @take_turns(clerk, @lines[clerk].planned)
   if @lines[clerk].first != no_job { countdown = @plan(clerk) }

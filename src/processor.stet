@@ -29,6 +29,13 @@ spec fn AnyScheduler.standings(self) -> Standings {
   }
 }
 
+spec fn AnyScheduler.half_life(self) -> Int {
+  match self {
+    :rows(rows) => rows.half_life
+    :heaps(heaps) => heaps.half_life
+  }
+}
+
 // True if the rows are sound, and have the right charge for each tick until they next set the time.
 spec fn is_ready(rows: RowScheduler, now: Natural) -> Bool {
   rows.is_sound() and decay.is_steady(now, rows.next_change, rows.half_life, rows.charge)
@@ -55,6 +62,7 @@ pub fn Processor.new(tree: Tree, tasks: [Task], half_life: HalfLife) -> Processo
 
   claim start.now == 0 and start.standings.tree == tree and start.standings.is_fresh()
   claim every count in start.counts { count == 0 }
+  claim result.scheduler.half_life() == half_life
 
   Processor {
     now: 0,
@@ -71,6 +79,7 @@ pub fn Processor.new(tree: Tree, tasks: [Task], half_life: HalfLife) -> Processo
 pub fn Processor.run(edit self, end: Natural, edit log: Log) {
   claim does_no_harm(old @snapshot(), @snapshot())
   claim stops_in_time(old @now, @now, min(end, log.horizon()), log)
+  claim @scheduler.half_life() == (old @scheduler).half_life()
 
   log.restart(@now)
   until = min(end, log.horizon())

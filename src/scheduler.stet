@@ -77,6 +77,7 @@ pub spec fn Scheduler.standings(self) -> Standings {
 
 pub fn Scheduler.new(tree: Tree, half_life: HalfLife) -> Scheduler {
   claim result.standings().tree == tree and result.standings().is_fresh()
+  claim result.half_life == half_life
 
   var queues = List.filled(tree.accounts.size, RunQueue.new()), seats: List<Seat> = [0]
   for id in 1..tree.accounts.size {

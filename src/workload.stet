@@ -148,6 +148,14 @@ pub inline fn Workload.end_countdown(edit self, clerk: Id, now: Natural) -> Bool
   claim result == (@countdowns[clerk] > 0)
   claim @next_wake() >= min(old @next_wake(), now)
 
+  // A clerk goes on just if a task is left in their line, and an only task that has another burst
+  // to run has an alarm set for the end of its sleep.
+  spec task = (old @solos)[clerk]
+  claim task.run > 0 or result == @lines.has_job(clerk)
+  claim if task.run > 0 and task.bursts_left > 1 {
+    @next_wake() == min(old @next_wake(), now + task.sleep)
+  }
+
   edit solo = @solos[clerk]
   if solo.run == 0 { return @end_plan(clerk, now) }
 
