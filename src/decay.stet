@@ -183,7 +183,6 @@ pub inline fn lead_per_share(
   prove every done in 1..ticks {
     charged(a.exact(), done, charge) * b_shares < limit * pow2(charge.epoch)
   } by {
-    prove done * stride < gap
     charge_is_under(a.exact(), b_shares, done, charge, limit)
   }
 

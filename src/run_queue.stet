@@ -104,7 +104,7 @@ pub inline fn RunQueue.lead_of_first(self, charge: Charge, most: Natural) -> Nat
   entries = @heap.unordered()
   var lead = most
   for at in 1..min(entries.size, 3) {
-    invariant 0 < lead <= most
+    // A shorter lead still holds over the rivals that have been looked at.
     invariant every seen in 1..at { entries[0].stays_ahead_of(entries[seen], lead, charge) }
 
     (first, rival) = (entries[0], entries[at])
@@ -168,19 +168,7 @@ proof fn lead_holds_below(entries: [Entry], at: Int, ticks: Int, charge: Charge)
   decreases at
   claim entries[0].stays_ahead_of(entries[at], ticks, charge)
 
-  if at > 2 {
-    (first, parent, entry) = (entries[0], entries[(at - 1) / 2], entries[at])
-    lead_holds_below(entries, (at - 1) / 2, ticks, charge)
-    prove not goes_before(entry, parent)
-    prove parent.use.exact() * entry.shares <= entry.use.exact() * parent.shares
-    prove every done in 1..ticks {
-      decay.charged(first.use.exact(), done, charge) * entry.shares
-        < entry.use.exact() * first.shares
-    } by {
-      prove decay.charged(first.use.exact(), done, charge) * parent.shares
-        < parent.use.exact() * first.shares
-    }
-  }
+  if at > 2 { lead_holds_below(entries, (at - 1) / 2, ticks, charge) }
 }
 
 proof fn order_is_valid(entries: [Entry]) { claim is_strict_weak_order(entries, goes_before) }

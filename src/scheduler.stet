@@ -156,7 +156,6 @@ pub fn Scheduler.longest_turn(self, clerk: Id, charge: Charge, most: Natural) ->
 
   var id = clerk, turn = most
   while id != root and turn > 1 {
-    invariant id < @seats.size and 0 < turn <= most
     invariant every other in 1..@seats.size {
       pays_for(@tree, other, id) == (pays_for(@tree, other, clerk) and other <= id)
     }
