@@ -8,7 +8,8 @@ received, hour by hour.
     tmp/fairshare examples/city.txt
 
 With no file it reads standard input. It exits with 1 for a mistake in the script, 2 for a wrong
-option or input that can't be read, and 3 if the report can't be written.
+option or input that can't be read, and 3 if the report can't be written. If its reader goes away,
+as after `| head`, it exits quietly with 141.
 
 ## Scripts
 This is examples/city.txt:
@@ -66,7 +67,8 @@ water/dev     25.0%  29.0%     600.0      1044      +444.0       323.5
 - **entitled** is the ticks that it would have had if each one had been split, by shares, among the
   accounts that were runnable then. An idle account's part goes to its siblings.
 - **received** is the ticks that it was charged, and **difference** is that minus the entitlement.
-  Beyond a tick or so, the difference is the effect of remembered use.
+  That comes from remembered use, and from ticks being given whole: of many clerks who each need one
+  tick at once, the last is entitled to several while they wait.
 - **remembered** is its faded use at the end of the period, in ticks.
 
 ## How it schedules
@@ -88,10 +90,14 @@ week, with 5,000 clerks, 60 million ticks and a 70 MB report, takes about 0.8 s 
     awk -f test/week.awk > tmp/week.txt
     tmp/fairshare tmp/week.txt > tmp/report.txt
 
-It's about a fifth slower without AVX-512, and takes half as long again on one core. The heaps take
-several times as long for each tick as the rows. src/main.counts is a profile that saves about 5%.
-After changing the busiest code, take it again with `stet build --profile`, on the week and on some
-scripts that use the heaps.
+It's about a fifth slower without AVX-512, and takes half as long again on one core. src/main.counts
+is a profile that saves about 5%. After changing the busiest code, take it again with
+`stet build --profile`, on the week and on some scripts that use the heaps.
+
+Both schedulers charge a long turn at once. The heaps take up to several times as long for each turn
+as the rows. A full row is about twelve times slower than usual if its shares are a billion to one
+apart, since its keys are then too close to call. Each copy of a task takes about 75 bytes while it
+sleeps.
 
 ## What's proved, and what's tested
 The proofs cover the calls that return. Those about scheduling hold of both the rows and the heaps,
@@ -101,13 +107,15 @@ and their rules are written out in src/fairness.stet and src/progress.stet.
 - **Less use goes first.** Each busy tick goes to the runnable member with the least remembered use
   per share, at every level, and a tie goes to the one declared first. So with equal shares, the one
   with less use goes first. That leaves just one choice, and it doesn't depend on how many tasks
-  anyone has. For the rows it covers the 32-bit keys, and each tick of a long turn.
+  anyone has. It covers each tick of a long turn, and the rows' 32-bit keys. An account with less
+  use by this measure never has more that's remembered (`Use.remembered`).
 - **Each busy tick is charged once, to the clerk who ran.** It's added to that clerk's count, and to
   the use of the clerk and the departments above, and to nobody else's.
 - **Nothing erases a charge.** Starting or ending a task changes nobody's count of ticks, and
   nobody's use. Running never lowers either. Only time fades use.
-- **The processor never idles while a clerk has a task ready.** A department is runnable just when
-  one of its members is, and a clerk just when the workload has ticks for them to run.
+- **The processor never idles while the workload has ticks for a clerk to run.** A clerk is runnable
+  just then, and a department just when one of its members is. When a burst ends, a clerk with
+  several tasks goes on just if one is left in their line. Keeping that line is only tested.
 - **Departments add up.** In the figures for each hour and for the whole run, a department has
   received the sum of its members' ticks, at every level. A clerk's figure for an hour is what their
   count grew by, and the busy ticks are the sum of those (src/ledger.stet, src/report.stet).
@@ -124,17 +132,19 @@ and with 129 members. test/week.sh checks the week's too.
   takes turns with its clerk's others. The proofs take the workload's word for who has work. So that
   splitting work into more tasks changes nobody's time is only tested from end to end.
 - **What a tick weighs.** The proofs use `Charge.at` as the code does. That use then fades at the
-  set rate is tested to within 0.1%, and so is the remembered column.
-- **The way to the page:** that the processor and the books are given the script's tree and tasks,
-  that the counts are passed between the cores at each hour's end, and that each figure is printed
-  in the right row with the right digits. One test adds up the printed tables.
+  set rate is tested to within 0.1%, up to the longest half-life, and so is the remembered column.
+- **The way to the page:** that the processor and the books are given the script's tree, tasks and
+  half-life, that the counts are passed between the cores at each hour's end, and that each figure
+  is printed in the right row with the right digits. One test adds up the printed tables.
 - Entitlements, the log that they're worked out from, and reading scripts.
-- That idle accounts take no time, on the heaps (test/scale.sh) and on the rows (test/idle.sh), and
-  that the largest numbers fit (test/scale.sh).
+- That idle accounts aren't visited as use fades, on the heaps (test/scale.sh) and on the rows
+  (test/idle.sh), that a long turn is taken at once, and that the largest numbers fit
+  (test/scale.sh).
 
 ### Checked at run time
 The proofs rely on these checks, which would stop the program with a panic:
 - Only an account with no members is woken, and only a clerk's count is posted to the ledger.
 - A clerk's only task doesn't wake while it's still running, and a line's plan has at least a tick.
-- A turn doesn't run past its clerk's countdown.
+- A turn has at least a tick, and doesn't run past its clerk's countdown.
+- No use is charged or read in an earlier half-life than the one it's stored in.
 - Indexes and overflow, wherever the compiler hasn't ruled them out.
