@@ -46,6 +46,10 @@ number of ticks. Shares run from 1 to 1,000,000,000, and count only against an a
 Those two limits keep the fixed-point numbers from overflowing. A line ends with LF, CR LF or CR,
 and `#` starts a comment.
 
+**Choose a half-life that's long enough for the shares.** If a small account's use has faded before
+its next turn is due, it gets more than was agreed, and the script is still run. With `tick 1m` and
+the default half-life, shares of 1 to 999 get 0.5% and not 0.1%.
+
 ## The report
 There's a table for each hour, and one for the whole run. In this one, Cleo's 500 tasks get about
 the same time as Ada's one, and Dev is favored for having been away.
