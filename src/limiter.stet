@@ -1,0 +1,89 @@
+// Which accounts are held by their limits, and how long a clerk can run before that may change.
+//
+// A limit is looked at when a clerk below it runs. Once it's used up it has an alarm instead, at
+// each tick where it may start or stop holding its account, until it's renewed.
+import ./allowance { Allowance, Limit }
+import ./alarms { Alarms, Owner, nobody }
+import ./decay { Natural }
+import ./tree { Id, Tree }
+import ./workload { Positive }
+
+// One of an account's limits. `next` is another, or else the nearest in the departments above.
+data Link { allowance: Allowance, next: Size?, is_holding: Bool = false }
+
+pub type Limiter {
+  links: List<Link>,  // A link's alarm has its position plus one, since 0 is nobody's.
+  first_links: List<Size?>,  // For each account, the start of the chain of limits that it's under.
+  hold_counts: List<Natural>,  // For each account, how many of its own limits hold it.
+  alarms: Alarms,
+}
+
+pub fn Limiter.new(tree: Tree, limits: [Limit]) -> Limiter {
+  sorted = limits.sorted_by(limit => limit.account)
+  var links = List<Link>(), first_links: List<Size?> = [none]
+  for id in 1..tree.accounts.size {
+    var first = first_links[tree.accounts[id].parent]
+    while sorted.get(links.size) is some(limit) and limit.account == id {
+      links.push(Link { allowance: Allowance.new(limit), next: first })
+      first = links.size - 1
+    }
+
+    first_links.push(first)
+  }
+
+  if links.size < limits.size { panic("each limit is on an account below the root") }
+
+  longest_period = limits.max_by(limit => limit.period)?.period else 0
+  Limiter {
+    links,
+    first_links,
+    hold_counts: List.filled(tree.accounts.size, 0),
+    alarms: Alarms.new(longest_period, limits.size),
+  }
+}
+
+// Nobody is held or released before this tick, at which `review` has to be called.
+pub inline fn Limiter.next_review(self) -> Natural { @alarms.next }
+
+pub inline fn Limiter.is_held(self, id: Id) -> Bool { @hold_counts[id] > 0 }
+
+// Starts and ends the holds that are due, and fills `affected` with their accounts. One that has
+// several limits may be listed twice, or be as it was.
+pub fn Limiter.review(edit self, edit affected: List<Id>) {
+  affected.clear()
+  now = @alarms.next
+  var owner = @alarms.take_due()
+  while owner != nobody {
+    following = @alarms.follower(owner)  // Setting its alarm again would lose this.
+    edit link = @links[Int(owner) - 1]
+    link.allowance.catch_up(now)
+    if link.allowance.holds() != link.is_holding {
+      link.is_holding = not link.is_holding
+      @hold_counts[link.allowance.limit.account] += if link.is_holding { 1 } else { -1 }
+      affected.push(link.allowance.limit.account)
+    }
+
+    if link.allowance.is_used_up() { @alarms.set(owner, now, link.allowance.next_change - now) }
+    owner = following
+  }
+}
+
+// Returns how many ticks, up to `most`, a clerk can be charged at once from this one on.
+pub inline fn Limiter.room(edit self, clerk: Id, now: Natural, most: Natural) -> Natural {
+  var room = most, next = @first_links[clerk]
+  while next is some(at) {
+    room = min(room, @links[at].allowance.room(now))
+    next = @links[at].next
+  }
+
+  room
+}
+
+// Counts some ticks, from this one on, against a clerk's limits and those above them.
+pub inline fn Limiter.charge(edit self, clerk: Id, now: Natural, ticks: Positive) {
+  var next = @first_links[clerk]
+  while next is some(at) {
+    if @links[at].allowance.charge(now, ticks) { @alarms.set(Owner(at + 1), now + ticks, wait: 0) }
+    next = @links[at].next
+  }
+}
