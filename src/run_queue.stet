@@ -10,17 +10,24 @@ pub data Member { account: Id, shares: Shares, use: Use, is_runnable: Bool }
 // A copy of what orders a member, so that sifting the heap reads no other memory.
 data Entry { use: Use, shares: Shares, seat: Seat }
 
-pub type RunQueue { pub readonly members: List<Member>, heap: Heap<Entry> }
-  claim is_heap(@heap.items(), goes_before)
-  // The heap has one entry for each runnable member, and none is stale.
-  claim every entry in @heap.items() { is_current(entry, @members) }
-  claim every seat, member in @members {
-    @heap.items().count(entry => entry.seat == seat) == Int(member.is_runnable)
-  }
+// A heap can only give up its root. So a member who's stopped further down leaves their entry
+// behind, until it gets to the root or they're woken again.
+pub type RunQueue { pub readonly members: List<Member>, heap: Heap<Entry>, has_entry: List<Bool> }
+  claim is_heap(@heap.items(), goes_before) and tracks(@heap.items(), @members, @has_entry)
+  claim if @heap.items().first() is some(top) { @members[top.seat].is_runnable }
+
+// True if there's one entry for each runnable member, at most one for any other, and none is stale.
+spec fn tracks(entries: [Entry], members: [Member], has_entry: [Bool]) -> Bool {
+  has_entry.size == members.size
+    and (every entry in entries { is_current(entry, members) })
+    and every seat, member in members {
+      entries.count(entry => entry.seat == seat) == Int(has_entry[seat])
+        and (has_entry[seat] or not member.is_runnable)
+    }
+}
 
 spec fn is_current(entry: Entry, members: [Member]) -> Bool {
   members.get(entry.seat) is some(member)
-    and member.is_runnable
     and member.use == entry.use
     and member.shares == entry.shares
 }
@@ -60,10 +67,11 @@ fn goes_before(a: Entry, b: Entry) -> Bool {
   order < 0 or (order == 0 and a.seat < b.seat)
 }
 
-pub fn RunQueue.new() -> RunQueue { RunQueue { members: [], heap: Heap() } }
+pub fn RunQueue.new() -> RunQueue { RunQueue { members: [], heap: Heap(), has_entry: [] } }
 
 pub fn RunQueue.add(edit self, account: Id, shares: Shares) -> Seat {
   @members.push(Member { account, shares, use: Use.new(), is_runnable: false })
+  @has_entry.push(false)
   @members.size - 1
 }
 
@@ -126,11 +134,25 @@ pub fn RunQueue.wake(edit self, seat: Seat) {
   claim @members
     == (old @members).with_item_at(seat, Member { ..(old @members)[seat], is_runnable: true })
 
-  if @members[seat].is_runnable { return }
+  @members[seat].is_runnable = true
+  if @has_entry[seat] { return }
 
   entry = Entry { use: @members[seat].use, shares: @members[seat].shares, seat }
-  @members[seat].is_runnable = true
+  @has_entry[seat] = true
   @heap.push(entry, goes_before)
+  proof root_after_push(old @heap.items(), @heap.items(), entry)
+}
+
+// Takes a member out of the running, wherever they are in the order.
+pub fn RunQueue.stop(edit self, seat: Seat) {
+  require seat < @members.size
+
+  // They keep their use.
+  claim @members
+    == (old @members).with_item_at(seat, Member { ..(old @members)[seat], is_runnable: false })
+
+  @members[seat].is_runnable = false
+  drop_stopped(edit @heap, edit @has_entry, @members)
 }
 
 // Charges the first member for some ticks, whether or not it has more to run.
@@ -153,8 +175,25 @@ pub fn RunQueue.charge_first(edit self, charge: Charge, ticks: Natural, is_runna
   } else {
     prove @heap.items().count(entry => entry.seat == charged.seat) == 1
     @heap.pop(goes_before)
+    @has_entry[charged.seat] = false
     prove @heap.items().count(entry => entry.seat == charged.seat) == 0
     prove every entry in @heap.items() { entry.seat != charged.seat }
+  }
+
+  drop_stopped(edit @heap, edit @has_entry, @members)
+}
+
+// Removes entries from the root until it's a runnable member's.
+inline fn drop_stopped(edit heap: Heap<Entry>, edit has_entry: [Bool], members: [Member]) {
+  proved require is_heap(heap.items(), goes_before) and tracks(heap.items(), members, has_entry)
+  claim is_heap(heap.items(), goes_before) and tracks(heap.items(), members, has_entry)
+  claim if heap.items().first() is some(top) { members[top.seat].is_runnable }
+
+  while heap.peek()?.seat is some(seat) and not members[seat].is_runnable {
+    invariant is_heap(heap.items(), goes_before) and tracks(heap.items(), members, has_entry)
+
+    heap.pop(goes_before)
+    has_entry[seat] = false
   }
 }
 
@@ -169,6 +208,20 @@ proof fn lead_holds_below(entries: [Entry], at: Int, ticks: Int, charge: Charge)
   claim entries[0].stays_ahead_of(entries[at], ticks, charge)
 
   if at > 2 { lead_holds_below(entries, (at - 1) / 2, ticks, charge) }
+}
+
+// Adding an entry leaves the same member at the root, or else its own.
+proof fn root_after_push(before: [Entry], after: [Entry], added: Entry) {
+  require is_heap(before, goes_before), is_heap(after, goes_before)
+  require is_permutation(after, before + [added])
+  claim after[0].seat == added.seat or (before.size > 0 and after[0].seat == before[0].seat)
+
+  order_is_valid(before)
+  order_is_valid(after)
+  heap_root_is_minimum(before, goes_before)
+  heap_root_is_minimum(after, goes_before)
+  if before.size > 0 { prove after.has(before[0]) }
+  prove after[0] == added or before.has(after[0])
 }
 
 proof fn order_is_valid(entries: [Entry]) { claim is_strict_weak_order(entries, goes_before) }

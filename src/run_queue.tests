@@ -53,3 +53,26 @@ test "a charge still breaks a tie after any number of half-lives" {
   expect take_turns(edit queue, 3, tick: each(1, 63, 64, 126, 127, 128, 9999) * half_life)
     == [1, 2, 0]
 }
+
+test "a member who's stopped gets no turn, wherever they were, and comes back with their use" {
+  var queue = queue_of([1, 1, 1, 1])
+  for seat in [2, 0] { queue.stop(seat) }
+  expect take_turns(edit queue, 4) == [1, 3, 1, 3]
+
+  queue.stop(3)
+  for seat in [3, 2] { queue.wake(seat) }
+  expect take_turns(edit queue, 5) == [2, 2, 1, 2, 3]
+
+  for seat in [3, 2, 1] { queue.stop(seat) }
+  expect not queue.has_runnable()
+}
+
+test "stopping and waking, again and again, takes no more memory" {
+  var queue = queue_of([1, 1])
+  for _ in 0..100 {
+    queue.stop(1)
+    queue.wake(1)
+  }
+
+  expect queue.heap.size == 2
+}
