@@ -5,9 +5,10 @@ import ./decay { Charge, Natural }
 import ./tree { Tree, root }
 
 // What a scheduler knows of each account, at its id. A use is as `Use.exact` gives it. The root
-// isn't scheduled, so no rule is about its entries.
-pub spec data Standings { tree: Tree, uses: List<Int>, runnable: List<Bool> }
-  where uses.size == tree.accounts.size, runnable.size == tree.accounts.size
+// isn't scheduled, so no rule is about its entries. An account that's held isn't runnable. Those
+// below it keep their state, for when it's released, but can't run.
+pub spec data Standings { tree: Tree, uses: List<Int>, runnable: List<Bool>, held: List<Bool> }
+  where uses.size == tree.accounts.size, runnable.size == uses.size, held.size == uses.size
 
 // True if this account has no members. Of those that are simulated, that's just the clerks.
 pub spec fn is_leaf(city: Tree, id: Int) -> Bool {
@@ -73,11 +74,16 @@ pub spec fn Standings.path_leads_for(self, end: Int, ticks: Int, charge: Charge)
   }
 }
 
-// True if each department is runnable just when one of its members is.
+// True if no held account is runnable, and any other department is just when one of its members is.
 pub spec fn Standings.is_consistent(self) -> Bool {
-  every id in 1..@uses.size {
-    if not is_leaf(@tree, id) { @runnable[id] == @has_runnable_member(id) }
-  }
+  every id in 1..@uses.size { @is_settled(id) }
+}
+
+pub spec fn Standings.is_settled(self, id: Int) -> Bool {
+  require root < id < @uses.size
+
+  if @held[id] { return not @runnable[id] }
+  is_leaf(@tree, id) or @runnable[id] == @has_runnable_member(id)
 }
 
 pub spec fn Standings.has_runnable_member(self, department: Int) -> Bool {
@@ -88,8 +94,14 @@ pub spec fn Standings.is_runnable_clerk(self, id: Int) -> Bool {
   is_leaf(@tree, id) and @runnable[id]
 }
 
+// True if neither this account nor a department above it is held.
+pub spec fn Standings.is_free(self, id: Int) -> Bool {
+  every above in 1..@uses.size { not (pays_for(@tree, above, id) and @held[above]) }
+}
+
+// True if some runnable clerk has no held department above them.
 pub spec fn Standings.has_runnable_clerk(self) -> Bool {
-  any id in 1..@uses.size { @is_runnable_clerk(id) }
+  any id in 1..@uses.size { @is_runnable_clerk(id) and @is_free(id) }
 }
 
 // True if each runnable clerk has at least a tick to run.
@@ -99,9 +111,9 @@ pub spec fn Standings.has_work_for(self, countdowns: [Natural]) -> Bool {
   }
 }
 
-// True if nobody has any use, or anything to run.
+// True if nobody has any use, or anything to run, or is held.
 pub spec fn Standings.is_fresh(self) -> Bool {
-  every id in 1..@uses.size { @uses[id] == 0 and not @runnable[id] }
+  every id in 1..@uses.size { @uses[id] == 0 and not @runnable[id] and not @held[id] }
 }
 
 // True if this clerk's state is as given, and no other clerk's has changed.
@@ -111,6 +123,21 @@ pub spec fn switches(before: Standings, after: Standings, clerk: Int, is_runnabl
       after.runnable[id] == if id == clerk { is_runnable } else { before.runnable[id] }
     }
   }
+}
+
+// True if this account has been held or released, and nobody's use has changed. A clerk is then
+// runnable if they have a task and aren't held, and any other clerk is as they were.
+pub spec fn sets_hold(
+  before: Standings,
+  after: Standings,
+  id: Int,
+  is_held: Bool,
+  has_task: Bool,
+) -> Bool {
+  root < id < before.held.size
+    and after.held == before.held.with_item_at(id, is_held)
+    and after.uses == before.uses
+    and switches(before, after, id, has_task and not is_held)
 }
 
 // True if the clerk and each department above have paid for these ticks, and nobody else has.
@@ -192,13 +219,19 @@ pub proof fn less_use_goes_first(standings: Standings, clerk: Int, id: Int, sibl
   claim standings.uses[id] <= standings.uses[sibling]
 }
 
-// The server has a runnable department just when some clerk, however deep, is runnable.
+// Whoever is next isn't held, and isn't below a department that is.
+pub proof fn nobody_runs_while_held(standings: Standings, clerk: Int) {
+  require standings.is_consistent(), standings.is_next(clerk)
+  claim standings.is_free(clerk)
+}
+
+// The server has a runnable department just when some clerk, however deep, can run.
 pub proof fn work_shows_at_the_top(standings: Standings) {
   require standings.is_consistent()
   claim standings.has_runnable_member(root) == standings.has_runnable_clerk()
 
   prove every id in 1..standings.uses.size {
-    if standings.runnable[id] {
+    if standings.runnable[id] and standings.is_free(id) {
       standings.has_runnable_member(root) and standings.has_runnable_clerk()
     }
   } by {

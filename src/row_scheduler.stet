@@ -78,6 +78,7 @@ pub spec fn RowScheduler.standings(self) -> Standings {
     tree: @tree,
     uses: ids.map(id => @nodes[id].exact_use(@unrounded[id])),
     runnable: ids.map(id => @is_runnable(id)),
+    held: ids.map(_ => false),
   }
 }
 

@@ -10,11 +10,12 @@ pub type Scheduler {
   pub readonly half_life: HalfLife,
   queues: List<RunQueue>,  // Each account's members. A clerk has none.
   seats: List<Seat>,       // Each account's seat in its parent's queue. The root's isn't used.
+  pub readonly held: List<Bool>,
   tree: ProofOnly<Tree>,
 }
-  claim seats_everyone(@tree, @queues, @seats)
+  claim seats_everyone(@tree, @queues, @seats) and @held.size == @seats.size
   claim @parents == @tree.accounts.map(account => account.parent)
-  claim every id in 1..@seats.size { is_settled(@tree, @queues, @seats, id) }
+  claim every id in 1..@seats.size { is_settled(@tree, @queues, @seats, @held, id) }
 
 // True if each department's queue has just its members, in the order in which they were declared.
 spec fn seats_everyone(city: Tree, queues: [RunQueue], seats: [Seat]) -> Bool {
@@ -51,9 +52,11 @@ spec fn member_at(city: Tree, queues: [RunQueue], seats: [Seat], id: Int) -> Mem
   queues[city.accounts[id].parent].members[seats[id]]
 }
 
-// True unless it's a department whose own state is at odds with its members'.
-spec fn is_settled(city: Tree, queues: [RunQueue], seats: [Seat], id: Int) -> Bool {
-  require seats_everyone(city, queues, seats), root < id < seats.size
+// True unless it's held and runnable, or is a department whose state is at odds with its members'.
+spec fn is_settled(city: Tree, queues: [RunQueue], seats: [Seat], held: [Bool], id: Int) -> Bool {
+  require seats_everyone(city, queues, seats), root < id < seats.size, held.size == seats.size
+
+  if held[id] { return not member_at(city, queues, seats, id).is_runnable }
 
   queues[id].members.is_empty()
     or member_at(city, queues, seats, id).is_runnable
@@ -72,6 +75,7 @@ pub spec fn Scheduler.standings(self) -> Standings {
       member_at(@tree, @queues, @seats, id).use.exact()
     }),
     runnable: ids.map(id => id != root and member_at(@tree, @queues, @seats, id).is_runnable),
+    held: @held,
   }
 }
 
@@ -92,26 +96,29 @@ pub fn Scheduler.new(tree: Tree, half_life: HalfLife) -> Scheduler {
   }
 
   parents = tree.accounts.map(account => account.parent)
-  Scheduler { parents, half_life, queues, seats, tree: proof_only(tree) }
+  held = List.filled(tree.accounts.size, false)
+  Scheduler { parents, half_life, queues, seats, held, tree: proof_only(tree) }
 }
 
-// Makes a clerk runnable, along with the departments above them.
+// Makes a clerk runnable, along with the departments above them, up to the first who's held.
 pub fn Scheduler.wake(edit self, clerk: Id) {
   require clerk != root and @queues[clerk].members.is_empty()
-  claim is_leaf(@tree, clerk) and fairness.switches(old @standings(), @standings(), clerk, true)
+  claim is_leaf(@tree, clerk)
+  claim fairness.switches(old @standings(), @standings(), clerk, not @held[clerk])
 
   // Everyone comes back with the use that they left with.
   claim @standings().uses == (old @standings()).uses
 
   var id = clerk
-  while id != root {
+  while id != root and not @held[id] {
     invariant id < @seats.size and seats_everyone(@tree, @queues, @seats)
-    invariant id == clerk or any member in @queues[id].members { member.is_runnable }
+    invariant id == clerk
+      or (not @held[clerk] and any member in @queues[id].members { member.is_runnable })
     invariant every other in 1..@seats.size {
       (now, was) =
         (member_at(@tree, @queues, @seats, other), member_at(@tree, old @queues, @seats, other))
       now.use == was.use
-        and (other == id or is_settled(@tree, @queues, @seats, other))
+        and ((other == id and not @held[id]) or is_settled(@tree, @queues, @seats, @held, other))
         and if is_leaf(@tree, other) {
           now.is_runnable == (was.is_runnable or (other == clerk and id != clerk))
         }
@@ -120,6 +127,41 @@ pub fn Scheduler.wake(edit self, clerk: Id) {
     parent = @parents[id]
     @queues[parent].wake(@seats[id])
     id = parent
+  }
+}
+
+// Holds or releases an account. Nobody below it is touched, however many there are.
+pub fn Scheduler.set_held(edit self, account: Id, is_held: Bool, has_task: Bool) {
+  require account != root
+  proved require is_leaf(@tree, account) or not has_task
+  claim fairness.sets_hold(old @standings(), @standings(), account, is_held, has_task)
+
+  @held[account] = is_held
+  var id = account, has_work = has_task or @queues[account].has_runnable()
+  while id != root {
+    invariant id < @seats.size and seats_everyone(@tree, @queues, @seats)
+    invariant id == account or (id < account and not is_leaf(@tree, id))
+    invariant has_work
+      == ((id == account and has_task) or any member in @queues[id].members { member.is_runnable })
+    invariant every other in 1..@seats.size {
+      (now, was) =
+        (member_at(@tree, @queues, @seats, other), member_at(@tree, old @queues, @seats, other))
+      now.use == was.use
+        and (other == id or is_settled(@tree, @queues, @seats, @held, other))
+        and if is_leaf(@tree, other) {
+          now.is_runnable
+            == if other == account and id != account {
+              has_task and not is_held
+            } else {
+              was.is_runnable
+            }
+        }
+    }
+
+    edit queue = @queues[@parents[id]]
+    if has_work and not @held[id] { queue.wake(@seats[id]) } else { queue.stop(@seats[id]) }
+    has_work = queue.has_runnable()
+    id = @parents[id]
   }
 }
 
@@ -218,7 +260,7 @@ pub fn Scheduler.charge(edit self, clerk: Id, charge: Charge, ticks: Natural, ha
     }
 
     invariant every other in 1..@seats.size {
-      other == id or is_settled(@tree, @queues, @seats, other)
+      other == id or is_settled(@tree, @queues, @seats, @held, other)
     }
 
     prove old @standings().leads_with(id, old @standings().uses[id])
@@ -235,7 +277,7 @@ pub fn Scheduler.charge(edit self, clerk: Id, charge: Charge, ticks: Natural, ha
     }
 
     prove member_at(@tree, @queues, @seats, payer).is_runnable == is_runnable
-    prove is_settled(@tree, @queues, @seats, payer)
+    prove is_settled(@tree, @queues, @seats, @held, payer)
     is_runnable = @queues[id].has_runnable()
   }
 }

@@ -66,3 +66,39 @@ test "nobody starves when a round of turns takes hundreds of half-lives" {
   for tick in 0..900 { scheduler.charge_tick(edit ledger, tick, _ => true) }
   expect clerks.all(clerk => ledger.ticks[clerk] == 3)
 }
+
+test "nobody below a held department runs, and on release it catches up by its use" {
+  var city = Tree.new()
+  (parks, water) = (add_department(edit city), add_department(edit city))
+  (ann, bob) = (add_clerk(edit city, parks), add_clerk(edit city, parks))
+  cy = add_clerk(edit city, water)
+
+  var scheduler = Scheduler.new(city, decay.max_half_life), ledger = Ledger.new(city)
+  for clerk in [ann, cy] { scheduler.wake(clerk) }
+  for tick in 0..4 { scheduler.charge_tick(edit ledger, tick, _ => true) }
+  scheduler.set_held(parks, true, has_task: false)
+  scheduler.wake(bob)
+  for tick in 4..10 { scheduler.charge_tick(edit ledger, tick, _ => true) }
+  expect ledger.ticks == [10, 2, 8, 2, 0, 8]
+
+  scheduler.set_held(parks, false, has_task: false)
+  for tick in 10..18 { scheduler.charge_tick(edit ledger, tick, _ => true) }
+  expect ledger.ticks == [18, 9, 9, 5, 4, 9]
+}
+
+test "a clerk runs only once both they and their department are released" {
+  var city = Tree.new()
+  parks = add_department(edit city)
+  ann = add_clerk(edit city, parks)
+  (first, last) = each((parks, ann), (ann, parks))
+
+  var scheduler = Scheduler.new(city, 1)
+  scheduler.set_held(first, true, has_task: false)
+  scheduler.wake(ann)
+  expect not scheduler.has_runnable()
+  scheduler.set_held(last, true, has_task: last == ann)
+  scheduler.set_held(first, false, has_task: first == ann)
+  expect not scheduler.has_runnable()
+  scheduler.set_held(last, false, has_task: last == ann)
+  expect scheduler.next_clerk() == ann
+}

@@ -9,6 +9,7 @@ pub spec fn Standings.has_runnable_sibling(self, id: Int) -> Bool {
 
 proof fn shows_above(standings: Standings, id: Int) {
   require standings.is_consistent(), root < id < standings.uses.size, standings.runnable[id]
+  require standings.is_free(id)
   decreases id
   claim standings.has_runnable_member(root)
 
@@ -18,6 +19,7 @@ proof fn shows_above(standings: Standings, id: Int) {
 
 proof fn shows_below(standings: Standings, id: Int) {
   require standings.is_consistent(), root < id < standings.uses.size, standings.runnable[id]
+  require standings.is_free(id)
   decreases standings.uses.size - id
   claim standings.has_runnable_clerk()
 
