@@ -2,27 +2,46 @@
 // meters. Nothing here affects who runs.
 import ./decay { HalfLife, Natural }
 import ./entitlement { Entitlements }
+import ./held_time { HeldTime }
 import ./ledger { Ledger }
 import ./log { Log }
 import ./processor { Meter }
 import ./tree { Id, Tree, root }
 
-pub type Books { half_life: HalfLife, pub readonly ledger: Ledger, entitlements: Entitlements }
+pub type Books {
+  half_life: HalfLife,
+  pub readonly ledger: Ledger,
+  entitlements: Entitlements,
+  held_time: HeldTime?,
+}
 
 // An account's totals so far. The last two are in the fixed points of their own modules.
-pub data Reading { received: Int = 0, entitled: i128 = 0, remembered: i128 = 0 }
+pub data Reading { received: Int = 0, held: Int = 0, entitled: i128 = 0, remembered: i128 = 0 }
 
-pub fn Books.new(take tree: Tree, half_life: HalfLife) -> Books {
+pub fn Books.new(take tree: Tree, half_life: HalfLife, has_limits: Bool = false) -> Books {
   claim result.ledger.tree == tree
   claim every charged in result.ledger.ticks { charged == 0 }
 
-  Books { half_life, entitlements: Entitlements.new(tree), ledger: Ledger.new(tree) }
+  held_time = if has_limits { HeldTime.new(tree) } else { none }
+  Books { half_life, entitlements: Entitlements.new(tree), held_time, ledger: Ledger.new(tree) }
 }
 
 pub fn Books.post(edit self, log: Log) {
   claim @ledger == old @ledger
 
-  log.replay((clerk, tick) => @entitlements.switch(clerk, tick))
+  log.replay((change, tick) => match change {
+    :work(clerk) => {
+      @entitlements.switch(clerk, tick)
+      if edit @held_time is some(held_time) { held_time.switch_work(clerk, tick) }
+    }
+    :hold(id) => @post_hold(id, tick)
+  })
+}
+
+fn Books.post_hold(edit self, id: Id, tick: Natural) {
+  edit held_time = @held_time else panic("only a limit holds an account")
+  is_held = held_time.switch_hold(id, tick)
+  @entitlements.set_shares(id, if is_held { 0 } else { @ledger.tree.accounts[id].shares }, tick)
 }
 
 // Brings the books up to a tick, given the meters then. The log has to be posted that far.
@@ -51,6 +70,7 @@ pub fn Books.balance(edit self, meters: [Meter], tick: Natural) {
 pub fn Books.reading(self, id: Id, meter: Meter, tick: Natural) -> Reading {
   Reading {
     received: @ledger.ticks[id],
+    held: @held_time?.ticks(id, tick) else 0,
     entitled: @entitlements.earned(id),
     remembered: meter.use.remembered(tick, @half_life),
   }

@@ -12,3 +12,26 @@ test "balancing charges only what's been run since the last time" {
     expect books.ledger.ticks == [ann + bob, ann + bob, ann, bob]
   }
 }
+
+test "a held department's part goes to its sibling, and it's counted as held only with work" {
+  var city = Tree.new()
+  (parks, water) = (add_department(edit city, 3), add_department(edit city))
+  (ann, cy) = (add_clerk(edit city, parks), add_clerk(edit city, water))
+
+  var log = Log.new(room: 9, city.accounts.size)
+  log.add(cy, 0)
+  log.add_hold(parks, 0)
+  log.add(ann, 10)
+  log.add_hold(ann, 15)
+  log.add_hold(parks, 30)
+  log.add_hold(ann, 40)
+  log.add_hold(parks, 80)
+
+  var books = Books.new(city, 10, has_limits: true)
+  meter = Meter { ticks_run: 0, use: Use.new() }
+  books.post(log)
+  books.balance(List.filled(5, meter), 100)
+  readings = [parks, ann, water, cy].map(id => books.reading(id, meter, 100))
+  expect readings.map(reading => reading.held) == [40, 25, 0, 0]
+  expect readings.map(reading => Int(reading.entitled / entitlement.one_tick)) == [30, 30, 70, 70]
+}

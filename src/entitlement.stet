@@ -15,7 +15,7 @@ type Holder {
   per_share: i128 = 0,
   runnable_shares: u64 = 0,  // The shares of its runnable members. A runnable clerk has 1.
   parent: u32,
-  shares: u32,
+  shares: u32,  // It has none while it's held, so it earns nothing, and nor do those below it.
 }
 
 // `path` is scratch space, with room for the departments above any clerk.
@@ -33,7 +33,30 @@ pub fn Entitlements.new(tree: Tree) -> Entitlements {
 
 // Records that an idle clerk is runnable from this tick on, or that a runnable one is idle.
 pub inline fn Entitlements.switch(edit self, clerk: Id, tick: Natural) {
-  var depth: Size = 0, above = @holders[clerk].parent
+  (depth, per_share) = @catch_up_above(clerk, tick)
+  edit holder = @holders[clerk]
+  _ = holder.collect(per_share)
+
+  is_starting = holder.runnable_shares == 0
+  holder.runnable_shares = u64(Int(is_starting))
+  @pass_up(depth, (2 * Int(is_starting) - 1) * Int(holder.shares))
+}
+
+// Gives an account this many shares from this tick on: none if it's held, or else its own.
+pub fn Entitlements.set_shares(edit self, id: Id, shares: Natural, tick: Natural) {
+  if @holders[id].is_runnable() {
+    (depth, per_share) = @catch_up_above(id, tick)
+    _ = @holders[id].share_out(per_share)
+    @pass_up(depth, shares - Int(@holders[id].shares))
+  }
+
+  @holders[id].shares = u32(shares)
+}
+
+// Puts the departments above an account in `path`, and brings them up to date. Returns how many
+// there are, and the total per share of the account's own.
+inline fn Entitlements.catch_up_above(edit self, account: Id, tick: Natural) -> (Size, i128) {
+  var depth: Size = 0, above = @holders[account].parent
   while above != 0 {
     @path[depth] = above
     depth += 1
@@ -42,14 +65,13 @@ pub inline fn Entitlements.switch(edit self, clerk: Id, tick: Natural) {
 
   var per_share = @holders[root].share_out(one_tick * tick)
   for id in reverse @path[..depth] { per_share = @holders[Int(id)].share_out(per_share) }
+  (depth, per_share)
+}
 
-  edit holder = @holders[clerk]
-  _ = holder.collect(per_share)
-
-  // How far up the change goes is hard to predict, so it's taken all the way, even as nothing.
-  is_starting = holder.runnable_shares == 0
-  holder.runnable_shares = u64(Int(is_starting))
-  var change = (2 * Int(is_starting) - 1) * Int(holder.shares)
+// Adds to the runnable shares of the first department in `path`. How far up that goes is hard to
+// predict, so it's taken all the way, even as nothing.
+inline fn Entitlements.pass_up(edit self, depth: Size, shares: Int) {
+  var change = shares
   for id in @path[..depth] { change = @holders[Int(id)].add_runnable(change) }
   _ = @holders[root].add_runnable(change)
 }

@@ -1,12 +1,22 @@
-// When each clerk became runnable or stopped being so, in one stretch of time. It's passed from one
-// core to another, so a change is packed into four bytes.
+// When each clerk got work or ran out of it, and each account was held or released, in one stretch
+// of time. It's passed from one core to another, so a change is packed into four bytes.
 import ./decay { Natural }
-import ./tree { Id }
+import ./tree { Id, root }
 
 type IdBits = Int where 0 <= it < 32
 
-// A change has its clerk's id in its low bits, and the ticks since `start` in the rest.
-pub type Log { pub readonly start: Natural, id_bits: IdBits, full_size: Size, changes: List<u32> }
+// What has switched, on or off: a clerk's having a task ready, or an account's being held.
+pub type Change = work(Id) | hold(Id)
+
+// A change has its clerk's id in its low bits, and the ticks since `start` in the rest. A hold has
+// the root's id there, and its account is the next in `holds`.
+pub type Log {
+  pub readonly start: Natural,
+  id_bits: IdBits,
+  full_size: Size,
+  changes: List<u32>,
+  holds: List<u32> = [],
+}
 
 // Makes a log with room for this many changes. It only grows if many tasks wake on its last tick.
 pub fn Log.new(room: Size, account_count: Size) -> Log {
@@ -20,6 +30,7 @@ pub fn Log.new(room: Size, account_count: Size) -> Log {
 pub fn Log.restart(edit self, tick: Natural) {
   @start = tick
   @changes.clear()
+  @holds.clear()
 }
 
 // Returns the latest tick that a change can have.
@@ -31,8 +42,20 @@ pub inline fn Log.add(edit self, clerk: Id, tick: Natural) {
   @changes.push(u32(((tick - @start) << @id_bits) | clerk))
 }
 
-pub inline fn Log.replay(self, change: fn(Id, Natural)) {
+pub inline fn Log.add_hold(edit self, account: Id, tick: Natural) {
+  @add(root, tick)
+  @holds.push(u32(account))
+}
+
+pub inline fn Log.replay(self, handle: fn(Change, Natural)) {
+  var holds_done: Size = 0
   for packed in @changes {
-    change(Int(packed) & ((1 << @id_bits) - 1), @start + (Int(packed) >> @id_bits))
+    (id, tick) = (Int(packed) & ((1 << @id_bits) - 1), @start + (Int(packed) >> @id_bits))
+    if id == root {
+      handle(:hold(@holds[holds_done]), tick)
+      holds_done += 1
+    } else {
+      handle(:work(id), tick)
+    }
   }
 }
