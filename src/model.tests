@@ -1,5 +1,6 @@
 // A slow and plain processor, to compare the real one with. It has no heaps, skips no ticks, fades
 // every account eagerly, and calls none of the real one's code.
+import ./allowance { Limit }
 import ./tree { Account }
 import ./workload { Task }
 
@@ -12,25 +13,30 @@ data Process { task: Task, wakes_at: Int?, ticks_run: Int = 0 }
 pub data Model {
   accounts: List<Account>,
   half_life: Int,
+  limits: List<Limit>,
+  spent: Map<(Int, Int), Int> = Map(),  // The ticks that count against each limit, in each span.
   now: Int = 0,
   processes: List<Process>,
   ready: List<Int> = [],
   use: List<i128>,
   received: List<Int>,
+  held: List<Int>,
   entitled: List<F64>,
   remembered: List<F64>,
 }
 
-pub fn Model.new(accounts: [Account], tasks: [Task], half_life: Int) -> Model {
+pub fn Model.new(accounts: [Account], tasks: [Task], half_life: Int, limits: [Limit]) -> Model {
   Model {
     accounts,
     half_life,
+    limits,
     processes: tasks.flat_map(task => List.filled(task.copies, Process {
       task,
       wakes_at: task.start,
     })),
     use: List.filled(accounts.size, i128(0)),
     received: List.filled(accounts.size, 0),
+    held: List.filled(accounts.size, 0),
     entitled: List.filled(accounts.size, 0.0),
     remembered: List.filled(accounts.size, 0.0),
   }
@@ -44,7 +50,11 @@ pub fn Model.step(edit self) {
     }
   }
 
-  if not @ready.is_empty() {
+  for id in 1..@accounts.size {
+    if @is_held(id) and @has_task_ready(id) { @held[id] += 1 }
+  }
+
+  if not @runnable_members(0).is_empty() {
     @entitle(0, 1.0)
     @give_tick(0)
   }
@@ -60,10 +70,33 @@ pub fn Model.is_finished(self) -> Bool {
   @processes.all(process => process.ticks_run == process.task.run * process.task.repeat)
 }
 
+pub fn applies(limit: Limit, tick: Int) -> Bool {
+  window = limit.window else return true
+  (time, closes) = (tick % window.day, window.opens + window.length)
+  window.opens <= time < closes or time + window.day < closes
+}
+
+fn Model.is_held(self, id: Int) -> Bool {
+  for index, limit in @limits {
+    if limit.account != id or not applies(limit, @now) { continue }
+    if @spent.get((index, @now / limit.period)) == limit.amount { return true }
+  }
+
+  false
+}
+
+fn Model.has_task_ready(self, id: Int) -> Bool {
+  for member in id + 1..@accounts.size {
+    if @accounts[member].parent == id and @has_task_ready(member) { return true }
+  }
+
+  @first_ready(id) is not none
+}
+
 fn Model.runnable_members(self, parent: Int) -> List<Int> {
   var members = List<Int>()
   for id in 1..@accounts.size {
-    if @accounts[id].parent != parent { continue }
+    if @accounts[id].parent != parent or @is_held(id) { continue }
     if @first_ready(id) is not none or not @runnable_members(id).is_empty() { members.push(id) }
   }
 
@@ -89,6 +122,11 @@ fn Model.give_tick(edit self, id: Int) {
   @use[id] = (@use[id] / spare + weight) * spare
   @remembered[id] += 1.0
   @received[id] += 1
+  for index, limit in @limits {
+    if limit.account == id and applies(limit, @now) {
+      @spent.increment((index, @now / limit.period))
+    }
+  }
 
   if @first_ready(id) is some(position) {
     @run_process(@ready.remove(position))

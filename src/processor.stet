@@ -1,7 +1,9 @@
 // The simulated processor, which runs a workload under the scheduler. It keeps no books, but logs
 // what they need.
+import ./allowance { Limit }
 import ./decay { Charge, HalfLife, Natural, Use }
 import ./fairness { Standings }
+import ./limiter { Limiter }
 import ./log { Log }
 import ./progress { Snapshot, does_no_harm, is_in_step }
 import ./row_scheduler { RowScheduler }
@@ -14,6 +16,7 @@ pub type Processor {
   account_count: Size,
   scheduler: AnyScheduler,
   workload: Workload,
+  limiter: Limiter,
 }
   claim if @scheduler is :rows(rows) { is_ready(rows, @now) }
   claim @now <= @workload.next_wake() and @account_count == @workload.countdowns.size
@@ -57,7 +60,12 @@ pub spec fn Processor.snapshot(self) -> Snapshot {
 // An account's totals so far. Only a clerk runs, so a department's `ticks_run` is 0.
 pub data Meter { ticks_run: Natural, use: Use }
 
-pub fn Processor.new(tree: Tree, tasks: [Task], half_life: HalfLife) -> Processor {
+pub fn Processor.new(
+  tree: Tree,
+  tasks: [Task],
+  half_life: HalfLife,
+  limits: [Limit] = [],
+) -> Processor {
   spec start = result.snapshot()
 
   claim start.now == 0 and start.standings.tree == tree and start.standings.is_fresh()
@@ -67,11 +75,12 @@ pub fn Processor.new(tree: Tree, tasks: [Task], half_life: HalfLife) -> Processo
   Processor {
     now: 0,
     account_count: tree.accounts.size,
-    scheduler: match RowScheduler.new(tree, half_life) {
+    scheduler: match (if limits.is_empty() { RowScheduler.new(tree, half_life) } else { none }) {
       some(rows) => :rows(rows)
       none => :heaps(Scheduler.new(tree, half_life))
     },
     workload: Workload.new(tasks, tree.accounts.size),
+    limiter: Limiter.new(tree, limits),
   }
 }
 
@@ -85,7 +94,7 @@ pub fn Processor.run(edit self, end: Natural, edit log: Log) {
   until = min(end, log.horizon())
   match edit @scheduler {
     :rows(rows) => @now = run_rows(edit rows, edit @workload, until, edit log)
-    :heaps(heaps) => @now = run_heaps(edit heaps, edit @workload, until, edit log)
+    :heaps(heaps) => @now = run_heaps(edit heaps, edit @workload, edit @limiter, until, edit log)
   }
 }
 
@@ -202,6 +211,7 @@ inline fn step_rows(
 fn run_heaps(
   edit scheduler: Scheduler,
   edit workload: Workload,
+  edit limiter: Limiter,
   end: Natural,
   edit log: Log,
 ) -> Natural {
@@ -219,13 +229,24 @@ fn run_heaps(
     invariant does_no_harm(start, snapshot(now, scheduler.standings(), workload))
     invariant start.now <= now <= max(start.now, end)
 
+    if now == limiter.next_review() {
+      hold_heaps(edit scheduler, workload.countdowns, edit limiter, edit woken, now, edit log)
+    }
+
     if now == workload.next_wake() {
       wake_heaps(edit scheduler, edit workload, edit woken, now, edit log)
     }
 
     spec awake = snapshot(now, scheduler.standings(), workload)
     spec charge = Charge.at(now, scheduler.half_life)
-    now = step_heaps(edit scheduler, edit workload, now, end, edit log)
+    now = step_heaps(
+      edit scheduler,
+      edit workload,
+      edit limiter,
+      now,
+      min(end, limiter.next_review()),
+      edit log,
+    )
     proof progress.fair_step_is_harmless(
       start,
       awake,
@@ -235,6 +256,23 @@ fn run_heaps(
   }
 
   now
+}
+
+fn hold_heaps(
+  edit scheduler: Scheduler,
+  countdowns: [Natural],
+  edit limiter: Limiter,
+  edit affected: List<Id>,
+  now: Natural,
+  edit log: Log,
+) {
+  limiter.review(edit affected)
+  for id in affected {
+    if limiter.is_held(id) == scheduler.held[id] { continue }
+
+    scheduler.set_held(id, limiter.is_held(id), has_task: countdowns[id] > 0)
+    log.add_hold(id, now)
+  }
 }
 
 inline fn wake_heaps(
@@ -264,6 +302,7 @@ inline fn wake_heaps(
 inline fn step_heaps(
   edit scheduler: Scheduler,
   edit workload: Workload,
+  edit limiter: Limiter,
   now: Natural,
   end: Natural,
   edit log: Log,
@@ -295,7 +334,9 @@ inline fn step_heaps(
 
   clerk = scheduler.next_clerk()
   until = min(min(decay.next_change(now, scheduler.half_life), end), workload.next_wake())
-  turn = scheduler.longest_turn(clerk, charge, min(until - now, workload.countdowns[clerk]))
+  most = limiter.room(clerk, now, min(until - now, workload.countdowns[clerk]))
+  turn = scheduler.longest_turn(clerk, charge, most)
+  limiter.charge(clerk, now, turn)
   reached = now + turn
   workload.countdowns[clerk] -= turn
   prove workload.counts() == before.counts.with_item_at(clerk, before.counts[clerk] + turn)
@@ -313,14 +354,15 @@ inline fn step_heaps(
 }
 
 pub fn Processor.is_finished(self) -> Bool {
-  claim result == not (@snapshot().standings.has_runnable_clerk() or @workload.has_sleepers())
-
-  has_runnable = match @scheduler {
-    :rows(rows) => rows.has_runnable()
-    :heaps(heaps) => heaps.has_runnable()
+  spec standings = @snapshot().standings
+  spec has_held_task = any id, countdown in @workload.countdowns {
+    countdown > 0 and not standings.is_free(id)
   }
 
-  not has_runnable and not @workload.has_sleepers()
+  claim result == not (standings.has_runnable_clerk() or has_held_task or @workload.has_sleepers())
+
+  // A held clerk isn't runnable, so the scheduler can't tell.
+  not @workload.has_sleepers() and @workload.countdowns.all(countdown => countdown == 0)
 }
 
 // Returns each account's meter, at its id.

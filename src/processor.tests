@@ -1,4 +1,5 @@
 import random
+import ./allowance { Window }
 import ./books { Books, Reading }
 import ./entitlement
 import ./helpers { add_clerk, add_department }
@@ -11,8 +12,11 @@ type ShortHalfLife = Int where 1 <= it <= 60
 // A processor, with the books that are kept from its log.
 type Server { processor: Processor, books: Books, readings: List<Reading> = [] }
 
-fn Server.new(city: Tree, tasks: [Task], half_life: HalfLife) -> Server {
-  Server { processor: Processor.new(city, tasks, half_life), books: Books.new(city, half_life) }
+fn Server.new(city: Tree, tasks: [Task], half_life: HalfLife, limits: [Limit] = []) -> Server {
+  Server {
+    processor: Processor.new(city, tasks, half_life, limits),
+    books: Books.new(city, half_life, has_limits: not limits.is_empty()),
+  }
 }
 
 fn Server.run_until(edit self, end: Natural) {
@@ -58,6 +62,22 @@ fn random_city(seed: u32) -> (Tree, List<Task>) {
   (pruned, tasks.map(task => Task { ..task, clerk: new_ids[task.clerk] else panic("it's kept") }))
 }
 
+// Makes some limits, on any accounts. A day is so short that a span may take in several.
+fn random_limits(city: Tree, seed: u32) -> List<Limit> {
+  var rng = random.new(~seed)
+  day = 2 + rng.below(40)
+  List.filled_by(1 + rng.below(8), _ => {
+    period = 1 + rng.below([4, 30, 150][rng.below(3)])
+    window = Window { opens: rng.below(day), length: 1 + rng.below(day), day }
+    Limit {
+      account: 1 + rng.below(city.accounts.size - 1),
+      amount: 1 + rng.below(1 + rng.below(period)),
+      period,
+      window: if rng.below(2) == 0 { window } else { none },
+    }
+  })
+}
+
 fn is_close(fixed: i128, one: i128, expected: F64, tolerance: F64) -> Bool {
   (F64(Int(fixed * 1_000_000_000 / one)) / 1e9 - expected).abs() <= tolerance
 }
@@ -69,9 +89,24 @@ test "it agrees with the plain model, however often it's read" (
   half_life: ShortHalfLife,
 ) {
   (city, tasks) = random_city(seed)
-  var server = Server.new(city, tasks, half_life)
-  var plain = Model.new(city.accounts, tasks, half_life)
-  stride = each(1, 45)
+  expect_as_modeled(city, tasks, half_life, limits: [], stride: each(1, 45))
+}
+
+test "so it does with limits" (seed: u32, half_life: ShortHalfLife) {
+  (city, tasks) = random_city(seed)
+  expect_as_modeled(city, tasks, half_life, random_limits(city, seed), stride: each(1, 45))
+}
+
+// The weight of a tick hardly ever changes here, so turns are as long as their limits allow.
+test "so it does with limits and long turns" (seed: u32) {
+  (city, tasks) = random_city(seed)
+  long_tasks = tasks.first_items(3).map(task => Task { ..task, run: 10 * task.run })
+  expect_as_modeled(city, long_tasks, 100_000, random_limits(city, seed), stride: 90)
+}
+
+fn expect_as_modeled(city: Tree, tasks: [Task], half_life: HalfLife, limits: [Limit], stride: Int) {
+  var server = Server.new(city, tasks, half_life, limits)
+  var plain = Model.new(city.accounts, tasks, half_life, limits)
   for end in 0..=min(model.max_half_lives * half_life, 270) by stride {
     server.run_until(end)
     while plain.now < end { plain.step() }
@@ -81,7 +116,7 @@ test "it agrees with the plain model, however often it's read" (
     for id in 1..city.accounts.size {
       reading = server.readings[id]
       remembered = plain.remembered[id]
-      expect reading.received == plain.received[id]
+      expect reading.received == plain.received[id] and reading.held == plain.held[id]
       expect is_close(reading.entitled, entitlement.one_tick, plain.entitled[id], 1e-8)
       expect is_close(reading.remembered, decay.one_tick, remembered, remembered / 1000.0 + 1e-5)
     }
@@ -110,8 +145,9 @@ test "nobody's time changes when a clerk splits their work into more tasks" (
     Task { clerk, run: 1, copies: 200 },
     Task { clerk, run: 1, repeat: 200 },
   )
-  var honest = Server.new(city, others + [Task { clerk, run: 200 }], half_life)
-  var greedy = Server.new(city, others + [split], half_life)
+  limits = if each(false, true) { random_limits(city, seed) } else { [] }
+  var honest = Server.new(city, others + [Task { clerk, run: 200 }], half_life, limits)
+  var greedy = Server.new(city, others + [split], half_life, limits)
   for end in 0..=200 by 20 {
     honest.run_until(end)
     greedy.run_until(end)
@@ -192,6 +228,7 @@ test "the heaps take a turn of any length in a step or two" (seed: u32) {
   half_life = 1024 * (1 + rng.below(200))
   var heaps = Scheduler.new(city, half_life), workload = Workload.new(tasks, city.accounts.size)
   var log = Log.new(room: 99, city.accounts.size), woken = List<Id>()
+  var limiter = Limiter.new(city, [])
   var now = 0, turn: (Id, Int, Int)? = none, steps = 0
   while heaps.has_runnable() or workload.has_sleepers() {
     if now == workload.next_wake() {
@@ -204,6 +241,6 @@ test "the heaps take a turn of any length in a step or two" (seed: u32) {
     steps = if turn == this_turn { steps + 1 } else { 1 }
     turn = this_turn
     expect steps <= 2
-    now = step_heaps(edit heaps, edit workload, now, log.horizon(), edit log)
+    now = step_heaps(edit heaps, edit workload, edit limiter, now, log.horizon(), edit log)
   }
 }
