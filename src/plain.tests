@@ -10,7 +10,6 @@ import ./tables { Figures }
 import ./tree { Id, Tree, root }
 import ./workload { Task }
 
-const alignments: List<Align> = [:left, :right, :right, :right, :right, :right, :right]
 const whole_tick = i128(1) << 64
 
 data Job { task: Size, copies: Int, ticks_left: Int, bursts_left: Int }
@@ -183,13 +182,15 @@ fn period_text(title: Str, start: Plain, end: Plain) -> Text {
 
 fn to_tenths(fixed_point: i128, one: i128) -> Int { Int((fixed_point * 10 + one / 2) / one) }
 
-pub fn plain_table(city: Tree, figures: [Figures], busy_ticks: Int) -> Text {
+pub fn plain_table(city: Tree, figures: [Figures], busy_ticks: Int, limited: [Id] = []) -> Text {
   agreed = city.agreed_fractions()
   var rows: List<List<Text>> = [
     ["account", "agreed", "got", "entitled", "received", "difference", "remembered"],
   ]
+  if not limited.is_empty() { rows[0].push("held") }
+
   for id in city.outline() {
-    Figures { received, entitled, remembered } = figures[id]
+    Figures { received, entitled, remembered, held } = figures[id]
     difference = received * 10 - entitled
     sign = if difference > 0 { "+" } else if difference < 0 { "-" } else { "" }
     rows.push([
@@ -201,8 +202,12 @@ pub fn plain_table(city: Tree, figures: [Figures], busy_ticks: Int) -> Text {
       "{sign}{tenths_text(difference.abs())}",
       tenths_text(remembered),
     ])
+    if not limited.is_empty() {
+      rows[rows.size - 1].push(if limited.has(id) { "{held}" } else { "-" })
+    }
   }
 
+  alignments = List.filled_by(rows[0].size, at => if at == 0 { Align.left } else { Align.right })
   unicode.format_table(rows, alignments)
 }
 

@@ -10,19 +10,36 @@ const gap = 2
 const agreed_width = "agreed".size  // That's as wide as "100.0%".
 
 // What a table says of one account. `entitled` and `remembered` are in tenths of a tick.
-pub data Figures { received: Int = 0, entitled: Int = 0, remembered: Int = 0 }
+pub data Figures { received: Int = 0, entitled: Int = 0, remembered: Int = 0, held: Int = 0 }
 
-data Row { figures_at: u32?, label_end: Size, padding: Size }
+data Row { figures_at: u32?, has_limit: Bool, label_end: Size, padding: Size }
 
 // A row's label is its account and agreed columns, which are the same in every table. It's kept
 // without the padding between them, since one long name would make every label as long.
-pub type Tables { account_width: Size, labels: List<u8>, rows: List<Row>, unwritten: List<u8> }
+pub type Tables {
+  account_width: Size,
+  has_limits: Bool,
+  labels: List<u8>,
+  rows: List<Row>,
+  unwritten: List<u8>,
+}
 
 // Where each of the other columns ends, counting from the end of the label.
-data Columns { got: Size, entitled: Size, received: Size, difference: Size, remembered: Size }
+data Columns {
+  got: Size,
+  entitled: Size,
+  received: Size,
+  difference: Size,
+  remembered: Size,
+  held: Size?,
+}
 
 // `figures_at` says where each account's figures will be. It's none for one that's always idle.
-pub fn Tables.new(tree: Tree, figures_at: [Id?]) -> Tables {
+// `limited` lists the accounts that have a limit.
+pub fn Tables.new(tree: Tree, figures_at: [Id?], limited: [Id] = []) -> Tables {
+  var has_limit = List.filled(tree.accounts.size, false)
+  for id in limited { has_limit[id] = true }
+
   var account_width: Size = "account".size
   for account in tree.accounts {
     account_width = max(account_width, unicode.display_width(account.path))
@@ -39,17 +56,27 @@ pub fn Tables.new(tree: Tree, figures_at: [Id?]) -> Tables {
     end = labels.size
     put_percentage(edit labels, end, percent_in_tenths(agreed[id]))
     padding = account_width - unicode.display_width(path) + gap
-    rows.push(Row { figures_at: figures_at[id].map(at => u32(at)), label_end: end, padding })
+    rows.push(Row {
+      figures_at: figures_at[id].map(at => u32(at)),
+      has_limit: has_limit[id],
+      label_end: end,
+      padding,
+    })
   }
 
-  Tables { account_width, labels, rows, unwritten: [] }
+  Tables { account_width, has_limits: not limited.is_empty(), labels, rows, unwritten: [] }
 }
 
 pub fn Tables.add_text(edit self, text: Str) { @unwritten.extend(text) }
 
 // Adds a table, and passes on each piece that's full. The first figures are the root's.
 pub fn Tables.add<E>(edit self, figures: [Figures], busy_ticks: Int, emit: fn([u8]) fails E) {
-  columns = Columns.to_fit(figures[1..], busy_ticks, has_rows: not @rows.is_empty())
+  columns = Columns.to_fit(
+    figures[1..],
+    busy_ticks,
+    has_rows: not @rows.is_empty(),
+    has_limits: @has_limits,
+  )
   @add_text("{"account".pad_end(@account_width + gap)}agreed{columns.headings()}\n")
 
   idle = columns.idle_cells(busy_ticks)
@@ -67,6 +94,11 @@ pub fn Tables.add<E>(edit self, figures: [Figures], busy_ticks: Int, emit: fn([u
       columns.put(edit @unwritten[start..], figures[at], busy_ticks)
     }
 
+    if row.has_limit and columns.held is some(end) {
+      held = if row.figures_at is some(at) { figures[at].held } else { 0 }
+      _ = put_digits(edit @unwritten[start..], end, held)
+    }
+
     if @unwritten.size >= piece_bytes { @flush(emit) }
   }
 }
@@ -79,12 +111,18 @@ pub fn Tables.flush<E>(edit self, emit: fn([u8]) fails E) {
 fn Figures.difference(self) -> Int { 10 * @received - @entitled }
 
 // Makes each column as wide as its heading or its widest cell.
-fn Columns.to_fit(figures: [Figures], busy_ticks: Int, has_rows: Bool) -> Columns {
+fn Columns.to_fit(
+  figures: [Figures],
+  busy_ticks: Int,
+  has_rows: Bool,
+  has_limits: Bool,
+) -> Columns {
   var most = Figures {}, most_difference = 0
   for one in figures {
     most.received = max(most.received, one.received)
     most.entitled = max(most.entitled, one.entitled)
     most.remembered = max(most.remembered, one.remembered)
+    most.held = max(most.held, one.held)
     most_difference = max(most_difference, one.difference().abs())
   }
 
@@ -99,20 +137,24 @@ fn Columns.to_fit(figures: [Figures], busy_ticks: Int, has_rows: Bool) -> Column
   received = entitled + gap + max("received".size, digit_count(most.received))
   difference = received + gap + max("difference".size, "+".size + tenths_width(most_difference))
   remembered = difference + gap + max("remembered".size, tenths_width(most.remembered))
-  Columns { got, entitled, received, difference, remembered }
+  held = if has_limits { remembered + gap + max("held".size, digit_count(most.held)) } else { none }
+  Columns { got, entitled, received, difference, remembered, held }
 }
 
 fn Columns.headings(self) -> Text {
+  held = if @held is some(end) { "held".pad_start(end - @remembered) } else { "" }
   "got".pad_start(@got)
     + "entitled".pad_start(@entitled - @got)
     + "received".pad_start(@received - @entitled)
     + "difference".pad_start(@difference - @received)
     + "remembered".pad_start(@remembered - @difference)
+    + held
 }
 
 fn Columns.idle_cells(self, busy_ticks: Int) -> List<u8> {
-  var cells = List<u8>.filled(@remembered, ' ')
+  var cells = List<u8>.filled(@held else @remembered, ' ')
   @put(edit cells, Figures {}, busy_ticks)
+  if @held is some(end) { cells[end - 1] = '-' }
   cells.push('\n')
   cells
 }

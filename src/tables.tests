@@ -2,9 +2,9 @@ import random
 import ./plain { percentage, plain_table, tenths_text }
 import ./script
 
-fn table_of(city: Tree, figures: [Figures], busy_ticks: Int) -> Text {
+fn table_of(city: Tree, figures: [Figures], busy_ticks: Int, limited: [Id] = []) -> Text {
   figures_at: List<Id?> = List.filled_by(figures.size, id => id)
-  var tables = Tables.new(city, figures_at), written = List<u8>()
+  var tables = Tables.new(city, figures_at, limited), written = List<u8>()
   tables.add(figures, busy_ticks, piece => written.extend(piece))
   tables.flush(piece => written.extend(piece))
   written.utf8_lossy()
@@ -20,13 +20,18 @@ test "a table is the plain one, whatever the widths of its figures" (seed: u32) 
 
   city = script.parse(text).tree
   busy_ticks = any_number(edit rng)
-  figures = city.accounts.map(_ => Figures {
+  limited =
+    List<Id>.filled_by(city.accounts.size, id => id).filter(id => id > 0 and rng.below(2) == 0)
+  figures = List.filled_by(city.accounts.size, id => Figures {
     received: min(any_number(edit rng), busy_ticks),
     entitled: any_number(edit rng),
     remembered: any_number(edit rng),
+    held: if limited.has(id) { any_number(edit rng) } else { 0 },
   })
 
   expect table_of(city, figures, busy_ticks) == plain_table(city, figures, busy_ticks)
+  expect table_of(city, figures, busy_ticks, limited)
+    == plain_table(city, figures, busy_ticks, limited)
 }
 
 fn expect_plain_layout(name: Str) {
