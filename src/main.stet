@@ -10,7 +10,7 @@ import ./script
 
 // Runs a script's tasks under a fair-share scheduler, and reports on each account hour by hour.
 data Options {
-  file: cli.FileOrDash?,  // the accounts and their tasks, or standard input if it's left out
+  file: cli.FileOrDash?,  // the accounts, limits and tasks, or standard input if it's left out
 }
 
 Options is cli.Cli { file as "SCRIPT" }

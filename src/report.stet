@@ -1,4 +1,5 @@
 // Runs a script, and compares each account's entitlement with what it received, hour by hour.
+import ./allowance { Limit }
 import ./books { Books, Reading }
 import ./decay
 import ./entitlement
@@ -55,17 +56,22 @@ fn prepare(take script: Script) -> (Run, Report) {
     task.clerk = active_ids[task.clerk] else panic("a clerk with a task is kept")
   }
 
-  var tables = Tables.new(script.tree, active_ids)
+  // Its limits are never used up, so they only show in the tables.
+  limits =
+    script.limits.filter_map(limit => Limit { ..limit, account: try active_ids[limit.account] })
+
+  var tables = Tables.new(script.tree, active_ids, script.limits.map(limit => limit.account))
   script.tree = Tree.new()
   tables.add_text("Times are in ticks of {script.duration_text(1)}. ")
   tables.add_text("Remembered use halves every {script.duration_text(script.half_life)}.\n")
 
   ticks_per_hour = script.ticks_per_hour()
-  processor = Processor.new(active, script.tasks, script.half_life)
+  processor = Processor.new(active, script.tasks, script.half_life, limits)
   latest = List.filled(active.accounts.size, Reading {})
+  books = Books.new(active, script.half_life, has_limits: not limits.is_empty())
   (
     Run { ticks_per_hour, hours: script.hours, processor },
-    Report { ticks_per_hour, books: Books.new(active, script.half_life), latest, tables },
+    Report { ticks_per_hour, books, latest, tables },
   )
 }
 
@@ -171,6 +177,7 @@ fn between(start: Reading, end: Reading) -> Figures {
     received: end.received - start.received,
     entitled: to_tenths(end.entitled - start.entitled, entitlement.one_tick),
     remembered: to_tenths(end.remembered, decay.one_tick),
+    held: end.held - start.held,
   }
 }
 

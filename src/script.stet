@@ -1,4 +1,6 @@
-// Reads a script: the settings, the accounts and their tasks. README.md describes the format.
+// Reads a script: the settings, the accounts, their limits and their tasks. README.md has the
+// format.
+import ./allowance { Limit, Window }
 import ./decay { HalfLife, Natural }
 import ./tree { Account, Id, Kind, Shares, Tree, root }
 import ./workload { Positive, Task }
@@ -23,6 +25,7 @@ pub data Script {
   half_life: HalfLife,
   hours: Positive?,
   tree: Tree,
+  limits: List<Limit>,
   tasks: List<Task>,
 }
 
@@ -35,6 +38,7 @@ type Parser {
   hours: Positive? = none,
   tree: Tree,
   ids: Map<Str, Id> = Map(),
+  limits: List<Limit> = [],
   tasks: List<Task> = [],
 }
 
@@ -67,6 +71,7 @@ pub fn parse(text: Str) -> Script {
     half_life: parser.half_life else (hour_ms / tick_ms),
     hours: parser.hours,
     tree: parser.tree,
+    limits: parser.limits,
     tasks: parser.tasks,
   }
 }
@@ -85,12 +90,17 @@ fn Parser.read_statement(edit self, words: [Str]) {
     ["hours", count] => @set_hours(count)
     ["department", path, shares] => @add_account(:department, path, shares)
     ["clerk", path, shares] => @add_account(:clerk, path, shares)
+    ["limit", path, amount, "per", period] => @add_limit(path, amount, period, window: none)
+    ["limit", path, amount, "per", period, "from", start, "until", end] =>
+      @add_limit(path, amount, period, @parse_window(start, end))
     ["task", clerk, ..] => @add_task(clerk, words[2..])
     ["tick" | "half-life", ..] => fail mistake("expected {words[0]} DURATION")
     ["hours", ..] => fail mistake("expected hours COUNT")
     ["department" | "clerk", ..] => fail mistake("expected {words[0]} PATH SHARES")
+    ["limit", ..] => fail mistake("expected limit PATH AMOUNT per PERIOD [from TIME until TIME]")
     ["task"] => fail mistake("expected task CLERK run DURATION")
-    [other, ..] => fail mistake("'{other}' isn't tick, half-life, hours, department, clerk or task")
+    [other, ..] =>
+      fail mistake("'{other}' isn't tick, half-life, hours, department, clerk, limit or task")
   }
 }
 
@@ -99,6 +109,8 @@ fn Parser.set_tick(edit self, duration: Str) {
   if @half_life is not none or not @tasks.is_empty() {
     fail mistake("tick has to come before half-life and the tasks")
   }
+
+  if not @limits.is_empty() { fail mistake("tick has to come before the limits") }
 
   length = parse_ms(duration)
   if length == 0 or hour_ms % length != 0 {
@@ -136,6 +148,31 @@ fn Parser.add_account(edit self, kind: Kind, path: Str, count: Str) {
   parent = if name is none { root } else { @find(:department, department) }
   shares: Shares = parse_count(count, tree.max_shares)
   @ids[path] = @tree.add(Account { path, kind, shares, parent })
+}
+
+fn Parser.add_limit(edit self, path: Str, amount: Str, period: Str, window: Window?) {
+  limit = Limit {
+    account: @ids.get(path) else fail mistake("no department or clerk '{path}' is declared above"),
+    amount: @parse_positive_ticks(amount),
+    period: @parse_positive_ticks(period),
+    window,
+  }
+
+  if limit.amount > limit.period {
+    fail mistake("'{amount}' is longer than its period, '{period}'")
+  }
+
+  @limits.push(limit)
+}
+
+fn Parser.parse_window(self, start: Str, end: Str) -> Window {
+  (opens, closes) = (@parse_ticks(start), @parse_ticks(end))
+  day = Unit.d.length_ms / @tick_length()
+  if opens >= day { fail mistake("from has to be under 24h") }
+  if closes > day { fail mistake("until can't be over 24h") }
+  if opens == closes { fail mistake("from and until have to differ") }
+
+  Window { opens, length: if opens < closes { closes - opens } else { closes + day - opens }, day }
 }
 
 fn Parser.add_task(edit self, clerk: Str, options: [Str]) {
