@@ -42,6 +42,8 @@ pub fn Limiter.new(tree: Tree, limits: [Limit]) -> Limiter {
   }
 }
 
+pub inline fn Limiter.has_limits(self) -> Bool { not @links.is_empty() }
+
 // Nobody is held or released before this tick, at which `review` has to be called.
 pub inline fn Limiter.next_review(self) -> Natural { @alarms.next }
 

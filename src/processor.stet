@@ -75,7 +75,7 @@ pub fn Processor.new(
   Processor {
     now: 0,
     account_count: tree.accounts.size,
-    scheduler: match (if limits.is_empty() { RowScheduler.new(tree, half_life) } else { none }) {
+    scheduler: match RowScheduler.new(tree, half_life) {
       some(rows) => :rows(rows)
       none => :heaps(Scheduler.new(tree, half_life))
     },
@@ -93,7 +93,7 @@ pub fn Processor.run(edit self, end: Natural, edit log: Log) {
   log.restart(@now)
   until = min(end, log.horizon())
   match edit @scheduler {
-    :rows(rows) => @now = run_rows(edit rows, edit @workload, until, edit log)
+    :rows(rows) => @now = run_rows(edit rows, edit @workload, edit @limiter, until, edit log)
     :heaps(heaps) => @now = run_heaps(edit heaps, edit @workload, edit @limiter, until, edit log)
   }
 }
@@ -101,6 +101,7 @@ pub fn Processor.run(edit self, end: Natural, edit log: Log) {
 simd fn run_rows(
   edit scheduler: RowScheduler,
   edit workload: Workload,
+  edit limiter: Limiter,
   end: Natural,
   edit log: Log,
 ) -> Natural {
@@ -120,12 +121,23 @@ simd fn run_rows(
     invariant start.now <= now <= max(start.now, end)
 
     if now >= scheduler.next_change { scheduler.set_time(now) }
+    if now == limiter.next_review() {
+      hold_rows(edit scheduler, workload.countdowns, edit limiter, edit woken, now, edit log)
+    }
+
     if now == workload.next_wake() {
       wake_rows(edit scheduler, edit workload, edit woken, now, edit log)
     }
 
     spec awake = snapshot(now, scheduler.standings(), workload)
-    now = step_rows(edit scheduler, edit workload, now, end, edit log)
+    now = step_rows(
+      edit scheduler,
+      edit workload,
+      edit limiter,
+      now,
+      min(end, limiter.next_review()),
+      edit log,
+    )
     proof progress.fair_step_is_harmless(
       start,
       awake,
@@ -135,6 +147,24 @@ simd fn run_rows(
   }
 
   now
+}
+
+// Holds and releases the accounts that are due. `affected` is scratch space.
+fn hold_rows(
+  edit scheduler: RowScheduler,
+  countdowns: [Natural],
+  edit limiter: Limiter,
+  edit affected: List<Id>,
+  now: Natural,
+  edit log: Log,
+) {
+  limiter.review(edit affected)
+  for id in affected {
+    if limiter.is_held(id) == scheduler.held[id] { continue }
+
+    scheduler.set_held(id, limiter.is_held(id), has_task: countdowns[id] > 0)
+    log.add_hold(id, now)
+  }
 }
 
 // Readies the tasks that are due. `woken` is scratch space.
@@ -166,6 +196,7 @@ inline fn wake_rows(
 inline fn step_rows(
   edit scheduler: RowScheduler,
   edit workload: Workload,
+  edit limiter: Limiter,
   now: Natural,
   end: Natural,
   edit log: Log,
@@ -195,7 +226,12 @@ inline fn step_rows(
   }
 
   until = min(min(scheduler.next_change, end), workload.next_wake())
-  (clerk, ticks_left) = scheduler.run(until - now, edit workload.countdowns)
+  (clerk, ticks_left) = if limiter.has_limits() {
+    run_limited(edit scheduler, edit workload.countdowns, edit limiter, now, until - now)
+  } else {
+    scheduler.run(until - now, edit workload.countdowns)
+  }
+
   prove fairness.growth(before.counts, workload.counts())
     == fairness.growth(workload.countdowns, old workload.countdowns)
   prove fairness.growth(before.counts, workload.counts())[clerk] > 0
@@ -206,6 +242,20 @@ inline fn step_rows(
   }
 
   reached
+}
+
+// Stands in for `RowScheduler.run`, but stops after one turn, since that may use up a limit.
+simd fn run_limited(
+  edit scheduler: RowScheduler,
+  edit countdowns: [Natural],
+  edit limiter: Limiter,
+  now: Natural,
+  ticks: Natural,
+) -> (Id, Natural) {
+  (clerk, turn) = scheduler.run_one(limiter.room(scheduler.front_clerk(), now, ticks), countdowns)
+  limiter.charge(clerk, now, turn)
+  countdowns[clerk] -= turn
+  (clerk, ticks - turn)
 }
 
 fn run_heaps(

@@ -55,6 +55,9 @@ pub type RowScheduler {
   // Each account's use before it was converted, which is the exact one until it's charged again.
   unrounded: List<Use>,
   blocks: List<Block>,
+  pub readonly held: List<Bool>,
+  // Their members may be runnable, but can't be reached from the root's row.
+  held_departments: Set<Id> = Set(),
   tree: ProofOnly<Tree>,
   // The nodes as they were made. Later ones are compared with these, so nothing is proved twice.
   plan: ProofOnly<List<Node>>,
@@ -67,7 +70,14 @@ pub type RowScheduler {
 }
   claim is_laid_out(@tree, @plan, @plan.size, @blocks.size) and @blocks.size > 0
   claim @nodes.size == @plan.size and every id, node in @nodes { node.is_placed_as(@plan[id]) }
-  claim @unrounded.size == @plan.size and @keys.size == @plan.size
+  claim @unrounded.size == @plan.size and @keys.size == @plan.size and @held.size == @plan.size
+  claim every id in @held_departments {
+    root < id < @plan.size and @plan[id].block_count > 0 and @held[id]
+  }
+  claim every id in 1..@plan.size {
+    if @held[id] and @plan[id].block_count > 0 { @held_departments.has(id) }
+  }
+
   claim every id, node in @nodes { node.is_rounded_from(@unrounded[id]) and node.shift < 64 }
   claim rows_hold(@plan, @blocks, @keys, @out_of_order)
   claim @epoch == @charge.epoch and @weight == @charge.weight * magnification
@@ -78,7 +88,7 @@ pub spec fn RowScheduler.standings(self) -> Standings {
     tree: @tree,
     uses: ids.map(id => @nodes[id].exact_use(@unrounded[id])),
     runnable: ids.map(id => @is_runnable(id)),
-    held: ids.map(_ => false),
+    held: @held,
   }
 }
 
@@ -144,6 +154,7 @@ pub fn RowScheduler.new(tree: Tree, half_life: HalfLife) -> RowScheduler? {
     nodes,
     unrounded: List.filled(accounts.size, Use.new()),
     blocks,
+    held: List.filled(accounts.size, false),
   }
 }
 
@@ -199,8 +210,10 @@ pub fn RowScheduler.set_time(edit self, tick: Natural) {
   claim @is_sound() and @standings() == old @standings()
   claim @next_change > tick and decay.is_steady(tick, @next_change, @half_life, @charge)
 
-  // An idle account isn't touched.
-  claim every id in 1..@nodes.size { @is_runnable(id) or @nodes[id] == (old @nodes)[id] }
+  // An idle account isn't touched, unless it's a held department whose row needs a new scale.
+  claim every id in 1..@nodes.size {
+    @is_runnable(id) or @held_departments.has(id) or @nodes[id] == (old @nodes)[id]
+  }
 
   proof runnable_accounts_have_runnable_parents(self)
   charge = Charge.at(tick, @half_life)
@@ -210,18 +223,21 @@ pub fn RowScheduler.set_time(edit self, tick: Natural) {
   @next_change = decay.next_change(tick, @half_life)
   if not is_new_epoch { return }
 
-  var pending: List<Id> = [root]
+  var pending = @held_departments.keys()
+  pending.push(root)
   while pending.pop() is some(department) {
     invariant @out_of_order == no_department and @is_all_keyed()
     invariant has_same_use(old self, self) and @charge == charge
     invariant every id in 1..@nodes.size { @is_runnable(id) == (old self).is_runnable(id) }
-    invariant every id in pending { @has_row(id) and (id == root or @is_runnable(id)) }
+    invariant every id in pending {
+      @has_row(id) and (id == root or @is_runnable(id) or @held_departments.has(id))
+    }
 
     // Each account that's still in the old units is below a department that's pending.
     invariant every id in 1..@nodes.size {
       parent = Int(@plan[id].parent)
       if @is_runnable(id) and @nodes[id].epoch != @epoch {
-        pending.has(parent) or (parent != root and @nodes[parent].epoch != @epoch)
+        pending.has(parent) or (@is_runnable(parent) and @nodes[parent].epoch != @epoch)
       }
     }
 
@@ -236,16 +252,18 @@ pub fn RowScheduler.set_time(edit self, tick: Natural) {
   }
 }
 
-// Makes an idle clerk runnable, along with the departments above them.
+// Makes an idle clerk runnable, along with the departments above them, up to the first who's held.
 pub inline fn RowScheduler.wake(edit self, clerk: Id) {
+  require clerk != root and @nodes[clerk].block_count == 0
   proved require @is_sound() and not (is_leaf(@tree, clerk) and @standings().runnable[clerk])
   claim @is_sound() and is_leaf(@tree, clerk)
-  claim fairness.switches(old @standings(), @standings(), clerk, true)
+  claim fairness.switches(old @standings(), @standings(), clerk, not @held[clerk])
 
   // Everyone comes back with the use that they left with.
   claim @standings().uses == (old @standings()).uses
 
-  @switch(clerk, true)
+  proof leaves_have_no_rows(self, clerk)
+  if not @held[clerk] { @switch(clerk, true) }
 }
 
 // Makes a runnable clerk idle, along with the departments that have nobody else to run.
@@ -259,18 +277,41 @@ pub inline fn RowScheduler.stop(edit self, clerk: Id) {
   @switch(clerk, false)
 }
 
-// Changes a clerk's state, and then that of each department above them that it affects.
-inline fn RowScheduler.switch(edit self, clerk: Id, is_runnable: Bool) {
-  require clerk != root and @nodes[clerk].block_count == 0
-  proved require @is_sound() and if is_leaf(@tree, clerk) { @is_runnable(clerk) != is_runnable }
-  claim @is_sound() and is_leaf(@tree, clerk) and has_same_use(old self, self)
-  claim fairness.switches(old @standings(), @standings(), clerk, is_runnable)
+// Holds an account that isn't held, or releases one that is. Nobody below it is touched.
+pub simd fn RowScheduler.set_held(edit self, account: Id, is_held: Bool, has_task: Bool) {
+  require account != root and @held[account] != is_held
+  proved require @is_sound() and (is_leaf(@tree, account) or not has_task)
+  proved require @standings().is_runnable_clerk(account) == (has_task and is_held)
+  claim @is_sound()
+    and fairness.sets_hold(old @standings(), @standings(), account, is_held, has_task)
 
-  proof leaves_have_no_rows(self, clerk)
-  var id = clerk
+  proof leaves_have_no_rows(self, account)
+  row = @row(account)
+  proof if row.size > 0 { read_front(self, account) }
+  has_work = if row.size == 0 { has_task } else { @blocks[row.start][0] != no_key }
+  @held[account] = is_held
+  if row.size > 0 {
+    if is_held {
+      _ = @held_departments.add(account)
+    } else {
+      _ = @held_departments.swap_remove(account)
+    }
+  }
+
+  if has_work { @switch(account, not is_held) }
+}
+
+// Changes an account's state, and then that of each department above it that it affects.
+inline fn RowScheduler.switch(edit self, account: Id, is_runnable: Bool) {
+  proved require @is_ranked()
+    and fairness.is_switching(@standings(), @standings(), account, is_runnable, account)
+  claim @is_sound() and has_same_use(old self, self)
+  claim fairness.switches(old @standings(), @standings(), account, is_runnable)
+
+  var id = account
   while Int(@nodes[id].parent) != root {
     invariant @is_ranked() and has_same_use(old self, self)
-    invariant fairness.is_switching(old @standings(), @standings(), clerk, is_runnable, id)
+    invariant fairness.is_switching(old @standings(), @standings(), account, is_runnable, id)
 
     row = @row(Int(@nodes[id].parent))
     spec before = @standings()
@@ -280,14 +321,14 @@ inline fn RowScheduler.switch(edit self, clerk: Id, is_runnable: Bool) {
       @switch_member(row, id, is_runnable)
     }
 
-    proof fairness.switch_climbs(old @standings(), before, @standings(), clerk, is_runnable, id)
-    if not spreads { return }
+    proof fairness.switch_climbs(old @standings(), before, @standings(), account, is_runnable, id)
+    if not spreads or @held[row.department] { return }
     id = row.department
   }
 
   spec before = @standings()
   _ = @with_top_row((edit scheduler, top) => scheduler.switch_member(top, id, is_runnable))
-  proof fairness.switch_climbs(old @standings(), before, @standings(), clerk, is_runnable, id)
+  proof fairness.switch_climbs(old @standings(), before, @standings(), account, is_runnable, id)
 }
 
 // Returns whether that changes the state of the row's department too.
@@ -343,6 +384,35 @@ pub inline fn RowScheduler.run(
 
   proof fairness.work_shows_at_the_top(@standings())
   @with_top_row((edit scheduler, top) => scheduler.run_turns(top, ticks, edit countdowns))
+}
+
+// Returns the clerk at the front of the rows. Only they can be next for more than one tick.
+pub inline fn RowScheduler.front_clerk(self) -> Id {
+  var row = @row(root)
+  loop {
+    id = row.member(@blocks[row.start][0])
+    row = @row(id)
+    if row.size == 0 { return id }
+  }
+}
+
+// Charges the most deserving clerk for one turn, of up to this many ticks. Returns them and its
+// length, which is left for the caller to take off their countdown.
+pub inline fn RowScheduler.run_one(
+  edit self,
+  ticks: Natural,
+  countdowns: [Natural],
+) -> (Id, Natural) {
+  spec before = old @standings()
+
+  proved require @is_sound() and @standings().has_runnable_clerk()
+  proved require @standings().has_work_for(countdowns) and ticks > 0
+  claim @is_sound() and @standings().runnable == before.runnable and 0 < result.1 <= ticks
+  claim before.is_next(result.0) and before.path_leads_for(result.0, result.1, @charge)
+  claim fairness.charges(before, @standings(), result.0, result.1, @charge)
+
+  proof fairness.work_shows_at_the_top(@standings())
+  @with_top_row((edit scheduler, top) => scheduler.run_turn(top, ticks, countdowns))
 }
 
 inline fn RowScheduler.row(self, department: Id) -> Row {

@@ -34,7 +34,13 @@ fn RowScheduler.preload(edit self, id: Id, amount: u64) {
 }
 
 // Takes random steps on both schedulers. Each clerk in `awake` has work from the start.
-fn compare_with_heaps(edit rng: random.Rng, city: Tree, clerks: [Id], awake: [Id]) {
+fn compare_with_heaps(
+  edit rng: random.Rng,
+  city: Tree,
+  clerks: [Id],
+  awake: [Id],
+  has_holds: Bool = false,
+) {
   half_life = max([1, 100, 5000, longest_half_life][rng.below(4)], city.accounts.size)
   var fast = rows_for(city, half_life), plain = Scheduler.new(city, half_life)
   var countdowns = List<Natural>.filled(city.accounts.size, 0), tick = 0
@@ -56,6 +62,16 @@ fn compare_with_heaps(edit rng: random.Rng, city: Tree, clerks: [Id], awake: [Id
       countdowns[waking] = 1 + rng.below(longest_burst)
       fast.wake(waking)
       plain.wake(waking)
+    }
+
+    if has_holds {
+      // Departments come first in the tree, and are chosen more often.
+      id = 1 + rng.below(1 + rng.below(city.accounts.size - 1))
+      is_held = rng.below(3) == 0
+      if is_held != fast.held[id] {
+        fast.set_held(id, is_held, has_task: countdowns[id] > 0)
+        plain.set_held(id, is_held, has_task: countdowns[id] > 0)
+      }
     }
 
     expect fast.has_runnable() == plain.has_runnable()
@@ -86,6 +102,12 @@ test "it chooses and charges just as the heaps do" (seed: u32) {
   var rng = random.new(seed)
   (city, clerks) = random_city(edit rng)
   compare_with_heaps(edit rng, city, clerks, awake: [])
+}
+
+test "so it does as accounts are held and released, even for many half-lives" (seed: u32) {
+  var rng = random.new(seed)
+  (city, clerks) = random_city(edit rng)
+  compare_with_heaps(edit rng, city, clerks, awake: [], has_holds: true)
 }
 
 test "so does a row with no place to spare, or with just one in its last block" (seed: u32) {
