@@ -1,9 +1,11 @@
-// The program as it was before it was tuned. It runs one tick at a time on the whole tree, and
-// makes a text for each cell. Unlike the model in model.tests, it rounds just as the real program
-// has to, so their reports can be compared byte for byte.
+// The program as it was before it was tuned, but for limits. It runs one tick at a time on the
+// whole tree, and makes a text for each cell. Unlike the model in model.tests, it rounds just as
+// the real program has to, so their reports can be compared byte for byte.
 import unicode { Align }
+import ./allowance { Limit }
 import ./decay
 import ./helpers
+import ./model
 import ./scheduler { Scheduler }
 import ./script { Script }
 import ./tables { Figures }
@@ -17,6 +19,7 @@ data Sleeper { wakes_at: Int, job: Job }
 
 pub data Books {
   received: Int = 0,
+  held: Int = 0,
   earned: i128 = 0,
   is_runnable: Bool = false,
   runnable_shares: Int = 0,
@@ -28,6 +31,8 @@ pub data Plain {
   tree: Tree,
   tasks: List<Task>,
   half_life: Int,
+  limits: List<Limit>,
+  spent: List<Int>,  // The ticks that count against each limit, in this span.
   now: Int = 0,
   scheduler: Scheduler,
   sleepers: Heap<Sleeper>,
@@ -39,7 +44,7 @@ fn wakes_before(a: Sleeper, b: Sleeper) -> Bool {
   (a.wakes_at, a.job.task) < (b.wakes_at, b.job.task)
 }
 
-pub fn Plain.new(tree: Tree, tasks: [Task], half_life: Int) -> Plain {
+pub fn Plain.new(tree: Tree, tasks: [Task], half_life: Int, limits: [Limit] = []) -> Plain {
   var sleepers = Heap<Sleeper>()
   for index, task in tasks {
     job = Job { task: index, copies: task.copies, ticks_left: task.run, bursts_left: task.repeat }
@@ -50,6 +55,8 @@ pub fn Plain.new(tree: Tree, tasks: [Task], half_life: Int) -> Plain {
     tree,
     tasks,
     half_life,
+    limits,
+    spent: List.filled(limits.size, 0),
     scheduler: Scheduler.new(tree, half_life),
     sleepers,
     ready: List.filled(tree.accounts.size, Deque<Job>()),
@@ -64,20 +71,43 @@ pub fn Plain.run_until(edit self, end: Int) {
       clerk = @tasks[sleeper.job.task].clerk
       if @ready[clerk].is_empty() {
         @scheduler.wake(clerk)
-        @set_runnable(clerk, true)
+        @set_runnable(clerk, not @scheduler.held[clerk])
       }
 
       @ready[clerk].push_back(sleeper.job)
     }
 
+    if not @limits.is_empty() { @apply_limits() }
+
     if @scheduler.has_runnable() {
       @run_tick()
+    } else if not @limits.is_empty() {
+      @now += 1
     } else {
       @now = min(@sleepers.peek()?.wakes_at else end, end)
     }
   }
 
   for id in 0..@books.size { @catch_up(id) }
+}
+
+// Holds and releases accounts for this tick, and counts it for those that are held with work.
+fn Plain.apply_limits(edit self) {
+  var held = List.filled(@books.size, false), has_task = @ready.map(line => not line.is_empty())
+  for index, limit in @limits {
+    if @now % limit.period == 0 { @spent[index] = 0 }
+    if model.applies(limit, @now) and @spent[index] == limit.amount { held[limit.account] = true }
+  }
+
+  for id in reverse 1..@books.size {
+    if has_task[id] { has_task[@tree.accounts[id].parent] = true }
+    if has_task[id] and held[id] { @books[id].held += 1 }
+    if held[id] == @scheduler.held[id] { continue }
+
+    is_ready = not @ready[id].is_empty()
+    @scheduler.set_held(id, held[id], is_ready)
+    if is_ready or @books[id].runnable_shares > 0 { @set_runnable(id, not held[id]) }
+  }
 }
 
 fn Plain.run_tick(edit self) {
@@ -105,6 +135,10 @@ fn Plain.run_tick(edit self) {
   @books[root].received += 1
   while chosen != root {
     @books[chosen].received += 1
+    for index, limit in @limits {
+      if limit.account == chosen and model.applies(limit, @now - 1) { @spent[index] += 1 }
+    }
+
     chosen = @tree.accounts[chosen].parent
   }
 }
@@ -123,7 +157,8 @@ fn Plain.set_runnable(edit self, id: Id, is_runnable: Bool) {
     -account.shares
   }
 
-  @set_runnable(account.parent, @books[account.parent].runnable_shares > 0)
+  has_work = @books[account.parent].runnable_shares > 0
+  @set_runnable(account.parent, has_work and not @scheduler.held[account.parent])
 }
 
 fn Plain.catch_up(edit self, id: Id) {
@@ -141,10 +176,10 @@ fn Plain.catch_up(edit self, id: Id) {
   books.parent_per_share = parent_per_share
 }
 
-fn Plain.is_finished(self) -> Bool { not @scheduler.has_runnable() and @sleepers.is_empty() }
+fn Plain.is_finished(self) -> Bool { @ready.all(line => line.is_empty()) and @sleepers.is_empty() }
 
 pub fn plain_report(script: Script) -> Text {
-  var plain = Plain.new(script.tree, script.tasks, script.half_life), hour = 0
+  var plain = Plain.new(script.tree, script.tasks, script.half_life, script.limits), hour = 0
   var report = "Times are in ticks of {script.duration_text(1)}. "
   report.add("Remembered use halves every {script.duration_text(script.half_life)}.\n")
 
@@ -167,6 +202,7 @@ pub fn plain_report(script: Script) -> Text {
 fn period_text(title: Str, start: Plain, end: Plain) -> Text {
   figures = List.filled_by(end.books.size, id => Figures {
     received: end.books[id].received - start.books[id].received,
+    held: end.books[id].held - start.books[id].held,
     entitled: to_tenths(end.books[id].earned - start.books[id].earned, whole_tick),
     remembered: if id == root {
       0
@@ -176,7 +212,7 @@ fn period_text(title: Str, start: Plain, end: Plain) -> Text {
   })
 
   busy = figures[root].received
-  table = plain_table(end.tree, figures, busy)
+  table = plain_table(end.tree, figures, busy, end.limits.map(limit => limit.account))
   "\n{title}: {busy} busy, {end.now - start.now - busy} idle\n{table}"
 }
 

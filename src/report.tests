@@ -97,9 +97,9 @@ fn one_of(edit rng: random.Rng, choices: [Int]) -> Int { choices[rng.below(choic
 
 // Makes a script with nested, empty and crowded departments, idle clerks, shares that are equal or
 // far apart, and tasks that often start or wake together.
-fn random_script(seed: u32) -> Text {
+fn random_script(seed: u32, tick_choices: [Int] = [1, 1000, 10_000, 60_000, 1_800_000]) -> Text {
   var rng = random.new(seed)
-  tick = one_of(edit rng, [1, 1000, 10_000, 60_000, 1_800_000])
+  tick = one_of(edit rng, tick_choices)
   half_life = one_of(edit rng, [1, 7, 60, 400, 5000, 400_000])
   var text = "tick {tick}ms\nhalf-life {tick * half_life}ms\n"
   if tick > 1000 or rng.below(2) == 0 { text.add("hours {1 + rng.below(4)}\n") }
@@ -134,6 +134,53 @@ fn random_script(seed: u32) -> Text {
 test "the report is the plain program's, byte for byte" (seed: u32) {
   text = random_script(seed)
   expect report_of(text) == plain_report(script.parse(text))
+}
+
+// Adds limits to a script, on any of its accounts, and makes it last for this many hours.
+fn with_limits(text: Str, seed: u32, hours: Int) -> Text {
+  var rng = random.new(~seed)
+  var limited = text.lines().filter(line => not line.starts_with("hours")).join("\n")
+  limited.add("\nhours {hours}\n")
+  parsed = script.parse(text)
+  (accounts, tick, day) = (parsed.tree.accounts, parsed.tick_ms, 24 * parsed.ticks_per_hour())
+  for _ in 0..1 + rng.below(12) {
+    path = accounts[1 + rng.below(1 + rng.below(accounts.size - 1))].path
+    period = 1 + rng.below(one_of(edit rng, [4, 60, 3 * day]))
+    limited.add("limit {path} {tick * (1 + rng.below(min(period, 9)))}ms per {tick * period}ms")
+    (start, end) = (rng.below(1 + rng.below(day)), rng.below(day + 1))
+    if start != end and rng.below(2) == 0 {
+      limited.add(" from {tick * start}ms until {tick * end}ms")
+    }
+
+    limited.add("\n")
+  }
+
+  limited
+}
+
+test "so is a report with limits, over some hours or some days" (seed: u32) {
+  (tick, hours) = if seed % 3 == 0 { (1_800_000, 50) } else { (60_000, 4) }
+  text = with_limits(random_script(seed, [tick]), seed, hours)
+  expect report_of(text) == plain_report(script.parse(text))
+}
+
+test "limits that can't be reached add a column, and change nothing else" (seed: u32) {
+  text = random_script(seed, [10_000, 60_000, 1_800_000])
+  report = report_of("{text}limit d 1h per 1h\nlimit d/c 90m per 90m from 23h until 1h")
+  lines = report.lines()
+    .map(line => line.trim_suffix("  held").trim_suffix("     -").trim_suffix("     0"))
+  expect lines == report_of(text).lines().map(line => line[..])
+}
+
+test "an account with a limit and no task was held for 0 ticks, and doesn't prolong the run" {
+  report = report_of("{office}department water 1\nlimit water 1m per 9d\ntask parks/ann run 1m")
+  expect lines_of(report, "water") == List.filled(2, "water 50.0% 0.0% 0.0 0 0.0 0.0 0")
+}
+
+test "a run ends with its last task, even though that leaves its clerk held" {
+  report = report_of("{office}limit parks/ann 5m per 9d\ntask parks/ann run 5m")
+  expect lines_of(report, "Hour") == ["Hour 1: 5 busy, 55 idle"]
+  expect lines_of(report, "Some").is_empty()
 }
 
 // Makes a script in which this many siblings all have work at once, and then come and go. They're
