@@ -49,3 +49,24 @@ long_job() {
 without=$(long_job 0 | time_script 360000000)
 with=$(long_job 128 | time_script 360000000)
 expect_about_as_fast "resting clerks slow a long job" "$with" "$without"
+
+# Two thousand departments each use up a limit once, and then rest through its billions of spans.
+# Meanwhile one clerk works for a hundred hours, whose limit only applies for a second each day.
+limited_city() {
+  awk -v period="$1" 'BEGIN {
+    print "tick 1ms\nhalf-life 1h\nhours 100\ndepartment d 1\nclerk d/busy 1\ntask d/busy run 100h"
+    if (period) print "limit d/busy " period " per " period " from 1h until 3601s"
+    for (d = 0; d < 20; d++) {
+      print "department d" d " 1"
+      for (t = 0; t < 100; t++) {
+        team = "d" d "/t" t
+        print "department " team " 1\nclerk " team "/c 1\ntask " team "/c run 2ms"
+        if (period) print "limit " team " 1ms per " period
+      }
+    }
+  }'
+}
+
+without=$(limited_city "" | time_script 360000000)
+with=$(limited_city 2ms | time_script 360000000)
+expect_about_as_fast "limits slow an idle city" "$with" "$without"

@@ -68,3 +68,36 @@ END
   expect_received d/long 864000000000
   expect_received d/late 86400000
 done
+
+# A department of this many busy clerks is held and released on every other tick. Stopping each of
+# them would take 36 billion steps on the heaps.
+for clerks in 100 10000; do
+  awk -v clerks=$clerks 'BEGIN {
+    print "tick 1ms\nhours 1\ndepartment d 1\nlimit d 1ms per 2ms"
+    for (c = 0; c < clerks; c++) print "clerk d/c" c " 1\ntask d/c" c " run 1h"
+  }' | run
+  expect_received d 1800000
+  expect_received d/c0 $((1800000 / clerks))
+done
+
+# These clerks use up their limits at the start, and are later all held at once, wherever they
+# stand in their queue, when the limits apply again.
+awk 'BEGIN {
+  print "tick 1ms\nhours 1\ndepartment d 1"
+  for (c = 0; c < 100000; c++) {
+    print "clerk d/c" c " 1\ntask d/c" c " run 1h\nlimit d/c" c " 1ms per 1d from 20m until 10m"
+  }
+}' | run
+expect_received d/c0 7
+expect_received d/c99999 7
+
+# A limit's numbers are the largest that a script allows.
+run <<END
+tick 1ms
+department d 1
+clerk d/long 1
+limit d 9999d per 10000d
+limit d/long 10000d per 10000d from 86399999ms until 24h
+task d/long run 10000d
+END
+expect_received d/long 864000000000
