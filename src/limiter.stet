@@ -18,7 +18,15 @@ pub type Limiter {
   alarms: Alarms,
 }
 
+// The account of each limit.
+pub spec fn Limiter.limited(self) -> [Int] { @links.map(link => Int(link.allowance.limit.account)) }
+
+// Whether each account is held.
+pub spec fn Limiter.held(self) -> [Bool] { @hold_counts.map(count => count > 0) }
+
 pub fn Limiter.new(tree: Tree, limits: [Limit]) -> Limiter {
+  claim result.held().size == tree.accounts.size and every is_held in result.held() { not is_held }
+
   sorted = limits.sorted_by(limit => limit.account)
   var links = List<Link>(), first_links: List<Size?> = [none]
   for id in 1..tree.accounts.size {
@@ -52,6 +60,11 @@ pub inline fn Limiter.is_held(self, id: Id) -> Bool { @hold_counts[id] > 0 }
 // Starts and ends the holds that are due, and fills `affected` with their accounts. One that has
 // several limits may be listed twice, or be as it was.
 pub fn Limiter.review(edit self, edit affected: List<Id>) {
+  claim @next_review() > old @next_review() or @next_review() == Int.max_value()
+  claim @limited() == old @limited() and every id in affected { @limited().has(id) }
+  claim @held().size == (old @held()).size
+    and every id, is_held in @held() { is_held == (old @held())[id] or affected.has(id) }
+
   affected.clear()
   now = @alarms.next
   var owner = @alarms.take_due()
@@ -72,6 +85,8 @@ pub fn Limiter.review(edit self, edit affected: List<Id>) {
 
 // Returns how many ticks, up to `most`, a clerk can be charged at once from this one on.
 pub inline fn Limiter.room(edit self, clerk: Id, now: Natural, most: Natural) -> Natural {
+  claim result <= most and @limited() == old @limited()
+
   var room = most, next = @first_links[clerk]
   while next is some(at) {
     room = min(room, @links[at].allowance.room(now))
@@ -83,6 +98,8 @@ pub inline fn Limiter.room(edit self, clerk: Id, now: Natural, most: Natural) ->
 
 // Counts some ticks, from this one on, against a clerk's limits and those above them.
 pub inline fn Limiter.charge(edit self, clerk: Id, now: Natural, ticks: Positive) {
+  claim @next_review() >= min(old @next_review(), now + ticks) and @limited() == old @limited()
+
   var next = @first_links[clerk]
   while next is some(at) {
     if @links[at].allowance.charge(now, ticks) { @alarms.set(Owner(at + 1), now + ticks, wait: 0) }

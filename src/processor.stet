@@ -21,6 +21,7 @@ pub type Processor {
   claim if @scheduler is :rows(rows) { is_ready(rows, @now) }
   claim @now <= @workload.next_wake() and @account_count == @workload.countdowns.size
   claim is_in_step(@scheduler.standings(), @workload.countdowns)
+  claim follows(@scheduler.standings(), @limiter, @now)
 
 // Both make the same choices. Rows are much faster, and heaps can take any tree and half-life.
 type AnyScheduler = rows(RowScheduler) | heaps(Scheduler)
@@ -44,17 +45,22 @@ spec fn is_ready(rows: RowScheduler, now: Natural) -> Bool {
   rows.is_sound() and decay.is_steady(now, rows.next_change, rows.half_life, rows.charge)
 }
 
+// True if the scheduler holds just the accounts that the limiter does, and no review is overdue.
+spec fn follows(standings: Standings, limiter: Limiter, now: Int) -> Bool {
+  standings.held == limiter.held() and now <= limiter.next_review()
+}
+
 // True if a run has got to its end, or has filled the log on the way.
 spec fn stops_in_time(start: Int, now: Int, end: Int, log: Log) -> Bool {
   log.start == start and start <= now <= max(start, end) and (now >= end or log.is_full())
 }
 
-spec fn snapshot(now: Int, standings: Standings, workload: Workload) -> Snapshot {
-  Snapshot { now, standings, counts: workload.counts() }
+spec fn snapshot(now: Int, standings: Standings, workload: Workload, limiter: Limiter) -> Snapshot {
+  Snapshot { now, standings, counts: workload.counts(), limited: limiter.limited() }
 }
 
 pub spec fn Processor.snapshot(self) -> Snapshot {
-  snapshot(@now, @scheduler.standings(), @workload)
+  snapshot(@now, @scheduler.standings(), @workload, @limiter)
 }
 
 // An account's totals so far. Only a clerk runs, so a department's `ticks_run` is 0.
@@ -105,31 +111,46 @@ simd fn run_rows(
   end: Natural,
   edit log: Log,
 ) -> Natural {
-  spec start = snapshot(old log.start, old scheduler.standings(), old workload)
+  spec start = snapshot(old log.start, old scheduler.standings(), old workload, old limiter)
 
   proved require is_ready(scheduler, log.start) and log.start <= workload.next_wake()
   proved require is_in_step(scheduler.standings(), workload.countdowns)
+  proved require follows(scheduler.standings(), limiter, log.start)
   claim is_ready(scheduler, result) and result <= workload.next_wake()
   claim is_in_step(scheduler.standings(), workload.countdowns)
-  claim does_no_harm(start, snapshot(result, scheduler.standings(), workload))
+  claim follows(scheduler.standings(), limiter, result)
+  claim does_no_harm(start, snapshot(result, scheduler.standings(), workload, limiter))
   claim stops_in_time(start.now, result, end, log) and log.horizon() == (old log).horizon()
 
   var now = log.start, woken = List<Id>()
   while now < end and not log.is_full() {
-    // Waking does no harm, and nor does a fair step.
-    invariant does_no_harm(start, snapshot(now, scheduler.standings(), workload))
+    // Holding and waking do no harm, and nor does a fair step.
+    invariant does_no_harm(start, snapshot(now, scheduler.standings(), workload, limiter))
     invariant start.now <= now <= max(start.now, end)
+    invariant follows(scheduler.standings(), limiter, now)
 
     if now >= scheduler.next_change { scheduler.set_time(now) }
     if now == limiter.next_review() {
-      hold_rows(edit scheduler, workload.countdowns, edit limiter, edit woken, now, edit log)
+      spec before = snapshot(now, scheduler.standings(), workload, limiter)
+      hold_rows(edit scheduler, workload, edit limiter, edit woken, now, edit log)
+      proof progress.holding_is_harmless(
+        start,
+        before,
+        snapshot(now, scheduler.standings(), workload, limiter),
+      )
     }
 
     if now == workload.next_wake() {
-      wake_rows(edit scheduler, edit workload, edit woken, now, edit log)
+      spec before = snapshot(now, scheduler.standings(), workload, limiter)
+      wake_rows(edit scheduler, edit workload, proof_only(limiter), edit woken, now, edit log)
+      proof progress.waking_is_harmless(
+        start,
+        before,
+        snapshot(now, scheduler.standings(), workload, limiter),
+      )
     }
 
-    spec awake = snapshot(now, scheduler.standings(), workload)
+    spec awake = snapshot(now, scheduler.standings(), workload, limiter)
     now = step_rows(
       edit scheduler,
       edit workload,
@@ -141,7 +162,7 @@ simd fn run_rows(
     proof progress.fair_step_is_harmless(
       start,
       awake,
-      snapshot(now, scheduler.standings(), workload),
+      snapshot(now, scheduler.standings(), workload, limiter),
       scheduler.charge,
     )
   }
@@ -152,17 +173,33 @@ simd fn run_rows(
 // Holds and releases the accounts that are due. `affected` is scratch space.
 fn hold_rows(
   edit scheduler: RowScheduler,
-  countdowns: [Natural],
+  workload: Workload,
   edit limiter: Limiter,
   edit affected: List<Id>,
   now: Natural,
   edit log: Log,
 ) {
+  spec before = snapshot(now, old scheduler.standings(), workload, old limiter)
+
+  proved require scheduler.is_sound() and is_in_step(scheduler.standings(), workload.countdowns)
+  proved require scheduler.held == limiter.held()
+  claim scheduler.is_sound() and is_in_step(scheduler.standings(), workload.countdowns)
+  claim scheduler.held == limiter.held()
+  claim progress.only_holds(before, snapshot(now, scheduler.standings(), workload, limiter))
+  claim limiter.next_review() > old limiter.next_review()
+    or limiter.next_review() == Int.max_value()
+
   limiter.review(edit affected)
-  for id in affected {
+  for told, id in affected {
+    invariant scheduler.is_sound() and is_in_step(scheduler.standings(), workload.countdowns)
+    invariant progress.only_holds(before, snapshot(now, scheduler.standings(), workload, limiter))
+    invariant every other, is_held in scheduler.held {
+      is_held == limiter.held()[other] or affected[told..].has(other)
+    }
+
     if limiter.is_held(id) == scheduler.held[id] { continue }
 
-    scheduler.set_held(id, limiter.is_held(id), has_task: countdowns[id] > 0)
+    scheduler.set_held(id, limiter.is_held(id), has_task: workload.countdowns[id] > 0)
     log.add_hold(id, now)
   }
 }
@@ -171,15 +208,16 @@ fn hold_rows(
 inline fn wake_rows(
   edit scheduler: RowScheduler,
   edit workload: Workload,
+  limiter: ProofOnly<Limiter>,
   edit woken: List<Id>,
   now: Natural,
   edit log: Log,
 ) {
-  spec before = snapshot(now, old scheduler.standings(), old workload)
+  spec before = snapshot(now, old scheduler.standings(), old workload, old limiter)
 
   proved require scheduler.is_sound() and is_in_step(scheduler.standings(), workload.countdowns)
   claim scheduler.is_sound() and is_in_step(scheduler.standings(), workload.countdowns)
-  claim progress.only_wakes(before, snapshot(now, scheduler.standings(), workload))
+  claim progress.only_wakes(before, snapshot(now, scheduler.standings(), workload, limiter))
   claim workload.next_wake() > old workload.next_wake() or not workload.has_sleepers()
 
   workload.wake_due(edit woken)
@@ -201,15 +239,16 @@ inline fn step_rows(
   end: Natural,
   edit log: Log,
 ) -> Natural {
-  spec before = snapshot(now, old scheduler.standings(), old workload)
+  spec before = snapshot(now, old scheduler.standings(), old workload, old limiter)
 
   proved require is_ready(scheduler, now) and is_in_step(scheduler.standings(), workload.countdowns)
   proved require now < end and now < workload.next_wake() and now < scheduler.next_change
   claim is_ready(scheduler, result) and is_in_step(scheduler.standings(), workload.countdowns)
   claim now < result <= min(end, workload.next_wake())
+  claim limiter.next_review() >= min(old limiter.next_review(), result)
   claim progress.is_fair_step(
     before,
-    snapshot(result, scheduler.standings(), workload),
+    snapshot(result, scheduler.standings(), workload, limiter),
     scheduler.charge,
   )
   claim if before.standings.has_runnable_clerk() {
@@ -252,9 +291,38 @@ simd fn run_limited(
   now: Natural,
   ticks: Natural,
 ) -> (Id, Natural) {
+  proved require scheduler.is_sound() and scheduler.standings().has_runnable_clerk()
+  proved require scheduler.standings().has_work_for(countdowns)
+  claim scheduler.is_sound()
+    and scheduler.standings().runnable == (old scheduler.standings()).runnable
+  claim result.1 < ticks and scheduler.standings().is_runnable_clerk(result.0)
+  claim countdowns
+    == (old countdowns).with_item_at(result.0, (old countdowns)[result.0] - (ticks - result.1))
+  claim fairness.is_fair_run(
+    old scheduler.standings(),
+    scheduler.standings().uses,
+    fairness.growth(countdowns, old countdowns),
+    scheduler.charge,
+  )
+  claim fairness.growth(countdowns, old countdowns).sum() == ticks - result.1
+  claim limiter.next_review() >= min(old limiter.next_review(), now + ticks - result.1)
+  claim limiter.limited() == old limiter.limited()
+
+  spec (before, so_far) = (scheduler.standings(), fairness.growth(countdowns, countdowns))
   (clerk, turn) = scheduler.run_one(limiter.room(scheduler.front_clerk(), now, ticks), countdowns)
   limiter.charge(clerk, now, turn)
   countdowns[clerk] -= turn
+  proof fairness.no_run_is_fair(before, so_far, scheduler.charge)
+  proof fairness.turn_is_fair(
+    before,
+    before,
+    scheduler.standings(),
+    so_far,
+    fairness.growth(countdowns, old countdowns),
+    clerk,
+    turn,
+    scheduler.charge,
+  )
   (clerk, ticks - turn)
 }
 
@@ -265,29 +333,44 @@ fn run_heaps(
   end: Natural,
   edit log: Log,
 ) -> Natural {
-  spec start = snapshot(old log.start, old scheduler.standings(), old workload)
+  spec start = snapshot(old log.start, old scheduler.standings(), old workload, old limiter)
 
   proved require is_in_step(scheduler.standings(), workload.countdowns)
     and log.start <= workload.next_wake()
+  proved require follows(scheduler.standings(), limiter, log.start)
   claim is_in_step(scheduler.standings(), workload.countdowns) and result <= workload.next_wake()
-  claim does_no_harm(start, snapshot(result, scheduler.standings(), workload))
+  claim follows(scheduler.standings(), limiter, result)
+  claim does_no_harm(start, snapshot(result, scheduler.standings(), workload, limiter))
   claim stops_in_time(start.now, result, end, log) and log.horizon() == (old log).horizon()
 
   var now = log.start, woken = List<Id>()
   while now < end and not log.is_full() {
-    // Waking does no harm, and nor does a fair step.
-    invariant does_no_harm(start, snapshot(now, scheduler.standings(), workload))
+    // Holding and waking do no harm, and nor does a fair step.
+    invariant does_no_harm(start, snapshot(now, scheduler.standings(), workload, limiter))
     invariant start.now <= now <= max(start.now, end)
+    invariant follows(scheduler.standings(), limiter, now)
 
     if now == limiter.next_review() {
-      hold_heaps(edit scheduler, workload.countdowns, edit limiter, edit woken, now, edit log)
+      spec before = snapshot(now, scheduler.standings(), workload, limiter)
+      hold_heaps(edit scheduler, workload, edit limiter, edit woken, now, edit log)
+      proof progress.holding_is_harmless(
+        start,
+        before,
+        snapshot(now, scheduler.standings(), workload, limiter),
+      )
     }
 
     if now == workload.next_wake() {
-      wake_heaps(edit scheduler, edit workload, edit woken, now, edit log)
+      spec before = snapshot(now, scheduler.standings(), workload, limiter)
+      wake_heaps(edit scheduler, edit workload, proof_only(limiter), edit woken, now, edit log)
+      proof progress.waking_is_harmless(
+        start,
+        before,
+        snapshot(now, scheduler.standings(), workload, limiter),
+      )
     }
 
-    spec awake = snapshot(now, scheduler.standings(), workload)
+    spec awake = snapshot(now, scheduler.standings(), workload, limiter)
     spec charge = Charge.at(now, scheduler.half_life)
     now = step_heaps(
       edit scheduler,
@@ -300,7 +383,7 @@ fn run_heaps(
     proof progress.fair_step_is_harmless(
       start,
       awake,
-      snapshot(now, scheduler.standings(), workload),
+      snapshot(now, scheduler.standings(), workload, limiter),
       charge,
     )
   }
@@ -310,17 +393,33 @@ fn run_heaps(
 
 fn hold_heaps(
   edit scheduler: Scheduler,
-  countdowns: [Natural],
+  workload: Workload,
   edit limiter: Limiter,
   edit affected: List<Id>,
   now: Natural,
   edit log: Log,
 ) {
+  spec before = snapshot(now, old scheduler.standings(), workload, old limiter)
+
+  proved require is_in_step(scheduler.standings(), workload.countdowns)
+  proved require scheduler.held == limiter.held()
+  claim is_in_step(scheduler.standings(), workload.countdowns)
+  claim scheduler.held == limiter.held()
+  claim progress.only_holds(before, snapshot(now, scheduler.standings(), workload, limiter))
+  claim limiter.next_review() > old limiter.next_review()
+    or limiter.next_review() == Int.max_value()
+
   limiter.review(edit affected)
-  for id in affected {
+  for told, id in affected {
+    invariant is_in_step(scheduler.standings(), workload.countdowns)
+    invariant progress.only_holds(before, snapshot(now, scheduler.standings(), workload, limiter))
+    invariant every other, is_held in scheduler.held {
+      is_held == limiter.held()[other] or affected[told..].has(other)
+    }
+
     if limiter.is_held(id) == scheduler.held[id] { continue }
 
-    scheduler.set_held(id, limiter.is_held(id), has_task: countdowns[id] > 0)
+    scheduler.set_held(id, limiter.is_held(id), has_task: workload.countdowns[id] > 0)
     log.add_hold(id, now)
   }
 }
@@ -328,15 +427,16 @@ fn hold_heaps(
 inline fn wake_heaps(
   edit scheduler: Scheduler,
   edit workload: Workload,
+  limiter: ProofOnly<Limiter>,
   edit woken: List<Id>,
   now: Natural,
   edit log: Log,
 ) {
-  spec before = snapshot(now, old scheduler.standings(), old workload)
+  spec before = snapshot(now, old scheduler.standings(), old workload, old limiter)
 
   proved require is_in_step(scheduler.standings(), workload.countdowns)
   claim is_in_step(scheduler.standings(), workload.countdowns)
-  claim progress.only_wakes(before, snapshot(now, scheduler.standings(), workload))
+  claim progress.only_wakes(before, snapshot(now, scheduler.standings(), workload, limiter))
   claim workload.next_wake() > old workload.next_wake() or not workload.has_sleepers()
 
   workload.wake_due(edit woken)
@@ -357,15 +457,16 @@ inline fn step_heaps(
   end: Natural,
   edit log: Log,
 ) -> Natural {
-  spec before = snapshot(now, old scheduler.standings(), old workload)
+  spec before = snapshot(now, old scheduler.standings(), old workload, old limiter)
 
   proved require is_in_step(scheduler.standings(), workload.countdowns)
   proved require now < end and now < workload.next_wake()
   claim is_in_step(scheduler.standings(), workload.countdowns)
   claim now < result <= min(end, workload.next_wake())
+  claim limiter.next_review() >= min(old limiter.next_review(), result)
   claim progress.is_fair_step(
     before,
-    snapshot(result, scheduler.standings(), workload),
+    snapshot(result, scheduler.standings(), workload, limiter),
     Charge.at(now, scheduler.half_life),
   )
   claim if before.standings.has_runnable_clerk() {
@@ -394,7 +495,7 @@ inline fn step_heaps(
   scheduler.charge(clerk, charge, turn, has_more)
   proof progress.one_turn_is_fair(
     before,
-    snapshot(reached, scheduler.standings(), workload),
+    snapshot(reached, scheduler.standings(), workload, limiter),
     clerk,
     turn,
     charge,

@@ -405,8 +405,9 @@ pub inline fn RowScheduler.run_one(
 ) -> (Id, Natural) {
   spec before = old @standings()
 
+  require ticks > 0
   proved require @is_sound() and @standings().has_runnable_clerk()
-  proved require @standings().has_work_for(countdowns) and ticks > 0
+  proved require @standings().has_work_for(countdowns)
   claim @is_sound() and @standings().runnable == before.runnable and 0 < result.1 <= ticks
   claim before.is_next(result.0) and before.path_leads_for(result.0, result.1, @charge)
   claim fairness.charges(before, @standings(), result.0, result.1, @charge)

@@ -158,10 +158,15 @@ pub fn Scheduler.set_held(edit self, account: Id, is_held: Bool, has_task: Bool)
         }
     }
 
+    spec before = @queues
     edit queue = @queues[@parents[id]]
     if has_work and not @held[id] { queue.wake(@seats[id]) } else { queue.stop(@seats[id]) }
-    has_work = queue.has_runnable()
+    proof one_member_changes(@tree, before, @queues, @seats, @held, id)
+    prove member_at(@tree, @queues, @seats, id).is_runnable == (has_work and not @held[id])
+    prove @queues[id].members == before[id].members
+    prove is_settled(@tree, @queues, @seats, @held, id)
     id = @parents[id]
+    has_work = @queues[id].has_runnable()
   }
 }
 
@@ -271,11 +276,10 @@ pub fn Scheduler.charge(edit self, clerk: Id, charge: Charge, ticks: Natural, ha
     }
 
     @queues[id].charge_first(charge, ticks, is_runnable)
-    prove every other in 1..@seats.size {
-      other == payer
-        or member_at(@tree, @queues, @seats, other) == member_at(@tree, before, @seats, other)
-    }
-
+    proof one_member_changes(@tree, before, @queues, @seats, @held, payer)
+    prove member_at(@tree, @queues, @seats, payer).use.exact()
+      == decay.charged(member_at(@tree, before, @seats, payer).use.exact(), ticks, charge)
+    prove member_at(@tree, before, @seats, payer) == member_at(@tree, old @queues, @seats, payer)
     prove member_at(@tree, @queues, @seats, payer).is_runnable == is_runnable
     prove is_settled(@tree, @queues, @seats, @held, payer)
     is_runnable = @queues[id].has_runnable()
@@ -287,6 +291,40 @@ pub fn Scheduler.use_of(self, id: Id) -> Use {
   claim result.exact() == @standings().uses[id]
 
   @queues[@parents[id]].members[@seats[id]].use
+}
+
+// A change to one member's use or state can only unsettle them and their department.
+proof fn one_member_changes(
+  city: Tree,
+  before: [RunQueue],
+  after: [RunQueue],
+  seats: [Seat],
+  held: [Bool],
+  id: Int,
+) {
+  spec parent = city.accounts[id].parent
+
+  require seats_everyone(city, before, seats), root < id < seats.size
+  require after.size == before.size, held.size == seats.size
+  require every other in 0..after.size {
+    other == parent or after[other].members == before[other].members
+  }
+
+  require after[parent].members.get(seats[id]) is some(member)
+    and member.account == id
+    and member.shares == city.accounts[id].shares
+    and after[parent].members == before[parent].members.with_item_at(seats[id], member)
+
+  claim seats_everyone(city, after, seats)
+  claim every other in 1..seats.size {
+    other == id or member_at(city, after, seats, other) == member_at(city, before, seats, other)
+  }
+
+  claim every other in 1..seats.size {
+    if other != id and other != parent and is_settled(city, before, seats, held, other) {
+      is_settled(city, after, seats, held, other)
+    }
+  }
 }
 
 proof fn lead_in_queue(scheduler: Scheduler, id: Int, ticks: Int, charge: Charge) {

@@ -32,45 +32,46 @@ proof fn shows_below(standings: Standings, id: Int) {
   }
 }
 
-// True if a clerk's change of state has been passed up as far as this account, which is yet to
+// True if an account's change of state has been passed up as far as this one, which is yet to
 // change.
 pub spec fn is_switching(
   start: Standings,
   now: Standings,
-  clerk: Int,
+  account: Int,
   is_runnable: Bool,
   id: Int,
 ) -> Bool {
   root < id < now.uses.size
-    and is_leaf(now.tree, clerk)
     and now.runnable[id] != is_runnable
-    and switches(start, now, clerk, if id == clerk { not is_runnable } else { is_runnable })
-    and (id == clerk or (not is_leaf(now.tree, id) and now.has_runnable_member(id) == is_runnable))
-    and every other in 1..now.uses.size {
-      if other != id and not is_leaf(now.tree, other) {
-        now.runnable[other] == now.has_runnable_member(other)
-      }
-    }
+    and switches(start, now, account, if id == account { not is_runnable } else { is_runnable })
+    and (if is_leaf(now.tree, id) {
+      id == account and not (is_runnable and now.held[id])
+    } else {
+      is_runnable == (now.has_runnable_member(id) and not now.held[id])
+    })
+    and every other in 1..now.uses.size { other == id or now.is_settled(other) }
 }
 
-// Once that account has changed, its department has to as well, unless another member is runnable.
+// Once that account has changed, its department has to as well, unless it's held or another member
+// is runnable.
 pub proof fn switch_climbs(
   start: Standings,
   before: Standings,
   after: Standings,
-  clerk: Int,
+  account: Int,
   is_runnable: Bool,
   id: Int,
 ) {
   spec parent = before.tree.accounts[id].parent
 
-  require is_switching(start, before, clerk, is_runnable, id)
+  require is_switching(start, before, account, is_runnable, id)
   require after.tree == before.tree, after.runnable == before.runnable.with_item_at(id, is_runnable)
+  require after.held == before.held
 
-  claim if parent == root or before.has_runnable_sibling(id) {
-    after.is_consistent() and switches(start, after, clerk, is_runnable)
+  claim if parent == root or before.held[parent] or before.has_runnable_sibling(id) {
+    after.is_consistent() and switches(start, after, account, is_runnable)
   } else {
-    is_switching(start, after, clerk, is_runnable, parent)
+    is_switching(start, after, account, is_runnable, parent)
   }
 }
 

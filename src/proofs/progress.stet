@@ -22,6 +22,20 @@ pub proof fn fair_step_is_harmless(
   }
 }
 
+pub proof fn holding_is_harmless(start: Snapshot, before: Snapshot, after: Snapshot) {
+  require does_no_harm(start, before), only_holds(before, after)
+  claim does_no_harm(start, after)
+
+  prove every id in 1..before.standings.uses.size {
+    if before.is_unlimited(id) and before.standings.is_free(id) { after.standings.is_free(id) }
+  }
+}
+
+pub proof fn waking_is_harmless(start: Snapshot, before: Snapshot, after: Snapshot) {
+  require does_no_harm(start, before), only_wakes(before, after)
+  claim does_no_harm(start, after)
+}
+
 // A single turn for the clerk who's next is a fair run.
 pub proof fn one_turn_is_fair(
   before: Snapshot,

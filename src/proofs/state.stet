@@ -402,7 +402,9 @@ proof fn key_was_moved(before: RowScheduler, department: Int, blocks: [Block], k
 
 spec fn RowScheduler.has_runnable_parents(self) -> Bool {
   every id in 1..@nodes.size {
-    if @is_runnable(id) and @plan[id].parent != root { @is_runnable(@plan[id].parent) }
+    if @is_runnable(id) and @plan[id].parent != root {
+      @is_runnable(@plan[id].parent) or @held[@plan[id].parent]
+    }
   }
 }
 
@@ -413,7 +415,9 @@ proof fn runnable_accounts_have_runnable_parents(scheduler: RowScheduler) {
   standings = scheduler.standings()
   prove every id in 1..scheduler.nodes.size {
     parent = scheduler.plan[id].parent
-    if scheduler.is_runnable(id) and parent != root { scheduler.is_runnable(parent) }
+    if scheduler.is_runnable(id) and parent != root {
+      scheduler.is_runnable(parent) or scheduler.held[parent]
+    }
   } by {
     prove standings.runnable[id] and standings.has_runnable_member(scheduler.plan[id].parent)
   }
@@ -423,11 +427,11 @@ proof fn runnable_accounts_have_runnable_parents(scheduler: RowScheduler) {
 proof fn conversion_reaches(scheduler: RowScheduler, id: Int) {
   spec nodes = scheduler.nodes
 
-  require scheduler.has_runnable_parents(), scheduler.is_runnable(id)
+  require scheduler.is_runnable(id)
   require every other in 1..nodes.size {
     parent = scheduler.plan[other].parent
     if scheduler.is_runnable(other) and nodes[other].epoch != scheduler.epoch {
-      parent != root and nodes[parent].epoch != scheduler.epoch
+      scheduler.is_runnable(parent) and nodes[parent].epoch != scheduler.epoch
     }
   }
 
@@ -435,7 +439,9 @@ proof fn conversion_reaches(scheduler: RowScheduler, id: Int) {
 
   claim nodes[id].epoch == scheduler.epoch
 
-  if scheduler.plan[id].parent != root { conversion_reaches(scheduler, scheduler.plan[id].parent) }
+  if scheduler.is_runnable(scheduler.plan[id].parent) {
+    conversion_reaches(scheduler, scheduler.plan[id].parent)
+  }
 }
 
 proof fn key_in_bits(estimate: Key, seat: Key, seat_mask: Key) {
