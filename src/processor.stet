@@ -3,7 +3,7 @@
 import ./allowance { Limit }
 import ./decay { Charge, HalfLife, Natural, Use }
 import ./fairness { Standings }
-import ./limiter { Limiter }
+import ./limiter { Limiter, counts_nothing, counts_turn }
 import ./log { Log }
 import ./progress { Snapshot, does_no_harm, is_in_step }
 import ./row_scheduler { RowScheduler }
@@ -47,7 +47,17 @@ spec fn is_ready(rows: RowScheduler, now: Natural) -> Bool {
 
 // True if the scheduler holds just the accounts that the limiter does, and no review is overdue.
 spec fn follows(standings: Standings, limiter: Limiter, now: Int) -> Bool {
-  standings.held == limiter.held() and now <= limiter.next_review()
+  standings.tree == limiter.tree
+    and standings.held == limiter.held()
+    and now <= limiter.next_review()
+}
+
+// True if a step's ticks have been counted against the limits of whoever ran them.
+spec fn counts_step(before: Snapshot, after: Snapshot, was: Limiter, limiter: Limiter) -> Bool {
+  (before.standings.has_runnable_clerk() or counts_nothing(was, limiter))
+    and every clerk, ticks in fairness.growth(before.counts, after.counts) {
+      ticks == 0 or counts_turn(was, limiter, clerk, before.now, after.now)
+    }
 }
 
 // True if a run has got to its end, or has filled the log on the way.
@@ -76,7 +86,7 @@ pub fn Processor.new(
 
   claim start.now == 0 and start.standings.tree == tree and start.standings.is_fresh()
   claim every count in start.counts { count == 0 }
-  claim result.scheduler.half_life() == half_life
+  claim result.scheduler.half_life() == half_life and is_permutation(result.limiter.limits, limits)
 
   Processor {
     now: 0,
@@ -184,7 +194,7 @@ fn hold_rows(
   proved require scheduler.is_sound() and is_in_step(scheduler.standings(), workload.countdowns)
   proved require scheduler.held == limiter.held()
   claim scheduler.is_sound() and is_in_step(scheduler.standings(), workload.countdowns)
-  claim scheduler.held == limiter.held()
+  claim scheduler.held == limiter.held() and counts_nothing(old limiter, limiter)
   claim progress.only_holds(before, snapshot(now, scheduler.standings(), workload, limiter))
   claim limiter.next_review() > old limiter.next_review()
     or limiter.next_review() == Int.max_value()
@@ -246,6 +256,12 @@ inline fn step_rows(
   claim is_ready(scheduler, result) and is_in_step(scheduler.standings(), workload.countdowns)
   claim now < result <= min(end, workload.next_wake())
   claim limiter.next_review() >= min(old limiter.next_review(), result)
+  claim counts_step(
+    before,
+    snapshot(result, scheduler.standings(), workload, limiter),
+    old limiter,
+    limiter,
+  )
   claim progress.is_fair_step(
     before,
     snapshot(result, scheduler.standings(), workload, limiter),
@@ -306,7 +322,7 @@ simd fn run_limited(
   )
   claim fairness.growth(countdowns, old countdowns).sum() == ticks - result.1
   claim limiter.next_review() >= min(old limiter.next_review(), now + ticks - result.1)
-  claim limiter.limited() == old limiter.limited()
+  claim counts_turn(old limiter, limiter, result.0, now, now + ticks - result.1)
 
   spec (before, so_far) = (scheduler.standings(), fairness.growth(countdowns, countdowns))
   (clerk, turn) = scheduler.run_one(limiter.room(scheduler.front_clerk(), now, ticks), countdowns)
@@ -404,7 +420,7 @@ fn hold_heaps(
   proved require is_in_step(scheduler.standings(), workload.countdowns)
   proved require scheduler.held == limiter.held()
   claim is_in_step(scheduler.standings(), workload.countdowns)
-  claim scheduler.held == limiter.held()
+  claim scheduler.held == limiter.held() and counts_nothing(old limiter, limiter)
   claim progress.only_holds(before, snapshot(now, scheduler.standings(), workload, limiter))
   claim limiter.next_review() > old limiter.next_review()
     or limiter.next_review() == Int.max_value()
@@ -464,6 +480,12 @@ inline fn step_heaps(
   claim is_in_step(scheduler.standings(), workload.countdowns)
   claim now < result <= min(end, workload.next_wake())
   claim limiter.next_review() >= min(old limiter.next_review(), result)
+  claim counts_step(
+    before,
+    snapshot(result, scheduler.standings(), workload, limiter),
+    old limiter,
+    limiter,
+  )
   claim progress.is_fair_step(
     before,
     snapshot(result, scheduler.standings(), workload, limiter),
