@@ -56,7 +56,7 @@ pub type RowScheduler {
   unrounded: List<Use>,
   blocks: List<Block>,
   pub readonly held: List<Bool>,
-  // Their members may be runnable, but can't be reached from the root's row.
+  // The held departments that have runnable members, who can't be reached from the root's row.
   held_departments: Set<Id> = Set(),
   tree: ProofOnly<Tree>,
   // The nodes as they were made. Later ones are compared with these, so nothing is proved twice.
@@ -71,13 +71,7 @@ pub type RowScheduler {
   claim is_laid_out(@tree, @plan, @plan.size, @blocks.size) and @blocks.size > 0
   claim @nodes.size == @plan.size and every id, node in @nodes { node.is_placed_as(@plan[id]) }
   claim @unrounded.size == @plan.size and @keys.size == @plan.size and @held.size == @plan.size
-  claim every id in @held_departments {
-    root < id < @plan.size and @plan[id].block_count > 0 and @held[id]
-  }
-  claim every id in 1..@plan.size {
-    if @held[id] and @plan[id].block_count > 0 { @held_departments.has(id) }
-  }
-
+  claim every id in @held_departments { root < id < @plan.size and @plan[id].block_count > 0 }
   claim every id, node in @nodes { node.is_rounded_from(@unrounded[id]) and node.shift < 64 }
   claim rows_hold(@plan, @blocks, @keys, @out_of_order)
   claim @epoch == @charge.epoch and @weight == @charge.weight * magnification
@@ -94,7 +88,15 @@ pub spec fn RowScheduler.standings(self) -> Standings {
 
 // What each public method needs and keeps. Their helpers break it for a while, so unlike the claims
 // above it can't go on the type.
-pub spec fn RowScheduler.is_sound(self) -> Bool { @is_ranked() and @standings().is_consistent() }
+pub spec fn RowScheduler.is_sound(self) -> Bool {
+  @is_ranked() and @standings().is_consistent() and lists_held(@standings(), @held_departments)
+}
+
+spec fn lists_held(standings: Standings, departments: Set<Id>) -> Bool {
+  every id in 1..standings.uses.size {
+    departments.has(id) == (standings.held[id] and standings.has_runnable_member(id))
+  }
+}
 
 // Returns none unless siblings have consecutive ids and fit in a row, and a half-life has a tick
 // for each account, which pays for converting it, without being too long.
@@ -210,9 +212,9 @@ pub fn RowScheduler.set_time(edit self, tick: Natural) {
   claim @is_sound() and @standings() == old @standings()
   claim @next_change > tick and decay.is_steady(tick, @next_change, @half_life, @charge)
 
-  // An idle account isn't touched, unless it's a held department whose row needs a new scale.
+  // An idle account isn't touched, even if it's held.
   claim every id in 1..@nodes.size {
-    @is_runnable(id) or @held_departments.has(id) or @nodes[id] == (old @nodes)[id]
+    @is_runnable(id) or @standings().has_runnable_member(id) or @nodes[id] == (old @nodes)[id]
   }
 
   proof runnable_accounts_have_runnable_parents(self)
@@ -233,6 +235,10 @@ pub fn RowScheduler.set_time(edit self, tick: Natural) {
       @has_row(id) and (id == root or @is_runnable(id) or @held_departments.has(id))
     }
 
+    invariant every id in 1..@nodes.size {
+      @is_runnable(id) or @held_departments.has(id) or @nodes[id] == (old @nodes)[id]
+    }
+
     // Each account that's still in the old units is below a department that's pending.
     invariant every id in 1..@nodes.size {
       parent = Int(@plan[id].parent)
@@ -250,6 +256,8 @@ pub fn RowScheduler.set_time(edit self, tick: Natural) {
   } by {
     conversion_reaches(self, id)
   }
+
+  prove @standings() == old @standings()
 }
 
 // Makes an idle clerk runnable, along with the departments above them, up to the first who's held.
@@ -290,27 +298,27 @@ pub simd fn RowScheduler.set_held(edit self, account: Id, is_held: Bool, has_tas
   proof if row.size > 0 { read_front(self, account) }
   has_work = if row.size == 0 { has_task } else { @blocks[row.start][0] != no_key }
   @held[account] = is_held
-  if row.size > 0 {
-    if is_held {
-      _ = @held_departments.add(account)
-    } else {
-      _ = @held_departments.swap_remove(account)
-    }
-  }
+  if not has_work { return }
 
-  if has_work { @switch(account, not is_held) }
+  if row.size > 0 { list_if(edit @held_departments, account, is_held) }
+  @switch(account, not is_held)
+}
+
+fn list_if(edit departments: Set<Id>, id: Id, is_listed: Bool) {
+  if is_listed { _ = departments.add(id) } else { _ = departments.swap_remove(id) }
 }
 
 // Changes an account's state, and then that of each department above it that it affects.
 inline fn RowScheduler.switch(edit self, account: Id, is_runnable: Bool) {
-  proved require @is_ranked()
-    and fairness.is_switching(@standings(), @standings(), account, is_runnable, account)
+  proved require @is_ranked() and lists_held(@standings(), @held_departments)
+  proved require fairness.is_switching(@standings(), @standings(), account, is_runnable, account)
   claim @is_sound() and has_same_use(old self, self)
   claim fairness.switches(old @standings(), @standings(), account, is_runnable)
 
   var id = account
   while Int(@nodes[id].parent) != root {
     invariant @is_ranked() and has_same_use(old self, self)
+    invariant lists_held(@standings(), @held_departments)
     invariant fairness.is_switching(old @standings(), @standings(), account, is_runnable, id)
 
     row = @row(Int(@nodes[id].parent))
@@ -322,13 +330,19 @@ inline fn RowScheduler.switch(edit self, account: Id, is_runnable: Bool) {
     }
 
     proof fairness.switch_climbs(old @standings(), before, @standings(), account, is_runnable, id)
-    if not spreads or @held[row.department] { return }
+    proof fairness.switch_shows_above(before, @standings(), id, is_runnable)
+    if not spreads { return }
+    if @held[row.department] {
+      return list_if(edit @held_departments, row.department, is_runnable)
+    }
+
     id = row.department
   }
 
   spec before = @standings()
   _ = @with_top_row((edit scheduler, top) => scheduler.switch_member(top, id, is_runnable))
   proof fairness.switch_climbs(old @standings(), before, @standings(), account, is_runnable, id)
+  proof fairness.switch_shows_above(before, @standings(), id, is_runnable)
 }
 
 // Returns whether that changes the state of the row's department too.

@@ -70,3 +70,23 @@ limited_city() {
 without=$(limited_city "" | time_script 360000000)
 with=$(limited_city 2ms | time_script 360000000)
 expect_about_as_fast "limits slow an idle city" "$with" "$without"
+
+# Four thousand departments each use up a limit with their only tick, and so rest while they're held.
+held_city() {
+  awk -v half_life="$1" 'BEGIN {
+    print "tick 1ms\nhalf-life " half_life "\nhours 500\ndepartment d 1\nclerk d/busy 1"
+    print "task d/busy run 1ms sleep 9999ms repeat 999999999"
+    for (d = 0; d < 40; d++) {
+      print "department d" d " 1"
+      for (t = 0; t < 100; t++) {
+        team = "d" d "/t" t
+        print "department " team " 1\nlimit " team " 1ms per 100d"
+        print "clerk " team "/c 1\ntask " team "/c run 1ms"
+      }
+    }
+  }'
+}
+
+without=$(held_city 100d | time_script 184000)
+with=$(held_city 10s | time_script 184000)
+expect_about_as_fast "half-lives slow a city that's idle and held" "$with" "$without"

@@ -75,6 +75,21 @@ pub proof fn switch_climbs(
   }
 }
 
+// An account's change of state only shows in its own department.
+pub proof fn switch_shows_above(before: Standings, after: Standings, id: Int, is_runnable: Bool) {
+  require root < id < before.uses.size
+  require after.tree == before.tree, after.runnable == before.runnable.with_item_at(id, is_runnable)
+
+  claim every other in 0..before.uses.size {
+    if other == before.tree.accounts[id].parent {
+      before.has_runnable_member(other) == (before.runnable[id] or before.has_runnable_sibling(id))
+        and after.has_runnable_member(other) == (is_runnable or before.has_runnable_sibling(id))
+    } else {
+      after.has_runnable_member(other) == before.has_runnable_member(other)
+    }
+  }
+}
+
 // An account that deserves the last of some ticks deserved the ones before it.
 pub proof fn last_tick_is_hardest(standings: Standings, id: Int, ticks: Int, charge: Charge) {
   require root < id < standings.uses.size, ticks > 0
