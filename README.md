@@ -34,11 +34,12 @@ task water/dev at 1h run 10m sleep 20m repeat 3
 
 | Line | Meaning |
 |-|-|
-| `tick DURATION` | The length of one turn on the processor, 1s by default. It has to divide an hour, and to come before `half-life` and the tasks. |
+| `tick DURATION` | The length of one turn on the processor, 1s by default. It has to divide an hour, and to come before `half-life`, the limits and the tasks. |
 | `half-life DURATION` | How long remembered use takes to halve, 1h by default. |
 | `hours COUNT` | How long to run. By default, to the end of the hour in which the last task finishes. |
 | `department PATH SHARES` | A department. They can nest, as in `works/roads`. |
 | `clerk PATH SHARES` | A clerk, in a department that's declared above. |
+| `limit PATH AMOUNT per PERIOD` | A ceiling on a department or clerk that's declared above. It can end with `from TIME until TIME`. See "Limits". |
 | `task CLERK run DURATION` | A task that needs this much of the processor. It can also have `at DURATION` for its start, `repeat COUNT` for several such bursts, `sleep DURATION` between them, and `copies COUNT` to start many at once. |
 
 A duration is a whole number of `ms`, `s`, `m`, `h` or `d`, up to 10000d, and has to be a whole
@@ -74,6 +75,57 @@ water/dev     25.0%  29.0%     600.0      1044      +444.0       323.5
   That comes from remembered use, and from ticks being given whole: of many clerks who each need one
   tick at once, the last is entitled to several while they wait.
 - **remembered** is its faded use at the end of the period, in ticks.
+- **held** is only there if the script has a limit. It's the ticks on which the account was held
+  while it, or a clerk below it, had a task ready. An account with no limit of its own shows `-`.
+
+## Limits
+Shares can't promise anyone a turn. This is examples/limits.txt, in which finance has used an idle
+night. Without its two limits, it would get no tick in the three hours after the others start.
+
+```
+half-life 4h
+hours 12
+
+department finance 1
+clerk finance/ada 1
+department parks 1
+clerk parks/cleo 1
+department water 1
+clerk water/dev 1
+
+limit parks 20s per 1m from 9h until 17h
+limit water 20s per 1m from 9h until 17h
+
+task finance/ada run 12h      # has the night to herself
+task parks/cleo at 9h run 8h
+task water/dev at 9h run 8h
+```
+
+`tmp/fairshare examples/limits.txt` shows that it gets 20s of each minute:
+
+```
+Hour 10: 3600 busy, 0 idle
+account      agreed    got  entitled  received  difference  remembered  held
+finance       33.3%  33.3%    2010.0      1200      -810.0     14894.4     -
+finance/ada   33.3%  33.3%    2010.0      1200      -810.0     14894.4     -
+parks         33.3%  33.3%     780.0      1200      +420.0      1100.8  1260
+parks/cleo    33.3%  33.3%     780.0      1200      +420.0      1100.8     -
+water         33.3%  33.3%     810.0      1200      +390.0      1100.9  1200
+water/dev     33.3%  33.3%     810.0      1200      +390.0      1100.9     -
+```
+
+- Time is cut into spans of PERIOD from the start of the run. In each, the account may be charged
+  AMOUNT, which is from one tick to PERIOD. Nothing carries over. A department's clerks, at any
+  depth, share its limit.
+- With `from` and `until`, the limit applies only in that part of each day, including `from` and
+  excluding `until`. Other ticks neither count against it nor are stopped by it, and the spans don't
+  move. The run starts at midnight. `from` is under 24h, `until` is at most 24h, and they differ. If
+  `from` is the later, the part crosses midnight.
+- An account may have any number of limits, and all of them count. It's *held* while one of them
+  applies and is used up. Then nobody in it runs or earns entitlement, and its part goes to its
+  runnable siblings. If every ready task is under a held account, the processor idles.
+- Held tasks keep their places in line, and use goes on fading. Without `hours`, the run lasts until
+  they've all finished, however long their limits make that.
 
 ## How it schedules
 Each tick goes to the runnable department with the least remembered use per share, then to the
@@ -86,6 +138,10 @@ keeps its runnable members in a short sorted row (src/row_scheduler.stet). At ea
 brings the runnable accounts up to date, and still leaves the idle ones alone. The other keeps them
 in heaps (src/scheduler.stet). It's used if a department has over 128 members with tasks, or if the
 half-life is over 2^35 ticks or has fewer ticks than there are accounts with tasks.
+
+Either one holds a department by taking it out of its parent's order, without touching those below
+it. A limit is only looked at when a clerk under it runs, and by an alarm while it's used up
+(src/limiter.stet).
 
 ## Speed
 The processor runs on one core, while entitlements and tables are worked out on another. A city's
@@ -103,6 +159,11 @@ as the rows. A full row is about twelve times slower than usual if its shares ar
 apart, since its keys are then too close to call. Each copy of a task takes about 75 bytes while it
 sleeps.
 
+With `20s per 1m from 9h until 17h` on all 240 of its departments and teams, the week takes about
+2 s, or 8 s on the heaps. With limits so short that nearly every tick starts a hold, it takes about
+12 s. Each turn looks at every limit that its clerk is under, so a thousand on one account add about
+8 microseconds to it.
+
 ## What's proved, and what's tested
 The proofs cover the calls that return. Those about scheduling hold of both the rows and the heaps,
 and their rules are written out in src/fairness.stet and src/progress.stet.
@@ -116,10 +177,17 @@ and their rules are written out in src/fairness.stet and src/progress.stet.
 - **Each busy tick is charged once, to the clerk who ran.** It's added to that clerk's count, and to
   the use of the clerk and the departments above, and to nobody else's.
 - **Nothing erases a charge.** Starting or ending a task changes nobody's count of ticks, and
-  nobody's use. Running never lowers either. Only time fades use.
-- **The processor never idles while the workload has ticks for a clerk to run.** A clerk is runnable
-  just then, and a department just when one of its members is. When a burst ends, a clerk with
-  several tasks goes on just if one is left in their line. Keeping that line is only tested.
+  nobody's use. Nor does holding or releasing an account. Running never lowers either. Only time
+  fades use.
+- **The processor never idles while the workload has ticks for a clerk to run, unless they or a
+  department above them is held.** A clerk is runnable just when they have such ticks and aren't
+  held, and a department just when it isn't held and one of its members is runnable. So nobody runs
+  below a held account. When a burst ends, a clerk with several tasks goes on just if one is left in
+  their line. Keeping that line is only tested, and so is when a hold starts and ends.
+- **No limit is exceeded, which is checked on every turn.** Each turn's ticks are counted against
+  every limit of its clerk and the departments above, and no other. A turn that doesn't fit would
+  stop the program. Given that check, no span has more than the amount counted, on the ticks where
+  the limit applies (src/allowance.stet). That it never does stop the program is only tested.
 - **Departments add up.** In the figures for each hour and for the whole run, a department has
   received the sum of its members' ticks, at every level. A clerk's figure for an hour is what their
   count grew by, and the busy ticks are the sum of those (src/ledger.stet, src/report.stet).
@@ -135,20 +203,25 @@ and with 129 members. test/week.sh checks the week's too.
 - **When a task is ready:** that it starts and wakes on time, runs for as long as it asked, and
   takes turns with its clerk's others. The proofs take the workload's word for who has work. So that
   splitting work into more tasks changes nobody's time is only tested from end to end.
+- **When an account is held.** It's proved that a limit, once it's brought up to date, says that it
+  holds just when it applies and is used up. That this is done on time, so that each hold starts and
+  ends on the right tick, is only tested, and so is the held column.
 - **What a tick weighs.** The proofs use `Charge.at` as the code does. That use then fades at the
   set rate is tested to within 0.1%, up to the longest half-life, and so is the remembered column.
-- **The way to the page:** that the processor and the books are given the script's tree, tasks and
-  half-life, that the counts are passed between the cores at each hour's end, and that each figure
-  is printed in the right row with the right digits. One test adds up the printed tables.
+- **The way to the page:** that the processor and the books are given the script's tree, tasks,
+  limits and half-life, that the counts are passed between the cores at each hour's end, and that
+  each figure is printed in the right row with the right digits. One test adds up the printed
+  tables.
 - Entitlements, the log that they're worked out from, and reading scripts.
 - That idle accounts aren't visited as use fades, on the heaps (test/scale.sh) and on the rows
-  (test/idle.sh), that a long turn is taken at once, and that the largest numbers fit
-  (test/scale.sh).
+  (test/idle.sh), that their limits cost nothing, that a long turn is taken at once, and that the
+  largest numbers fit (test/scale.sh). test/limited_week.sh runs the week with limits.
 
 ### Checked at run time
 The proofs rely on these checks, which would stop the program with a panic:
 - Only an account with no members is woken, and only a clerk's count is posted to the ledger.
 - A clerk's only task doesn't wake while it's still running, and a line's plan has at least a tick.
 - A turn has at least a tick, and doesn't run past its clerk's countdown.
+- A turn fits within each limit that it's under, and isn't earlier than that limit's last update.
 - No use is charged or read in an earlier half-life than the one it's stored in.
 - Indexes and overflow, wherever the compiler hasn't ruled them out.

@@ -2,6 +2,7 @@ import random
 import ./plain { plain_report }
 
 const example: [u8] = embed "../examples/city.txt"
+const limits_example: [u8] = embed "../examples/limits.txt"
 const office = "tick 1m\ndepartment parks 1\nclerk parks/ann 1\n"
 
 fn report_of(text: Str) -> Text {
@@ -264,4 +265,12 @@ test "the example runs on the rows" {
 test "the example's report is the plain program's" {
   text = example.utf8_lossy()
   expect report_of(text) == plain_report(script.parse(text))
+}
+
+test "in the example of limits, they give finance a third of each morning hour, and not nothing" {
+  text = limits_example.utf8_lossy()
+  unlimited = text.lines().filter(line => not line.starts_with("limit")).join("\n")
+  for (variant, ticks) in [(text, 1200), (unlimited, 0)] {
+    expect received_in(report_of(variant))[9..12].all(hour => hour["finance"] == ticks)
+  }
 }
