@@ -137,7 +137,6 @@ simd fn run_rows(
     // Holding and waking do no harm, and nor does a fair step.
     invariant does_no_harm(start, snapshot(now, scheduler.standings(), workload, limiter))
     invariant start.now <= now <= max(start.now, end)
-    invariant follows(scheduler.standings(), limiter, now)
 
     if now >= scheduler.next_change { scheduler.set_time(now) }
     if now == limiter.next_review() {
@@ -364,7 +363,6 @@ fn run_heaps(
     // Holding and waking do no harm, and nor does a fair step.
     invariant does_no_harm(start, snapshot(now, scheduler.standings(), workload, limiter))
     invariant start.now <= now <= max(start.now, end)
-    invariant follows(scheduler.standings(), limiter, now)
 
     if now == limiter.next_review() {
       spec before = snapshot(now, scheduler.standings(), workload, limiter)
@@ -427,7 +425,6 @@ fn hold_heaps(
 
   limiter.review(edit affected)
   for told, id in affected {
-    invariant is_in_step(scheduler.standings(), workload.countdowns)
     invariant progress.only_holds(before, snapshot(now, scheduler.standings(), workload, limiter))
     invariant every other, is_held in scheduler.held {
       is_held == limiter.held()[other] or affected[told..].has(other)

@@ -270,7 +270,6 @@ pub inline fn RowScheduler.wake(edit self, clerk: Id) {
   // Everyone comes back with the use that they left with.
   claim @standings().uses == (old @standings()).uses
 
-  proof leaves_have_no_rows(self, clerk)
   if not @held[clerk] { @switch(clerk, true) }
 }
 

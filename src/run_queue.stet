@@ -176,7 +176,6 @@ pub fn RunQueue.charge_first(edit self, charge: Charge, ticks: Natural, is_runna
   @members[charged.seat].use = charged.use
   @members[charged.seat].is_runnable = is_runnable
   if is_runnable {
-    proof order_is_valid(@heap.items().with_item_at(0, charged))
     @heap.replace_first(charged, goes_before)
     proof root_was_replaced(old self, @heap.items(), @members, charged)
   } else {
@@ -195,8 +194,6 @@ inline fn drop_stopped(edit heap: Heap<Entry>, edit has_entry: [Bool], members: 
   claim if heap.items().first() is some(top) { members[top.seat].is_runnable }
 
   while heap.peek()?.seat is some(seat) and not members[seat].is_runnable {
-    invariant is_heap(heap.items(), goes_before) and tracks(heap.items(), members, has_entry)
-
     heap.pop(goes_before)
     has_entry[seat] = false
   }
@@ -224,8 +221,6 @@ proof fn root_was_replaced(before: RunQueue, entries: [Entry], members: [Member]
   claim tracks(entries, members, before.has_entry)
 
   prove was.count(entry => entry.seat == seat) == 1
-  prove every at in 1..was.size { was[at].seat != seat }
-  prove every entry in was.with_item_at(0, charged) { is_current(entry, members) }
 }
 
 proof fn root_was_removed(before: RunQueue, entries: [Entry], members: [Member], first: Entry) {
@@ -238,7 +233,6 @@ proof fn root_was_removed(before: RunQueue, entries: [Entry], members: [Member],
   claim tracks(entries, members, before.has_entry.with_item_at(seat, false))
 
   prove was.count(entry => entry.seat == seat) == 1
-  prove entries.count(entry => entry.seat == seat) == 0
   prove every entry in entries { entry.seat != seat }
 }
 
@@ -250,10 +244,6 @@ proof fn root_after_push(before: [Entry], after: [Entry], added: Entry) {
 
   order_is_valid(before)
   order_is_valid(after)
-  heap_root_is_minimum(before, goes_before)
-  heap_root_is_minimum(after, goes_before)
-  if before.size > 0 { prove after.has(before[0]) }
-  prove after[0] == added or before.has(after[0])
 }
 
 proof fn order_is_valid(entries: [Entry]) { claim is_strict_weak_order(entries, goes_before) }

@@ -19,7 +19,5 @@ proof fn steady_ticks_count(
   claim every other: Int {
     limit.spent(charged + turn, other)
       == limit.spent(charged, other) + if applies and other == span { ticks } else { 0 }
-  } by {
-    prove limit.spent(turn, other) == if applies and other == span { ticks } else { 0 }
   }
 }

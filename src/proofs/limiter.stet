@@ -38,6 +38,8 @@ proof fn chain_goes_on(
   require pays_for(city, limits[at].account, clerk)
   claim is_last_over(city, limits, clerk, at, nexts[at])
 
+  // The earlier limits are on accounts that were declared no later, so they're on both paths or
+  // neither.
   prove every earlier in 0..at {
     pays_for(city, limits[earlier].account, clerk)
       == pays_for(city, limits[earlier].account, limits[at].account)

@@ -25,10 +25,6 @@ pub proof fn fair_step_is_harmless(
 pub proof fn holding_is_harmless(start: Snapshot, before: Snapshot, after: Snapshot) {
   require does_no_harm(start, before), only_holds(before, after)
   claim does_no_harm(start, after)
-
-  prove every id in 1..before.standings.uses.size {
-    if before.is_unlimited(id) and before.standings.is_free(id) { after.standings.is_free(id) }
-  }
 }
 
 pub proof fn waking_is_harmless(start: Snapshot, before: Snapshot, after: Snapshot) {
