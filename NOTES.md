@@ -1,10 +1,14 @@
 # Notes
 
 ## Open questions
-None.
+1. With a `unit`, may a `received` figure be rounded away from the nearest unit, so that its table
+   adds up? The ticket has 100s show as 2 minutes, but three clerks with 100s each would then show
+   2, 2 and 2 in a department of 5. The report is the record of what was charged, so rule 1 is kept,
+   and they show 2, 2 and 1. The busy time is split among the top departments in the same way.
 
 ## Rules that must always hold
-1. A department's charged ticks equal the sum of its clerks' ticks.
+1. A department's charged ticks equal the sum of its clerks' ticks. So do the `received` figures in
+   each table, in any unit, and the busy time is the sum of them all.
 2. Among runnable siblings, less remembered use per share goes first. So with equal shares, the one
    with less remembered use does.
 3. Ending a task and starting another never erases a charge, and nor does being held or released.
@@ -15,6 +19,8 @@ None.
    them is held. Each tick that it runs is charged to exactly one clerk.
 7. In no span is an account charged more than a limit's amount on the ticks where that limit
    applies, however its tasks are split, copied or restarted.
+8. The unit changes only how times are shown. Who runs on each tick is the same with it or without.
+9. No whole-number figure is as much as one unit from the true time.
 
 ## Other rules
 - An idle account earns no entitlement: each tick is divided by shares among the accounts that could
@@ -39,5 +45,10 @@ None.
 - `from 0s until 24h` is the whole day, and `until 0s` ends at midnight.
 - `held` counts only an account's own limits, whether or not someone above or below it is held too.
   An account with a limit and no tasks shows 0.
+- Half a unit of busy or held time rounds up. Idle is the rest of the period, so its half rounds
+  down.
+- A figure with one decimal that's just between two tenths goes to the higher, except that a
+  difference goes to the lower, as received minus entitled does. Entitlements are kept a hair low
+  where shares don't divide evenly, so such a tie can then go the other way.
 - A setting, an account or a task's option that's given twice is refused. A limit that's given twice
   isn't. Only a script's first mistake is reported, and nothing is run.
