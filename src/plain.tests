@@ -200,15 +200,21 @@ pub fn plain_report(script: Script) -> Text {
 }
 
 fn period_text(title: Str, start: Plain, end: Plain) -> Text {
-  figures = List.filled_by(end.books.size, id => Figures {
-    received: end.books[id].received - start.books[id].received,
-    held: end.books[id].held - start.books[id].held,
-    entitled: to_tenths(end.books[id].earned - start.books[id].earned, whole_tick),
-    remembered: if id == root {
-      0
-    } else {
-      to_tenths(end.scheduler.use_of(id).remembered(end.now, end.half_life), decay.one_tick)
-    },
+  figures = List.filled_by(end.books.size, id => {
+    ticks = end.books[id].received - start.books[id].received
+    entitled = to_tenths(end.books[id].earned - start.books[id].earned, whole_tick)
+    Figures {
+      ticks,
+      received: ticks,
+      held: end.books[id].held - start.books[id].held,
+      entitled,
+      difference: ticks * 10 - entitled,
+      remembered: if id == root {
+        0
+      } else {
+        to_tenths(end.scheduler.use_of(id).remembered(end.now, end.half_life), decay.one_tick)
+      },
+    }
   })
 
   busy = figures[root].received
@@ -226,13 +232,12 @@ pub fn plain_table(city: Tree, figures: [Figures], busy_ticks: Int, limited: [Id
   if not limited.is_empty() { rows[0].push("held") }
 
   for id in city.outline() {
-    Figures { received, entitled, remembered, held } = figures[id]
-    difference = received * 10 - entitled
+    Figures { ticks, received, entitled, difference, remembered, held } = figures[id]
     sign = if difference > 0 { "+" } else if difference < 0 { "-" } else { "" }
     rows.push([
       city.accounts[id].path,
       percentage(agreed[id]),
-      if busy_ticks == 0 { "-" } else { percentage(F64(received) / F64(busy_ticks)) },
+      if busy_ticks == 0 { "-" } else { percentage(F64(ticks) / F64(busy_ticks)) },
       tenths_text(entitled),
       "{received}",
       "{sign}{tenths_text(difference.abs())}",

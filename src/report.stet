@@ -100,17 +100,17 @@ fn Report.add<E>(edit self, stretch: Stretch, emit: fn([u8]) fails E) {
   meters = stretch.meters else return
 
   @hours_reported += 1
-  figures = @close_hour(meters)
-  @add_table("Hour {@hours_reported}", @ticks_per_hour, figures, emit)
+  times = @close_hour(meters)
+  @add_table("Hour {@hours_reported}", @ticks_per_hour, times, emit)
   @tables.flush(emit)
 }
 
-// Returns the figures of the hour that ends with these meters.
-fn Report.close_hour(edit self, meters: [Meter]) -> List<Figures> {
+// Returns each account's true times in the hour that ends with these meters.
+fn Report.close_hour(edit self, meters: [Meter]) -> List<Reading> {
   claim @books.ledger.tree == old @books.ledger.tree
-  claim ledger.adds_up(@books.ledger.tree.accounts, result.map(figures => figures.received))
-  claim every id, figures in result {
-    figures.received == @books.ledger.ticks[id] - (old @books.ledger.ticks)[id]
+  claim ledger.adds_up(@books.ledger.tree.accounts, result.map(one => one.received))
+  claim every id, one in result {
+    one.received == @books.ledger.ticks[id] - (old @books.ledger.ticks)[id]
   }
 
   // A clerk receives what they ran in the hour, and the server is busy for what they all ran.
@@ -119,37 +119,37 @@ fn Report.close_hour(edit self, meters: [Meter]) -> List<Figures> {
   }
 
   claim @books.ledger.ticks[root] == meters.sum(meter => meter.ticks_run)
-  claim every figures in result { figures.received >= 0 }
+  claim every one in result { one.received >= 0 }
 
   now = @hours_reported * @ticks_per_hour
   @books.balance(meters, now)
-  var figures = List<Figures>()
-  figures.reserve_exact(meters.size)
+  var times = List<Reading>()
+  times.reserve_exact(meters.size)
   for id, meter in meters {
-    invariant figures.size == id and @latest.size == meters.size
+    invariant times.size == id and @latest.size == meters.size
 
     reading = @books.reading(id, meter, now)
-    figures.push(between(replace(edit @latest[id], reading), reading))
+    times.push(between(replace(edit @latest[id], reading), reading))
   }
 
   proof ledger.period_adds_up(
     @books.ledger.tree.accounts,
     old @books.ledger.ticks,
     @books.ledger.ticks,
-    figures.map(one => one.received),
+    times.map(one => one.received),
   )
-  figures
+  times
 }
 
-fn Report.whole_run(self) -> List<Figures> {
-  claim result.map(figures => figures.received) == @books.ledger.ticks
+fn Report.whole_run(self) -> List<Reading> {
+  claim result.map(one => one.received) == @books.ledger.ticks
 
   @latest.map(reading => between(Reading {}, reading))
 }
 
 fn Report.finish<E>(edit self, has_finished: Bool, emit: fn([u8]) fails E) {
-  figures = @whole_run()
-  @add_table("Whole run", @hours_reported * @ticks_per_hour, figures, emit)
+  times = @whole_run()
+  @add_table("Whole run", @hours_reported * @ticks_per_hour, times, emit)
   if not has_finished {
     @tables.add_text("\nSome tasks hadn't finished when the run ended.\n")
   }
@@ -161,23 +161,36 @@ fn Report.add_table<E>(
   edit self,
   title: Str,
   ticks: Int,
-  figures: [Figures],
+  times: [Reading],
   emit: fn([u8]) fails E,
 ) {
   // In every table, each department has received the sum of what its members have.
-  proved require ledger.adds_up(@books.ledger.tree.accounts, figures.map(one => one.received))
+  proved require ledger.adds_up(@books.ledger.tree.accounts, times.map(one => one.received))
 
+  figures = times.map(one => figures_of(one))
   busy = figures[root].received
   @tables.add_text("\n{title}: {busy} busy, {ticks - busy} idle\n")
-  @tables.add(figures, busy, emit)
+  @tables.add(figures, times[root].received, emit)
 }
 
-fn between(start: Reading, end: Reading) -> Figures {
-  Figures {
+fn between(start: Reading, end: Reading) -> Reading {
+  Reading {
     received: end.received - start.received,
-    entitled: to_tenths(end.entitled - start.entitled, entitlement.one_tick),
-    remembered: to_tenths(end.remembered, decay.one_tick),
+    entitled: end.entitled - start.entitled,
+    remembered: end.remembered,
     held: end.held - start.held,
+  }
+}
+
+fn figures_of(times: Reading) -> Figures {
+  entitled = to_tenths(times.entitled, entitlement.one_tick)
+  Figures {
+    ticks: times.received,
+    received: times.received,
+    entitled,
+    difference: 10 * times.received - entitled,
+    remembered: to_tenths(times.remembered, decay.one_tick),
+    held: times.held,
   }
 }
 

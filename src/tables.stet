@@ -9,8 +9,15 @@ const piece_bytes = 60 << 10
 const gap = 2
 const agreed_width = "agreed".size  // That's as wide as "100.0%".
 
-// What a table says of one account. `entitled` and `remembered` are in tenths of a tick.
-pub data Figures { received: Int = 0, entitled: Int = 0, remembered: Int = 0, held: Int = 0 }
+// What a table says of one account. `entitled`, `difference` and `remembered` are in tenths.
+pub data Figures {
+  ticks: Int = 0,  // The true time that it received, which the got column comes from.
+  received: Int = 0,
+  entitled: Int = 0,
+  difference: Int = 0,
+  remembered: Int = 0,
+  held: Int = 0,
+}
 
 data Row { figures_at: u32?, has_limit: Bool, label_end: Size, padding: Size }
 
@@ -108,8 +115,6 @@ pub fn Tables.flush<E>(edit self, emit: fn([u8]) fails E) {
   @unwritten.clear()
 }
 
-fn Figures.difference(self) -> Int { 10 * @received - @entitled }
-
 // Makes each column as wide as its heading or its widest cell.
 fn Columns.to_fit(
   figures: [Figures],
@@ -117,17 +122,18 @@ fn Columns.to_fit(
   has_rows: Bool,
   has_limits: Bool,
 ) -> Columns {
-  var most = Figures {}, most_difference = 0
+  var most = Figures {}
   for one in figures {
+    most.ticks = max(most.ticks, one.ticks)
     most.received = max(most.received, one.received)
     most.entitled = max(most.entitled, one.entitled)
+    most.difference = max(most.difference, one.difference.abs())
     most.remembered = max(most.remembered, one.remembered)
     most.held = max(most.held, one.held)
-    most_difference = max(most_difference, one.difference().abs())
   }
 
   got_width = if busy_ticks > 0 and has_rows {
-    tenths_width(got_in_tenths(most.received, busy_ticks)) + "%".size
+    tenths_width(got_in_tenths(most.ticks, busy_ticks)) + "%".size
   } else {
     "got".size
   }
@@ -135,7 +141,7 @@ fn Columns.to_fit(
   got = gap + got_width
   entitled = got + gap + max("entitled".size, tenths_width(most.entitled))
   received = entitled + gap + max("received".size, digit_count(most.received))
-  difference = received + gap + max("difference".size, "+".size + tenths_width(most_difference))
+  difference = received + gap + max("difference".size, "+".size + tenths_width(most.difference))
   remembered = difference + gap + max("remembered".size, tenths_width(most.remembered))
   held = if has_limits { remembered + gap + max("held".size, digit_count(most.held)) } else { none }
   Columns { got, entitled, received, difference, remembered, held }
@@ -164,19 +170,19 @@ fn Columns.put(self, edit cells: [u8], figures: Figures, busy_ticks: Int) {
   if busy_ticks == 0 {
     cells[@got - 1] = '-'
   } else {
-    put_percentage(edit cells, @got, got_in_tenths(figures.received, busy_ticks))
+    put_percentage(edit cells, @got, got_in_tenths(figures.ticks, busy_ticks))
   }
 
   _ = put_tenths(edit cells, @entitled, figures.entitled)
   _ = put_digits(edit cells, @received, figures.received)
-  difference = figures.difference()
+  difference = figures.difference
   start = put_tenths(edit cells, @difference, difference.abs())
   cells[start - 1] = if difference > 0 { '+' } else if difference < 0 { '-' } else { ' ' }
   _ = put_tenths(edit cells, @remembered, figures.remembered)
 }
 
-fn got_in_tenths(received: Int, busy_ticks: Int) -> Int {
-  percent_in_tenths(F64(received) / F64(busy_ticks))
+fn got_in_tenths(ticks: Int, busy_ticks: Int) -> Int {
+  percent_in_tenths(F64(ticks) / F64(busy_ticks))
 }
 
 // Rounds as `to_fixed` does, from the float's exact value. Multiplying it by ten would round twice.

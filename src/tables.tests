@@ -23,8 +23,10 @@ test "a table is the plain one, whatever the widths of its figures" (seed: u32) 
   limited =
     List<Id>.filled_by(city.accounts.size, id => id).filter(id => id > 0 and rng.below(2) == 0)
   figures = List.filled_by(city.accounts.size, id => Figures {
-    received: min(any_number(edit rng), busy_ticks),
+    ticks: min(any_number(edit rng), busy_ticks),
+    received: any_number(edit rng),
     entitled: any_number(edit rng),
+    difference: any_number(edit rng) - any_number(edit rng),
     remembered: any_number(edit rng),
     held: if limited.has(id) { any_number(edit rng) } else { 0 },
   })
@@ -54,7 +56,12 @@ test "any name that a script allows is laid out the plain way" (name: Text) {
 test "a table that's longer than a piece loses nothing" {
   names = List.filled_by(80, n => "department {"d".repeat(1000)}{n} 1")
   city = script.parse(names.join("\n")).tree
-  figures = List.filled_by(city.accounts.size, id => Figures { received: id })
+  figures = List.filled_by(city.accounts.size, id => Figures {
+    ticks: id,
+    received: id,
+    difference: 10 * id,
+  })
+
   expect table_of(city, figures, 100) == plain_table(city, figures, 100)
 }
 
