@@ -1,14 +1,14 @@
 // Runs a script, and compares each account's entitlement with what it received, hour by hour.
 import ./allowance { Limit }
 import ./books { Books, Reading }
-import ./decay
-import ./entitlement
 import ./ledger
 import ./log { Log }
 import ./processor { Meter, Processor }
 import ./script { Script }
-import ./tables { Figures, Tables }
+import ./tables { Tables }
 import ./tree { Tree, root }
+import ./units
+import ./workload { Positive }
 
 // The two cores swap half of the stretches at a time, and each swap may have to wake one of them.
 // On a busy machine that's slow, so a megabyte is spent on making it rare.
@@ -22,6 +22,7 @@ type Run { ticks_per_hour: Int, hours: Int?, hours_run: Int = 0, processor: Proc
 
 type Report {
   ticks_per_hour: Int,
+  unit: Positive,
   hours_reported: Int = 0,
   books: Books,
   latest: List<Reading>,
@@ -62,7 +63,8 @@ fn prepare(take script: Script) -> (Run, Report) {
 
   var tables = Tables.new(script.tree, active_ids, script.limits.map(limit => limit.account))
   script.tree = Tree.new()
-  tables.add_text("Times are in ticks of {script.duration_text(1)}. ")
+  (unit_name, unit) = if script.unit is some(ticks) { ("units", ticks) } else { ("ticks", 1) }
+  tables.add_text("Times are in {unit_name} of {script.duration_text(unit)}. ")
   tables.add_text("Remembered use halves every {script.duration_text(script.half_life)}.\n")
 
   ticks_per_hour = script.ticks_per_hour()
@@ -71,7 +73,7 @@ fn prepare(take script: Script) -> (Run, Report) {
   books = Books.new(active, script.half_life, has_limits: not limits.is_empty())
   (
     Run { ticks_per_hour, hours: script.hours, processor },
-    Report { ticks_per_hour, books, latest, tables },
+    Report { ticks_per_hour, unit, books, latest, tables },
   )
 }
 
@@ -167,9 +169,9 @@ fn Report.add_table<E>(
   // In every table, each department has received the sum of what its members have.
   proved require ledger.adds_up(@books.ledger.tree.accounts, times.map(one => one.received))
 
-  figures = times.map(one => figures_of(one))
+  figures = units.figures(@books.ledger.tree, times, @unit)
   busy = figures[root].received
-  @tables.add_text("\n{title}: {busy} busy, {ticks - busy} idle\n")
+  @tables.add_text("\n{title}: {busy} busy, {ticks / @unit - busy} idle\n")
   @tables.add(figures, times[root].received, emit)
 }
 
@@ -181,17 +183,3 @@ fn between(start: Reading, end: Reading) -> Reading {
     held: end.held - start.held,
   }
 }
-
-fn figures_of(times: Reading) -> Figures {
-  entitled = to_tenths(times.entitled, entitlement.one_tick)
-  Figures {
-    ticks: times.received,
-    received: times.received,
-    entitled,
-    difference: 10 * times.received - entitled,
-    remembered: to_tenths(times.remembered, decay.one_tick),
-    held: times.held,
-  }
-}
-
-inline fn to_tenths(fixed_point: i128, one: i128) -> Int { Int((fixed_point * 10 + one / 2) / one) }

@@ -24,6 +24,7 @@ pub data Script {
   tick_ms: Positive,
   half_life: HalfLife,
   hours: Positive?,
+  unit: Positive?,  // What the report shows times in, as a number of ticks.
   tree: Tree,
   limits: List<Limit>,
   tasks: List<Task>,
@@ -36,6 +37,7 @@ type Parser {
   tick_ms: Positive? = none,
   half_life: HalfLife? = none,
   hours: Positive? = none,
+  unit: Positive? = none,
   tree: Tree,
   ids: Map<Str, Id> = Map(),
   limits: List<Limit> = [],
@@ -70,6 +72,7 @@ pub fn parse(text: Str) -> Script {
     tick_ms,
     half_life: parser.half_life else (hour_ms / tick_ms),
     hours: parser.hours,
+    unit: parser.unit,
     tree: parser.tree,
     limits: parser.limits,
     tasks: parser.tasks,
@@ -88,19 +91,20 @@ fn Parser.read_statement(edit self, words: [Str]) {
     ["tick", duration] => @set_tick(duration)
     ["half-life", duration] => @set_half_life(duration)
     ["hours", count] => @set_hours(count)
+    ["unit", duration] => @set_unit(duration)
     ["department", path, shares] => @add_account(:department, path, shares)
     ["clerk", path, shares] => @add_account(:clerk, path, shares)
     ["limit", path, amount, "per", period] => @add_limit(path, amount, period, window: none)
     ["limit", path, amount, "per", period, "from", start, "until", end] =>
       @add_limit(path, amount, period, @parse_window(start, end))
     ["task", clerk, ..] => @add_task(clerk, words[2..])
-    ["tick" | "half-life", ..] => fail mistake("expected {words[0]} DURATION")
+    ["tick" | "half-life" | "unit", ..] => fail mistake("expected {words[0]} DURATION")
     ["hours", ..] => fail mistake("expected hours COUNT")
     ["department" | "clerk", ..] => fail mistake("expected {words[0]} PATH SHARES")
     ["limit", ..] => fail mistake("expected limit PATH AMOUNT per PERIOD [from TIME until TIME]")
     ["task"] => fail mistake("expected task CLERK run DURATION")
     [other, ..] =>
-      fail mistake("'{other}' isn't tick, half-life, hours, department, clerk, limit or task")
+      fail mistake("'{other}' isn't tick, half-life, hours, unit, department, clerk, limit or task")
   }
 }
 
@@ -111,6 +115,7 @@ fn Parser.set_tick(edit self, duration: Str) {
   }
 
   if not @limits.is_empty() { fail mistake("tick has to come before the limits") }
+  if @unit is not none { fail mistake("tick has to come before unit") }
 
   length = parse_ms(duration)
   if length == 0 or hour_ms % length != 0 {
@@ -128,6 +133,17 @@ fn Parser.set_half_life(edit self, duration: Str) {
 fn Parser.set_hours(edit self, count: Str) {
   if @hours is not none { fail mistake("hours is given twice") }
   @hours = parse_count(count)
+}
+
+fn Parser.set_unit(edit self, duration: Str) {
+  if @unit is not none { fail mistake("unit is given twice") }
+
+  ticks = @parse_positive_ticks(duration)
+  if hour_ms % (ticks * @tick_length()) != 0 {
+    fail mistake("an hour has to be a whole number of units")
+  }
+
+  @unit = ticks
 }
 
 fn Parser.add_account(edit self, kind: Kind, path: Str, count: Str) {

@@ -1,6 +1,6 @@
 const office = "department parks 2\nclerk parks/ann 3\n"
 const line_endings: List<Text> = ["\n", "\r\n", "\r"]
-const everything = "tick 10ms\nhalf-life 5m # fades fast\n\nhours 3\n{office}  task parks/ann copies 4 at 1d run 2s sleep 1h repeat 5\nlimit parks 20s per 1m from 9h until 17h"
+const everything = "tick 10ms\nhalf-life 5m # fades fast\n\nhours 3\n{office}  task parks/ann copies 4 at 1d run 2s sleep 1h repeat 5\nlimit parks 20s per 1m from 9h until 17h\nunit 1m"
 
 fn complaint(text: Str) -> Text {
   _ = parse(text) catch invalid { return invalid.message }
@@ -10,6 +10,7 @@ fn complaint(text: Str) -> Text {
 test "it reads every kind of line" {
   script = parse(each(everything, "\u{feff}{everything.replace("\n", "\r\n")}"))
   expect script.tick_ms == 10 and script.half_life == 30_000 and script.hours == 3
+  expect script.unit == 6000
   expect script.tree.accounts[1..] == [
     Account { path: "parks", kind: :department, shares: 2, parent: root },
     Account { path: "parks/ann", kind: :clerk, shares: 3, parent: 1 },
@@ -68,7 +69,7 @@ test "each line is read and counted once, however it ends and whatever comments 
 
 test "bad settings are refused" {
   expect complaint("ticks 1s")
-    == "'ticks' isn't tick, half-life, hours, department, clerk, limit or task"
+    == "'ticks' isn't tick, half-life, hours, unit, department, clerk, limit or task"
   expect complaint("half-life 1 h") == "expected half-life DURATION"
   expect complaint(each("tick 0s", "tick 7s", "tick 2h"))
     == "an hour has to be a whole number of ticks"
@@ -77,6 +78,24 @@ test "bad settings are refused" {
   expect complaint("half-life 1h\nhalf-life 1h") == "half-life is given twice"
   expect complaint(each("half-life 1h\ntick 1m", "{office}task parks/ann run 1h\ntick 1m"))
     == "tick has to come before half-life and the tasks"
+}
+
+test "a unit may go anywhere after the tick, and is from one tick to an hour" {
+  expect parse(office).unit is none
+  expect parse(each("unit 1m\n{office}", "{office}task parks/ann run 1s\nunit 60s")).unit == 60
+  expect parse("tick 1m\nunit 1m\nhalf-life 1h").unit == 1
+  expect parse("tick 1ms\nunit 1h").unit == 3_600_000
+}
+
+test "bad units are refused" {
+  expect complaint(each("unit", "unit 1 m")) == "expected unit DURATION"
+  expect complaint("unit m").starts_with("'m' isn't a duration")
+  expect complaint("unit 0s") == "'0s' has to be at least one tick"
+  expect complaint("tick 2s\nunit 3s") == "'3s' isn't a whole number of ticks"
+  expect complaint("tick 1ms\nunit {each("7ms", "7m", "2h", "10000d")}")
+    == "an hour has to be a whole number of units"
+  expect complaint("unit 1m\nunit 1m") == "unit is given twice"
+  expect complaint("unit 1m\ntick 1s") == "tick has to come before unit"
 }
 
 test "bad durations are refused" {

@@ -1,17 +1,46 @@
 // Rounds true times to the report's unit, which is a whole number of ticks. Nothing here affects
 // who runs.
+import ./books { Reading }
 import ./decay { Natural }
+import ./entitlement
 import ./ledger
+import ./tables { Figures }
 import ./tree { Id, Tree, root }
 import ./workload { Positive }
 
+// Returns what a table shows of each account, given their true times in its period.
+pub fn figures(tree: Tree, times: [Reading], unit: Positive) -> List<Figures> {
+  received = apportion(tree, times.map(one => one.received), unit)
+  List.filled_by(times.size, id => figures_of(times[id], received[id], unit))
+}
+
+fn figures_of(times: Reading, received: Int, unit: Positive) -> Figures {
+  // It's the shortfall that's rounded, so a tie goes the way that it does in `entitled`. Then with
+  // a unit of one tick, the difference is just one column minus the other.
+  shortfall = times.entitled - entitlement.one_tick * times.received
+  Figures {
+    ticks: times.received,
+    received,
+    entitled: nearest_tenth(times.entitled, entitlement.one_tick, unit),
+    difference: -nearest_tenth(shortfall, entitlement.one_tick, unit),
+    remembered: nearest_tenth(times.remembered, decay.one_tick, unit),
+    held: nearest(times.held, unit),
+  }
+}
+
+// Counts tenths of a unit, and half of one rounds up. Dividing in two steps gives the same answer
+// as in one, and makes the wide division a shift.
+inline fn nearest_tenth(fixed_point: i128, one_tick: i128, unit: Positive) -> Int {
+  Int((fixed_point * 10 + one_tick / 2 * unit).floor_div(one_tick)).floor_div(unit)
+}
+
 // Half a unit rounds up.
-pub fn nearest(ticks: Natural, unit: Positive) -> Natural { (ticks + unit / 2) / unit }
+fn nearest(ticks: Natural, unit: Positive) -> Natural { (ticks + unit / 2) / unit }
 
 // Rounds what each account received, so that departments still add up. The server gets its nearest
 // figure. Each department's is then split among its members: they get their whole units, and any
 // that are left go to the largest remainders. If the nearest figures add up, these are those.
-pub fn apportion(tree: Tree, ticks: [Int], unit: Positive) -> List<Int> {
+fn apportion(tree: Tree, ticks: [Int], unit: Positive) -> List<Int> {
   if unit == 1 { return ticks }
 
   var shown = ticks.map(count => count / unit)
