@@ -1,6 +1,6 @@
-// The program as it was before it was tuned, but for limits. It runs one tick at a time on the
-// whole tree, and makes a text for each cell. Unlike the model in model.tests, it rounds just as
-// the real program has to, so their reports can be compared byte for byte.
+// The program as it was before it was tuned, but for limits and units. It runs one tick at a time
+// on the whole tree, and makes a text for each cell. Unlike the model in model.tests, it rounds
+// just as the real program has to, so their reports can be compared byte for byte.
 import unicode { Align }
 import ./allowance { Limit }
 import ./decay
@@ -180,7 +180,9 @@ fn Plain.is_finished(self) -> Bool { @ready.all(line => line.is_empty()) and @sl
 
 pub fn plain_report(script: Script) -> Text {
   var plain = Plain.new(script.tree, script.tasks, script.half_life, script.limits), hour = 0
-  var report = "Times are in ticks of {script.duration_text(1)}. "
+  unit = script.unit else 1
+  unit_name = if script.unit is none { "ticks" } else { "units" }
+  var report = "Times are in {unit_name} of {script.duration_text(unit)}. "
   report.add("Remembered use halves every {script.duration_text(script.half_life)}.\n")
 
   start = copy plain
@@ -188,10 +190,10 @@ pub fn plain_report(script: Script) -> Text {
     hour += 1
     previous = copy plain
     plain.run_until(hour * script.ticks_per_hour())
-    report.add(period_text("Hour {hour}", previous, plain))
+    report.add(period_text("Hour {hour}", previous, plain, unit))
   }
 
-  report.add(period_text("Whole run", start, plain))
+  report.add(period_text("Whole run", start, plain, unit))
   if not plain.is_finished() {
     report.add("\nSome tasks hadn't finished when the run ended.\n")
   }
@@ -199,27 +201,49 @@ pub fn plain_report(script: Script) -> Text {
   report
 }
 
-fn period_text(title: Str, start: Plain, end: Plain) -> Text {
+fn period_text(title: Str, start: Plain, end: Plain, unit: Int) -> Text {
+  ticks = List.filled_by(end.books.size, id => end.books[id].received - start.books[id].received)
+  busy = to_units(ticks[root], unit)
+  received = dealt_out(end.tree, ticks, busy, unit)
   figures = List.filled_by(end.books.size, id => {
-    ticks = end.books[id].received - start.books[id].received
-    entitled = to_tenths(end.books[id].earned - start.books[id].earned, whole_tick)
+    earned = end.books[id].earned - start.books[id].earned
+    entitled = to_tenths(earned, whole_tick * unit)
+    use = if id == root { 0 } else { end.scheduler.use_of(id).remembered(end.now, end.half_life) }
+
+    // Whole units are added so that what's rounded isn't negative, and are then taken off again.
+    raised = to_tenths(earned + whole_tick * ticks[id] * (unit - 1), whole_tick * unit)
     Figures {
-      ticks,
-      received: ticks,
-      held: end.books[id].held - start.books[id].held,
+      ticks: ticks[id],
+      received: received[id],
+      held: to_units(end.books[id].held - start.books[id].held, unit),
       entitled,
-      difference: ticks * 10 - entitled,
-      remembered: if id == root {
-        0
-      } else {
-        to_tenths(end.scheduler.use_of(id).remembered(end.now, end.half_life), decay.one_tick)
-      },
+      difference: ticks[id] * 10 - raised,
+      remembered: to_tenths(use, decay.one_tick * unit),
     }
   })
 
-  busy = figures[root].received
-  table = plain_table(end.tree, figures, busy, end.limits.map(limit => limit.account))
-  "\n{title}: {busy} busy, {end.now - start.now - busy} idle\n{table}"
+  table = plain_table(end.tree, figures, ticks[root], end.limits.map(limit => limit.account))
+  "\n{title}: {busy} busy, {(end.now - start.now) / unit - busy} idle\n{table}"
+}
+
+fn to_units(ticks: Int, unit: Int) -> Int { ticks / unit + Int(2 * (ticks % unit) >= unit) }
+
+// Each department gives its members their whole units, and then one at a time to whoever is
+// furthest short of their true time.
+fn dealt_out(city: Tree, ticks: [Int], busy: Int, unit: Int) -> List<Int> {
+  var shown = ticks.map(count => count / unit)
+  shown[root] = busy
+  for department, account in city.accounts {
+    if account.kind == :clerk { continue }
+
+    members = city.outline().filter(id => city.accounts[id].parent == department)
+    for _ in members.sum(id => shown[id])..shown[department] {
+      neediest = members.min_by(id => (shown[id] * unit - ticks[id], id)) else panic("someone ran")
+      shown[neediest] += 1
+    }
+  }
+
+  shown
 }
 
 fn to_tenths(fixed_point: i128, one: i128) -> Int { Int((fixed_point * 10 + one / 2) / one) }

@@ -241,13 +241,8 @@ fn received_in(report: Str) -> List<Map<Text, Int>> {
   tables
 }
 
-test "as printed, clerks add up to their departments, and hours to the whole run" (seed: u32) {
-  text = random_script(seed)
-  accounts = script.parse(text).tree.accounts
-  tables = received_in(report_of(text))
-  (hours, whole_run) = (tables[..tables.size - 1], tables[tables.size - 1])
+fn expect_clerks_add_up(accounts: [tree.Account], tables: [Map<Text, Int>]) {
   for id, account in accounts {
-    expect whole_run[account.path] == hours.sum(hour => hour[account.path])
     if account.kind == :clerk { continue }
 
     prefix = if id == root { "" } else { "{account.path}/" }
@@ -256,6 +251,85 @@ test "as printed, clerks add up to their departments, and hours to the whole run
       expect table[account.path] == clerks.sum(clerk => table[clerk.path])
     }
   }
+}
+
+test "as printed, clerks add up to their departments, and hours to the whole run" (seed: u32) {
+  text = random_script(seed)
+  accounts = script.parse(text).tree.accounts
+  tables = received_in(report_of(text))
+  expect_clerks_add_up(accounts, tables)
+
+  (hours, whole_run) = (tables[..tables.size - 1], tables[tables.size - 1])
+  for account in accounts {
+    expect whole_run[account.path] == hours.sum(hour => hour[account.path])
+  }
+}
+
+// Makes a script, with limits or without, and picks a unit that suits it. Returns the script, and
+// the unit's line and its ticks.
+fn random_script_and_unit(seed: u32) -> (Text, Text, Int) {
+  var rng = random.new(seed ^ 1)
+  (tick, unit) = if seed % 2 == 0 {
+    (60_000, one_of(edit rng, [2, 3, 5, 20, 60]))
+  } else {
+    (1000, one_of(edit rng, [2, 9, 20, 60, 3600]))
+  }
+
+  text = random_script(seed, [tick])
+  (if seed % 4 == 0 { with_limits(text, seed, 4) } else { text }, "unit {tick * unit}ms\n", unit)
+}
+
+test "a report in a unit is the plain program's, byte for byte" (seed: u32) {
+  (text, unit_line, _) = random_script_and_unit(seed)
+  expect report_of(text + unit_line) == plain_report(script.parse(text + unit_line))
+}
+
+test "as printed in a unit, clerks still add up to their departments" (seed: u32) {
+  (text, unit_line, _) = random_script_and_unit(seed)
+  expect_clerks_add_up(script.parse(text).tree.accounts, received_in(report_of(text + unit_line)))
+}
+
+test "a unit only scales the times, and no whole number is out by as much as one" (seed: u32) {
+  (text, unit_line, unit) = random_script_and_unit(seed)
+  (in_ticks, in_units) = (report_of(text).lines(), report_of(text + unit_line).lines())
+  expect in_units.size == in_ticks.size
+  for at in 1..in_ticks.size {
+    (exact, shown) = (in_ticks[at].words().list(), in_units[at].words().list())
+    expect shown.size == exact.size
+    for column, word in exact {
+      if word.to_int() is some(ticks) {
+        expect shown[column].to_int() is some(count) and (count * unit - ticks).abs() < unit
+      } else if word.replace(".", "").to_int() is some(tenths) {
+        // Each of the two is within half a tenth of the true time.
+        expect shown[column].replace(".", "").to_int() is some(count)
+          and 2 * (count * unit - tenths).abs() <= unit + 1
+        expect shown[column] is not "+0.0" | "-0.0"
+      } else {
+        expect shown[column] == word
+      }
+    }
+  }
+}
+
+test "any script's report is the same in a unit of one tick, but for the first line" (seed: u32) {
+  text = random_script(seed)
+  expect report_of("{text}unit {script.parse(text).tick_ms}ms")
+    == report_of(text).replace("Times are in ticks of", "Times are in units of")
+}
+
+test "three clerks' 100s add up to their department's 5 minutes, and a tie goes to the first" {
+  var text = "unit 1m\ndepartment parks 1\n"
+  for name in ["ann", "bob", "cy"] { text.add("clerk parks/{name} 1\n") }
+  for name in ["cy", "bob", "ann"] { text.add("task parks/{name} run 100s\n") }
+
+  table: Map<Text, Int> =
+    Map.of_pairs([("", 5), ("parks", 5), ("parks/ann", 2), ("parks/bob", 2), ("parks/cy", 1)])
+  expect received_in(report_of(text)) == [table, table]
+}
+
+test "busy and idle make up the hour, even if each has half a unit over" {
+  report = report_of("{office}unit 2m\ntask parks/ann run 1m")
+  expect lines_of(report, "Hour") == ["Hour 1: 1 busy, 29 idle"]
 }
 
 test "the example runs on the rows" {
