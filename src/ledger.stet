@@ -4,6 +4,7 @@ import ./tree { Account, Id, Tree, root }
 
 pub type Ledger { pub readonly tree: Tree, pub readonly ticks: List<Int> }
   claim adds_up(@tree.accounts, @ticks)
+  claim every charged in @ticks { charged >= 0 }
   // The server's ticks are all of its clerks', however deep they are.
   claim @ticks[root] == clerks_total(@tree.accounts, @ticks)
 
@@ -26,7 +27,7 @@ spec fn clerk_ticks(accounts: [Account], ticks: [Int], id: Int) -> Int {
   }
 }
 
-spec fn members_total(accounts: [Account], ticks: [Int], department: Int) -> Int {
+pub spec fn members_total(accounts: [Account], ticks: [Int], department: Int) -> Int {
   range_list(0, ticks.size).sum(id => ticks_within(accounts, ticks, department, id))
 }
 
@@ -108,7 +109,7 @@ pub proof fn server_has_the_total(ledger: Ledger, ticks_run: [Int]) {
   claim ledger.ticks[root] == ticks_run.sum()
 }
 
-proof fn only_parent_total_grows(accounts: [Account], ticks: [Int], payer: Int, count: Int) {
+pub proof fn only_parent_total_grows(accounts: [Account], ticks: [Int], payer: Int, count: Int) {
   require 0 <= payer < ticks.size, ticks.size == accounts.size
 
   spec charged = ticks.with_item_at(payer, ticks[payer] + count)
@@ -123,4 +124,36 @@ proof fn only_parent_total_grows(accounts: [Account], ticks: [Int], payer: Int, 
       id => ticks_within(accounts, ticks, department, id),
     )
   }
+}
+
+// If no member's figure is over their true time, then nor is the total. Likewise if none is under.
+pub proof fn total_in_units(
+  accounts: [Account],
+  ticks: [Int],
+  shown: [Int],
+  unit: Int,
+  department: Int,
+) {
+  require shown.size == ticks.size, ticks.size == accounts.size
+
+  spec ids = range_list(0, ticks.size)
+  spec total = members_total(accounts, shown, department) * unit
+  claim if every id in 1..ticks.size {
+    if accounts[id].parent == department { shown[id] * unit <= ticks[id] }
+  } {
+    total <= members_total(accounts, ticks, department)
+  }
+
+  claim if every id in 1..ticks.size {
+    if accounts[id].parent == department { shown[id] * unit >= ticks[id] }
+  } {
+    total >= members_total(accounts, ticks, department)
+  }
+
+  sum_scaled(
+    ids,
+    unit,
+    id => ticks_within(accounts, shown, department, id),
+    id => unit * ticks_within(accounts, shown, department, id),
+  )
 }

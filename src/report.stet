@@ -166,12 +166,22 @@ fn Report.add_table<E>(
   times: [Reading],
   emit: fn([u8]) fails E,
 ) {
-  // In every table, each department has received the sum of what its members have.
   proved require ledger.adds_up(@books.ledger.tree.accounts, times.map(one => one.received))
+  proved require every one in times { one.received >= 0 }
+
+  // In every table, each department has received the sum of what its members have, and no
+  // received or held time is as much as a unit out.
+  claim before Tables.add(_, shown, _, _) {
+    ledger.adds_up((old @books.ledger.tree).accounts, shown.map(one => one.received))
+      and every id, one in times {
+        units.is_close(shown[id].received, one.received, old @unit)
+          and units.is_close(shown[id].held, one.held, old @unit)
+      }
+  }
 
   figures = units.figures(@books.ledger.tree, times, @unit)
   busy = figures[root].received
-  @tables.add_text("\n{title}: {busy} busy, {ticks / @unit - busy} idle\n")
+  @tables.add_text("\n{title}: {busy} busy, {units.rest_of(ticks, busy, @unit)} idle\n")
   @tables.add(figures, times[root].received, emit)
 }
 
