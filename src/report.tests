@@ -289,6 +289,24 @@ test "as printed in a unit, clerks still add up to their departments" (seed: u32
   expect_clerks_add_up(script.parse(text).tree.accounts, received_in(report_of(text + unit_line)))
 }
 
+// Returns the meters after each of a script's first ticks.
+fn meters_by_tick(text: Str) -> List<List<Meter>> {
+  var (run, report) = prepare(script.parse(text))
+  var stretch_log = Log.new(changes_per_stretch, report.latest.size), meters = List<List<Meter>>()
+  for end in 1..=240 {
+    run.processor.run(end, edit stretch_log)
+    expect run.processor.now == end
+    meters.push(run.processor.meters())
+  }
+
+  meters
+}
+
+test "the same clerk runs on each tick, with a unit or without" (seed: u32) {
+  (text, unit_line, _) = random_script_and_unit(seed)
+  expect meters_by_tick(text + unit_line) == meters_by_tick(text)
+}
+
 test "a unit only scales the times, and no whole number is out by as much as one" (seed: u32) {
   (text, unit_line, unit) = random_script_and_unit(seed)
   (in_ticks, in_units) = (report_of(text).lines(), report_of(text + unit_line).lines())
