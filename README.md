@@ -34,9 +34,10 @@ task water/dev at 1h run 10m sleep 20m repeat 3
 
 | Line | Meaning |
 |-|-|
-| `tick DURATION` | The length of one turn on the processor, 1s by default. It has to divide an hour, and to come before `half-life`, the limits and the tasks. |
+| `tick DURATION` | The length of one turn on the processor, 1s by default. It has to divide an hour, and to come before `half-life`, `unit`, the limits and the tasks. |
 | `half-life DURATION` | How long remembered use takes to halve, 1h by default. |
 | `hours COUNT` | How long to run. By default, to the end of the hour in which the last task finishes. |
+| `unit DURATION` | What the report shows times in, instead of ticks. It has to divide an hour. See "Units". |
 | `department PATH SHARES` | A department. They can nest, as in `works/roads`. |
 | `clerk PATH SHARES` | A clerk, in a department that's declared above. |
 | `limit PATH AMOUNT per PERIOD` | A ceiling on a department or clerk that's declared above. It can end with `from TIME until TIME`. See "Limits". |
@@ -77,6 +78,34 @@ water/dev     25.0%  29.0%     600.0      1044      +444.0       323.5
 - **remembered** is its faded use at the end of the period, in ticks.
 - **held** is only there if the script has a limit. It's the ticks on which the account was held
   while it, or a clerk below it, had a task ready. An account with no limit of its own shows `-`.
+
+## Units
+With `unit 1m` added to examples/city.txt, the report begins "Times are in units of 1m.", and the
+table above becomes:
+
+```
+Hour 2: 60 busy, 0 idle
+account      agreed    got  entitled  received  difference  remembered
+finance       50.0%  47.3%      33.3        28        -4.9        10.8
+finance/ada   25.0%  23.7%      16.7        14        -2.5         5.4
+finance/ben   25.0%  23.6%      16.7        14        -2.5         5.4
+parks         25.0%  23.7%      16.7        14        -2.4         5.4
+parks/cleo    25.0%  23.7%      16.7        14        -2.4         5.4
+water         25.0%  29.0%      10.0        18        +7.4         5.4
+water/dev     25.0%  29.0%      10.0        18        +7.4         5.4
+```
+
+- Busy, idle, entitled, received, difference, remembered and held are in the unit. Agreed and got
+  don't change, and nor does who runs.
+- Whole numbers are rounded to the nearest unit, so 100s shows as 2 and 80s as 1. Idle is the rest
+  of the period.
+- **A table still adds up.** Where the nearest figures wouldn't, the busy time is split among the
+  departments, and each department's among its members: they get their whole units, and any that are
+  left go to the largest remainders, with ties to those declared first. So three clerks with 100s
+  each show 2, 2 and 1 in a department of 5, and above, water's 17.4 shows as 18 to make up the 60.
+  No figure is as much as a unit from the true time.
+- The difference comes from the true times, so it needn't be received minus entitled as they're
+  shown. Each table does too, so the hours needn't add up to the whole run.
 
 ## Limits
 Shares can't promise anyone a turn. This is examples/limits.txt, in which finance has used an idle
@@ -191,6 +220,10 @@ and their rules are written out in src/fairness.stet and src/progress.stet.
 - **Departments add up.** In the figures for each hour and for the whole run, a department has
   received the sum of its members' ticks, at every level. A clerk's figure for an hour is what their
   count grew by, and the busy ticks are the sum of those (src/ledger.stet, src/report.stet).
+- **They add up in any unit, and no whole number is a unit out.** After rounding, a department's
+  received figure is still the sum of its members', and the busy time that of the top departments'.
+  Received and idle are less than a unit from the true time, and busy and held are the nearest to it
+  (src/units.stet). Which members are rounded up is only tested.
 - Leaving out the accounts with no task keeps every clerk who has one, with the same shares,
   departments and order (`Tree.pruned_to`).
 - On the rows, the end of a half-life changes no idle account's amount or rate.
@@ -209,9 +242,10 @@ and with 129 members. test/week.sh checks the week's too.
 - **What a tick weighs.** The proofs use `Charge.at` as the code does. That use then fades at the
   set rate is tested to within 0.1%, up to the longest half-life, and so is the remembered column.
 - **The way to the page:** that the processor and the books are given the script's tree, tasks,
-  limits and half-life, that the counts are passed between the cores at each hour's end, and that
-  each figure is printed in the right row with the right digits. One test adds up the printed
-  tables.
+  limits and half-life, and the tables its unit, that the counts are passed between the cores at
+  each hour's end, and that each figure is printed in the right row with the right digits. Tests add
+  up the printed tables, and test/minutes.sh does so for large ones in a unit.
+- That a unit doesn't change who runs, and the rounding of the figures that have a decimal.
 - Entitlements, the log that they're worked out from, and reading scripts.
 - That idle accounts aren't visited as use fades, on the heaps (test/scale.sh) and on the rows
   (test/idle.sh), that their limits cost nothing, that a long turn is taken at once, and that the
@@ -224,4 +258,5 @@ The proofs rely on these checks, which would stop the program with a panic:
 - A turn has at least a tick, and doesn't run past its clerk's countdown.
 - A turn fits within each limit that it's under, and isn't earlier than that limit's last update.
 - No use is charged or read in an earlier half-life than the one it's stored in.
+- A table's period is a whole number of units.
 - Indexes and overflow, wherever the compiler hasn't ruled them out.
