@@ -7,8 +7,10 @@
 // Such weights would soon overflow. So time is cut into epochs of one half-life, and an amount is
 // stored with the epoch whose units it's in. A shift converts it when it's next charged.
 
+pub const binary_places = 20
+
 // What a tick weighs at the start of an epoch.
-pub const one_tick = 1 << 20
+pub const one_tick = 1 << binary_places
 
 // A tick weighs under 2^21 and an amount halves with each epoch, so with this many ticks in an
 // epoch an amount stays under 2^62.

@@ -6,8 +6,9 @@
 import ./decay { Natural }
 import ./tree { Id, Tree, root }
 
-// Entitlements are in fixed point, with 64 bits after the point.
-pub const one_tick = i128(1) << 64
+// Entitlements are in fixed point, with this many bits after the point.
+pub const binary_places = 64
+pub const one_tick = i128(1) << binary_places
 
 type Holder {
   earned: i128 = 0,

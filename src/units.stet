@@ -31,6 +31,9 @@ pub fn figures(tree: Tree, times: [Reading], unit: Positive) -> List<Figures> {
       and is_nearest(shown.held, times[id].held, unit)
   }
 
+  // Ticks need no rounding, and with a constant unit the divisions drop out.
+  if unit == 1 { return times.map(one => figures_of(one, one.received, 1)) }
+
   received = apportion(tree, times.map(one => one.received), unit)
   List.filled_by(times.size, id => figures_of(times[id], received[id], unit))
 }
@@ -46,24 +49,24 @@ pub fn rest_of(period_ticks: Int, part: Int, unit: Positive) -> Int {
   period_ticks / unit - part
 }
 
-fn figures_of(times: Reading, received: Int, unit: Positive) -> Figures {
+inline fn figures_of(times: Reading, received: Int, unit: Positive) -> Figures {
   // It's the shortfall that's rounded, so a tie goes the way that it does in `entitled`. Then with
   // a unit of one tick, the difference is just one column minus the other.
   shortfall = times.entitled - entitlement.one_tick * times.received
   Figures {
     ticks: times.received,
     received,
-    entitled: nearest_tenth(times.entitled, entitlement.one_tick, unit),
-    difference: -nearest_tenth(shortfall, entitlement.one_tick, unit),
-    remembered: nearest_tenth(times.remembered, decay.one_tick, unit),
+    entitled: nearest_tenth(times.entitled, entitlement.binary_places, unit),
+    difference: -nearest_tenth(shortfall, entitlement.binary_places, unit),
+    remembered: nearest_tenth(times.remembered, decay.binary_places, unit),
     held: nearest(times.held, unit),
   }
 }
 
-// Counts tenths of a unit, and half of one rounds up. Dividing in two steps gives the same answer
-// as in one, and makes the wide division a shift.
-inline fn nearest_tenth(fixed_point: i128, one_tick: i128, unit: Positive) -> Int {
-  Int((fixed_point * 10 + one_tick / 2 * unit).floor_div(one_tick)).floor_div(unit)
+// Counts tenths of a unit, and half of one rounds up. A shift and a narrow division give the same
+// answer as one wide division, and sooner.
+inline fn nearest_tenth(fixed_point: i128, binary_places: Int, unit: Positive) -> Int {
+  Int((fixed_point * 10 + (i128(unit) << (binary_places - 1))) >> binary_places).floor_div(unit)
 }
 
 // Half a unit rounds up.
@@ -82,8 +85,6 @@ fn apportion(tree: Tree, ticks: [Int], unit: Positive) -> List<Int> {
   claim ledger.adds_up(tree.accounts, result)
   claim is_nearest(result[root], ticks[root], unit)
   claim every id, shown in result { is_close(shown, ticks[id], unit) }
-
-  if unit == 1 { return ticks }
 
   var shown = ticks.map(count => count / unit)
   shown[root] = nearest(ticks[root], unit)
