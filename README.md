@@ -194,68 +194,66 @@ With `20s per 1m from 9h until 17h` on all 240 of its departments and teams, the
 8 microseconds to it.
 
 ## What's proved, and what's tested
-The proofs cover the calls that return. Those about scheduling hold of both the rows and the heaps,
-and their rules are written out in src/fairness.stet and src/progress.stet.
+The proofs don't show that a run finishes, or that it never stops with a panic. Those about
+scheduling hold of both the rows and the heaps, and their rules are written out in src/fairness.stet
+and src/progress.stet. Read each rule together with "Where the proofs stop", below.
 
 ### Proved
-- **Less use goes first.** Each busy tick goes to the runnable member with the least remembered use
-  per share, at every level, and a tie goes to the one declared first. So with equal shares, the one
-  with less use goes first. That leaves just one choice, and it doesn't depend on how many tasks
-  anyone has. It covers each tick of a long turn, and the rows' 32-bit keys. An account with less
-  use by this measure never has more that's remembered (`Use.remembered`).
-- **Each busy tick is charged once, to the clerk who ran.** It's added to that clerk's count, and to
-  the use of the clerk and the departments above, and to nobody else's.
+- **Less use goes first.** At every level, each busy tick goes to the runnable member with the least
+  remembered use per share, and a tie goes to the one declared first. So with equal shares, the one
+  with less use goes first. It makes no difference how many tasks anyone has ready.
+- **Each busy tick is charged once, to the clerk who ran.** It's added to that clerk's count of
+  ticks, and to the use of the clerk and the departments above, and to nobody else's.
 - **Nothing erases a charge.** Starting or ending a task changes nobody's count of ticks, and
   nobody's use. Nor does holding or releasing an account. Running never lowers either. Only time
   fades use.
-- **The processor never idles while the workload has ticks for a clerk to run, unless they or a
-  department above them is held.** A clerk is runnable just when they have such ticks and aren't
-  held, and a department just when it isn't held and one of its members is runnable. So nobody runs
-  below a held account. When a burst ends, a clerk with several tasks goes on just if one is left in
-  their line. Keeping that line is only tested, and so is when a hold starts and ends.
+- **The processor never idles while a clerk has a task ready,** unless they or a department above
+  them is held. Nobody runs in a held account.
 - **No limit is exceeded, which is checked on every turn.** Each turn's ticks are counted against
-  every limit of its clerk and the departments above, and no other. A turn that doesn't fit would
-  stop the program. Given that check, no span has more than the amount counted, on the ticks where
-  the limit applies (src/allowance.stet). That it never does stop the program is only tested.
-- **Departments add up.** In the figures for each hour and for the whole run, a department has
-  received the sum of its members' ticks, at every level. A clerk's figure for an hour is what their
-  count grew by, and the busy ticks are the sum of those (src/ledger.stet, src/report.stet).
-- **They add up in any unit, and no whole number is a unit out.** After rounding, a department's
-  received figure is still the sum of its members', and the busy time that of the top departments'.
-  Received and idle are less than a unit from the true time, and busy and held are the nearest to it
-  (src/units.stet). Which members are rounded up is only tested.
-- Leaving out the accounts with no task keeps every clerk who has one, with the same shares,
-  departments and order (`Tree.pruned_to`).
-- On the rows, the end of a half-life changes no idle account's amount or rate.
+  every limit of its clerk and the departments above, and no other. A turn that would go over one
+  would stop the program instead (src/allowance.stet). That this never happens is only tested.
+- **Departments add up.** For each hour and for the whole run, a clerk has received the ticks that
+  they ran in it, and a department the sum of its members'. The busy ticks are the sum of all the
+  clerks' (src/ledger.stet, src/report.stet).
+- **They still add up in any unit, and rounding puts no whole number a unit out.** A department's
+  received figure is the sum of its members', and the busy time that of the top departments'. Busy
+  and held are rounded to the nearest unit, and received and idle by less than one (src/units.stet).
+  Which members are rounded up is only tested.
+- **No clerk with a task is left out.** The run skips accounts that have none, and the rest keep
+  their shares, departments and order (`Tree.pruned_to`).
+- **On the rows, idle accounts aren't updated** when a half-life ends.
 
 ### Where the proofs stop
-These are only tested, on generated trees and tasks, against a slow and eager model
-(src/model.tests) and against the plain program that this one was tuned from (src/plain.tests).
-Whole reports have to be the plain program's, byte for byte, including those with a full row of 128
-and with 129 members. test/week.sh checks the week's too.
+These are only tested. Generated scripts are run against a slow model that works out every tick
+(src/model.tests), and against the plain program that this one was tuned from (src/plain.tests).
+Whole reports have to be the plain program's, byte for byte, on both schedulers. test/week.sh checks
+the week's too.
 - **When a task is ready:** that it starts and wakes on time, runs for as long as it asked, and
-  takes turns with its clerk's others. The proofs take the workload's word for who has work. So that
-  splitting work into more tasks changes nobody's time is only tested from end to end.
-- **When an account is held.** It's proved that a limit, once it's brought up to date, says that it
-  holds just when it applies and is used up. That this is done on time, so that each hold starts and
-  ends on the right tick, is only tested, and so is the held column.
-- **What a tick weighs.** The proofs use `Charge.at` as the code does. That use then fades at the
+  takes turns with its clerk's others. So it's only tested that splitting work into more tasks
+  changes nobody's time.
+- **When an account is held:** that each hold starts and ends on the right tick, and the time that's
+  counted for the held column.
+- **How fast use fades.** The rules above compare use as the program stores it. That it fades at the
   set rate is tested to within 0.1%, up to the longest half-life, and so is the remembered column.
-- **The way to the page:** that the processor and the books are given the script's tree, tasks,
-  limits and half-life, and the tables its unit, that the counts are passed between the cores at
-  each hour's end, and that each figure is printed in the right row with the right digits. Tests add
-  up the printed tables, and test/minutes.sh does so for large ones in a unit.
-- That a unit doesn't change who runs, and the rounding of the figures that have a decimal.
-- Entitlements, the log that they're worked out from, and reading scripts.
-- That idle accounts aren't visited as use fades, on the heaps (test/scale.sh) and on the rows
-  (test/idle.sh), that their limits cost nothing, that a long turn is taken at once, and that the
-  largest numbers fit (test/scale.sh). test/limited_week.sh runs the week with limits.
+- **Getting from the script to the run:** reading it, passing on its accounts, tasks, limits,
+  half-life and unit, and ending the run in the right hour.
+- **Getting from the run to the page:** that each table is given its own period's counts and length,
+  and that each figure is printed in the right place with the right digits. That includes the busy
+  and idle times in its heading. Tests add up the printed tables, and test/minutes.sh does so for
+  large ones in a unit.
+- **The agreed, got, entitled and difference columns,** and the rounding of any figure that has a
+  decimal.
+- **That a unit doesn't change who runs.**
+- **Speed and size:** that idle accounts aren't visited as use fades, on the heaps (test/scale.sh)
+  and on the rows (test/idle.sh), that their limits cost nothing, that a long turn is taken at once,
+  and that the largest numbers fit (test/scale.sh). test/limited_week.sh runs the week with limits.
 
 ### Checked at run time
 The proofs rely on these checks, which would stop the program with a panic:
-- Only an account with no members is woken, and only a clerk's count is posted to the ledger.
-- A clerk's only task doesn't wake while it's still running, and a line's plan has at least a tick.
-- A turn has at least a tick, and doesn't run past its clerk's countdown.
+- Only an account with no members is woken, and only a clerk is recorded as having run.
+- A clerk's only task doesn't wake while it's still running.
+- A clerk with a task ready has at least a tick to run. A turn has at least one, and no more than
+  its clerk has ready.
 - A turn fits within each limit that it's under, and isn't earlier than that limit's last update.
 - No use is charged or read in an earlier half-life than the one it's stored in.
 - A table's period is a whole number of units.
