@@ -184,6 +184,54 @@ test "a run ends with its last task, even though that leaves its clerk held" {
   expect lines_of(report, "Some").is_empty()
 }
 
+// Lists the hours in which an account ran, each with the ticks that it received.
+fn hours_run(report: Str, path: Str) -> List<(Int, Int)> {
+  tables = received_in(report)
+  List.filled_by(tables.size - 1, hour => (hour + 1, tables[hour][path])).filter(one => one.1 > 0)
+}
+
+test "an hour a night isn't given again at midnight" {
+  report = report_of("""
+    tick 1m
+    hours 32
+    department a 1
+    clerk a/x 1
+    limit a 1h per 1d from 22h until 6h
+    task a/x at 22h run 3h
+    """)
+  expect hours_run(report, "a/x") == [(23, 60), (31, 60), (32, 60)]
+  expect lines_of(report, "a ").last() == "a 100.0% 100.0% 180.0 180 0.0 64.6 420"
+}
+
+test "spans start in the evening only if they're whole days and the limit crosses midnight" {
+  report = report_of("""
+    tick 10m
+    half-life 70m
+    hours 48
+    department a 1
+    clerk a/x 1
+    clerk a/y 1
+    clerk a/z 1
+    limit a/x 20m per 2d from 22h until 6h
+    limit a/y 20m per 2d from 22h until 0s
+    limit a/z 20m per 12h from 22h until 6h
+    task a/x run 10m
+    task a/x at 25h run 30m
+    task a/x at 46h run 30m
+    task a/y at 23h run 20m
+    task a/y at 47h run 20m
+    task a/z at 22h run 1h
+    """)
+  expect hours_run(report, "a/x") == [(1, 1), (26, 1), (31, 2), (47, 2)]
+  expect hours_run(report, "a/y") == [(24, 2)]
+  expect hours_run(report, "a/z") == [(23, 2), (25, 2), (31, 2)]
+  expect lines_of(report, "a/").last_items(3) == [
+    "a/x 33.3% 42.9% 5.5 6 +0.5 0.6 39",
+    "a/y 33.3% 14.3% 2.0 2 0.0 0.0 6",
+    "a/z 33.3% 42.9% 6.5 6 -0.5 0.0 44",
+  ]
+}
+
 // Makes a script in which this many siblings all have work at once, and then come and go. They're
 // departments under the server, or else one department's clerks.
 fn crowded_script(seed: u32, crowd: Int, half_life: Int) -> Text {
