@@ -22,6 +22,20 @@ pub spec fn Limit.spent(self, ticks: [Int], span: Int) -> Int {
   ticks.count(tick => tick / @period == span and @applies_at(tick))
 }
 
+// How many of these ticks are in the window that opens on this day. The run's first day is 0.
+spec fn Window.spent(self, ticks: [Int], date: Int) -> Int {
+  ticks.count(tick => 0 <= tick - (date * @day + @opens) < @length)
+}
+
+// True unless a limit by whole days crosses midnight, and one night has more than its amount.
+spec fn Limit.covers_each_night(self, ticks: [Int]) -> Bool {
+  if @window is some(night)
+      and night.opens + night.length > night.day
+      and @period % night.day == 0 {
+    every date: Int { night.spent(ticks, date) <= @amount }
+  }
+}
+
 // Returns whether the window is open at a tick, and a later tick until which it stays that way.
 fn Window.state_at(self, tick: Natural) -> (Bool, Natural) {
   claim result.1 > tick and every later in tick..result.1 { @is_open_at(later) == result.0 }
@@ -46,6 +60,7 @@ pub type Allowance {
 }
   // In no span is the account charged more than the amount, on the ticks where the limit applies.
   claim every span: Int { @limit.spent(@charged, span) <= @limit.amount }
+  claim @limit.covers_each_night(@charged)
   claim @limit.spent(@charged, @span) == @limit.amount - @left
   claim every span: Int { span <= @span or @limit.spent(@charged, span) == 0 }
   claim @span_end == (@span + 1) * @limit.period and @span * @limit.period <= @since <= @next_change

@@ -232,6 +232,23 @@ test "spans start in the evening only if they're whole days and the limit crosse
   ]
 }
 
+test "as printed, no night has more than the amount of a limit by whole days" (seed: u32) {
+  var rng = random.new(seed)
+  start = 2 + rng.below(22)
+  (end, days, amount) = (1 + rng.below(start - 1), 1 + rng.below(3), 1 + rng.below(90))
+  var text = "{office}hours 100\n"
+  text.add("limit parks {amount}m per {days}d from {start}h until {end}h\n")
+  for _ in 0..1 + rng.below(4) {
+    text.add("task parks/ann at {rng.below(80)}h run {1 + rng.below(300)}m repeat 3 sleep 9h\n")
+  }
+
+  hours = received_in(report_of(text))[..100]
+  for midnight in 0..=96 by 24 {
+    night = hours[max(midnight - 24 + start, 0)..min(midnight + end, 100)]
+    expect night.sum(hour => hour["parks"]) <= amount
+  }
+}
+
 // Makes a script in which this many siblings all have work at once, and then come and go. They're
 // departments under the server, or else one department's clerks.
 fn crowded_script(seed: u32, crowd: Int, half_life: Int) -> Text {
