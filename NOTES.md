@@ -19,7 +19,8 @@
 6. The processor never idles while a clerk has a task ready and neither they nor a department above
    them is held. Each tick that it runs is charged to exactly one clerk.
 7. In no span is an account charged more than a limit's amount on the ticks where that limit
-   applies, however its tasks are split, copied or restarted.
+   applies, however its tasks are split, copied or restarted. Under a limit by whole days that
+   crosses midnight, no one night is charged more than its amount.
 8. The unit changes only how times are shown. Who runs on each tick is the same with it or without.
 9. No whole-number figure is as much as one unit from the true time.
 
@@ -41,8 +42,7 @@
 - With `hours`, the run lasts that long even if the tasks finish early. If they don't finish, held
   or not, the report's last line says so, and the exit code is still 0.
 - Every account is in every table, even when it's idle. A department may be empty.
-- A limit's spans are counted from the start of the run, and not from its `from`. A span that takes
-  in parts of several days has one amount for all of them.
+- A span that takes in parts of several days has one amount for all of them.
 - `from 0s until 24h` is the whole day, and `until 0s` ends at midnight.
 - `held` counts only an account's own limits, whether or not someone above or below it is held too.
   An account with a limit and no tasks shows 0.

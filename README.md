@@ -147,9 +147,12 @@ water/dev     33.3%  33.3%     810.0      1200      +390.0      1100.9     -
   AMOUNT, which is from one tick to PERIOD. Nothing carries over. A department's clerks, at any
   depth, share its limit.
 - With `from` and `until`, the limit applies only in that part of each day, including `from` and
-  excluding `until`. Other ticks neither count against it nor are stopped by it, and the spans don't
-  move. The run starts at midnight. `from` is under 24h, `until` is at most 24h, and they differ. If
-  `from` is the later, the part crosses midnight.
+  excluding `until`. Other ticks neither count against it nor are stopped by it. The run starts at
+  midnight. `from` is under 24h, `until` is at most 24h, and they differ. If `from` is the later,
+  the part crosses midnight, unless `until` is `0s`.
+- If the part crosses midnight and PERIOD is whole days, the spans are counted from `from` on the
+  evening before the run, so no night is split. With `per 2d from 22h until 6h`, the first span ends
+  at 46h and has the full amount, and the next ends at 94h. No other limit's spans move.
 - An account may have any number of limits, and all of them count. It's *held* while one of them
   applies and is used up. Then nobody in it runs or earns entitlement, and its part goes to its
   runnable siblings. If every ready task is under a held account, the processor idles.
@@ -211,7 +214,9 @@ and src/progress.stet. Read each rule together with "Where the proofs stop", bel
   them is held. Nobody runs in a held account.
 - **No limit is exceeded, which is checked on every turn.** Each turn's ticks are counted against
   every limit of its clerk and the departments above, and no other. A turn that would go over one
-  would stop the program instead (src/allowance.stet). That this never happens is only tested.
+  would stop the program instead (src/allowance.stet). That this never happens is only tested. It
+  follows that under a limit by whole days that crosses midnight, no one night is charged more than
+  its amount.
 - **Departments add up.** For each hour and for the whole run, a clerk has received the ticks that
   they ran in it, and a department the sum of its members'. The busy ticks are the sum of all the
   clerks' (src/ledger.stet, src/report.stet).
@@ -231,8 +236,8 @@ the week's too.
 - **When a task is ready:** that it starts and wakes on time, runs for as long as it asked, and
   takes turns with its clerk's others. So it's only tested that splitting work into more tasks
   changes nobody's time.
-- **When an account is held:** that each hold starts and ends on the right tick, and the time that's
-  counted for the held column.
+- **When an account is held:** that each span and each hold starts and ends on the right tick, and
+  the time that's counted for the held column.
 - **How fast use fades.** The rules above compare use as the program stores it. That it fades at the
   set rate is tested to within 0.1%, up to the longest half-life, and so is the remembered column.
 - **Getting from the script to the run:** reading it, passing on its accounts, tasks, limits,

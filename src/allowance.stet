@@ -6,7 +6,8 @@ import ./tree { Id }
 import ./workload { Positive }
 
 // The part of each day that begins `opens` ticks after midnight. It may run past the next one.
-pub data Window { opens: Natural, length: Positive, day: Positive } where length <= day
+pub data Window { opens: Natural, length: Positive, day: Positive }
+  where opens < day and length <= day
 
 // In each span of `period` ticks, an account may be charged `amount` of those in the window.
 pub data Limit { account: Id, amount: Positive, period: Positive, window: Window? = none }
@@ -17,14 +18,26 @@ pub spec fn Limit.applies_at(self, tick: Int) -> Bool {
   if @window is some(window) { window.is_open_at(tick) } else { true }
 }
 
-// How many of these ticks count against the limit in a span. The run's first span is 0.
-pub spec fn Limit.spent(self, ticks: [Int], span: Int) -> Int {
-  ticks.count(tick => tick / @period == span and @applies_at(tick))
+// How long before the run the first span begins. Spans of whole days would split a window that
+// crosses midnight, so they're counted from when it opens on the evening before.
+fn Limit.head_start(self) -> Natural {
+  window = @window else return 0
+  crosses_midnight = window.length > window.day - window.opens
+  if crosses_midnight and @period % window.day == 0 { window.day - window.opens } else { 0 }
 }
 
-// How many of these ticks are in the window that opens on this day. The run's first day is 0.
+// The run's first span is 0.
+spec fn Limit.span_at(self, tick: Int) -> Int { (tick + @head_start()).floor_div(@period) }
+
+// How many of these ticks count against the limit in a span.
+pub spec fn Limit.spent(self, ticks: [Int], span: Int) -> Int {
+  ticks.count(tick => @span_at(tick) == span and @applies_at(tick))
+}
+
+// How many of these ticks are in the window that opens on the evening before a day. The run's first
+// day is 0.
 spec fn Window.spent(self, ticks: [Int], date: Int) -> Int {
-  ticks.count(tick => 0 <= tick - (date * @day + @opens) < @length)
+  ticks.count(tick => 0 <= tick - ((date - 1) * @day + @opens) < @length)
 }
 
 // True unless a limit by whole days crosses midnight, and one night has more than its amount.
@@ -63,9 +76,10 @@ pub type Allowance {
   claim @limit.covers_each_night(@charged)
   claim @limit.spent(@charged, @span) == @limit.amount - @left
   claim every span: Int { span <= @span or @limit.spent(@charged, span) == 0 }
-  claim @span_end == (@span + 1) * @limit.period and @span * @limit.period <= @since <= @next_change
+  claim @span_end == max((@span + 1) * @limit.period - @limit.head_start(), 0)
+  claim @span <= @limit.span_at(@since) and @since <= @next_change
   claim every tick in @since..@next_change {
-    @limit.applies_at(tick) == @applies and if @applies { tick / @limit.period == @span }
+    @limit.applies_at(tick) == @applies and if @applies { @limit.span_at(tick) == @span }
   }
 
 pub fn Allowance.new(limit: Limit) -> Allowance {
@@ -80,7 +94,7 @@ pub inline fn Allowance.is_used_up(self) -> Bool { @left == 0 }
 pub inline fn Allowance.holds(self) -> Bool {
   claim every tick in @since..@next_change {
     result
-      == (@limit.applies_at(tick) and @limit.spent(@charged, tick / @limit.period) == @limit.amount)
+      == (@limit.applies_at(tick) and @limit.spent(@charged, @limit.span_at(tick)) == @limit.amount)
   }
 
   @applies and @left == 0
@@ -96,9 +110,9 @@ fn Allowance.renew(edit self, now: Natural) {
 
   @since = now
   if now >= @span_end {
-    @span = proof_only(now / @limit.period)
+    @span = proof_only(@limit.span_at(now))
     @left = @limit.amount
-    @span_end = now - now % @limit.period + @limit.period
+    @span_end = now - (now + @limit.head_start()) % @limit.period + @limit.period
   }
 
   (applies, until) = if @limit.window is some(window) {
@@ -130,6 +144,7 @@ pub inline fn Allowance.charge(edit self, now: Natural, ticks: Positive) -> Bool
   }
 
   proof steady_ticks_count(@limit, @charged, now, ticks, @applies, @span)
+  proof spans_cover_nights(@limit, @charged + range_list(now, now + ticks))
   if @applies { @left -= ticks }
   @charged = proof_only(@charged + range_list(now, now + ticks))
   @applies and @left == 0

@@ -76,10 +76,22 @@ pub fn applies(limit: Limit, tick: Int) -> Bool {
   window.opens <= time < closes or time + window.day < closes
 }
 
+// Spans are counted from the start of the run. But if they're whole days and the limit crosses
+// midnight, they're counted from its `from` on the evening before.
+pub fn span_of(limit: Limit, tick: Int) -> Int {
+  if limit.window is some(window) and limit.period % window.day == 0 {
+    if window.opens + window.length > window.day {
+      return (tick - (window.opens - window.day)) / limit.period
+    }
+  }
+
+  tick / limit.period
+}
+
 fn Model.is_held(self, id: Int) -> Bool {
   for index, limit in @limits {
     if limit.account != id or not applies(limit, @now) { continue }
-    if @spent.get((index, @now / limit.period)) == limit.amount { return true }
+    if @spent.get((index, span_of(limit, @now))) == limit.amount { return true }
   }
 
   false
@@ -124,7 +136,7 @@ fn Model.give_tick(edit self, id: Int) {
   @received[id] += 1
   for index, limit in @limits {
     if limit.account == id and applies(limit, @now) {
-      @spent.increment((index, @now / limit.period))
+      @spent.increment((index, span_of(limit, @now)))
     }
   }
 

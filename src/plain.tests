@@ -95,7 +95,7 @@ pub fn Plain.run_until(edit self, end: Int) {
 fn Plain.apply_limits(edit self) {
   var held = List.filled(@books.size, false), has_task = @ready.map(line => not line.is_empty())
   for index, limit in @limits {
-    if @now % limit.period == 0 { @spent[index] = 0 }
+    if model.span_of(limit, @now) != model.span_of(limit, @now - 1) { @spent[index] = 0 }
     if model.applies(limit, @now) and @spent[index] == limit.amount { held[limit.account] = true }
   }
 

@@ -62,12 +62,14 @@ fn random_city(seed: u32) -> (Tree, List<Task>) {
   (pruned, tasks.map(task => Task { ..task, clerk: new_ids[task.clerk] else panic("it's kept") }))
 }
 
-// Makes some limits, on any accounts. A day is so short that a span may take in several.
+// Makes some limits, on any accounts. A day is so short that a span may take in several, and some
+// spans are whole days.
 fn random_limits(city: Tree, seed: u32) -> List<Limit> {
   var rng = random.new(~seed)
   day = 2 + rng.below(40)
   List.filled_by(1 + rng.below(8), _ => {
-    period = 1 + rng.below([4, 30, 150][rng.below(3)])
+    ticks = 1 + rng.below([4, 30, 150][rng.below(3)])
+    period = if rng.below(4) == 0 { ticks.round_up(day) } else { ticks }
     window = Window { opens: rng.below(day), length: 1 + rng.below(day), day }
     Limit {
       account: 1 + rng.below(city.accounts.size - 1),

@@ -146,7 +146,8 @@ fn with_limits(text: Str, seed: u32, hours: Int) -> Text {
   (accounts, tick, day) = (parsed.tree.accounts, parsed.tick_ms, 24 * parsed.ticks_per_hour())
   for _ in 0..1 + rng.below(12) {
     path = accounts[1 + rng.below(1 + rng.below(accounts.size - 1))].path
-    period = 1 + rng.below(one_of(edit rng, [4, 60, 3 * day]))
+    ticks = 1 + rng.below(one_of(edit rng, [4, 60, 3 * day]))
+    period = if rng.below(4) == 0 { ticks.round_up(day) } else { ticks }
     limited.add("limit {path} {tick * (1 + rng.below(min(period, 9)))}ms per {tick * period}ms")
     (start, end) = (rng.below(1 + rng.below(day)), rng.below(day + 1))
     if start != end and rng.below(2) == 0 {
