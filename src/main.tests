@@ -477,3 +477,75 @@ test "a bad unit is reported with its line" with scenarios {
       == CommandResult { exit_code: 1, stderr: "fairshare: {message}\n" }
   })
 }
+
+test "a clerk who gets just what was agreed shows the same percentage twice" with scenarios {
+  input = """
+    tick 15s
+    half-life 30m
+    hours 1
+    department a 3
+    department b 7
+    clerk a/x 3
+    clerk a/y 5
+    clerk b/z 1
+    task a/x run 1h
+    task a/y run 1h
+    task b/z run 1h
+    """
+  expect_report(input, """
+    Times are in ticks of 15s. Remembered use halves every 30m.
+
+    Hour 1: 240 busy, 0 idle
+    account  agreed    got  entitled  received  difference  remembered
+    a         30.0%  30.0%      72.0        72         0.0        38.6
+    a/x       11.3%  11.3%      27.0        27         0.0        14.3
+    a/y       18.8%  18.8%      45.0        45         0.0        24.3
+    b         70.0%  70.0%     168.0       168         0.0        90.9
+    b/z       70.0%  70.0%     168.0       168         0.0        90.9
+
+    Whole run: 240 busy, 0 idle
+    account  agreed    got  entitled  received  difference  remembered
+    a         30.0%  30.0%      72.0        72         0.0        38.6
+    a/x       11.3%  11.3%      27.0        27         0.0        14.3
+    a/y       18.8%  18.8%      45.0        45         0.0        24.3
+    b         70.0%  70.0%     168.0       168         0.0        90.9
+    b/z       70.0%  70.0%     168.0       168         0.0        90.9
+
+    Some tasks hadn't finished when the run ended.
+
+    """)
+}
+
+test "an only clerk shows their department's percentage, and ties go up" with scenarios {
+  input = """
+    tick 9s
+    half-life 45m
+    hours 1
+    department a 7
+    department b 73
+    clerk a/x 3
+    clerk b/z 1
+    task a/x run 261s
+    task b/z run 1h
+    """
+  expect_report(input, """
+    Times are in ticks of 9s. Remembered use halves every 45m.
+
+    Hour 1: 400 busy, 0 idle
+    account  agreed    got  entitled  received  difference  remembered
+    a          8.8%   7.3%      27.8        29        +1.2        17.0
+    a/x        8.8%   7.3%      27.8        29        +1.2        17.0
+    b         91.3%  92.8%     372.2       371        -1.2       243.7
+    b/z       91.3%  92.8%     372.2       371        -1.2       243.7
+
+    Whole run: 400 busy, 0 idle
+    account  agreed    got  entitled  received  difference  remembered
+    a          8.8%   7.3%      27.8        29        +1.2        17.0
+    a/x        8.8%   7.3%      27.8        29        +1.2        17.0
+    b         91.3%  92.8%     372.2       371        -1.2       243.7
+    b/z       91.3%  92.8%     372.2       371        -1.2       243.7
+
+    Some tasks hadn't finished when the run ended.
+
+    """)
+}
