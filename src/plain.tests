@@ -1,6 +1,8 @@
-// The program as it was before it was tuned, but for limits and units. It runs one tick at a time
-// on the whole tree, and makes a text for each cell. Unlike the model in model.tests, it rounds
-// just as the real program has to, so their reports can be compared byte for byte.
+// The program as it was before it was tuned, but for limits, units and exact percentages. It runs
+// one tick at a time on the whole tree, and makes a text for each cell. Unlike the model in
+// model.tests, it rounds just as the real program has to, so their reports can be compared byte for
+// byte.
+import big { Nat }
 import unicode { Align }
 import ./allowance { Limit }
 import ./decay
@@ -249,7 +251,6 @@ fn dealt_out(city: Tree, ticks: [Int], busy: Int, unit: Int) -> List<Int> {
 fn to_tenths(fixed_point: i128, one: i128) -> Int { Int((fixed_point * 10 + one / 2) / one) }
 
 pub fn plain_table(city: Tree, figures: [Figures], busy_ticks: Int, limited: [Id] = []) -> Text {
-  agreed = city.agreed_fractions()
   var rows: List<List<Text>> = [
     ["account", "agreed", "got", "entitled", "received", "difference", "remembered"],
   ]
@@ -260,8 +261,8 @@ pub fn plain_table(city: Tree, figures: [Figures], busy_ticks: Int, limited: [Id
     sign = if difference > 0 { "+" } else if difference < 0 { "-" } else { "" }
     rows.push([
       city.accounts[id].path,
-      percentage(agreed[id]),
-      if busy_ticks == 0 { "-" } else { percentage(F64(ticks) / F64(busy_ticks)) },
+      agreed_percentage(city, id),
+      if busy_ticks == 0 { "-" } else { percentage([ticks], [busy_ticks]) },
       tenths_text(entitled),
       "{received}",
       "{sign}{tenths_text(difference.abs())}",
@@ -276,6 +277,33 @@ pub fn plain_table(city: Tree, figures: [Figures], busy_ticks: Int, limited: [Id
   unicode.format_table(rows, alignments)
 }
 
-pub fn percentage(fraction: F64) -> Text { "{(100.0 * fraction).to_fixed(1)}%" }
+fn agreed_percentage(city: Tree, member: Id) -> Text {
+  var parts = List<Int>(), wholes = List<Int>(), id = member
+  while id != root {
+    account = city.accounts[id]
+    siblings = city.accounts[1..].filter(other => other.parent == account.parent)
+    parts.push(account.shares)
+    wholes.push(siblings.sum(sibling => sibling.shares))
+    id = account.parent
+  }
+
+  percentage(parts, wholes)
+}
+
+// Shows the product of some fractions, by counting the points halfway between two tenths of a
+// percent that it has reached.
+pub fn percentage(parts: [Int], wholes: [Int]) -> Text {
+  part = product(parts + [2000])
+  tenths = List
+    .filled_by(1000, n => 2 * n + 1)
+    .partition_point(halfway => product(wholes + [halfway]).compare(part) <= 0)
+  "{tenths_text(tenths)}%"
+}
+
+fn product(factors: [Int]) -> Nat {
+  var total = Nat.from_u64(1)
+  for factor in factors { total = total.mul(Nat.from_u64(u64(factor))) }
+  total
+}
 
 pub fn tenths_text(tenths: Int) -> Text { "{tenths / 10}.{tenths % 10}" }
