@@ -23,6 +23,7 @@
    crosses midnight, no one night is charged more than its amount.
 8. The unit changes only how times are shown. Who runs on each tick is the same with it or without.
 9. No whole-number figure is as much as one unit from the true time.
+10. Equal fractions show the same percentage, in either column.
 
 ## Other rules
 - An idle account earns no entitlement: each tick is divided by shares among the accounts that could
@@ -48,7 +49,7 @@
   An account with a limit and no tasks shows 0.
 - Half a unit of busy or held time rounds up. Idle is the rest of the period, so its half rounds
   down.
-- A figure with one decimal that's just between two tenths goes to the higher, except that a
+- A time with one decimal that's just between two tenths goes to the higher, except that a
   difference goes to the lower, as received minus entitled does. Entitlements are kept a hair low
   where shares don't divide evenly, so such a tie can then go the other way.
 - A setting, an account or a task's option that's given twice is refused. A limit that's given twice

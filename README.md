@@ -69,7 +69,8 @@ water/dev     25.0%  29.0%     600.0      1044      +444.0       323.5
 ```
 
 - **agreed** is the part of the server that the account's shares stand for when everyone is busy.
-- **got** is its part of the busy ticks.
+- **got** is its part of the busy ticks. Both are the exact fraction, rounded to the nearest tenth
+  of a percent with ties going up.
 - **entitled** is the ticks that it would have had if each one had been split, by shares, among the
   accounts that were runnable then. An idle account's part goes to its siblings.
 - **received** is the ticks that it was charged, and **difference** is that minus the entitlement.
@@ -224,6 +225,9 @@ and src/progress.stet. Read each rule together with "Where the proofs stop", bel
   received figure is the sum of its members', and the busy time that of the top departments'. Busy
   and held are rounded to the nearest unit, and received and idle by less than one (src/units.stet).
   Which members are rounded up is only tested.
+- **Percentages are exact.** Agreed and got are worked out as the nearest tenth to the exact
+  fraction, with ties going up, for any shares and depth. So equal fractions give the same figure in
+  either column (src/percentages.stet).
 - **No clerk with a task is left out.** The run skips accounts that have none, and the rest keep
   their shares, departments and order (`Tree.pruned_to`).
 - **On the rows, idle accounts aren't updated** when a half-life ends.
@@ -246,8 +250,7 @@ the week's too.
   and that each figure is printed in the right place with the right digits. That includes the busy
   and idle times in its heading. Tests add up the printed tables, and test/minutes.sh does so for
   large ones in a unit.
-- **The agreed, got, entitled and difference columns,** and the rounding of any figure that has a
-  decimal.
+- **The entitled and difference columns,** and the rounding of any time that has a decimal.
 - **That a unit doesn't change who runs.**
 - **Speed and size:** that idle accounts aren't visited as use fades, on the heaps (test/scale.sh)
   and on the rows (test/idle.sh), that their limits cost nothing, that a long turn is taken at once,

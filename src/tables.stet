@@ -1,6 +1,7 @@
 // Lays out the report's tables. Most accounts are idle in most hours, so every row starts as a copy
 // of an idle one, and any other figures are written over its zeros.
 import unicode
+import ./percentages
 import ./tree { Id, Tree }
 
 // How much of the report is gathered for each write.
@@ -52,7 +53,7 @@ pub fn Tables.new(tree: Tree, figures_at: [Id?], limited: [Id] = []) -> Tables {
     account_width = max(account_width, unicode.display_width(account.path))
   }
 
-  agreed = tree.agreed_fractions()
+  agreed = percentages.agreed(tree)
   var labels = List<u8>(), rows = List<Row>()
   labels.reserve_exact(tree.accounts.sum(account => account.path.size + agreed_width))
   rows.reserve_exact(tree.accounts.size - 1)
@@ -61,7 +62,7 @@ pub fn Tables.new(tree: Tree, figures_at: [Id?], limited: [Id] = []) -> Tables {
     labels.extend(path)
     labels.grow_by(agreed_width, ' ')
     end = labels.size
-    put_percentage(edit labels, end, percent_in_tenths(agreed[id]))
+    put_percentage(edit labels, end, agreed[id])
     padding = account_width - unicode.display_width(path) + gap
     rows.push(Row {
       figures_at: figures_at[id].map(at => u32(at)),
@@ -133,7 +134,7 @@ fn Columns.to_fit(
   }
 
   got_width = if busy_ticks > 0 and has_rows {
-    tenths_width(got_in_tenths(most.ticks, busy_ticks)) + "%".size
+    tenths_width(percentages.got(most.ticks, busy_ticks)) + "%".size
   } else {
     "got".size
   }
@@ -170,7 +171,7 @@ fn Columns.put(self, edit cells: [u8], figures: Figures, busy_ticks: Int) {
   if busy_ticks == 0 {
     cells[@got - 1] = '-'
   } else {
-    put_percentage(edit cells, @got, got_in_tenths(figures.ticks, busy_ticks))
+    put_percentage(edit cells, @got, percentages.got(figures.ticks, busy_ticks))
   }
 
   _ = put_tenths(edit cells, @entitled, figures.entitled)
@@ -179,22 +180,6 @@ fn Columns.put(self, edit cells: [u8], figures: Figures, busy_ticks: Int) {
   start = put_tenths(edit cells, @difference, difference.abs())
   cells[start - 1] = if difference > 0 { '+' } else if difference < 0 { '-' } else { ' ' }
   _ = put_tenths(edit cells, @remembered, figures.remembered)
-}
-
-fn got_in_tenths(ticks: Int, busy_ticks: Int) -> Int {
-  percent_in_tenths(F64(ticks) / F64(busy_ticks))
-}
-
-// Rounds as `to_fixed` does, from the float's exact value. Multiplying it by ten would round twice.
-fn percent_in_tenths(fraction: F64) -> Int {
-  require 0.0 <= fraction <= 1.0
-
-  bits = (100.0 * fraction).bits()
-  binary_places = 1075 - Int(bits >> 52)
-  if binary_places >= 63 { return 0 }
-
-  mantissa = Int(bits & ((1 << 52) - 1)) + (1 << 52)
-  (10 * mantissa + (1 << (binary_places - 1))) >> binary_places
 }
 
 fn digit_count(number: Int) -> Size { max(number, 1).ilog10() + 1 }

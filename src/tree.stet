@@ -131,17 +131,3 @@ fn Tree.with_those_above(self, clerks: [Id]) -> List<Id> {
   kept.sort_by_int(id => @accounts[id].parent)
   kept
 }
-
-// Returns the fraction of the whole server that each account's shares stand for.
-pub fn Tree.agreed_fractions(self) -> List<F64> {
-  var issued = List.filled(@accounts.size, 0)
-  for account in @accounts[1..] { issued[account.parent] += account.shares }
-
-  var fractions: List<F64> = [1.0]
-  fractions.reserve_exact(@accounts.size - 1)
-  for account in @accounts[1..] {
-    fractions.push(fractions[account.parent] * F64(account.shares) / F64(issued[account.parent]))
-  }
-
-  fractions
-}
