@@ -1,0 +1,20 @@
+#!/bin/sh
+# Checks that the built $PROGRAM isn't slowed by one clerk's having many tasks. Each script takes
+# under a second.
+set -eu
+
+# Runs the tasks on standard input, and checks the whole run's busy ticks. The limit is on processor
+# time, which other load hardly changes.
+expect_busy() {
+  { printf 'tick 1ms\ndepartment a 1\nclerk a/b 1\n'; cat; } > script
+  (ulimit -t 5; exec "$PROGRAM" script > out) || { echo "$1: it failed, or took over 5 s"; exit 1; }
+  grep -q "^Whole run: $2 busy" out || { echo "$1: expected $2 busy, $(grep ^Whole out)"; exit 1; }
+}
+
+# Prints this many tasks, each of which runs for what an awk expression makes of its number, n.
+tasks() { awk "BEGIN { for (n = 0; n < $1; n++) print \"task a/b run \" ($2) \"ms\" }"; }
+
+tasks 9 '"2592000000"' | expect_busy "nine tasks of 30d" 23328000000
+tasks 1000 21600000 | expect_busy "a thousand tasks of 6h" 21600000000
+echo "task a/b run 1d copies 20 repeat 2 sleep 1s" | expect_busy "copies that sleep" 3456000000
+tasks 1000000 1 | expect_busy "a million short tasks" 1000000
