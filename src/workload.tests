@@ -19,6 +19,8 @@ fn Workload.run_tick(edit self, end: Natural) -> Bool {
   @countdowns[ann] > 0 or @end_countdown(ann, end)
 }
 
+fn symbol_of(position: Size) -> u8 { '0' + u8(position) }
+
 // Runs one clerk's tasks to their end. Each tick is drawn as its task's position, or a dot if idle.
 fn timeline(tasks: [Task]) -> Text {
   var workload = Workload.new(tasks, 2), drawing = "", is_runnable = false
@@ -27,7 +29,7 @@ fn timeline(tasks: [Task]) -> Text {
     if tick == workload.next_wake() and workload.wake() == [ann] { is_runnable = true }
 
     if is_runnable {
-      drawing.add("{workload.next_task()}")
+      drawing.push(symbol_of(workload.next_task()))
       is_runnable = workload.run_tick(tick + 1)
     } else {
       drawing.add(".")
@@ -104,7 +106,7 @@ fn plain_timeline(tasks: [Task]) -> Text {
 
     (index, done) = ready.remove(0)
     task = tasks[index]
-    drawing.add("{index}")
+    drawing.push(symbol_of(index))
     if (done + 1) % task.run != 0 {
       ready.push((index, done + 1))
     } else if done + 1 < task.run * task.repeat {
@@ -117,14 +119,48 @@ fn plain_timeline(tasks: [Task]) -> Text {
 
 test "planned turns are the ones that a plain line takes" (seed: u32) {
   var rng = random.new(seed)
-  tasks = List.filled_by(1 + rng.below(10), _ => Task {
+  (most_tasks, scale) = each((10, 1), (75, 6))
+  tasks = List.filled_by(1 + rng.below(most_tasks), _ => Task {
     clerk: ann,
-    start: rng.below(3) * rng.below(30),
-    run: 1 + rng.below(7),
-    sleep: rng.below(3) * rng.below(50),
+    start: rng.below(3) * rng.below(30 * scale),
+    run: 1 + rng.below(7 * scale),
+    sleep: rng.below(3) * rng.below(50 * scale),
     repeat: 1 + rng.below(3),
     copies: 1 + rng.below(2) * rng.below(5),
   })
 
   expect timeline(tasks) == plain_timeline(tasks)
+}
+
+test "a burst takes only a few countdowns, however many tasks and ticks there are" (seed: u32) {
+  var rng = random.new(seed)
+  tasks = List.filled_by(1 + rng.below(1 << rng.below(9)), _ => Task {
+    clerk: ann,
+    start: rng.below(2) * rng.below(1 << rng.below(30)),
+    run: 1 + rng.below(1 << rng.below(30)),
+    sleep: rng.below(1 << rng.below(30)),
+    repeat: 1 + rng.below(3),
+    copies: 1 + rng.below(2) * rng.below(20),
+  })
+
+  var workload = Workload.new(tasks, 2), now: Natural = 0
+  var countdowns_left = 10 * tasks.sum(task => task.copies * task.repeat)
+  while workload.countdowns[ann] > 0 or workload.has_sleepers() {
+    if workload.countdowns[ann] == 0 { now = workload.next_wake() }
+    if now == workload.next_wake() {
+      _ = workload.wake()
+      continue
+    }
+
+    ticks = min(workload.countdowns[ann], workload.next_wake() - now)
+    workload.countdowns[ann] -= ticks
+    now += ticks
+    if workload.countdowns[ann] == 0 {
+      expect countdowns_left > 0
+      countdowns_left -= 1
+      _ = workload.end_countdown(ann, now)
+    }
+  }
+
+  expect workload.ticks_run(ann) == tasks.sum(task => task.copies * task.repeat * task.run)
 }

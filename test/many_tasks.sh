@@ -18,3 +18,10 @@ tasks 9 '"2592000000"' | expect_busy "nine tasks of 30d" 23328000000
 tasks 1000 21600000 | expect_busy "a thousand tasks of 6h" 21600000000
 echo "task a/b run 1d copies 20 repeat 2 sleep 1s" | expect_busy "copies that sleep" 3456000000
 tasks 1000000 1 | expect_busy "a million short tasks" 1000000
+
+# Nor does a burst that starts or ends cost a visit to each of the others.
+tasks 200000 '1 + n * 7919 % 200000' | expect_busy "tasks of every length" 20000100000
+{ tasks 100000 200000; echo "task a/b run 1ms repeat 200000"; } |
+  expect_busy "a task that keeps joining a long line" 20000200000
+echo "task a/b run 1m copies 100000 repeat 2 sleep 1s" |
+  expect_busy "a flood that sleeps" 12000000000
