@@ -82,14 +82,23 @@ done
 
 # These clerks use up their limits at the start, and are later all held at once, wherever they
 # stand in their queue, when the limits apply again.
-awk 'BEGIN {
-  print "tick 1ms\nhours 1\ndepartment d 1"
-  for (c = 0; c < 100000; c++) {
-    print "clerk d/c" c " 1\ntask d/c" c " run 1h\nlimit d/c" c " 1ms per 1d from 20m until 10m"
-  }
-}' | run
+limited_crowd() {
+  awk -v limit="1ms per $1 from 20m until 10m" 'BEGIN {
+    print "tick 1ms\nhours 1\ndepartment d 1"
+    for (c = 0; c < 100000; c++) {
+      print "clerk d/c" c " 1\ntask d/c" c " run 1h\nlimit d/c" c, limit
+    }
+  }'
+}
+
+limited_crowd 25h | run
 expect_received d/c0 7
 expect_received d/c99999 7
+
+# By whole days, a new span begins when the limits apply again, so each clerk has one tick more.
+limited_crowd 1d | run
+expect_received d/c0 8
+expect_received d/c99999 8
 
 # A limit's numbers are the largest that a script allows.
 run <<END
