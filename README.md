@@ -192,6 +192,9 @@ as the rows. A full row is about twelve times slower than usual if its shares ar
 apart, since its keys are then too close to call. Each copy of a task takes about 75 bytes while it
 sleeps.
 
+A clerk's tasks cost time by their bursts, and not by their ticks, however many tasks there are
+(src/lines.stet). At `tick 1ms`, a thousand tasks of 6h take about 0.2 s, and so do a million of 1ms.
+
 With `20s per 1m from 9h until 17h` on all 240 of its departments and teams, the week takes about
 2 s, or 8 s on the heaps. With limits so short that nearly every tick starts a hold, it takes about
 12 s. Each turn looks at every limit that its clerk is under, so a thousand on one account add about
@@ -254,7 +257,8 @@ the week's too.
 - **That a unit doesn't change who runs.**
 - **Speed and size:** that idle accounts aren't visited as use fades, on the heaps (test/scale.sh)
   and on the rows (test/idle.sh), that their limits cost nothing, that a long turn is taken at once,
-  and that the largest numbers fit (test/scale.sh). test/limited_week.sh runs the week with limits.
+  however many tasks its clerk has (test/many_tasks.sh), and that the largest numbers fit
+  (test/scale.sh). test/limited_week.sh runs the week with limits.
 
 ### Checked at run time
 The proofs rely on these checks, which would stop the program with a panic:

@@ -3,12 +3,19 @@
 // That only matters when a burst ends or a task joins the line. So each line has a plan, a number
 // of ticks of which only the last can end a burst, and the caller just counts it down. The turns
 // are taken all at once, when the plan runs out or the line changes.
+//
+// A plan can only go round and round a short line. So in a long one, the jobs that it passes are
+// tied into a bundle, which takes its turns as one job and may be bundled again. The line is soon
+// short, and a bundle is only untied when a plan ends in it or a task joins in the middle of it.
 import ./decay { Natural }
 import ./tree { Id }
 import ./workload { Task }
 
 // A plan looks no further than this, so a long line is as cheap to join as a short one.
 const jobs_in_plan = 8
+
+// Jobs with so little left aren't worth bundling, since they'd soon be untied again.
+const few_ticks = 8
 
 // A plan that would be longer is made in several parts, which keeps its sums from overflowing.
 const longest_plan = 1 << 50
@@ -18,6 +25,9 @@ pub type JobId = u32
 const no_job: JobId = 0
 
 // Copies of one task that have got equally far, and are next to each other in their clerk's line.
+//
+// A job with `members` is a bundle, with the sum of their `copies` and the least `ticks_left`. They
+// stay as they were when it was tied, and its `run` is the ticks that it had left then.
 data Job {
   task: Size,
   clerk: Id,
@@ -27,6 +37,7 @@ data Job {
   ticks_left: Natural,
   bursts_left: Natural,
   next: JobId = no_job,
+  members: JobId = no_job,  // The first, whose `next` leads to the others.
 }
 
 // A clerk's ready jobs, as they stood when the plan was made.
@@ -118,23 +129,55 @@ pub fn Lines.end_plan(edit self, clerk: Id, edit countdown: Natural) -> Sleeper?
   sleeper
 }
 
-// Plans up to the first tick that ends a burst, or to the last job that's looked at.
+// Plans up to the first tick that may end a burst, or to the last job that's looked at. In a bundle
+// that's the first tick of its last round, and taking that turn unties it.
 fn Lines.plan(edit self, clerk: Id) -> Size {
   claim result > 0 and moves_total(old @totals(), @totals(), clerk, result)
 
-  edit line = @lines[clerk]
-  var id = line.first, round = 0, fewest_left = Int.max_value(), ticks_ahead = 0
+  var id = @lines[clerk].first, last = id, round = 0, fewest_left = Int.max_value(), ticks_ahead = 0
   for _ in 0..jobs_in_plan {
     job = @jobs[id]
     if job.ticks_left < fewest_left { (fewest_left, ticks_ahead) = (job.ticks_left, round) }
     round += min(job.copies, longest_plan)
-    id = job.next
+    (last, id) = (id, job.next)
     if id == no_job { break }
+  }
+
+  if id != no_job and fewest_left > few_ticks and round < longest_plan {
+    @tie(@lines[clerk].first, last, copies: round, ticks_left: fewest_left)
   }
 
   to_burst_end = i128(fewest_left - 1) * round + ticks_ahead + 1
   in_sight = if id == no_job { longest_plan } else { min(round, longest_plan) }
-  line.start_plan(Int(min(to_burst_end, i128(in_sight))), round)
+  @lines[clerk].start_plan(Int(min(to_burst_end, i128(in_sight))), round)
+}
+
+inline fn Lines.first_job(self, clerk: Id) -> Job { @jobs[@lines[clerk].first] }
+
+inline fn Job.is_bundle(self) -> Bool { @members != no_job }
+
+// Makes a bundle of some jobs that have others after them. It takes the place of the first.
+fn Lines.tie(edit self, first: JobId, last: JobId, copies: Natural, ticks_left: Natural) {
+  next = replace(edit @jobs[last].next, no_job)
+  members = @add(@jobs[first])
+  @jobs[first] = Job { ..@jobs[first], run: ticks_left, copies, ticks_left, next, members }
+}
+
+// Replaces the bundle at the front of a line with its members, and brings them up to date.
+fn Lines.untie_first(edit self, clerk: Id) {
+  claim @totals() == old @totals()
+
+  bundle = @first_job(clerk)
+  edit line = @lines[clerk]
+  @unused.push(replace(edit line.first, bundle.members))
+  var id = bundle.members, last = id
+  while id != no_job {
+    @jobs[id].ticks_left -= bundle.run - bundle.ticks_left
+    (last, id) = (id, @jobs[id].next)
+  }
+
+  @jobs[last].next = bundle.next
+  if bundle.next == no_job { line.last = last }
 }
 
 inline fn Line.start_plan(edit self, ticks: Size, round: Natural) -> Size {
@@ -162,6 +205,8 @@ fn Lines.take_turns(edit self, clerk: Id, ticks_run: Size) -> Sleeper? {
   }
 
   while ticks > 0 {
+    while @first_job(clerk).is_bundle() and @first_job(clerk).copies > ticks { @untie_first(clerk) }
+
     id = @pop_copies(clerk, ticks)
     ticks -= @jobs[id].copies
     @jobs[id].ticks_left -= 1
@@ -208,7 +253,10 @@ inline fn Lines.push_back(edit self, clerk: Id, id: JobId) {
 }
 
 fn Job.is_level_with(self, other: Job) -> Bool {
-  @task == other.task and @ticks_left == other.ticks_left and @bursts_left == other.bursts_left
+  @task == other.task
+    and @ticks_left == other.ticks_left
+    and @bursts_left == other.bursts_left
+    and not (@is_bundle() or other.is_bundle())
 }
 
 fn Lines.add(edit self, job: Job) -> JobId {

@@ -6,7 +6,11 @@ pub fn caught_up(take lines: Lines, clerk: Id, countdown: Natural) -> Lines {
   lines
 }
 
-pub fn first_task(lines: Lines, clerk: Id) -> Size { lines.task_of(lines.lines[clerk].first) }
+pub fn first_task(lines: Lines, clerk: Id) -> Size {
+  var id = lines.lines[clerk].first
+  while lines.jobs[id].is_bundle() { id = lines.jobs[id].members }
+  lines.task_of(id)
+}
 
 pub fn jobs_in_use(lines: Lines) -> Int { lines.jobs.size - 1 - lines.unused.size }
 

@@ -1,6 +1,6 @@
 #!/bin/sh
 # Checks that the built $PROGRAM isn't slowed by one clerk's having many tasks. Each script takes
-# under a second.
+# about a second at most.
 set -eu
 
 # Runs the tasks on standard input, and checks the whole run's busy ticks. The limit is on processor
