@@ -35,3 +35,25 @@ test "a long wait for a lone alarm is passed in one step" {
   expect alarms.take_due() == 1 and alarms.next == 1 << 40
   expect alarms.take_due() == 2 and alarms.is_empty()
 }
+
+test "a wait in the wheel is passed in a few steps, however large the wheel is" (seed: u32) {
+  var rng = random.new(seed)
+  var alarms = Alarms.new(longest_wait: 1 << rng.below(20), expected_owners: 1 << rng.below(20))
+  var now = rng.below(1 << 20)
+  for _ in 0..5 {
+    wait = 1 + rng.below(alarms.slots.size - 1)
+    alarms.set(1, now, wait: 0)
+    alarms.set(2, now, wait)
+    expect alarms.take_due() == 1
+
+    now += wait
+    var steps = 0
+    while alarms.next < now {
+      expect alarms.take_due() == nobody
+      steps += 1
+    }
+
+    expect steps <= 2 + wait / 4096
+    expect alarms.next == now and alarms.take_due() == 2 and alarms.is_empty()
+  }
+}

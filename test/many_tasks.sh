@@ -25,3 +25,9 @@ tasks 200000 '1 + n * 7919 % 200000' | expect_busy "tasks of every length" 20000
   expect_busy "a task that keeps joining a long line" 20000200000
 echo "task a/b run 1m copies 100000 repeat 2 sleep 1s" |
   expect_busy "a flood that sleeps" 12000000000
+
+# Many tasks make the wheel of alarms long, and here it's nearly empty.
+{
+  tasks 1000 43200000
+  for start in 0s 30s; do echo "task a/b at $start run 1ms sleep 1m repeat 700000"; done
+} | expect_busy "two sleepers beside a long line" 43201400000
