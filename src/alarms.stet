@@ -14,10 +14,11 @@ data Alarm { at: Natural, owner: Owner }
 pub type Alarms {
   // No alarm is due before this tick. There may be none at it either.
   pub readonly next: Natural,
-  slots: List<Owner>,      // The first owner who's due at each tick.
-  followers: List<Owner>,  // For each owner, the next one who's due at the same tick.
-  filled: List<u64>,       // A bit for each slot.
-  last_in_wheel: Int,      // The wheel has no alarm after this tick.
+  slots: List<Owner>,       // The first owner who's due at each tick.
+  followers: List<Owner>,   // For each owner, the next one who's due at the same tick.
+  filled: List<u64>,        // A bit for each slot.
+  filled_words: List<u64>,  // A bit for each word of `filled` that isn't 0.
+  last_in_wheel: Int,       // The wheel has no alarm after this tick.
   distant: Heap<Alarm>,
   next_distant: Natural,
 }
@@ -35,6 +36,7 @@ pub fn Alarms.new(longest_wait: Natural, expected_owners: Size) -> Alarms {
     slots: List.filled(size, nobody),
     followers: [],
     filled: List.filled(size / slots_per_word, u64(0)),
+    filled_words: List.filled((size / slots_per_word).ceil_div(64), u64(0)),
     last_in_wheel: 0,
     distant: Heap(),
     next_distant: Int.max_value(),
@@ -62,6 +64,7 @@ pub inline fn Alarms.take_due(edit self) -> Owner {
   slot = now & (@slots.size - 1)
   first = replace(edit @slots[slot], nobody)
   @filled[slot >> 6] &= ~(u64(1) << (slot & 63))
+  @filled_words[slot >> 12] &= ~(u64(Int(@filled[slot >> 6] == 0)) << ((slot >> 6) & 63))
   @next = @next_distant
   if @last_in_wheel > now { @next = min(@next, now + @empty_slots_from(slot)) }
   first
@@ -69,13 +72,22 @@ pub inline fn Alarms.take_due(edit self) -> Owner {
 
 pub inline fn Alarms.follower(self, owner: Owner) -> Owner { @followers[Int(owner)] }
 
-// Counts the empty slots from this one on, up to a word's worth.
+// Counts the empty slots from this one on, up to a few thousand.
 inline fn Alarms.empty_slots_from(self, slot: Size) -> Int {
   claim result >= 0 and if @filled[slot >> 6] & (u64(1) << (slot & 63)) == 0 { result > 0 }
 
-  here = @filled[slot >> 6]
-  after = @filled[((slot >> 6) + 1) & (@filled.size - 1)]
-  ((here >> (slot & 63)) | ((after <<% 1) <<% (63 - (slot & 63)))).trailing_zeros()
+  next_word = ((slot >> 6) + 1) & (@filled.size - 1)
+  (here, after) = (@filled[slot >> 6], @filled[next_word])
+  near = (here >> (slot & 63)) | ((after <<% 1) <<% (63 - (slot & 63)))
+  if near != 0 { return near.trailing_zeros() }
+
+  max(slots_per_word * (1 + @empty_words_from(next_word)) - (slot & 63), slots_per_word)
+}
+
+// Counts the empty words from this one on, up to the end of the wheel or of 64 words.
+fn Alarms.empty_words_from(self, word: Size) -> Int {
+  in_sight = min(64 - (word & 63), @filled.size - word)
+  min((@filled_words[word >> 6] >> (word & 63)).trailing_zeros(), in_sight)
 }
 
 inline fn Alarms.put_in_wheel(edit self, owner: Owner, at: Natural) {
@@ -84,6 +96,7 @@ inline fn Alarms.put_in_wheel(edit self, owner: Owner, at: Natural) {
 
   @followers[Int(owner)] = replace(edit @slots[slot], owner)
   @filled[slot >> 6] |= u64(1) << (slot & 63)
+  @filled_words[slot >> 12] |= u64(1) << ((slot >> 6) & 63)
   @last_in_wheel = max(@last_in_wheel, at)
 }
 

@@ -1,7 +1,8 @@
 import random
 
 test "each alarm rings once, at its tick, whether it's near or far" (seed: u32) {
-  var rng = random.new(seed), alarms = Alarms.new(longest_wait: 200, expected_owners: 3)
+  scale = each(1, 64)
+  var rng = random.new(seed), alarms = Alarms.new(200 * scale, expected_owners: 3 * scale)
   var due_at = Map<Owner, Int>(), now = 0
   for _ in 0..200 {
     for _ in 0..rng.below(3) {
@@ -9,6 +10,7 @@ test "each alarm rings once, at its tick, whether it's near or far" (seed: u32) 
       if due_at.has(owner) { continue }
 
       wait = [0, 1, 63, 64, 255, 256, 257, rng.below(9), rng.below(900)][rng.below(9)]
+        * (1 + rng.below(scale))
       alarms.set(owner, now, wait)
       due_at[owner] = now + wait
     }
