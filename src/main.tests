@@ -599,3 +599,43 @@ test "a clerk's twelve tasks take their turns, and so sleep and wake, in order" 
 
     """)
 }
+
+test "a name is one account however its accents are written, and its row is as declared"
+    with scenarios {
+  input = """
+    tick 1m
+    department caf\u{e9} 1
+    clerk cafe\u{301}/ada 1
+    limit cafe\u{301} 10m per 1h
+    task caf\u{e9}/ada run 15m
+    """
+  expect_report(input, """
+    Times are in ticks of 1m. Remembered use halves every 1h.
+
+    Hour 1: 10 busy, 50 idle
+    account   agreed     got  entitled  received  difference  remembered  held
+    caf\u{e9}      100.0%  100.0%      10.0        10         0.0         5.3    50
+    cafe\u{301}/ada  100.0%  100.0%      10.0        10         0.0         5.3     -
+
+    Hour 2: 5 busy, 55 idle
+    account   agreed     got  entitled  received  difference  remembered  held
+    caf\u{e9}      100.0%  100.0%       5.0         5         0.0         5.2     0
+    cafe\u{301}/ada  100.0%  100.0%       5.0         5         0.0         5.2     -
+
+    Whole run: 15 busy, 105 idle
+    account   agreed     got  entitled  received  difference  remembered  held
+    caf\u{e9}      100.0%  100.0%      15.0        15         0.0         5.2    50
+    cafe\u{301}/ada  100.0%  100.0%      15.0        15         0.0         5.2     -
+
+    """)
+}
+
+test "a name that's declared in both forms is declared twice" with scenarios {
+  with_tool(() => {
+    expect run_command("", input: "department caf\u{e9} 1\ndepartment cafe\u{301} 1\n")
+      == CommandResult {
+        exit_code: 1,
+        stderr: "fairshare: line 2: 'cafe\u{301}' is declared twice\n",
+      }
+  })
+}

@@ -125,6 +125,30 @@ test "bad accounts are refused" {
   }
 }
 
+test "paths that are equal in NFC name one account, on every kind of line" {
+  forms: List<Text> = each(
+    ["caf\u{e9}", "cafe\u{301}"],
+    ["\u{1ec7}", "e\u{323}\u{302}", "e\u{302}\u{323}", "\u{ea}\u{323}"],
+    ["\u{d55c}", "\u{1112}\u{1161}\u{11ab}"],
+    ["K", "\u{212a}"],
+  )
+  (a, b, c) = (each(forms), each(forms), each(forms))
+  accounts = "department {a} 1\ndepartment {b}/{c} 1\nclerk {c}/{a}/{b} 1\n"
+  script =
+    parse("{accounts}limit {b} 1s per 1m\nlimit {a}/{b}/{c} 1s per 1m\ntask {b}/{b}/{a} run 1s")
+  expect script.tree.accounts[1..].map(account => (account.path, account.parent))
+    == [(a, 0), ("{b}/{c}", 1), ("{c}/{a}/{b}", 2)]
+  expect script.limits.map(limit => limit.account) == [1, 3] and script.tasks[0].clerk == 3
+  expect complaint("{accounts}department {b} 1") == "'{b}' is declared twice"
+  expect complaint("{accounts}clerk {a}/{b} 1") == "'{a}/{b}' is declared twice"
+}
+
+test "case, and other names that only look alike, make separate accounts" {
+  (a, b) =
+    each(("a", "A"), ("a", "\u{430}"), ("fi", "\u{fb01}"), ("a", "\u{ff41}"), ("e", "\u{e9}"))
+  expect complaint("department {a} 1\ndepartment {b} 1") == "accepted"
+}
+
 test "a clerk or a department can have any number of limits, even alike" {
   script = parse("{office}limit parks/ann 1s per 1s\nlimit parks 1m per 7d\nlimit parks 1m per 7d")
   weekly = Limit { account: 1, amount: 60, period: 604_800 }
