@@ -48,6 +48,10 @@ number of ticks. Shares run from 1 to 1,000,000,000, and count only against an a
 Those two limits keep the fixed-point numbers from overflowing. A line ends with LF, CR LF or CR,
 and `#` starts a comment.
 
+Paths that are equal in Unicode's NFC form name the same account, so `é` may be one character, or `e`
+with a combining accent. A row shows the path as its own declaration wrote it. Case matters, and
+other names that look alike, such as a Latin and a Cyrillic `a`, are separate accounts.
+
 **Choose a half-life that's long enough for the shares.** If a small account's use has faded before
 its next turn is due, it gets more than was agreed, and the script is still run. With `tick 1m` and
 the default half-life, shares of 1 to 999 get 0.5% and not 0.1%.

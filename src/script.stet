@@ -1,5 +1,6 @@
 // Reads a script: the settings, the accounts, their limits and their tasks. README.md has the
 // format.
+import unicode
 import ./allowance { Limit, Window }
 import ./decay { HalfLife, Natural }
 import ./tree { Account, Id, Kind, Shares, Tree, root }
@@ -33,13 +34,18 @@ pub data Script {
 pub data Invalid { line_number: Int, message: Text }
 type Mistake { message: Text }
 
+// Paths that are equal in Unicode's NFC form name the same account.
+type PathKey { nfc: Text }
+
+fn PathKey.new(path: Str) -> PathKey { PathKey { nfc: unicode.nfc(path) } }
+
 type Parser {
   tick_ms: Positive? = none,
   half_life: HalfLife? = none,
   hours: Positive? = none,
   unit: Positive? = none,
   tree: Tree,
-  ids: Map<Str, Id> = Map(),
+  ids: Map<PathKey, Id> = Map(),
   limits: List<Limit> = [],
   tasks: List<Task> = [],
 }
@@ -84,8 +90,6 @@ fn mistake(take message: Text) -> Mistake { Mistake { message } }
 fn Parser.tick_length(self) -> Positive { @tick_ms else 1000 }
 
 fn Parser.read_statement(edit self, words: [Str]) {
-  from words
-
   match words {
     [] => {}
     ["tick", duration] => @set_tick(duration)
@@ -147,14 +151,13 @@ fn Parser.set_unit(edit self, duration: Str) {
 }
 
 fn Parser.add_account(edit self, kind: Kind, path: Str, count: Str) {
-  from path
-
   if path.split('/').has("") { fail mistake("'{path}' has an empty name in it") }
   if path.chars.any(c => c.is_unsafe_to_print()) {
     fail mistake("a name can't hold a control character")
   }
 
-  if @ids.has(path) { fail mistake("'{path}' is declared twice") }
+  key = PathKey(path)
+  if @ids.has(key) { fail mistake("'{path}' is declared twice") }
 
   (department, name) = path.cut_last('/')
   if name is none and kind == :clerk {
@@ -163,12 +166,13 @@ fn Parser.add_account(edit self, kind: Kind, path: Str, count: Str) {
 
   parent = if name is none { root } else { @find(:department, department) }
   shares: Shares = parse_count(count, tree.max_shares)
-  @ids[path] = @tree.add(Account { path, kind, shares, parent })
+  @ids[key] = @tree.add(Account { path, kind, shares, parent })
 }
 
 fn Parser.add_limit(edit self, path: Str, amount: Str, period: Str, window: Window?) {
   limit = Limit {
-    account: @ids.get(path) else fail mistake("no department or clerk '{path}' is declared above"),
+    account: @ids.get(PathKey(path))
+      else fail mistake("no department or clerk '{path}' is declared above"),
     amount: @parse_positive_ticks(amount),
     period: @parse_positive_ticks(period),
     window,
@@ -213,7 +217,7 @@ fn Parser.add_task(edit self, clerk: Str, options: [Str]) {
 }
 
 fn Parser.find(self, kind: Kind, path: Str) -> Id {
-  id = @ids.get(path) else fail mistake("no {kind.name} '{path}' is declared above")
+  id = @ids.get(PathKey(path)) else fail mistake("no {kind.name} '{path}' is declared above")
   if @tree.accounts[id].kind != kind { fail mistake("'{path}' isn't a {kind.name}") }
   id
 }
