@@ -46,7 +46,7 @@ test "a missing file or a wrong option exits with 2" with scenarios {
 
 test "a reader that goes away ends the tool with 141" with scenarios {
   with_tool(() => {
-    process = start_command("flood")
+    process = start_command(each("flood", "--help"))
     process.close_output()
     expect process.wait_for_exit(1m) == 141
   })

@@ -44,4 +44,8 @@ expect_text out usage
 if [ -w /dev/full ]; then
   expect_exit 3 sh -c 'echo "hours 1" | "$PROGRAM" > /dev/full'
   expect_text err 'the report is incomplete: "standard output": the disk is full'
+  for option in --help -h; do
+    expect_exit 3 sh -c '"$PROGRAM" "$0" > /dev/full' $option
+    expect_text err 'the help is incomplete: "standard output": the disk is full'
+  done
 fi
