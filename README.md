@@ -8,8 +8,8 @@ received, hour by hour.
     tmp/fairshare examples/city.txt
 
 With no file it reads standard input. It exits with 1 for a mistake in the script, 2 for a wrong
-option or input that can't be read, and 3 if the report can't be written. If its reader goes away,
-as after `| head`, it exits quietly with 141.
+option or input that can't be read, and 3 if the report or the help can't be written. If its reader
+goes away, as after `| head`, it exits quietly with 141.
 
 ## Scripts
 This is examples/city.txt:

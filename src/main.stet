@@ -1,7 +1,7 @@
 // fairshare [SCRIPT]
 //
 // Exits with 1 for a mistake in the script, with 2 for a wrong option or input that can't be read,
-// and with 3 if the report can't be written.
+// and with 3 if the report or the help can't be written.
 import cli
 import io
 import system
@@ -28,8 +28,25 @@ fn write_piece(piece: [u8]) {
   if Stdout.flush() is :failed(reason) { fail io.Error { path: "standard output", reason } }
 }
 
+// Says that some output couldn't be written, and returns the exit code.
+fn report_lost(what: Literal, error: io.Error) -> u8 {
+  if error.reason is :closed { return 141 }  // As after `| head`, which isn't worth a message.
+  io.report(3, "fairshare: the {what} is incomplete: {error}")
+}
+
+fn print_help(lines: [LogLine]) -> u8 {
+  for line in lines {
+    write_piece("{line}\n") catch e { return report_lost("help", e) }
+  }
+
+  0
+}
+
 fn main() -> u8 {
-  options = cli.read<Options>("fairshare") catch e { return cli.report(e) }
+  options = cli.read<Options>("fairshare", prints_help: false) catch e {
+    return if e.reason is :help { print_help(e.help) } else { cli.report(e) }
+  }
+
   parsed = read_script(options.file?.path()) catch e {
     return match e {
       io.Error(error) => io.report(2, "fairshare: {error}")
@@ -41,10 +58,6 @@ fn main() -> u8 {
     }
   }
 
-  report.write(parsed, write_piece) catch e {
-    if e.reason is :closed { return 141 }  // As after `| head`, which isn't worth a message.
-    return io.report(3, "fairshare: the report is incomplete: {e}")
-  }
-
+  report.write(parsed, write_piece) catch e { return report_lost("report", e) }
   0
 }
