@@ -1,11 +1,7 @@
 # Notes
 
 ## Open questions
-1. With a `unit`, may a `received` figure be rounded away from the nearest unit, so that its table
-   adds up? The ticket has 100s show as 2 minutes, but three clerks with 100s each would then show
-   2, 2 and 2 in a department of 5. The report is the record of what was charged, so rule 1 is kept,
-   and they show 2, 2 and 1. The busy time is split among the top departments in the same way, since
-   by rule 6 all of it is charged to someone.
+None.
 
 ## Rules that must always hold
 1. A department's charged ticks equal the sum of its clerks' ticks. So do the `received` figures in

@@ -46,7 +46,8 @@ task water/dev at 1h run 10m sleep 20m repeat 3
 A duration is a whole number of `ms`, `s`, `m`, `h` or `d`, up to 10000d, and has to be a whole
 number of ticks. Shares run from 1 to 1,000,000,000, and count only against an account's siblings.
 Those two limits keep the fixed-point numbers from overflowing. A line ends with LF, CR LF or CR,
-and `#` starts a comment.
+and `#` starts a comment. A last line with no line ending is read as it stands, so **a script that's
+cut short may still run**, as when `10ms` is cut to `10m`.
 
 Paths that are equal in Unicode's NFC form name the same account, so `é` may be one character, or `e`
 with a combining accent. A row shows the path as its own declaration wrote it. Case matters, and
@@ -108,7 +109,10 @@ water/dev     25.0%  29.0%      10.0        18        +7.4         5.4
   departments, and each department's among its members: they get their whole units, and any that are
   left go to the largest remainders, with ties to those declared first. So three clerks with 100s
   each show 2, 2 and 1 in a department of 5, and above, water's 17.4 shows as 18 to make up the 60.
-  No figure is as much as a unit from the true time.
+  So a received figure, even a top department's, may be rounded away from the nearest unit, but none
+  is as much as a unit from the true time.
+- The same account may be rounded up hour after hour. **Bill from the whole run's table,** or choose
+  a unit that's small beside what a clerk uses in an hour.
 - The difference comes from the true times, so it needn't be received minus entitled as they're
   shown. Each table does too, so the hours needn't add up to the whole run.
 
