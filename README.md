@@ -49,8 +49,8 @@ Those two limits keep the fixed-point numbers from overflowing. A line ends with
 and `#` starts a comment. A last line with no line ending is read as it stands, so **a script that's
 cut short may still run**, as when `10ms` is cut to `10m`.
 
-Paths that are equal in Unicode's NFC form name the same account, so `é` may be one character, or `e`
-with a combining accent. A row shows the path as its own declaration wrote it. Case matters, and
+Paths that are equal in Unicode's NFC form name the same account, so `é` may be one character, or
+`e` with a combining accent. A row shows the path as its own declaration wrote it. Case matters, and
 other names that look alike, such as a Latin and a Cyrillic `a`, are separate accounts.
 
 **Choose a half-life that's long enough for the shares.** If a small account's use has faded before
@@ -200,8 +200,9 @@ as the rows. A full row is about twelve times slower than usual if its shares ar
 apart, since its keys are then too close to call. Each copy of a task takes about 75 bytes while it
 sleeps.
 
-A clerk's tasks cost time by their bursts, and not by their ticks, however many tasks there are
-(src/lines.stet). At `tick 1ms`, a thousand tasks of 6h take about 0.2 s, and so do a million of 1ms.
+The turns among a clerk's own tasks cost time by the burst and not by the tick, however many tasks
+there are (src/lines.stet). At `tick 1ms`, a thousand tasks of 6h take about 0.2 s, and so do a
+million of 1ms.
 
 With `20s per 1m from 9h until 17h` on all 240 of its departments and teams, the week takes about
 2 s, or 8 s on the heaps. With limits so short that nearly every tick starts a hold, it takes about
