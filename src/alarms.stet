@@ -1,6 +1,6 @@
 // When each sleeping job wakes. Alarms for the near future are kept in a wheel, which has a slot
 // for each tick and is used round and round. The rest are in a heap.
-import ./decay { Natural }
+import ./numbers { Natural }
 
 // Whom an alarm is for. Nobody has two at once.
 pub type Owner = u32

@@ -1,9 +1,8 @@
 // One limit, and what's left of it as its account runs.
 part proofs/allowance
 
-import ./decay { Natural }
+import ./numbers { Natural, Positive }
 import ./tree { Id }
-import ./workload { Positive }
 
 // The part of each day that begins `opens` ticks after midnight. It may run past the next one.
 pub data Window { opens: Natural, length: Positive, day: Positive }

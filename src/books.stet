@@ -1,10 +1,11 @@
 // What each account has been charged and was entitled to, worked out from the processor's log and
 // meters. Nothing here affects who runs.
-import ./decay { HalfLife, Natural }
+import ./decay { HalfLife }
 import ./entitlement { Entitlements }
 import ./held_time { HeldTime }
 import ./ledger { Ledger }
 import ./log { Log }
+import ./numbers { Natural }
 import ./processor { Meter }
 import ./tree { Id, Tree, root }
 

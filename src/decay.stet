@@ -6,6 +6,7 @@
 //
 // Such weights would soon overflow. So time is cut into epochs of one half-life, and an amount is
 // stored with the epoch whose units it's in. A shift converts it when it's next charged.
+import ./numbers { Natural }
 
 pub const binary_places = 20
 
@@ -20,7 +21,6 @@ const steps_per_epoch = 1024
 const step_weights: List<Weight> = List.filled_by(steps_per_epoch, step => weight_of_step(step))
 
 pub type HalfLife = Int where 1 <= it <= max_half_life
-pub type Natural = Int where it >= 0
 type Weight = Int where one_tick <= it < 2 * one_tick
 
 // What one particular tick adds to the use of those who are charged for it.

@@ -3,7 +3,7 @@
 //
 // A department only keeps a running total of what one share in it has earned. Its members catch up
 // with that when someone below them starts or stops, or when they're read, so a tick costs nothing.
-import ./decay { Natural }
+import ./numbers { Natural }
 import ./tree { Id, Tree, root }
 
 // Entitlements are in fixed point, with this many bits after the point.

@@ -1,7 +1,8 @@
 // The rules that both schedulers are proved to keep. There's no code here, only terms for claims.
 part proofs/fairness
 
-import ./decay { Charge, Natural }
+import ./decay { Charge }
+import ./numbers { Natural }
 import ./tree { Tree, root }
 
 // What a scheduler knows of each account, at its id. A use is as `Use.exact` gives it. The root

@@ -1,5 +1,5 @@
 // How long each account has been held while it, or a clerk below it, had a task ready.
-import ./decay { Natural }
+import ./numbers { Natural }
 import ./tree { Id, Tree, root }
 
 data Timer {

@@ -1,4 +1,5 @@
-import ./decay { Charge, Natural }
+import ./decay { Charge }
+import ./numbers { Natural }
 import ./scheduler { Scheduler }
 import ./tree { Account, Id, Shares, Tree, root }
 

@@ -1,5 +1,5 @@
 // The ticks that each account has been charged. Unlike remembered use, these never fade.
-import ./decay { Natural }
+import ./numbers { Natural }
 import ./tree { Account, Id, Tree, root }
 
 pub type Ledger { pub readonly tree: Tree, pub readonly ticks: List<Int> }

@@ -4,12 +4,11 @@
 // each tick where it may start or stop holding its account, until it's renewed.
 part proofs/limiter
 
-import ./allowance { Allowance, Limit }
 import ./alarms { Alarms, Owner, nobody }
-import ./decay { Natural }
+import ./allowance { Allowance, Limit }
 import ./fairness { pays_for }
+import ./numbers { Natural, Positive }
 import ./tree { Id, Tree }
-import ./workload { Positive }
 
 // One of an account's limits. `next` is another, or else the nearest in the departments above.
 data Link { allowance: Allowance, next: Size?, is_holding: Bool = false }

@@ -7,7 +7,7 @@
 // A plan can only go round and round a short line. So in a long one, the jobs that it passes are
 // tied into a bundle, which takes its turns as one job and may be bundled again. The line is soon
 // short, and a bundle is only untied when a plan ends in it or a task joins in the middle of it.
-import ./decay { Natural }
+import ./numbers { Natural }
 import ./tree { Id }
 import ./workload { Task }
 

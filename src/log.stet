@@ -1,6 +1,6 @@
 // When each clerk got work or ran out of it, and each account was held or released, in one stretch
 // of time. It's passed from one core to another, so a change is packed into four bytes.
-import ./decay { Natural }
+import ./numbers { Natural }
 import ./tree { Id, root }
 
 type IdBits = Int where 0 <= it < 32

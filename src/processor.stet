@@ -1,10 +1,11 @@
 // The simulated processor, which runs a workload under the scheduler. It keeps no books, but logs
 // what they need.
 import ./allowance { Limit }
-import ./decay { Charge, HalfLife, Natural, Use }
+import ./decay { Charge, HalfLife, Use }
 import ./fairness { Standings }
 import ./limiter { Limiter, counts_nothing, counts_turn }
 import ./log { Log }
+import ./numbers { Natural }
 import ./progress { Snapshot, does_no_harm, is_in_step }
 import ./row_scheduler { RowScheduler }
 import ./scheduler { Scheduler }

@@ -1,8 +1,9 @@
 // What the processor is proved to do as time passes. There's no code here, only terms for claims.
 part proofs/progress
 
-import ./decay { Charge, Natural }
+import ./decay { Charge }
 import ./fairness { Standings, is_leaf }
+import ./numbers { Natural }
 import ./tree { Id }
 
 // The processor at one tick. `counts` has the ticks that each account has run so far, and

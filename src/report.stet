@@ -3,12 +3,12 @@ import ./allowance { Limit }
 import ./books { Books, Reading }
 import ./ledger
 import ./log { Log }
+import ./numbers { Positive }
 import ./processor { Meter, Processor }
 import ./script { Script }
 import ./tables { Tables }
 import ./tree { Tree, root }
 import ./units
-import ./workload { Positive }
 
 // The two cores swap half of the stretches at a time, and each swap may have to wake one of them.
 // On a busy machine that's slow, so a megabyte is spent on making it rare.

@@ -8,8 +8,9 @@
 // ask. An idle account is left alone until it wakes.
 part row_turns, row_upkeep, proofs/layout, proofs/state, proofs/order
 
-import ./decay { Charge, HalfLife, Natural, Use }
+import ./decay { Charge, HalfLife, Use }
 import ./fairness { Standings, is_leaf }
+import ./numbers { Natural }
 import ./rows { Block, Key, block_size, no_key }
 import ./tree { Id, Tree, root }
 

@@ -1,5 +1,6 @@
 // One department's members, and the order in which the runnable ones get the processor.
-import ./decay { Charge, Natural, Use }
+import ./decay { Charge, Use }
+import ./numbers { Natural }
 import ./tree { Id, Shares }
 
 // A member's position among its siblings.

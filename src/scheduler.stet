@@ -1,7 +1,8 @@
 // Chooses the clerk who gets each tick, and charges them for it. It knows only whether a clerk has
 // something to run, and nothing of tasks, so there's nothing to gain by starting or ending one.
-import ./decay { Charge, HalfLife, Natural, Use }
+import ./decay { Charge, HalfLife, Use }
 import ./fairness { Standings, is_leaf, pays_for }
+import ./numbers { Natural }
 import ./run_queue { Member, RunQueue, Seat }
 import ./tree { Id, Tree, root }
 

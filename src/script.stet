@@ -2,9 +2,10 @@
 // format.
 import unicode
 import ./allowance { Limit, Window }
-import ./decay { HalfLife, Natural }
+import ./decay { HalfLife }
+import ./numbers { Natural, Positive }
 import ./tree { Account, Id, Kind, Shares, Tree, root }
-import ./workload { Positive, Task }
+import ./workload { Task }
 
 const hour_ms = 3_600_000
 

@@ -1,12 +1,12 @@
 // Rounds true times to the report's unit, which is a whole number of ticks. Nothing here affects
 // who runs.
 import ./books { Reading }
-import ./decay { Natural }
+import ./decay
 import ./entitlement
 import ./ledger
+import ./numbers { Natural, Positive }
 import ./tables { Figures }
 import ./tree { Account, Id, Tree, root }
-import ./workload { Positive }
 
 // True if a figure is less than one unit from the true time.
 pub spec fn is_close(shown: Int, ticks: Int, unit: Int) -> Bool {

@@ -1,11 +1,9 @@
 // The scripted tasks as they run: which are asleep, and how long each clerk can run before one of
 // their bursts may end.
 import ./alarms { Alarms, Owner, nobody }
-import ./decay { Natural }
 import ./lines { JobId, Lines }
+import ./numbers { Natural, Positive }
 import ./tree { Id }
-
-pub type Positive = Int where it >= 1
 
 // Each copy of a task needs `run` ticks of the processor, `repeat` times over, and sleeps between
 // one burst and the next.
