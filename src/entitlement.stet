@@ -14,7 +14,8 @@ type Holder {
   earned: i128 = 0,
   parent_per_share: i128 = 0,  // The parent's `per_share`, when this holder last caught up.
   per_share: i128 = 0,
-  runnable_shares: u64 = 0,  // The shares of its runnable members. A runnable clerk has 1.
+  // The shares of its runnable members. A clerk with a task ready has 1, even while they're held.
+  working_shares: u64 = 0,
   parent: u32,
   shares: u32,  // It has none while it's held, so it earns nothing, and nor do those below it.
 }
@@ -32,20 +33,20 @@ pub fn Entitlements.new(tree: Tree) -> Entitlements {
   }
 }
 
-// Records that an idle clerk is runnable from this tick on, or that a runnable one is idle.
+// Records that an idle clerk has a task ready from this tick on, or that a ready one is idle.
 pub inline fn Entitlements.switch(edit self, clerk: Id, tick: Natural) {
   (depth, per_share) = @catch_up_above(clerk, tick)
   edit holder = @holders[clerk]
   _ = holder.collect(per_share)
 
-  is_starting = holder.runnable_shares == 0
-  holder.runnable_shares = u64(Int(is_starting))
+  is_starting = holder.working_shares == 0
+  holder.working_shares = u64(Int(is_starting))
   @pass_up(depth, (2 * Int(is_starting) - 1) * Int(holder.shares))
 }
 
 // Gives an account this many shares from this tick on: none if it's held, or else its own.
 pub fn Entitlements.set_shares(edit self, id: Id, shares: Natural, tick: Natural) {
-  if @holders[id].is_runnable() {
+  if @holders[id].has_work() {
     (depth, per_share) = @catch_up_above(id, tick)
     _ = @holders[id].share_out(per_share)
     @pass_up(depth, shares - Int(@holders[id].shares))
@@ -69,12 +70,12 @@ inline fn Entitlements.catch_up_above(edit self, account: Id, tick: Natural) -> 
   (depth, per_share)
 }
 
-// Adds to the runnable shares of the first department in `path`. How far up that goes is hard to
+// Adds to the working shares of the first department in `path`. How far up that goes is hard to
 // predict, so it's taken all the way, even as nothing.
 inline fn Entitlements.pass_up(edit self, depth: Size, shares: Int) {
   var change = shares
-  for id in @path[..depth] { change = @holders[Int(id)].add_runnable(change) }
-  _ = @holders[root].add_runnable(change)
+  for id in @path[..depth] { change = @holders[Int(id)].add_working_shares(change) }
+  _ = @holders[root].add_working_shares(change)
 }
 
 // Brings every holder up to date.
@@ -88,19 +89,19 @@ pub fn Entitlements.catch_up(edit self, tick: Natural) {
 // Returns an account's entitlement up to the tick at which it last caught up.
 pub fn Entitlements.earned(self, id: Id) -> i128 { @holders[id].earned }
 
-// Returns the change that this makes to the parent's runnable shares.
-inline fn Holder.add_runnable(edit self, shares: Int) -> Int {
-  was_runnable = @is_runnable()
-  @runnable_shares = u64(Int(@runnable_shares) + shares)
-  (Int(@is_runnable()) - Int(was_runnable)) * Int(@shares)
+// Returns the change that this makes to the parent's working shares.
+inline fn Holder.add_working_shares(edit self, shares: Int) -> Int {
+  had_work = @has_work()
+  @working_shares = u64(Int(@working_shares) + shares)
+  (Int(@has_work()) - Int(had_work)) * Int(@shares)
 }
 
-inline fn Holder.is_runnable(self) -> Bool { @runnable_shares > 0 }
+// True if it's runnable, or would be if it weren't held.
+inline fn Holder.has_work(self) -> Bool { @working_shares > 0 }
 
 // Collects what this holder's shares have earned since it last caught up, and returns that.
 inline fn Holder.collect(edit self, parent_per_share: i128) -> Wide {
-  gain =
-    Wide.of(parent_per_share - @parent_per_share).times(u64(@shares) * u64(Int(@is_runnable())))
+  gain = Wide.of(parent_per_share - @parent_per_share).times(u64(@shares) * u64(Int(@has_work())))
   @earned += gain.value()
   @parent_per_share = parent_per_share
   gain
@@ -109,7 +110,7 @@ inline fn Holder.collect(edit self, parent_per_share: i128) -> Wide {
 // Collects this holder's gain, and returns its own members' total per share.
 inline fn Holder.share_out(edit self, parent_per_share: i128) -> i128 {
   gain = @collect(parent_per_share)
-  @per_share += gain.over(max(@runnable_shares, 1)).value()
+  @per_share += gain.over(max(@working_shares, 1)).value()
   @per_share
 }
 

@@ -95,10 +95,10 @@ pub inline fn add(edit row: [Block], key: Key) {
       at(row, place) == min(at(old row, place), max(at(old row, place - 1), key))
     }
 
-    held = block
-    lower = moved_up(previous, held)
-    for k in 0..block_size { block[k] = min(held[k], max(lower[k], key)) }
-    previous = held
+    current = block
+    lower = moved_up(previous, current)
+    for k in 0..block_size { block[k] = min(current[k], max(lower[k], key)) }
+    previous = current
   }
 }
 
@@ -106,20 +106,20 @@ pub inline fn add(edit row: [Block], key: Key) {
 pub inline fn remove(edit row: [Block], key: Key) {
   claim is_removed(old row, row, key)
 
-  var held = row[0]
+  var current = row[0]
   for index in 1..row.size {
-    invariant held == (old row)[index - 1]
+    invariant current == (old row)[index - 1]
     invariant every place in 0..(index - 1) * block_size {
       at(row, place)
         == if at(old row, place) < key { at(old row, place) } else { at(old row, place + 1) }
     }
 
     following = row[index]
-    row[index - 1] = without(held, following, key)
-    held = following
+    row[index - 1] = without(current, following, key)
+    current = following
   }
 
-  row[row.size - 1] = without(held, empty_block, key)
+  row[row.size - 1] = without(current, empty_block, key)
 }
 
 // Puts a key that's in the row ahead of the others, which stay in order.
@@ -135,14 +135,14 @@ pub inline fn move_to_front(edit row: [Block], key: Key) {
 pub inline fn replace_first(edit row: [Block], key: Key) {
   claim is_first_replaced(old row, row, key)
 
-  var held = copy row[0]
+  var current = copy row[0]
   for k in 0..block_size {
-    held[k] = if k == 0 { 0 } else { held[k] }
+    current[k] = if k == 0 { 0 } else { current[k] }
   }
 
   for index in 1..row.size {
     invariant every k in 0..block_size {
-      held[k] == if index == 1 and k == 0 { 0 } else { (old row)[index - 1][k] }
+      current[k] == if index == 1 and k == 0 { 0 } else { (old row)[index - 1][k] }
     }
 
     invariant every place in 0..(index - 1) * block_size {
@@ -151,49 +151,49 @@ pub inline fn replace_first(edit row: [Block], key: Key) {
     }
 
     following = row[index]
-    row[index - 1] = merged(held, following, key)
-    held = following
+    row[index - 1] = merged(current, following, key)
+    current = following
   }
 
-  row[row.size - 1] = merged(held, empty_block, key)
+  row[row.size - 1] = merged(current, empty_block, key)
 }
 
-inline fn without(held: Block, following: Block, key: Key) -> Block {
+inline fn without(current: Block, following: Block, key: Key) -> Block {
   claim every k in 0..block_size {
-    result[k] == if held[k] < key { held[k] } else { at([held, following], k + 1) }
+    result[k] == if current[k] < key { current[k] } else { at([current, following], k + 1) }
   }
 
-  var block = moved_down(held, following)
+  var block = moved_down(current, following)
   for k in 0..block_size {
-    block[k] = if held[k] < key { held[k] } else { block[k] }
+    block[k] = if current[k] < key { current[k] } else { block[k] }
   }
 
   block
 }
 
-inline fn merged(held: Block, following: Block, key: Key) -> Block {
+inline fn merged(current: Block, following: Block, key: Key) -> Block {
   claim every k in 0..block_size {
-    result[k] == max(held[k], min(at([held, following], k + 1), key))
+    result[k] == max(current[k], min(at([current, following], k + 1), key))
   }
 
-  var block = moved_down(held, following)
-  for k in 0..block_size { block[k] = max(held[k], min(block[k], key)) }
+  var block = moved_down(current, following)
+  for k in 0..block_size { block[k] = max(current[k], min(block[k], key)) }
   block
 }
 
-inline fn moved_down(held: Block, following: Block) -> Block {
+inline fn moved_down(current: Block, following: Block) -> Block {
   var block = empty_block
   for k in 0..block_size {
-    block[k] = if k < block_size - 1 { held[k + 1] } else { following[0] }
+    block[k] = if k < block_size - 1 { current[k + 1] } else { following[0] }
   }
 
   block
 }
 
-inline fn moved_up(previous: Block, held: Block) -> Block {
+inline fn moved_up(previous: Block, current: Block) -> Block {
   var block = empty_block
   for k in 0..block_size {
-    block[k] = if k > 0 { held[k - 1] } else { previous[block_size - 1] }
+    block[k] = if k > 0 { current[k - 1] } else { previous[block_size - 1] }
   }
 
   block

@@ -2,8 +2,8 @@ const half_life = 1000
 
 fn queue_of(shares: [Shares]) -> RunQueue {
   var queue = RunQueue.new()
-  for account, held in shares {
-    seat = queue.add(account, held)
+  for account, count in shares {
+    seat = queue.add(account, count)
     queue.wake(seat)
   }
 

@@ -14,12 +14,13 @@ const max_days = 10_000
 
 const digits = ascii_set("0123456789")
 
-table Unit | length_ms: Int {
-  ms       | 1
-  s        | 1000
-  m        | 60_000
-  h        | hour_ms
-  d        | 24 * hour_ms
+// What a duration ends with.
+table Suffix | length_ms: Int {
+  ms         | 1
+  s          | 1000
+  m          | 60_000
+  h          | hour_ms
+  d          | 24 * hour_ms
 }
 
 pub data Script {
@@ -53,11 +54,11 @@ type Parser {
 
 pub fn Script.ticks_per_hour(self) -> Int { hour_ms / @tick_ms }
 
-// Writes a number of ticks as a script would, in the largest unit that fits exactly.
+// Writes a number of ticks as a script would, with the largest suffix that fits exactly.
 pub fn Script.duration_text(self, ticks: Positive) -> Text {
   length = ticks * @tick_ms
-  unit = Unit.all.last_where(unit => length % unit.length_ms == 0) else panic("ms always fits")
-  "{length / unit.length_ms}{unit.name}"
+  suffix = Suffix.all.last_where(one => length % one.length_ms == 0) else panic("ms always fits")
+  "{length / suffix.length_ms}{suffix.name}"
 }
 
 pub fn parse(text: Str) -> Script {
@@ -188,7 +189,7 @@ fn Parser.add_limit(edit self, path: Str, amount: Str, period: Str, window: Wind
 
 fn Parser.parse_window(self, start: Str, end: Str) -> Window {
   (opens, closes) = (@parse_ticks(start), @parse_ticks(end))
-  day = Unit.d.length_ms / @tick_length()
+  day = Suffix.d.length_ms / @tick_length()
   if opens >= day { fail mistake("from has to be under 24h") }
   if closes > day { fail mistake("until can't be over 24h") }
   if opens == closes { fail mistake("from and until have to differ") }
@@ -235,11 +236,11 @@ fn Parser.parse_ticks(self, word: Str) -> Natural {
 
 fn parse_ms(word: Str) -> Natural {
   end = word.bytes.skip(0, digits)
-  if end > 0 and Unit.from_name(word[end..]) is some(unit) {
-    limit = max_days * Unit.d.length_ms / unit.length_ms
+  if end > 0 and Suffix.from_name(word[end..]) is some(suffix) {
+    limit = max_days * Suffix.d.length_ms / suffix.length_ms
     count = word[..end].parse_digits_max(10, limit)
       else fail mistake("'{word}' is longer than {max_days}d")
-    return count * unit.length_ms
+    return count * suffix.length_ms
   }
 
   fail mistake("'{word}' isn't a duration, such as 10ms, 30s, 5m, 2h or 1d")
