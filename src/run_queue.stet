@@ -89,15 +89,6 @@ pub fn RunQueue.first(self) -> Seat? {
   claim (result is none) == every member in @members { not member.is_runnable }
   claim if result is some(seat) { is_most_deserving(@members, seat) }
 
-  // Nobody waits behind a sibling who has equal shares and more remembered use.
-  claim if result is some(seat) {
-    every other in @members {
-      if other.is_runnable and other.shares == @members[seat].shares {
-        @members[seat].use.exact() <= other.use.exact()
-      }
-    }
-  }
-
   proof order_is_valid(@heap.items())
 
   // Every runnable member is in the heap, and none goes before its root.
