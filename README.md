@@ -177,7 +177,7 @@ of the half-life in which it was last charged, and one shift brings it up to dat
 Two schedulers make exactly those choices. Most scripts get the fast one, in which each department
 keeps its runnable members in a short sorted row (src/row_scheduler.stet). At each half-life it
 brings the runnable accounts up to date, and still leaves the idle ones alone. The other keeps them
-in heaps (src/scheduler.stet). It's used if a department has over 128 members with tasks, or if the
+in heaps (src/heap_scheduler.stet). It's used if a department has over 128 members with tasks, or if the
 half-life is over 2^35 ticks or has fewer ticks than there are accounts with tasks.
 
 Either one holds a department by taking it out of its parent's order, without touching those below

@@ -6,9 +6,9 @@ import big { Nat }
 import unicode { Align }
 import ./allowance { Limit }
 import ./decay
+import ./heap_scheduler { HeapScheduler }
 import ./helpers
 import ./model
-import ./scheduler { Scheduler }
 import ./script { Script }
 import ./tables { Figures }
 import ./tree { Id, Tree, root }
@@ -36,7 +36,7 @@ pub data Plain {
   limits: List<Limit>,
   spent: List<Int>,  // The ticks that count against each limit, in this span.
   now: Int = 0,
-  scheduler: Scheduler,
+  scheduler: HeapScheduler,
   sleepers: Heap<Sleeper>,
   ready: List<Deque<Job>>,
   books: List<Books>,
@@ -59,7 +59,7 @@ pub fn Plain.new(tree: Tree, tasks: [Task], half_life: Int, limits: [Limit] = []
     half_life,
     limits,
     spent: List.filled(limits.size, 0),
-    scheduler: Scheduler.new(tree, half_life),
+    scheduler: HeapScheduler.new(tree, half_life),
     sleepers,
     ready: List.filled(tree.accounts.size, Deque<Job>()),
     books: List.filled(tree.accounts.size, Books {}),

@@ -3,12 +3,12 @@
 import ./allowance { Limit }
 import ./decay { Charge, HalfLife, Use }
 import ./fairness { Standings }
+import ./heap_scheduler { HeapScheduler }
 import ./limiter { Limiter, counts_nothing, counts_turn }
 import ./log { Log }
 import ./numbers { Natural }
 import ./progress { Snapshot, does_no_harm, is_in_step }
 import ./row_scheduler { RowScheduler }
-import ./scheduler { Scheduler }
 import ./tree { Id, Tree, root }
 import ./workload { Task, Workload }
 
@@ -25,7 +25,7 @@ pub type Processor {
   claim follows(@scheduler.standings(), @limiter, @now)
 
 // Both make the same choices. Rows are much faster, and heaps can take any tree and half-life.
-type AnyScheduler = rows(RowScheduler) | heaps(Scheduler)
+type AnyScheduler = rows(RowScheduler) | heaps(HeapScheduler)
 
 spec fn AnyScheduler.standings(self) -> Standings {
   match self {
@@ -94,7 +94,7 @@ pub fn Processor.new(
     account_count: tree.accounts.size,
     scheduler: match RowScheduler.new(tree, half_life) {
       some(rows) => :rows(rows)
-      none => :heaps(Scheduler.new(tree, half_life))
+      none => :heaps(HeapScheduler.new(tree, half_life))
     },
     workload: Workload.new(tasks, tree.accounts.size),
     limiter: Limiter.new(tree, limits),
@@ -343,7 +343,7 @@ simd fn run_limited(
 }
 
 fn run_heaps(
-  edit scheduler: Scheduler,
+  edit scheduler: HeapScheduler,
   edit workload: Workload,
   edit limiter: Limiter,
   end: Natural,
@@ -407,7 +407,7 @@ fn run_heaps(
 }
 
 fn hold_heaps(
-  edit scheduler: Scheduler,
+  edit scheduler: HeapScheduler,
   workload: Workload,
   edit limiter: Limiter,
   edit affected: List<Id>,
@@ -439,7 +439,7 @@ fn hold_heaps(
 }
 
 inline fn wake_heaps(
-  edit scheduler: Scheduler,
+  edit scheduler: HeapScheduler,
   edit workload: Workload,
   limiter: ProofOnly<Limiter>,
   edit woken: List<Id>,
@@ -464,7 +464,7 @@ inline fn wake_heaps(
 
 // Runs one turn, or idles until something happens, and returns the tick that's next.
 inline fn step_heaps(
-  edit scheduler: Scheduler,
+  edit scheduler: HeapScheduler,
   edit workload: Workload,
   edit limiter: Limiter,
   now: Natural,

@@ -228,7 +228,7 @@ test "the heaps take a turn of any length in a step or two" (seed: u32) {
   })
 
   half_life = 1024 * (1 + rng.below(200))
-  var heaps = Scheduler.new(city, half_life), workload = Workload.new(tasks, city.accounts.size)
+  var heaps = HeapScheduler.new(city, half_life), workload = Workload.new(tasks, city.accounts.size)
   var log = Log.new(room: 99, city.accounts.size), woken = List<Id>()
   var limiter = Limiter.new(city, [])
   var now = 0, turn: (Id, Int, Int)? = none, steps = 0

@@ -1,4 +1,4 @@
-// Makes the same choices as src/scheduler.stet, many times faster, for the trees that suit it.
+// Makes the same choices as src/heap_scheduler.stet, many times faster, for the trees that suit it.
 //
 // Each department keeps its runnable members in a sorted row. A member's key is an estimate of its
 // use per share, scaled to fit 32 bits, with its seat in place of the lowest bits. Keys that are

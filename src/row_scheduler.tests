@@ -1,6 +1,6 @@
 import random
+import ./heap_scheduler { HeapScheduler }
 import ./helpers { add_clerk, add_department }
-import ./scheduler { Scheduler }
 
 // Makes a pruned tree and lists its clerks. Some departments need more than one block.
 fn random_city(edit rng: random.Rng) -> (Tree, List<Id>) {
@@ -42,7 +42,7 @@ fn compare_with_heaps(
   has_holds: Bool = false,
 ) {
   half_life = max([1, 100, 5000, longest_half_life][rng.below(4)], city.accounts.size)
-  var fast = rows_for(city, half_life), plain = Scheduler.new(city, half_life)
+  var fast = rows_for(city, half_life), plain = HeapScheduler.new(city, half_life)
   var countdowns = List<Natural>.filled(city.accounts.size, 0), tick = 0
   longest_burst = 1 + rng.below(30)
   for clerk in awake {

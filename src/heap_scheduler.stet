@@ -1,12 +1,14 @@
 // Chooses the clerk who gets each tick, and charges them for it. It knows only whether a clerk has
 // something to run, and nothing of tasks, so there's nothing to gain by starting or ending one.
+//
+// Each department keeps its runnable members in a heap, which suits any tree and half-life.
 import ./decay { Charge, HalfLife, Use }
 import ./fairness { Standings, is_leaf, pays_for }
 import ./numbers { Natural }
 import ./run_queue { Member, RunQueue, Seat }
 import ./tree { Id, Tree, root }
 
-pub type Scheduler {
+pub type HeapScheduler {
   parents: List<Id>,
   pub readonly half_life: HalfLife,
   queues: List<RunQueue>,  // Each account's members. A clerk has none.
@@ -64,7 +66,7 @@ spec fn is_settled(city: Tree, queues: [RunQueue], seats: [Seat], held: [Bool], 
       == any member in queues[id].members { member.is_runnable }
 }
 
-pub spec fn Scheduler.standings(self) -> Standings {
+pub spec fn HeapScheduler.standings(self) -> Standings {
   claim result.is_consistent()
 
   ids = range_list(0, @seats.size)
@@ -80,7 +82,7 @@ pub spec fn Scheduler.standings(self) -> Standings {
   }
 }
 
-pub fn Scheduler.new(tree: Tree, half_life: HalfLife) -> Scheduler {
+pub fn HeapScheduler.new(tree: Tree, half_life: HalfLife) -> HeapScheduler {
   claim result.standings().tree == tree and result.standings().is_fresh()
   claim result.half_life == half_life
 
@@ -98,11 +100,11 @@ pub fn Scheduler.new(tree: Tree, half_life: HalfLife) -> Scheduler {
 
   parents = tree.accounts.map(account => account.parent)
   held = List.filled(tree.accounts.size, false)
-  Scheduler { parents, half_life, queues, seats, held, tree: proof_only(tree) }
+  HeapScheduler { parents, half_life, queues, seats, held, tree: proof_only(tree) }
 }
 
 // Makes a clerk runnable, along with the departments above them, up to the first who's held.
-pub fn Scheduler.wake(edit self, clerk: Id) {
+pub fn HeapScheduler.wake(edit self, clerk: Id) {
   require clerk != root and @queues[clerk].members.is_empty()
   claim is_leaf(@tree, clerk)
   claim fairness.switches(old @standings(), @standings(), clerk, not @held[clerk])
@@ -132,7 +134,7 @@ pub fn Scheduler.wake(edit self, clerk: Id) {
 }
 
 // Holds or releases an account. Nobody below it is touched, however many there are.
-pub fn Scheduler.set_held(edit self, account: Id, is_held: Bool, has_task: Bool) {
+pub fn HeapScheduler.set_held(edit self, account: Id, is_held: Bool, has_task: Bool) {
   require account != root
   proved require is_leaf(@tree, account) or not has_task
   claim fairness.sets_hold(old @standings(), @standings(), account, is_held, has_task)
@@ -171,7 +173,7 @@ pub fn Scheduler.set_held(edit self, account: Id, is_held: Bool, has_task: Bool)
   }
 }
 
-pub fn Scheduler.has_runnable(self) -> Bool {
+pub fn HeapScheduler.has_runnable(self) -> Bool {
   claim result == @standings().has_runnable_clerk()
 
   proof fairness.work_shows_at_the_top(@standings())
@@ -179,7 +181,7 @@ pub fn Scheduler.has_runnable(self) -> Bool {
 }
 
 // Returns the clerk who gets the next tick.
-pub fn Scheduler.next_clerk(self) -> Id {
+pub fn HeapScheduler.next_clerk(self) -> Id {
   require @has_runnable()
   claim @standings().is_next(result)
 
@@ -197,7 +199,7 @@ pub fn Scheduler.next_clerk(self) -> Id {
 }
 
 // Returns a number of ticks, up to `most`, that the next clerk is sure to get in a row.
-pub fn Scheduler.longest_turn(self, clerk: Id, charge: Charge, most: Natural) -> Natural {
+pub fn HeapScheduler.longest_turn(self, clerk: Id, charge: Charge, most: Natural) -> Natural {
   require most > 0
   proved require @standings().is_next(clerk)
   claim 0 < result <= most and @standings().path_leads_for(clerk, result, charge)
@@ -224,7 +226,7 @@ pub fn Scheduler.longest_turn(self, clerk: Id, charge: Charge, most: Natural) ->
 }
 
 // Charges the next clerk for some ticks, along with the departments above them.
-pub fn Scheduler.charge(edit self, clerk: Id, charge: Charge, ticks: Natural, has_more: Bool) {
+pub fn HeapScheduler.charge(edit self, clerk: Id, charge: Charge, ticks: Natural, has_more: Bool) {
   require ticks > 0
   proved require @standings().is_next(clerk)
   claim fairness.charges(old @standings(), @standings(), clerk, ticks, charge)
@@ -287,7 +289,7 @@ pub fn Scheduler.charge(edit self, clerk: Id, charge: Charge, ticks: Natural, ha
   }
 }
 
-pub fn Scheduler.use_of(self, id: Id) -> Use {
+pub fn HeapScheduler.use_of(self, id: Id) -> Use {
   require id != root
   claim result.exact() == @standings().uses[id]
 
@@ -328,7 +330,7 @@ proof fn one_member_changes(
   }
 }
 
-proof fn lead_in_queue(scheduler: Scheduler, id: Int, ticks: Int, charge: Charge) {
+proof fn lead_in_queue(scheduler: HeapScheduler, id: Int, ticks: Int, charge: Charge) {
   spec standings = scheduler.standings()
 
   require root < id < scheduler.seats.size, standings.leads_with(id, standings.uses[id])
@@ -342,7 +344,7 @@ proof fn lead_in_queue(scheduler: Scheduler, id: Int, ticks: Int, charge: Charge
   claim standings.leads_for(id, ticks, charge)
 }
 
-proof fn leader_is_first(scheduler: Scheduler, id: Int, queue: RunQueue, seat: Int) {
+proof fn leader_is_first(scheduler: HeapScheduler, id: Int, queue: RunQueue, seat: Int) {
   spec standings = scheduler.standings()
 
   require root < id < scheduler.seats.size, standings.leads_with(id, standings.uses[id])

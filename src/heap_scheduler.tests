@@ -1,7 +1,12 @@
 import ./helpers { add_clerk, add_department, run_tick }
 import ./ledger { Ledger }
 
-fn Scheduler.charge_tick(edit self, edit ledger: Ledger, tick: Natural, has_more: fn(Id) -> Bool) {
+fn HeapScheduler.charge_tick(
+  edit self,
+  edit ledger: Ledger,
+  tick: Natural,
+  has_more: fn(Id) -> Bool,
+) {
   run_tick(edit self, tick, clerk => {
     ledger.charge(clerk, 1)
     has_more(clerk)
@@ -18,7 +23,7 @@ test "a department's time depends on its shares, and not on how many clerks it h
     add_clerk(edit city, water),
   ]
 
-  var scheduler = Scheduler.new(city, decay.max_half_life), ledger = Ledger.new(city)
+  var scheduler = HeapScheduler.new(city, decay.max_half_life), ledger = Ledger.new(city)
   for clerk in clerks { scheduler.wake(clerk) }
   for tick in 0..400 { scheduler.charge_tick(edit ledger, tick, _ => true) }
   expect ledger.ticks == [400, 100, 300, 20, 80, 300]
@@ -30,7 +35,7 @@ test "a clerk who stops and starts again after every tick gains nothing" {
   restarter = add_clerk(edit city, parks)
   steady = add_clerk(edit city, parks)
 
-  var scheduler = Scheduler.new(city, each(1, 7, 1000)), ledger = Ledger.new(city)
+  var scheduler = HeapScheduler.new(city, each(1, 7, 1000)), ledger = Ledger.new(city)
   scheduler.wake(steady)
   for tick in 0..100 {
     scheduler.wake(restarter)
@@ -45,7 +50,7 @@ test "a department is runnable until its last clerk stops, and its use outlasts 
   parks = add_department(edit city)
   clerks = [add_clerk(edit city, parks), add_clerk(edit city, parks)]
 
-  var scheduler = Scheduler.new(city, 1)
+  var scheduler = HeapScheduler.new(city, 1)
   expect not scheduler.has_runnable()
   for clerk in clerks { scheduler.wake(clerk) }
   run_tick(edit scheduler, 0, _ => false)
@@ -61,7 +66,7 @@ test "nobody starves when a round of turns takes hundreds of half-lives" {
   parks = add_department(edit city)
   clerks = List.filled_by(300, _ => add_clerk(edit city, parks))
 
-  var scheduler = Scheduler.new(city, 1), ledger = Ledger.new(city)
+  var scheduler = HeapScheduler.new(city, 1), ledger = Ledger.new(city)
   for clerk in clerks { scheduler.wake(clerk) }
   for tick in 0..900 { scheduler.charge_tick(edit ledger, tick, _ => true) }
   expect clerks.all(clerk => ledger.ticks[clerk] == 3)
@@ -73,7 +78,7 @@ test "nobody below a held department runs, and on release it catches up by its u
   (ann, bob) = (add_clerk(edit city, parks), add_clerk(edit city, parks))
   cy = add_clerk(edit city, water)
 
-  var scheduler = Scheduler.new(city, decay.max_half_life), ledger = Ledger.new(city)
+  var scheduler = HeapScheduler.new(city, decay.max_half_life), ledger = Ledger.new(city)
   for clerk in [ann, cy] { scheduler.wake(clerk) }
   for tick in 0..4 { scheduler.charge_tick(edit ledger, tick, _ => true) }
   scheduler.set_held(parks, true, has_task: false)
@@ -92,7 +97,7 @@ test "a clerk runs only once both they and their department are released" {
   ann = add_clerk(edit city, parks)
   (first, last) = each((parks, ann), (ann, parks))
 
-  var scheduler = Scheduler.new(city, 1)
+  var scheduler = HeapScheduler.new(city, 1)
   scheduler.set_held(first, true, has_task: false)
   scheduler.wake(ann)
   expect not scheduler.has_runnable()
