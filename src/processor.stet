@@ -281,65 +281,29 @@ inline fn step_rows(
   }
 
   until = min(min(scheduler.next_change, end), workload.next_wake())
-  (clerk, ticks_left) = if limiter.has_limits() {
-    run_limited(edit scheduler, edit workload.countdowns, edit limiter, now, until - now)
+
+  // Any turn may use up a limit, so they're only taken many at a time if there are no limits.
+  has_limits = limiter.has_limits()
+  most = if has_limits {
+    limiter.room(scheduler.front_clerk(), now, until - now)
   } else {
-    scheduler.run(until - now, edit workload.countdowns)
+    until - now
   }
+
+  (clerk, ticks_left) =
+    scheduler.run_for(most, edit workload.countdowns, is_single_turn: has_limits)
+  reached = now + most - ticks_left
+  if has_limits { limiter.charge(clerk, now, most - ticks_left) }
 
   prove fairness.growth(before.counts, workload.counts())
     == fairness.growth(workload.countdowns, old workload.countdowns)
   prove fairness.growth(before.counts, workload.counts())[clerk] > 0
-  reached = until - ticks_left
   if workload.countdowns[clerk] == 0 and not workload.end_countdown(clerk, reached) {
     scheduler.stop(clerk)
     log.add(clerk, reached)
   }
 
   reached
-}
-
-// Stands in for `RowScheduler.run`, but stops after one turn, since that may use up a limit.
-simd fn run_limited(
-  edit scheduler: RowScheduler,
-  edit countdowns: [Natural],
-  edit limiter: Limiter,
-  now: Natural,
-  ticks: Natural,
-) -> (Id, Natural) {
-  proved require scheduler.is_sound() and scheduler.standings().has_runnable_clerk()
-  proved require scheduler.standings().has_work_for(countdowns)
-  claim scheduler.is_sound()
-    and scheduler.standings().runnable == (old scheduler.standings()).runnable
-  claim result.1 < ticks and scheduler.standings().is_runnable_clerk(result.0)
-  claim countdowns
-    == (old countdowns).with_item_at(result.0, (old countdowns)[result.0] - (ticks - result.1))
-  claim fairness.is_fair_run(
-    old scheduler.standings(),
-    scheduler.standings().uses,
-    fairness.growth(countdowns, old countdowns),
-    scheduler.charge,
-  )
-  claim fairness.growth(countdowns, old countdowns).sum() == ticks - result.1
-  claim limiter.next_review() >= min(old limiter.next_review(), now + ticks - result.1)
-  claim counts_turn(old limiter, limiter, result.0, now, now + ticks - result.1)
-
-  spec (before, so_far) = (scheduler.standings(), fairness.growth(countdowns, countdowns))
-  (clerk, turn) = scheduler.run_one(limiter.room(scheduler.front_clerk(), now, ticks), countdowns)
-  limiter.charge(clerk, now, turn)
-  countdowns[clerk] -= turn
-  proof fairness.no_run_is_fair(before, so_far, scheduler.charge)
-  proof fairness.turn_is_fair(
-    before,
-    before,
-    scheduler.standings(),
-    so_far,
-    fairness.growth(countdowns, old countdowns),
-    clerk,
-    turn,
-    scheduler.charge,
-  )
-  (clerk, ticks - turn)
 }
 
 fn run_heaps(

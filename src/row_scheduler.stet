@@ -371,11 +371,13 @@ inline fn RowScheduler.with_top_row<R>(edit self, use: fn(edit RowScheduler, Row
 }
 
 // Gives each tick to the most deserving clerk, and takes it off their countdown, until this many
-// have been run or a countdown ends. Returns the last clerk, and the ticks that weren't run.
-pub inline fn RowScheduler.run(
+// have been run or a countdown ends. With `is_single_turn`, it stops when the first turn does.
+// Returns the last clerk, and the ticks that weren't run.
+pub inline fn RowScheduler.run_for(
   edit self,
   ticks: Natural,
   edit countdowns: [Natural],
+  is_single_turn: Bool,
 ) -> (Id, Natural) {
   require ticks > 0, countdowns.size == @nodes.size
   proved require @is_sound() and @standings().has_runnable_clerk()
@@ -395,9 +397,15 @@ pub inline fn RowScheduler.run(
   )
   claim fairness.growth(countdowns, old countdowns).sum() == ticks - result.1 and result.1 < ticks
   claim countdowns[result.0] < (old countdowns)[result.0]
+  claim if is_single_turn {
+    countdowns
+      == (old countdowns).with_item_at(result.0, (old countdowns)[result.0] - (ticks - result.1))
+  }
 
   proof fairness.work_shows_at_the_top(@standings())
-  @with_top_row((edit scheduler, top) => scheduler.run_turns(top, ticks, edit countdowns))
+  @with_top_row(
+    (edit scheduler, top) => scheduler.repeat_turns(top, ticks, edit countdowns, is_single_turn)
+  )
 }
 
 // Returns the clerk at the front of the rows. Only they can be next for more than one tick.
@@ -408,26 +416,6 @@ pub inline fn RowScheduler.front_clerk(self) -> Id {
     row = @row(id)
     if row.size == 0 { return id }
   }
-}
-
-// Charges the most deserving clerk for one turn, of up to this many ticks. Returns them and its
-// length, which is left for the caller to take off their countdown.
-pub inline fn RowScheduler.run_one(
-  edit self,
-  ticks: Natural,
-  countdowns: [Natural],
-) -> (Id, Natural) {
-  spec before = old @standings()
-
-  require ticks > 0
-  proved require @is_sound() and @standings().has_runnable_clerk()
-  proved require @standings().has_work_for(countdowns)
-  claim @is_sound() and @standings().runnable == before.runnable and 0 < result.1 <= ticks
-  claim before.is_next(result.0) and before.path_leads_for(result.0, result.1, @charge)
-  claim fairness.charges(before, @standings(), result.0, result.1, @charge)
-
-  proof fairness.work_shows_at_the_top(@standings())
-  @with_top_row((edit scheduler, top) => scheduler.run_turn(top, ticks, countdowns))
 }
 
 inline fn RowScheduler.row(self, department: Id) -> Row {

@@ -25,7 +25,7 @@ fn rows_for(city: Tree, half_life: HalfLife) -> RowScheduler {
 
 fn RowScheduler.run_tick(edit self) -> Id {
   var countdowns = List<Natural>.filled(@nodes.size, 1)
-  @run(1, edit countdowns).0
+  @run_for(1, edit countdowns, is_single_turn: false).0
 }
 
 // Gives an account a use that it would take too long to run up.
@@ -79,7 +79,7 @@ fn compare_with_heaps(
 
     var expected = copy countdowns, last_chosen = root
     ticks = min(1 + rng.below(12), fast.next_change - tick)
-    (clerk, ticks_left) = fast.run(ticks, edit countdowns)
+    (clerk, ticks_left) = fast.run_for(ticks, edit countdowns, is_single_turn: false)
     if countdowns[clerk] == 0 { fast.stop(clerk) } else { expect ticks_left == 0 }
 
     for _ in 0..ticks - ticks_left {
