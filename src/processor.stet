@@ -9,6 +9,7 @@ import ./log { Log }
 import ./numbers { Natural }
 import ./progress { Snapshot, does_no_harm, is_in_step }
 import ./row_scheduler { RowScheduler }
+import ./scheduler { Scheduler, snapshot }
 import ./tree { Id, Tree, root }
 import ./workload { Task, Workload }
 
@@ -19,7 +20,7 @@ pub type Processor {
   workload: Workload,
   limiter: Limiter,
 }
-  claim if @scheduler is :rows(rows) { is_ready(rows, @now) }
+  claim if @scheduler is :rows(rows) { rows.is_ready(@now) }
   claim @now <= @workload.next_wake() and @account_count == @workload.countdowns.size
   claim is_in_step(@scheduler.standings(), @workload.countdowns)
   claim follows(@scheduler.standings(), @limiter, @now)
@@ -41,11 +42,6 @@ spec fn AnyScheduler.half_life(self) -> Int {
   }
 }
 
-// True if the rows are sound, and have the right charge for each tick until they next set the time.
-spec fn is_ready(rows: RowScheduler, now: Natural) -> Bool {
-  rows.is_sound() and decay.is_steady(now, rows.next_change, rows.half_life, rows.charge)
-}
-
 // True if the scheduler holds just the accounts that the limiter does, and no review is overdue.
 spec fn follows(standings: Standings, limiter: Limiter, now: Int) -> Bool {
   standings.tree == limiter.tree
@@ -64,10 +60,6 @@ spec fn counts_step(before: Snapshot, after: Snapshot, was: Limiter, limiter: Li
 // True if a run has got to its end, or has filled the log on the way.
 spec fn stops_in_time(start: Int, now: Int, end: Int, log: Log) -> Bool {
   log.start == start and start <= now <= max(start, end) and (now >= end or log.is_full())
-}
-
-spec fn snapshot(now: Int, standings: Standings, workload: Workload, limiter: Limiter) -> Snapshot {
-  Snapshot { now, standings, counts: workload.counts(), limited: limiter.limited() }
 }
 
 pub spec fn Processor.snapshot(self) -> Snapshot {
@@ -110,13 +102,14 @@ pub fn Processor.run(edit self, end: Natural, edit log: Log) {
   log.restart(@now)
   until = min(end, log.horizon())
   match edit @scheduler {
-    :rows(rows) => @now = run_rows(edit rows, edit @workload, edit @limiter, until, edit log)
-    :heaps(heaps) => @now = run_heaps(edit heaps, edit @workload, edit @limiter, until, edit log)
+    :rows(rows) => @now = run_on(edit rows, edit @workload, edit @limiter, until, edit log)
+    :heaps(heaps) => @now = run_on(edit heaps, edit @workload, edit @limiter, until, edit log)
   }
 }
 
-simd fn run_rows(
-  edit scheduler: RowScheduler,
+// This is built once for each scheduler, so no step has to ask which it has.
+simd fn run_on(
+  edit scheduler: any Scheduler,
   edit workload: Workload,
   edit limiter: Limiter,
   end: Natural,
@@ -124,25 +117,25 @@ simd fn run_rows(
 ) -> Natural {
   spec start = snapshot(old log.start, old scheduler.standings(), old workload, old limiter)
 
-  proved require is_ready(scheduler, log.start) and log.start <= workload.next_wake()
+  proved require scheduler.is_ready(log.start) and log.start <= workload.next_wake()
   proved require is_in_step(scheduler.standings(), workload.countdowns)
   proved require follows(scheduler.standings(), limiter, log.start)
-  claim is_ready(scheduler, result) and result <= workload.next_wake()
+  claim scheduler.is_ready(result) and result <= workload.next_wake()
   claim is_in_step(scheduler.standings(), workload.countdowns)
   claim follows(scheduler.standings(), limiter, result)
   claim does_no_harm(start, snapshot(result, scheduler.standings(), workload, limiter))
   claim stops_in_time(start.now, result, end, log) and log.horizon() == (old log).horizon()
 
-  var now = log.start, woken = List<Id>()
+  var now = log.start, affected = List<Id>(), woken = List<Id>()
   while now < end and not log.is_full() {
     // Holding and waking do no harm, and nor does a fair step.
     invariant does_no_harm(start, snapshot(now, scheduler.standings(), workload, limiter))
     invariant start.now <= now <= max(start.now, end)
 
-    if now >= scheduler.next_change { scheduler.set_time(now) }
+    scheduler.set_time(now)
     if now == limiter.next_review() {
       spec before = snapshot(now, scheduler.standings(), workload, limiter)
-      hold_rows(edit scheduler, workload, edit limiter, edit woken, now, edit log)
+      review_holds(edit scheduler, workload, edit limiter, edit affected, now, edit log)
       proof progress.holding_is_harmless(
         start,
         before,
@@ -152,7 +145,7 @@ simd fn run_rows(
 
     if now == workload.next_wake() {
       spec before = snapshot(now, scheduler.standings(), workload, limiter)
-      wake_rows(edit scheduler, edit workload, proof_only(limiter), edit woken, now, edit log)
+      wake_tasks(edit scheduler, edit workload, proof_only(limiter), edit woken, now, edit log)
       proof progress.waking_is_harmless(
         start,
         before,
@@ -161,7 +154,7 @@ simd fn run_rows(
     }
 
     spec awake = snapshot(now, scheduler.standings(), workload, limiter)
-    now = step_rows(
+    now = take_step(
       edit scheduler,
       edit workload,
       edit limiter,
@@ -173,7 +166,7 @@ simd fn run_rows(
       start,
       awake,
       snapshot(now, scheduler.standings(), workload, limiter),
-      scheduler.charge,
+      Charge.at(awake.now, scheduler.half_life()),
     )
   }
 
@@ -181,8 +174,8 @@ simd fn run_rows(
 }
 
 // Holds and releases the accounts that are due. `affected` is scratch space.
-fn hold_rows(
-  edit scheduler: RowScheduler,
+fn review_holds(
+  edit scheduler: any Scheduler,
   workload: Workload,
   edit limiter: Limiter,
   edit affected: List<Id>,
@@ -192,9 +185,9 @@ fn hold_rows(
   spec before = snapshot(now, old scheduler.standings(), workload, old limiter)
 
   proved require scheduler.is_sound() and is_in_step(scheduler.standings(), workload.countdowns)
-  proved require scheduler.held == limiter.held()
+  proved require scheduler.standings().held == limiter.held()
   claim scheduler.is_sound() and is_in_step(scheduler.standings(), workload.countdowns)
-  claim scheduler.held == limiter.held() and counts_nothing(old limiter, limiter)
+  claim scheduler.standings().held == limiter.held() and counts_nothing(old limiter, limiter)
   claim progress.only_holds(before, snapshot(now, scheduler.standings(), workload, limiter))
   claim limiter.next_review() > old limiter.next_review()
     or limiter.next_review() == Int.max_value()
@@ -203,11 +196,11 @@ fn hold_rows(
   for told, id in affected {
     invariant scheduler.is_sound() and is_in_step(scheduler.standings(), workload.countdowns)
     invariant progress.only_holds(before, snapshot(now, scheduler.standings(), workload, limiter))
-    invariant every other, is_held in scheduler.held {
+    invariant every other, is_held in scheduler.standings().held {
       is_held == limiter.held()[other] or affected[told..].has(other)
     }
 
-    if limiter.is_held(id) == scheduler.held[id] { continue }
+    if limiter.is_held(id) == scheduler.is_held(id) { continue }
 
     scheduler.set_held(id, limiter.is_held(id), has_task: workload.countdowns[id] > 0)
     log.add_hold(id, now)
@@ -215,8 +208,8 @@ fn hold_rows(
 }
 
 // Readies the tasks that are due. `woken` is scratch space.
-inline fn wake_rows(
-  edit scheduler: RowScheduler,
+inline fn wake_tasks(
+  edit scheduler: any Scheduler,
   edit workload: Workload,
   limiter: ProofOnly<Limiter>,
   edit woken: List<Id>,
@@ -241,8 +234,8 @@ inline fn wake_rows(
 }
 
 // Runs or idles until something happens, and returns that tick.
-inline fn step_rows(
-  edit scheduler: RowScheduler,
+inline fn take_step(
+  edit scheduler: any Scheduler,
   edit workload: Workload,
   edit limiter: Limiter,
   now: Natural,
@@ -250,10 +243,11 @@ inline fn step_rows(
   edit log: Log,
 ) -> Natural {
   spec before = snapshot(now, old scheduler.standings(), old workload, old limiter)
+  spec charge = Charge.at(now, (old scheduler).half_life())
 
-  proved require is_ready(scheduler, now) and is_in_step(scheduler.standings(), workload.countdowns)
-  proved require now < end and now < workload.next_wake() and now < scheduler.next_change
-  claim is_ready(scheduler, result) and is_in_step(scheduler.standings(), workload.countdowns)
+  proved require scheduler.is_ready(now) and is_in_step(scheduler.standings(), workload.countdowns)
+  proved require now < end and now < workload.next_wake() and scheduler.knows_time(now)
+  claim scheduler.is_ready(result) and is_in_step(scheduler.standings(), workload.countdowns)
   claim now < result <= min(end, workload.next_wake())
   claim limiter.next_review() >= min(old limiter.next_review(), result)
   claim counts_step(
@@ -265,227 +259,25 @@ inline fn step_rows(
   claim progress.is_fair_step(
     before,
     snapshot(result, scheduler.standings(), workload, limiter),
-    scheduler.charge,
-  )
-  claim if before.standings.has_runnable_clerk() {
-    decay.is_steady(now, result, scheduler.half_life, scheduler.charge)
-  }
-
-  if not scheduler.has_runnable() {
-    proof fairness.no_run_is_fair(
-      before.standings,
-      fairness.growth(before.counts, before.counts),
-      scheduler.charge,
-    )
-    return min(workload.next_wake(), end)
-  }
-
-  until = min(min(scheduler.next_change, end), workload.next_wake())
-
-  // Any turn may use up a limit, so they're only taken many at a time if there are no limits.
-  has_limits = limiter.has_limits()
-  most = if has_limits {
-    limiter.room(scheduler.front_clerk(), now, until - now)
-  } else {
-    until - now
-  }
-
-  (clerk, ticks_left) =
-    scheduler.run_for(most, edit workload.countdowns, is_single_turn: has_limits)
-  reached = now + most - ticks_left
-  if has_limits { limiter.charge(clerk, now, most - ticks_left) }
-
-  prove fairness.growth(before.counts, workload.counts())
-    == fairness.growth(workload.countdowns, old workload.countdowns)
-  prove fairness.growth(before.counts, workload.counts())[clerk] > 0
-  if workload.countdowns[clerk] == 0 and not workload.end_countdown(clerk, reached) {
-    scheduler.stop(clerk)
-    log.add(clerk, reached)
-  }
-
-  reached
-}
-
-fn run_heaps(
-  edit scheduler: HeapScheduler,
-  edit workload: Workload,
-  edit limiter: Limiter,
-  end: Natural,
-  edit log: Log,
-) -> Natural {
-  spec start = snapshot(old log.start, old scheduler.standings(), old workload, old limiter)
-
-  proved require is_in_step(scheduler.standings(), workload.countdowns)
-    and log.start <= workload.next_wake()
-  proved require follows(scheduler.standings(), limiter, log.start)
-  claim is_in_step(scheduler.standings(), workload.countdowns) and result <= workload.next_wake()
-  claim follows(scheduler.standings(), limiter, result)
-  claim does_no_harm(start, snapshot(result, scheduler.standings(), workload, limiter))
-  claim stops_in_time(start.now, result, end, log) and log.horizon() == (old log).horizon()
-
-  var now = log.start, woken = List<Id>()
-  while now < end and not log.is_full() {
-    // Holding and waking do no harm, and nor does a fair step.
-    invariant does_no_harm(start, snapshot(now, scheduler.standings(), workload, limiter))
-    invariant start.now <= now <= max(start.now, end)
-
-    if now == limiter.next_review() {
-      spec before = snapshot(now, scheduler.standings(), workload, limiter)
-      hold_heaps(edit scheduler, workload, edit limiter, edit woken, now, edit log)
-      proof progress.holding_is_harmless(
-        start,
-        before,
-        snapshot(now, scheduler.standings(), workload, limiter),
-      )
-    }
-
-    if now == workload.next_wake() {
-      spec before = snapshot(now, scheduler.standings(), workload, limiter)
-      wake_heaps(edit scheduler, edit workload, proof_only(limiter), edit woken, now, edit log)
-      proof progress.waking_is_harmless(
-        start,
-        before,
-        snapshot(now, scheduler.standings(), workload, limiter),
-      )
-    }
-
-    spec awake = snapshot(now, scheduler.standings(), workload, limiter)
-    spec charge = Charge.at(now, scheduler.half_life)
-    now = step_heaps(
-      edit scheduler,
-      edit workload,
-      edit limiter,
-      now,
-      min(end, limiter.next_review()),
-      edit log,
-    )
-    proof progress.fair_step_is_harmless(
-      start,
-      awake,
-      snapshot(now, scheduler.standings(), workload, limiter),
-      charge,
-    )
-  }
-
-  now
-}
-
-fn hold_heaps(
-  edit scheduler: HeapScheduler,
-  workload: Workload,
-  edit limiter: Limiter,
-  edit affected: List<Id>,
-  now: Natural,
-  edit log: Log,
-) {
-  spec before = snapshot(now, old scheduler.standings(), workload, old limiter)
-
-  proved require is_in_step(scheduler.standings(), workload.countdowns)
-  proved require scheduler.held == limiter.held()
-  claim is_in_step(scheduler.standings(), workload.countdowns)
-  claim scheduler.held == limiter.held() and counts_nothing(old limiter, limiter)
-  claim progress.only_holds(before, snapshot(now, scheduler.standings(), workload, limiter))
-  claim limiter.next_review() > old limiter.next_review()
-    or limiter.next_review() == Int.max_value()
-
-  limiter.review(edit affected)
-  for told, id in affected {
-    invariant progress.only_holds(before, snapshot(now, scheduler.standings(), workload, limiter))
-    invariant every other, is_held in scheduler.held {
-      is_held == limiter.held()[other] or affected[told..].has(other)
-    }
-
-    if limiter.is_held(id) == scheduler.held[id] { continue }
-
-    scheduler.set_held(id, limiter.is_held(id), has_task: workload.countdowns[id] > 0)
-    log.add_hold(id, now)
-  }
-}
-
-inline fn wake_heaps(
-  edit scheduler: HeapScheduler,
-  edit workload: Workload,
-  limiter: ProofOnly<Limiter>,
-  edit woken: List<Id>,
-  now: Natural,
-  edit log: Log,
-) {
-  spec before = snapshot(now, old scheduler.standings(), old workload, old limiter)
-
-  proved require is_in_step(scheduler.standings(), workload.countdowns)
-  claim is_in_step(scheduler.standings(), workload.countdowns)
-  claim progress.only_wakes(before, snapshot(now, scheduler.standings(), workload, limiter))
-  claim workload.next_wake() > old workload.next_wake() or not workload.has_sleepers()
-
-  workload.wake_due(edit woken)
-  for told, clerk in woken {
-    invariant progress.is_in_step_but_for(woken[told..], scheduler.standings(), workload.countdowns)
-
-    scheduler.wake(clerk)
-    log.add(clerk, now)
-  }
-}
-
-// Runs one turn, or idles until something happens, and returns the tick that's next.
-inline fn step_heaps(
-  edit scheduler: HeapScheduler,
-  edit workload: Workload,
-  edit limiter: Limiter,
-  now: Natural,
-  end: Natural,
-  edit log: Log,
-) -> Natural {
-  spec before = snapshot(now, old scheduler.standings(), old workload, old limiter)
-
-  proved require is_in_step(scheduler.standings(), workload.countdowns)
-  proved require now < end and now < workload.next_wake()
-  claim is_in_step(scheduler.standings(), workload.countdowns)
-  claim now < result <= min(end, workload.next_wake())
-  claim limiter.next_review() >= min(old limiter.next_review(), result)
-  claim counts_step(
-    before,
-    snapshot(result, scheduler.standings(), workload, limiter),
-    old limiter,
-    limiter,
-  )
-  claim progress.is_fair_step(
-    before,
-    snapshot(result, scheduler.standings(), workload, limiter),
-    Charge.at(now, scheduler.half_life),
-  )
-  claim if before.standings.has_runnable_clerk() {
-    decay.is_steady(now, result, scheduler.half_life, Charge.at(now, scheduler.half_life))
-  }
-
-  charge = Charge.at(now, scheduler.half_life)
-  if not scheduler.has_runnable() {
-    proof fairness.no_run_is_fair(
-      before.standings,
-      fairness.growth(before.counts, before.counts),
-      charge,
-    )
-    return min(workload.next_wake(), end)
-  }
-
-  clerk = scheduler.next_clerk()
-  until = min(min(decay.next_change(now, scheduler.half_life), end), workload.next_wake())
-  most = limiter.room(clerk, now, min(until - now, workload.countdowns[clerk]))
-  turn = scheduler.longest_turn(clerk, charge, most)
-  limiter.charge(clerk, now, turn)
-  reached = now + turn
-  workload.countdowns[clerk] -= turn
-  prove workload.counts() == before.counts.with_item_at(clerk, before.counts[clerk] + turn)
-  has_more = workload.countdowns[clerk] > 0 or workload.end_countdown(clerk, reached)
-  scheduler.charge(clerk, charge, turn, has_more)
-  proof progress.one_turn_is_fair(
-    before,
-    snapshot(reached, scheduler.standings(), workload, limiter),
-    clerk,
-    turn,
     charge,
   )
-  if not has_more { log.add(clerk, reached) }
-  reached
+  claim if before.standings.has_runnable_clerk() {
+    decay.is_steady(now, result, scheduler.half_life(), charge)
+  }
+
+  until = min(end, workload.next_wake())
+  if not scheduler.has_runnable() {
+    proof fairness.no_run_is_fair(
+      before.standings,
+      fairness.growth(before.counts, before.counts),
+      charge,
+    )
+    return until
+  }
+
+  step = scheduler.run(edit workload, edit limiter, now, until)
+  if step.stopped is some(clerk) { log.add(clerk, step.end) }
+  step.end
 }
 
 pub fn Processor.is_finished(self) -> Bool {

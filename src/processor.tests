@@ -234,7 +234,7 @@ test "the heaps take a turn of any length in a step or two" (seed: u32) {
   var now = 0, turn: (Id, Int, Int)? = none, steps = 0
   while heaps.has_runnable() or workload.has_sleepers() {
     if now == workload.next_wake() {
-      wake_heaps(edit heaps, edit workload, proof_only(limiter), edit woken, now, edit log)
+      wake_tasks(edit heaps, edit workload, proof_only(limiter), edit woken, now, edit log)
     }
 
     // A turn lasts until someone else is next, a task is due, or a tick's weight changes.
@@ -243,6 +243,6 @@ test "the heaps take a turn of any length in a step or two" (seed: u32) {
     steps = if turn == this_turn { steps + 1 } else { 1 }
     turn = this_turn
     expect steps <= 2
-    now = step_heaps(edit heaps, edit workload, edit limiter, now, log.horizon(), edit log)
+    now = take_step(edit heaps, edit workload, edit limiter, now, log.horizon(), edit log)
   }
 }
