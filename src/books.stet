@@ -1,5 +1,6 @@
 // What each account has been charged and was entitled to, worked out from the processor's log and
 // meters. Nothing here affects who runs.
+import ./allowance { Limit }
 import ./decay { HalfLife }
 import ./entitlement { Entitlements }
 import ./held_time { HeldTime }
@@ -13,17 +14,18 @@ pub type Books {
   half_life: HalfLife,
   pub readonly ledger: Ledger,
   entitlements: Entitlements,
+  // It costs something at every change, so it's left out if nobody can be held.
   held_time: HeldTime?,
 }
 
 // An account's totals so far. The last two are in the fixed points of their own modules.
 pub data Reading { received: Int = 0, held: Int = 0, entitled: i128 = 0, remembered: i128 = 0 }
 
-pub fn Books.new(take tree: Tree, half_life: HalfLife, has_limits: Bool = false) -> Books {
+pub fn Books.new(take tree: Tree, half_life: HalfLife, limits: [Limit]) -> Books {
   claim result.ledger.tree == tree
   claim every charged in result.ledger.ticks { charged == 0 }
 
-  held_time = if has_limits { HeldTime.new(tree) } else { none }
+  held_time = if limits.is_empty() { none } else { HeldTime.new(tree) }
   Books { half_life, entitlements: Entitlements.new(tree), held_time, ledger: Ledger.new(tree) }
 }
 

@@ -6,7 +6,7 @@ test "balancing charges only what's been run since the last time" {
   parks = add_department(edit city)
   for _ in 0..2 { _ = add_clerk(edit city, parks) }
 
-  var books = Books.new(city, 10)
+  var books = Books.new(city, 10, limits: [])
   for (ann, bob) in [(3, 0), (3, 0), (4, 9)] {
     books.balance([0, 0, ann, bob].map(ticks_run => Meter { ticks_run, use: Use.new() }), 20)
     expect books.ledger.ticks == [ann + bob, ann + bob, ann, bob]
@@ -27,7 +27,8 @@ test "a held department's part goes to its sibling, and it's counted as held onl
   log.add_hold(ann, 40)
   log.add_hold(parks, 80)
 
-  var books = Books.new(city, 10, has_limits: true)
+  limits = [parks, ann].map(account => Limit { account, amount: 1, period: 100 })
+  var books = Books.new(city, 10, limits)
   meter = Meter { ticks_run: 0, use: Use.new() }
   books.post(log)
   books.balance(List.filled(5, meter), 100)

@@ -69,12 +69,7 @@ pub spec fn Processor.snapshot(self) -> Snapshot {
 // An account's totals so far. Only a clerk runs, so a department's `ticks_run` is 0.
 pub data Meter { ticks_run: Natural, use: Use }
 
-pub fn Processor.new(
-  tree: Tree,
-  tasks: [Task],
-  half_life: HalfLife,
-  limits: [Limit] = [],
-) -> Processor {
+pub fn Processor.new(tree: Tree, tasks: [Task], half_life: HalfLife, limits: [Limit]) -> Processor {
   spec start = result.snapshot()
 
   claim start.now == 0 and start.standings.tree == tree and start.standings.is_fresh()

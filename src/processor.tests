@@ -15,7 +15,7 @@ type Server { processor: Processor, books: Books, readings: List<Reading> = [] }
 fn Server.new(city: Tree, tasks: [Task], half_life: HalfLife, limits: [Limit] = []) -> Server {
   Server {
     processor: Processor.new(city, tasks, half_life, limits),
-    books: Books.new(city, half_life, has_limits: not limits.is_empty()),
+    books: Books.new(city, half_life, limits),
   }
 }
 

@@ -70,7 +70,7 @@ fn prepare(take script: Script) -> (Run, Report) {
   ticks_per_hour = script.ticks_per_hour()
   processor = Processor.new(active, script.tasks, script.half_life, limits)
   latest = List.filled(active.accounts.size, Reading {})
-  books = Books.new(active, script.half_life, has_limits: not limits.is_empty())
+  books = Books.new(active, script.half_life, limits)
   (
     Run { ticks_per_hour, hours: script.hours, processor },
     Report { ticks_per_hour, unit, books, latest, tables },

@@ -24,13 +24,7 @@ data Row { figures_at: u32?, has_limit: Bool, label_end: Size, padding: Size }
 
 // A row's label is its account and agreed columns, which are the same in every table. It's kept
 // without the padding between them, since one long name would make every label as long.
-pub type Tables {
-  account_width: Size,
-  has_limits: Bool,
-  labels: List<u8>,
-  rows: List<Row>,
-  unwritten: List<u8>,
-}
+pub type Tables { account_width: Size, labels: List<u8>, rows: List<Row>, unwritten: List<u8> }
 
 // Where each of the other columns ends, counting from the end of the label.
 data Columns {
@@ -39,12 +33,12 @@ data Columns {
   received: Size,
   difference: Size,
   remembered: Size,
-  held: Size?,
+  held: Size?,  // There's no such column unless some row has a limit.
 }
 
 // `figures_at` says where each account's figures will be. It's none for one that's always idle.
 // `limited` lists the accounts that have a limit.
-pub fn Tables.new(tree: Tree, figures_at: [Id?], limited: [Id] = []) -> Tables {
+pub fn Tables.new(tree: Tree, figures_at: [Id?], limited: [Id]) -> Tables {
   var has_limit = List.filled(tree.accounts.size, false)
   for id in limited { has_limit[id] = true }
 
@@ -72,22 +66,18 @@ pub fn Tables.new(tree: Tree, figures_at: [Id?], limited: [Id] = []) -> Tables {
     })
   }
 
-  Tables { account_width, has_limits: not limited.is_empty(), labels, rows, unwritten: [] }
+  Tables { account_width, labels, rows, unwritten: [] }
 }
 
 pub fn Tables.add_text(edit self, text: Str) { @unwritten.extend(text) }
 
 // Adds a table, and passes on each piece that's full. The first figures are the root's.
 pub fn Tables.add<E>(edit self, figures: [Figures], busy_ticks: Int, emit: fn([u8]) fails E) {
-  columns = Columns.to_fit(
-    figures[1..],
-    busy_ticks,
-    has_rows: not @rows.is_empty(),
-    has_limits: @has_limits,
-  )
+  columns = Columns.to_fit(@rows, figures[1..], busy_ticks)
   @add_text("{"account".pad_end(@account_width + gap)}agreed{columns.headings()}\n")
 
-  idle = columns.idle_cells(busy_ticks)
+  idle = columns.idle_cells(busy_ticks, has_limit: false)
+  idle_with_limit = columns.idle_cells(busy_ticks, has_limit: true)
   var label_start: Size = 0
   for position in 0..@rows.size {
     row = @rows[position]
@@ -97,14 +87,9 @@ pub fn Tables.add<E>(edit self, figures: [Figures], busy_ticks: Int, emit: fn([u
     @unwritten.extend(@labels[name_end..row.label_end])
     label_start = row.label_end
     start = @unwritten.size
-    @unwritten.extend(idle)
+    @unwritten.extend(if row.has_limit { idle_with_limit } else { idle })
     if row.figures_at is some(at) {
-      columns.put(edit @unwritten[start..], figures[at], busy_ticks)
-    }
-
-    if row.has_limit and columns.held is some(end) {
-      held = if row.figures_at is some(at) { figures[at].held } else { 0 }
-      _ = put_digits(edit @unwritten[start..], end, held)
+      columns.put(edit @unwritten[start..], figures[at], busy_ticks, row.has_limit)
     }
 
     if @unwritten.size >= piece_bytes { @flush(emit) }
@@ -117,12 +102,7 @@ pub fn Tables.flush<E>(edit self, emit: fn([u8]) fails E) {
 }
 
 // Makes each column as wide as its heading or its widest cell.
-fn Columns.to_fit(
-  figures: [Figures],
-  busy_ticks: Int,
-  has_rows: Bool,
-  has_limits: Bool,
-) -> Columns {
+fn Columns.to_fit(rows: [Row], figures: [Figures], busy_ticks: Int) -> Columns {
   var most = Figures {}
   for one in figures {
     most.ticks = max(most.ticks, one.ticks)
@@ -133,7 +113,7 @@ fn Columns.to_fit(
     most.held = max(most.held, one.held)
   }
 
-  got_width = if busy_ticks > 0 and has_rows {
+  got_width = if busy_ticks > 0 and not rows.is_empty() {
     tenths_width(percentages.got(most.ticks, busy_ticks)) + "%".size
   } else {
     "got".size
@@ -144,7 +124,12 @@ fn Columns.to_fit(
   received = entitled + gap + max("received".size, digit_count(most.received))
   difference = received + gap + max("difference".size, "+".size + tenths_width(most.difference))
   remembered = difference + gap + max("remembered".size, tenths_width(most.remembered))
-  held = if has_limits { remembered + gap + max("held".size, digit_count(most.held)) } else { none }
+  held = if rows.any(row => row.has_limit) {
+    remembered + gap + max("held".size, digit_count(most.held))
+  } else {
+    none
+  }
+
   Columns { got, entitled, received, difference, remembered, held }
 }
 
@@ -158,16 +143,15 @@ fn Columns.headings(self) -> Text {
     + held
 }
 
-fn Columns.idle_cells(self, busy_ticks: Int) -> List<u8> {
+fn Columns.idle_cells(self, busy_ticks: Int, has_limit: Bool) -> List<u8> {
   var cells = List<u8>.filled(@held else @remembered, ' ')
-  @put(edit cells, Figures {}, busy_ticks)
-  if @held is some(end) { cells[end - 1] = '-' }
+  @put(edit cells, Figures {}, busy_ticks, has_limit)
   cells.push('\n')
   cells
 }
 
 // Writes an account's figures over blank or idle cells.
-fn Columns.put(self, edit cells: [u8], figures: Figures, busy_ticks: Int) {
+fn Columns.put(self, edit cells: [u8], figures: Figures, busy_ticks: Int, has_limit: Bool) {
   if busy_ticks == 0 {
     cells[@got - 1] = '-'
   } else {
@@ -180,6 +164,9 @@ fn Columns.put(self, edit cells: [u8], figures: Figures, busy_ticks: Int) {
   start = put_tenths(edit cells, @difference, difference.abs())
   cells[start - 1] = if difference > 0 { '+' } else if difference < 0 { '-' } else { ' ' }
   _ = put_tenths(edit cells, @remembered, figures.remembered)
+  if @held is some(end) {
+    if has_limit { _ = put_digits(edit cells, end, figures.held) } else { cells[end - 1] = '-' }
+  }
 }
 
 fn digit_count(number: Int) -> Size { max(number, 1).ilog10() + 1 }

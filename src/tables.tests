@@ -68,7 +68,8 @@ test "a table that's longer than a piece loses nothing" {
 test "one long name doesn't make every account take more memory" {
   names = List.filled_by(1000, n => "department d{n} 1")
   city = script.parse("department {"x".repeat(10_000)} 1\n{names.join("\n")}").tree
-  expect Tables.new(city, List<Id?>.filled(city.accounts.size, none)).labels.size < 30_000
+  expect Tables.new(city, List<Id?>.filled(city.accounts.size, none), limited: []).labels.size
+    < 30_000
 }
 
 test "tables hold no more than the names, a few bytes for each row, and a piece to write" (
@@ -80,7 +81,8 @@ test "tables hold no more than the names, a few bytes for each row, and a piece 
   })
 
   city = script.parse(names.map(name => "department {name} 1").join("\n")).tree
-  var tables = Tables.new(city, List<Id?>.filled(city.accounts.size, none)), longest_piece = 0
+  var tables = Tables.new(city, List<Id?>.filled(city.accounts.size, none), limited: [])
+  var longest_piece = 0
   tables.add([Figures {}], 0, piece => { longest_piece = max(longest_piece, piece.size) })
 
   expect tables.labels.size <= names.sum(name => name.size + 10)
