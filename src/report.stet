@@ -1,5 +1,4 @@
 // Runs a script, and compares each account's entitlement with what it received, hour by hour.
-import ./allowance { Limit }
 import ./books { Books, Reading }
 import ./ledger
 import ./log { Log }
@@ -49,32 +48,21 @@ pub fn write<E>(take script: Script, emit: nonblocking fn([u8]) fails E) {
   report.finish(run.processor.is_finished(), emit)
 }
 
-// This takes the script so that its memory is free again before the run.
+// An account with no task below it never runs or earns anything, so it's in the tables but isn't
+// simulated. This takes the script so that its memory is free again before the run.
 fn prepare(take script: Script) -> (Run, Report) {
-  // An account with no task below it never runs or earns anything, so it isn't simulated.
-  (active, active_ids) = script.tree.pruned_to(script.tasks.map(task => task.clerk))
-  for edit task in script.tasks {
-    task.clerk = active_ids[task.clerk] else panic("a clerk with a task is kept")
+  (active_tree, active_ids) = script.tree.pruned_to(script.tasks.map(task => task.clerk))
+  tables = Tables.new(script.tree, active_ids, script.limits.map(limit => limit.account))
+  active = script.narrowed_to(active_tree, active_ids)
+  (Run.new(active), Report.new(active, tables))
+}
+
+fn Run.new(script: Script) -> Run {
+  Run {
+    ticks_per_hour: script.ticks_per_hour(),
+    hours: script.hours,
+    processor: Processor.new(script.tree, script.tasks, script.half_life, script.limits),
   }
-
-  // Its limits are never used up, so they only show in the tables.
-  limits =
-    script.limits.filter_map(limit => Limit { ..limit, account: try active_ids[limit.account] })
-
-  var tables = Tables.new(script.tree, active_ids, script.limits.map(limit => limit.account))
-  script.tree = Tree.new()
-  (unit_name, unit) = if script.unit is some(ticks) { ("units", ticks) } else { ("ticks", 1) }
-  tables.add_text("Times are in {unit_name} of {script.duration_text(unit)}. ")
-  tables.add_text("Remembered use halves every {script.duration_text(script.half_life)}.\n")
-
-  ticks_per_hour = script.ticks_per_hour()
-  processor = Processor.new(active, script.tasks, script.half_life, limits)
-  latest = List.filled(active.accounts.size, Reading {})
-  books = Books.new(active, script.half_life, limits)
-  (
-    Run { ticks_per_hour, hours: script.hours, processor },
-    Report { ticks_per_hour, unit, books, latest, tables },
-  )
 }
 
 // Runs the next stretch, or returns false if the run is over.
@@ -95,6 +83,23 @@ fn Run.advance(edit self, edit stretch: Stretch) -> Bool {
 
 fn Run.is_over(self) -> Bool {
   if @hours is some(hours) { @hours_run >= hours } else { @processor.is_finished() }
+}
+
+fn Report.new(take script: Script, take tables: Tables) -> Report {
+  tables.add_text(first_line(script))
+  Report {
+    ticks_per_hour: script.ticks_per_hour(),
+    unit: script.unit else 1,
+    latest: List.filled(script.tree.accounts.size, Reading {}),
+    books: Books.new(take script.tree, script.half_life, script.limits),
+    tables,
+  }
+}
+
+fn first_line(script: Script) -> Text {
+  (unit_name, unit) = if script.unit is some(ticks) { ("units", ticks) } else { ("ticks", 1) }
+  "Times are in {unit_name} of {script.duration_text(unit)}. "
+    + "Remembered use halves every {script.duration_text(script.half_life)}.\n"
 }
 
 fn Report.add<E>(edit self, stretch: Stretch, emit: fn([u8]) fails E) {

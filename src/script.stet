@@ -61,6 +61,18 @@ pub fn Script.duration_text(self, ticks: Positive) -> Text {
   "{length / suffix.length_ms}{suffix.name}"
 }
 
+// Returns the script for a tree that's been pruned to the accounts with tasks, given their ids in
+// it. The other accounts' limits are dropped, since they're never used up.
+pub fn Script.narrowed_to(take self, take pruned: Tree, new_ids: [Id?]) -> Script {
+  @tree = pruned
+  for edit task in @tasks {
+    task.clerk = new_ids[task.clerk] else panic("a clerk with a task is kept")
+  }
+
+  @limits = @limits.filter_map(limit => Limit { ..limit, account: try new_ids[limit.account] })
+  self
+}
+
 pub fn parse(text: Str) -> Script {
   var parser = Parser { tree: Tree.new() }, line_number = 0
 
