@@ -4,58 +4,60 @@
 // of ticks of which only the last can end a burst, and the caller just counts it down. The turns
 // are taken all at once, when the plan runs out or the line changes.
 //
-// A plan can only go round and round a short line. So in a long one, the jobs that it passes are
-// tied into a bundle, which takes its turns as one job and may be bundled again. The line is soon
+// A plan can only go round and round a short line. So in a long one, the entries that it passes are
+// tied into a bundle, which takes its turns as one entry and may be bundled again. The line is soon
 // short, and a bundle is only untied when a plan ends in it or a task joins in the middle of it.
 import ./numbers { Natural }
 import ./tree { Id }
 import ./workload { Task }
 
 // A plan looks no further than this, so a long line is as cheap to join as a short one.
-const jobs_in_plan = 8
+const entries_in_plan = 8
 
-// Jobs with so little left aren't worth bundling, since they'd soon be untied again.
-const few_ticks = 8
+// Entries with so little left aren't worth bundling, since they'd soon be untied again.
+const few_rounds = 8
 
 // A plan that would be longer is made in several parts, which keeps its sums from overflowing.
 const longest_plan = 1 << 50
 
-// A position in `Lines.jobs`, whose first item isn't used.
-pub type JobId = u32
-const no_job: JobId = 0
+// A position in `Lines.entries`, whose first item isn't used.
+pub type EntryId = u32
+const no_entry: EntryId = 0
 
-// Copies of one task that have got equally far, and are next to each other in their clerk's line.
-//
-// A job with `members` is a bundle, with the sum of their `copies` and the least `ticks_left`. They
-// stay as they were when it was tied, and its `run` is the ticks that it had left then.
-data Job {
-  task: Size,
-  clerk: Id,
-  run: Natural,
-  sleep: Natural,
-  copies: Natural,
-  ticks_left: Natural,
-  bursts_left: Natural,
-  next: JobId = no_job,
-  members: JobId = no_job,  // The first, whose `next` leads to the others.
+// What stands in a line, and takes some turns in a row in each round of it.
+data Entry {
+  turns: Natural,        // One for each copy of a task that's in it.
+  rounds_left: Natural,  // Until the first of their bursts ends.
+  next: EntryId = no_entry,
+  content: Content,
 }
 
-// A clerk's ready jobs, as they stood when the plan was made.
+type Content = job(Job) | bundle(Bundle)
+
+// Copies of one task that have got equally far, and are next to each other in their clerk's line.
+// The ids are narrow so that an entry is no larger than a cache line.
+data Job { task: u32, clerk: u32, run: Natural, sleep: Natural, bursts_left: Natural }
+
+// Entries that take their turns as one. They stay as they were when it was tied, and are brought up
+// to date by how far its `rounds_left` has fallen since.
+data Bundle { first_member: EntryId, rounds_when_tied: Natural }
+
+// A clerk's entries, as they stood when the plan was made.
 data Line {
-  first: JobId = no_job,
-  last: JobId = no_job,
+  first: EntryId = no_entry,
+  last: EntryId = no_entry,
   planned: Size = 0,
   round: Natural = 0,     // If the plan goes round the line, the ticks that one round takes.
   ticks_at_end: Int = 0,  // The ticks that the clerk will have run by the end of the plan.
 }
 
-pub type Lines { jobs: List<Job>, unused: List<JobId> = [], lines: List<Line> }
+pub type Lines { entries: List<Entry>, unused: List<EntryId> = [], lines: List<Line> }
 
 // For each account, the ticks that it will have run when its countdown ends.
 pub spec fn Lines.totals(self) -> [Int] { @lines.map(line => line.ticks_at_end) }
 
 pub spec fn Lines.has_job(self, clerk: Id) -> Bool {
-  @lines.get(clerk) is some(line) and line.first != no_job
+  @lines.get(clerk) is some(line) and line.first != no_entry
 }
 
 // True if one clerk's total has moved by this much, and nobody else's has.
@@ -64,36 +66,44 @@ spec fn moves_total(before: [Int], after: [Int], clerk: Int, ticks: Int) -> Bool
 }
 
 // A job that has left its line, and has to join it again after this many ticks.
-pub data Sleeper { job: JobId, sleep: Natural }
+pub data Sleeper { job: EntryId, sleep: Natural }
 
 pub fn Lines.new(account_count: Size) -> Lines {
   claim result.totals().size == account_count and every total in result.totals() { total == 0 }
 
-  Lines { jobs: [Job.of(0, Task { clerk: 0, run: 1 })], lines: List.filled(account_count, Line {}) }
-}
-
-// Makes a job for the task at this position in the script. It isn't in a line yet.
-pub fn Lines.add_task(edit self, index: Size, task: Task) -> JobId {
-  claim @totals() == old @totals()
-
-  @add(Job.of(index, task))
-}
-
-fn Job.of(index: Size, task: Task) -> Job {
-  Job {
-    task: index,
-    clerk: task.clerk,
-    run: task.run,
-    sleep: task.sleep,
-    copies: task.copies,
-    ticks_left: task.run,
-    bursts_left: task.repeat,
+  Lines {
+    entries: [Entry.of(0, Task { clerk: 0, run: 1 })],
+    lines: List.filled(account_count, Line {}),
   }
 }
 
-pub fn Lines.task_of(self, id: JobId) -> Size { @jobs[id].task }
+// Makes a job for the task at this position in the script. It isn't in a line yet.
+pub fn Lines.add_task(edit self, index: Size, task: Task) -> EntryId {
+  claim @totals() == old @totals()
 
-pub fn Lines.clerk_of(self, id: JobId) -> Id { @jobs[id].clerk }
+  @add(Entry.of(index, task))
+}
+
+fn Entry.of(index: Size, task: Task) -> Entry {
+  job = Job {
+    task: u32(index),
+    clerk: u32(task.clerk),
+    run: task.run,
+    sleep: task.sleep,
+    bursts_left: task.repeat,
+  }
+
+  Entry { turns: task.copies, rounds_left: task.run, content: :job(job) }
+}
+
+pub fn Lines.task_of(self, id: EntryId) -> Size { @job(id).task }
+
+pub fn Lines.clerk_of(self, id: EntryId) -> Id { @job(id).clerk }
+
+inline fn Lines.job(self, id: EntryId) -> Job {
+  :job(job) = @entries[id].content else panic("a bundle never leaves its line")
+  job
+}
 
 // Returns the ticks that a clerk will have run when their countdown ends.
 pub fn Lines.ticks_at_end(self, clerk: Id) -> Int {
@@ -103,11 +113,11 @@ pub fn Lines.ticks_at_end(self, clerk: Id) -> Int {
 }
 
 // Puts a job at the back of its clerk's line, and sets their countdown for a new plan.
-pub fn Lines.join(edit self, id: JobId, edit countdown: Natural) {
+pub fn Lines.join(edit self, id: EntryId, edit countdown: Natural) {
   claim countdown > 0
   claim moves_total(old @totals(), @totals(), (old self).clerk_of(id), countdown - old countdown)
 
-  clerk = @jobs[id].clerk
+  clerk = @clerk_of(id)
   if countdown > 0 {
     // The plan hasn't run out, so no burst ends in these turns.
     @lines[clerk].ticks_at_end -= countdown
@@ -125,59 +135,57 @@ pub fn Lines.end_plan(edit self, clerk: Id, edit countdown: Natural) -> Sleeper?
   claim (countdown > 0) == @has_job(clerk)
 
   sleeper = @take_turns(clerk, @lines[clerk].planned)
-  if @lines[clerk].first != no_job { countdown = @plan(clerk) }
+  if @lines[clerk].first != no_entry { countdown = @plan(clerk) }
   sleeper
 }
 
-// Plans up to the first tick that may end a burst, or to the last job that's looked at. In a bundle
-// that's the first tick of its last round, and taking that turn unties it.
+// Plans up to the first tick that may end a burst, or to the last entry that's looked at. In a
+// bundle that's the first tick of its last round, and taking that turn unties it.
 fn Lines.plan(edit self, clerk: Id) -> Size {
   claim result > 0 and moves_total(old @totals(), @totals(), clerk, result)
 
   var id = @lines[clerk].first, last = id, round = 0, fewest_left = Int.max_value(), ticks_ahead = 0
-  for _ in 0..jobs_in_plan {
-    job = @jobs[id]
-    if job.ticks_left < fewest_left { (fewest_left, ticks_ahead) = (job.ticks_left, round) }
-    round += min(job.copies, longest_plan)
-    (last, id) = (id, job.next)
-    if id == no_job { break }
+  for _ in 0..entries_in_plan {
+    entry = @entries[id]
+    if entry.rounds_left < fewest_left { (fewest_left, ticks_ahead) = (entry.rounds_left, round) }
+    round += min(entry.turns, longest_plan)
+    (last, id) = (id, entry.next)
+    if id == no_entry { break }
   }
 
-  if id != no_job and fewest_left > few_ticks and round < longest_plan {
-    @tie(@lines[clerk].first, last, copies: round, ticks_left: fewest_left)
+  if id != no_entry and fewest_left > few_rounds and round < longest_plan {
+    @tie(@lines[clerk].first, last, turns: round, rounds_left: fewest_left)
   }
 
   to_burst_end = i128(fewest_left - 1) * round + ticks_ahead + 1
-  in_sight = if id == no_job { longest_plan } else { min(round, longest_plan) }
+  in_sight = if id == no_entry { longest_plan } else { min(round, longest_plan) }
   @lines[clerk].start_plan(Int(min(to_burst_end, i128(in_sight))), round)
 }
 
-inline fn Lines.first_job(self, clerk: Id) -> Job { @jobs[@lines[clerk].first] }
-
-inline fn Job.is_bundle(self) -> Bool { @members != no_job }
-
-// Makes a bundle of some jobs that have others after them. It takes the place of the first.
-fn Lines.tie(edit self, first: JobId, last: JobId, copies: Natural, ticks_left: Natural) {
-  next = replace(edit @jobs[last].next, no_job)
-  members = @add(@jobs[first])
-  @jobs[first] = Job { ..@jobs[first], run: ticks_left, copies, ticks_left, next, members }
+// Makes a bundle of some entries that have others after them. It takes the place of the first.
+fn Lines.tie(edit self, first: EntryId, last: EntryId, turns: Natural, rounds_left: Natural) {
+  next = replace(edit @entries[last].next, no_entry)
+  bundle = Bundle { first_member: @add(@entries[first]), rounds_when_tied: rounds_left }
+  @entries[first] = Entry { turns, rounds_left, next, content: :bundle(bundle) }
 }
 
+inline fn Lines.first_entry(self, clerk: Id) -> Entry { @entries[@lines[clerk].first] }
+
 // Replaces the bundle at the front of a line with its members, and brings them up to date.
-fn Lines.untie_first(edit self, clerk: Id) {
+fn Lines.untie_first(edit self, clerk: Id, bundle: Bundle) {
   claim @totals() == old @totals()
 
-  bundle = @first_job(clerk)
+  Entry { rounds_left, next, .. } = @first_entry(clerk)
   edit line = @lines[clerk]
-  @unused.push(replace(edit line.first, bundle.members))
-  var id = bundle.members, last = id
-  while id != no_job {
-    @jobs[id].ticks_left -= bundle.run - bundle.ticks_left
-    (last, id) = (id, @jobs[id].next)
+  @unused.push(replace(edit line.first, bundle.first_member))
+  var id = bundle.first_member, last = id
+  while id != no_entry {
+    @entries[id].rounds_left -= bundle.rounds_when_tied - rounds_left
+    (last, id) = (id, @entries[id].next)
   }
 
-  @jobs[last].next = bundle.next
-  if bundle.next == no_job { line.last = last }
+  @entries[last].next = next
+  if next == no_entry { line.last = last }
 }
 
 inline fn Line.start_plan(edit self, ticks: Size, round: Natural) -> Size {
@@ -198,73 +206,78 @@ fn Lines.take_turns(edit self, clerk: Id, ticks_run: Size) -> Sleeper? {
     rounds = (ticks - 1) / line.round
     ticks -= rounds * line.round
     var id = line.first
-    while id != no_job {
-      @jobs[id].ticks_left -= rounds
-      id = @jobs[id].next
+    while id != no_entry {
+      @entries[id].rounds_left -= rounds
+      id = @entries[id].next
     }
   }
 
   while ticks > 0 {
-    while @first_job(clerk).is_bundle() and @first_job(clerk).copies > ticks { @untie_first(clerk) }
+    while @first_entry(clerk).content is :bundle(bundle) and @first_entry(clerk).turns > ticks {
+      @untie_first(clerk, bundle)
+    }
 
-    id = @pop_copies(clerk, ticks)
-    ticks -= @jobs[id].copies
-    @jobs[id].ticks_left -= 1
-    if @jobs[id].ticks_left == 0 { return @end_burst(id) }
+    id = @pop_first(clerk, ticks)
+    ticks -= @entries[id].turns
+    @entries[id].rounds_left -= 1
+    if @entries[id].rounds_left == 0 { return @end_burst(id) }
     @push_back(clerk, id)
   }
 
   none
 }
 
-inline fn Lines.end_burst(edit self, id: JobId) -> Sleeper? {
-  edit job = @jobs[id]
+inline fn Lines.end_burst(edit self, id: EntryId) -> Sleeper? {
+  edit entry = @entries[id]
+  :job(job) = edit entry.content else panic("a bundle is untied before a burst ends in it")
   job.bursts_left -= 1
-  job.ticks_left = job.run
+  entry.rounds_left = job.run
   if job.bursts_left > 0 { return Sleeper { job: id, sleep: job.sleep } }
 
   @unused.push(id)
   none
 }
 
-// Takes up to this many copies of the first job out of a line.
-inline fn Lines.pop_copies(edit self, clerk: Id, most: Natural) -> JobId {
+// Takes the first entry out of a line, or just this many of a job's copies if it has more.
+inline fn Lines.pop_first(edit self, clerk: Id, most: Natural) -> EntryId {
   id = @lines[clerk].first
-  if @jobs[id].copies > most {
-    @jobs[id].copies -= most
-    return @add(Job { ..@jobs[id], copies: most, next: no_job })
+  if @entries[id].turns > most {
+    @entries[id].turns -= most
+    return @add(Entry { ..@entries[id], turns: most, next: no_entry })
   }
 
-  @lines[clerk].first = replace(edit @jobs[id].next, no_job)
+  @lines[clerk].first = replace(edit @entries[id].next, no_entry)
   id
 }
 
-inline fn Lines.push_back(edit self, clerk: Id, id: JobId) {
+inline fn Lines.push_back(edit self, clerk: Id, id: EntryId) {
   edit line = @lines[clerk]
-  if line.first == no_job {
+  if line.first == no_entry {
     (line.first, line.last) = (id, id)
-  } else if @jobs[line.last].is_level_with(@jobs[id]) {
-    @jobs[line.last].copies += @jobs[id].copies
+  } else if @entries[line.last].is_level_with(@entries[id]) {
+    @entries[line.last].turns += @entries[id].turns
     @unused.push(id)
   } else {
-    @jobs[line.last].next = id
+    @entries[line.last].next = id
     line.last = id
   }
 }
 
-fn Job.is_level_with(self, other: Job) -> Bool {
-  @task == other.task
-    and @ticks_left == other.ticks_left
-    and @bursts_left == other.bursts_left
-    and not (@is_bundle() or other.is_bundle())
+// True if both are copies of the same task, and have got equally far.
+fn Entry.is_level_with(self, other: Entry) -> Bool {
+  @rounds_left == other.rounds_left
+    and @content is :job(job)
+    and other.content is :job(other_job)
+    and job.task == other_job.task
+    and job.bursts_left == other_job.bursts_left
 }
 
-fn Lines.add(edit self, job: Job) -> JobId {
+fn Lines.add(edit self, entry: Entry) -> EntryId {
   if @unused.pop() is some(id) {
-    @jobs[id] = job
+    @entries[id] = entry
     return id
   }
 
-  @jobs.push(job)
-  JobId(@jobs.size - 1)
+  @entries.push(entry)
+  EntryId(@entries.size - 1)
 }

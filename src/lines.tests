@@ -8,11 +8,11 @@ pub fn caught_up(take lines: Lines, clerk: Id, countdown: Natural) -> Lines {
 
 pub fn first_task(lines: Lines, clerk: Id) -> Size {
   var id = lines.lines[clerk].first
-  while lines.jobs[id].is_bundle() { id = lines.jobs[id].members }
+  while lines.entries[id].content is :bundle(bundle) { id = bundle.first_member }
   lines.task_of(id)
 }
 
-pub fn jobs_in_use(lines: Lines) -> Int { lines.jobs.size - 1 - lines.unused.size }
+pub fn entries_in_use(lines: Lines) -> Int { lines.entries.size - 1 - lines.unused.size }
 
 test "a plan goes round the line as far as the first burst's end" {
   var lines = Lines.new(1), countdown: Natural = 0

@@ -1,7 +1,7 @@
 // The scripted tasks as they run: which are asleep, and how long each clerk can run before one of
 // their bursts may end.
 import ./alarms { Alarms, Owner, nobody }
-import ./lines { JobId, Lines }
+import ./lines { EntryId, Lines }
 import ./numbers { Natural, Positive }
 import ./tree { Id }
 
@@ -27,7 +27,7 @@ pub type Workload {
   solos: List<Solo>,
   lines: Lines,
   alarms: Alarms,  // A solo's alarm has its clerk's id, and those for jobs come after all of them.
-  due: List<JobId> = [],  // Scratch space.
+  due: List<EntryId> = [],  // Scratch space.
 }
 
 // The ticks that each account has run so far.
@@ -100,7 +100,7 @@ pub inline fn Workload.wake_due(edit self, edit woken: List<Id>) {
       solo.begin_burst(edit @countdowns[owner])
       woken.push(owner)
     } else {
-      @due.push(JobId(Int(owner) - @solos.size))
+      @due.push(EntryId(Int(owner) - @solos.size))
     }
 
     owner = @alarms.follower(owner)
@@ -170,6 +170,6 @@ fn Workload.end_plan(edit self, clerk: Id, now: Natural) -> Bool {
   @countdowns[clerk] > 0
 }
 
-fn Workload.set_alarm(edit self, job: JobId, now: Natural, wait: Natural) {
+fn Workload.set_alarm(edit self, job: EntryId, now: Natural, wait: Natural) {
   @alarms.set(Owner(@solos.size + Int(job)), now, wait)
 }

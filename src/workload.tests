@@ -65,7 +65,7 @@ test "copies that haven't run yet share one job" {
   var workload = Workload.new([Task { clerk: ann, run: 2, copies: Int.max_value() }], 2)
   expect workload.wake() == [ann]
   expect workload.run_tick(1)
-  expect lines.jobs_in_use(workload.caught_up()) == 2
+  expect lines.entries_in_use(workload.caught_up()) == 2
 }
 
 test "copies that have got equally far share one job again" {
@@ -77,7 +77,7 @@ test "copies that have got equally far share one job again" {
   for tick in 0..300 {
     if tick == workload.next_wake() { _ = workload.wake() }
 
-    expect workload.run_tick(tick + 1) and lines.jobs_in_use(workload.lines) <= 4
+    expect workload.run_tick(tick + 1) and lines.entries_in_use(workload.lines) <= 4
   }
 }
 
@@ -85,7 +85,7 @@ test "copies that have finished take no memory" {
   var workload = Workload.new([Task { clerk: ann, run: 1, copies: 1000 }], 2)
   expect workload.wake() == [ann]
   for tick in 0..300 { expect workload.run_tick(tick + 1) }
-  expect lines.jobs_in_use(workload.lines) == 1
+  expect lines.entries_in_use(workload.lines) == 1
 }
 
 // Draws the same timeline from a plain list, with an item for each copy.
