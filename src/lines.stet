@@ -51,6 +51,16 @@ data Line {
   ticks_at_end: Int = 0,  // The ticks that the clerk will have run by the end of the plan.
 }
 
+// The first few entries of a line, which are all that a plan looks at.
+data Front {
+  first: EntryId,
+  last: EntryId,
+  is_whole_line: Bool,
+  turns: Int,        // All that they take in a round.
+  rounds_left: Int,  // The fewest that any of them has.
+  turns_ahead: Int,  // Those that are taken ahead of the first entry that has so few.
+}
+
 pub type Lines { entries: List<Entry>, unused: List<EntryId> = [], lines: List<Line> }
 
 // For each account, the ticks that it will have run when its countdown ends.
@@ -125,7 +135,7 @@ pub fn Lines.join(edit self, id: EntryId, edit countdown: Natural) {
   }
 
   @push_back(clerk, id)
-  countdown = @plan(clerk)
+  countdown = @tie_and_plan(clerk)
 }
 
 // Follows a countdown that has ended with another, unless that leaves the line empty.
@@ -135,35 +145,49 @@ pub fn Lines.end_plan(edit self, clerk: Id, edit countdown: Natural) -> Sleeper?
   claim (countdown > 0) == @has_job(clerk)
 
   sleeper = @take_turns(clerk, @lines[clerk].planned)
-  if @lines[clerk].first != no_entry { countdown = @plan(clerk) }
+  if @lines[clerk].first != no_entry { countdown = @tie_and_plan(clerk) }
   sleeper
 }
 
-// Plans up to the first tick that may end a burst, or to the last entry that's looked at. In a
-// bundle that's the first tick of its last round, and taking that turn unties it.
-fn Lines.plan(edit self, clerk: Id) -> Size {
+// Starts a plan for the front of a line, and returns its ticks. If the line is long, it also ties
+// the front into a bundle, so that later plans see further.
+fn Lines.tie_and_plan(edit self, clerk: Id) -> Size {
   claim result > 0 and moves_total(old @totals(), @totals(), clerk, result)
 
-  var id = @lines[clerk].first, last = id, round = 0, fewest_left = Int.max_value(), ticks_ahead = 0
+  front = @front(clerk)
+  if front.is_worth_tying() { @tie(front) }
+  @lines[clerk].start_plan(front.ticks_to_plan(), front.turns)
+}
+
+inline fn Lines.front(self, clerk: Id) -> Front {
+  first = @lines[clerk].first
+  var id = first, last = first, turns = 0, rounds_left = Int.max_value(), turns_ahead = 0
   for _ in 0..entries_in_plan {
     entry = @entries[id]
-    if entry.rounds_left < fewest_left { (fewest_left, ticks_ahead) = (entry.rounds_left, round) }
-    round += min(entry.turns, longest_plan)
+    if entry.rounds_left < rounds_left { (rounds_left, turns_ahead) = (entry.rounds_left, turns) }
+    turns += min(entry.turns, longest_plan)
     (last, id) = (id, entry.next)
     if id == no_entry { break }
   }
 
-  if id != no_entry and fewest_left > few_rounds and round < longest_plan {
-    @tie(@lines[clerk].first, last, turns: round, rounds_left: fewest_left)
-  }
-
-  to_burst_end = i128(fewest_left - 1) * round + ticks_ahead + 1
-  in_sight = if id == no_entry { longest_plan } else { min(round, longest_plan) }
-  @lines[clerk].start_plan(Int(min(to_burst_end, i128(in_sight))), round)
+  Front { first, last, is_whole_line: id == no_entry, turns, rounds_left, turns_ahead }
 }
 
-// Makes a bundle of some entries that have others after them. It takes the place of the first.
-fn Lines.tie(edit self, first: EntryId, last: EntryId, turns: Natural, rounds_left: Natural) {
+inline fn Front.is_worth_tying(self) -> Bool {
+  not @is_whole_line and @rounds_left > few_rounds and @turns < longest_plan
+}
+
+// Counts up to the first tick that may end a burst, or else to the end of what's in sight. In a
+// bundle that's the first tick of its last round, and taking that turn unties it.
+inline fn Front.ticks_to_plan(self) -> Int {
+  to_burst_end = i128(@rounds_left - 1) * @turns + @turns_ahead + 1
+  in_sight = if @is_whole_line { longest_plan } else { min(@turns, longest_plan) }
+  Int(min(to_burst_end, i128(in_sight)))
+}
+
+// Makes a bundle of a line's front, which has others after it. It takes the first entry's place.
+inline fn Lines.tie(edit self, front: Front) {
+  Front { first, last, turns, rounds_left, .. } = front
   next = replace(edit @entries[last].next, no_entry)
   bundle = Bundle { first_member: @add(@entries[first]), rounds_when_tied: rounds_left }
   @entries[first] = Entry { turns, rounds_left, next, content: :bundle(bundle) }
