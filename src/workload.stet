@@ -16,15 +16,14 @@ pub data Task {
   copies: Positive = 1,
 }
 
-// The task of a clerk who has just one, in one copy. It takes no turns, so it needs no line. Any
-// other account has a `run` of 0.
-data Solo { run: Size = 0, sleep: Natural = 0, bursts_left: Natural = 0, ticks_at_end: Int = 0 }
+// The task of a clerk who has just one, in one copy. It takes no turns, so it needs no line.
+data Solo { run: Positive, sleep: Natural, bursts_left: Natural, ticks_at_end: Int = 0 }
 
 pub type Workload {
   // For each clerk, the ticks that they can run before `end_countdown` is needed, or 0 if they're
   // idle. Whoever runs some takes them off.
   pub countdowns: List<Natural>,
-  solos: List<Solo>,
+  solos: List<Solo?>,  // At each account's id.
   lines: Lines,
   alarms: Alarms,  // A solo's alarm has its clerk's id, and those for jobs come after all of them.
   due: List<EntryId> = [],  // Scratch space.
@@ -39,7 +38,8 @@ pub spec fn Workload.counts(self) -> [Int] {
 
 // The ticks that an account will have run when its countdown ends.
 pub spec fn Workload.total(self, id: Int) -> Int {
-  (@solos.get(id)?.ticks_at_end else 0) + (@lines.totals().get(id) else 0)
+  solo_total = if @solos.get(id) is some(some(solo)) { solo.ticks_at_end } else { 0 }
+  solo_total + (@lines.totals().get(id) else 0)
 }
 
 pub fn Workload.new(tasks: [Task], account_count: Size) -> Workload {
@@ -49,7 +49,7 @@ pub fn Workload.new(tasks: [Task], account_count: Size) -> Workload {
   longest_sleep = tasks.max_by(task => task.sleep)?.sleep else 0
   var workload = Workload {
     countdowns: List.filled(account_count, 0),
-    solos: List.filled(account_count, Solo {}),
+    solos: List<Solo?>.filled(account_count, none),
     lines: Lines.new(account_count),
     alarms: Alarms.new(longest_sleep, tasks.size),
   }
@@ -76,7 +76,7 @@ pub fn Workload.new(tasks: [Task], account_count: Size) -> Workload {
 pub fn Workload.ticks_run(self, clerk: Id) -> Natural {
   claim clerk < @countdowns.size and result == @counts()[clerk]
 
-  @solos[clerk].ticks_at_end + @lines.ticks_at_end(clerk) - @countdowns[clerk]
+  (@solos[clerk]?.ticks_at_end else 0) + @lines.ticks_at_end(clerk) - @countdowns[clerk]
 }
 
 pub fn Workload.has_sleepers(self) -> Bool { not @alarms.is_empty() }
@@ -96,7 +96,8 @@ pub inline fn Workload.wake_due(edit self, edit woken: List<Id>) {
   while owner != nobody {
     invariant @counts() == old @counts()
 
-    if edit @solos.get(owner) is some(solo) {
+    if Int(owner) < @solos.size {
+      edit solo = @solos[owner] else panic("only a solo's alarm has a clerk's id")
       solo.begin_burst(edit @countdowns[owner])
       woken.push(owner)
     } else {
@@ -130,7 +131,7 @@ pub spec fn lists_the_woken(woken: [Id], before: [Natural], after: [Natural]) ->
 }
 
 inline fn Solo.begin_burst(edit self, edit countdown: Natural) {
-  require @run > 0 and countdown == 0
+  require countdown == 0
 
   @ticks_at_end += @run
   countdown = @run
@@ -148,15 +149,12 @@ pub inline fn Workload.end_countdown(edit self, clerk: Id, now: Natural) -> Bool
 
   // A clerk goes on just if a task is left in their line, and an only task that has another burst
   // to run has an alarm set for the end of its sleep.
-  spec task = (old @solos)[clerk]
-  claim task.run > 0 or result == @lines.has_job(clerk)
-  claim if task.run > 0 and task.bursts_left > 1 {
+  claim (old @solos)[clerk] is not none or result == @lines.has_job(clerk)
+  claim if (old @solos)[clerk] is some(task) and task.bursts_left > 1 {
     @next_wake() == min(old @next_wake(), now + task.sleep)
   }
 
-  edit solo = @solos[clerk]
-  if solo.run == 0 { return @end_plan(clerk, now) }
-
+  edit solo = @solos[clerk] else return @end_plan(clerk, now)
   solo.bursts_left -= 1
   if solo.bursts_left > 0 { @alarms.set(Owner(clerk), now, solo.sleep) }
   false

@@ -5,7 +5,7 @@ const ann: Id = 1
 fn Workload.caught_up(self) -> Lines { lines.caught_up(@lines, ann, @countdowns[ann]) }
 
 fn Workload.next_task(self) -> Size {
-  if @solos[ann].run > 0 { 0 } else { lines.first_task(@caught_up(), ann) }
+  if @solos[ann] is not none { 0 } else { lines.first_task(@caught_up(), ann) }
 }
 
 fn Workload.wake(edit self) -> List<Id> {
