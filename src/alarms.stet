@@ -6,8 +6,9 @@ import ./numbers { Natural }
 pub type Owner = u32
 pub const nobody: Owner = 0
 
-const slots_per_word = 64
+const word_bits = 64
 const most_slots = 1 << 18
+const most_slots_per_owner = 64
 
 data Alarm { at: Natural, owner: Owner }
 
@@ -27,16 +28,23 @@ pub type Alarms {
 
 fn is_sooner(a: Alarm, b: Alarm) -> Bool { a.at < b.at }
 
+// Where the bit with this index is, in `filled` or in `filled_words`.
+inline fn word_of(index: Size) -> Size { index / word_bits }
+
+inline fn place_of(index: Size) -> Size { index % word_bits }
+
+inline fn bit_of(index: Size) -> u64 { u64(1) << place_of(index) }
+
 // The wheel reaches as far as the longest wait, unless nearly all of its slots would be empty.
 pub fn Alarms.new(longest_wait: Natural, expected_owners: Size) -> Alarms {
-  reach = min(min(longest_wait, slots_per_word * expected_owners), most_slots - 1)
-  size = max(1 << reach.bit_width(), 2 * slots_per_word)
+  reach = min(min(longest_wait, most_slots_per_owner * expected_owners), most_slots - 1)
+  size = max(1 << reach.bit_width(), 2 * word_bits)
   Alarms {
     next: Int.max_value(),
     slots: List.filled(size, nobody),
     followers: [],
-    filled: List.filled(size / slots_per_word, u64(0)),
-    filled_words: List.filled((size / slots_per_word).ceil_div(64), u64(0)),
+    filled: List.filled(size / word_bits, u64(0)),
+    filled_words: List.filled((size / word_bits).ceil_div(word_bits), u64(0)),
     last_in_wheel: 0,
     distant: Heap(),
     next_distant: Int.max_value(),
@@ -63,8 +71,9 @@ pub inline fn Alarms.take_due(edit self) -> Owner {
 
   slot = now & (@slots.size - 1)
   first = replace(edit @slots[slot], nobody)
-  @filled[slot >> 6] &= ~(u64(1) << (slot & 63))
-  @filled_words[slot >> 12] &= ~(u64(Int(@filled[slot >> 6] == 0)) << ((slot >> 6) & 63))
+  word = word_of(slot)
+  @filled[word] &= ~bit_of(slot)
+  @filled_words[word_of(word)] &= ~(u64(Int(@filled[word] == 0)) << place_of(word))
   @next = @next_distant
   if @last_in_wheel > now { @next = min(@next, now + @empty_slots_from(slot)) }
   first
@@ -74,20 +83,24 @@ pub inline fn Alarms.follower(self, owner: Owner) -> Owner { @followers[Int(owne
 
 // Counts the empty slots from this one on, up to a few thousand.
 inline fn Alarms.empty_slots_from(self, slot: Size) -> Int {
-  claim result >= 0 and if @filled[slot >> 6] & (u64(1) << (slot & 63)) == 0 { result > 0 }
+  claim result >= 0 and if @filled[word_of(slot)] & bit_of(slot) == 0 { result > 0 }
 
-  next_word = ((slot >> 6) + 1) & (@filled.size - 1)
-  (here, after) = (@filled[slot >> 6], @filled[next_word])
-  near = (here >> (slot & 63)) | ((after <<% 1) <<% (63 - (slot & 63)))
+  (word, place) = (word_of(slot), place_of(slot))
+  next_word = (word + 1) & (@filled.size - 1)
+
+  // This is a word's worth of bits from the slot on. The next word's move up by
+  // `word_bits - place`. That takes two shifts, since at place 0 it's a whole word, which is too
+  // far for one.
+  near = (@filled[word] >> place) | ((@filled[next_word] <<% 1) <<% (word_bits - 1 - place))
   if near != 0 { return near.trailing_zeros() }
 
-  max(slots_per_word * (1 + @empty_words_from(next_word)) - (slot & 63), slots_per_word)
+  max(word_bits * (1 + @empty_words_from(next_word)) - place, word_bits)
 }
 
-// Counts the empty words from this one on, up to the end of the wheel or of 64 words.
+// Counts the empty words from this one on, up to the end of the wheel or of one of `filled_words`.
 fn Alarms.empty_words_from(self, word: Size) -> Int {
-  in_sight = min(64 - (word & 63), @filled.size - word)
-  min((@filled_words[word >> 6] >> (word & 63)).trailing_zeros(), in_sight)
+  in_sight = min(word_bits - place_of(word), @filled.size - word)
+  min((@filled_words[word_of(word)] >> place_of(word)).trailing_zeros(), in_sight)
 }
 
 inline fn Alarms.put_in_wheel(edit self, owner: Owner, at: Natural) {
@@ -95,8 +108,9 @@ inline fn Alarms.put_in_wheel(edit self, owner: Owner, at: Natural) {
   if Int(owner) >= @followers.size { @followers.grow_to(Int(owner) + 1, nobody) }
 
   @followers[Int(owner)] = replace(edit @slots[slot], owner)
-  @filled[slot >> 6] |= u64(1) << (slot & 63)
-  @filled_words[slot >> 12] |= u64(1) << ((slot >> 6) & 63)
+  word = word_of(slot)
+  @filled[word] |= bit_of(slot)
+  @filled_words[word_of(word)] |= bit_of(word)
   @last_in_wheel = max(@last_in_wheel, at)
 }
 
