@@ -94,13 +94,13 @@ test "it agrees with the plain model, however often it's read" (
   expect_as_modeled(city, tasks, half_life, limits: [], stride: each(1, 45))
 }
 
-test "so it does with limits" (seed: u32, half_life: ShortHalfLife) {
+test "it agrees with the plain model under limits" (seed: u32, half_life: ShortHalfLife) {
   (city, tasks) = random_city(seed)
   expect_as_modeled(city, tasks, half_life, random_limits(city, seed), stride: each(1, 45))
 }
 
 // The weight of a tick hardly ever changes here, so turns are as long as their limits allow.
-test "so it does with limits and long turns" (seed: u32) {
+test "it agrees with the plain model under limits, when turns are long" (seed: u32) {
   (city, tasks) = random_city(seed)
   long_tasks = tasks.first_items(3).map(task => Task { ..task, run: 10 * task.run })
   expect_as_modeled(city, long_tasks, 100_000, random_limits(city, seed), stride: 90)

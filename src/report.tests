@@ -174,7 +174,7 @@ fn with_limits(text: Str, seed: u32, hours: Int) -> Text {
   limited
 }
 
-test "so is a report with limits, over some hours or some days" (seed: u32) {
+test "a report with limits is the plain program's, over some hours or some days" (seed: u32) {
   (tick, hours) = if seed % 3 == 0 { (1_800_000, 50) } else { (60_000, 4) }
   text = with_limits(random_script(seed, [tick]), seed, hours)
   expect report_of(text) == plain_report(script.parse(text))
@@ -284,14 +284,14 @@ fn crowded_script(seed: u32, crowd: Int, half_life: Int) -> Text {
   text
 }
 
-test "so is a full row's, and so is that of one member more, who needs the heaps" (seed: u32) {
+test "the report is the plain program's for a full row, and on the heaps for one more" (seed: u32) {
   crowd = each(127, 128, 129)
   text = crowded_script(seed, crowd, half_life: if seed % 2 == 0 { 300 } else { 50_000 })
   expect processor.uses_rows(prepare(script.parse(text)).0.processor) == (crowd <= 128)
   expect report_of(text) == plain_report(script.parse(text))
 }
 
-test "so is that of floods that share a line, up to the most copies there can be" {
+test "the report is the plain program's for floods in one line, up to the most copies there can be" {
   copies = each(3000, (1 << 50) + 1, Int.max_value())
   text = """
     hours 12

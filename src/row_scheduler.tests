@@ -104,13 +104,15 @@ test "it chooses and charges just as the heaps do" (seed: u32) {
   compare_with_heaps(edit rng, city, clerks, awake: [])
 }
 
-test "so it does as accounts are held and released, even for many half-lives" (seed: u32) {
+test "it agrees with the heaps as accounts are held and released, even for many half-lives" (
+  seed: u32,
+) {
   var rng = random.new(seed)
   (city, clerks) = random_city(edit rng)
   compare_with_heaps(edit rng, city, clerks, awake: [], has_holds: true)
 }
 
-test "so does a row with no place to spare, or with just one in its last block" (seed: u32) {
+test "a row agrees with the heaps when it's full, or has just one in its last block" (seed: u32) {
   var rng = random.new(seed), city = Tree.new()
   most_shares = [1, 3, tree.max_shares][rng.below(3)]
   parent = if rng.below(2) == 0 { root } else { add_department(edit city) }
