@@ -1,4 +1,5 @@
 import random
+import ./helpers { one_of }
 
 test "each alarm rings once, at its tick, whether it's near or far" (seed: u32) {
   scale = each(1, 64)
@@ -9,7 +10,7 @@ test "each alarm rings once, at its tick, whether it's near or far" (seed: u32) 
       owner = Owner(1 + rng.below(20))
       if due_at.has(owner) { continue }
 
-      wait = [0, 1, 63, 64, 255, 256, 257, rng.below(9), rng.below(900)][rng.below(9)]
+      wait = one_of(edit rng, [0, 1, 63, 64, 255, 256, 257, rng.below(9), rng.below(900)])
         * (1 + rng.below(scale))
       alarms.set(owner, now, wait)
       due_at[owner] = now + wait

@@ -2,7 +2,7 @@ import random
 import ./allowance { Window }
 import ./books { Books, Reading }
 import ./entitlement
-import ./helpers { add_clerk, add_department }
+import ./helpers { add_clerk, add_department, departments_then_clerks, one_of, random_tree }
 import ./model { Model }
 import ./plain { Plain }
 import ./tree { Id }
@@ -35,19 +35,11 @@ pub fn uses_rows(processor: Processor) -> Bool { processor.scheduler is :rows(_)
 
 // Makes a small tree, which may have empty departments and idle clerks, and some tasks for it.
 fn random_city(seed: u32) -> (Tree, List<Task>) {
-  var rng = random.new(seed), city = Tree.new()
-  var departments: List<Id> = [root]
-  for _ in 0..1 + rng.below(5) {
-    parent = departments[rng.below(departments.size)]
-    departments.push(add_department(edit city, 1 + rng.below(4), parent))
-  }
-
-  clerks = List.filled_by(1 + rng.below(10), _ => {
-    add_clerk(edit city, departments[rng.below(departments.size)], 1 + rng.below(4))
-  })
-
+  var rng = random.new(seed)
+  kinds = departments_then_clerks(1 + rng.below(5), 1 + rng.below(10))
+  (city, clerks) = random_tree(edit rng, kinds, (edit draw) => 1 + draw.below(4))
   tasks = List.filled_by(rng.below(12), _ => Task {
-    clerk: clerks[rng.below(clerks.size)],
+    clerk: one_of(edit rng, clerks),
     start: rng.below(8) * 10,
     run: 1 + rng.below(8),
     sleep: rng.below(4) * rng.below(20),
@@ -68,7 +60,7 @@ fn random_limits(city: Tree, seed: u32) -> List<Limit> {
   var rng = random.new(~seed)
   day = 2 + rng.below(40)
   List.filled_by(1 + rng.below(8), _ => {
-    ticks = 1 + rng.below([4, 30, 150][rng.below(3)])
+    ticks = 1 + rng.below(one_of(edit rng, [4, 30, 150]))
     period = if rng.below(4) == 0 { ticks.round_up(day) } else { ticks }
     window = Window { opens: rng.below(day), length: 1 + rng.below(day), day }
     Limit {
@@ -214,15 +206,11 @@ test "use fades at the set rate, and nothing overflows, however long the half-li
 
 // Idle accounts can move any script from the rows to the heaps, so those mustn't be far slower.
 test "the heaps take a turn of any length in a step or two" (seed: u32) {
-  var rng = random.new(seed), city = Tree.new()
-  var departments: List<Id> = [root]
-  for _ in 0..1 + rng.below(3) {
-    parent = departments[rng.below(departments.size)]
-    departments.push(add_department(edit city, 1 << rng.below(10), parent))
-  }
-
-  tasks = List.filled_by(1 + rng.below(6), _ => Task {
-    clerk: add_clerk(edit city, departments[rng.below(departments.size)], 1 << rng.below(10)),
+  var rng = random.new(seed)
+  kinds = departments_then_clerks(1 + rng.below(3), 1 + rng.below(6))
+  (city, clerks) = random_tree(edit rng, kinds, (edit draw) => 1 << draw.below(10))
+  tasks = clerks.map(clerk => Task {
+    clerk,
     start: rng.below(3) * rng.below(2000),
     run: 1 + rng.below(2000),
   })

@@ -1,4 +1,5 @@
 import random
+import ./helpers { one_of }
 import ./plain { plain_report }
 
 const example: [u8] = embed "../examples/city.txt"
@@ -108,8 +109,6 @@ test "the last hour is reported even if the log fills on the tick when the last 
   expect lines_of(report, "Hour") == ["Hour 1: {bursts} busy, {36_000 - bursts} idle"]
 }
 
-fn one_of(edit rng: random.Rng, choices: [Int]) -> Int { choices[rng.below(choices.size)] }
-
 // Makes a script with nested, empty and crowded departments, idle clerks, shares that are equal or
 // far apart, and tasks that often start or wake together.
 fn random_script(seed: u32, tick_choices: [Int] = [1, 1000, 10_000, 60_000, 1_800_000]) -> Text {
@@ -137,7 +136,7 @@ fn random_script(seed: u32, tick_choices: [Int] = [1, 1000, 10_000, 60_000, 1_80
 
   long = 3_600_000 / tick / 3
   for _ in 0..rng.below(2 * clerks.size) {
-    text.add("task {clerks[rng.below(clerks.size)]} run {tick * (1 + rng.below(12))}ms")
+    text.add("task {one_of(edit rng, clerks)} run {tick * (1 + rng.below(12))}ms")
     text.add(" at {tick * one_of(edit rng, [0, 0, 5, 40, long, 3 * long])}ms")
     text.add(" sleep {tick * one_of(edit rng, [0, 1, 9, 70, 300, long])}ms")
     text.add(" repeat {1 + rng.below(4)} copies {one_of(edit rng, [1, 1, 1, 2, 5])}\n")

@@ -1,20 +1,13 @@
 import random
 import ./heap_scheduler { HeapScheduler }
-import ./helpers { add_clerk, add_department }
+import ./helpers { add_clerk, add_department, departments_then_clerks, one_of, random_tree }
 
 // Makes a pruned tree and lists its clerks. Some departments need more than one block.
 fn random_city(edit rng: random.Rng) -> (Tree, List<Id>) {
-  most_shares = [1, 3, 100, tree.max_shares][rng.below(4)]
-  var city = Tree.new(), departments: List<Id> = [root]
-  for _ in 0..rng.below(4) {
-    parent = departments[rng.below(departments.size)]
-    departments.push(add_department(edit city, 1 + rng.below(most_shares), parent))
-  }
-
-  clerks = List.filled_by(1 + rng.below([4, 50, 100][rng.below(3)]), _ => {
-    add_clerk(edit city, departments[rng.below(departments.size)], 1 + rng.below(most_shares))
-  })
-
+  most_shares = one_of(edit rng, [1, 3, 100, tree.max_shares])
+  most_clerks = one_of(edit rng, [4, 50, 100])
+  kinds = departments_then_clerks(rng.below(4), 1 + rng.below(most_clerks))
+  (city, clerks) = random_tree(edit rng, kinds, (edit draw) => 1 + draw.below(most_shares))
   (pruned, new_ids) = city.pruned_to(clerks)
   (pruned, clerks.filter_map(clerk => new_ids[clerk]))
 }
@@ -41,7 +34,7 @@ fn compare_with_heaps(
   awake: [Id],
   has_holds: Bool = false,
 ) {
-  half_life = max([1, 100, 5000, longest_half_life][rng.below(4)], city.accounts.size)
+  half_life = max(one_of(edit rng, [1, 100, 5000, longest_half_life]), city.accounts.size)
   var fast = rows_for(city, half_life), plain = HeapScheduler.new(city, half_life)
   var countdowns = List<Natural>.filled(city.accounts.size, 0), tick = 0
   longest_burst = 1 + rng.below(30)
@@ -52,11 +45,14 @@ fn compare_with_heaps(
   }
 
   for _ in 0..150 {
-    if rng.below(30) == 0 { tick += rng.below(half_life * [1, 25, 200][rng.below(3)]) }
+    if rng.below(30) == 0 {
+      tick += rng.below(half_life * one_of(edit rng, [1, 25, 200]))
+    }
+
     if tick >= fast.next_change { fast.set_time(tick) }
 
     for _ in 0..rng.below(3) {
-      waking = clerks[rng.below(clerks.size)]
+      waking = one_of(edit rng, clerks)
       if countdowns[waking] > 0 { continue }
 
       countdowns[waking] = 1 + rng.below(longest_burst)
@@ -114,7 +110,7 @@ test "it agrees with the heaps as accounts are held and released, even for many 
 
 test "a row agrees with the heaps when it's full, or has just one in its last block" (seed: u32) {
   var rng = random.new(seed), city = Tree.new()
-  most_shares = [1, 3, tree.max_shares][rng.below(3)]
+  most_shares = one_of(edit rng, [1, 3, tree.max_shares])
   parent = if rng.below(2) == 0 { root } else { add_department(edit city) }
   size = each(16, 17, 32, 33, 48, 49, 64, 65, most_members - 1, most_members)
   clerks = List.filled_by(size, _ => add_clerk(edit city, parent, 1 + rng.below(most_shares)))

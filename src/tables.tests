@@ -1,4 +1,5 @@
 import random
+import ./helpers { one_of }
 import ./plain { percentage, plain_table, tenths_text }
 import ./script
 
@@ -77,7 +78,7 @@ test "tables hold no more than the names, a few bytes for each row, and a piece 
 ) {
   var rng = random.new(seed)
   names = List.filled_by(1 + rng.below(200), n => {
-    "{n}{["d", "é", "园"][rng.below(3)].repeat(rng.below(1 << rng.below(11)))}"
+    "{n}{one_of(edit rng, ["d", "é", "园"]).repeat(rng.below(1 << rng.below(11)))}"
   })
 
   city = script.parse(names.map(name => "department {name} 1").join("\n")).tree

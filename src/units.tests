@@ -1,5 +1,5 @@
 import random
-import ./helpers { add_clerk, add_department }
+import ./helpers { add_clerk, add_department, one_of, random_tree }
 
 // Returns the minutes that are shown for a department and then its clerks, who ran these seconds.
 fn minutes_of(seconds: [Int]) -> List<Int> {
@@ -56,17 +56,13 @@ fn is_balanced(city: Tree, figures: [Int]) -> Bool {
 }
 
 test "in any tree the figures add up, are close, and are the nearest if those add up" (seed: u32) {
-  var rng = random.new(seed), city = Tree.new(), departments: List<Id> = [root]
-  unit = [1, 2, 3, 60, 3_600_000][rng.below(5)]
-  for _ in 0..rng.below(1 << rng.below(7)) {
-    parent = departments[rng.below(departments.size)]
-    if rng.below(3) == 0 {
-      departments.push(add_department(edit city, parent: parent))
-    } else {
-      _ = add_clerk(edit city, parent)
-    }
-  }
+  var rng = random.new(seed)
+  unit = one_of(edit rng, [1, 2, 3, 60, 3_600_000])
+  kinds = List.filled_by(rng.below(1 << rng.below(7)), _ => {
+    one_of(edit rng, [tree.Kind.department, :clerk, :clerk])
+  })
 
+  (city, _) = random_tree(edit rng, kinds, (edit _draw) => 1)
   var ticks = city.accounts.map(account => {
     if account.kind == :clerk { rng.below(3 * unit) } else { 0 }
   })
