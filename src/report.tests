@@ -1,21 +1,11 @@
 import random
-import ./helpers { one_of }
 import ./plain { plain_report }
+import ./printed { expect_clerks_add_up, hours_run, lines_of, received_in, report_of }
+import ./random_scripts { crowded_script, random_script, random_script_and_unit, with_limits }
 
 const example: [u8] = embed "../examples/city.txt"
 const limits_example: [u8] = embed "../examples/limits.txt"
 const office = "tick 1m\ndepartment parks 1\nclerk parks/ann 1\n"
-
-fn report_of(text: Str) -> Text {
-  var report = List<u8>()
-  write(script.parse(text), piece => report.extend(piece))
-  report.utf8_lossy()
-}
-
-// Returns the lines that begin with a prefix, without the padding between their columns.
-fn lines_of(report: Str, prefix: Str) -> List<Text> {
-  report.lines().filter(line => line.starts_with(prefix)).map(line => line.words().list().join(" "))
-}
 
 test "each hour has its own table, and the whole run has the last" {
   report = report_of("""
@@ -109,68 +99,9 @@ test "the last hour is reported even if the log fills on the tick when the last 
   expect lines_of(report, "Hour") == ["Hour 1: {bursts} busy, {36_000 - bursts} idle"]
 }
 
-// Makes a script with nested, empty and crowded departments, idle clerks, shares that are equal or
-// far apart, and tasks that often start or wake together.
-fn random_script(seed: u32, tick_choices: [Int] = [1, 1000, 10_000, 60_000, 1_800_000]) -> Text {
-  var rng = random.new(seed)
-  tick = one_of(edit rng, tick_choices)
-  half_life = one_of(edit rng, [1, 7, 60, 400, 5000, 400_000])
-  var text = "tick {tick}ms\nhalf-life {tick * half_life}ms\n"
-  if tick > 1000 or rng.below(2) == 0 { text.add("hours {1 + rng.below(4)}\n") }
-
-  most_shares = one_of(edit rng, [1, 4, 100, tree.max_shares])
-  var departments: List<Text> = ["d"], clerks: List<Text> = ["d/c"]
-  text.add("department d 1\nclerk d/c {most_shares}\n")
-  for n in 0..one_of(edit rng, [3, 12, 60]) {
-    parent = departments[rng.below(1 + rng.below(departments.size))]
-    shares = 1 + rng.below(most_shares)
-    if rng.below(5) == 0 {
-      path = if rng.below(2) == 0 { "d{n}" } else { "{parent}/d{n}" }
-      text.add("department {path} {shares}\n")
-      departments.push(path)
-    } else {
-      text.add("clerk {parent}/c{n} {shares}\n")
-      clerks.push("{parent}/c{n}")
-    }
-  }
-
-  long = 3_600_000 / tick / 3
-  for _ in 0..rng.below(2 * clerks.size) {
-    text.add("task {one_of(edit rng, clerks)} run {tick * (1 + rng.below(12))}ms")
-    text.add(" at {tick * one_of(edit rng, [0, 0, 5, 40, long, 3 * long])}ms")
-    text.add(" sleep {tick * one_of(edit rng, [0, 1, 9, 70, 300, long])}ms")
-    text.add(" repeat {1 + rng.below(4)} copies {one_of(edit rng, [1, 1, 1, 2, 5])}\n")
-  }
-
-  text
-}
-
 test "the report is the plain program's, byte for byte" (seed: u32) {
   text = random_script(seed)
   expect report_of(text) == plain_report(script.parse(text))
-}
-
-// Adds limits to a script, on any of its accounts, and makes it last for this many hours.
-fn with_limits(text: Str, seed: u32, hours: Int) -> Text {
-  var rng = random.new(~seed)
-  var limited = text.lines().filter(line => not line.starts_with("hours")).join("\n")
-  limited.add("\nhours {hours}\n")
-  parsed = script.parse(text)
-  (accounts, tick, day) = (parsed.tree.accounts, parsed.tick_ms, 24 * parsed.ticks_per_hour())
-  for _ in 0..1 + rng.below(12) {
-    path = accounts[1 + rng.below(1 + rng.below(accounts.size - 1))].path
-    ticks = 1 + rng.below(one_of(edit rng, [4, 60, 3 * day]))
-    period = if rng.below(4) == 0 { ticks.round_up(day) } else { ticks }
-    limited.add("limit {path} {tick * (1 + rng.below(min(period, 9)))}ms per {tick * period}ms")
-    (start, end) = (rng.below(1 + rng.below(day)), rng.below(day + 1))
-    if start != end and rng.below(2) == 0 {
-      limited.add(" from {tick * start}ms until {tick * end}ms")
-    }
-
-    limited.add("\n")
-  }
-
-  limited
 }
 
 test "a report with limits is the plain program's, over some hours or some days" (seed: u32) {
@@ -196,12 +127,6 @@ test "a run ends with its last task, even though that leaves its clerk held" {
   report = report_of("{office}limit parks/ann 5m per 9d\ntask parks/ann run 5m")
   expect lines_of(report, "Hour") == ["Hour 1: 5 busy, 55 idle"]
   expect lines_of(report, "Some").is_empty()
-}
-
-// Lists the hours in which an account ran, each with the ticks that it received.
-fn hours_run(report: Str, path: Str) -> List<(Int, Int)> {
-  tables = received_in(report)
-  List.filled_by(tables.size - 1, hour => (hour + 1, tables[hour][path])).filter(one => one.1 > 0)
 }
 
 test "an hour a night isn't given again at midnight" {
@@ -263,26 +188,6 @@ test "as printed, no night has more than the amount of a limit by whole days" (s
   }
 }
 
-// Makes a script in which this many siblings all have work at once, and then come and go. They're
-// departments under the server, or else one department's clerks.
-fn crowded_script(seed: u32, crowd: Int, half_life: Int) -> Text {
-  var rng = random.new(seed)
-  var text = "tick 5s\nhalf-life {5 * half_life}s\nhours 2\n"
-  most_shares = one_of(edit rng, [1, 4, tree.max_shares])
-  are_departments = rng.below(2) == 0
-  if not are_departments { text.add("department d 1\nclerk d/idle 1\n") }
-
-  for n in 0..crowd {
-    clerk = if are_departments { "d{n}/c" } else { "d/c{n}" }
-    if are_departments { text.add("department d{n} {1 + rng.below(most_shares)}\n") }
-    text.add("clerk {clerk} {1 + rng.below(most_shares)}\n")
-    text.add("task {clerk} run {5 * (2 + rng.below(4))}s repeat {1 + rng.below(4)}")
-    text.add(" sleep {5 * one_of(edit rng, [0, 3, 400])}s copies {one_of(edit rng, [1, 1, 2])}\n")
-  }
-
-  text
-}
-
 test "the report is the plain program's for a full row, and on the heaps for one more" (seed: u32) {
   crowd = each(127, 128, 129)
   text = crowded_script(seed, crowd, half_life: if seed % 2 == 0 { 300 } else { 50_000 })
@@ -303,35 +208,6 @@ test "the report is the plain program's for floods in one line, up to the most c
   expect report_of(text) == plain_report(script.parse(text))
 }
 
-// Reads the tables back. Each has its busy ticks under an empty path, and then what each account
-// received.
-fn received_in(report: Str) -> List<Map<Text, Int>> {
-  var tables = List<Map<Text, Int>>()
-  for line in report.lines()[1..] {
-    words = line.words().list()
-    if words.last() == "idle" {
-      busy = words[words.size - 4].to_int() else panic("it's a title")
-      tables.push(Map.of_pairs([("", busy)]))
-    } else if words.get(4)?.to_int() is some(received) {
-      tables[tables.size - 1][words[0]] = received
-    }
-  }
-
-  tables
-}
-
-fn expect_clerks_add_up(accounts: [tree.Account], tables: [Map<Text, Int>]) {
-  for id, account in accounts {
-    if account.kind == :clerk { continue }
-
-    prefix = if id == root { "" } else { "{account.path}/" }
-    clerks = accounts.filter(other => other.kind == :clerk and other.path.starts_with(prefix))
-    for table in tables {
-      expect table[account.path] == clerks.sum(clerk => table[clerk.path])
-    }
-  }
-}
-
 test "as printed, clerks add up to their departments, and hours to the whole run" (seed: u32) {
   text = random_script(seed)
   accounts = script.parse(text).tree.accounts
@@ -342,20 +218,6 @@ test "as printed, clerks add up to their departments, and hours to the whole run
   for account in accounts {
     expect whole_run[account.path] == hours.sum(hour => hour[account.path])
   }
-}
-
-// Makes a script, with limits or without, and picks a unit that suits it. Returns the script, and
-// the unit's line and its ticks.
-fn random_script_and_unit(seed: u32) -> (Text, Text, Int) {
-  var rng = random.new(seed ^ 1)
-  (tick, unit) = if seed % 2 == 0 {
-    (60_000, one_of(edit rng, [2, 3, 5, 20, 60]))
-  } else {
-    (1000, one_of(edit rng, [2, 9, 20, 60, 3600]))
-  }
-
-  text = random_script(seed, [tick])
-  (if seed % 4 == 0 { with_limits(text, seed, 4) } else { text }, "unit {tick * unit}ms\n", unit)
 }
 
 test "a report in a unit is the plain program's, byte for byte" (seed: u32) {
