@@ -1,10 +1,8 @@
-import random
 import ./plain { plain_report }
 import ./printed { expect_clerks_add_up, hours_run, lines_of, received_in, report_of }
 import ./random_scripts { crowded_script, random_script, random_script_and_unit, with_limits }
 
 const example: [u8] = embed "../examples/city.txt"
-const limits_example: [u8] = embed "../examples/limits.txt"
 const office = "tick 1m\ndepartment parks 1\nclerk parks/ann 1\n"
 
 test "each hour has its own table, and the whole run has the last" {
@@ -102,90 +100,6 @@ test "the last hour is reported even if the log fills on the tick when the last 
 test "the report is the plain program's, byte for byte" (seed: u32) {
   text = random_script(seed)
   expect report_of(text) == plain_report(script.parse(text))
-}
-
-test "a report with limits is the plain program's, over some hours or some days" (seed: u32) {
-  (tick, hours) = if seed % 3 == 0 { (1_800_000, 50) } else { (60_000, 4) }
-  text = with_limits(random_script(seed, [tick]), seed, hours)
-  expect report_of(text) == plain_report(script.parse(text))
-}
-
-test "limits that can't be reached add a column, and change nothing else" (seed: u32) {
-  text = random_script(seed, [10_000, 60_000, 1_800_000])
-  report = report_of("{text}limit d 1h per 1h\nlimit d/c 90m per 90m from 23h until 1h")
-  lines = report.lines()
-    .map(line => line.trim_suffix("  held").trim_suffix("     -").trim_suffix("     0"))
-  expect lines == report_of(text).lines().map(line => line[..])
-}
-
-test "an account with a limit and no task was held for 0 ticks, and doesn't prolong the run" {
-  report = report_of("{office}department water 1\nlimit water 1m per 9d\ntask parks/ann run 1m")
-  expect lines_of(report, "water") == List.filled(2, "water 50.0% 0.0% 0.0 0 0.0 0.0 0")
-}
-
-test "a run ends with its last task, even though that leaves its clerk held" {
-  report = report_of("{office}limit parks/ann 5m per 9d\ntask parks/ann run 5m")
-  expect lines_of(report, "Hour") == ["Hour 1: 5 busy, 55 idle"]
-  expect lines_of(report, "Some").is_empty()
-}
-
-test "an hour a night isn't given again at midnight" {
-  report = report_of("""
-    tick 1m
-    hours 32
-    department a 1
-    clerk a/x 1
-    limit a 1h per 1d from 22h until 6h
-    task a/x at 22h run 3h
-    """)
-  expect hours_run(report, "a/x") == [(23, 60), (31, 60), (32, 60)]
-  expect lines_of(report, "a ").last() == "a 100.0% 100.0% 180.0 180 0.0 64.6 420"
-}
-
-test "spans start in the evening only if they're whole days and the limit crosses midnight" {
-  report = report_of("""
-    tick 10m
-    half-life 70m
-    hours 48
-    department a 1
-    clerk a/x 1
-    clerk a/y 1
-    clerk a/z 1
-    limit a/x 20m per 2d from 22h until 6h
-    limit a/y 20m per 2d from 22h until 0s
-    limit a/z 20m per 12h from 22h until 6h
-    task a/x run 10m
-    task a/x at 25h run 30m
-    task a/x at 46h run 30m
-    task a/y at 23h run 20m
-    task a/y at 47h run 20m
-    task a/z at 22h run 1h
-    """)
-  expect hours_run(report, "a/x") == [(1, 1), (26, 1), (31, 2), (47, 2)]
-  expect hours_run(report, "a/y") == [(24, 2)]
-  expect hours_run(report, "a/z") == [(23, 2), (25, 2), (31, 2)]
-  expect lines_of(report, "a/").last_items(3) == [
-    "a/x 33.3% 42.9% 5.5 6 +0.5 0.6 39",
-    "a/y 33.3% 14.3% 2.0 2 0.0 0.0 6",
-    "a/z 33.3% 42.9% 6.5 6 -0.5 0.0 44",
-  ]
-}
-
-test "as printed, no night has more than the amount of a limit by whole days" (seed: u32) {
-  var rng = random.new(seed)
-  start = 2 + rng.below(22)
-  (end, days, amount) = (1 + rng.below(start - 1), 1 + rng.below(3), 1 + rng.below(90))
-  var text = "{office}hours 100\n"
-  text.add("limit parks {amount}m per {days}d from {start}h until {end}h\n")
-  for _ in 0..1 + rng.below(4) {
-    text.add("task parks/ann at {rng.below(80)}h run {1 + rng.below(300)}m repeat 3 sleep 9h\n")
-  }
-
-  hours = received_in(report_of(text))[..100]
-  for midnight in 0..=96 by 24 {
-    night = hours[max(midnight - 24 + start, 0)..min(midnight + end, 100)]
-    expect night.sum(hour => hour["parks"]) <= amount
-  }
 }
 
 test "the report is the plain program's for a full row, and on the heaps for one more" (seed: u32) {
@@ -298,12 +212,4 @@ test "the example runs on the rows" {
 test "the example's report is the plain program's" {
   text = example.utf8_lossy()
   expect report_of(text) == plain_report(script.parse(text))
-}
-
-test "in the example of limits, they give finance a third of each morning hour, and not nothing" {
-  text = limits_example.utf8_lossy()
-  unlimited = text.lines().filter(line => not line.starts_with("limit")).join("\n")
-  for (variant, ticks) in [(text, 1200), (unlimited, 0)] {
-    expect received_in(report_of(variant))[9..12].all(hour => hour["finance"] == ticks)
-  }
 }

@@ -2,7 +2,7 @@ const office = "department parks 2\nclerk parks/ann 3\n"
 const line_endings: List<Text> = ["\n", "\r\n", "\r"]
 const everything = "tick 10ms\nhalf-life 5m # fades fast\n\nhours 3\n{office}  task parks/ann copies 4 at 1d run 2s sleep 1h repeat 5\nlimit parks 20s per 1m from 9h until 17h\nunit 1m"
 
-fn complaint(text: Str) -> Text {
+pub fn complaint(text: Str) -> Text {
   _ = parse(text) catch invalid { return invalid.message }
   "accepted"
 }
@@ -147,55 +147,6 @@ test "case, and other names that only look alike, make separate accounts" {
   (a, b) =
     each(("a", "A"), ("a", "\u{430}"), ("fi", "\u{fb01}"), ("a", "\u{ff41}"), ("e", "\u{e9}"))
   expect complaint("department {a} 1\ndepartment {b} 1") == "accepted"
-}
-
-test "a clerk or a department can have any number of limits, even alike" {
-  script = parse("{office}limit parks/ann 1s per 1s\nlimit parks 1m per 7d\nlimit parks 1m per 7d")
-  weekly = Limit { account: 1, amount: 60, period: 604_800 }
-  expect script.limits == [Limit { account: 2, amount: 1, period: 1 }, weekly, weekly]
-}
-
-test "a limit's part of the day may cross midnight, end at it, or be the whole day" {
-  (times, opens, length) = each(
-    ("23h until 2h", 23, 3),
-    ("22h until 24h", 22, 2),
-    ("22h until 0s", 22, 2),
-    ("0s until 1d", 0, 24),
-  )
-  script = parse("tick 1h\n{office}limit parks 1h per 2h from {times}")
-  expect script.limits[0].window == Window { opens, length, day: 24 }
-}
-
-test "bad limits are refused" {
-  limit = "{office}limit parks"
-  for rest in [
-    "",
-    "1s",
-    "1s per",
-    "1s each 1m",
-    "1s per 1m from 1h",
-    "1s per 1m until 2h from 1h",
-  ] {
-    expect complaint("{limit} {rest}")
-      == "expected limit PATH AMOUNT per PERIOD [from TIME until TIME]"
-  }
-
-  expect complaint("limit parks 1s per 1m\n{office}")
-    == "no department or clerk 'parks' is declared above"
-  expect complaint("{limit} 1s per 1m\ntick 1s") == "tick has to come before the limits"
-  expect complaint("{limit} {each("0s per 1m", "1s per 0s")}") == "'0s' has to be at least one tick"
-  expect complaint("{limit} 61s per 1m") == "'61s' is longer than its period, '1m'"
-  expect complaint("{limit} 1s per 1m from 24h until 1h") == "from has to be under 24h"
-  expect complaint("{limit} 1s per 1m from 1h until 86401s") == "until can't be over 24h"
-  expect complaint("{limit} 1s per 1m from 1h until 60m") == "from and until have to differ"
-  for rest in [
-    "5ms per 1m",
-    "1s per 5ms",
-    "1s per 1m from 5ms until 1h",
-    "1s per 1m from 1h until 5ms",
-  ] {
-    expect complaint("{limit} {rest}") == "'5ms' isn't a whole number of ticks"
-  }
 }
 
 test "bad tasks are refused" {
