@@ -67,192 +67,6 @@ pub fn expect_refusal(input: Str, message: Str) {
   })
 }
 
-test "a unit of a minute shows every time in minutes" with scenarios {
-  input = """
-    unit 1m
-    half-life 30m
-    hours 1
-    department finance 2
-    clerk finance/ada 1
-    department parks 1
-    clerk parks/cleo 1
-    clerk finance/ben 1
-    task finance/ada run 2h
-    task finance/ben run 2h
-    task parks/cleo run 1h copies 50
-    """
-  expect_report(input, """
-    Times are in units of 1m. Remembered use halves every 30m.
-
-    Hour 1: 60 busy, 0 idle
-    account      agreed    got  entitled  received  difference  remembered
-    finance       66.7%  66.7%      40.0        40         0.0        21.6
-    finance/ada   33.3%  33.3%      20.0        20         0.0        10.8
-    finance/ben   33.3%  33.3%      20.0        20         0.0        10.8
-    parks         33.3%  33.3%      20.0        20         0.0        10.8
-    parks/cleo    33.3%  33.3%      20.0        20         0.0        10.8
-
-    Whole run: 60 busy, 0 idle
-    account      agreed    got  entitled  received  difference  remembered
-    finance       66.7%  66.7%      40.0        40         0.0        21.6
-    finance/ada   33.3%  33.3%      20.0        20         0.0        10.8
-    finance/ben   33.3%  33.3%      20.0        20         0.0        10.8
-    parks         33.3%  33.3%      20.0        20         0.0        10.8
-    parks/cleo    33.3%  33.3%      20.0        20         0.0        10.8
-
-    Some tasks hadn't finished when the run ended.
-
-    """)
-}
-
-test "each table is rounded from its own true times, and so is the whole run's" with scenarios {
-  input = """
-    unit 60s
-    department parks 1
-    clerk parks/cleo 1
-    task parks/cleo run 100s
-    task parks/cleo at 1h run 100s
-    task parks/cleo at 2h run 80s
-    task parks/cleo at 3h run 100s
-    """
-  expect_report(input, """
-    Times are in units of 1m. Remembered use halves every 1h.
-
-    Hour 1: 2 busy, 58 idle
-    account     agreed     got  entitled  received  difference  remembered
-    parks       100.0%  100.0%       1.7         2         0.0         0.8
-    parks/cleo  100.0%  100.0%       1.7         2         0.0         0.8
-
-    Hour 2: 2 busy, 58 idle
-    account     agreed     got  entitled  received  difference  remembered
-    parks       100.0%  100.0%       1.7         2         0.0         1.3
-    parks/cleo  100.0%  100.0%       1.7         2         0.0         1.3
-
-    Hour 3: 1 busy, 59 idle
-    account     agreed     got  entitled  received  difference  remembered
-    parks       100.0%  100.0%       1.3         1         0.0         1.3
-    parks/cleo  100.0%  100.0%       1.3         1         0.0         1.3
-
-    Hour 4: 2 busy, 58 idle
-    account     agreed     got  entitled  received  difference  remembered
-    parks       100.0%  100.0%       1.7         2         0.0         1.5
-    parks/cleo  100.0%  100.0%       1.7         2         0.0         1.5
-
-    Whole run: 6 busy, 234 idle
-    account     agreed     got  entitled  received  difference  remembered
-    parks       100.0%  100.0%       6.3         6         0.0         1.5
-    parks/cleo  100.0%  100.0%       6.3         6         0.0         1.5
-
-    """)
-}
-
-test "a unit can come last, and the difference is in it too" with scenarios {
-  input = """
-    tick 100ms
-    half-life 15m
-    department finance 2
-    clerk finance/ada 1
-    department parks 1
-    clerk parks/cleo 1
-    task finance/ada run 50m
-    task parks/cleo at 30m run 5m
-    unit 30s
-    """
-  expect_report(input, """
-    Times are in units of 30s. Remembered use halves every 15m.
-
-    Hour 1: 110 busy, 10 idle
-    account      agreed    got  entitled  received  difference  remembered
-    finance       66.7%  90.9%     106.7       100        -6.7        28.8
-    finance/ada   66.7%  90.9%     106.7       100        -6.7        28.8
-    parks         33.3%   9.1%       3.3        10        +6.7         2.8
-    parks/cleo    33.3%   9.1%       3.3        10        +6.7         2.8
-
-    Whole run: 110 busy, 10 idle
-    account      agreed    got  entitled  received  difference  remembered
-    finance       66.7%  90.9%     106.7       100        -6.7        28.8
-    finance/ada   66.7%  90.9%     106.7       100        -6.7        28.8
-    parks         33.3%   9.1%       3.3        10        +6.7         2.8
-    parks/cleo    33.3%   9.1%       3.3        10        +6.7         2.8
-
-    """)
-}
-
-test "held time is in the unit, and got still comes from the ticks" with scenarios {
-  input = """
-    unit 5m
-    hours 2
-    department parks 1
-    clerk parks/cleo 1
-    limit parks 10m per 30m
-    task parks/cleo run 20m
-    task parks/cleo at 90m run 40s
-    """
-  expect_report(input, """
-    Times are in units of 5m. Remembered use halves every 1h.
-
-    Hour 1: 4 busy, 8 idle
-    account     agreed     got  entitled  received  difference  remembered  held
-    parks       100.0%  100.0%       4.0         4         0.0         2.6     4
-    parks/cleo  100.0%  100.0%       4.0         4         0.0         2.6     -
-
-    Hour 2: 0 busy, 12 idle
-    account     agreed     got  entitled  received  difference  remembered  held
-    parks       100.0%  100.0%       0.1         0         0.0         1.4     0
-    parks/cleo  100.0%  100.0%       0.1         0         0.0         1.4     -
-
-    Whole run: 4 busy, 20 idle
-    account     agreed     got  entitled  received  difference  remembered  held
-    parks       100.0%  100.0%       4.1         4         0.0         1.4     4
-    parks/cleo  100.0%  100.0%       4.1         4         0.0         1.4     -
-
-    """)
-}
-
-test "a unit of one tick changes only the first line" with scenarios {
-  input = """
-    tick 1m
-    unit 1m
-    department finance 2
-    clerk finance/ada 1
-    department parks 1
-    clerk parks/cleo 1
-    task finance/ada run 30m
-    task parks/cleo at 10m run 8m
-    """
-  expect_report(input, """
-    Times are in units of 1m. Remembered use halves every 1h.
-
-    Hour 1: 38 busy, 22 idle
-    account      agreed    got  entitled  received  difference  remembered
-    finance       66.7%  78.9%      33.7        30        -3.7        19.0
-    finance/ada   66.7%  78.9%      33.7        30        -3.7        19.0
-    parks         33.3%  21.1%       4.3         8        +3.7         4.7
-    parks/cleo    33.3%  21.1%       4.3         8        +3.7         4.7
-
-    Whole run: 38 busy, 22 idle
-    account      agreed    got  entitled  received  difference  remembered
-    finance       66.7%  78.9%      33.7        30        -3.7        19.0
-    finance/ada   66.7%  78.9%      33.7        30        -3.7        19.0
-    parks         33.3%  21.1%       4.3         8        +3.7         4.7
-    parks/cleo    33.3%  21.1%       4.3         8        +3.7         4.7
-
-    """)
-}
-
-test "a bad unit is reported with its line" with scenarios {
-  office = "department parks 1\nclerk parks/cleo 1\n"
-  (input, message) = each(
-    ("{office}unit 7m\n", "line 3: an hour has to be a whole number of units"),
-    ("tick 1m\nunit 30s\n{office}", "line 2: '30s' isn't a whole number of ticks"),
-    ("unit 1m\ntick 1s\n{office}", "line 2: tick has to come before unit"),
-  )
-  with_tool(() => {
-    expect run_command("", input: input)
-      == CommandResult { exit_code: 1, stderr: "fairshare: {message}\n" }
-  })
-}
-
 test "a clerk who gets just what was agreed shows the same percentage twice" with scenarios {
   input = """
     tick 15s

@@ -134,18 +134,8 @@ test "as printed, clerks add up to their departments, and hours to the whole run
   }
 }
 
-test "a report in a unit is the plain program's, byte for byte" (seed: u32) {
-  (text, unit_line, _) = random_script_and_unit(seed)
-  expect report_of(text + unit_line) == plain_report(script.parse(text + unit_line))
-}
-
-test "as printed in a unit, clerks still add up to their departments" (seed: u32) {
-  (text, unit_line, _) = random_script_and_unit(seed)
-  expect_clerks_add_up(script.parse(text).tree.accounts, received_in(report_of(text + unit_line)))
-}
-
 // Returns the meters after each of a script's first ticks.
-fn meters_by_tick(text: Str) -> List<List<Meter>> {
+pub fn meters_by_tick(text: Str) -> List<List<Meter>> {
   var (run, report) = prepare(script.parse(text))
   var stretch_log = Log.new(changes_per_stretch, report.latest.size), meters = List<List<Meter>>()
   for end in 1..=240 {
@@ -155,54 +145,6 @@ fn meters_by_tick(text: Str) -> List<List<Meter>> {
   }
 
   meters
-}
-
-test "the same clerk runs on each tick, with a unit or without" (seed: u32) {
-  (text, unit_line, _) = random_script_and_unit(seed)
-  expect meters_by_tick(text + unit_line) == meters_by_tick(text)
-}
-
-test "a unit only scales the times, and no whole number is out by as much as one" (seed: u32) {
-  (text, unit_line, unit) = random_script_and_unit(seed)
-  (in_ticks, in_units) = (report_of(text).lines(), report_of(text + unit_line).lines())
-  expect in_units.size == in_ticks.size
-  for at in 1..in_ticks.size {
-    (exact, shown) = (in_ticks[at].words().list(), in_units[at].words().list())
-    expect shown.size == exact.size
-    for column, word in exact {
-      if word.to_int() is some(ticks) {
-        expect shown[column].to_int() is some(count) and (count * unit - ticks).abs() < unit
-      } else if word.replace(".", "").to_int() is some(tenths) {
-        // Each of the two is within half a tenth of the true time.
-        expect shown[column].replace(".", "").to_int() is some(count)
-          and 2 * (count * unit - tenths).abs() <= unit + 1
-        expect shown[column] is not "+0.0" | "-0.0"
-      } else {
-        expect shown[column] == word
-      }
-    }
-  }
-}
-
-test "any script's report is the same in a unit of one tick, but for the first line" (seed: u32) {
-  text = random_script(seed)
-  expect report_of("{text}unit {script.parse(text).tick_ms}ms")
-    == report_of(text).replace("Times are in ticks of", "Times are in units of")
-}
-
-test "three clerks' 100s add up to their department's 5 minutes, and a tie goes to the first" {
-  var text = "unit 1m\ndepartment parks 1\n"
-  for name in ["ann", "bob", "cy"] { text.add("clerk parks/{name} 1\n") }
-  for name in ["cy", "bob", "ann"] { text.add("task parks/{name} run 100s\n") }
-
-  table: Map<Text, Int> =
-    Map.of_pairs([("", 5), ("parks", 5), ("parks/ann", 2), ("parks/bob", 2), ("parks/cy", 1)])
-  expect received_in(report_of(text)) == [table, table]
-}
-
-test "busy and idle make up the hour, even if each has half a unit over" {
-  report = report_of("{office}unit 2m\ntask parks/ann run 1m")
-  expect lines_of(report, "Hour") == ["Hour 1: 1 busy, 29 idle"]
 }
 
 test "the example runs on the rows" {

@@ -80,24 +80,6 @@ test "bad settings are refused" {
     == "tick has to come before half-life and the tasks"
 }
 
-test "a unit may go anywhere after the tick, and is from one tick to an hour" {
-  expect parse(office).unit is none
-  expect parse(each("unit 1m\n{office}", "{office}task parks/ann run 1s\nunit 60s")).unit == 60
-  expect parse("tick 1m\nunit 1m\nhalf-life 1h").unit == 1
-  expect parse("tick 1ms\nunit 1h").unit == 3_600_000
-}
-
-test "bad units are refused" {
-  expect complaint(each("unit", "unit 1 m")) == "expected unit DURATION"
-  expect complaint("unit m").starts_with("'m' isn't a duration")
-  expect complaint("unit 0s") == "'0s' has to be at least one tick"
-  expect complaint("tick 2s\nunit 3s") == "'3s' isn't a whole number of ticks"
-  expect complaint("tick 1ms\nunit {each("7ms", "7m", "2h", "10000d")}")
-    == "an hour has to be a whole number of units"
-  expect complaint("unit 1m\nunit 1m") == "unit is given twice"
-  expect complaint("unit 1m\ntick 1s") == "tick has to come before unit"
-}
-
 test "bad durations are refused" {
   expect complaint("half-life 0s") == "'0s' has to be at least one tick"
   expect complaint("half-life 1500ms") == "'1500ms' isn't a whole number of ticks"
