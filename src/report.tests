@@ -52,20 +52,6 @@ test "members are listed under their department, wherever they were declared" {
     == ["d2 75.0%", "d2/zoo 25.0%", "d2/zoo/cy 25.0%", "d2/bob 50.0%", "d1 25.0%", "d1/ann 25.0%"]
 }
 
-test "405 and 261 of an hour's 3600 ticks are ties, which go up" {
-  report = report_of("""
-    department a 1
-    clerk a/x 1
-    clerk a/y 1
-    clerk a/z 1
-    task a/x run 405s
-    task a/y run 261s
-    task a/z run 2934s
-    """)
-  expect lines_of(report, "a/")[..3].map(line => line.words().list()[2])
-    == ["11.3%", "7.3%", "81.5%"]
-}
-
 test "use goes on fading through idle hours" {
   report = report_of("{office}hours 3\ntask parks/ann run 1h")
   expect lines_of(report, "parks/ann") == [

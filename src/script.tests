@@ -1,3 +1,6 @@
+import server/scenarios
+import ./main { expect_refusal, expect_report }
+
 const office = "department parks 2\nclerk parks/ann 3\n"
 const line_endings: List<Text> = ["\n", "\r\n", "\r"]
 const everything = "tick 10ms\nhalf-life 5m # fades fast\n\nhours 3\n{office}  task parks/ann copies 4 at 1d run 2s sleep 1h repeat 5\nlimit parks 20s per 1m from 9h until 17h\nunit 1m"
@@ -123,6 +126,43 @@ test "paths that are equal in NFC name one account, on every kind of line" {
   expect script.limits.map(limit => limit.account) == [1, 3] and script.tasks[0].clerk == 3
   expect complaint("{accounts}department {b} 1") == "'{b}' is declared twice"
   expect complaint("{accounts}clerk {a}/{b} 1") == "'{a}/{b}' is declared twice"
+}
+
+test "a name is one account however its accents are written, and its row is as declared"
+    with scenarios {
+  input = """
+    tick 1m
+    department caf\u{e9} 1
+    clerk cafe\u{301}/ada 1
+    limit cafe\u{301} 10m per 1h
+    task caf\u{e9}/ada run 15m
+    """
+  expect_report(input, """
+    Times are in ticks of 1m. Remembered use halves every 1h.
+
+    Hour 1: 10 busy, 50 idle
+    account   agreed     got  entitled  received  difference  remembered  held
+    caf\u{e9}      100.0%  100.0%      10.0        10         0.0         5.3    50
+    cafe\u{301}/ada  100.0%  100.0%      10.0        10         0.0         5.3     -
+
+    Hour 2: 5 busy, 55 idle
+    account   agreed     got  entitled  received  difference  remembered  held
+    caf\u{e9}      100.0%  100.0%       5.0         5         0.0         5.2     0
+    cafe\u{301}/ada  100.0%  100.0%       5.0         5         0.0         5.2     -
+
+    Whole run: 15 busy, 105 idle
+    account   agreed     got  entitled  received  difference  remembered  held
+    caf\u{e9}      100.0%  100.0%      15.0        15         0.0         5.2    50
+    cafe\u{301}/ada  100.0%  100.0%      15.0        15         0.0         5.2     -
+
+    """)
+}
+
+test "a name that's declared in both forms is declared twice" with scenarios {
+  expect_refusal(
+    "department caf\u{e9} 1\ndepartment cafe\u{301} 1\n",
+    "line 2: 'cafe\u{301}' is declared twice",
+  )
 }
 
 test "case, and other names that only look alike, make separate accounts" {

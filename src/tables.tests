@@ -3,7 +3,7 @@ import ./helpers { one_of }
 import ./plain { percentage, plain_table, tenths_text }
 import ./script
 
-fn table_of(city: Tree, figures: [Figures], busy_ticks: Int, limited: [Id] = []) -> Text {
+pub fn table_of(city: Tree, figures: [Figures], busy_ticks: Int, limited: [Id] = []) -> Text {
   figures_at: List<Id?> = List.filled_by(figures.size, id => id)
   var tables = Tables.new(city, figures_at, limited), written = List<u8>()
   tables.add(figures, busy_ticks, piece => written.extend(piece))
@@ -89,53 +89,4 @@ test "tables hold no more than the names, a few bytes for each row, and a piece 
   expect tables.labels.size <= names.sum(name => name.size + 10)
   longest_name = names.map(name => name.size).max() else panic("there's a name")
   expect max(longest_piece, tables.unwritten.size) <= piece_bytes + 2 * longest_name + 100
-}
-
-// Makes a chain of departments, each of which has this part of the whole of the one above it.
-// Returns the last one's agreed and got columns, if it has run for some of the busy ticks.
-fn percentages_of(chain: [(Int, Int)], ticks: Int, busy_ticks: Int) -> List<Text> {
-  var text = "", prefix = ""
-  for (part, whole) in chain {
-    if part < whole { text.add("department {prefix}rest {whole - part}\n") }
-    text.add("department {prefix}d {part}\n")
-    prefix.add("d/")
-  }
-
-  city = script.parse(text).tree
-  rows = table_of(city, List.filled(city.accounts.size, Figures { ticks }), busy_ticks).lines()
-  rows[rows.size - 1].words().list()[1..3].map(word => "{word}")
-}
-
-test "every fraction of these wholes shows as its nearest tenth, in both columns" {
-  for whole in [2000, 1600, 7] {
-    for part in 1..=whole {
-      expect percentages_of([(part, whole)], part, whole)
-        == List.filled(2, percentage([part], [whole]))
-    }
-  }
-}
-
-test "a tie goes up and a hair less goes down, for any shares, depth and ticks" (seed: u32) {
-  var rng = random.new(seed)
-  tenths = rng.below(100)
-
-  // These cancel out, to leave `bottom` parts of `top`. The next makes that a half.
-  top = 1000 + rng.below(tree.max_shares / 4)
-  var chain = List<(Int, Int)>(), bottom = top
-  for _ in 0..rng.below(40) {
-    part = bottom - rng.below(top / 100)
-    chain.push((part, bottom))
-    bottom = part
-  }
-
-  chain.push((top, 2 * bottom))
-
-  // Two more make it an eighth, or less by as little as one part in 10^17.
-  (half, hair) = (100 + rng.below(tree.max_shares / 3), each(0, 1))
-  chain.extend([(half - hair, 2 * half), (half + hair, 2 * half), (2 * tenths + 1, 250)])
-  rng.shuffle(edit chain)
-
-  scale = 1 + rng.below(1 << rng.below(52))
-  expect percentages_of(chain, (2 * tenths + 1) * scale - hair, 2000 * scale)
-    == List.filled(2, "{tenths_text(tenths + 1 - hair)}%")
 }

@@ -1,4 +1,6 @@
 import random
+import server/scenarios
+import ./main { expect_report }
 
 const ann: Id = 1
 
@@ -163,4 +165,54 @@ test "a burst takes only a few countdowns, however many tasks and ticks there ar
   }
 
   expect workload.ticks_run(ann) == tasks.sum(task => task.copies * task.repeat * task.run)
+}
+
+test "a clerk's twelve tasks take their turns, and so sleep and wake, in order" with scenarios {
+  input = """
+    tick 1m
+    half-life 30m
+    department a 1
+    clerk a/x 1
+    task a/x at 0m run 4m repeat 2 sleep 60m
+    task a/x at 1m run 5m repeat 2 sleep 67m
+    task a/x at 2m run 6m repeat 2 sleep 74m
+    task a/x at 3m run 4m repeat 2 sleep 81m
+    task a/x at 4m run 5m repeat 2 sleep 88m
+    task a/x at 5m run 6m repeat 2 sleep 95m
+    task a/x at 6m run 4m repeat 2 sleep 102m
+    task a/x at 7m run 5m repeat 2 sleep 109m
+    task a/x at 8m run 6m repeat 2 sleep 116m
+    task a/x at 9m run 4m repeat 2 sleep 123m
+    task a/x at 10m run 5m repeat 2 sleep 130m
+    task a/x at 11m run 6m repeat 2 sleep 137m
+    """
+  expect_report(input, """
+    Times are in ticks of 1m. Remembered use halves every 30m.
+
+    Hour 1: 60 busy, 0 idle
+    account  agreed     got  entitled  received  difference  remembered
+    a        100.0%  100.0%      60.0        60         0.0        32.1
+    a/x      100.0%  100.0%      60.0        60         0.0        32.1
+
+    Hour 2: 12 busy, 48 idle
+    account  agreed     got  entitled  received  difference  remembered
+    a        100.0%  100.0%      12.0        12         0.0        15.5
+    a/x      100.0%  100.0%      12.0        12         0.0        15.5
+
+    Hour 3: 35 busy, 25 idle
+    account  agreed     got  entitled  received  difference  remembered
+    a        100.0%  100.0%      35.0        35         0.0        23.8
+    a/x      100.0%  100.0%      35.0        35         0.0        23.8
+
+    Hour 4: 13 busy, 47 idle
+    account  agreed     got  entitled  received  difference  remembered
+    a        100.0%  100.0%      13.0        13         0.0        10.3
+    a/x      100.0%  100.0%      13.0        13         0.0        10.3
+
+    Whole run: 120 busy, 120 idle
+    account  agreed     got  entitled  received  difference  remembered
+    a        100.0%  100.0%     120.0       120         0.0        10.3
+    a/x      100.0%  100.0%     120.0       120         0.0        10.3
+
+    """)
 }
