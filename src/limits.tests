@@ -191,6 +191,45 @@ test "a held clerk's part stays in their department" with scenarios {
     """)
 }
 
+test "a department is held beside a clerk who sleeps, under a short half-life" with scenarios {
+  input = """
+    tick 1m
+    half-life 4m
+    hours 1
+    department finance 2
+    clerk finance/ada 1
+    department parks 1
+    clerk parks/cleo 1
+    clerk parks/dev 2
+    limit parks 4m per 20m
+    task finance/ada run 9m sleep 6m repeat 3
+    task parks/cleo run 1h
+    task parks/dev at 18m run 3m
+    """
+  expect_report(input, """
+    Times are in ticks of 1m. Remembered use halves every 4m.
+
+    Hour 1: 39 busy, 21 idle
+    account      agreed    got  entitled  received  difference  remembered  held
+    finance       66.7%  69.2%      30.0        27        -3.0         0.8     -
+    finance/ada   66.7%  69.2%      30.0        27        -3.0         0.8     -
+    parks         33.3%  30.8%       9.0        12        +3.0         0.3    33
+    parks/cleo    11.1%  23.1%       7.0         9        +2.0         0.3     -
+    parks/dev     22.2%   7.7%       2.0         3        +1.0         0.0     -
+
+    Whole run: 39 busy, 21 idle
+    account      agreed    got  entitled  received  difference  remembered  held
+    finance       66.7%  69.2%      30.0        27        -3.0         0.8     -
+    finance/ada   66.7%  69.2%      30.0        27        -3.0         0.8     -
+    parks         33.3%  30.8%       9.0        12        +3.0         0.3    33
+    parks/cleo    11.1%  23.1%       7.0         9        +2.0         0.3     -
+    parks/dev     22.2%   7.7%       2.0         3        +1.0         0.0     -
+
+    Some tasks hadn't finished when the run ended.
+
+    """)
+}
+
 test "held time counts only while a task is ready" with scenarios {
   input = """
     tick 1m

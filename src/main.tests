@@ -36,11 +36,19 @@ test "a bad script prints no report" with scenarios {
   })
 }
 
+test "only the first of two mistakes is reported" with scenarios {
+  expect_refusal(
+    "# Two mistakes\ndepartment parks 1\n\nclerk zoo/ann 1\nhours none\n",
+    "line 4: no department 'zoo' is declared above",
+  )
+}
+
 test "a missing file or a wrong option exits with 2" with scenarios {
   with_tool(() => {
     expect run_command("x")
       == CommandResult { exit_code: 2, stderr: "fairshare: \"x\": no such file or folder\n" }
-    expect run_command("--fast").exit_code == 2
+    refused = run_command("--fast")
+    expect refused.exit_code == 2 and refused.stdout == "" and refused.stderr.contains("--fast")
     expect run_command("--help").stdout.contains("usage")
   })
 }

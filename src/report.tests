@@ -1,3 +1,5 @@
+import server/scenarios
+import ./main { expect_report }
 import ./plain { plain_report }
 import ./printed { expect_clerks_add_up, hours_run, lines_of, received_in, report_of }
 import ./random_scripts { crowded_script, random_script, random_script_and_unit, with_limits }
@@ -50,6 +52,105 @@ test "members are listed under their department, wherever they were declared" {
     """)
   expect lines_of(report, "d").map(line => line.trim_suffix(" - 0.0 0 0.0 0.0"))
     == ["d2 75.0%", "d2/zoo 25.0%", "d2/zoo/cy 25.0%", "d2/bob 50.0%", "d1 25.0%", "d1/ann 25.0%"]
+}
+
+test "empty departments and idle clerks have their rows, in a script with CR LF" with scenarios {
+  input = """
+    # Public works
+    tick 1m
+    half-life 40m
+
+    department works 3
+    department parks 1
+    department works/roads 2  # a team
+    department works/empty 1
+    clerk parks/cleo 1
+    clerk works/roads/ada 1
+    clerk works/ben 1
+    clerk works/roads/away 4
+    task works/roads/ada run 25m
+    task works/ben at 5m run 12m
+    task parks/cleo run 15m
+    """
+  expect_report(input.replace("\n", "\r\n") + "\r\n", """
+    Times are in ticks of 1m. Remembered use halves every 40m.
+
+    Hour 1: 52 busy, 8 idle
+    account           agreed    got  entitled  received  difference  remembered
+    works              75.0%  71.2%      37.5        37        -0.5        20.7
+    works/roads        37.5%  48.1%      27.0        25        -2.0        14.0
+    works/roads/ada     7.5%  48.1%      27.0        25        -2.0        14.0
+    works/roads/away   30.0%   0.0%       0.0         0         0.0         0.0
+    works/empty        18.8%   0.0%       0.0         0         0.0         0.0
+    works/ben          18.8%  23.1%      10.5        12        +1.5         6.6
+    parks              25.0%  28.8%      14.5        15        +0.5         8.9
+    parks/cleo         25.0%  28.8%      14.5        15        +0.5         8.9
+
+    Whole run: 52 busy, 8 idle
+    account           agreed    got  entitled  received  difference  remembered
+    works              75.0%  71.2%      37.5        37        -0.5        20.7
+    works/roads        37.5%  48.1%      27.0        25        -2.0        14.0
+    works/roads/ada     7.5%  48.1%      27.0        25        -2.0        14.0
+    works/roads/away   30.0%   0.0%       0.0         0         0.0         0.0
+    works/empty        18.8%   0.0%       0.0         0         0.0         0.0
+    works/ben          18.8%  23.1%      10.5        12        +1.5         6.6
+    parks              25.0%  28.8%      14.5        15        +0.5         8.9
+    parks/cleo         25.0%  28.8%      14.5        15        +0.5         8.9
+
+    """)
+}
+
+test "a script with no tasks has only the whole run's table" with scenarios {
+  input = "department parks 1\rclerk parks/cleo 1\rdepartment water 2"
+  expect_report(input, """
+    Times are in ticks of 1s. Remembered use halves every 1h.
+
+    Whole run: 0 busy, 0 idle
+    account     agreed  got  entitled  received  difference  remembered
+    parks        33.3%    -       0.0         0         0.0         0.0
+    parks/cleo   33.3%    -       0.0         0         0.0         0.0
+    water        66.7%    -       0.0         0         0.0         0.0
+
+    """)
+}
+
+test "one task, twenty copies and twenty restarts get the same time" with scenarios {
+  input = """
+    tick 1m
+    hours 2
+    department parks 1
+    clerk parks/one 1
+    clerk parks/flood 1
+    clerk parks/again 1
+    task parks/one run 20m
+    task parks/flood run 1m copies 20
+    task parks/again run 1m repeat 20
+    """
+  expect_report(input, """
+    Times are in ticks of 1m. Remembered use halves every 1h.
+
+    Hour 1: 60 busy, 0 idle
+    account      agreed     got  entitled  received  difference  remembered
+    parks        100.0%  100.0%      60.0        60         0.0        43.0
+    parks/one     33.3%   33.3%      19.3        20        +0.7        14.2
+    parks/flood   33.3%   33.3%      19.8        20        +0.2        14.3
+    parks/again   33.3%   33.3%      20.8        20        -0.8        14.5
+
+    Hour 2: 0 busy, 60 idle
+    account      agreed  got  entitled  received  difference  remembered
+    parks        100.0%    -       0.0         0         0.0        21.5
+    parks/one     33.3%    -       0.0         0         0.0         7.1
+    parks/flood   33.3%    -       0.0         0         0.0         7.2
+    parks/again   33.3%    -       0.0         0         0.0         7.3
+
+    Whole run: 60 busy, 60 idle
+    account      agreed     got  entitled  received  difference  remembered
+    parks        100.0%  100.0%      60.0        60         0.0        21.5
+    parks/one     33.3%   33.3%      19.3        20        +0.7         7.1
+    parks/flood   33.3%   33.3%      19.8        20        +0.2         7.2
+    parks/again   33.3%   33.3%      20.8        20        -0.8         7.3
+
+    """)
 }
 
 test "use goes on fading through idle hours" {

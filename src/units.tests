@@ -304,6 +304,39 @@ test "three clerks' 100s add up to their department's 5 minutes, and a tie goes 
   expect received_in(report_of(text)) == [table, table]
 }
 
+test "a clerk who's rounded down shows the difference of the true times" with scenarios {
+  input = """
+    tick 10s
+    unit 1m
+    half-life 2h
+    department parks 1
+    clerk parks/ann 1
+    clerk parks/bob 1
+    clerk parks/cy 1
+    task parks/cy run 100s
+    task parks/bob run 100s
+    task parks/ann run 100s
+    """
+  expect_report(input, """
+    Times are in units of 1m. Remembered use halves every 2h.
+
+    Hour 1: 5 busy, 55 idle
+    account    agreed     got  entitled  received  difference  remembered
+    parks      100.0%  100.0%       5.0         5         0.0         3.6
+    parks/ann   33.3%   33.3%       1.6         2        +0.1         1.2
+    parks/bob   33.3%   33.3%       1.6         2         0.0         1.2
+    parks/cy    33.3%   33.3%       1.8         1        -0.1         1.2
+
+    Whole run: 5 busy, 55 idle
+    account    agreed     got  entitled  received  difference  remembered
+    parks      100.0%  100.0%       5.0         5         0.0         3.6
+    parks/ann   33.3%   33.3%       1.6         2        +0.1         1.2
+    parks/bob   33.3%   33.3%       1.6         2         0.0         1.2
+    parks/cy    33.3%   33.3%       1.8         1        -0.1         1.2
+
+    """)
+}
+
 test "busy and idle make up the hour, even if each has half a unit over" {
   report =
     report_of("tick 1m\ndepartment parks 1\nclerk parks/ann 1\nunit 2m\ntask parks/ann run 1m")
