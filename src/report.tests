@@ -1,8 +1,8 @@
 import server/scenarios
 import ./main { expect_report }
 import ./plain { plain_report }
-import ./printed { expect_clerks_add_up, hours_run, lines_of, received_in, report_of }
-import ./random_scripts { crowded_script, random_script, random_script_and_unit, with_limits }
+import ./printed { expect_clerks_add_up, lines_of, received_in, report_of }
+import ./random_scripts { crowded_script, random_script }
 
 const example: [u8] = embed "../examples/city.txt"
 const office = "tick 1m\ndepartment parks 1\nclerk parks/ann 1\n"

@@ -1,6 +1,6 @@
 import random
 import ./helpers { one_of }
-import ./plain { percentage, plain_table, tenths_text }
+import ./plain { plain_table }
 import ./script
 
 pub fn table_of(city: Tree, figures: [Figures], busy_ticks: Int, limited: [Id] = []) -> Text {
