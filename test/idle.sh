@@ -1,21 +1,18 @@
 #!/bin/sh
 # Checks that idle accounts take no time, in the built $PROGRAM.
-set -eu
+. "$(dirname "$0")/helpers.sh"
+time_limit=120
 
 # Prints the processor time that a script takes, in milliseconds, which other load hardly changes.
 # It has to be busy for this many ticks.
 time_script() (
-  timeout 120 "$PROGRAM" | grep '^Whole run' > total
-  grep -q "^Whole run: $1 busy" total || { echo "expected $1 busy, got $(cat total)" >&2; exit 1; }
+  fairshare | expect_busy "a timed script" "$1" || exit 1
   times > used
   awk -F '[ms ]+' 'NR == 2 { printf "%d\n", 1000 * (60 * $1 + $2) }' used
 )
 
 expect_about_as_fast() {
-  if [ "$2" -gt $((3 * $3 + 300)) ]; then
-    echo "$1: it took $2 ms with them, and $3 ms without"
-    exit 1
-  fi
+  [ "$2" -le $((3 * $3 + 300)) ] || fail "$1: it took $2 ms with them, and $3 ms without"
 }
 
 # Four thousand clerks run once and then rest, while another runs a tick in every five seconds. No

@@ -1,14 +1,6 @@
 #!/bin/sh
 # Runs large scripts through the built program, $PROGRAM. Each takes about a second.
-set -eu
-
-run() { timeout 60 "$PROGRAM" > out; }
-
-# Checks the ticks that an account received over the whole run, which is its last row.
-expect_received() {
-  received=$(awk -v account="$1" '$1 == account { ticks = $5 } END { print ticks }' out)
-  [ "$received" = "$2" ] || { echo "$1: expected $2 ticks, but got $received"; exit 1; }
-}
+. "$(dirname "$0")/helpers.sh"
 
 # Idle accounts cost nothing. Each of these runs once and then rests, so fading them all at every
 # half-life would take 350 billion steps.

@@ -1,9 +1,9 @@
 #!/bin/sh
 # Runs a city's week through the built program, $PROGRAM, and checks every byte of its 70 MB report
-# against what the plain, tick-by-tick program printed, with its percentages made exact.
-set -eu
+# against the checksum of what the plain, tick-by-tick program gives.
+. "$(dirname "$0")/helpers.sh"
+time_limit=120
 
-awk -v seed=1 -f "$(dirname "$0")/week.awk" > week
-timeout 120 "$PROGRAM" week > report
-sum=$(cksum < report)
-[ "$sum" = "244693482 70009279" ] || { echo "the week's report has changed: $sum"; exit 1; }
+week > script
+run script
+expect_equal "the week's checksum and size" "$(cksum < out)" "244693482 70009279"
