@@ -237,7 +237,7 @@ fn Lines.take_turns(edit self, clerk: Id, ticks_run: Size) -> Sleeper? {
   }
 
   while ticks > 0 {
-    while @first_entry(clerk).content is :bundle(bundle) and @first_entry(clerk).turns > ticks {
+    while @first_entry(clerk).turns > ticks and @first_entry(clerk).content is :bundle(bundle) {
       @untie_first(clerk, bundle)
     }
 

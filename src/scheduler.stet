@@ -92,11 +92,16 @@ pub RowScheduler is Scheduler {
     ticks = min(@next_change, end) - now
 
     // Any turn may use up a limit, so they're only taken many at a time if there are no limits.
-    has_limits = limiter.has_limits()
-    most = if has_limits { limiter.room(@front_clerk(), now, ticks) } else { ticks }
-    (clerk, ticks_left) = @run_for(most, edit workload.countdowns, is_single_turn: has_limits)
-    reached = now + most - ticks_left
-    if has_limits { limiter.charge(clerk, now, most - ticks_left) }
+    // With a call for each case, the busiest loop doesn't have to ask which it's in.
+    (clerk, reached) = if limiter.has_limits() {
+      room = limiter.room(@front_clerk(), now, ticks)
+      (chosen, room_left) = @run_for(room, edit workload.countdowns, is_single_turn: true)
+      limiter.charge(chosen, now, room - room_left)
+      (chosen, now + room - room_left)
+    } else {
+      (last, ticks_left) = @run_for(ticks, edit workload.countdowns, is_single_turn: false)
+      (last, now + ticks - ticks_left)
+    }
 
     prove fairness.growth(old workload.counts(), workload.counts())
       == fairness.growth(workload.countdowns, old workload.countdowns)
