@@ -1,7 +1,6 @@
-// The program as it was before it was tuned, but for limits, units and exact percentages. It runs
-// one tick at a time on the whole tree, and makes a text for each cell. Unlike the model in
-// model.tests, it rounds just as the real program has to, so their reports can be compared byte for
-// byte.
+// A plain version of the program, which runs one tick at a time on the whole tree, and makes a text
+// for each cell. Unlike the model in model.tests, it rounds just as the real program has to, so
+// their reports can be compared byte for byte.
 import big { Nat }
 import unicode { Align }
 import ./allowance { Limit }

@@ -119,12 +119,12 @@ fn expect_as_modeled(city: Tree, tasks: [Task], half_life: HalfLife, limits: [Li
 
 test "entitlements are rounded to the last bit as the plain program's are" (seed: u32) {
   (city, tasks) = random_city(seed)
-  var server = Server.new(city, tasks, 50), untuned = Plain.new(city, tasks, 50)
+  var server = Server.new(city, tasks, 50), simple = Plain.new(city, tasks, 50)
   for end in 0..=300 by 60 {
     server.run_until(end)
-    untuned.run_until(end)
+    simple.run_until(end)
     expect server.readings.map(reading => reading.entitled)
-      == untuned.books.map(books => books.earned)
+      == simple.books.map(books => books.earned)
   }
 }
 

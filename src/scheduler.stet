@@ -3,26 +3,28 @@
 import ./decay { Charge, HalfLife }
 import ./fairness { Standings, is_leaf }
 import ./heap_scheduler { HeapScheduler }
-import ./limiter { Limiter, counts_turn }
+import ./limiter { Limiter }
 import ./numbers { Natural }
 import ./progress { Snapshot, is_in_step }
 import ./row_scheduler { RowScheduler }
 import ./tree { Id }
 import ./workload { Workload }
 
-// The ticks that were run, up to `end`. `stopped` is the clerk who ran out of work then, if one
-// did.
+// The tick at which some turns ended, and the clerk who ran out of work then, if one did.
 pub data Step { end: Natural, stopped: Id? }
 
 pub trait Scheduler {
   spec standings(self) -> Standings
   spec half_life(self) -> HalfLife
 
-  // These are for a scheduler that keeps the time, or has rules that aren't claims on its type.
-  // It's ready if it's sound and hasn't been set to a later time, and then `set_time` is all that
-  // it needs to know the time.
+  // What the methods below need. The defaults suit a scheduler whose rules are all claims on its
+  // type, and that doesn't keep the time.
   spec is_sound(self) -> Bool { true }
+
+  // True if it's sound, and what it knows of the time isn't wrong for this tick.
   spec is_ready(self, _now: Natural) -> Bool { true }
+
+  // True once `set_time` has been called for this tick.
   spec knows_time(self, _now: Natural) -> Bool { true }
 
   set_time(edit self, now: Natural)
