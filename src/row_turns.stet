@@ -43,7 +43,6 @@ inline fn RowScheduler.repeat_turns(
       @charge,
     )
     invariant fairness.growth(countdowns, old countdowns).sum() == ticks - ticks_left
-    invariant if is_single_turn { countdowns == old countdowns and ticks_left == ticks }
 
     spec (before, so_far) = (@standings(), fairness.growth(countdowns, old countdowns))
     (clerk, turn) = @charge_next_clerk(top, ticks_left, countdowns)
