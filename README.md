@@ -202,7 +202,7 @@ A city's week, with 5,000 clerks, 60 million ticks and a 70 MB report, takes abo
     tmp/fairshare tmp/week.txt > tmp/report.txt
 
 - It's about a fifth slower without AVX-512, and takes half as long again on one core.
-- With a limit on every department it takes about 1.5 s. That rises to about 12 s if nearly every
+- With a limit on every department it takes about 1.5 s. That rises to about 15 s if nearly every
   tick starts a hold. Each turn looks at every limit that its clerk is under.
 - The heaps take up to several times as long as the rows. A full row is about twelve times slower
   than usual if its shares are a billion to one apart.
